@@ -2,7 +2,8 @@
 import time { Date, YearMonth }
 import ./books { Books }
 import ./ledger { Entry, Ledger }
-import ./money { Amount }
+import ./money { Amount, Positive }
+import ./requests { Request }
 
 pub fn entry(
   reference: Str,
@@ -23,4 +24,8 @@ pub fn books_of(entries: [Entry]) -> Books {
   }
 
   Books(ledger, YearMonth { year: 2025, month: 12 })
+}
+
+pub fn request(id: Int, asked: Positive, references: [Text], title: Str = "") -> Request {
+  Request { id, title, reason: "", asked, references: Set.of(references) }
 }

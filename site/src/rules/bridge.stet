@@ -1,0 +1,68 @@
+// The walk from the profit that was reported to the one that can be defended, a claim at a time.
+import ./books { Books }
+import ./money { Amount, Money, Multiple, price_of }
+import ./requests { Request }
+import ./settlement { Outcome, Ruling, is_backed, is_each_added_once, settle }
+
+// `before` and `after` are the running profit.
+pub data Step { outcome: Outcome, before: Money, after: Money }
+
+pub type Bridge {
+  pub readonly reported: Money,
+  pub readonly steps: List<Step>,
+  pub readonly defensible: Money,
+}
+  // Reported profit plus the allowed adjustments equals the final figure exactly.
+  claim @defensible == @reported + @steps.sum(step => step.outcome.allowed())
+  // Each step starts where the last one ended, and rises by what was allowed.
+  claim every step in @steps { step.after == step.before + step.outcome.allowed() }
+  claim every i, step in @steps {
+    step.before == if i == 0 { @reported } else { @steps[i - 1].after }
+  }
+  claim @defensible == if @steps.is_empty() { @reported } else { @steps[@steps.size - 1].after }
+
+pub fn Bridge.new(
+  reported: Amount,
+  books: Books,
+  requests: [Request],
+  rulings: Map<Int, Ruling>,
+) -> Bridge {
+  claim result.reported == reported and result.steps.size == requests.size
+  claim every i, step in result.steps { identical(step.outcome.request, requests[i]) }
+  claim is_each_added_once(result.outcomes())
+  claim every step in result.steps { is_backed(step.outcome, books) }
+
+  // The buyer never ends up paying on more profit than the seller asked for.
+  claim reported <= result.defensible <= result.sellers_figure()
+
+  outcomes = settle(books, requests, rulings)
+  var steps = List<Step>(), profit: Money = reported
+  for at, outcome in outcomes {
+    invariant identical(steps.map(step => step.outcome), outcomes[..at])
+
+    after = profit + outcome.allowed()
+    steps.push(Step { outcome, before: profit, after })
+    profit = after
+  }
+
+  Bridge { reported, steps, defensible: profit }
+}
+
+pub fn Bridge.outcomes(self) -> List<Outcome> { @steps.map(step => step.outcome) }
+
+pub fn Bridge.asked(self) -> Money { @steps.sum(step => Money(step.outcome.request.asked)) }
+pub fn Bridge.allowed(self) -> Money { @defensible - @reported }
+pub fn Bridge.refused(self) -> Money { @steps.sum(step => step.refused()) }
+pub fn Bridge.undecided(self) -> Money { @asked() - @allowed() - @refused() }
+pub fn Bridge.sellers_figure(self) -> Money { @reported + @asked() }
+
+pub fn Step.is_decided(self) -> Bool { @outcome.standing == :decided }
+
+pub fn Step.refused(self) -> Money {
+  if @is_decided() { @outcome.request.asked - @outcome.allowed() } else { 0 }
+}
+
+// This is a difference of two prices, so that the steps still add up after rounding.
+pub fn Step.price_effect(self, multiple: Multiple) -> Money {
+  price_of(@after, multiple) - price_of(@before, multiple)
+}
