@@ -2,22 +2,26 @@
 // out of that year's profit.
 import time { YearMonth }
 import ./ledger { Entry, Ledger }
+import ./likeness { Line }
 import ./money { Money }
 import ./years
 
 pub type Books {
   pub readonly ledger: Ledger,
   pub readonly year_end: YearMonth,
+  pub readonly lines: List<Line>,
   // How much of each cost was credited back within the priced year.
   refunds: Map<Text, Money>,
 }
+  claim @lines.map(line => line.entry) == @ledger.entries.values()
   claim every _, refund in @refunds { refund >= 0 }
 
 pub fn Books.new(take ledger: Ledger, year_end: YearMonth) -> Books {
   claim identical(result.ledger, ledger) and result.year_end == year_end
 
   refunds = find_refunds(ledger, year_end)
-  Books { ledger, year_end, refunds }
+  lines = ledger.entries.values().map(entry => Line(entry))
+  Books { ledger, year_end, lines, refunds }
 }
 
 pub fn Books.year_of(self, entry: Entry) -> Int { years.year_of(entry.date, @year_end) }

@@ -15,6 +15,8 @@ pub data Request {
 
 pub Request is Json
 
+pub fn Request.cites(self, entry: Entry) -> Bool { @references.has(entry.reference) }
+
 pub fn Request.cited(self, books: Books) -> List<Entry> {
   @references.keys().filter_map(reference => books.ledger.entries.get(reference))
 }

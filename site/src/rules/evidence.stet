@@ -1,0 +1,96 @@
+// Searches the books for what bears on a claim.
+import time { Date }
+import ./books { Books, costs_named_by }
+import ./ledger { Entry }
+import ./likeness { Line, Profile }
+import ./requests { Request }
+
+// `reason` tells the analyst why the entry was picked.
+pub data Match { entry: Entry, reason: Text }
+
+pub data Evidence {
+  cited: List<Entry>,
+  // The cited references that aren't in the ledger.
+  missing: List<Text>,
+  // Similar costs in other years.
+  recurrences: List<Match>,
+  // Similar costs in the priced year, which this claim doesn't cite.
+  neighbors: List<Match>,
+  // Credits that may undo the cited costs.
+  reversals: List<Match>,
+}
+
+pub fn Evidence.lists_recurrence(self, entry: Entry) -> Bool {
+  @recurrences.any(found => found.entry == entry)
+}
+
+pub fn gather(request: Request, books: Books) -> Evidence {
+  spec wanted = Profile(request.title, request.cited(books))
+
+  // Every similar cost in another year is found.
+  claim every line in books.lines {
+    if is_other_years_cost(line.entry, books) and wanted.likeness(line) is not none {
+      result.lists_recurrence(line.entry)
+    }
+  }
+
+  // However it's worded and filed, a payment to the same vendor in another year is never missed.
+  claim every line in books.lines {
+    every cited in request.cited(books) {
+      if is_other_years_cost(line.entry, books)
+          and line.entry.vendor == cited.vendor
+          and not cited.vendor.is_blank() {
+        result.lists_recurrence(line.entry)
+      }
+    }
+  }
+
+  claim every found in result.recurrences { is_other_years_cost(found.entry, books) }
+
+  cited = request.cited(books)
+  profile = Profile(request.title, cited)
+  similar = books.lines.filter_map(line => match_cost(line, request, profile))
+  first_day = cited.filter(entry => entry.amount > 0).map(entry => entry.date).min()
+  Evidence {
+    missing: request.references.keys().filter(reference => not books.ledger.entries.has(reference)),
+    recurrences: similar.filter(found => not books.is_priced(found.entry)),
+    neighbors: similar.filter(
+      found => books.is_priced(found.entry) and not request.cites(found.entry)
+    ),
+    reversals: books.lines.filter_map(
+      line => match_credit(line, request, profile, try first_day, books)
+    ),
+    cited,
+  }
+}
+
+spec fn is_other_years_cost(entry: Entry, books: Books) -> Bool {
+  entry.amount > 0 and books.year_of(entry) != books.year_end.year
+}
+
+fn match_cost(line: Line, request: Request, profile: Profile) -> Match? {
+  if line.entry.amount <= 0 { return none }
+  if request.cites(line.entry) {
+    return Match { entry: line.entry, reason: "Cited by the seller" }
+  }
+
+  Match { entry: line.entry, reason: (try profile.likeness(line)).label }
+}
+
+// A credit from before the first of the costs can't undo them, unless it says that it does.
+fn match_credit(
+  line: Line,
+  request: Request,
+  profile: Profile,
+  first_day: Date,
+  books: Books,
+) -> Match? {
+  credit = line.entry
+  if credit.amount >= 0 { return none }
+  if costs_named_by(credit, books.ledger).first_where(cost => request.cites(cost)) is some(cost) {
+    return Match { entry: credit, reason: "Names {cost.reference}" }
+  }
+
+  if credit.date < first_day { return none }
+  Match { entry: credit, reason: (try profile.likeness(line)).label }
+}

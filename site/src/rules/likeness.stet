@@ -1,0 +1,103 @@
+// When an entry counts as similar to those that a claim cites.
+import text_search
+import ./ledger { Entry }
+import ./money { Money }
+
+pub table Likeness    | label: Str {
+  vendor              | "Same vendor"
+  account_and_wording | "Same account and wording"
+  account_and_size    | "Same account and size"
+  wording             | "Same wording"
+}
+
+// An entry with its names and words folded for comparison, which is slow enough to do only once.
+pub type Line { pub readonly entry: Entry, vendor: Text?, account: Text?, words: List<Text> }
+  claim @vendor == name_key(@entry.vendor)
+
+pub fn Line.new(entry: Entry) -> Line {
+  claim result.entry == entry
+
+  Line {
+    entry,
+    vendor: name_key(entry.vendor),
+    account: name_key(entry.account),
+    words: telling_words(entry.memo),
+  }
+}
+
+// What a claim's entries look like. `sizes` has their amounts, by account.
+pub type Profile { vendors: List<Text>, sizes: Map<Text, List<Money>>, words: Set<Text> }
+
+pub fn Profile.new(title: Str, cited: [Entry]) -> Profile {
+  var sizes = Map<Text, List<Money>>(), words = Set.of(telling_words(title))
+  for entry in cited {
+    words.extend(telling_words(entry.memo))
+    if name_key(entry.account) is some(account) {
+      sizes.get_or_insert(account, []).push(entry.amount.abs())
+    }
+  }
+
+  Profile { vendors: cited.filter_map(entry => name_key(entry.vendor)), sizes, words }
+}
+
+// The vendor is enough by itself, since a seller can move a cost to an account for exceptional
+// items and reword it, but can't change who was paid.
+pub fn Profile.likeness(self, line: Line) -> Likeness? {
+  if line.vendor is some(vendor) and @vendors.has(vendor) { return :vendor }
+
+  shared_words = line.words.count(word => @words.has(word))
+  if line.account is some(account) and @sizes.get(account) is some(sizes) {
+    if shared_words >= 1 { return :account_and_wording }
+    if sizes.any(size => is_near(size, line.entry.amount.abs())) { return :account_and_size }
+  }
+
+  if shared_words >= 2 { :wording } else { none }
+}
+
+fn is_near(a: Money, b: Money) -> Bool { a <= b * 2 and b <= a * 2 }
+
+const company_words =
+  word_set("and the co company corp corporation inc incorporated limited llc llp lp ltd plc gmbh")
+
+// "Hale & Finch, LLP" and "HALE AND FINCH" have the same key. A blank name has none.
+fn name_key(name: Str) -> Text? {
+  if name.is_blank() { return none }
+  key = split_words(name.replace(".", "")).filter(word => not company_words.has(word)).join("")
+  if key.is_empty() { name } else { key }
+}
+
+// These are in all kinds of memos, so sharing one says nothing.
+const common_words = word_set(
+  "and are for from not our per the via was with "
+    + "bill charge cost expense fee invoice paid payment service "
+    + "annual month monthly quarter quarterly week weekly year "
+    + "exceptional extraordinary non nonrecurring off one recurring special time "
+    + "jan feb mar apr may jun jul aug sep sept oct nov dec january february march april june "
+    + "july august september october november december"
+)
+
+// The words that say what a cost was for, each once and without a plural's s.
+fn telling_words(text: Str) -> List<Text> {
+  var found = Set<Text>()
+  for word in split_words(text) {
+    stem = if word.size > 3 { word.trim_suffix("s") } else { word[..] }
+    if stem.size < 3 or stem.bytes.any(byte => byte.is_digit()) { continue }
+    if not common_words.has(stem) { found.add(stem) }
+  }
+
+  found.into_list()
+}
+
+fn split_words(text: Str) -> List<Text> {
+  separators = ascii_set_where(c => c is not 'a'..='z' | '0'..='9')
+  plain = text_search.fold(text).replace("–", " ").replace("—", " ").replace("’", " ")
+  plain.split_in(separators).filter(word => not word.is_empty()).map(word => Text(word))
+}
+
+fn word_set(words: Str) -> Set<Text> { Set.of(words.words().list().map(word => Text(word))) }
+
+expect name_key("Hale & Finch, L.L.P.") == name_key("HALE AND FINCH")
+expect name_key("The Company") != name_key("Inc")
+
+expect telling_words("One-time legal fees—Café leases, March 2025 (lease Q1)")
+  == ["legal", "cafe", "lease"]
