@@ -1,0 +1,82 @@
+// Works down from what the seller asked to what the evidence supports. The ceiling on the way binds
+// the analyst, and the rest is only advice.
+import ./allowance
+import ./books { Books }
+import ./evidence { Evidence }
+import ./history { counted_entries }
+import ./ledger { Entry }
+import ./money { Money }
+import ./requests { Request }
+import ./settlement { Outcome }
+
+pub data Advice {
+  // The part of the claim that the priced year's books don't hold.
+  unbooked: Money,
+  // The part that's been added back under other claims.
+  taken: Money,
+  ceiling: Money,
+  reversed: Money,
+  recurring: Money,
+  supported: Money,
+}
+
+// `usual` is what similar costs come to in a usual year.
+pub fn advise(
+  request: Request,
+  evidence: Evidence,
+  usual: Money,
+  set_aside: Set<Text>,
+  books: Books,
+  others: [Outcome],
+) -> Advice {
+  claim result.ceiling == request.asked - result.unbooked - result.taken
+  claim result.supported == result.ceiling - result.reversed - result.recurring
+  claim 0 <= result.supported <= result.ceiling <= request.asked
+
+  in_books = allowance.ceiling(request, books, [])
+  ceiling = allowance.ceiling(request, books, others)
+  reversed = later_credits(request, evidence, set_aside, books).clamp(0, ceiling)
+  unexplained = usual - left_in_profit(request, evidence, set_aside, books, others)
+  recurring = unexplained.clamp(0, ceiling - reversed)
+  Advice {
+    unbooked: request.asked - in_books,
+    taken: in_books - ceiling,
+    ceiling,
+    reversed,
+    recurring,
+    supported: ceiling - reversed - recurring,
+  }
+}
+
+// Whether the ceiling already allows for this credit.
+pub fn is_netted(credit: Entry, request: Request, books: Books) -> Bool {
+  (request.cites(credit) and books.is_priced(credit))
+    or books.refunded_by(credit).any(cost => request.cites(cost))
+}
+
+fn later_credits(
+  request: Request,
+  evidence: Evidence,
+  set_aside: Set<Text>,
+  books: Books,
+) -> Money {
+  credits = counted_entries(evidence.reversals, set_aside)
+  -credits
+    .filter(credit => not is_netted(credit, request, books))
+    .sum(credit => Money(credit.amount))
+}
+
+// The priced year's similar costs that nobody asks to add back. As far as they go, the reported
+// profit already bears the usual cost.
+fn left_in_profit(
+  request: Request,
+  evidence: Evidence,
+  set_aside: Set<Text>,
+  books: Books,
+  others: [Outcome],
+) -> Money {
+  unclaimed = counted_entries(evidence.neighbors, set_aside)
+    .filter(entry => { not others.any(other => other.request.cites(entry)) })
+  beyond_asked = max(request.booked(books) - request.asked, 0)
+  unclaimed.sum(entry => books.booked(entry.reference)) + beyond_asked
+}
