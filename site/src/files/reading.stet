@@ -1,0 +1,154 @@
+// Reads the two files that a deal begins with: the ledger and the seller's claims.
+import ../rules/ledger { Entry, Ledger }
+import ../rules/money { Amount, Positive }
+import ../rules/requests { Request }
+import ./cells { DateOrder, DecimalMark, read_amount, read_date }
+import ./sheet { BadRow, Column, Row, Sheet, Unreadable }
+
+const reference_column = Column {
+  names: ["reference", "ref", "id", "entry", "entry id", "transaction id", "num"],
+  is_required: true,
+}
+
+const date_column = Column {
+  names: ["date", "posting date", "transaction date"],
+  is_required: true,
+}
+
+const cost_column = Column { names: ["amount", "debit", "net"], is_required: true }
+const debit_column = Column { names: ["debit"] }
+const credit_column = Column { names: ["credit"] }
+
+const account_column = Column {
+  names: ["account", "account name", "gl account", "category"],
+  is_required: true,
+}
+
+const vendor_column = Column {
+  names: ["vendor", "supplier", "payee", "name", "contact"],
+  is_required: true,
+}
+
+const memo_column = Column {
+  names: ["memo", "description", "memo/description", "details", "narrative"],
+  is_required: true,
+}
+
+// `is_order_in_doubt` says that the dates could be read either way, and were read as asked.
+pub data LedgerFile { ledger: Ledger, is_order_in_doubt: Bool }
+
+pub fn read_ledger(text: Str, preferred: DateOrder) -> LedgerFile {
+  sheet = Sheet.read(text, [
+    reference_column,
+    date_column,
+    account_column,
+    vendor_column,
+    memo_column,
+    cost_column,
+  ])
+  dates = Set.of(sheet.rows.map(row => sheet.cell(row, date_column))).into_list()
+  (order, is_order_in_doubt) = choose_order(dates, preferred)
+  mark = sheet.decimal_mark([cost_column, credit_column])
+
+  var ledger = Ledger()
+  sheet.read_each(row => {
+    if is_total(sheet, row) { return }
+    entry = read_entry(sheet, row, order, mark)
+    if not ledger.add(entry) {
+      fail BadRow { reason: "uses the reference {entry.reference} a second time" }
+    }
+  })
+
+  if ledger.entries.is_empty() { fail Unreadable { problems: ["The file has no entries."] } }
+  LedgerFile { ledger, is_order_in_doubt }
+}
+
+fn choose_order(dates: [Text], preferred: DateOrder) -> (DateOrder, Bool) {
+  month_first = dates.filter_map(cell => read_date(cell, :month_first))
+  day_first = dates.filter_map(cell => read_date(cell, :day_first))
+  if month_first.size == day_first.size { return (preferred, month_first != day_first) }
+  (if month_first.size > day_first.size { :month_first } else { :day_first }, false)
+}
+
+fn is_total(sheet: Sheet, row: Row) -> Bool {
+  label = row.cells.first_where(cell => not cell.is_blank()) else return false
+  label.trim().lower_ascii().starts_with("total")
+    and not sheet.cell(row, date_column).bytes.any(byte => byte.is_digit())
+}
+
+fn read_entry(sheet: Sheet, row: Row, order: DateOrder, mark: DecimalMark) -> Entry {
+  reference = sheet.cell(row, reference_column).upper_ascii()
+  if reference.is_empty() { fail BadRow { reason: "has no reference" } }
+  day = sheet.cell(row, date_column)
+  Entry {
+    reference,
+    date: read_date(day, order) else fail BadRow { reason: "has “{day}” where a date should be" },
+    account: sheet.cell(row, account_column),
+    vendor: sheet.cell(row, vendor_column),
+    memo: sheet.cell(row, memo_column),
+    amount: read_cost(sheet, row, mark),
+  }
+}
+
+// A ledger has either one column of signed amounts, or debits and credits.
+fn read_cost(sheet: Sheet, row: Row, mark: DecimalMark) -> Amount {
+  if not sheet.has(debit_column) or not sheet.has(credit_column) {
+    return amount_in(sheet.cell(row, cost_column), mark)
+  }
+
+  debit = amount_or_zero(sheet.cell(row, debit_column), mark)
+  credit = amount_or_zero(sheet.cell(row, credit_column), mark)
+  Amount.of(debit - credit.abs()) else fail BadRow { reason: "has an amount that's too large" }
+}
+
+fn amount_or_zero(cell: Str, mark: DecimalMark) -> Amount {
+  if cell is "" | "-" { 0 } else { amount_in(cell, mark) }
+}
+
+fn amount_in(cell: Str, mark: DecimalMark) -> Amount {
+  read_amount(cell, mark: mark)
+    else fail BadRow { reason: "has “{cell}” where an amount should be" }
+}
+
+const title_column = Column {
+  names: ["claim", "title", "adjustment", "add-back", "description"],
+  is_required: true,
+}
+
+const asked_column = Column { names: ["amount", "claimed", "amount claimed"], is_required: true }
+
+const cited_column = Column {
+  names: ["entries", "references", "reference", "refs", "ref"],
+  is_required: true,
+}
+
+const reason_column = Column { names: ["reason", "rationale", "explanation", "notes"] }
+
+pub fn read_requests(text: Str) -> List<Request> {
+  sheet = Sheet.read(text, [title_column, asked_column, cited_column])
+  mark = sheet.decimal_mark([asked_column])
+
+  var requests = List<Request>()
+  sheet.read_each(row => {
+    title = sheet.cell(row, title_column)
+    references = split_references(sheet.cell(row, cited_column))
+    if title.lower_ascii() is "total" | "totals" and references.is_empty() { return }
+    if title.is_empty() { fail BadRow { reason: "has no title for its claim" } }
+    asked = Positive.of(amount_in(sheet.cell(row, asked_column), mark))
+      else fail BadRow { reason: "claims an amount that isn't above zero" }
+    requests.push(Request {
+      id: requests.size + 1,
+      title,
+      reason: sheet.cell(row, reason_column),
+      asked,
+      references,
+    })
+  })
+
+  requests
+}
+
+fn split_references(cell: Str) -> Set<Text> {
+  parts = cell.split_in(ascii_set(";,|\n")).map(part => part.trim().upper_ascii())
+  Set.of(parts.filter(part => not part.is_empty()))
+}

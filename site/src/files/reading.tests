@@ -1,0 +1,63 @@
+const header = "Reference,Date,Account,Vendor,Memo,Amount\n"
+
+fn describe(file: LedgerFile) -> List<Text> {
+  file.ledger.entries.map(
+    (_, it) => "{it.reference}|{it.date}|{it.account}|{it.vendor}|{it.memo}|{it.amount}"
+  )
+}
+
+fn ledger_problems(text: Str) -> List<Text> {
+  _ = read_ledger(text, :month_first) catch e { return e.problems }
+  []
+}
+
+test "an export with a title, debits and credits, and a total is read" {
+  text = """
+    \u{feff}Acme GmbH;;;;;;
+    Date;Num;Name;Description;Category;Debit;Credit
+    31.01.2025; a-1 ;Hale;Advice;Legal;1.200,50;
+    01.02.2025;a-2;Hale;Refund;Legal;;200
+    ;;;;;;
+    Total;;;;;1.200,50;200
+    """
+  file = read_ledger(text, :month_first)
+  expect describe(file)
+    == ["A-1|2025-01-31|Legal|Hale|Advice|1200.50", "A-2|2025-02-01|Legal|Hale|Refund|-200.00"]
+  expect not file.is_order_in_doubt
+}
+
+test "dates that could go either way are read as asked, and flagged" {
+  file = read_ledger(header + "A,03/04/2025,,,,1", :day_first)
+  expect describe(file) == ["A|2025-04-03||||1.00"] and file.is_order_in_doubt
+  expect not read_ledger(header + "A,2025-03-04,,,,1", :day_first).is_order_in_doubt
+}
+
+test "every bad row is named, and the file is refused" {
+  rows = "A,2025-01-01,,,,1\na,2025-01-01,,,,1\n,2025-01-01,,,,1\nB,soon,,,,1\nC,2025-01-01,,,,\nD,2025-01-01,,,,1,200"
+  expect ledger_problems(header + rows) == [
+    "Line 3 uses the reference A a second time.",
+    "Line 4 has no reference.",
+    "Line 5 has “soon” where a date should be.",
+    "Line 6 has “” where an amount should be.",
+    "Line 7 has more cells than the header. Is there a comma outside quotes?",
+  ]
+}
+
+test "a file that isn't a ledger is refused" {
+  expect ledger_problems("") == ["The file is empty."]
+  expect ledger_problems(header) == ["The file has a header, but no rows."]
+  expect ledger_problems("Ref,Date,Account,Vendor,Memo\nA,2025-01-01,,,")
+    == ["There's no column named “amount”. These names would do too: debit, net."]
+}
+
+test "no text makes a reader panic" (text: Text) {
+  _ = ledger_problems(header + text)
+  _ = read_requests("Claim,Amount,Entries\n{text}") catch _ { return }
+}
+
+test "a claim cites each entry once" {
+  [only] = read_requests("Claim,Amount,Entries\nFlood,\"1,500\",a-1; A-1 ;b 2;\nTotal,1500,")
+    else panic("there's one claim")
+  expect (only.title, only.asked, only.references.keys()) == ("Flood", 1_500, ["A-1", "B 2"])
+  expect read_requests("Claim,Amount,Entries\nFlood,-5,A") fails Unreadable { .. }
+}
