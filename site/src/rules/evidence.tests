@@ -10,13 +10,14 @@ fn describe(matches: [Match]) -> List<Text> {
   matches.map(found => "{found.entry.reference}: {found.reason}")
 }
 
-test "a cost is similar by its vendor, by its account and one more thing, or by two words" {
+test "a cost is similar by its vendor, its account and one more thing, two words or its kind" {
   evidence = gather_for([
     entry("A", "2024-12-31", 5, vendor: "HALE AND FINCH", account: "Other"),
     entry("B", "2023-01-01", 5, memo: "Lawsuits"),
     entry("C", "2026-01-01", 500),
     entry("D", "2022-01-01", 2_000),
     entry("E", "2022-01-01", 5, account: "Other", memo: "Lawsuit over a patent"),
+    entry("F", "2022-01-01", 5, account: "Other", memo: "Litigation"),
     entry("SMALL", "2024-01-01", 499.99, memo: "Fees"),
     entry("LARGE", "2024-01-01", 2_000.01),
     entry("ONE-WORD", "2024-01-01", 1_000, account: "Other", memo: "Patent, patents"),
@@ -27,6 +28,7 @@ test "a cost is similar by its vendor, by its account and one more thing, or by 
     "C: Same account and size",
     "D: Same account and size",
     "E: Same wording",
+    "F: Same kind of cost",
   ]
   expect evidence.missing == ["GONE"]
 }

@@ -7,26 +7,59 @@ pub table Likeness    | label: Str {
   vendor              | "Same vendor"
   account_and_wording | "Same account and wording"
   account_and_size    | "Same account and size"
+  topic               | "Same kind of cost"
   wording             | "Same wording"
 }
 
+// The costs that sellers most often call exceptional. Any one of these words says what a cost was,
+// whichever account it's in. They're spelled as `telling_words` leaves them.
+table Topic  | words: Str {
+  dispute    | "arbitration dispute lawsuit litigation"
+  severance  | "layoff redundancie redundancy restructuring severance"
+  write_off  | "impairment obsolete writedown writeoff written"
+  damage     | "flood flooding hurricane storm"
+  relocation | "relocating relocation"
+  recruiting | "headhunter recruiter recruiting recruitment"
+  recall     | "recall"
+  penalty    | "penaltie penalty"
+}
+
+const topic_of_word = Map.of_pairs(
+  Topic.all.flat_map(topic => topic.words.words().list().map(word => (Text(word), topic)))
+)
+
+fn topics_of(words: [Text]) -> List<Topic> { words.filter_map(word => topic_of_word.get(word)) }
+
 // An entry with its names and words folded for comparison, which is slow enough to do only once.
-pub type Line { pub readonly entry: Entry, vendor: Text?, account: Text?, words: List<Text> }
+pub type Line {
+  pub readonly entry: Entry,
+  vendor: Text?,
+  account: Text?,
+  words: List<Text>,
+  topics: List<Topic>,
+}
   claim @vendor == name_key(@entry.vendor)
 
 pub fn Line.new(entry: Entry) -> Line {
   claim result.entry == entry
 
+  words = telling_words(entry.memo)
   Line {
     entry,
     vendor: name_key(entry.vendor),
     account: name_key(entry.account),
-    words: telling_words(entry.memo),
+    topics: topics_of(words),
+    words,
   }
 }
 
 // What a claim's entries look like. `sizes` has their amounts, by account.
-pub type Profile { vendors: List<Text>, sizes: Map<Text, List<Money>>, words: Set<Text> }
+pub type Profile {
+  vendors: List<Text>,
+  sizes: Map<Text, List<Money>>,
+  words: Set<Text>,
+  topics: List<Topic>,
+}
 
 pub fn Profile.new(title: Str, cited: [Entry]) -> Profile {
   var sizes = Map<Text, List<Money>>(), words = Set.of(telling_words(title))
@@ -37,7 +70,12 @@ pub fn Profile.new(title: Str, cited: [Entry]) -> Profile {
     }
   }
 
-  Profile { vendors: cited.filter_map(entry => name_key(entry.vendor)), sizes, words }
+  Profile {
+    vendors: cited.filter_map(entry => name_key(entry.vendor)),
+    sizes,
+    topics: topics_of(words.keys()),
+    words,
+  }
 }
 
 // The vendor is enough by itself, since a seller can move a cost to an account for exceptional
@@ -51,7 +89,8 @@ pub fn Profile.likeness(self, line: Line) -> Likeness? {
     if sizes.any(size => is_near(size, line.entry.amount.abs())) { return :account_and_size }
   }
 
-  if shared_words >= 2 { :wording } else { none }
+  if shared_words >= 2 { return :wording }
+  if line.topics.any(topic => @topics.has(topic)) { :topic } else { none }
 }
 
 fn is_near(a: Money, b: Money) -> Bool { a <= b * 2 and b <= a * 2 }
@@ -79,7 +118,7 @@ const common_words = word_set(
 // The words that say what a cost was for, each once and without a plural's s.
 fn telling_words(text: Str) -> List<Text> {
   var found = Set<Text>()
-  for word in split_words(text) {
+  for word in split_words(text.lower_ascii().replace("write-", "write")) {
     stem = if word.size > 3 { word.trim_suffix("s") } else { word[..] }
     if stem.size < 3 or stem.bytes.any(byte => byte.is_digit()) { continue }
     if not common_words.has(stem) { found.add(stem) }
