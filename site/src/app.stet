@@ -1,3 +1,16 @@
+import ./deal
+import ./views/queue { Queue }
+import ./views/summary { Summary }
+
 view Page() {
-  <main class="flow narrow"><h1>"Was It Really One Time"</h1></main>
+  <div class="app">
+    <header class="masthead dark">
+      <div class="bar">
+        <h1>"Was it " <em>"really"</em> " one time?"</h1>
+        <p class="company">{deal.terms.company}</p>
+      </div>
+      <Summary/>
+    </header>
+    <main class="claims"><Queue/></main>
+  </div>
 }

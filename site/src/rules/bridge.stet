@@ -50,6 +50,10 @@ pub fn Bridge.new(
 
 pub fn Bridge.outcomes(self) -> List<Outcome> { @steps.map(step => step.outcome) }
 
+pub fn Bridge.outcomes_except(self, id: Int) -> List<Outcome> {
+  @outcomes().filter(outcome => outcome.request.id != id)
+}
+
 pub fn Bridge.asked(self) -> Money { @steps.sum(step => Money(step.outcome.request.asked)) }
 pub fn Bridge.allowed(self) -> Money { @defensible - @reported }
 pub fn Bridge.refused(self) -> Money { @steps.sum(step => step.refused()) }

@@ -1,0 +1,31 @@
+// Everything about a deal but its ledger: the terms, the seller's claims and the analyst's work.
+import json { Json }
+import time { YearMonth }
+import ./money { Amount, Multiple }
+import ./requests { Request }
+import ./settlement { Ruling }
+
+pub type Currency = usd | eur | gbp | cad | aud | chf | inr
+pub Currency is Json
+
+pub data Terms {
+  company: Text,
+  reported: Amount,
+  multiple: Multiple,
+  year_end: YearMonth,
+  currency: Currency,
+}
+
+pub Terms is Json
+
+// The maps are keyed by the claims' ids.
+pub data Review {
+  terms: Terms,
+  requests: List<Request>,
+  rulings: Map<Int, Ruling> = Map(),
+  notes: Map<Int, Text> = Map(),
+  // The references of the evidence that the analyst has judged to be unrelated.
+  set_aside: Map<Int, Set<Text>> = Map(),
+}
+
+pub Review is Json

@@ -1,0 +1,45 @@
+// The short labels that go wherever a claim is named.
+import ../rules/dossier { Dossier, Verdict }
+
+pub view Flags(dossier: Dossier) {
+  <span class="flags">
+    for flag in flags_of(dossier) key flag.text {
+      <span class="badge {flag.tone}">{flag.text}</span>
+    }
+  </span>
+}
+
+pub view VerdictLabel(verdict: Verdict) {
+  <span class="verdict" data-verdict={verdict.name}>{verdict.label}</span>
+}
+
+data Flag { text: Text, tone: Literal }
+
+fn flags_of(dossier: Dossier) -> List<Flag> {
+  var flags = List<Flag>()
+  years = dossier.history.years_with_similar
+  if years > 0 {
+    flags.push(Flag {
+      text: "Similar in {years.with_noun("other year", "other years")}",
+      tone: "warning",
+    })
+  } else if not dossier.evidence.recurrences.is_empty() {
+    flags.push(Flag { text: "Similar costs set aside", tone: "quiet" })
+  }
+
+  if dossier.history.years.any(year => year.totals.reversed > 0) {
+    flags.push(Flag { text: "Reversal", tone: "danger" })
+  }
+
+  if not dossier.overlaps.is_empty() { flags.push(Flag { text: "Overlap", tone: "quiet" }) }
+  if dossier.advice.unbooked > 0 {
+    flags.push(Flag { text: "More than booked", tone: "danger" })
+  }
+
+  if dossier.history.other_years == 0 {
+    flags.push(Flag { text: "No other years to test", tone: "quiet" })
+  }
+
+  if flags.is_empty() { flags.push(Flag { text: "Nothing found", tone: "success" }) }
+  flags
+}

@@ -1,0 +1,26 @@
+import test_tabs { css, open_tab }
+import ../helpers { equation }
+
+with test_tabs
+
+test "the sample opens with nothing allowed" {
+  tab = open_tab("/")
+  expect equation(tab) == ["$2,840,000", "$0", "$2,840,000", "$18,460,000"]
+  expect tab.texts(css(".tally b")) == ["$1,054,100", "$25,311,650"]
+  expect tab.is_visible("0 of 8 decided")
+}
+
+test "each claim in the queue is flagged with what was found" {
+  tab = open_tab("/")
+  flags = List.filled_by(8, at => tab.texts(css("#queued-{at + 1} .badge")).join(", "))
+  expect flags == [
+    "Similar in 4 other years",
+    "Reversal",
+    "Overlap",
+    "Overlap",
+    "Similar in 1 other year, Reversal, More than booked",
+    "Similar in 4 other years",
+    "Similar in 1 other year, More than booked",
+    "Nothing found",
+  ]
+}

@@ -1,0 +1,29 @@
+// The deal's figures as text.
+import locale
+import ../deal
+import ../rules/money { Money, price_of }
+import ../rules/years
+
+// Cents are left out only when there are none, so that what's shown always adds up.
+pub fn money(amount: Money) -> Text {
+  decimals = if amount.units % 100 == 0 { 0 } else { 2 }
+  digits = locale.money(amount.abs(), deal.terms.currency.name.upper_ascii(), decimals: decimals)
+  if amount < 0 { "−{digits}" } else { digits }
+}
+
+pub fn price(profit: Money) -> Text { money(price_of(profit, deal.terms.multiple)) }
+
+pub fn multiple() -> Text { "{locale.number(deal.terms.multiple)}×" }
+
+pub fn year(number: Int) -> Text { years.label(number, deal.terms.year_end) }
+
+pub fn priced_year() -> Text { year(deal.terms.year_end.year) }
+
+// For drawing only.
+pub fn percent(part: Money, whole: Money) -> F64 {
+  if whole == 0 {
+    0.0
+  } else {
+    (F64(part.units) * 10_000.0 / F64(whole.units)).round() / 100.0
+  }
+}
