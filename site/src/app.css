@@ -3,3 +3,5 @@
 h1 { margin: 0; font-size: 1.3rem; font-weight: 400; letter-spacing: 0; }
 h1 em { color: var(--highlight); }
 .company { margin: 0; color: var(--muted-foreground); }
+
+main { max-width: 100rem; margin-inline: auto; padding: 1.25rem var(--gutter) 3rem; }

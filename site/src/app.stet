@@ -1,5 +1,5 @@
 import ./deal
-import ./views/queue { Queue }
+import ./views/claims_screen { ClaimsScreen }
 import ./views/summary { Summary }
 
 view Page() {
@@ -11,6 +11,6 @@ view Page() {
       </div>
       <Summary/>
     </header>
-    <main class="claims"><Queue/></main>
+    <main><ClaimsScreen/></main>
   </div>
 }

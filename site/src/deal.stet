@@ -15,7 +15,7 @@ live year_end = @terms.year_end
 live requests = @review.requests
 pub live books = Books(@ledger, @year_end)
 pub live periods = history.periods(@books)
-live evidence = @requests.map(request => gather(request, @books))
+live evidence = @requests.map(request => gather(request, @requests, @books))
 
 pub live bridge = Bridge(@terms.reported, @books, @requests, @review.rulings)
 pub live dossiers = dossier.compile(@review, @books, @periods, @bridge, @evidence)

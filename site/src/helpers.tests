@@ -2,3 +2,14 @@
 import test_tabs { BrowserTab, css }
 
 pub fn equation(tab: BrowserTab) -> List<Text> { tab.texts(css(".equation dd")) }
+
+pub fn open_claim(tab: BrowserTab, id: Int) { tab.click(css("#queued-{id}")) }
+
+// One column of the table that's inside an element, counting from 1.
+pub fn column(tab: BrowserTab, inside: Str, number: Int) -> List<Text> {
+  tab.texts(css("{inside} tbody tr > :nth-child({number})"))
+}
+
+pub fn styles(tab: BrowserTab, selectors: [Text]) -> List<Text> {
+  selectors.map(selector => (tab.attribute(css(selector), "style") else "").trim_suffix(";"))
+}

@@ -36,7 +36,7 @@ pub fn advise(
   in_books = allowance.ceiling(request, books, [])
   ceiling = allowance.ceiling(request, books, others)
   reversed = later_credits(request, evidence, set_aside, books).clamp(0, ceiling)
-  unexplained = usual - left_in_profit(request, evidence, set_aside, books, others)
+  unexplained = usual - left_in_profit(request, evidence, set_aside, books)
   recurring = unexplained.clamp(0, ceiling - reversed)
   Advice {
     unbooked: request.asked - in_books,
@@ -73,10 +73,8 @@ fn left_in_profit(
   evidence: Evidence,
   set_aside: Set<Text>,
   books: Books,
-  others: [Outcome],
 ) -> Money {
   unclaimed = counted_entries(evidence.neighbors, set_aside)
-    .filter(entry => { not others.any(other => other.request.cites(entry)) })
   beyond_asked = max(request.booked(books) - request.asked, 0)
   unclaimed.sum(entry => books.booked(entry.reference)) + beyond_asked
 }

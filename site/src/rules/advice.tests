@@ -7,7 +7,7 @@ fn advice_for(mine: Request, entries: [Entry], usual: Money, other: [Text] = [])
   books = books_of(entries)
   rulings: Map<Int, Ruling> = Map.of_pairs([(2, Map.of(other, it => (it, Positive(1))))])
   others = settle(books, [request(2, 9, other)], rulings)
-  advise(mine, gather(mine, books), usual, Set(), books, others)
+  advise(mine, gather(mine, [mine, request(2, 9, other)], books), usual, Set(), books, others)
 }
 
 test "each deduction is made once" {

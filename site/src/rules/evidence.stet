@@ -14,7 +14,7 @@ pub data Evidence {
   missing: List<Text>,
   // Similar costs in other years.
   recurrences: List<Match>,
-  // Similar costs in the priced year, which this claim doesn't cite.
+  // Similar costs in the priced year, which no claim cites.
   neighbors: List<Match>,
   // Credits that may undo the cited costs.
   reversals: List<Match>,
@@ -24,7 +24,8 @@ pub fn Evidence.lists_recurrence(self, entry: Entry) -> Bool {
   @recurrences.any(found => found.entry == entry)
 }
 
-pub fn gather(request: Request, books: Books) -> Evidence {
+// `queue` is all the seller's claims, including this one.
+pub fn gather(request: Request, queue: [Request], books: Books) -> Evidence {
   spec wanted = Profile(request.title, request.cited(books))
 
   // Every similar cost in another year is found.
@@ -55,7 +56,7 @@ pub fn gather(request: Request, books: Books) -> Evidence {
     missing: request.references.keys().filter(reference => not books.ledger.entries.has(reference)),
     recurrences: similar.filter(found => not books.is_priced(found.entry)),
     neighbors: similar.filter(
-      found => books.is_priced(found.entry) and not request.cites(found.entry)
+      found => books.is_priced(found.entry) and not queue.any(queued => queued.cites(found.entry))
     ),
     reversals: books.lines.filter_map(
       line => match_credit(line, request, profile, try first_day, books)

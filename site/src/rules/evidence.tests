@@ -1,9 +1,11 @@
 import ./fixtures { books_of, entry, request }
 
+fn gather_alone(mine: Request, books: Books) -> Evidence { gather(mine, [mine], books) }
+
 fn gather_for(others: List<Entry>) -> Evidence {
   claimed =
     entry("CLAIMED", "2025-06-01", 1_000, vendor: "Hale & Finch LLP", memo: "Patent lawsuit fees")
-  gather(request(1, 1_000, ["CLAIMED", "GONE"]), books_of([claimed] + others))
+  gather_alone(request(1, 1_000, ["CLAIMED", "GONE"]), books_of([claimed] + others))
 }
 
 fn describe(matches: [Match]) -> List<Text> {
@@ -42,12 +44,12 @@ test "a similar cost in the priced year isn't a recurrence" {
 test "blank vendors and accounts aren't alike" {
   books =
     books_of(["2025", "2024"].map(year => entry(year, "{year}-01-01", 5, vendor: "", account: " ")))
-  expect gather(request(1, 5, ["2025"]), books).recurrences.is_empty()
+  expect gather_alone(request(1, 5, ["2025"]), books).recurrences.is_empty()
 }
 
 test "a claim that cites nothing is matched by its title" {
   books = books_of([entry("A", "2024-01-01", 5, memo: "Roof repair")])
-  evidence = gather(request(1, 5, [], title: "Repairs to the roof"), books)
+  evidence = gather_alone(request(1, 5, [], title: "Repairs to the roof"), books)
   expect describe(evidence.recurrences) == ["A: Same wording"]
 }
 

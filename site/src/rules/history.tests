@@ -3,7 +3,8 @@ import ./fixtures { books_of, entry, request }
 
 fn history_of(entries: [Entry], set_aside: [Text] = []) -> History {
   books = books_of(entries)
-  History(gather(request(1, 1, ["CLAIMED"]), books), Set.of(set_aside), books, periods(books))
+  mine = request(1, 1, ["CLAIMED"])
+  History(gather(mine, [mine], books), Set.of(set_aside), books, periods(books))
 }
 
 fn three_years() -> List<Entry> {

@@ -1,0 +1,125 @@
+// The evidence on one claim: what's cited, what's like it, what came back and who else claims it.
+import ../deal
+import ../place
+import ../rules/advice { is_netted }
+import ../rules/dossier { Dossier, Overlap }
+import ../rules/evidence { Match }
+import ../rules/ledger { Entry }
+import ./entry_table { EntryTable }
+import ./findings
+import ./show
+import ./year_chart { YearChart }
+
+pub view Answer(dossier: Dossier) {
+  <section class="panel answer" class.recurs={dossier.history.years_with_similar > 0}>
+    <p class="eyebrow">"Was it really one time?"</p>
+    <h3>{findings.headline(dossier)}</h3>
+    <YearChart history={dossier.history}/>
+  </section>
+}
+
+pub view EvidenceLists(dossier: Dossier) {
+  evidence = dossier.evidence
+
+  <div class="lists">
+    if not evidence.recurrences.is_empty() {
+      <Part
+        title="Similar costs in other years"
+        hint={findings.usual_year(dossier)}
+        id="recurrences"
+      >
+        <EntryTable
+          label="Similar costs in other years"
+          matches={evidence.recurrences}
+          dossier={dossier}
+        />
+      </Part>
+    }
+    if not evidence.reversals.is_empty() {
+      <Part title="Reversals" hint="These credits may have undone the cost." id="reversals">
+        <EntryTable
+          label="Reversals"
+          matches={evidence.reversals.map(found => explain_reversal(found, dossier))}
+          dossier={dossier}
+        />
+      </Part>
+    }
+    if not dossier.overlaps.is_empty() {
+      <Part
+        title="Overlapping claims"
+        hint="An expense can be added back under only one claim."
+        id="overlaps"
+      >
+        for overlap in dossier.overlaps { <OverlapLine overlap={overlap}/> }
+      </Part>
+    }
+    <Cited dossier={dossier}/>
+    if not evidence.neighbors.is_empty() {
+      <Part
+        title="Similar costs in {show.priced_year()}"
+        hint="No claim cites these, so the profit already bears that much of the usual cost."
+        id="neighbors"
+      >
+        <EntryTable
+          label="Similar costs in the priced year"
+          matches={evidence.neighbors}
+          dossier={dossier}
+        />
+      </Part>
+    }
+  </div>
+}
+
+view Part(title: Str, hint: Str, children: view(), ...section) {
+  <section class="panel part" ...>
+    <hgroup><h3>{title}</h3><p>{hint}</p></hgroup>
+    children()
+  </section>
+}
+
+view Cited(dossier: Dossier) {
+  live matches =
+    dossier.evidence.cited.map(entry => Match { entry, reason: standing_of(entry, dossier) })
+
+  <Part
+    title="What the seller cites"
+    hint="Only costs of {show.priced_year()} can be added back to its profit."
+    id="cited"
+  >
+    if findings.missing(dossier) is some(sentence) { <p class="alert danger">{sentence}</p> }
+    if dossier.request.references.is_empty() {
+      <p class="alert danger">"The seller cites no entries for this claim."</p>
+    }
+    if not @matches.is_empty() {
+      <EntryTable label="Cited entries" matches={@matches} dossier={dossier} can_set_aside={false}/>
+    }
+  </Part>
+}
+
+view OverlapLine(overlap: Overlap) {
+  <p class="overlap">
+    <button class="link" on.click={place.show_claim(overlap.id)}>{overlap.title}</button>
+    " also cites {overlap.shared.join(", ")}."
+    if not overlap.held.is_empty() { " You've added back {overlap.held.join(", ")} there." }
+  </p>
+}
+
+fn explain_reversal(found: Match, dossier: Dossier) -> Match {
+  if not is_netted(found.entry, dossier.request, deal.books) { return found }
+  Match { ..found, reason: "{found.reason}. Already off the booked cost" }
+}
+
+fn standing_of(entry: Entry, dossier: Dossier) -> Text {
+  if not deal.books.is_priced(entry) { return "Booked in {show.year(deal.books.year_of(entry))}" }
+  if entry.amount <= 0 { return "Not a cost" }
+  if dossier.step.outcome.add_backs.get(entry.reference) is some(amount) {
+    return "{show.money(amount)} added back"
+  }
+
+  if dossier.overlaps.first_where(it => it.held.has(entry.reference)) is some(other) {
+    return "Added back under {other.title}"
+  }
+
+  booked = deal.books.booked(entry.reference)
+  if booked < entry.amount { "{show.money(booked)} after credits" } else { "Booked in full" }
+}

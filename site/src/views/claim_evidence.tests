@@ -1,0 +1,55 @@
+import test_tabs { css, open_tab }
+import ../helpers { column, open_claim, styles }
+
+with test_tabs
+
+test "a recurring claim is shown with each similar cost" {
+  tab = open_tab("/")
+  expect tab.is_visible("No. There are similar costs in every other year.")
+  expect tab.texts(css(".stake b")) == ["$186,000", "$1,209,000"]
+  expect column(tab, "#recurrences", 4)
+    == ["$41,000", "$53,000", "$78,000", "$63,000", "$46,000", "$72,000", "$67,000"]
+  expect tab.is_visible("$420,000 in 42 months makes $120,000 in a usual year.")
+}
+
+test "the chart has each year's total, drawn to scale" {
+  tab = open_tab("/")
+  expect tab.texts(css(".year .name")) == ["2022", "2023", "2024", "2025", "2026"]
+  expect tab.texts(css(".year .total"))
+    == ["$94,000", "$141,000", "$118,000", "$186,000", "$67,000"]
+  expect styles(tab, [
+    ".year:nth-child(2) .bar.similar",
+    ".priced .bar.claimed",
+    ".priced .bar.similar",
+    ".priced .usual",
+  ]) == ["height: 75.81%", "height: 100%", "height: 0%", "bottom: 64.52%"]
+  expect [2, 5, 10].all(month => tab.count(css(".priced .months .claimed:nth-child({month})")) == 1)
+  expect tab.count(css(".months .claimed")) == 3
+}
+
+test "a cost that came back is shown with its reversal" {
+  tab = open_tab("/")
+  open_claim(tab, 2)
+  expect tab.is_visible("It seems so. Nothing like it was found in the 4 other years.")
+  expect column(tab, "#reversals", 3) == ["Names AP-2509"]
+  expect tab.texts(css(".year:nth-child(5) .back")) == ["−$95,000"]
+
+  open_claim(tab, 5)
+  expect tab.is_visible("Not quite. There are similar costs in 1 of the 4 other years.")
+  expect column(tab, "#cited", 3) == ["$120,000 after credits"]
+}
+
+test "an overlap leads to the other claim" {
+  tab = open_tab("/")
+  open_claim(tab, 3)
+  expect tab.texts(css(".overlap")) == ["Advisers on the sale also cites AP-2506."]
+  tab.click(css(".overlap button"))
+  expect tab.texts(css("#claim-title")) == ["Advisers on the sale"]
+}
+
+test "entries that are missing, or from another year, are pointed out" {
+  tab = open_tab("/")
+  open_claim(tab, 7)
+  expect tab.is_visible("The ledger has no entry AP-2590, which the seller cites.")
+  expect column(tab, "#cited", 3) == ["Booked in 2024", "Booked in full", "Booked in full"]
+}

@@ -1,0 +1,33 @@
+// The queue, beside the claim that's being decided.
+import ../place
+import ../rules/dossier { Dossier }
+import ./claim_evidence { Answer, EvidenceLists }
+import ./queue { Queue }
+import ./show
+
+pub view ClaimsScreen() {
+  <div class="claims">
+    <Queue/>
+    if place.current is some(dossier) { <Claim dossier={dossier} key={dossier.id}/> }
+  </div>
+}
+
+view Claim(dossier: Dossier) {
+  request = dossier.request
+
+  <article aria-label={request.title}>
+    <header>
+      <h2 id="claim-title" tabindex="-1">{request.title}</h2>
+      <p class="stake">
+        "The seller claims "
+        <b>{show.money(request.asked)}</b>
+        ", which would add "
+        <b>{show.price(request.asked)}</b>
+        " to the price."
+      </p>
+      if not request.reason.is_empty() { <blockquote>"“{request.reason}”"</blockquote> }
+    </header>
+    <Answer dossier={dossier}/>
+    <EvidenceLists dossier={dossier}/>
+  </article>
+}

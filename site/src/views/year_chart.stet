@@ -1,0 +1,58 @@
+// A column for each year, over a strip that shows the months in which the money moved.
+import ../deal
+import ../rules/history { History, Totals, Year }
+import ../rules/money { Money }
+import ./show
+
+pub view YearChart(history: History) {
+  live tallest = history.years.map(year => spent(year.totals)).max() else 0
+
+  <figure class="year-chart">
+    <div class="years">
+      for year in history.years key year.period.year {
+        <Column year={year} tallest={@tallest} usual={history.usual()}/>
+      }
+    </div>
+    <figcaption>
+      <span class="key claimed">"Cited by the seller"</span>
+      <span class="key similar">"Similar costs"</span>
+      if history.years.any(year => year.totals.reversed > 0) {
+        <span class="key reversed">"Came back"</span>
+      }
+      if history.usual() > 0 {
+        <span class="key line">"A usual year, {show.money(history.usual())}"</span>
+      }
+    </figcaption>
+  </figure>
+}
+
+fn spent(totals: Totals) -> Money { totals.claimed + totals.similar }
+
+view Column(year: Year, tallest: Money, usual: Money) {
+  totals = year.totals
+
+  <div class="year" class.priced={year.period.year == deal.terms.year_end.year}>
+    <div class="plot">
+      if usual > 0 {
+        <span class="usual" style.bottom="{show.percent(usual, tallest)}%"></span>
+      }
+      <span class="total" class.zero={spent(totals) == 0}>{show.money(spent(totals))}</span>
+      <span class="bar claimed" style.height="{show.percent(totals.claimed, tallest)}%"></span>
+      <span class="bar similar" style.height="{show.percent(totals.similar, tallest)}%"></span>
+    </div>
+    <div class="months" aria-hidden="true">
+      for i, month in year.by_month key i {
+        <span
+          class.claimed={month.claimed > 0}
+          class.similar={month.similar > 0}
+          class.reversed={month.reversed > 0}
+        ></span>
+      }
+    </div>
+    <b class="name">{show.year(year.period.year)}</b>
+    if year.period.months < 12 {
+      <small>{year.period.months.with_noun("month", "months")}</small>
+    }
+    if totals.reversed > 0 { <small class="back">{show.money(-totals.reversed)}</small> }
+  </div>
+}
