@@ -18,7 +18,9 @@
 
 body { background: light-dark(#f6f3ed, #141413); }
 
-.panel { padding: 1.25rem; border: 1px solid var(--border); border-radius: var(--radius); background: var(--card); }
+h2, h3 { font-family: var(--font-heading); letter-spacing: 0; }
+
+.panel { --background: var(--card); padding: 1.25rem; border: 1px solid var(--border); border-radius: var(--radius); background: var(--card); }
 
 .eyebrow {
   margin: 0;

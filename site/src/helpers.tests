@@ -13,3 +13,13 @@ pub fn column(tab: BrowserTab, inside: Str, number: Int) -> List<Text> {
 pub fn styles(tab: BrowserTab, selectors: [Text]) -> List<Text> {
   selectors.map(selector => (tab.attribute(css(selector), "style") else "").trim_suffix(";"))
 }
+
+pub fn allow_part(tab: BrowserTab, amount: Str) {
+  tab.click("Allow part")
+  tab.type("Amount to allow", amount)
+  tab.press_in("Amount to allow", "enter")
+}
+
+pub fn worksheet(tab: BrowserTab) -> List<Text> {
+  tab.texts(css(".worksheet dt, .worksheet dd")).chunks(2).map(pair => pair.join(" "))
+}

@@ -1,9 +1,42 @@
 // Where the analyst is on the page.
 import ./deal
+import ./rules/money { Money }
 
 var chosen_id: Int? = none
 
-// The claim that's being shown.
-pub live current = deal.dossiers.first_where(it => it.id == @chosen_id) else deal.dossiers.first()
+// The claim whose form for a partial amount is open.
+var part_id: Int? = none
 
-pub fn show_claim(id: Int) { @chosen_id = id }
+live position = deal.dossiers.find_where(it => it.id == @chosen_id) else 0
+
+// The claim that's being shown.
+pub live current = deal.dossiers.get(@position)
+pub live is_entering_part = @part_id is not none and @part_id == @current?.id
+
+// The next claim that's undecided, going round to the top of the queue.
+pub live next_open = (deal.dossiers[@position..] + deal.dossiers[..@position]).first_where(
+  it => it.id != @current?.id and not it.step.is_decided()
+)?.id
+
+pub fn show_claim(id: Int) {
+  @chosen_id = id
+  @part_id = none
+}
+
+// Also takes the focus there, for when the control that was pressed is about to go.
+pub fn go_to_claim(id: Int) {
+  show_claim(id)
+  Window.focus("claim-title")
+}
+
+pub fn decide(amount: Money) {
+  deal.allow(@current?.id else return, amount)
+  @part_id = none
+}
+
+pub fn open_part() { @part_id = @current?.id }
+
+pub fn close_part() {
+  @part_id = none
+  Window.focus("allow-part")
+}

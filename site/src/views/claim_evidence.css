@@ -1,8 +1,8 @@
-.answer h3 { margin: 0.2rem 0 0.9rem; color: var(--success); font-size: 1.35rem; font-weight: 400; letter-spacing: 0; }
+.answer h3 { margin: 0.2rem 0 0.9rem; color: var(--success); font-size: 1.35rem; font-weight: 400; }
 .answer.recurs h3 { color: var(--warning); }
 
 .lists { display: grid; grid-template-columns: minmax(0, 1fr); gap: 1rem; }
 .part { display: grid; grid-template-columns: minmax(0, 1fr); gap: 0.75rem; }
-.part h3 { margin: 0; font-size: 1.1rem; letter-spacing: 0; }
+.part h3 { margin: 0; font-size: 1.1rem; }
 .part p { margin: 0; }
 hgroup p { color: var(--muted-foreground); font-size: 0.85rem; }

@@ -2,6 +2,7 @@
 import ../place
 import ../rules/dossier { Dossier }
 import ./claim_evidence { Answer, EvidenceLists }
+import ./decision { Decision }
 import ./queue { Queue }
 import ./show
 
@@ -28,6 +29,7 @@ view Claim(dossier: Dossier) {
       if not request.reason.is_empty() { <blockquote>"“{request.reason}”"</blockquote> }
     </header>
     <Answer dossier={dossier}/>
+    <Decision dossier={dossier}/>
     <EvidenceLists dossier={dossier}/>
   </article>
 }

@@ -8,14 +8,14 @@ import ./show
 pub view Queue() {
   live decided = deal.dossiers.count(dossier => dossier.step.is_decided())
 
-  <nav class="queue" aria-label="The seller's claims">
+  <section class="queue" aria-label="The seller's claims">
     <header>
       <h2 class="eyebrow">"{@decided} of {deal.dossiers.size} decided"</h2>
     </header>
     <ol>
       for dossier in deal.dossiers { <li><Item dossier={dossier}/></li> }
     </ol>
-  </nav>
+  </section>
 }
 
 view Item(dossier: Dossier) {

@@ -1,14 +1,25 @@
 // The deal's figures as text.
 import locale
 import ../deal
-import ../rules/money { Money, price_of }
+import ../files/cells
+import ../rules/money { Amount, Money, price_of }
 import ../rules/years
 
-// Cents are left out only when there are none, so that what's shown always adds up.
 pub fn money(amount: Money) -> Text {
-  decimals = if amount.units % 100 == 0 { 0 } else { 2 }
-  digits = locale.money(amount.abs(), deal.terms.currency.name.upper_ascii(), decimals: decimals)
+  digits =
+    locale.money(amount.abs(), deal.terms.currency.name.upper_ascii(), decimals: decimals(amount))
   if amount < 0 { "−{digits}" } else { digits }
+}
+
+// Cents are left out only when there are none, so that what's shown always adds up.
+fn decimals(amount: Money) -> Int {
+  if amount.units % 100 == 0 { 0 } else { 2 }
+}
+
+pub fn for_field(amount: Money) -> Text { locale.number(amount, decimals: decimals(amount)) }
+
+pub fn read_typed(text: Str) -> Amount? {
+  cells.read_amount(text, mark: if locale.decimal_mark() == "," { :comma } else { :point })
 }
 
 pub fn price(profit: Money) -> Text { money(price_of(profit, deal.terms.multiple)) }
