@@ -78,6 +78,10 @@ pub fn allow(id: Int, amount: Money) {
 
 pub fn reopen(id: Int) { change(it => it.rulings.swap_remove(id)) }
 
+pub fn count_as_evidence(id: Int, references: [Text], is_counted: Bool) {
+  change(it => it.count_as_evidence(id, references, is_counted))
+}
+
 pub fn write_note(id: Int, note: Str) {
   if @last_noted != id { @steps.record(@review) }
   @store.change(saved => saved.review.notes[id] = note)

@@ -29,3 +29,10 @@ pub data Review {
 }
 
 pub Review is Json
+
+pub fn Review.count_as_evidence(edit self, id: Int, references: [Text], is_counted: Bool) {
+  edit set_aside = @set_aside.get_or_insert(id, Set())
+  for reference in references {
+    if is_counted { set_aside.swap_remove(reference) } else { set_aside.add(reference) }
+  }
+}

@@ -53,3 +53,23 @@ test "entries that are missing, or from another year, are pointed out" {
   expect tab.is_visible("The ledger has no entry AP-2590, which the seller cites.")
   expect column(tab, "#cited", 3) == ["Booked in 2024", "Booked in full", "Booked in full"]
 }
+
+test "evidence that's set aside stops counting, but is still shown" {
+  tab = open_tab("/")
+  open_claim(tab, 5)
+  expect tab.is_visible("Follow the evidence: $102,000")
+  tab.click("Count PR-2306")
+  expect tab.is_visible("Follow the evidence: $120,000")
+  expect column(tab, "#recurrences", 4) == ["$63,000"]
+  expect tab.texts(css("#queued-5 .badge"))[0] == "Similar costs set aside"
+  tab.click("Count PR-2306")
+  expect tab.is_visible("Follow the evidence: $102,000")
+}
+
+test "setting aside a credit on a cost of the same year doesn't raise the ceiling" {
+  tab = open_tab("/")
+  open_claim(tab, 5)
+  tab.click("Count JE-2511")
+  expect tab.is_visible("Allow the most")
+  expect column(tab, "#cited", 3) == ["$120,000 after credits"]
+}

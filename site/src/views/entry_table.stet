@@ -3,6 +3,7 @@ import fields
 import locale
 import time { Date }
 import extra/data_table
+import ../deal
 import ../rules/dossier { Dossier }
 import ../rules/evidence { Match }
 import ../rules/money { Money }
@@ -13,9 +14,51 @@ Row is fields.Fields
 
 const page_size = 25
 
-// With `can_set_aside`, each row has a box that says whether it counts as evidence.
+// With `can_set_aside`, each row has a box that says whether it counts as evidence. One that
+// doesn't count is still listed.
 pub view EntryTable(label: Str, matches: [Match], dossier: Dossier, can_set_aside: Bool = true) {
-  live columns = [
+  live rows = matches.map(found => row_of(found))
+  live table =
+    data_table.table(@rows, row => row.reference, columns(can_set_aside), default_sort: "date")
+  live is_long = matches.size > page_size
+
+  fn count_found(is_counted: Bool) {
+    deal.count_as_evidence(dossier.id, @table.matching_rows().map(row => row.reference), is_counted)
+  }
+
+  <div class="entries">
+    if @is_long {
+      <div class="row">
+        <data_table.Search table={@table} label="Search {label.lower_ascii()}"/>
+        if can_set_aside {
+          <button class="ghost small end" on.click={count_found(true)}>"Count these"</button>
+          <button class="ghost small" on.click={count_found(false)}>"Set these aside"</button>
+        }
+      </div>
+    }
+    <data_table.Table table={@table} label={label}>
+      view cell(row, field) {
+        is_counted = not can_set_aside or not dossier.set_aside.has(row.reference)
+        match field {
+          "date" => "{locale.date(row.date)}"
+          "memo" => <span class="memo">{row.memo} <small>{row.source}</small></span>
+          "reason" => <span class="reason">{row.reason}</span>
+          "amount" => <span class.set-aside={not is_counted}>{show.money(row.amount)}</span>
+          else => <input
+            type="checkbox"
+            aria-label="Count {row.reference}"
+            checked={is_counted}
+            on.change={deal.count_as_evidence(dossier.id, [row.reference], checked)}
+          />
+        }
+      }
+    </data_table.Table>
+    if @is_long { <data_table.Footer table={@table}/> }
+  </div>
+}
+
+fn columns(can_set_aside: Bool) -> List<data_table.Column> {
+  var all: List<data_table.Column> = [
     data_table.column("date", "Date"),
     data_table.column("memo", "Entry", cell_class: "wrap", also_shows: ["source"]),
     data_table.column(
@@ -25,25 +68,11 @@ pub view EntryTable(label: Str, matches: [Match], dossier: Dossier, can_set_asid
     ),
     data_table.column("amount", "Amount"),
   ]
-  live rows = matches.map(found => row_of(found))
-  live table = data_table.table(@rows, row => row.reference, @columns, default_sort: "date")
+  if can_set_aside {
+    all.push(data_table.column("counts", "Counts", numeric: true, has_data: false))
+  }
 
-  <div class="entries">
-    if matches.size > page_size {
-      <data_table.Search table={@table} label="Search {label.lower_ascii()}"/>
-    }
-    <data_table.Table table={@table} label={label}>
-      view cell(row, field) {
-        match field {
-          "date" => "{locale.date(row.date)}"
-          "memo" => <span class="memo">{row.memo}<small>{row.source}</small></span>
-          "reason" => <span class="reason">{row.reason}</span>
-          else => "{show.money(row.amount)}"
-        }
-      }
-    </data_table.Table>
-    if matches.size > page_size { <data_table.Footer table={@table}/> }
-  </div>
+  all
 }
 
 fn row_of(found: Match) -> Row {
