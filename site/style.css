@@ -14,13 +14,22 @@
   --allowed: light-dark(#2f8a62, #5fc79a);
   --refused: light-dark(#c4503c, #ef8f7c);
   --highlight: #f3cf8a;
+
+  /* These are plain colors, so that they stay the same inside the dark masthead. */
+  --paper: #f6f3ed;
+  --ink: #1c1b19;
+
+  @media (prefers-color-scheme: dark) {
+    --paper: #141413;
+    --ink: #f1efea;
+  }
 }
 
-body { background: light-dark(#f6f3ed, #141413); }
+body { background: var(--paper); }
 
 h2, h3 { font-family: var(--font-heading); letter-spacing: 0; }
 
-.panel { --background: var(--card); padding: 1.25rem; border: 1px solid var(--border); border-radius: var(--radius); background: var(--card); }
+.panel { padding: 1.25rem; border: 1px solid var(--border); border-radius: var(--radius); background: var(--card); }
 
 .eyebrow {
   margin: 0;
@@ -29,3 +38,6 @@ h2, h3 { font-family: var(--font-heading); letter-spacing: 0; }
   letter-spacing: 0.06em;
   text-transform: uppercase;
 }
+
+.panel tr { --row-background: var(--card); }
+.panel thead th { background: var(--card); }

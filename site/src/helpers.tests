@@ -23,3 +23,10 @@ pub fn allow_part(tab: BrowserTab, amount: Str) {
 pub fn worksheet(tab: BrowserTab) -> List<Text> {
   tab.texts(css(".worksheet dt, .worksheet dd")).chunks(2).map(pair => pair.join(" "))
 }
+
+pub fn follow_all_evidence(tab: BrowserTab) {
+  for id in 1..=tab.count(css(".queue li")) {
+    open_claim(tab, id)
+    tab.click(css(".decision > .primary"))
+  }
+}

@@ -2,6 +2,12 @@
 import ./deal
 import ./rules/money { Money }
 
+pub table Screen | label: Str {
+  claims         | "Claims"
+  bridge         | "Bridge"
+}
+
+pub var screen = Screen.claims
 var chosen_id: Int? = none
 
 // The claim whose form for a partial amount is open.
@@ -18,7 +24,10 @@ pub live next_open = (deal.dossiers[@position..] + deal.dossiers[..@position]).f
   it => it.id != @current?.id and not it.step.is_decided()
 )?.id
 
+pub fn show_screen(next: Screen) { @screen = next }
+
 pub fn show_claim(id: Int) {
+  @screen = :claims
   @chosen_id = id
   @part_id = none
 }

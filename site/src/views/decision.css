@@ -16,5 +16,5 @@ p { margin: 0; }
 .onward { display: flex; justify-content: space-between; }
 
 @media (width >= 76rem) {
-  article > .decision { position: sticky; top: 1rem; grid-area: 1 / 2 / -1; }
+  .decision { position: sticky; top: 1rem; grid-area: 1 / 2 / -1; }
 }

@@ -109,6 +109,10 @@ view Onward(dossier: Dossier) {
       <button class="primary" on.click={place.go_to_claim(next)}>
         "Next claim" <Icon name={icons.arrow_right}/>
       </button>
+    } else {
+      <button class="primary" on.click={place.show_screen(:bridge)}>
+        "See the bridge" <Icon name={icons.arrow_right}/>
+      </button>
     }
   </div>
 }

@@ -1,5 +1,8 @@
-// What was found about a claim, in sentences.
+// What the review has found, in sentences.
+import ../deal
+import ../rules/bridge { Bridge }
 import ../rules/dossier { Dossier }
+import ../rules/money { price_of }
 import ./show
 
 // The answer to the page's question.
@@ -41,4 +44,17 @@ pub fn missing(dossier: Dossier) -> Text? {
 pub fn usual_year(dossier: Dossier) -> Text {
   history = dossier.history
   "{show.money(history.similar_total)} in {history.other_months.with_noun("month", "months")} makes {show.money(history.usual())} in a usual year."
+}
+
+pub fn conclusion(bridge: Bridge) -> Text {
+  price = price_of(bridge.defensible, deal.terms.multiple)
+  open = bridge.steps.count(step => not step.is_decided())
+  if open > 0 {
+    left = if open == 1 { "There's 1 claim" } else { "There are {open} claims" }
+    return "So far you can defend a price of {show.money(price)}. {left} to decide, worth up to {show.price(bridge.undecided())} more."
+  }
+
+  saved = price_of(bridge.sellers_figure(), deal.terms.multiple) - price
+  comparison = if saved == 0 { "the same as" } else { "{show.money(saved)} less than" }
+  "You can defend a price of {show.money(price)}, which is {comparison} the seller's."
 }

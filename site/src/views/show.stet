@@ -22,6 +22,13 @@ pub fn read_typed(text: Str) -> Amount? {
   cells.read_amount(text, mark: if locale.decimal_mark() == "," { :comma } else { :point })
 }
 
+// For an axis. It's exact, since a tick that's rounded would be in the wrong place.
+pub fn compact(amount: Money) -> Text {
+  is_round = "{amount.abs().units}".trim_end_chars(ascii_set("0")).size <= 2
+  if not is_round or amount.abs() < 1_000 { return money(amount) }
+  locale.money(amount, deal.terms.currency.name.upper_ascii(), compact: true).replace("-", "−")
+}
+
 pub fn price(profit: Money) -> Text { money(price_of(profit, deal.terms.multiple)) }
 
 pub fn multiple() -> Text { "{locale.number(deal.terms.multiple)}×" }
