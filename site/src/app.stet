@@ -4,6 +4,7 @@ import ./deal
 import ./place { Screen }
 import ./views/bridge_screen { BridgeScreen }
 import ./views/claims_screen { ClaimsScreen }
+import ./views/ledger_screen { LedgerScreen }
 import ./views/summary { Summary }
 import ./views/toolbar { Toolbar }
 
@@ -15,6 +16,7 @@ view Page() {
         match place.screen {
           :claims => <ClaimsScreen/>
           :bridge => <BridgeScreen/>
+          :ledger => <LedgerScreen/>
         }
       </tabs.Panel>
     </main>

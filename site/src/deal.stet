@@ -25,7 +25,7 @@ pub live ledger = sample.sample_ledger()
 // Searching the ledger is the slow part, so it depends on nothing that a decision changes.
 pub live terms = @review.terms
 live year_end = @terms.year_end
-live requests = @review.requests
+pub live requests = @review.requests
 pub live books = Books(@ledger, @year_end)
 pub live periods = history.periods(@books)
 live evidence = @requests.map(request => gather(request, @requests, @books))

@@ -5,6 +5,7 @@ import ./rules/money { Money }
 pub table Screen | label: Str {
   claims         | "Claims"
   bridge         | "Bridge"
+  ledger         | "Ledger"
 }
 
 pub var screen = Screen.claims

@@ -4,7 +4,7 @@ import ./findings
 import ./waterfall { Waterfall }
 
 pub view BridgeScreen() {
-  <section class="panel bridge">
+  <section class="panel screen">
     <hgroup>
       <h2>"From reported to defensible profit"</h2>
       <p id="conclusion">{findings.conclusion(deal.bridge)}</p>

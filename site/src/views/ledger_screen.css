@@ -1,0 +1,1 @@
+.link { display: block; text-align: start; }
