@@ -2,7 +2,8 @@
 .bar { display: flex; flex-wrap: wrap; align-items: center; gap: 0.25rem 1rem; padding: 0.75rem var(--gutter); }
 h1 { margin: 0; font-size: 1.3rem; font-weight: 400; letter-spacing: 0; }
 h1 em { color: var(--highlight); }
-.company { margin: 0; color: var(--muted-foreground); }
+.company { display: flex; align-items: center; gap: 0.5rem; margin: 0; font-weight: 600; }
+.company button { color: var(--muted-foreground); }
 
 main { max-width: 100rem; margin-inline: auto; padding: 1.25rem var(--gutter) 3rem; }
 main > :global([role="tabpanel"]) { padding: 0; }

@@ -1,6 +1,7 @@
 // The deal that's open, and everything that follows from it. It's saved in the browser as it
 // changes.
 import json { Json }
+import page
 import storage
 import extra/undo
 import ./rules/allowance
@@ -9,18 +10,33 @@ import ./rules/bridge { Bridge }
 import ./rules/dossier
 import ./rules/evidence { gather }
 import ./rules/history
+import ./rules/ledger { Ledger }
 import ./rules/money { Money }
-import ./rules/review { Review }
+import ./rules/review { Review, Terms }
 import ./sample/sample
 
-data Saved { review: Review }
+// A ledger can be large, so it's saved once, under a key of its own. The sample's has no key.
+data Saved { review: Review, ledger_key: Text? = none }
 Saved is Json
 
 live store =
   storage.slot("deal", Saved { review: sample.sample_review() }, on.outside_change: forget_steps())
 
+live ledgers = storage.records<Ledger>("ledgers")
+live ledger_key = @store.value.ledger_key
+
 pub live review = @store.value.review
-pub live ledger = sample.sample_ledger()
+
+pub live ledger = if @ledger_key is some(key) {
+  @ledgers.all.get(key) else Ledger()
+} else {
+  sample.sample_ledger()
+}
+
+pub live is_sample = @ledger_key is none
+pub live is_loading = @ledgers.is_loading
+pub live has_ledger = not @ledger.entries.is_empty()
+pub live has_work = not @is_sample or @review != sample.sample_review()
 
 // Searching the ledger is the slow part, so it depends on nothing that a decision changes.
 pub live terms = @review.terms
@@ -86,4 +102,23 @@ pub fn write_note(id: Int, note: Str) {
   if @last_noted != id { @steps.record(@review) }
   @store.change(saved => saved.review.notes[id] = note)
   @last_noted = id
+}
+
+// With no ledger, it's the sample's.
+pub fn start(next: Review, next_ledger: Ledger?) {
+  @store.set(Saved { review: next, ledger_key: keep_only(next_ledger) })
+  forget_steps()
+}
+
+pub fn change_terms(next: Terms, next_ledger: Ledger?) {
+  change(it => it.terms = copy next)
+  if next_ledger is not none { start(@review, next_ledger) }
+}
+
+// Saves a ledger in place of any other, and returns its key.
+fn keep_only(next: Ledger?) -> Text? {
+  for key in @ledgers.all.keys() { @ledgers.remove(key) }
+  new_key = Text(page.uuid())
+  @ledgers.set(new_key, try next)
+  new_key
 }

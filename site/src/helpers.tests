@@ -1,5 +1,5 @@
 // Steps that the page tests share.
-import test_tabs { BrowserTab, css }
+import test_tabs { BrowserTab, css, role }
 
 pub fn equation(tab: BrowserTab) -> List<Text> { tab.texts(css(".equation dd")) }
 
@@ -29,4 +29,21 @@ pub fn follow_all_evidence(tab: BrowserTab) {
     open_claim(tab, id)
     tab.click(css(".decision > .primary"))
   }
+}
+
+pub fn choose_files(tab: BrowserTab, ledger: Str, claims: Str) {
+  tab.click("Load a deal")
+  tab.add_file("ledger.csv", "text/csv", ledger.bytes)
+  tab.add_file("claims.csv", "text/csv", claims.bytes)
+  tab.drop_files(role(:group, "The ledger"), ["ledger.csv"])
+  tab.drop_files(role(:group, "The seller's claims"), ["claims.csv"])
+}
+
+// Its profit is $10,000, and its multiple is 5.
+pub fn load_deal(tab: BrowserTab, ledger: Str, claims: Str) {
+  choose_files(tab, ledger, claims)
+  tab.type("Company", "Tiny Ltd")
+  tab.type("That year's reported profit", "10,000")
+  tab.type("Multiple of profit", "5")
+  tab.click("Start the review")
 }

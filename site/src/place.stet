@@ -1,6 +1,9 @@
 // Where the analyst is on the page.
+import widgets/dialog
 import ./deal
+import ./rules/ledger { Ledger }
 import ./rules/money { Money }
+import ./rules/review { Review }
 
 pub table Screen | label: Str {
   claims         | "Claims"
@@ -8,7 +11,10 @@ pub table Screen | label: Str {
   ledger         | "Ledger"
 }
 
+pub type Form = new_deal | terms
+
 pub var screen = Screen.claims
+pub var form: Form? = none
 var chosen_id: Int? = none
 
 // The claim whose form for a partial amount is open.
@@ -49,4 +55,25 @@ pub fn open_part() { @part_id = @current?.id }
 pub fn close_part() {
   @part_id = none
   Window.focus("allow-part")
+}
+
+pub fn open_dialog(next: Form) { @form = next }
+pub fn close_dialog() { @form = none }
+
+// Replaces the deal that's open, after asking if that would lose any work.
+pub fn start_deal(review: Review, ledger: Ledger?) {
+  if deal.has_work {
+    is_sure = await dialog.confirm(
+      "Replace your review of {deal.terms.company}?",
+      detail: "This browser keeps one deal at a time, and this can't be undone.",
+      accept: "Replace it",
+      decline: "Keep it",
+      is_destructive: true,
+    )
+    if not is_sure { return }
+  }
+
+  deal.start(review, ledger)
+  close_dialog()
+  (@screen, @chosen_id, @part_id) = (:claims, none, none)
 }

@@ -1,6 +1,7 @@
 // The buttons at the top of every screen.
 import icons { Icon }
 import ../deal
+import ../place
 
 pub view Toolbar() {
   <div class="row toolbar">
@@ -21,6 +22,9 @@ pub view Toolbar() {
       on.click={deal.redo_step()}
     >
       <Icon name={icons.redo_2}/>
+    </button>
+    <button class="load" on.click={place.open_dialog(:new_deal)}>
+      <Icon name={icons.upload}/>"Load a deal"
     </button>
   </div>
 }

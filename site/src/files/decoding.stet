@@ -1,0 +1,30 @@
+// Turns a chosen file's bytes into text.
+import ./sheet { Unreadable }
+
+// Excel on Windows still saves CSV in Windows-1252, so that's assumed for whatever isn't UTF-8.
+pub fn decode(bytes: [u8]) -> Text {
+  if bytes.has(0) {
+    fail Unreadable {
+      problems: ["This isn't a CSV file. In a spreadsheet, save it as “CSV UTF-8”."],
+    }
+  }
+
+  if bytes.utf8() is some(text) { return text }
+  var text = ""
+  for byte in bytes { text.push_char(windows_char(byte)) }
+  text
+}
+
+table windows_char(byte: u8) -> Char {
+  0x80         => '€'
+  0x91 or 0x92 => '’'
+  0x93         => '“'
+  0x94         => '”'
+  0x96         => '–'
+  0x97         => '—'
+  else         => Char(byte)
+}
+
+expect decode("Café".bytes) == "Café"
+expect decode([0x43, 0x61, 0x66, 0xe9, 0x20, 0x80]) == "Café €"
+expect decode([0x50, 0x4b, 3, 4, 0]) fails Unreadable { .. }

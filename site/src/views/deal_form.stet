@@ -1,0 +1,153 @@
+// Starts a deal from two files, or changes the terms and the ledger of the one that's open.
+import browser
+import locale
+import widgets/dialog
+import ../deal
+import ../files/cells { DateOrder }
+import ../files/reading { LedgerFile }
+import ../place
+import ../rules/ledger { Ledger }
+import ../rules/requests { Request }
+import ../rules/review { Review }
+import ../sample/sample
+import ./file_slot { FileSlot, Reading }
+import ./terms_fields { Incomplete, TermsDraft, TermsFields, year_choices }
+
+pub view DealForm(is_new: Bool) {
+  var draft = if is_new { TermsDraft {} } else { TermsDraft.from(deal.terms) }
+  var ledger_text: Text? = none
+  var claims_text: Text? = none
+  var order = if locale.is_month_first() { DateOrder.month_first } else { :day_first }
+  var problem: Text? = none
+
+  live ledger_file = try_ledger(@ledger_text, @order)
+  live claims_file = try_claims(@claims_text)
+  live new_ledger = @ledger_file.value()?.ledger
+  live ledger = @new_ledger else if is_new { Ledger() } else { deal.ledger }
+  live requests = if is_new { @claims_file.value() else [] } else { deal.requests }
+  live last_month = @draft.last_month
+  live picked_year = @draft.year
+  live choices = year_choices(@ledger, @requests, @last_month, @picked_year)
+
+  action submit() {
+    skip if running
+
+    @problem = none
+    if @ledger_file is :refused(_) or @claims_file is :refused(_) {
+      @problem = "Mend the file that wasn't loaded, and choose it again."
+      return
+    }
+
+    terms = @draft.finish(@choices) catch e {
+      @problem = e.sentence
+      return
+    }
+
+    if is_new {
+      await place.start_deal(Review { terms, requests: @requests }, @new_ledger)
+    } else {
+      deal.change_terms(terms, @new_ledger)
+      place.close_dialog()
+    }
+  }
+
+  title = if is_new { "Load a deal" } else { "Terms and ledger" }
+
+  <dialog.AlertDialog class="deal-form" aria-label={title} on.close={place.close_dialog()}>
+    <form on.submit={submit()}>
+      <hgroup>
+        <h2>{title}</h2>
+        <p>
+          if is_new {
+            "The files are read in this browser, and sent nowhere."
+          } else {
+            "Your decisions are kept. Any that no longer fit the books are marked to decide again."
+          }
+        </p>
+      </hgroup>
+      <div class="slots">
+        <FileSlot
+          title="The ledger"
+          summary={describe_ledger(@ledger)}
+          problems={@ledger_file.problems()}
+          on.text={@ledger_text = value}
+        >
+          "Drop a CSV file of several years' expenses, with columns for reference, date, account, vendor, memo and amount. "
+          <Example name="expenses.csv" text={sample.expenses_csv}/>
+        </FileSlot>
+        if is_new {
+          <FileSlot
+            title="The seller's claims"
+            summary={describe_claims(@requests, @ledger)}
+            problems={@claims_file.problems()}
+            on.text={@claims_text = value}
+          >
+            "Drop a CSV file with columns for claim, amount, entries and reason, or add the claims by hand later. "
+            <Example name="claims.csv" text={sample.claims_csv}/>
+          </FileSlot>
+        }
+      </div>
+      if @ledger_file.value()?.is_order_in_doubt == true {
+        <label>
+          "In this ledger, 03/04/2025 means"
+          <select value={edit @order}>
+            <option value="month_first">"March 4"</option>
+            <option value="day_first">"3 April"</option>
+          </select>
+        </label>
+      }
+      <TermsFields draft={edit @draft} choices={@choices}/>
+      if @problem is some(sentence) {
+        <p class="alert danger" role="alert" id="form-problem">{sentence}</p>
+      }
+      <footer>
+        <button type="button" on.click={place.close_dialog()}>"Cancel"</button>
+        <button class="primary">
+          if is_new { "Start the review" } else { "Save" }
+        </button>
+      </footer>
+    </form>
+  </dialog.AlertDialog>
+}
+
+view Example(name: Str, text: Str) {
+  <button
+    type="button"
+    class="link"
+    aria-label="Download an example, {name}"
+    on.click={Files.download(File([text], name))}
+  >
+    "Download an example"
+  </button>
+}
+
+fn try_ledger(text: Text?, order: DateOrder) -> Reading<LedgerFile> {
+  :read(reading.read_ledger(text else return :nothing, order) catch e {
+    return :refused(e.problems)
+  })
+}
+
+fn try_claims(text: Text?) -> Reading<List<Request>> {
+  :read(reading.read_requests(text else return :nothing) catch e { return :refused(e.problems) })
+}
+
+fn describe_ledger(ledger: Ledger) -> Text? {
+  dates = ledger.entries.map((_, entry) => entry.date)
+  span = "from {locale.date(try dates.min())} to {locale.date(try dates.max())}"
+  is_upside_down = ledger.entries.count((_, entry) => entry.amount < 0) * 2 > dates.size
+  warning = if is_upside_down {
+    " Most are negative, and will be taken as credits. Costs should be positive."
+  } else {
+    ""
+  }
+
+  "{dates.size.with_noun("entry", "entries")}, {span}.{warning}"
+}
+
+fn describe_claims(requests: [Request], ledger: Ledger) -> Text? {
+  if requests.is_empty() { return none }
+  count = requests.size.with_noun("claim", "claims")
+  missing = requests.sum(request => request.references.count(it => not ledger.entries.has(it)))
+  if missing == 0 or ledger.entries.is_empty() { return "{count}." }
+  "{count}, citing {missing.with_noun("entry", "entries")} that the ledger doesn't have."
+}

@@ -1,0 +1,118 @@
+import test_tabs { BrowserTab, css, open_tab, role, wait }
+import ../helpers { choose_files, column, equation, load_deal, open_claim }
+
+with test_tabs
+
+const header = "Ref,Date,Account,Vendor,Memo,Amount\n"
+
+const roof = header
+  + "A,2023-08-01,Repairs,Tiles Ltd,Roof,400\nB,2024-08-01,Repairs,Tiles Ltd,Roof,1000\nC,2025-06-30,Rent,Landlord,Rent,5\n"
+
+const roof_claim = "Claim,Amount,Entries\nNew roof,1000,b\n"
+
+fn problem(tab: BrowserTab) -> List<Text> { tab.texts(css("#form-problem")) }
+
+test "a deal of one's own is loaded, priced and kept" {
+  tab = open_tab("/")
+  choose_files(tab, roof, roof_claim)
+  expect tab.texts(css(".found")) == ["3 entries, from Aug 1, 2023 to Jun 30, 2025.", "1 claim."]
+  expect tab.value("Year being priced") == "2024"
+  tab.type("Years end in", "June")
+  expect tab.value("Year being priced") == "2025"
+  tab.type("Company", "Tiny Ltd")
+  tab.type("Currency", "GBP")
+  tab.type("That year's reported profit", "(250)")
+  tab.type("Multiple of profit", "4.25")
+  tab.click("Start the review")
+  expect tab.is_visible("Reported profit, FY2025")
+  tab.click("Follow the evidence: £600")
+
+  wait(1s)
+  tab.reload()
+  expect equation(tab) == ["−£250", "£600", "£350", "£1,487.50"]
+  expect tab.texts(css(".year .name")) == ["FY2024", "FY2025"]
+}
+
+test "a form that's half filled says what's missing, and changes nothing" {
+  tab = open_tab("/")
+  tab.click("Load a deal")
+  tab.click("Start the review")
+  expect problem(tab) == ["Enter the company's name."]
+  tab.type("Company", "Tiny")
+  tab.type("That year's reported profit", "5")
+  tab.type("Multiple of profit", "5")
+  tab.click("Start the review")
+  expect problem(tab) == ["Choose the ledger's file."]
+  tab.click("Cancel")
+  expect equation(tab)[0] == "$2,840,000"
+}
+
+test "a bad file is refused, with its lines" {
+  tab = open_tab("/")
+  choose_files(tab, header + "A,someday,,,,1", "PK\u{0}")
+  expect tab.texts(css(".problems p")) == [
+    "Line 2 has “someday” where a date should be.",
+    "This isn't a CSV file. In a spreadsheet, save it as “CSV UTF-8”.",
+  ]
+  tab.click("Start the review")
+  expect problem(tab) == ["Mend the file that wasn't loaded, and choose it again."]
+}
+
+test "the analyst is asked about dates that could go either way" {
+  tab = open_tab("/")
+  choose_files(tab, header + "B,01/02/2025,,,,1", roof_claim)
+  expect tab.texts(css(".found"))[0] == "1 entry, from Jan 2, 2025 to Jan 2, 2025."
+  tab.type("In this ledger, 03/04/2025 means", "3 April")
+  expect tab.texts(css(".found"))[0] == "1 entry, from Feb 1, 2025 to Feb 1, 2025."
+}
+
+test "work isn't replaced without asking" {
+  tab = open_tab("/")
+  tab.click("Allow all")
+  load_deal(tab, roof, roof_claim)
+  tab.click("Keep it")
+  expect equation(tab)[1] == "$186,000"
+  tab.click("Start the review")
+  tab.click("Replace it")
+  expect equation(tab) == ["$10,000", "$0", "$10,000", "$50,000"] and tab.is_disabled("Undo")
+}
+
+test "pricing another year takes back what was allowed, until that's undone" {
+  tab = open_tab("/")
+  tab.click("Allow all")
+  tab.click("Edit the terms")
+  tab.type("Year being priced", "2024")
+  tab.click("Save")
+  expect equation(tab)[1] == "$0" and tab.texts(css("#queued-1 .verdict")) == ["Decide again"]
+  expect tab.is_disabled("Allow all")
+  tab.click("Undo")
+  expect equation(tab)[1] == "$186,000"
+}
+
+test "a corrected ledger takes back an allowance that it can't bear" {
+  tab = open_tab("/")
+  load_deal(tab, roof, roof_claim)
+  tab.click("Allow all")
+  tab.click("Edit the terms")
+  tab.add_file("new.csv", "text/csv", roof.replace("1000", "999").bytes)
+  tab.drop_files(role(:group, "The ledger"), ["new.csv"])
+  tab.click("Save")
+  expect equation(tab)[1] == "$0"
+  tab.click("Allow the most")
+  expect equation(tab)[1] == "$999"
+}
+
+test "hundreds of routine payments can be set aside at once" {
+  tab = open_tab("/")
+  routine = List.filled_by(200, n => "P{n},2024-01-15,Wages,Paywell,Payroll,100\n").join("")
+  load_deal(
+    tab,
+    "{header}{routine}OLD,2024-05-01,Wages,Paywell,Bonus,70\nB,2025-05-01,Wages,Paywell,Bonus,1000",
+    roof_claim,
+  )
+  expect tab.is_visible("Follow the evidence: refuse")
+  tab.type(css("#recurrences input[type=search]"), "payroll")
+  wait(1s)
+  tab.click("Set these aside")
+  expect tab.is_visible("Follow the evidence: $930")
+}

@@ -1,0 +1,5 @@
+.sample { max-width: none; margin: 0 0 1.1rem; padding: 0.55rem 0.85rem; border-radius: var(--radius); background: var(--selected); }
+
+@media print {
+  .sample { display: none; }
+}

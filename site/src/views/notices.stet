@@ -1,0 +1,22 @@
+// What's said above the screens, or in their place, about the deal that's open.
+import ../deal
+import ../place
+
+pub view SampleNotice() {
+  <p class="sample">
+    <b>"This is an invented deal to try. "</b>
+    "Its price is a multiple of profit, and the seller wants costs added back to that profit because they'll “never happen again”. Check each against the books, and decide."
+  </p>
+}
+
+pub view NoLedger() {
+  if deal.is_loading {
+    <p class="empty" aria-busy="true">"Opening the ledger…"</p>
+  } else {
+    <div class="empty">
+      <h2>"This browser no longer has the ledger"</h2>
+      <p>"Your decisions are safe, and will count again once you've loaded it."</p>
+      <button class="primary" on.click={place.open_dialog(:terms)}>"Load the ledger again"</button>
+    </div>
+  }
+}

@@ -1,0 +1,7 @@
+.fields { display: grid; grid-template-columns: repeat(3, minmax(0, 1fr)); gap: 0.85rem; }
+.long { grid-column: span 2; }
+label { margin: 0; }
+
+@media (width < 34rem) {
+  .fields { grid-template-columns: repeat(2, minmax(0, 1fr)); }
+}
