@@ -1,10 +1,12 @@
 import icons { Icon }
 import widgets/dialog
 import widgets/tabs
+import widgets/toasts
 import widgets/tooltips
 import ./deal
 import ./place { Screen }
 import ./views/bridge_screen { BridgeScreen }
+import ./views/claim_form { ClaimForm }
 import ./views/claims_screen { ClaimsScreen }
 import ./views/deal_form { DealForm }
 import ./views/ledger_screen { LedgerScreen }
@@ -22,9 +24,11 @@ view Page() {
     match place.form {
       some(:new_deal) => <DealForm is_new={true}/>
       some(:terms) => <DealForm is_new={false}/>
+      some(:request(existing)) => <ClaimForm existing={existing} key={existing?.id}/>
       none => {}
     }
     <dialog.ConfirmDialog/>
+    <toasts.ToastList/>
     <tooltips.Tooltips/>
   </div>
 }

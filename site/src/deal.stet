@@ -12,6 +12,7 @@ import ./rules/evidence { gather }
 import ./rules/history
 import ./rules/ledger { Ledger }
 import ./rules/money { Money }
+import ./rules/requests { Request }
 import ./rules/review { Review, Terms }
 import ./sample/sample
 
@@ -93,6 +94,10 @@ pub fn allow(id: Int, amount: Money) {
 }
 
 pub fn reopen(id: Int) { change(it => it.rulings.swap_remove(id)) }
+
+pub fn put_request(request: Request) { change(it => it.put(request)) }
+
+pub fn remove_request(id: Int) { change(it => it.remove(id)) }
 
 pub fn count_as_evidence(id: Int, references: [Text], is_counted: Bool) {
   change(it => it.count_as_evidence(id, references, is_counted))

@@ -3,6 +3,7 @@ import widgets/dialog
 import ./deal
 import ./rules/ledger { Ledger }
 import ./rules/money { Money }
+import ./rules/requests { Request }
 import ./rules/review { Review }
 
 pub table Screen | label: Str {
@@ -11,7 +12,7 @@ pub table Screen | label: Str {
   ledger         | "Ledger"
 }
 
-pub type Form = new_deal | terms
+pub type Form = new_deal | terms | request(Request?)
 
 pub var screen = Screen.claims
 pub var form: Form? = none

@@ -30,6 +30,25 @@ pub data Review {
 
 pub Review is Json
 
+pub fn Review.next_id(self) -> Int { (@requests.map(request => request.id).max() else 0) + 1 }
+
+// Replaces the claim that has this id, or else adds it to the end of the queue.
+pub fn Review.put(edit self, request: Request) {
+  if @requests.find_where(other => other.id == request.id) is some(at) {
+    @requests[at] = request
+  } else {
+    @requests.push(request)
+  }
+}
+
+// Its id may be used again, so nothing can be left under it.
+pub fn Review.remove(edit self, id: Int) {
+  @requests.retain(request => request.id != id)
+  @rulings.swap_remove(id)
+  @notes.swap_remove(id)
+  @set_aside.swap_remove(id)
+}
+
 pub fn Review.count_as_evidence(edit self, id: Int, references: [Text], is_counted: Bool) {
   edit set_aside = @set_aside.get_or_insert(id, Set())
   for reference in references {

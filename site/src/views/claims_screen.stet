@@ -1,4 +1,5 @@
 // The queue, beside the claim that's being decided.
+import icons { Icon }
 import ../place
 import ../rules/dossier { Dossier }
 import ./claim_evidence { Answer, EvidenceLists }
@@ -9,7 +10,16 @@ import ./show
 pub view ClaimsScreen() {
   <div class="claims">
     <Queue/>
-    if place.current is some(dossier) { <Claim dossier={dossier} key={dossier.id}/> }
+    if place.current is some(dossier) {
+      <Claim dossier={dossier} key={dossier.id}/>
+    } else {
+      <div class="empty">
+        <h2>"No claims yet"</h2>
+        <p>
+          "Add each cost that the seller calls exceptional, and it's tested against the ledger."
+        </p>
+      </div>
+    }
   </div>
 }
 
@@ -18,7 +28,17 @@ view Claim(dossier: Dossier) {
 
   <article aria-label={request.title}>
     <header>
-      <h2 id="claim-title" tabindex="-1">{request.title}</h2>
+      <div class="title">
+        <h2 id="claim-title" tabindex="-1">{request.title}</h2>
+        <button
+          class="ghost icon small"
+          aria-label="Edit the claim"
+          data-tip="Edit the claim"
+          on.click={place.open_dialog(:request(request))}
+        >
+          <Icon name={icons.pencil}/>
+        </button>
+      </div>
       <p class="stake">
         "The seller claims "
         <b>{show.money(request.asked)}</b>

@@ -1,4 +1,5 @@
 // The list of the seller's claims.
+import icons { Icon }
 import ../deal
 import ../place
 import ../rules/dossier { Dossier }
@@ -11,6 +12,9 @@ pub view Queue() {
   <section class="queue" aria-label="The seller's claims">
     <header>
       <h2 class="eyebrow">"{@decided} of {deal.dossiers.size} decided"</h2>
+      <button class="ghost small" on.click={place.open_dialog(:request(none))}>
+        <Icon name={icons.plus}/>"Add a claim"
+      </button>
     </header>
     <ol>
       for dossier in deal.dossiers { <li><Item dossier={dossier}/></li> }

@@ -1,0 +1,145 @@
+// Adds a claim by hand, or changes one. Sellers' lists often lack references, which are found here.
+import locale
+import text_search
+import widgets/combobox { MultiSelect, Option }
+import widgets/dialog
+import widgets/toasts
+import ../deal
+import ../place
+import ../rules/ledger { Entry }
+import ../rules/money { Positive }
+import ../rules/requests { Request }
+import ./show
+
+const most_options = 30
+
+pub view ClaimForm(existing: Request?) {
+  var title = Text(existing?.title else "")
+  var reason = Text(existing?.reason else "")
+  var asked = existing.map(request => show.for_field(request.asked)) else ""
+  var references = existing?.references.keys() else []
+  var problem: Text? = none
+
+  live booked = @references.sum(reference => deal.books.booked(reference))
+
+  fn submit() {
+    if @title.is_blank() {
+      @problem = "Give the claim a title."
+      return
+    }
+
+    amount = Positive.of(
+      if @asked.is_blank() { @booked } else { show.read_typed(@asked) else 0 }
+    ) else {
+      @problem = "Enter the amount claimed, which has to be above zero."
+      return
+    }
+
+    id = existing?.id else deal.review.next_id()
+    deal.put_request(Request {
+      id,
+      title: @title.trim(),
+      reason: @reason.trim(),
+      asked: amount,
+      references: Set.of(@references),
+    })
+
+    place.close_dialog()
+    place.show_claim(id)
+  }
+
+  fn remove(request: Request) {
+    deal.remove_request(request.id)
+    place.close_dialog()
+    toasts.show("Removed “{request.title}”. Undo brings it back.")
+  }
+
+  heading = if existing is none { "Add a claim" } else { "Edit the claim" }
+
+  <dialog.AlertDialog class="claim-form" aria-label={heading} on.close={place.close_dialog()}>
+    <form on.submit={submit()}>
+      <h2>{heading}</h2>
+      <label>"Title" <input autocomplete="off" value={edit @title}/></label>
+      <div class="picker">
+        <label for="entries">"Ledger entries"</label>
+        <EntryPicker references={edit @references}/>
+        <small class="muted" id="picked-total">
+          "These cost {show.money(@booked)} in {show.priced_year()}."
+        </small>
+      </div>
+      <label>
+        "Amount claimed"
+        <input
+          inputmode="decimal"
+          autocomplete="off"
+          placeholder={show.for_field(@booked)}
+          value={edit @asked}
+        />
+      </label>
+      <label>"The seller's reason" <textarea rows="2" value={edit @reason}></textarea></label>
+      if @problem is some(sentence) { <p class="alert danger" role="alert">{sentence}</p> }
+      <footer>
+        if existing is some(request) {
+          <button type="button" class="ghost danger remove" on.click={remove(request)}>
+            "Remove the claim"
+          </button>
+        }
+        <button type="button" on.click={place.close_dialog()}>"Cancel"</button>
+        <button class="primary">"Save"</button>
+      </footer>
+    </form>
+  </dialog.AlertDialog>
+}
+
+view EntryPicker(edit references: List<Text>) {
+  var typed = ""
+  live searchable = priced_first().map(
+    entry => (
+      entry.reference,
+      text_search.fold("{entry.reference} {entry.memo} {entry.vendor} {entry.account}"),
+    )
+  )
+  live options = search(@searchable, @typed)
+
+  <MultiSelect
+    id="entries"
+    placeholder="Search by reference, memo or vendor"
+    chosen={@references.map(reference => option_for(reference))}
+    options={@options}
+    no_options="No entry matches."
+    on.search={@typed = value}
+    on.change={@references = value.map(option => option.value)}
+  >
+    view row(option) {
+      if deal.ledger.entries.get(option.value) is some(entry) {
+        <span class="option">
+          <span>
+            {entry.memo} <small>
+              "{entry.reference} · {locale.date(entry.date)} · {entry.vendor}"
+            </small>
+          </span>
+          {show.money(entry.amount)}
+        </span>
+      }
+    }
+  </MultiSelect>
+}
+
+fn option_for(reference: Str) -> Option { Option { value: reference, label: reference } }
+
+fn priced_first() -> List<Entry> {
+  deal.ledger.entries.values().sorted_by(entry => not deal.books.is_priced(entry))
+}
+
+// `searchable` has each entry's reference and its folded text.
+fn search(searchable: [(Text, Text)], typed: Str) -> List<Option> {
+  folded = text_search.fold(typed)
+  words = folded.words().list()
+  var found = List<Option>()
+  for (reference, text) in searchable {
+    if found.size == most_options { break }
+    if words.all(word => text.contains(word)) { found.push(option_for(reference)) }
+  }
+
+  found
+}

@@ -1,0 +1,60 @@
+import test_tabs { BrowserTab, css, open_tab, wait }
+import ../helpers { equation, open_claim }
+
+with test_tabs
+
+fn pick_entry(tab: BrowserTab, search: Str) {
+  tab.type("Ledger entries", search)
+  wait(1s)
+  tab.click(css("[role=option]"))
+}
+
+test "a claim that's added by hand is tested like any other" {
+  tab = open_tab("/")
+  tab.click("Add a claim")
+  tab.type("Title", "December haulage")
+  pick_entry(tab, "redline fr-2512")
+  expect tab.texts(css("#picked-total")) == ["These cost $73,600 in 2025."]
+  tab.click("Save")
+  expect tab.texts(css("#queued-9 .asked, #queued-9 .badge"))
+    == ["$73,600", "Similar in 4 other years"]
+  expect tab.texts(css("#claim-title")) == ["December haulage"]
+}
+
+test "a claim needs a title and an amount" {
+  tab = open_tab("/")
+  tab.click("Add a claim")
+  tab.click("Save")
+  expect tab.is_visible("Give the claim a title.")
+  tab.type("Title", "Something")
+  tab.type("Amount claimed", each("", "0", "-4", "some"))
+  tab.click("Save")
+  expect tab.is_visible("Enter the amount claimed, which has to be above zero.")
+  tab.click("Cancel")
+  expect tab.is_visible("0 of 8 decided")
+}
+
+test "lowering a claim below what was allowed takes the allowance back" {
+  tab = open_tab("/")
+  tab.click("Allow all")
+  tab.click("Edit the claim")
+  tab.type("Amount claimed", "100,000")
+  tab.click("Save")
+  expect equation(tab)[1] == "$0" and tab.texts(css("#queued-1 .verdict")) == ["Decide again"]
+}
+
+test "a removed claim frees its entries, and leaves nothing to the next one" {
+  tab = open_tab("/")
+  open_claim(tab, 8)
+  tab.click("Allow all")
+  tab.type("Your reasoning", "Fair")
+  tab.click("Edit the claim")
+  tab.click("Remove the claim")
+  expect equation(tab)[1] == "$0"
+
+  tab.click("Add a claim")
+  tab.type("Title", "Party")
+  pick_entry(tab, "boathouse")
+  tab.click("Save")
+  expect tab.value("Your reasoning") == "" and tab.is_visible("Follow the evidence: $38,200")
+}
