@@ -46,3 +46,7 @@ h2, h3 { font-family: var(--font-heading); letter-spacing: 0; }
 .screen { display: grid; grid-template-columns: minmax(0, 1fr); gap: 1rem; padding: var(--gutter); }
 .screen > hgroup h2 { margin: 0; font-size: 1.75rem; }
 .screen > hgroup p { margin: 0.25rem 0 0; color: var(--muted-foreground); font-size: 1.05rem; }
+
+@media print {
+  :root { --font-size: 12px; --paper: white; }
+}

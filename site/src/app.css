@@ -11,3 +11,8 @@ main > :global([role="tabpanel"]) { padding: 0; }
 .screens { gap: 0.15rem; padding-inline: var(--gutter); border: 0; box-shadow: none; }
 .screens :global([role="tab"]) { margin: 0; padding: 0.5rem 1.1rem; border: 0; border-radius: var(--radius) var(--radius) 0 0; box-shadow: none; font-weight: 600; }
 .screens :global([aria-selected="true"]) { background: var(--paper); color: var(--ink); }
+
+@media print {
+  .masthead { display: none; }
+  main { padding: 0; }
+}

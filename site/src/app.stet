@@ -10,6 +10,7 @@ import ./views/claim_form { ClaimForm }
 import ./views/claims_screen { ClaimsScreen }
 import ./views/deal_form { DealForm }
 import ./views/ledger_screen { LedgerScreen }
+import ./views/memo { Memo }
 import ./views/notices { NoLedger, SampleNotice }
 import ./views/summary { Summary }
 import ./views/toolbar { Toolbar }
@@ -38,6 +39,7 @@ view CurrentScreen() {
     match place.screen {
       :claims => <ClaimsScreen/>
       :bridge => <BridgeScreen/>
+      :memo => <Memo/>
       :ledger => <LedgerScreen/>
     }
   </tabs.Panel>

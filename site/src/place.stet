@@ -9,6 +9,7 @@ import ./rules/review { Review }
 pub table Screen | label: Str {
   claims         | "Claims"
   bridge         | "Bridge"
+  memo           | "Memo"
   ledger         | "Ledger"
 }
 

@@ -1,4 +1,5 @@
 // What the review has found, in sentences.
+import locale
 import ../deal
 import ../rules/bridge { Bridge }
 import ../rules/dossier { Dossier }
@@ -44,6 +45,12 @@ pub fn missing(dossier: Dossier) -> Text? {
 pub fn usual_year(dossier: Dossier) -> Text {
   history = dossier.history
   "{show.money(history.similar_total)} in {history.other_months.with_noun("month", "months")} makes {show.money(history.usual())} in a usual year."
+}
+
+pub fn added_back(dossier: Dossier) -> Text {
+  parts =
+    dossier.step.outcome.add_backs.map((reference, amount) => "{reference} ({show.money(amount)})")
+  "{show.money(dossier.allowed())}, from {locale.list(parts)}."
 }
 
 pub fn conclusion(bridge: Bridge) -> Text {

@@ -1,0 +1,84 @@
+// The review as a document, to print or to send across the table.
+import browser
+import icons { Icon }
+import locale
+import ../deal
+import ../files/schedule
+import ../rules/dossier { Dossier }
+import ../rules/evidence { Match }
+import ./findings
+import ./flags { VerdictLabel }
+import ./show
+import ./waterfall { Waterfall }
+import ./worksheet { Worksheet }
+import ./year_chart { YearChart }
+
+pub view Memo() {
+  <div class="memo-page">
+    <div class="row buttons">
+      <button on.click={download_schedule()}>
+        <Icon name={icons.download}/>"Download the schedule"
+      </button>
+      <button class="primary" on.click={Window.print()}><Icon name={icons.printer}/>"Print"</button>
+    </div>
+    <article class="panel screen">
+      <hgroup>
+        <h2>"{deal.terms.company}: adjustments to the profit of {show.priced_year()}"</h2>
+        <p>{findings.conclusion(deal.bridge)}</p>
+      </hgroup>
+      <Waterfall/>
+      for dossier in deal.dossiers { <Finding dossier={dossier}/> }
+    </article>
+  </div>
+}
+
+fn download_schedule() {
+  text = schedule.write(deal.bridge, deal.dossiers, deal.terms.multiple)
+  Files.download(File([text], "{deal.terms.company} adjustments.csv"))
+}
+
+view Finding(dossier: Dossier) {
+  <section class="finding" id="finding-{dossier.id}">
+    <div class="together">
+      <header><h3>{dossier.request.title}</h3><VerdictLabel verdict={dossier.verdict()}/></header>
+      <div class="sides">
+        <div class="words">
+          if not dossier.request.reason.is_empty() {
+            <p><b>"The seller says: "</b>"“{dossier.request.reason}”"</p>
+          }
+          <p><b>"One time? "</b>{findings.headline(dossier)}</p>
+          <Worksheet dossier={dossier}/>
+          if dossier.allowed() > 0 {
+            <p class="added"><b>"Added back: "</b>{findings.added_back(dossier)}</p>
+          }
+          if not dossier.note.is_blank() { <p class="note"><b>"Reasoning: "</b>{dossier.note}</p> }
+        </div>
+        <YearChart history={dossier.history}/>
+      </div>
+    </div>
+    if findings.missing(dossier) is some(sentence) { <p>{sentence}</p> }
+    for overlap in dossier.overlaps {
+      <p>"“{overlap.title}” also cites {overlap.shared.join(", ")}."</p>
+    }
+    <Exhibit
+      title="Similar costs in other years"
+      matches={dossier.evidence.recurrences}
+      set_aside={dossier.set_aside}
+    />
+    <Exhibit title="Reversals" matches={dossier.evidence.reversals} set_aside={dossier.set_aside}/>
+  </section>
+}
+
+view Exhibit(title: Str, matches: [Match], set_aside: Set<Text>) {
+  if matches.is_empty() { return }
+  <h4 class="eyebrow">{title}</h4>
+  <ul>
+    for entry in matches.map(found => found.entry).sorted_by(it => it.date) {
+      remark = if set_aside.has(entry.reference) { " (set aside)" } else { "" }
+      <li>
+        <span>"{locale.date(entry.date)} · {entry.reference} · {entry.memo}{remark}"</span>
+        <span class="amount">{show.money(entry.amount)}</span>
+      </li>
+    }
+  </ul>
+}
