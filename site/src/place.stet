@@ -67,7 +67,7 @@ pub fn start_deal(review: Review, ledger: Ledger?) {
   if deal.has_work {
     is_sure = await dialog.confirm(
       "Replace your review of {deal.terms.company}?",
-      detail: "This browser keeps one deal at a time, and this can't be undone.",
+      detail: "This browser keeps one deal at a time. To keep this one, first choose More, and save it to a file.",
       accept: "Replace it",
       decline: "Keep it",
       is_destructive: true,

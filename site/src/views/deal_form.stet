@@ -11,6 +11,7 @@ import ../rules/requests { Request }
 import ../rules/review { Review }
 import ../sample/sample
 import ./file_slot { FileSlot, Reading }
+import ./saved_reviews { OpenSavedButton }
 import ./terms_fields { Incomplete, TermsDraft, TermsFields, year_choices }
 
 pub view DealForm(is_new: Bool) {
@@ -101,6 +102,7 @@ pub view DealForm(is_new: Bool) {
         <p class="alert danger" role="alert" id="form-problem">{sentence}</p>
       }
       <footer>
+        if is_new { <OpenSavedButton/> }
         <button type="button" on.click={place.close_dialog()}>"Cancel"</button>
         <button class="primary">
           if is_new { "Start the review" } else { "Save" }

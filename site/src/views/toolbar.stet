@@ -1,7 +1,10 @@
 // The buttons at the top of every screen.
 import icons { Icon }
+import widgets/menus
 import ../deal
 import ../place
+import ../sample/sample
+import ./saved_reviews
 
 pub view Toolbar() {
   <div class="row toolbar">
@@ -23,8 +26,21 @@ pub view Toolbar() {
     >
       <Icon name={icons.redo_2}/>
     </button>
+    <menus.Menu class="ghost icon" aria-label="More">
+      view label() { <Icon name={icons.ellipsis}/> }
+      <menus.MenuItem disabled={not deal.has_ledger} on.click={saved_reviews.save_to_file()}>
+        "Save the review to a file"
+      </menus.MenuItem>
+      <menus.MenuItem on.click={start_sample()}>"Start the sample again"</menus.MenuItem>
+    </menus.Menu>
     <button class="load" on.click={place.open_dialog(:new_deal)}>
       <Icon name={icons.upload}/>"Load a deal"
     </button>
   </div>
+}
+
+action start_sample() {
+  skip if running
+
+  await place.start_deal(sample.sample_review(), none)
 }

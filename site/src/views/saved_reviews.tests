@@ -1,0 +1,65 @@
+import test_tabs { BrowserTab, css, open_tab }
+import ../helpers { equation, open_claim }
+
+with test_tabs
+
+fn saved_file(tab: BrowserTab) -> Text {
+  tab.click("More")
+  tab.click("Save the review to a file")
+  tab.downloads()[0].text()
+}
+
+fn open_elsewhere(text: Str) -> BrowserTab {
+  tab = open_tab("/", browser: "colleague")
+  tab.click("Load a deal")
+  tab.add_file("saved.json", "application/json", text.bytes)
+  tab.type(css("footer input[type=file]"), "saved.json")
+  tab
+}
+
+test "a saved review opens in another browser" {
+  tab = open_tab("/")
+  tab.click("Follow the evidence: $66,000")
+  tab.type("Your reasoning", "Recurs")
+  other = open_elsewhere(saved_file(tab))
+  expect equation(other)[1] == "$66,000" and other.value("Your reasoning") == "Recurs"
+}
+
+test "a file that's been edited to add an invoice back twice doesn't" {
+  tab = open_tab("/")
+  open_claim(tab, 3)
+  tab.click("Allow all")
+  open_claim(tab, 4)
+  tab.click("Allow the most")
+  other = open_elsewhere(saved_file(tab).replace(`{"AP-2510":54000.00}`, `{"AP-2506":42000.00}`))
+  expect equation(other)[1] == "$148,500"
+  expect other.texts(css("#queued-4 .verdict")) == ["Decide again"]
+}
+
+test "any other file is refused" {
+  tab = open_elsewhere("[1, 2]")
+  expect tab.is_visible("saved.json isn't a review that was saved from this page.")
+}
+
+test "a deal whose ledger has gone keeps its decisions until that's loaded again" {
+  tab = open_tab("/")
+  tab.click("Allow all")
+  saved = tab.stored(:local, "deal") else panic("the decision was saved")
+  tab.store(:local, "deal", saved.replace_first(`{"review"`, `{"ledger_key":"gone","review"`))
+  expect tab.is_visible("This browser no longer has the ledger")
+  tab.click("Load the ledger again")
+  tab.click("Download an example, expenses.csv")
+  tab.add_file("again.csv", "text/csv", tab.downloads()[0].body)
+  tab.type(css(".slot input[type=file]"), "again.csv")
+  tab.click("Save")
+  expect equation(tab)[1] == "$186,000"
+}
+
+test "the sample can be started again" {
+  tab = open_tab("/")
+  tab.click("Allow all")
+  tab.click("More")
+  tab.click("Start the sample again")
+  tab.click("Replace it")
+  expect tab.is_visible("0 of 8 decided")
+}
