@@ -1,8 +1,10 @@
 import icons { Icon }
 import widgets/dialog
+import widgets/shortcuts
 import widgets/tabs
 import widgets/toasts
 import widgets/tooltips
+import ./commands
 import ./deal
 import ./place { Screen }
 import ./views/bridge_screen { BridgeScreen }
@@ -16,18 +18,18 @@ import ./views/summary { Summary }
 import ./views/toolbar { Toolbar }
 
 view Page() {
-  <div class="app">
+  var keys = shortcuts.Listener()
+
+  <div
+    class="app"
+    on.keydown={if @keys.press(event, commands.available) is some(action) { commands.run(action) }}
+  >
     <Masthead/>
     <main>
       if deal.is_sample { <SampleNotice/> }
       if deal.has_ledger { <CurrentScreen/> } else { <NoLedger/> }
     </main>
-    match place.form {
-      some(:new_deal) => <DealForm is_new={true}/>
-      some(:terms) => <DealForm is_new={false}/>
-      some(:request(existing)) => <ClaimForm existing={existing} key={existing?.id}/>
-      none => {}
-    }
+    <OpenDialog/>
     <dialog.ConfirmDialog/>
     <toasts.ToastList/>
     <tooltips.Tooltips/>
@@ -43,6 +45,25 @@ view CurrentScreen() {
       :ledger => <LedgerScreen/>
     }
   </tabs.Panel>
+}
+
+view OpenDialog() {
+  shown = place.dialog_shown else return
+
+  match shown {
+    :new_deal => <DealForm is_new={true}/>
+    :terms => <DealForm is_new={false}/>
+    :request(existing) => <ClaimForm existing={existing} key={existing?.id}/>
+    :shortcuts => <ShortcutsHelp/>
+  }
+}
+
+view ShortcutsHelp() {
+  <dialog.Dialog aria-label="Keyboard shortcuts" on.close={place.close_dialog()}>
+    <h2>"Keyboard shortcuts"</h2>
+    <shortcuts.Sheet commands={commands.all}/>
+    <footer><button on.click={place.close_dialog()}>"Close"</button></footer>
+  </dialog.Dialog>
 }
 
 view Masthead() {

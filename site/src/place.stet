@@ -13,10 +13,10 @@ pub table Screen | label: Str {
   ledger         | "Ledger"
 }
 
-pub type Form = new_deal | terms | request(Request?)
+pub type Dialog = new_deal | terms | request(Request?) | shortcuts
 
 pub var screen = Screen.claims
-pub var form: Form? = none
+pub var dialog_shown: Dialog? = none
 var chosen_id: Int? = none
 
 // The claim whose form for a partial amount is open.
@@ -47,6 +47,11 @@ pub fn go_to_claim(id: Int) {
   Window.focus("claim-title")
 }
 
+pub fn move_in_queue(by: Int) {
+  next = deal.dossiers.get(@position + by) else return
+  go_to_claim(next.id)
+}
+
 pub fn decide(amount: Money) {
   deal.allow(@current?.id else return, amount)
   @part_id = none
@@ -59,8 +64,8 @@ pub fn close_part() {
   Window.focus("allow-part")
 }
 
-pub fn open_dialog(next: Form) { @form = next }
-pub fn close_dialog() { @form = none }
+pub fn open_dialog(next: Dialog) { @dialog_shown = next }
+pub fn close_dialog() { @dialog_shown = none }
 
 // Replaces the deal that's open, after asking if that would lose any work.
 pub fn start_deal(review: Review, ledger: Ledger?) {

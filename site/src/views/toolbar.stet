@@ -32,6 +32,7 @@ pub view Toolbar() {
         "Save the review to a file"
       </menus.MenuItem>
       <menus.MenuItem on.click={start_sample()}>"Start the sample again"</menus.MenuItem>
+      <menus.MenuItem on.click={place.open_dialog(:shortcuts)}>"Keyboard shortcuts"</menus.MenuItem>
     </menus.Menu>
     <button class="load" on.click={place.open_dialog(:new_deal)}>
       <Icon name={icons.upload}/>"Load a deal"

@@ -51,9 +51,10 @@ figcaption { display: flex; flex-wrap: wrap; gap: 0.25rem 1.1rem; margin-top: 0.
 .key::before { content: ""; display: inline-block; width: 0.75rem; height: 0.75rem; margin-inline-end: 0.35rem; vertical-align: -1px; }
 
 @container (width < 38rem) {
-  .line { grid-template-columns: 1fr 6rem 6.25rem; column-gap: 0.5rem; padding-block: 0.3rem; font-size: 0.9rem; }
-  .lane, .ticks { grid-area: 2 / 1 / 3 / -1; height: 1.6rem; }
-  .ticks span:first-of-type { translate: 0; }
-  .ticks span:last-of-type { translate: -100%; }
-  .link-down { display: none; }
+  .line { grid-template-columns: 1fr auto; gap: 0.15rem 0.5rem; padding-block: 0.4rem; }
+  .name { grid-column: 1 / -1; }
+  .line > .profit, .heads > :nth-child(3) { text-align: start; }
+  .profit small { display: inline; margin-inline-start: 0.35rem; }
+  .lane, .ticks { grid-area: 3 / 1 / 4 / -1; height: 1.6rem; }
+  .heads > :first-child, .ticks span:nth-of-type(odd), .link-down { display: none; }
 }
