@@ -7,7 +7,7 @@ import extra/undo
 import ./rules/allowance
 import ./rules/books { Books }
 import ./rules/bridge { Bridge }
-import ./rules/dossier
+import ./rules/dossier { Dossier, Inquiry }
 import ./rules/evidence { gather }
 import ./rules/history
 import ./rules/ledger { Ledger }
@@ -39,16 +39,26 @@ pub live is_loading = @ledgers.is_loading
 pub live has_ledger = not @ledger.entries.is_empty()
 pub live has_work = not @is_sample or @review != sample.sample_review()
 
-// Searching the ledger is the slow part, so it depends on nothing that a decision changes.
+// Each part of the review is a value of its own, so that a change redoes only the work that depends
+// on it. In particular, a decision doesn't search the ledger again.
 pub live terms = @review.terms
-live year_end = @terms.year_end
 pub live requests = @review.requests
-pub live books = Books(@ledger, @year_end)
-pub live periods = history.periods(@books)
-live evidence = @requests.map(request => gather(request, @requests, @books))
+pub live notes = @review.notes
+live year_end = @terms.year_end
+live rulings = @review.rulings
+live set_aside = @review.set_aside
 
-pub live bridge = Bridge(@terms.reported, @books, @requests, @review.rulings)
-pub live dossiers = dossier.compile(@review, @books, @periods, @bridge, @evidence)
+pub live books = Books(@ledger, @year_end)
+live periods = history.periods(@books)
+live evidence = @requests.map(request => Frozen.of(gather(request, @requests, @books)))
+pub live bridge = Bridge(@terms.reported, @books, @requests, @rulings)
+
+live inquiries = List.filled_by(@requests.size, at => {
+  Inquiry(@evidence[at], @set_aside.get(@requests[at].id) else Set(), @books, @periods)
+})
+
+pub live dossiers =
+  List.filled_by(@requests.size, at => Dossier(@bridge.steps[at], @inquiries[at], @bridge, @books))
 
 var steps = undo.History<Review>.new(max_steps: 200)
 

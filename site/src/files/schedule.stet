@@ -2,6 +2,7 @@
 import csv
 import ../rules/bridge { Bridge }
 import ../rules/dossier { Dossier }
+import ../rules/evidence { largest }
 import ../rules/money { Money, Multiple, price_of }
 
 const header: List<Text> = [
@@ -15,11 +16,19 @@ const header: List<Text> = [
   "Reasoning",
 ]
 
-pub fn write(bridge: Bridge, dossiers: [Dossier], multiple: Multiple) -> Text {
+pub fn write(
+  bridge: Bridge,
+  dossiers: [Dossier],
+  notes: Map<Int, Text>,
+  multiple: Multiple,
+) -> Text {
   var out = csv.Writer.for_people(',')
   out.write_row(header)
   out.write_row(total_row("Reported profit", bridge.reported, multiple))
-  for dossier in dossiers { out.write_row(step_row(dossier, multiple)) }
+  for dossier in dossiers {
+    out.write_row(step_row(dossier, notes.get(dossier.id) else "", multiple))
+  }
+
   out.write_row(total_row("Defensible profit", bridge.defensible, multiple))
 
   // Without this mark, Excel doesn't take the file to be UTF-8.
@@ -30,13 +39,8 @@ fn total_row(label: Str, profit: Money, multiple: Multiple) -> List<Text> {
   [label, "{profit}", "{price_of(profit, multiple)}", "", "", "", "", ""]
 }
 
-fn step_row(dossier: Dossier, multiple: Multiple) -> List<Text> {
+fn step_row(dossier: Dossier, note: Str, multiple: Multiple) -> List<Text> {
   add_backs = dossier.step.outcome.add_backs.map((reference, amount) => "{reference} {amount}")
-  similar = dossier.evidence.recurrences.map(found => {
-    remark = if dossier.set_aside.has(found.entry.reference) { " (set aside)" } else { "" }
-    "{found.entry.reference} {found.entry.date} {found.entry.amount}{remark}"
-  })
-
   [
     dossier.request.title,
     "{dossier.allowed()}",
@@ -44,7 +48,21 @@ fn step_row(dossier: Dossier, multiple: Multiple) -> List<Text> {
     "{dossier.request.asked}",
     dossier.verdict().label,
     add_backs.join("; "),
-    similar.join("; "),
-    dossier.note,
+    similar_costs(dossier),
+    note,
   ]
+}
+
+// A spreadsheet's cell holds only some 32,000 characters.
+const most_listed = 200
+
+fn similar_costs(dossier: Dossier) -> Text {
+  recurrences = dossier.evidence.recurrences
+  var parts = largest(recurrences, most_listed).map(entry => {
+    remark = if dossier.set_aside.has(entry.reference) { " (set aside)" } else { "" }
+    "{entry.reference} {entry.date} {entry.amount}{remark}"
+  })
+
+  if recurrences.size > most_listed { parts.push("{recurrences.size - most_listed} smaller") }
+  parts.join("; ")
 }

@@ -3,7 +3,7 @@
 import ./allowance
 import ./books { Books }
 import ./evidence { Evidence }
-import ./history { counted_entries }
+import ./history { sum_counted }
 import ./ledger { Entry }
 import ./money { Money }
 import ./requests { Request }
@@ -60,10 +60,11 @@ fn later_credits(
   set_aside: Set<Text>,
   books: Books,
 ) -> Money {
-  credits = counted_entries(evidence.reversals, set_aside)
-  -credits
-    .filter(credit => not is_netted(credit, request, books))
-    .sum(credit => Money(credit.amount))
+  sum_counted(evidence.reversals, set_aside, credit => if is_netted(credit, request, books) {
+    0
+  } else {
+    -credit.amount
+  })
 }
 
 // The priced year's similar costs that nobody asks to add back. As far as they go, the reported
@@ -74,7 +75,7 @@ fn left_in_profit(
   set_aside: Set<Text>,
   books: Books,
 ) -> Money {
-  unclaimed = counted_entries(evidence.neighbors, set_aside)
+  unclaimed = sum_counted(evidence.neighbors, set_aside, cost => books.booked(cost.reference))
   beyond_asked = max(request.booked(books) - request.asked, 0)
-  unclaimed.sum(entry => books.booked(entry.reference)) + beyond_asked
+  unclaimed + beyond_asked
 }

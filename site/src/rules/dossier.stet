@@ -7,7 +7,6 @@ import ./evidence { Evidence }
 import ./history { History, Period }
 import ./money { Money }
 import ./requests { Request }
-import ./review { Review }
 import ./settlement { Outcome }
 
 // Another claim that cites some of the same entries. `held` is those that it has added back.
@@ -17,12 +16,11 @@ pub data Dossier {
   key id: Int,
   request: Request,
   step: Step,
-  evidence: Evidence,
+  evidence: Frozen<Evidence>,
   set_aside: Set<Text>,
   history: History,
   advice: Advice,
   overlaps: List<Overlap>,
-  note: Text,
 }
 
 pub table Verdict | label: Str {
@@ -33,34 +31,32 @@ pub table Verdict | label: Str {
   refused         | "Refused"
 }
 
-// `evidence` has an item for each of the bridge's steps.
-pub fn compile(
-  review: Review,
+// The part of a dossier that no decision changes. It's slow to work out for a large ledger.
+pub data Inquiry { evidence: Frozen<Evidence>, set_aside: Set<Text>, history: History }
+
+pub fn Inquiry.new(
+  evidence: Frozen<Evidence>,
+  set_aside: Set<Text>,
   books: Books,
   periods: [Period],
-  bridge: Bridge,
-  evidence: [Evidence],
-) -> List<Dossier> {
-  require evidence.size == bridge.steps.size
+) -> Inquiry {
+  Inquiry { evidence, set_aside, history: History(evidence.value, set_aside, books, periods) }
+}
 
-  List.filled_by(bridge.steps.size, at => {
-    step = bridge.steps[at]
-    request = step.outcome.request
-    others = bridge.outcomes_except(request.id)
-    set_aside = review.set_aside.get(request.id) else Set()
-    history = History(evidence[at], set_aside, books, periods)
-    Dossier {
-      id: request.id,
-      request,
-      step,
-      evidence: evidence[at],
-      set_aside,
-      history,
-      advice: advise(request, evidence[at], history.usual(), set_aside, books, others),
-      overlaps: others.filter_map(other => find_overlap(request, other)),
-      note: review.notes.get(request.id) else "",
-    }
-  })
+pub fn Dossier.new(step: Step, inquiry: Inquiry, bridge: Bridge, books: Books) -> Dossier {
+  Inquiry { evidence, set_aside, history } = inquiry
+  request = step.outcome.request
+  others = bridge.outcomes_except(request.id)
+  Dossier {
+    id: request.id,
+    request,
+    step,
+    evidence,
+    set_aside,
+    history,
+    advice: advise(request, evidence.value, history.usual(), set_aside, books, others),
+    overlaps: others.filter_map(other => find_overlap(request, other)),
+  }
 }
 
 fn find_overlap(request: Request, other: Outcome) -> Overlap? {

@@ -95,3 +95,11 @@ fn match_credit(
   if credit.date < first_day { return none }
   Match { entry: credit, reason: (try profile.likeness(line)).label }
 }
+
+// For a document that hasn't room for thousands of entries. They're in order of date.
+pub fn largest(matches: [Match], count: Size) -> List<Entry> {
+  var entries = matches.map(found => found.entry)
+  entries.sort_by(entry => -entry.amount.abs())
+  entries.truncate(count)
+  entries.sorted_by(entry => entry.date)
+}

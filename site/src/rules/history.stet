@@ -9,7 +9,7 @@ import ./years
 pub data Period { year: Int, months: Int }
 
 // `reversed` is a positive sum.
-pub data Totals { claimed: Money, similar: Money, reversed: Money }
+pub data Totals { claimed: Money = 0, similar: Money = 0, reversed: Money = 0 }
 
 pub data Year { key period: Period, totals: Totals, by_month: List<Totals> }
 
@@ -42,13 +42,8 @@ pub fn History.new(
   books: Books,
   periods: [Period],
 ) -> History {
-  counted = Counted {
-    claimed: evidence.cited.filter(entry => entry.amount > 0 and books.is_priced(entry)),
-    similar: counted_entries(evidence.recurrences + evidence.neighbors, set_aside),
-    reversed: counted_entries(evidence.reversals, set_aside),
-  }
-
-  all_years = periods.map(period => add_up_year(period, counted, books))
+  by_month = add_up_months(evidence, set_aside, books)
+  all_years = periods.map(period => add_up_year(period, by_month))
   others = all_years.filter(year => year.period.year != books.year_end.year)
   History {
     years: all_years,
@@ -66,30 +61,46 @@ pub fn History.usual(self) -> Money {
   yearly?.round(0, :half_up) else panic("it's no more than the total")
 }
 
-pub fn counted_entries(matches: [Match], set_aside: Set<Text>) -> List<Entry> {
-  matches.map(found => found.entry).filter(entry => not set_aside.has(entry.reference))
+// Adds up a figure for each of the entries that haven't been set aside.
+pub fn sum_counted(matches: [Match], set_aside: Set<Text>, figure: fn(Entry) -> Money) -> Money {
+  matches.sum(found => if set_aside.has(found.entry.reference) { 0 } else { figure(found.entry) })
 }
 
-data Counted { claimed: List<Entry>, similar: List<Entry>, reversed: List<Entry> }
-
-fn Counted.totals_where(self, is_included: fn(Entry) -> Bool) -> Totals {
-  Totals {
-    claimed: sum_where(@claimed, is_included),
-    similar: sum_where(@similar, is_included),
-    reversed: -sum_where(@reversed, is_included),
+// The keys are a year and a month of it.
+fn add_up_months(
+  evidence: Evidence,
+  set_aside: Set<Text>,
+  books: Books,
+) -> Map<(Int, Int), Totals> {
+  var months = Map<(Int, Int), Totals>()
+  for entry in evidence.cited {
+    if entry.amount <= 0 or not books.is_priced(entry) { continue }
+    months.get_or_insert(month_key(entry, books), Totals {}).claimed += entry.amount
   }
-}
 
-fn sum_where(entries: [Entry], is_included: fn(Entry) -> Bool) -> Money {
-  entries.sum(entry => if is_included(entry) { Money(entry.amount) } else { 0 })
-}
-
-fn add_up_year(period: Period, counted: Counted, books: Books) -> Year {
-  Year {
-    period,
-    totals: counted.totals_where(entry => books.year_of(entry) == period.year),
-    by_month: List.filled_by(12, month => counted.totals_where(entry => {
-      books.year_of(entry) == period.year and years.month_of(entry.date, books.year_end) == month
-    })),
+  for matches in [evidence.recurrences[..], evidence.neighbors[..], evidence.reversals[..]] {
+    for found in matches {
+      if set_aside.has(found.entry.reference) { continue }
+      edit totals = months.get_or_insert(month_key(found.entry, books), Totals {})
+      amount = found.entry.amount
+      if amount > 0 { totals.similar += amount } else { totals.reversed -= amount }
+    }
   }
+
+  months
+}
+
+fn month_key(entry: Entry, books: Books) -> (Int, Int) {
+  (books.year_of(entry), years.month_of(entry.date, books.year_end))
+}
+
+fn add_up_year(period: Period, months: Map<(Int, Int), Totals>) -> Year {
+  by_month = List.filled_by(12, month => months.get((period.year, month)) else Totals {})
+  totals = Totals {
+    claimed: by_month.sum(month => month.claimed),
+    similar: by_month.sum(month => month.similar),
+    reversed: by_month.sum(month => month.reversed),
+  }
+
+  Year { period, totals, by_month }
 }

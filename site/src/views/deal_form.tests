@@ -115,4 +115,7 @@ test "hundreds of routine payments can be set aside at once" {
   wait(1s)
   tab.click("Set these aside")
   expect tab.is_visible("Follow the evidence: $930")
+
+  tab.click("Memo")
+  expect tab.count(css("#finding-1 li")) == 26 and tab.is_visible("And 176 smaller entries.")
 }

@@ -35,7 +35,7 @@ pub view Decision(dossier: Dossier) {
       "Your reasoning"
       <textarea
         rows="2"
-        value={dossier.note}
+        value={deal.notes.get(dossier.id) else ""}
         on.input={deal.write_note(dossier.id, value)}
       ></textarea>
     </label>

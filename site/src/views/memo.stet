@@ -5,13 +5,15 @@ import locale
 import ../deal
 import ../files/schedule
 import ../rules/dossier { Dossier }
-import ../rules/evidence { Match }
+import ../rules/evidence { Match, largest }
 import ./findings
 import ./flags { VerdictLabel }
 import ./show
 import ./waterfall { Waterfall }
 import ./worksheet { Worksheet }
 import ./year_chart { YearChart }
+
+const longest_exhibit = 25
 
 pub view Memo() {
   <div class="memo-page">
@@ -33,7 +35,7 @@ pub view Memo() {
 }
 
 fn download_schedule() {
-  text = schedule.write(deal.bridge, deal.dossiers, deal.terms.multiple)
+  text = schedule.write(deal.bridge, deal.dossiers, deal.notes, deal.terms.multiple)
   Files.download(File([text], "{deal.terms.company} adjustments.csv"))
 }
 
@@ -51,7 +53,9 @@ view Finding(dossier: Dossier) {
           if dossier.allowed() > 0 {
             <p class="added"><b>"Added back: "</b>{findings.added_back(dossier)}</p>
           }
-          if not dossier.note.is_blank() { <p class="note"><b>"Reasoning: "</b>{dossier.note}</p> }
+          if deal.notes.get(dossier.id) is some(note) and not note.is_blank() {
+            <p class="note"><b>"Reasoning: "</b>{note}</p>
+          }
         </div>
         <YearChart history={dossier.history}/>
       </div>
@@ -73,11 +77,16 @@ view Exhibit(title: Str, matches: [Match], set_aside: Set<Text>) {
   if matches.is_empty() { return }
   <h4 class="eyebrow">{title}</h4>
   <ul>
-    for entry in matches.map(found => found.entry).sorted_by(it => it.date) {
+    for entry in largest(matches, longest_exhibit) {
       remark = if set_aside.has(entry.reference) { " (set aside)" } else { "" }
       <li>
         <span>"{locale.date(entry.date)} · {entry.reference} · {entry.memo}{remark}"</span>
         <span class="amount">{show.money(entry.amount)}</span>
+      </li>
+    }
+    if matches.size > longest_exhibit {
+      <li>
+        "And {(matches.size - longest_exhibit).with_noun("smaller entry", "smaller entries")}."
       </li>
     }
   </ul>
