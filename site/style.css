@@ -50,3 +50,5 @@ h2, h3 { font-family: var(--font-heading); letter-spacing: 0; }
 @media print {
   :root { --font-size: 12px; --paper: white; }
 }
+
+dialog h2 { font-size: 1.4rem; }

@@ -43,7 +43,7 @@ pub fn choose_files(tab: BrowserTab, ledger: Str, claims: Str) {
 pub fn load_deal(tab: BrowserTab, ledger: Str, claims: Str) {
   choose_files(tab, ledger, claims)
   tab.type("Company", "Tiny Ltd")
-  tab.type("That year's reported profit", "10,000")
+  tab.type("Reported profit", "10,000")
   tab.type("Multiple of profit", "5")
   tab.click("Start the review")
 }

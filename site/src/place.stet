@@ -39,6 +39,8 @@ pub fn show_claim(id: Int) {
   @screen = :claims
   @chosen_id = id
   @part_id = none
+  Window.scroll_into_view("queued-{id}")
+  Window.scroll_into_view("claim-title")
 }
 
 // Also takes the focus there, for when the control that was pressed is about to go.

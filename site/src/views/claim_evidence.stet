@@ -35,15 +35,7 @@ pub view EvidenceLists(dossier: Dossier) {
         />
       </Part>
     }
-    if not evidence.reversals.is_empty() {
-      <Part title="Reversals" hint="These credits may have undone the cost." id="reversals">
-        <EntryTable
-          label="Reversals"
-          matches={evidence.reversals.map(found => explain_reversal(found, dossier))}
-          dossier={dossier}
-        />
-      </Part>
-    }
+    if not evidence.reversals.is_empty() { <Reversals dossier={dossier}/> }
     if not dossier.overlaps.is_empty() {
       <Part
         title="Overlapping claims"
@@ -77,6 +69,21 @@ view Part(title: Str, hint: Str, children: view(), ...section) {
   </section>
 }
 
+// A credit that has already come off the booked cost can't be set aside.
+view Reversals(dossier: Dossier) {
+  live netted = dossier.evidence.reversals
+    .filter(found => is_netted(found.entry, dossier.request, deal.books))
+    .map(found => found.entry.reference)
+  live matches = dossier.evidence.reversals.map(found => {
+    remark = if @netted.has(found.entry.reference) { ". Already off the booked cost" } else { "" }
+    Match { ..found, reason: "{found.reason}{remark}" }
+  })
+
+  <Part title="Reversals" hint="These credits may have undone the cost." id="reversals">
+    <EntryTable label="Reversals" matches={@matches} dossier={dossier} locked={@netted}/>
+  </Part>
+}
+
 view Cited(dossier: Dossier) {
   live matches =
     dossier.evidence.cited.map(entry => Match { entry, reason: standing_of(entry, dossier) })
@@ -102,11 +109,6 @@ view OverlapLine(overlap: Overlap) {
     " also cites {overlap.shared.join(", ")}."
     if not overlap.held.is_empty() { " You've added back {overlap.held.join(", ")} there." }
   </p>
-}
-
-fn explain_reversal(found: Match, dossier: Dossier) -> Match {
-  if not is_netted(found.entry, dossier.request, deal.books) { return found }
-  Match { ..found, reason: "{found.reason}. Already off the booked cost" }
 }
 
 fn standing_of(entry: Entry, dossier: Dossier) -> Text {

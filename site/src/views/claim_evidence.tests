@@ -66,10 +66,14 @@ test "evidence that's set aside stops counting, but is still shown" {
   expect tab.is_visible("Follow the evidence: $102,000")
 }
 
-test "setting aside a credit on a cost of the same year doesn't raise the ceiling" {
+test "a credit that has come off the booked cost can't be set aside, but a later one can" {
   tab = open_tab("/")
   open_claim(tab, 5)
-  tab.click("Count JE-2511")
+  expect tab.is_disabled("Count JE-2511")
   expect tab.is_visible("Allow the most")
   expect column(tab, "#cited", 3) == ["$120,000 after credits"]
+
+  open_claim(tab, 2)
+  tab.click("Count CR-2602")
+  expect tab.is_visible("Follow the evidence: $212,400")
 }

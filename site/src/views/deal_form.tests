@@ -1,5 +1,5 @@
 import test_tabs { BrowserTab, css, open_tab, role, wait }
-import ../helpers { choose_files, column, equation, load_deal, open_claim }
+import ../helpers { choose_files, equation, load_deal }
 
 with test_tabs
 
@@ -21,7 +21,7 @@ test "a deal of one's own is loaded, priced and kept" {
   expect tab.value("Year being priced") == "2025"
   tab.type("Company", "Tiny Ltd")
   tab.type("Currency", "GBP")
-  tab.type("That year's reported profit", "(250)")
+  tab.type("Reported profit", "(250)")
   tab.type("Multiple of profit", "4.25")
   tab.click("Start the review")
   expect tab.is_visible("Reported profit, FY2025")
@@ -39,7 +39,7 @@ test "a form that's half filled says what's missing, and changes nothing" {
   tab.click("Start the review")
   expect problem(tab) == ["Enter the company's name."]
   tab.type("Company", "Tiny")
-  tab.type("That year's reported profit", "5")
+  tab.type("Reported profit", "5")
   tab.type("Multiple of profit", "5")
   tab.click("Start the review")
   expect problem(tab) == ["Choose the ledger's file."]
@@ -96,7 +96,9 @@ test "a corrected ledger takes back an allowance that it can't bear" {
   tab.click("Edit the terms")
   tab.add_file("new.csv", "text/csv", roof.replace("1000", "999").bytes)
   tab.drop_files(role(:group, "The ledger"), ["new.csv"])
+  tab.type("Multiple of profit", "7")
   tab.click("Save")
+  expect equation(tab)[3] == "$70,000"
   expect equation(tab)[1] == "$0"
   tab.click("Allow the most")
   expect equation(tab)[1] == "$999"
@@ -118,4 +120,30 @@ test "hundreds of routine payments can be set aside at once" {
 
   tab.click("Memo")
   expect tab.count(css("#finding-1 li")) == 26 and tab.is_visible("And 176 smaller entries.")
+}
+
+test "the largest amounts are still exact to the cent" {
+  tab = open_tab("/")
+  load_deal(
+    tab,
+    header + "B,2025-01-01,,,,99999999999.99",
+    "Claim,Amount,Entries\nHuge,100000000000,B",
+  )
+  expect tab.is_visible("There's no telling. The ledger has no other year to compare.")
+  tab.click("Allow the most")
+  tab.click("Edit the terms")
+  tab.type("Multiple of profit", "99.99")
+  tab.click("Save")
+  expect equation(tab)[2..] == ["$100,000,009,999.99", "$9,999,000,999,899"]
+}
+
+test "a deal with no claims has a bridge with no steps" {
+  tab = open_tab("/")
+  load_deal(tab, roof, roof_claim)
+  tab.click("Edit the claim")
+  tab.click("Remove the claim")
+  expect tab.is_visible("No claims yet")
+  for key in ["j", "e", "a", "p", "n"] { tab.press(key) }
+  tab.click("Bridge")
+  expect tab.texts(css(".total .profit")) == ["$10,000", "$10,000", "$10,000"]
 }

@@ -15,15 +15,22 @@ Row is fields.Fields
 const page_size = 25
 
 // With `can_set_aside`, each row has a box that says whether it counts as evidence. One that
-// doesn't count is still listed.
-pub view EntryTable(label: Str, matches: [Match], dossier: Dossier, can_set_aside: Bool = true) {
+// doesn't count is still listed. The entries that are `locked` always count.
+pub view EntryTable(
+  label: Str,
+  matches: [Match],
+  dossier: Dossier,
+  can_set_aside: Bool = true,
+  locked: [Text] = [],
+) {
   live rows = matches.map(found => row_of(found))
   live table =
     data_table.table(@rows, row => row.reference, columns(can_set_aside), default_sort: "date")
   live is_long = matches.size > page_size
 
   fn count_found(is_counted: Bool) {
-    deal.count_as_evidence(dossier.id, @table.matching_rows().map(row => row.reference), is_counted)
+    found = @table.matching_rows().map(row => row.reference)
+    deal.count_as_evidence(dossier.id, found.filter(it => not locked.has(it)), is_counted)
   }
 
   <div class="entries">
@@ -36,18 +43,23 @@ pub view EntryTable(label: Str, matches: [Match], dossier: Dossier, can_set_asid
         }
       </div>
     }
-    <data_table.Table table={@table} label={label}>
+    <data_table.Table table={@table} label={label} cards={false}>
       view cell(row, field) {
         is_counted = not can_set_aside or not dossier.set_aside.has(row.reference)
         match field {
           "date" => "{locale.date(row.date)}"
-          "memo" => <span class="memo">{row.memo} <small>{row.source}</small></span>
+          "memo" => <span class="memo">
+            {row.memo} <small>{row.source}</small> <small class="folded">
+              "{locale.date(row.date)} · {row.reason}"
+            </small>
+          </span>
           "reason" => <span class="reason">{row.reason}</span>
           "amount" => <span class.set-aside={not is_counted}>{show.money(row.amount)}</span>
           else => <input
             type="checkbox"
             aria-label="Count {row.reference}"
             checked={is_counted}
+            disabled={locked.has(row.reference)}
             on.change={deal.count_as_evidence(dossier.id, [row.reference], checked)}
           />
         }

@@ -5,7 +5,7 @@ import ../place
 pub view SampleNotice() {
   <p class="sample">
     <b>"This is an invented deal to try. "</b>
-    "Its price is a multiple of profit, and the seller wants costs added back to that profit because they'll “never happen again”. Check each against the books, and decide."
+    "The price is a multiple of profit, so the seller wants “one-time” costs added back. Check each against the books, and decide."
   </p>
 }
 

@@ -1,4 +1,4 @@
-// The sum that every decision feeds, which stays in view on each screen.
+// The sum that every decision feeds, which heads each screen.
 import ../deal
 import ./show
 

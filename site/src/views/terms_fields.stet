@@ -102,12 +102,10 @@ pub view TermsFields(edit draft: TermsDraft, choices: YearChoices) {
         }
       </select>
     </label>
+    <label>"Reported profit" <input autocomplete="off" value={edit @draft.reported}/></label>
     <label>
       "Multiple of profit"
       <input inputmode="decimal" autocomplete="off" value={edit @draft.multiple}/>
-    </label>
-    <label class="long">
-      "That year's reported profit" <input autocomplete="off" value={edit @draft.reported}/>
     </label>
   </div>
 }
