@@ -29,6 +29,7 @@ pub fn Bridge.new(
 ) -> Bridge {
   claim result.reported == reported and result.steps.size == requests.size
   claim every i, step in result.steps { identical(step.outcome.request, requests[i]) }
+  claim identical(result.outcomes(), settle(books, requests, rulings))
   claim is_each_added_once(result.outcomes())
   claim every step in result.steps { is_backed(step.outcome, books) }
 

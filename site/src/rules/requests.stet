@@ -18,6 +18,10 @@ pub Request is Json
 pub fn Request.cites(self, entry: Entry) -> Bool { @references.has(entry.reference) }
 
 pub fn Request.cited(self, books: Books) -> List<Entry> {
+  claim every reference in @references {
+    if books.ledger.entries.get(reference) is some(entry) { result.has(entry) }
+  }
+
   @references.keys().filter_map(reference => books.ledger.entries.get(reference))
 }
 
