@@ -48,7 +48,7 @@ h2, h3 { font-family: var(--font-heading); letter-spacing: 0; }
 .screen > hgroup p { margin: 0.25rem 0 0; color: var(--muted-foreground); font-size: 1.05rem; }
 
 @media print {
-  :root { --font-size: 12px; --paper: white; }
+  :root { --font-size: 11.5px; font-size: 13px; --paper: white; }
 }
 
 dialog h2 { font-size: 1.4rem; }

@@ -67,7 +67,7 @@ view ShortcutsHelp() {
 }
 
 view Masthead() {
-  <header class="masthead dark">
+  <header id="masthead" class="masthead dark">
     <div class="bar">
       <h1>"Was it " <em>"really"</em> " one time?"</h1>
       <p class="company">

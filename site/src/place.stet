@@ -33,7 +33,10 @@ pub live next_open = (deal.dossiers[@position..] + deal.dossiers[..@position]).f
   it => it.id != @current?.id and not it.step.is_decided()
 )?.id
 
-pub fn show_screen(next: Screen) { @screen = next }
+pub fn show_screen(next: Screen) {
+  @screen = next
+  Window.scroll_into_view("masthead")
+}
 
 pub fn show_claim(id: Int) {
   @screen = :claims

@@ -45,10 +45,15 @@ fn bare_number(cell: Str) -> Text {
   Text(unsigned(number) else number)
 }
 
-// The last group has three digits. Those before it have two in India.
+// The last group has three digits, and those before it may have two, as in India. Anything else,
+// such as 0,125, is likelier to be a fraction.
 fn is_grouped(whole: Str, grouping: Str) -> Bool {
   groups = whole.split_text(grouping)
-  groups.all(group => is_digits(group)) and (groups.size == 1 or groups[groups.size - 1].size == 3)
+  if not groups.all(group => is_digits(group)) { return false }
+  if groups.size == 1 { return true }
+  groups.all(group => group.size <= 3)
+    and groups[groups.size - 1].size == 3
+    and not whole.starts_with("0")
 }
 
 fn is_digits(text: Str) -> Bool {

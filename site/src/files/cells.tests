@@ -8,7 +8,21 @@ test "amounts are read as accountants write them" {
 
 test "an amount that's in doubt is refused" {
   expect read_amount(
-    each("", "-", "1.234", "12,50", "1e3", "--5", "(5", "(-5)", "1.2.3", "5 CR", "100000000000.01")
+    each(
+      "",
+      "-",
+      "1.234",
+      "12,50",
+      "0,125",
+      "1234,567",
+      "1e3",
+      "--5",
+      "(5",
+      "(-5)",
+      "1.2.3",
+      "5 CR",
+      "100000000000.01",
+    )
   ) is none
 }
 

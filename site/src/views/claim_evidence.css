@@ -1,4 +1,5 @@
 .answer h3 { margin: 0.2rem 0 0.9rem; color: var(--success); font-size: 1.35rem; font-weight: 400; }
+.answer.untested h3 { color: inherit; }
 .answer.recurs h3 { color: var(--warning); }
 
 .lists { display: grid; grid-template-columns: minmax(0, 1fr); gap: 1rem; }

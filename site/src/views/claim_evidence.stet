@@ -11,7 +11,11 @@ import ./show
 import ./year_chart { YearChart }
 
 pub view Answer(dossier: Dossier) {
-  <section class="panel answer" class.recurs={dossier.history.years_with_similar > 0}>
+  <section
+    class="panel answer"
+    class.untested={dossier.history.other_years == 0 or dossier.evidence.cited.is_empty()}
+    class.recurs={dossier.history.years_with_similar > 0}
+  >
     <p class="eyebrow">"Was it really one time?"</p>
     <h3>{findings.headline(dossier)}</h3>
     <YearChart history={dossier.history}/>

@@ -1,4 +1,4 @@
-import test_tabs { BrowserTab, css, open_tab }
+import test_tabs { BrowserTab, css, open_blank_tab, open_tab }
 import ../helpers { allow_part, column, equation, open_claim, styles, worksheet }
 
 with test_tabs
@@ -120,4 +120,17 @@ test "two tabs can't add back one invoice between them, or undo each other's wor
   expect second.is_disabled("Allow this amount")
   second.click("Allow the most")
   expect equation(first)[1] == "$202,500" and first.is_disabled("Undo")
+}
+
+// The page is in English, so it writes numbers as English is written in the reader's region.
+test "an amount is typed with the reader's own decimal mark" {
+  tab = open_blank_tab()
+  tab.set_language("en-DE")
+  tab.visit("/")
+  tab.click("Allow part")
+  expect tab.is_enabled("Allow this amount")
+  tab.type("Amount to allow", "1.234,5")
+  tab.click("Allow this amount")
+  tab.click("Allow part")
+  expect tab.value("Amount to allow") == "1 234,50"
 }

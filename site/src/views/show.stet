@@ -16,7 +16,11 @@ fn decimals(amount: Money) -> Int {
   if amount.units % 100 == 0 { 0 } else { 2 }
 }
 
-pub fn for_field(amount: Money) -> Text { locale.number(amount, decimals: decimals(amount)) }
+// It's in plain digits whatever the language, so that `read_typed` can read it back.
+pub fn for_field(amount: Money) -> Text {
+  text = "{amount}".trim_suffix(".00").with_commas()
+  if locale.decimal_mark() == "," { text.replace(",", " ").replace(".", ",") } else { text }
+}
 
 pub fn read_typed(text: Str) -> Amount? {
   cells.read_amount(text, mark: if locale.decimal_mark() == "," { :comma } else { :point })

@@ -50,11 +50,16 @@ ol { margin: 0; padding: 0; list-style: none; }
 figcaption { display: flex; flex-wrap: wrap; gap: 0.25rem 1.1rem; margin-top: 0.75rem; color: var(--muted-foreground); font-size: 0.8rem; }
 .key::before { content: ""; display: inline-block; width: 0.75rem; height: 0.75rem; margin-inline-end: 0.35rem; vertical-align: -1px; }
 
+@container (width < 56rem) {
+  .line { grid-template-columns: minmax(9rem, 27%) 1fr 6.75rem 7.5rem; }
+  .ticks span:nth-of-type(odd) { display: none; }
+}
+
 @container (width < 38rem) {
   .line { grid-template-columns: 1fr auto; gap: 0.15rem 0.5rem; padding-block: 0.4rem; }
   .name { grid-column: 1 / -1; }
   .line > .profit, .heads > :nth-child(3) { text-align: start; }
   .profit small { display: inline; margin-inline-start: 0.35rem; }
   .lane, .ticks { grid-area: 3 / 1 / 4 / -1; height: 1.6rem; }
-  .heads > :first-child, .ticks span:nth-of-type(odd), .link-down { display: none; }
+  .heads > :first-child, .link-down { display: none; }
 }
