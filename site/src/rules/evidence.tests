@@ -63,3 +63,9 @@ test "a reversal is a credit that names a cited cost, or a similar one that come
   expect describe(evidence.reversals) == ["SAME-DAY: Same vendor", "NAMING: Names CLAIMED"]
   expect evidence.recurrences.is_empty()
 }
+
+test "a shortened list keeps the largest entries, in order of date" {
+  entries = [entry("A", "2024-01-01", 9), entry("B", "2023-01-01", 1), entry("C", "2022-01-01", -5)]
+  matches = entries.map(it => Match { entry: it, reason: "" })
+  expect largest(matches, 2).map(it => it.reference) == ["C", "A"]
+}

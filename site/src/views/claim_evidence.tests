@@ -1,5 +1,5 @@
 import test_tabs { css, open_tab }
-import ../helpers { column, open_claim, styles }
+import ../helpers { column, load_deal, open_claim, styles }
 
 with test_tabs
 
@@ -25,6 +25,8 @@ test "the chart has each year's total, drawn to scale" {
   ]) == ["height: 75.81%", "height: 100%", "height: 0%", "bottom: 64.52%"]
   expect [2, 5, 10].all(month => tab.count(css(".priced .months .claimed:nth-child({month})")) == 1)
   expect tab.count(css(".months .claimed")) == 3
+  expect tab.count(css(".months .similar")) == 7
+  expect tab.count(css(".year:nth-child(1) .months .similar:nth-child(4)")) == 1
 }
 
 test "a cost that came back is shown with its reversal" {
@@ -33,6 +35,7 @@ test "a cost that came back is shown with its reversal" {
   expect tab.is_visible("It seems so. Nothing like it was found in the 4 other years.")
   expect column(tab, "#reversals", 3) == ["Names AP-2509"]
   expect tab.texts(css(".year:nth-child(5) .back")) == ["−$95,000"]
+  expect tab.texts(css(".year .total")) == ["$0", "$0", "$0", "$212,400", "$0"]
 
   open_claim(tab, 5)
   expect tab.is_visible("Not quite. There are similar costs in 1 of the 4 other years.")
@@ -76,4 +79,19 @@ test "a credit that has come off the booked cost can't be set aside, but a later
   open_claim(tab, 2)
   tab.click("Count CR-2602")
   expect tab.is_visible("Follow the evidence: $212,400")
+}
+
+test "the usual cost isn't taken off a claim if the profit already bears it" {
+  tab = open_tab("/")
+  ledger = """
+    Ref,Date,Account,Vendor,Memo,Amount
+    OLD,2024-01-10,Repairs,Tiles,Gutters,300
+    ROUTINE,2025-02-01,Repairs,Tiles,Gutters,250
+    BIG,2025-12-01,Repairs,Tiles,Roof,750
+    """
+  load_deal(tab, ledger, "Claim,Amount,Entries\nRoof,750,BIG")
+  expect column(tab, "#recurrences", 4) == ["$300"] and column(tab, "#neighbors", 4) == ["$250"]
+  expect styles(tab, [".priced .bar.claimed", ".priced .bar.similar"])
+    == ["height: 75%", "height: 25%"]
+  expect tab.is_visible("Follow the evidence: $700")
 }

@@ -147,3 +147,12 @@ test "a deal with no claims has a bridge with no steps" {
   tab.click("Bridge")
   expect tab.texts(css(".total .profit")) == ["$10,000", "$10,000", "$10,000"]
 }
+
+test "files that don't fit together are pointed out before the review starts" {
+  tab = open_tab("/")
+  choose_files(tab, header + "X,2025-01-01,,,,-1", roof_claim)
+  expect tab.texts(css(".found")) == [
+    "1 entry, from Jan 1, 2025 to Jan 1, 2025. Most are negative, and will be taken as credits. Costs should be positive.",
+    "1 claim, citing 1 entry that the ledger doesn't have.",
+  ]
+}

@@ -27,10 +27,12 @@ test "deciding again replaces the decision, and a claim can be reopened" {
   tab = open_tab("/")
   tab.click("Allow all")
   tab.click("Allow all")
+  expect tab.texts(css(".choices [aria-pressed=true]")) == ["Allow all"]
   expect equation(tab)[1] == "$186,000"
   expect tab.is_visible("That's $120,000 more than the evidence supports.")
   tab.click("Allow none")
   expect equation(tab)[1] == "$0" and tab.is_visible("1 of 8 decided")
+  expect tab.texts(css(".choices [aria-pressed=true]")) == ["Allow none"]
   tab.click("Reopen")
   expect tab.is_visible("0 of 8 decided")
 }

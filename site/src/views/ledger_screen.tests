@@ -18,3 +18,11 @@ test "a search of the ledger adds up what it finds, and leads to the claims that
   tab.click("Advisers on the sale")
   expect tab.texts(css("#claim-title")) == ["Advisers on the sale"]
 }
+
+test "the ledger can be narrowed to one year" {
+  tab = open_tab("/")
+  tab.click("Ledger")
+  tab.click("Filter by Year")
+  tab.click(css("[role=menuitemcheckbox], [role=option], label", showing: "2026"))
+  expect tab.texts(css("#ledger-total"))[0].starts_with("45 entries")
+}

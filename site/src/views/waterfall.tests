@@ -27,6 +27,7 @@ test "each bar starts where the one before it ended" {
   open_claim(tab, 3)
   tab.click("Allow all")
   tab.click("Bridge")
+  expect styles(tab, ["[data-step='1'] .link-down"]) == ["left: 21.86%"]
   expect tab.texts(css(".ticks span"))
     == ["$2.6M", "$2.8M", "$3M", "$3.2M", "$3.4M", "$3.6M", "$3.8M", "$4M"]
   expect styles(tab, [
