@@ -22,7 +22,7 @@ It opens on an invented deal. For your own, press **Load a deal**, and give it t
 
 **No expense is added back twice, or for more than was booked.** It's proved, for any books and any saved decisions, that each entry is added back under at most one claim, which cites it, that it's a cost of the priced year, and that no more than its amount is added back. No claim gets more than the seller asked. This holds because every decision is checked each time that the bridge is worked out, and one that doesn't fit counts for nothing and is marked "Decide again". It's only tested that a fair decision passes that check, that it leaves the other decisions alone, and that credits lower the limit by the right amount.
 
-**A claim with similar costs in other years is always shown with them.** It's proved that the search returns every cost in another year that the test of likeness (below) accepts, and, whatever that test does, every one whose vendor is spelled just as a cited entry's is. The rest of that test is only tested, and so is drawing the results. The claim's own screen lists them all, even those that are set aside. The memo lists the 25 largest and the CSV the 200 largest, and each says how many more there are. The queue and the bridge label the claim, and lead to its screen.
+**A claim with similar costs in other years is always shown with them.** It's proved that the search returns every cost in another year that the test of likeness (below) accepts, and, whatever that test does, every one whose vendor isn't blank and is spelled just as a cited entry's is. The rest of that test is only tested, and so is drawing the results. The claim's own screen lists them all, even those that are set aside. The memo lists the 25 largest and the CSV the 200 largest, and each says how many more there are. The queue and the bridge label the claim, and lead to its screen.
 
 **Reported profit plus the allowed adjustments equals the final figure exactly.** That's proved, to the cent, and so is that each step starts where the last ended, and that the final figure is never above the seller's. A price is proved to be within half a cent of profit times multiple. That the steps' prices add up is only tested.
 

@@ -13,7 +13,7 @@ import ./views/claims_screen { ClaimsScreen }
 import ./views/deal_form { DealForm }
 import ./views/ledger_screen { LedgerScreen }
 import ./views/memo { Memo }
-import ./views/notices { NoLedger, SampleNotice }
+import ./views/notices { NoLedger, SampleNotice, UnreadableNotice }
 import ./views/summary { Summary }
 import ./views/toolbar { Toolbar }
 
@@ -26,6 +26,7 @@ view Page() {
   >
     <Masthead/>
     <main>
+      if deal.is_unreadable { <UnreadableNotice/> }
       if deal.is_sample { <SampleNotice/> }
       if deal.has_ledger { <CurrentScreen/> } else { <NoLedger/> }
     </main>

@@ -35,6 +35,7 @@ pub live ledger = if @ledger_key is some(key) {
 }
 
 pub live is_sample = @ledger_key is none
+pub live is_unreadable = @store.is_unreadable
 pub live is_loading = @ledgers.is_loading
 pub live has_ledger = not @ledger.entries.is_empty()
 pub live has_work = not @is_sample or @review != sample.sample_review()
@@ -89,6 +90,8 @@ fn save(next: Review) {
 }
 
 fn change(make_change: fn(edit Review)) {
+  // A tab that's been asleep may not have heard of another's work yet.
+  @store.read_again()
   var next = copy @review
   make_change(edit next)
   if next == @review { return }

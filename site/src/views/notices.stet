@@ -9,6 +9,12 @@ pub view SampleNotice() {
   </p>
 }
 
+pub view UnreadableNotice() {
+  <p class="alert warning" role="alert">
+    "The review that was kept in this browser can't be read, so this is the sample. If you saved yours to a file, open that from “Load a deal”."
+  </p>
+}
+
 pub view NoLedger() {
   if deal.is_loading {
     <p class="empty" aria-busy="true">"Opening the ledger…"</p>

@@ -63,3 +63,21 @@ test "the sample can be started again" {
   tab.click("Replace it")
   expect tab.is_visible("0 of 8 decided")
 }
+
+test "a saved review that's damaged is reported" {
+  tab = open_tab("/")
+  expect tab.count(css("main [role=alert]")) == 0
+  tab.store(:local, "deal", "\{")
+  expect tab.has_text(css("main [role=alert]"), "can't be read")
+}
+
+test "a decision keeps another tab's work, even if this tab hasn't heard of it" {
+  tab = open_tab("/")
+  tab.click("Allow all")
+  elsewhere = tab.stored(:local, "deal")
+  tab.click("Reopen")
+  open_claim(tab, 8)
+  tab.store(:local, "deal", elsewhere, is_heard: false)
+  tab.click("Allow all")
+  expect equation(tab)[1] == "$224,200"
+}
