@@ -39,11 +39,11 @@ pub fn choose_files(tab: BrowserTab, ledger: Str, claims: Str) {
   tab.drop_files(role(:group, "The seller's claims"), ["claims.csv"])
 }
 
-// Its profit is $10,000, and its multiple is 5.
-pub fn load_deal(tab: BrowserTab, ledger: Str, claims: Str) {
+// Its multiple is 5.
+pub fn load_deal(tab: BrowserTab, ledger: Str, claims: Str, profit: Str = "10,000") {
   choose_files(tab, ledger, claims)
   tab.type("Company", "Tiny Ltd")
-  tab.type("Reported profit", "10,000")
+  tab.type("Reported profit", profit)
   tab.type("Multiple of profit", "5")
   tab.click("Start the review")
 }

@@ -1,0 +1,69 @@
+// What the page shows and allows when money came back.
+import test_tabs { BrowserTab, css, open_tab }
+import ../helpers { column, equation, load_deal }
+
+with test_tabs
+
+// A fire that cost $200,000, under the reference `cost`, and then the other `rows`.
+fn open_fire(rows: [Text], cost: Str = "AP-7") -> BrowserTab {
+  tab = open_tab("/")
+  ledger = """
+    Reference,Date,Account,Vendor,Memo,Amount
+    R-1,2024-01-05,Rent,Landlord,Rent,1000
+    {cost},2025-03-10,Repairs,Brandt Builders,Rebuild loading dock after fire,200000
+    {rows.join("\n")}
+    """
+  load_deal(tab, ledger, "Claim,Amount,Entries\nDock fire,200000,{cost}", profit: "1,000,000")
+  tab
+}
+
+// The worksheet leaves out the limit if it's all that was claimed.
+fn limit_and_suggestion(tab: BrowserTab) -> List<Text> {
+  sums = tab.texts(css(".worksheet > :first-child dd, .worksheet .sum dd"))
+  sums[sums.size - 2..]
+}
+
+fn listed_in_memo(tab: BrowserTab) -> List<Text> {
+  tab.click("Memo")
+  tab.texts(css("#finding-1 li span"))
+}
+
+test "an insurer's payout that names the cost lowers the limit" {
+  tab = open_fire(["CR-1,2025-08-01,Insurance recoveries,Granite Mutual,Payout for AP-7,-150000"])
+  expect limit_and_suggestion(tab) == ["$50,000", "$50,000"]
+  expect tab.texts(css("#queued-1 .badge")) == ["Reversal", "More than booked"]
+  expect column(tab, "#reversals", 4) == ["−$150,000"] and tab.is_disabled("Count CR-1")
+  tab.click("Allow the most")
+  expect equation(tab) == ["$1,000,000", "$50,000", "$1,050,000", "$5,250,000"]
+  expect listed_in_memo(tab) == ["Aug 1, 2025 · CR-1 · Payout for AP-7", "−$150,000"]
+}
+
+test "a payout in the next year lowers only the suggestion" {
+  tab = open_fire(["CR-1,2026-02-01,Insurance recoveries,Granite Mutual,Payout for AP-7,-150000"])
+  expect limit_and_suggestion(tab) == ["$200,000", "$50,000"]
+  tab.click("Count CR-1")
+  expect limit_and_suggestion(tab) == ["$200,000", "$200,000"]
+  expect listed_in_memo(tab) == ["Feb 1, 2026 · CR-1 · Payout for AP-7 (set aside)", "−$150,000"]
+}
+
+test "a journal that reverses the whole cost leaves nothing to allow" {
+  tab = open_fire(["JE-1,2025-08-01,Other costs,,Reverse AP-7,-200000"])
+  expect limit_and_suggestion(tab) == ["$0", "$0"]
+  expect column(tab, "#reversals", 4) == ["−$200,000"]
+  expect tab.texts(css(".choices button:not([disabled])")) == ["Allow none"]
+}
+
+test "a stranger's credit that names a bare number lowers only the suggestion" {
+  payout = "CR-1,2025-08-01,Insurance recoveries,Granite Mutual,Payout for 1042,-150000"
+  tab = open_fire([payout], cost: "1042")
+  expect limit_and_suggestion(tab) == ["$200,000", "$50,000"]
+  tab.click("Count CR-1")
+  expect limit_and_suggestion(tab) == ["$200,000", "$200,000"]
+  expect column(tab, "#reversals", 4) == ["−$150,000"]
+}
+
+test "the vendor's credit that names a bare number lowers the limit, however the name is spelled" {
+  credit = "CR-1,2025-08-01,Refunds,Brandt Builders Inc.,Credit on 1042,-50000"
+  tab = open_fire([credit], cost: "1042")
+  expect limit_and_suggestion(tab) == ["$150,000", "$150,000"]
+}
