@@ -28,12 +28,25 @@ It opens on an invented deal. For your own, press **Load a deal**, and give it t
 
 Reading files, finding reversals and overlaps, the suggested amount, saving, undo and all that's drawn are only tested. The proofs say nothing about a total that's too large for 64 bits, which stops with an error.
 
+## Money that came back
+
+**The limit** is the most that can be allowed, and **the suggestion** is what the evidence supports.
+
+A credit whose memo names a cited cost is always listed as that claim's **reversal**, whoever paid it and whichever account it's in. What it lowers goes by one rule:
+
+- If the credit and the cost are both of the priced year, and the reference has both a letter and a digit, it lowers the limit.
+- Any other reference, such as 1042, can be in a memo by chance. Within the priced year, it lowers the limit only if the credit also has the cost's vendor or account, compared as they are for similar costs.
+- Otherwise it lowers only the suggestion, and can be set aside.
+
+A memo **names** a cost if it has the whole reference, in capitals or not, and whatever punctuation is around it. So `Rev-AP-7` names AP-7, but `AP-70` and `AP-7-1` don't. If a longer reference in the ledger fits, such as AP-7/B, only that one is named.
+
+A credit that's only similar, from the first cited cost's date on, is a reversal too. It lowers only the suggestion. A credit of the priced year that the seller cites lowers the limit.
+
 ## What was decided where the brief is silent
 
 - An expense belongs to the first claim that's allowed from it, even if only part of it was used. A partial amount comes from a claim's unshared entries first.
 - A cost is **similar** if it has the same vendor; the same account, with a telling word in common or an amount within a factor of two; two telling words in common; or a word for the same kind of cost, such as "lawsuit" and "litigation". The words are English. This can miss things and can catch too much, so each match says why, and can be set aside.
-- A **reversal** is a credit that names a cited entry in its memo, or a similar one from the first cited cost's date on. A credit of the priced year lowers the most that can be allowed if it names the entry or the seller cites it. Any other lowers only the suggestion, since it may be unrelated, or may belong to a later year's profit.
-- **The evidence supports** the most that can be allowed, less those other reversals, and less a usual year's similar costs so far as the profit doesn't already bear them. A usual year is the other years' average for twelve months. It's advice, and the page says when a decision goes beyond it.
+- **The evidence supports** the most that can be allowed, less the reversals that lower only the suggestion, and less a usual year's similar costs so far as the profit doesn't already bear them. A usual year is the other years' average for twelve months. It's advice, and the page says when a decision goes beyond it.
 
 ## The code
 

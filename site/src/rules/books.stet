@@ -2,7 +2,8 @@
 // out of that year's profit.
 import time { YearMonth }
 import ./ledger { Entry, Ledger }
-import ./likeness { Line }
+import ./likeness { Line, is_same_name }
+import ./mentions
 import ./money { Money }
 import ./years
 
@@ -10,6 +11,8 @@ pub type Books {
   pub readonly ledger: Ledger,
   pub readonly year_end: YearMonth,
   pub readonly lines: List<Line>,
+  // The costs that each credit names.
+  named: Map<Text, List<Entry>>,
   // How much of each cost was credited back within the priced year.
   refunds: Map<Text, Money>,
 }
@@ -19,9 +22,10 @@ pub type Books {
 pub fn Books.new(take ledger: Ledger, year_end: YearMonth) -> Books {
   claim identical(result.ledger, ledger) and result.year_end == year_end
 
-  refunds = find_refunds(ledger, year_end)
+  named = mentions.costs_by_credit(ledger)
+  refunds = find_refunds(ledger, named, year_end)
   lines = ledger.entries.values().map(entry => Line(entry))
-  Books { ledger, year_end, lines, refunds }
+  Books { ledger, year_end, lines, named, refunds }
 }
 
 pub fn Books.year_of(self, entry: Entry) -> Int { years.year_of(entry.date, @year_end) }
@@ -42,43 +46,37 @@ pub fn Books.booked(self, reference: Str) -> Money {
   max(entry.amount - (@refunds.get(reference) else 0), 0)
 }
 
+// The costs whose references are in a credit's memo.
+pub fn Books.costs_named_by(self, credit: Entry) -> [Entry] { @named.get(credit.reference) else [] }
+
 // The costs from which this credit has already been taken off in `booked`.
 pub fn Books.refunded_by(self, credit: Entry) -> List<Entry> {
-  costs_refunded_by(credit, @ledger, @year_end)
+  @costs_named_by(credit).filter(cost => comes_off(credit, cost, @year_end))
 }
 
-// The costs whose references are in a credit's memo. They have to share its vendor or its account
-// too, since a reference such as 2025 can be in a memo by chance.
-pub fn costs_named_by(credit: Entry, ledger: Ledger) -> List<Entry> {
-  separators = ascii_set(" \t\r\n,;:()[]\"'")
-  var costs = List<Entry>()
-  for word in credit.memo.upper_ascii().split_in(separators) {
-    bare = word.trim_chars(ascii_set("#."))
-    cost = ledger.entries.get(word) else ledger.entries.get(bare) else continue
-    is_related = is_same(cost.vendor, credit.vendor) or is_same(cost.account, credit.account)
-    if cost.amount > 0 and is_related and not costs.has(cost) { costs.push(cost) }
-  }
-
-  costs
-}
-
-fn is_same(name: Str, other: Str) -> Bool {
-  not name.is_blank() and name.equals_no_case_ascii(other)
-}
-
-fn costs_refunded_by(credit: Entry, ledger: Ledger, year_end: YearMonth) -> List<Entry> {
-  if credit.amount >= 0 or not years.is_in_priced_year(credit.date, year_end) { return [] }
-  costs_named_by(credit, ledger).filter(cost => years.is_in_priced_year(cost.date, year_end))
+// Whether a credit lowers the limit of a cost that it names.
+fn comes_off(credit: Entry, cost: Entry, year_end: YearMonth) -> Bool {
+  years.is_in_priced_year(credit.date, year_end)
+    and years.is_in_priced_year(cost.date, year_end)
+    and (mentions.is_distinctive(cost.reference)
+      or is_same_name(cost.vendor, credit.vendor)
+      or is_same_name(cost.account, credit.account))
 }
 
 // A credit that names several costs is used up on them in the order that it names them.
-fn find_refunds(ledger: Ledger, year_end: YearMonth) -> Map<Text, Money> {
+fn find_refunds(
+  ledger: Ledger,
+  named: Map<Text, List<Entry>>,
+  year_end: YearMonth,
+) -> Map<Text, Money> {
   claim every _, refund in result { refund >= 0 }
 
   var refunds = Map<Text, Money>()
-  for _, credit in ledger.entries {
+  for reference, costs in named {
+    credit = ledger.entries[reference]
     var left: Money = -credit.amount
-    for cost in costs_refunded_by(credit, ledger, year_end) {
+    for cost in costs {
+      if not comes_off(credit, cost, year_end) { continue }
       so_far = refunds.get(cost.reference) else 0
       part = min(left, cost.amount - so_far)
       if part <= 0 { continue }

@@ -76,14 +76,15 @@ test "a credit that names a cited cost is listed, and lowers what the rule says"
   ]
   mine = request(1, 9_999, [reference.spelling, "OTHER"])
   booked: Money = if cost_year == 2025 { 1_200 } else { 1_000 }
+  usual_year: Money = if cost_year == 2025 { 0 } else { 200 }
   lowers_limit =
     cost_year == 2025 and timing.is_priced and (reference.has_letter_and_digit or payer.is_related)
   limit = if lowers_limit { booked - 30 } else { booked }
 
   counted = dossier_of(mine, entries)
   expect counted.evidence.reversals.map(it => it.reason) == ["Names {reference.spelling}"]
-  expect (counted.advice.ceiling, counted.advice.supported) == (limit, booked - 30)
+  expect (counted.advice.ceiling, counted.advice.supported) == (limit, booked - 30 - usual_year)
 
   set_aside = dossier_of(mine, entries, set_aside: ["CR-1"])
-  expect (set_aside.advice.ceiling, set_aside.advice.supported) == (limit, limit)
+  expect (set_aside.advice.ceiling, set_aside.advice.supported) == (limit, limit - usual_year)
 }

@@ -1,6 +1,6 @@
 // Searches the books for what bears on a claim.
 import time { Date }
-import ./books { Books, costs_named_by }
+import ./books { Books }
 import ./ledger { Entry }
 import ./likeness { Line, Profile }
 import ./requests { Request }
@@ -48,6 +48,13 @@ pub fn gather(request: Request, queue: [Request], books: Books) -> Evidence {
 
   claim every found in result.recurrences { is_other_years_cost(found.entry, books) }
 
+  // A credit that names a cited cost is never missed, whatever its date, its vendor or its account.
+  claim every line in books.lines {
+    if line.entry.amount < 0 and books.costs_named_by(line.entry).any(cost => request.cites(cost)) {
+      result.reversals.any(found => found.entry == line.entry)
+    }
+  }
+
   cited = request.cited(books)
   profile = Profile(request.title, cited)
   similar = books.lines.filter_map(line => match_cost(line, request, profile))
@@ -59,7 +66,7 @@ pub fn gather(request: Request, queue: [Request], books: Books) -> Evidence {
       found => books.is_priced(found.entry) and not queue.any(queued => queued.cites(found.entry))
     ),
     reversals: books.lines.filter_map(
-      line => match_credit(line, request, profile, try first_day, books)
+      line => match_credit(line, request, profile, first_day, books)
     ),
     cited,
   }
@@ -83,16 +90,16 @@ fn match_credit(
   line: Line,
   request: Request,
   profile: Profile,
-  first_day: Date,
+  first_day: Date?,
   books: Books,
 ) -> Match? {
   credit = line.entry
   if credit.amount >= 0 { return none }
-  if costs_named_by(credit, books.ledger).first_where(cost => request.cites(cost)) is some(cost) {
+  if books.costs_named_by(credit).first_where(cost => request.cites(cost)) is some(cost) {
     return Match { entry: credit, reason: "Names {cost.reference}" }
   }
 
-  if credit.date < first_day { return none }
+  if credit.date < (try first_day) { return none }
   Match { entry: credit, reason: (try profile.likeness(line)).label }
 }
 

@@ -105,6 +105,10 @@ fn name_key(name: Str) -> Text? {
   if key.is_empty() { name } else { key }
 }
 
+pub fn is_same_name(name: Str, other: Str) -> Bool {
+  name_key(name) is some(key) and name_key(other) == key
+}
+
 // These are in all kinds of memos, so sharing one says nothing.
 const common_words = word_set(
   "and are for from not our per the via was with "

@@ -1,0 +1,64 @@
+// Finds the ledger's references in the memos of its credits.
+import unicode
+import ./ledger { Entry, Ledger }
+
+// The costs that each credit names, by the credit's reference, in the order that it names them.
+pub fn costs_by_credit(ledger: Ledger) -> Map<Text, List<Entry>> {
+  longest = ledger.entries.map((reference, _) => reference.size).max() else 0
+  var named = Map<Text, List<Entry>>()
+  for reference, credit in ledger.entries {
+    if credit.amount >= 0 { continue }
+    named[reference] = entries_in(credit.memo, ledger, longest).filter(entry => entry.amount > 0)
+  }
+
+  named
+}
+
+// Any other reference, such as 1042, can be in a memo by chance.
+pub fn is_distinctive(reference: Str) -> Bool {
+  reference.chars.any(unicode.is_letter) and reference.chars.any(unicode.is_digit)
+}
+
+// A reference can have spaces and punctuation of its own, so the memo isn't split at those. Where
+// several fit, as AP-7 and AP-7/B do, the longest is the one that's meant.
+fn entries_in(memo: Str, ledger: Ledger, longest: Int) -> List<Entry> {
+  text = memo.upper_ascii()
+  edges = word_edges(text)
+  var entries = List<Entry>(), read_to = 0
+  for at, start in edges {
+    if start < read_to { continue }
+
+    var found: Entry? = none
+    for end in edges[at + 1..] {
+      if end - start > longest { break }
+      if ledger.entries.get(text[start..end]) is some(entry) {
+        found = entry
+        read_to = end
+      }
+    }
+
+    if found is some(entry) and not entries.has(entry) { entries.push(entry) }
+  }
+
+  entries
+}
+
+// Where a reference can start or end. That's not inside a word, or a number such as 1042.50 or 7-1.
+fn word_edges(text: Str) -> List<Int> {
+  var edges = List<Int>(), is_after_word = false
+  for (at, char) in unicode.char_indices(text) {
+    is_word = unicode.is_word_char(char) or joins_digits(text, at)
+    if not (is_after_word and is_word) { edges.push(at) }
+    is_after_word = is_word
+  }
+
+  edges.push(text.size)
+  edges
+}
+
+fn joins_digits(text: Str, at: Int) -> Bool {
+  0 < at < text.size - 1
+    and text[at] is '.' | '-'
+    and text[at - 1].is_digit()
+    and text[at + 1].is_digit()
+}
