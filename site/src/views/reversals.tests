@@ -5,7 +5,12 @@ import ../helpers { column, equation, load_deal }
 with test_tabs
 
 // A fire that cost $200,000, under the reference `cost`, and then the other `rows`.
-fn open_fire(rows: [Text], cost: Str = "AP-7") -> BrowserTab {
+fn open_fire(
+  rows: [Text],
+  cost: Str = "AP-7",
+  asked: Int = 200_000,
+  also_cites: Str = "",
+) -> BrowserTab {
   tab = open_tab("/")
   ledger = """
     Reference,Date,Account,Vendor,Memo,Amount
@@ -13,7 +18,8 @@ fn open_fire(rows: [Text], cost: Str = "AP-7") -> BrowserTab {
     {cost},2025-03-10,Repairs,Brandt Builders,Rebuild loading dock after fire,200000
     {rows.join("\n")}
     """
-  load_deal(tab, ledger, "Claim,Amount,Entries\nDock fire,200000,{cost}", profit: "1,000,000")
+  claims = "Claim,Amount,Entries\nDock fire,{asked},{cost};{also_cites}"
+  load_deal(tab, ledger, claims, profit: "1,000,000")
   tab
 }
 
@@ -66,4 +72,41 @@ test "the vendor's credit that names a bare number lowers the limit, however the
   credit = "CR-1,2025-08-01,Refunds,Brandt Builders Inc.,Credit on 1042,-50000"
   tab = open_fire([credit], cost: "1042")
   expect limit_and_suggestion(tab) == ["$150,000", "$150,000"]
+}
+
+const paint = "AP-8,2025-03-11,Repairs,Brandt Builders,Paint,10000"
+const paint_credit = "CR-1,2025-08-01,Repairs,Brandt Builders,Credit on AP-8,-50000"
+
+fn remarks(tab: BrowserTab) -> List<Text> { tab.texts(css("#reversals .reason")) }
+
+test "what's left of a credit lowers the suggestion, and only that part can be set aside" {
+  tab = open_fire([paint, paint_credit], asked: 210_000, also_cites: "AP-8")
+  expect limit_and_suggestion(tab) == ["$200,000", "$160,000"]
+  expect remarks(tab)
+    == ["Names AP-8. $10,000 is already off the booked cost. $40,000 is left over"]
+  expect tab.texts(css(".priced .back")) == ["−$50,000"]
+
+  tab.click("Count CR-1")
+  expect limit_and_suggestion(tab) == ["$200,000", "$200,000"]
+  expect remarks(tab)
+    == ["Names AP-8. $10,000 is already off the booked cost. $40,000 is set aside"]
+  expect tab.texts(css(".priced .back")) == ["−$10,000"] and tab.count(css(".set-aside")) == 0
+  expect listed_in_memo(tab)
+    == ["Aug 1, 2025 · CR-1 · Credit on AP-8 ($40,000 set aside)", "−$50,000"]
+}
+
+test "a credit that the seller cites comes off the limit in full, and only once" {
+  (asked, also_cites, limit) =
+    each((210_000, "AP-8;CR-1", "$160,000"), (200_000, "CR-1", "$150,000"))
+  tab = open_fire([paint, paint_credit], asked: asked, also_cites: also_cites)
+  expect limit_and_suggestion(tab) == [limit, limit]
+  expect tab.has_text(css("#reversals"), "Already off the booked cost")
+  expect tab.is_disabled("Count CR-1")
+}
+
+test "the part of a credit that came off another cost isn't said to be off this one" {
+  tab = open_fire([paint, paint_credit.replace("AP-8", "AP-8 and AP-7")])
+  expect limit_and_suggestion(tab) == ["$160,000", "$160,000"]
+  expect remarks(tab)
+    == ["Names AP-7. $40,000 is already off the booked cost. $10,000 came off other costs"]
 }
