@@ -88,3 +88,75 @@ test "a credit that names a cited cost is listed, and lowers what the rule says"
   set_aside = dossier_of(mine, entries, set_aside: ["CR-1"])
   expect (set_aside.advice.ceiling, set_aside.advice.supported) == (limit, limit - usual_year)
 }
+
+// They're all of the priced year, from Acme.
+table Cost | reference: Str | dollars: Int {
+  small    | "AP-1"         | 3
+  large    | "AP-2"         | 20
+  bare     | "1042"         | 8
+}
+
+type Dollars = Int where 1 <= it <= 15
+
+data Credit {
+  dollars: Dollars,
+  names: List<Cost>,
+  is_priced: Bool,
+  is_from_acme: Bool,
+  is_cited: Bool,
+  is_set_aside: Bool,
+}
+
+type Credits = List<Credit> where it.size <= 4
+
+// Returns the limit and the suggestion. Each dollar of each credit goes to just one place.
+fn follow_dollars(cited: [Cost], credits: [Credit]) -> (Int, Int) {
+  var room = Cost.all.map(cost => cost.dollars)
+  var limit = Cost.all.filter(cost => cited.has(cost)).sum(cost => cost.dollars), doubted = 0
+  for credit in credits {
+    lowered =
+      credit.names.filter(cost => credit.is_priced and (cost != :bare or credit.is_from_acme))
+    is_reversal = credit.is_from_acme or credit.names.any(cost => cited.has(cost))
+    for _ in 0..credit.dollars {
+      target = lowered.first_where(cost => room[Int(cost)] > 0)
+      if target is some(cost) { room[Int(cost)] -= 1 }
+
+      is_used_elsewhere = target is not none and lowered.any(cost => cited.has(cost))
+      if (credit.is_cited and credit.is_priced) or cited.any(cost => target == cost) {
+        limit -= 1
+      } else if is_reversal and not is_used_elsewhere and not credit.is_set_aside {
+        doubted += 1
+      }
+    }
+  }
+
+  (max(limit, 0), max(limit - doubted, 0))
+}
+
+fn dollars(count: Int) -> Money { Money.units(count * 100) }
+
+test "no dollar of a credit is lost, or comes off a claim twice" (
+  costs: Set<Cost>,
+  credits: Credits,
+) {
+  var entries = Cost.all.map(cost => entry(cost.reference, "2025-03-01", dollars(cost.dollars)))
+  var cited = costs.keys().map(cost => Text(cost.reference)), set_aside = List<Text>()
+  for at, credit in credits {
+    entries.push(
+      entry(
+        "CR-{at}",
+        if credit.is_priced { "2025-08-01" } else { "2026-02-01" },
+        dollars(-credit.dollars),
+        vendor: if credit.is_from_acme { "Acme" } else { "" },
+        account: "",
+        memo: credit.names.map(cost => cost.reference).join(", "),
+      )
+    )
+    if credit.is_cited { cited.push("CR-{at}") }
+    if credit.is_set_aside { set_aside.push("CR-{at}") }
+  }
+
+  advice = dossier_of(request(1, 999, cited), entries, set_aside: set_aside).advice
+  (limit, suggestion) = follow_dollars(costs.keys(), credits)
+  expect (advice.ceiling, advice.supported) == (dollars(limit), dollars(suggestion))
+}
