@@ -40,7 +40,9 @@ A credit whose memo names a cited cost is always listed as that claim's **revers
 
 A memo **names** a cost if it has the whole reference, in capitals or not, and whatever punctuation is around it. So `Rev-AP-7` names AP-7, but `AP-70` and `AP-7-1` don't. If a longer reference in the ledger fits, such as AP-7/B, only that one is named.
 
-A credit that's only similar, from the first cited cost's date on, is a reversal too. It lowers only the suggestion. A credit of the priced year that the seller cites lowers the limit.
+Credits come off costs in the ledger's order, and each is used up on its costs in the order that it names them. What's left of it then lowers the suggestion of a claim that cites one of them, and only that part can be set aside. A credit of the priced year that the seller cites comes off that claim's limit in full, whatever it names, but what has already come off the claim's own costs doesn't come off again. The claim's screen says how much of each credit went where.
+
+A credit that's only similar, from the first cited cost's date on, is a reversal too. It lowers only the suggestion.
 
 ## What was decided where the brief is silent
 

@@ -4,7 +4,6 @@ import ./allowance
 import ./books { Books }
 import ./evidence { Evidence }
 import ./history { sum_counted }
-import ./ledger { Entry }
 import ./money { Money }
 import ./requests { Request }
 import ./settlement { Outcome }
@@ -35,7 +34,8 @@ pub fn advise(
 
   in_books = allowance.ceiling(request, books, [])
   ceiling = allowance.ceiling(request, books, others)
-  reversed = later_credits(request, evidence, set_aside, books).clamp(0, ceiling)
+  came_back = evidence.reversals.sum(it => it.split.advisory - it.part_set_aside(set_aside))
+  reversed = came_back.clamp(0, ceiling)
   unexplained = usual - left_in_profit(request, evidence, set_aside, books)
   recurring = unexplained.clamp(0, ceiling - reversed)
   Advice {
@@ -46,25 +46,6 @@ pub fn advise(
     recurring,
     supported: ceiling - reversed - recurring,
   }
-}
-
-// Whether the ceiling already allows for this credit.
-pub fn is_netted(credit: Entry, request: Request, books: Books) -> Bool {
-  (request.cites(credit) and books.is_priced(credit))
-    or books.refunded_by(credit).any(cost => request.cites(cost))
-}
-
-fn later_credits(
-  request: Request,
-  evidence: Evidence,
-  set_aside: Set<Text>,
-  books: Books,
-) -> Money {
-  sum_counted(evidence.reversals, set_aside, credit => if is_netted(credit, request, books) {
-    0
-  } else {
-    -credit.amount
-  })
 }
 
 // The priced year's similar costs that nobody asks to add back. As far as they go, the reported

@@ -1,5 +1,6 @@
 import ./evidence { gather }
 import ./fixtures { books_of, entry, request }
+import ./ledger { Entry }
 import ./money { Positive }
 import ./settlement { Ruling, settle }
 

@@ -82,7 +82,7 @@ test "a credit that names a cited cost is listed, and lowers what the rule says"
   limit = if lowers_limit { booked - 30 } else { booked }
 
   counted = dossier_of(mine, entries)
-  expect counted.evidence.reversals.map(it => it.reason) == ["Names {reference.spelling}"]
+  expect counted.evidence.reversals.map(it => it.found.reason) == ["Names {reference.spelling}"]
   expect (counted.advice.ceiling, counted.advice.supported) == (limit, booked - 30 - usual_year)
 
   set_aside = dossier_of(mine, entries, set_aside: ["CR-1"])

@@ -3,10 +3,18 @@ import time { Date }
 import ./books { Books }
 import ./ledger { Entry }
 import ./likeness { Line, Profile }
-import ./requests { Request }
+import ./money { Money }
+import ./requests { Request, Split }
 
 // `reason` tells the analyst why the entry was picked.
 pub data Match { entry: Entry, reason: Text }
+
+pub data Reversal { found: Match, split: Split }
+
+// `set_aside` can have a credit that's since been netted, if the books or the claim have changed.
+pub fn Reversal.part_set_aside(self, set_aside: Set<Text>) -> Money {
+  if set_aside.has(@found.entry.reference) { @split.advisory } else { 0 }
+}
 
 pub data Evidence {
   cited: List<Entry>,
@@ -17,7 +25,7 @@ pub data Evidence {
   // Similar costs in the priced year, which no claim cites.
   neighbors: List<Match>,
   // Credits that may undo the cited costs.
-  reversals: List<Match>,
+  reversals: List<Reversal>,
 }
 
 pub fn Evidence.lists_recurrence(self, entry: Entry) -> Bool {
@@ -50,8 +58,9 @@ pub fn gather(request: Request, queue: [Request], books: Books) -> Evidence {
 
   // A credit that names a cited cost is never missed, whatever its date, its vendor or its account.
   claim every line in books.lines {
-    if line.entry.amount < 0 and books.costs_named_by(line.entry).any(cost => request.cites(cost)) {
-      result.reversals.any(found => found.entry == line.entry)
+    if books.credits.by_reference.get(line.entry.reference) is some(credit)
+        and credit.named.any(cost => request.cites(cost)) {
+      result.reversals.any(reversal => reversal.found.entry == line.entry)
     }
   }
 
@@ -92,15 +101,17 @@ fn match_credit(
   profile: Profile,
   first_day: Date?,
   books: Books,
-) -> Match? {
-  credit = line.entry
-  if credit.amount >= 0 { return none }
-  if books.costs_named_by(credit).first_where(cost => request.cites(cost)) is some(cost) {
-    return Match { entry: credit, reason: "Names {cost.reference}" }
+) -> Reversal? {
+  entry = line.entry
+  credit = try books.credits.by_reference.get(entry.reference)
+  reason: Text = if credit.named.first_where(cost => request.cites(cost)) is some(cost) {
+    "Names {cost.reference}"
+  } else {
+    if entry.date < (try first_day) { return none }
+    (try profile.likeness(line)).label
   }
 
-  if credit.date < (try first_day) { return none }
-  Match { entry: credit, reason: (try profile.likeness(line)).label }
+  Reversal { found: Match { entry, reason }, split: request.split(credit, books) }
 }
 
 // For a document that hasn't room for thousands of entries. They're in order of date.

@@ -60,7 +60,8 @@ test "a reversal is a credit that names a cited cost, or a similar one that come
     entry("NAMING", "2026-02-01", -10, memo: "Release of CLAIMED"),
     entry("UNRELATED", "2026-02-01", -1_000, account: "Rent"),
   ])
-  expect describe(evidence.reversals) == ["SAME-DAY: Same vendor", "NAMING: Names CLAIMED"]
+  expect describe(evidence.reversals.map(it => it.found))
+    == ["SAME-DAY: Same vendor", "NAMING: Names CLAIMED"]
   expect evidence.recurrences.is_empty()
 }
 

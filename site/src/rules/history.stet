@@ -78,13 +78,17 @@ fn add_up_months(
     months.get_or_insert(month_key(entry, books), Totals {}).claimed += entry.amount
   }
 
-  for matches in [evidence.recurrences[..], evidence.neighbors[..], evidence.reversals[..]] {
+  for matches in [evidence.recurrences[..], evidence.neighbors[..]] {
     for found in matches {
       if set_aside.has(found.entry.reference) { continue }
-      edit totals = months.get_or_insert(month_key(found.entry, books), Totals {})
-      amount = found.entry.amount
-      if amount > 0 { totals.similar += amount } else { totals.reversed -= amount }
+      months.get_or_insert(month_key(found.entry, books), Totals {}).similar += found.entry.amount
     }
+  }
+
+  for reversal in evidence.reversals {
+    entry = reversal.found.entry
+    counted = -entry.amount - reversal.part_set_aside(set_aside)
+    months.get_or_insert(month_key(entry, books), Totals {}).reversed += counted
   }
 
   months

@@ -2,29 +2,22 @@
 import unicode
 import ./ledger { Entry, Ledger }
 
-// The costs that each credit names, by the credit's reference, in the order that it names them.
-pub fn costs_by_credit(ledger: Ledger) -> Map<Text, List<Entry>> {
-  longest = ledger.entries.map((reference, _) => reference.size).max() else 0
-  var named = Map<Text, List<Entry>>()
-  for reference, credit in ledger.entries {
-    if credit.amount >= 0 { continue }
-    named[reference] = entries_in(credit.memo, ledger, longest).filter(entry => entry.amount > 0)
-  }
-
-  named
-}
-
 // Any other reference, such as 1042, can be in a memo by chance.
 pub fn is_distinctive(reference: Str) -> Bool {
   reference.chars.any(unicode.is_letter) and reference.chars.any(unicode.is_digit)
 }
 
+pub fn longest_reference(ledger: Ledger) -> Int {
+  ledger.entries.map((reference, _) => reference.size).max() else 0
+}
+
+// The costs that a memo names, in its order. `longest` is the ledger's `longest_reference`.
 // A reference can have spaces and punctuation of its own, so the memo isn't split at those. Where
 // several fit, as AP-7 and AP-7/B do, the longest is the one that's meant.
-fn entries_in(memo: Str, ledger: Ledger, longest: Int) -> List<Entry> {
+pub fn costs_in(memo: Str, ledger: Ledger, longest: Int) -> List<Entry> {
   text = memo.upper_ascii()
   edges = word_edges(text)
-  var entries = List<Entry>(), read_to = 0
+  var costs = List<Entry>(), read_to = 0
   for at, start in edges {
     if start < read_to { continue }
 
@@ -37,10 +30,10 @@ fn entries_in(memo: Str, ledger: Ledger, longest: Int) -> List<Entry> {
       }
     }
 
-    if found is some(entry) and not entries.has(entry) { entries.push(entry) }
+    if found is some(entry) and entry.amount > 0 and not costs.has(entry) { costs.push(entry) }
   }
 
-  entries
+  costs
 }
 
 // Where a reference can start or end. That's not inside a word, or a number such as 1042.50 or 7-1.

@@ -2,8 +2,8 @@ import ./fixtures { books_of, entry }
 
 fn named_by(memo: Str) -> List<Text> {
   costs = ["AP-7", "AP-7/B", "AP-8", "7", "1042"].map(it => entry(it, "2025-01-01", 100))
-  ledger = books_of(costs + [entry("CR-7", "2025-02-01", -1, memo: memo)]).ledger
-  costs_by_credit(ledger)["CR-7"].map(cost => cost.reference)
+  ledger = books_of(costs + [entry("CR-7", "2025-02-01", -1)]).ledger
+  costs_in(memo, ledger, longest_reference(ledger)).map(cost => cost.reference)
 }
 
 test named_by {

@@ -1,6 +1,7 @@
 // What the seller asks for. The page calls these claims, but in Stet that word is taken.
 import json { Json }
 import ./books { Books }
+import ./credits { Credit }
 import ./ledger { Entry }
 import ./money { Money, Positive }
 
@@ -30,17 +31,47 @@ pub fn Request.booked(self, books: Books) -> Money {
   @references.keys().sum(reference => books.booked(reference)) - @credits(books)
 }
 
-// The priced year's credits that the seller cites, as a positive sum. It leaves out those that the
-// books have already taken off a cost.
+// The priced year's credits that the seller cites, as a positive sum. It leaves out what the books
+// have already taken off this claim's own costs.
 pub fn Request.credits(self, books: Books) -> Money {
   var total: Money = 0
-  for entry in @cited(books) {
-    if entry.amount < 0 and books.is_priced(entry) and books.refunded_by(entry).is_empty() {
-      total -= entry.amount
+  for reference in @references {
+    if books.credits.by_reference.get(reference) is some(credit) and books.is_priced(credit.entry) {
+      total += -credit.entry.amount - @off_own_costs(credit)
     }
   }
 
   total
+}
+
+// Where a credit's money goes, as one claim sees it.
+pub data Split {
+  // What's already off the claim's booked cost, and so off its limit.
+  netted: Money = 0,
+  // What came off the other costs that it names.
+  elsewhere: Money = 0,
+  // What lowers only the suggestion. Nothing else can be set aside.
+  advisory: Money = 0,
+}
+
+pub fn Request.split(self, credit: Credit, books: Books) -> Split {
+  // No part of a credit is lost, or counted twice.
+  claim result.netted + result.elsewhere + result.advisory == -credit.entry.amount
+  claim result.netted >= 0 and result.elsewhere >= 0 and result.advisory >= 0
+
+  whole: Money = -credit.entry.amount
+  if @cites(credit.entry) and books.is_priced(credit.entry) { return Split { netted: whole } }
+  if not credit.refunds.any(refund => @references.has(refund.cost)) {
+    return Split { advisory: whole }
+  }
+
+  netted = @off_own_costs(credit)
+  used = credit.refunds.sum(refund => refund.amount)
+  Split { netted, elsewhere: used - netted, advisory: whole - used }
+}
+
+fn Request.off_own_costs(self, credit: Credit) -> Money {
+  credit.refunds.sum(refund => if @references.has(refund.cost) { refund.amount } else { 0 })
 }
 
 // The references that both claims cite.

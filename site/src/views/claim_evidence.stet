@@ -1,9 +1,8 @@
 // The evidence on one claim: what's cited, what's like it, what came back and who else claims it.
 import ../deal
 import ../place
-import ../rules/advice { is_netted }
 import ../rules/dossier { Dossier, Overlap }
-import ../rules/evidence { Match }
+import ../rules/evidence { Match, Reversal }
 import ../rules/ledger { Entry }
 import ./entry_table { EntryTable }
 import ./findings
@@ -73,19 +72,39 @@ view Part(title: Str, hint: Str, children: view(), ...section) {
   </section>
 }
 
-// A credit that has already come off the booked cost can't be set aside.
+// The part of a credit that has already come off a cost can't be set aside.
 view Reversals(dossier: Dossier) {
-  live netted = dossier.evidence.reversals
-    .filter(found => is_netted(found.entry, dossier.request, deal.books))
-    .map(found => found.entry.reference)
-  live matches = dossier.evidence.reversals.map(found => {
-    remark = if @netted.has(found.entry.reference) { ". Already off the booked cost" } else { "" }
-    Match { ..found, reason: "{found.reason}{remark}" }
-  })
+  live reversals = dossier.evidence.reversals
+  live matches = @reversals.map(it => Match { ..it.found, reason: explain(it, dossier.set_aside) })
+  live locked =
+    Map.of(@reversals, it => (it.found.entry.reference, it.split.netted + it.split.elsewhere))
 
   <Part title="Reversals" hint="These credits may have undone the cost." id="reversals">
-    <EntryTable label="Reversals" matches={@matches} dossier={dossier} locked={@netted}/>
+    <EntryTable label="Reversals" matches={@matches} dossier={dossier} locked={@locked}/>
   </Part>
+}
+
+// Why a credit is listed, and where its money went.
+fn explain(reversal: Reversal, set_aside: Set<Text>) -> Text {
+  (found, split) = (reversal.found, reversal.split)
+  if split.advisory == -found.entry.amount { return found.reason }
+  if split.netted == -found.entry.amount { return "{found.reason}. Already off the booked cost" }
+
+  var sentences: List<Text> = [found.reason]
+  if split.netted > 0 {
+    sentences.push("{show.money(split.netted)} is already off the booked cost")
+  }
+
+  if split.elsewhere > 0 {
+    sentences.push("{show.money(split.elsewhere)} came off other costs")
+  }
+
+  if split.advisory > 0 {
+    state = if set_aside.has(found.entry.reference) { "set aside" } else { "left over" }
+    sentences.push("{show.money(split.advisory)} is {state}")
+  }
+
+  sentences.join(". ")
 }
 
 view Cited(dossier: Dossier) {

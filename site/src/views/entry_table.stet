@@ -15,22 +15,25 @@ Row is fields.Fields
 const page_size = 25
 
 // With `can_set_aside`, each row has a box that says whether it counts as evidence. One that
-// doesn't count is still listed. The entries that are `locked` always count.
+// doesn't count is still listed. `locked` says how much of an entry counts whatever its box says.
 pub view EntryTable(
   label: Str,
   matches: [Match],
   dossier: Dossier,
   can_set_aside: Bool = true,
-  locked: [Text] = [],
+  locked: Map<Text, Money> = Map(),
 ) {
   live rows = matches.map(found => row_of(found))
   live table =
     data_table.table(@rows, row => row.reference, columns(can_set_aside), default_sort: "date")
   live is_long = matches.size > page_size
 
+  fn locked_part(row: Row) -> Money { locked.get(row.reference) else 0 }
+  fn is_locked(row: Row) -> Bool { locked_part(row) == row.amount.abs() }
+
   fn count_found(is_counted: Bool) {
-    found = @table.matching_rows().map(row => row.reference)
-    deal.count_as_evidence(dossier.id, found.filter(it => not locked.has(it)), is_counted)
+    found = @table.matching_rows().filter(row => not is_locked(row))
+    deal.count_as_evidence(dossier.id, found.map(row => row.reference), is_counted)
   }
 
   <div class="entries">
@@ -45,7 +48,7 @@ pub view EntryTable(
     }
     <data_table.Table table={@table} label={label} cards={false}>
       view cell(row, field) {
-        is_counted = not can_set_aside or not dossier.set_aside.has(row.reference)
+        is_counted = not can_set_aside or is_locked(row) or not dossier.set_aside.has(row.reference)
         match field {
           "date" => "{locale.date(row.date)}"
           "memo" => <span class="memo">
@@ -54,12 +57,14 @@ pub view EntryTable(
             </small>
           </span>
           "reason" => <span class="reason">{row.reason}</span>
-          "amount" => <span class.set-aside={not is_counted}>{show.money(row.amount)}</span>
+          "amount" => <span class.set-aside={not is_counted and locked_part(row) == 0}>
+            {show.money(row.amount)}
+          </span>
           else => <input
             type="checkbox"
             aria-label="Count {row.reference}"
             checked={is_counted}
-            disabled={locked.has(row.reference)}
+            disabled={is_locked(row)}
             on.change={deal.count_as_evidence(dossier.id, [row.reference], checked)}
           />
         }

@@ -5,7 +5,8 @@ import locale
 import ../deal
 import ../files/schedule
 import ../rules/dossier { Dossier }
-import ../rules/evidence { Match, largest }
+import ../rules/evidence { largest }
+import ../rules/ledger { Entry }
 import ./findings
 import ./flags { VerdictLabel }
 import ./show
@@ -40,6 +41,8 @@ fn download_schedule() {
 }
 
 view Finding(dossier: Dossier) {
+  evidence = dossier.evidence
+
   <section class="finding" id="finding-{dossier.id}">
     <div class="together">
       <header><h3>{dossier.request.title}</h3><VerdictLabel verdict={dossier.verdict()}/></header>
@@ -66,28 +69,44 @@ view Finding(dossier: Dossier) {
     }
     <Exhibit
       title="Similar costs in other years"
-      matches={dossier.evidence.recurrences}
-      set_aside={dossier.set_aside}
+      entries={largest(evidence.recurrences, longest_exhibit)}
+      total={evidence.recurrences.size}
+      dossier={dossier}
     />
-    <Exhibit title="Reversals" matches={dossier.evidence.reversals} set_aside={dossier.set_aside}/>
+    <Exhibit
+      title="Reversals"
+      entries={largest(evidence.reversals.map(it => it.found), longest_exhibit)}
+      total={evidence.reversals.size}
+      dossier={dossier}
+    />
   </section>
 }
 
-view Exhibit(title: Str, matches: [Match], set_aside: Set<Text>) {
-  if matches.is_empty() { return }
+// `total` includes the entries that there's no room for.
+view Exhibit(title: Str, entries: [Entry], total: Int, dossier: Dossier) {
+  if entries.is_empty() { return }
   <h4 class="eyebrow">{title}</h4>
   <ul>
-    for entry in largest(matches, longest_exhibit) {
-      remark = if set_aside.has(entry.reference) { " (set aside)" } else { "" }
+    for entry in entries {
+      remark = set_aside_remark(entry, dossier)
       <li>
         <span>"{locale.date(entry.date)} · {entry.reference} · {entry.memo}{remark}"</span>
         <span class="amount">{show.money(entry.amount)}</span>
       </li>
     }
-    if matches.size > longest_exhibit {
-      <li>
-        "And {(matches.size - longest_exhibit).with_noun("smaller entry", "smaller entries")}."
-      </li>
+    if total > entries.size {
+      <li>"And {(total - entries.size).with_noun("smaller entry", "smaller entries")}."</li>
     }
   </ul>
+}
+
+fn set_aside_remark(entry: Entry, dossier: Dossier) -> Text {
+  if not dossier.set_aside.has(entry.reference) { return "" }
+  if dossier.evidence.reversals.first_where(it => it.found.entry == entry) is some(reversal) {
+    part = reversal.split.advisory
+    if part == 0 { return "" }
+    if part < -entry.amount { return " ({show.money(part)} set aside)" }
+  }
+
+  " (set aside)"
 }

@@ -110,3 +110,20 @@ test "the part of a credit that came off another cost isn't said to be off this 
   expect remarks(tab)
     == ["Names AP-7. $40,000 is already off the booked cost. $10,000 came off other costs"]
 }
+
+// Puts work into the saved review, as if it had been done when the limit was higher.
+fn plant_saved(tab: BrowserTab, field: Str, value: Str) {
+  saved = tab.stored(:local, "deal") else panic("the deal was saved")
+  tab.store(:local, "deal", saved.replace("\"{field}\":[]", "\"{field}\":{value}"))
+  expect tab.stored(:local, "deal") != saved
+}
+
+test "saved work gives way to a credit that now lowers the limit" {
+  tab = open_fire(["CR-1,2025-08-01,Refunds,Brandt Builders Inc.,Credit on AP-7,-50000"])
+  plant_saved(tab, "rulings", `[[1,{"AP-7":150000.01}]]`)
+  plant_saved(tab, "set_aside", `[[1,["CR-1"]]]`)
+  expect tab.texts(css("#queued-1 .verdict")) == ["Decide again"] and equation(tab)[1] == "$0"
+  expect tab.is_checked("Count CR-1") and tab.is_disabled("Count CR-1")
+  expect tab.texts(css("#queued-1 .badge"))[0] == "Reversal"
+  expect listed_in_memo(tab) == ["Aug 1, 2025 · CR-1 · Credit on AP-7", "−$50,000"]
+}
