@@ -127,3 +127,10 @@ test "saved work gives way to a credit that now lowers the limit" {
   expect tab.texts(css("#queued-1 .badge"))[0] == "Reversal"
   expect listed_in_memo(tab) == ["Aug 1, 2025 · CR-1 · Credit on AP-7", "−$50,000"]
 }
+
+test "the memo's shortened list keeps a credit that names the cost" {
+  similar = List.filled_by(26, at => "SIM-{at},2025-08-01,Repairs,Brandt Builders,Rebate,-100")
+  tab = open_fire(similar + ["CR-1,2025-09-01,Other,,For AP-7,-1"])
+  expect listed_in_memo(tab).has("Sep 1, 2025 · CR-1 · For AP-7")
+  expect tab.is_visible("And 1 smaller entry.")
+}
