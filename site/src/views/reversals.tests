@@ -134,3 +134,15 @@ test "the memo's shortened list keeps a credit that names the cost" {
   expect listed_in_memo(tab).has("Sep 1, 2025 · CR-1 · For AP-7")
   expect tab.is_visible("And 1 smaller entry.")
 }
+
+test "the memo has the 25 largest reversals and every naming one, whatever their number and size" {
+  set_time_limit(120s)
+  (naming, dollars, similar_shown) = each((0, 1, 25), (3, 500, 22), (30, 1, 25), (30, 500, 0))
+  rows = List.filled_by(naming, at => "CR-{at},{2025 + at % 2}-09-01,Other,,For AP-7,-{dollars}")
+    + List.filled_by(27, at => "SIM-{at},2025-08-01,Repairs,Brandt Builders,Rebate,-100")
+  tab = open_fire(rows)
+  listed = listed_in_memo(tab)
+  expect listed.count(it => it.ends_with("For AP-7")) == naming
+  expect listed.count(it => it.ends_with("Rebate")) == similar_shown
+  expect tab.is_visible("And {27 - similar_shown} smaller entries.")
+}
