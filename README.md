@@ -32,7 +32,7 @@ Reading files, finding reversals and overlaps, the suggested amount, saving, und
 
 **The limit** is the most that can be allowed, and **the suggestion** is what the evidence supports.
 
-A credit whose memo names a cited cost is always listed as that claim's **reversal**, whoever paid it and whichever account it's in. What it lowers goes by one rule:
+A credit whose memo names a cited cost is always listed as that claim's **reversal**, whoever paid it and whichever account it's in. The printed memo has it too, even if it isn't among the 25 largest. What it lowers goes by one rule:
 
 - If the credit and the cost are both of the priced year, and the reference has both a letter and a digit, it lowers the limit.
 - Any other reference, such as 1042, can be in a memo by chance. Within the priced year, it lowers the limit only if the credit also has the cost's vendor or account, compared as they are for similar costs.

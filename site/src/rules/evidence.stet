@@ -9,7 +9,7 @@ import ./requests { Request, Split }
 // `reason` tells the analyst why the entry was picked.
 pub data Match { entry: Entry, reason: Text }
 
-pub data Reversal { found: Match, split: Split }
+pub data Reversal { found: Match, names_cited_cost: Bool, split: Split }
 
 // `set_aside` can have a credit that's since been netted, if the books or the claim have changed.
 pub fn Reversal.part_set_aside(self, set_aside: Set<Text>) -> Money {
@@ -104,14 +104,15 @@ fn match_credit(
 ) -> Reversal? {
   entry = line.entry
   credit = try books.credits.by_reference.get(entry.reference)
-  reason: Text = if credit.named.first_where(cost => request.cites(cost)) is some(cost) {
+  named = credit.named.first_where(cost => request.cites(cost))
+  reason: Text = if named is some(cost) {
     "Names {cost.reference}"
   } else {
     if entry.date < (try first_day) { return none }
     (try profile.likeness(line)).label
   }
 
-  Reversal { found: Match { entry, reason }, split: request.split(credit, books) }
+  Reversal { found: Match { entry, reason }, names_cited_cost: named is not none, split: request.split(credit, books) }
 }
 
 // For a document that hasn't room for thousands of entries. They're in order of date.
@@ -120,4 +121,15 @@ pub fn largest(matches: [Match], count: Size) -> List<Entry> {
   entries.sort_by(entry => -entry.amount.abs())
   entries.truncate(count)
   entries.sorted_by(entry => entry.date)
+}
+
+// Like `largest`, but it also has every credit that names a cited cost.
+pub fn largest_or_naming(reversals: [Reversal], count: Size) -> List<Entry> {
+  claim every reversal in reversals {
+    if reversal.names_cited_cost { result.has(reversal.found.entry) }
+  }
+
+  large = largest(reversals.map(it => it.found), count)
+  kept = reversals.filter(it => it.names_cited_cost or large.has(it.found.entry))
+  kept.map(it => it.found.entry).sorted_by(entry => (entry.date, entry.amount))
 }

@@ -5,7 +5,7 @@ import locale
 import ../deal
 import ../files/schedule
 import ../rules/dossier { Dossier }
-import ../rules/evidence { largest }
+import ../rules/evidence { largest, largest_or_naming }
 import ../rules/ledger { Entry }
 import ./findings
 import ./flags { VerdictLabel }
@@ -75,7 +75,7 @@ view Finding(dossier: Dossier) {
     />
     <Exhibit
       title="Reversals"
-      entries={largest(evidence.reversals.map(it => it.found), longest_exhibit)}
+      entries={largest_or_naming(evidence.reversals, longest_exhibit)}
       total={evidence.reversals.size}
       dossier={dossier}
     />
