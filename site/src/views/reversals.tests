@@ -146,3 +146,20 @@ test "the memo has the 25 largest reversals and every naming one, whatever their
   expect listed.count(it => it.ends_with("Rebate")) == similar_shown
   expect tab.is_visible("And {27 - similar_shown} smaller entries.")
 }
+
+test "a saved decision is marked if it's above its limit once another claim has a shared cost" {
+  tab = open_tab("/")
+  ledger = """
+    Reference,Date,Account,Vendor,Memo,Amount
+    AP-7,2025-03-10,Repairs,Brandt Builders,Dock,200000
+    AP-9,2025-03-12,Repairs,Brandt Builders,Roof,100000
+    {paint}
+    {paint_credit}
+    """
+  load_deal(tab, ledger, "Claim,Amount,Entries\nFire,300000,AP-7;AP-9;CR-1\nRoof,100000,AP-9")
+  plant_saved(tab, "rulings", `[[1,{"AP-7":200000}],[2,{"AP-9":100000}]]`)
+  expect limit_and_suggestion(tab)[0] == "$150,000"
+  expect tab.texts(css(".queue .verdict")) == ["Decide again", "Allowed"]
+  tab.click("Allow the most")
+  expect equation(tab)[1] == "$250,000"
+}
