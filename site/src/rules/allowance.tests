@@ -54,3 +54,21 @@ test "a ruling stands for its exact amount, and never changes another" (decision
     expect expected.sum() <= 220
   }
 }
+
+type Dollars = Int where 1 <= it <= 10
+data Saved { which: Which, cost: Which, dollars: Dollars }
+
+test "whatever was saved, no claim counts for more than its ceiling" (saved: List<Saved>) {
+  costs: List<Text> = ["A", "B", "C"]
+  books = books_of(costs.map(it => entry(it, "2025-02-01", 10)) + [entry("R", "2025-05-01", -6)])
+  requests = List.filled_by(3, id => request(id, 99, costs + ["R"]))
+  var rulings = Map<Int, Ruling>()
+  for part in saved {
+    rulings.get_or_insert(part.which, Map())[costs[part.cost]] = Money.units(part.dollars * 100)
+    outcomes = settle(books, requests, rulings)
+    for outcome in outcomes {
+      others = outcomes.filter(it => it.request.id != outcome.request.id)
+      expect outcome.allowed() <= ceiling(outcome.request, books, others)
+    }
+  }
+}
