@@ -46,7 +46,7 @@ A credit that's only similar, from the first cited cost's date on, is a reversal
 
 ## What was decided where the brief is silent
 
-- An expense belongs to the first claim that's allowed from it, even if only part of it was used. A partial amount comes from a claim's unshared entries first.
+- An expense belongs to the first claim that's allowed from it, even if only part of it was used. A partial amount comes from a claim's unshared entries first, so far as the credits that it cites haven't used them up. A decision that's above its limit, for whatever reason, counts for nothing and is marked "Decide again".
 - A cost is **similar** if it has the same vendor; the same account, with a telling word in common or an amount within a factor of two; two telling words in common; or a word for the same kind of cost, such as "lawsuit" and "litigation". The words are English. This can miss things and can catch too much, so each match says why, and can be set aside.
 - **The evidence supports** the most that can be allowed, less the reversals that lower only the suggestion, and less a usual year's similar costs so far as the profit doesn't already bear them. A usual year is the other years' average for twelve months. It's advice, and the page says when a decision goes beyond it.
 

@@ -13,16 +13,20 @@ pub fn ceiling(request: Request, books: Books, others: [Outcome]) -> Money {
 }
 
 // Spreads an amount over the claim's expenses, or returns none if they can't bear it. Those that
-// another claim cites are used last, so that they stay free for it if they can.
+// another claim cites are used last, so that they stay free for it if they can. The credits that
+// the claim cites use up the first ones, so that it holds the expenses that its amount rests on.
 pub fn spread(amount: Money, request: Request, books: Books, others: [Outcome]) -> Ruling? {
   if amount < 0 or amount > ceiling(request, books, others) { return none }
 
   var references = free_references(request, others)
   references.sort_by(reference => others.any(other => other.request.references.has(reference)))
 
-  var ruling = Map<Text, Positive>(), left = amount
+  var ruling = Map<Text, Positive>(), left = amount, credits = request.credits(books)
   for reference in references {
-    part = Positive.of(min(left, books.booked(reference))) else continue
+    booked = books.booked(reference)
+    credited = min(credits, booked)
+    credits -= credited
+    part = Positive.of(min(left, booked - credited)) else continue
     ruling[reference] = part
     left -= part
   }

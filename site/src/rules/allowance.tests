@@ -24,6 +24,17 @@ test "an expense that another claim cites is used last" {
   expect spread(-1, mine, books, others) is none
 }
 
+test "a cited credit uses up a claim's own expenses, so that the amount reaches a shared one" {
+  books = books_of([
+    entry("SHARED", "2025-02-01", 100), entry("OWN", "2025-03-01", 50),
+    entry("R", "2025-04-01", -20),
+  ])
+  others = settle(books, [request(2, 100, ["SHARED"])], Map())
+  mine = request(1, 150, ["SHARED", "OWN", "R"])
+  expect spread(30, mine, books, others)?.keys() == ["OWN"]
+  expect spread(50, mine, books, others)?.get("SHARED") == 20
+}
+
 type Which = Int where 0 <= it <= 2
 data Decision { which: Which, amount: u8 }
 

@@ -38,6 +38,8 @@ pub fn Credits.new(ledger: Ledger, year_end: YearMonth) -> Credits {
     named = mentions.costs_in(entry.memo, ledger, longest)
     var refunds = List<Refund>(), left: Money = -entry.amount
     for cost in named {
+      invariant left >= 0 and refunds.sum(refund => refund.amount) + left == -entry.amount
+
       if not lowers_limit(entry, cost, year_end) { continue }
       so_far = refunded.get(cost.reference) else 0
       amount = min(left, max(cost.amount - so_far, 0))

@@ -112,7 +112,11 @@ fn match_credit(
     (try profile.likeness(line)).label
   }
 
-  Reversal { found: Match { entry, reason }, names_cited_cost: named is not none, split: request.split(credit, books) }
+  Reversal {
+    found: Match { entry, reason },
+    names_cited_cost: named is not none,
+    split: request.split(credit, books),
+  }
 }
 
 // For a document that hasn't room for thousands of entries. They're in order of date.

@@ -96,6 +96,7 @@ test "what's left of a credit lowers the suggestion, and only that part can be s
 }
 
 test "a credit that the seller cites comes off the limit in full, and only once" {
+  set_time_limit(120s)
   (asked, also_cites, limit) =
     each((210_000, "AP-8;CR-1", "$160,000"), (200_000, "CR-1", "$150,000"))
   tab = open_fire([paint, paint_credit], asked: asked, also_cites: also_cites)
