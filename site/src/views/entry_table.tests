@@ -32,3 +32,33 @@ test "the boxes and their heading show whole in a window 1280 wide" {
     expect shows_whole(tab, "#recurrences", "tbody tr:nth-child({row}) input")
   }
 }
+
+test "every table fits its panel at any width, with the longest amounts and words" {
+  set_time_limit(120s)
+  tab = open_tab("/")
+  (word, cost) = ("Wasserschadenbeseitigung".repeat(3), "AP20250310000000000007")
+  ledger = """
+    Reference,Date,Account,Vendor,Memo,Amount
+    OLD,2024-05-28,Repairs,{word},{word},9999999.99
+    {cost},2025-05-28,Repairs,{word},{word},8888888.88
+    BESIDE,2025-05-28,Repairs,{word},{word},9999999.99
+    BACK,2025-05-28,Repairs,{word},{word} {cost},-9999999.99
+    """
+  load_deal(tab, ledger, "Claim,Amount,Entries\nFlood,9999999.99,{cost}")
+  tab.click("Edit the terms")
+  tab.type("Currency", "CHF")
+  tab.click("Save")
+
+  // These include each side of each width at which the layout changes.
+  for width in [
+    320, 375, 480, 575, 576, 640, 768, 895, 896, 960, 1024, 1215, 1216, 1280, 1320, 1366, 1440,
+    1920,
+  ] {
+    tab.resize(width, 800)
+    expect not tab.overflows_horizontally(css(".entries, .entries :has(table), .entries td"))
+    for panel in ["#recurrences", "#reversals", "#cited", "#neighbors"] {
+      expect shows_whole(tab, panel, "tbody tr > :nth-child(4) span")
+      if panel != "#cited" { expect shows_whole(tab, panel, "tbody input") }
+    }
+  }
+}
