@@ -55,7 +55,7 @@ test "every table fits its panel at any width, with the longest amounts and word
     1920,
   ] {
     tab.resize(width, 800)
-    expect not tab.overflows_horizontally(css(".entries, .entries :has(table), .entries td"))
+    expect not tab.overflows_horizontally(css(".part, .entries :has(table), .entries td"))
     for panel in ["#recurrences", "#reversals", "#cited", "#neighbors"] {
       expect shows_whole(tab, panel, "tbody tr > :nth-child(4) span")
       if panel != "#cited" { expect shows_whole(tab, panel, "tbody input") }
