@@ -20,13 +20,17 @@ It opens on an invented deal. For your own, press **Load a deal**, and give it t
 
 ## The rules, and how far they're proved
 
-**No expense is added back twice, or for more than was booked.** It's proved, for any books and any saved decisions, that each entry is added back under at most one claim, which cites it, that it's a cost of the priced year, and that no more than its amount is added back. No claim gets more than the seller asked. This holds because every decision is checked each time that the bridge is worked out, and one that doesn't fit counts for nothing and is marked "Decide again". It's only tested that a fair decision passes that check, that it leaves the other decisions alone, and that credits lower the limit by the right amount.
+**No expense is added back twice, or for more than was booked.** It's proved, for any books and any saved decisions, that each entry is added back under at most one claim, which cites it, that it's a cost of the priced year, and that no more is added back than its amount, less the credits that were taken off it. No claim gets more than the seller asked, or than its limit. This holds because every decision is checked each time that the bridge is worked out, and one that doesn't fit counts for nothing and is marked "Decide again". It's only tested that a fair decision passes that check, that it leaves the other decisions alone (with one exception, below), and that the right credits lower the limit, by the right amount.
 
 **A claim with similar costs in other years is always shown with them.** It's proved that the search returns every cost in another year that the test of likeness (below) accepts, and, whatever that test does, every one whose vendor isn't blank and is spelled just as a cited entry's is. The rest of that test is only tested, and so is drawing the results. The claim's own screen lists them all, even those that are set aside. The memo lists the 25 largest and the CSV the 200 largest, and each says how many more there are. The queue and the bridge label the claim, and lead to its screen.
 
 **Reported profit plus the allowed adjustments equals the final figure exactly.** That's proved, to the cent, and so is that each step starts where the last ended, and that the final figure is never above the seller's. A price is proved to be within half a cent of profit times multiple. That the steps' prices add up is only tested.
 
-Reading files, finding reversals and overlaps, the suggested amount, saving, undo and all that's drawn are only tested. The proofs say nothing about a total that's too large for 64 bits, which stops with an error.
+**A credit that names a cited cost is always shown with that claim.** It's proved that once a memo has been read as naming a cited cost, its credit is among the claim's reversals, whatever its date, vendor or account. Reading the memos, and drawing the list on the screen and in the printed memo, are only tested.
+
+**No credit comes off one claim twice.** It's proved that, for any claim, a credit splits into three parts that add up to it exactly: what's off the limit, what came off other costs, and what lowers the suggestion. That the limit and the suggestion fall by just those parts is only tested, against a model that follows each dollar.
+
+Reading files, finding similar credits and overlaps, the suggested amount, saving, undo and all that's drawn are only tested. The proofs say nothing about a total that's too large for 64 bits, which stops with an error.
 
 ## Money that came back
 
@@ -46,7 +50,7 @@ A credit that's only similar, from the first cited cost's date on, is a reversal
 
 ## What was decided where the brief is silent
 
-- An expense belongs to the first claim that's allowed from it, even if only part of it was used. A partial amount comes from a claim's unshared entries first, so far as the credits that it cites haven't used them up. A decision that's above its limit, for whatever reason, counts for nothing and is marked "Decide again".
+- An expense belongs to the first claim that's allowed from it, even if only part of it was used. A partial amount comes from a claim's unshared entries first, so far as the credits that it cites haven't used them up. A decision that's above its limit, for whatever reason, counts for nothing and is marked "Decide again". One decision can do that to another in just one way: by taking a shared expense that was bearing a credit which the other claim cites.
 - A cost is **similar** if it has the same vendor; the same account, with a telling word in common or an amount within a factor of two; two telling words in common; or a word for the same kind of cost, such as "lawsuit" and "litigation". The words are English. This can miss things and can catch too much, so each match says why, and can be set aside.
 - **The evidence supports** the most that can be allowed, less the reversals that lower only the suggestion, and less a usual year's similar costs so far as the profit doesn't already bear them. A usual year is the other years' average for twelve months. It's advice, and the page says when a decision goes beyond it.
 
