@@ -1,0 +1,87 @@
+// A deal of a real company's size, from its files to its memo.
+import test_tabs { css, open_tab }
+import ./helpers { equation, load_deal, open_claim, worksheet }
+
+with test_tabs
+
+const claim_count = 30
+
+// In each of four years, each of 100 vendors is paid $100 ninety times, and gives ten refunds of
+// $10. That's 40,000 rows.
+fn routine_rows() -> List<Text> {
+  List.filled_by(40_000, row => {
+    (year, vendor, number) = (2022 + row / 10_000, row / 100 % 100 + 1, row % 100)
+    start = "AP-{row},{year}-{(number % 12 + 1).zero_pad(2)}-15,Account {vendor},Vendor {vendor}"
+    if number < 90 { "{start},Supplies,100" } else { "{start},Refund of AP-{row - 90},-10" }
+  })
+}
+
+// Claim 7 is for $70,000 that was paid to vendor 7, of which an insurer paid back $1,000.
+fn claimed_rows(id: Int) -> Text {
+  """
+    BIG-{id},2025-12-30,Project {id},Vendor {id},,{id * 10_000}
+    CR-{id},2025-12-31,Recoveries,Insurer,Payout for BIG-{id},-1000
+    """
+}
+
+test "a ledger of 40,000 rows and 30 claims is searched, decided and kept" {
+  set_time_limit(300s)
+  rows = routine_rows() + List.filled_by(claim_count, at => claimed_rows(at + 1))
+  claims = List.filled_by(claim_count, at => "Claim {at + 1},{(at + 1) * 10_000},BIG-{at + 1}")
+  tab = open_tab("/")
+  load_deal(
+    tab,
+    "Reference,Date,Account,Vendor,Memo,Amount\n{rows.join("\n")}",
+    "Claim,Amount,Entries\n{claims.join("\n")}",
+  )
+  expect tab.count(css(".queue .badge", text: "Similar in 3 other years")) == claim_count
+
+  // A usual year costs $9,000, and the priced year's profit bears $8,900 of that.
+  open_claim(tab, 30)
+  expect worksheet(tab) == [
+    "Claimed $300,000",
+    "Not a cost of 2025 −$1,000",
+    "The most you can allow $299,000",
+    "Spent in a usual year −$100",
+    "The evidence supports $298,900",
+  ]
+  expect tab.has_text(css("#recurrences"), "$27,000 in 36 months makes $9,000 in a usual year.")
+
+  for id in 1..=10 {
+    open_claim(tab, id)
+    tab.click(css(".decision > .primary"))
+  }
+
+  decided: List<Text> = ["$10,000", "$539,000", "$549,000", "$2,745,000"]
+  expect equation(tab) == decided
+
+  tab.click("Memo")
+  expect tab.count(css(".finding li", text: "And 245 smaller entries.")) == claim_count
+  expect tab.has_text(css("#finding-30"), "CR-30 · Payout for BIG-30")
+
+  tab.click("Ledger")
+  expect tab.texts(css("#ledger-total")) == ["40,060 entries, for $8,180,000 in all"]
+
+  tab.reload()
+  expect equation(tab) == decided
+}
+
+// The work here could grow with the number of cited entries times the ledger's size.
+test "a claim can cite 2,000 of 40,000 rows, each with a credit that names it" {
+  set_time_limit(300s)
+  others = List.filled_by(36_000, row => "AP-{row},{2022 + row % 3}-01-15,Wages,Agency,Temps,1")
+  cited = List.filled_by(2_000, row => "PAY-{row}")
+  paid = cited.map(reference => "{reference},2025-03-31,Wages,Worker {reference},Severance,100")
+  refunds = cited.map(reference => "R{reference},2025-04-30,Bank,,Overpaid {reference},-10")
+  tab = open_tab("/")
+  load_deal(
+    tab,
+    "Reference,Date,Account,Vendor,Memo,Amount\n{(others + paid + refunds).join("\n")}",
+    "Claim,Amount,Entries\nLayoffs,200000,{cited.join(";")}",
+  )
+  expect tab.texts(css("#queued-1 .badge")) == ["Reversal", "More than booked"]
+  tab.click("Allow the most")
+  expect equation(tab)[1] == "$180,000"
+  tab.click("Memo")
+  expect tab.count(css("#finding-1 li")) == 2_000
+}
