@@ -4,6 +4,7 @@ import time { YearMonth }
 import ./credits { Credits }
 import ./ledger { Entry, Ledger }
 import ./likeness { Line }
+import ./mentions
 import ./money { Money }
 import ./years
 
@@ -14,6 +15,18 @@ pub type Books {
   pub readonly credits: Credits,
 }
   claim @lines.map(line => line.entry) == @ledger.entries.values()
+  // No credit is left out of the record.
+  claim every line in @lines {
+    if @credits.by_reference.get(line.entry.reference) is some(credit) {
+      line.entry.amount < 0
+        and credit.entry == line.entry
+        and credit.named == mentions.named_by(line.entry, @ledger)
+    } else {
+      line.entry.amount >= 0
+    }
+  }
+  // So all that Credits.new claims is true of this ledger.
+  claim identical(@credits, Credits(@ledger, @year_end))
 
 pub fn Books.new(take ledger: Ledger, year_end: YearMonth) -> Books {
   claim identical(result.ledger, ledger) and result.year_end == year_end

@@ -3,6 +3,7 @@ import time { Date }
 import ./books { Books }
 import ./ledger { Entry }
 import ./likeness { Line, Profile }
+import ./mentions
 import ./money { Money }
 import ./requests { Request, Split }
 
@@ -58,9 +59,8 @@ pub fn gather(request: Request, queue: [Request], books: Books) -> Evidence {
 
   // A credit that names a cited cost is never missed, whatever its date, its vendor or its account.
   claim every line in books.lines {
-    if books.credits.by_reference.get(line.entry.reference) is some(credit)
-        and credit.named.any(cost => request.cites(cost)) {
-      result.reversals.any(reversal => reversal.found.entry == line.entry)
+    if line.entry.amount < 0 and names_cited_cost(line.entry, request, books) {
+      result.reversals.any(it => it.found.entry == line.entry and it.names_cited_cost)
     }
   }
 
@@ -83,6 +83,10 @@ pub fn gather(request: Request, queue: [Request], books: Books) -> Evidence {
 
 spec fn is_other_years_cost(entry: Entry, books: Books) -> Bool {
   entry.amount > 0 and books.year_of(entry) != books.year_end.year
+}
+
+spec fn names_cited_cost(credit: Entry, request: Request, books: Books) -> Bool {
+  mentions.named_by(credit, books.ledger).any(cost => request.cites(cost))
 }
 
 fn match_cost(line: Line, request: Request, profile: Profile) -> Match? {

@@ -11,10 +11,18 @@ pub fn longest_reference(ledger: Ledger) -> Int {
   ledger.entries.map((reference, _) => reference.size).max() else 0
 }
 
+pub spec fn named_by(credit: Entry, ledger: Ledger) -> [Entry] {
+  costs_in(credit.memo, ledger, longest_reference(ledger))
+}
+
 // The costs that a memo names, in its order. `longest` is the ledger's `longest_reference`.
 // A reference can have spaces and punctuation of its own, so the memo isn't split at those. Where
 // several fit, as AP-7 and AP-7/B do, the longest is the one that's meant.
 pub fn costs_in(memo: Str, ledger: Ledger, longest: Int) -> List<Entry> {
+  claim every cost in result {
+    ledger.entries.get(cost.reference) == cost and cost.amount > 0
+  }
+
   text = memo.upper_ascii()
   edges = word_edges(text)
   var costs = List<Entry>(), read_to = 0
