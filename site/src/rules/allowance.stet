@@ -1,15 +1,46 @@
 // How much of a claim can be allowed, and which expenses that amount comes from.
 import ./books { Books }
+import ./credits { Credit, Refund, part_for, refunded_by }
 import ./money { Money, Positive }
 import ./requests { Request }
 import ./settlement { Outcome, Ruling, is_taken }
 
+part proofs/allowance
+
 // The most that can be allowed, given what's been added back for the other claims.
 pub fn ceiling(request: Request, books: Books, others: [Outcome]) -> Money {
   claim 0 <= result <= request.asked
+  claim result == min(max(worth(request, books, others), 0), request.asked)
+
+  prove every it in request.references.keys() {
+    worth_of(it, request, books, others)
+      == (if is_taken(it, others) { 0 } else { books.booked(it) })
+        - (max(-books.priced_amount(it), 0) - request.already_off(it, books))
+  }
 
   free = free_references(request, others).sum(reference => books.booked(reference))
   (free - request.credits(books)).clamp(0, request.asked)
+}
+
+// README.md's rule for the limit, one cited entry at a time.
+spec fn worth(request: Request, books: Books, others: [Outcome]) -> Money {
+  request.references.keys().sum(reference => worth_of(reference, request, books, others))
+}
+
+spec fn worth_of(reference: Str, request: Request, books: Books, others: [Outcome]) -> Money {
+  amount = books.priced_amount(reference)
+  if amount < 0 { return amount + request.already_off(reference, books) }
+  is_held = any other in others { other.add_backs.has(reference) }
+  if is_held { 0 } else { amount - books.credits.taken_off(reference) }
+}
+
+// However the memos are read, a limit is never more than the cited entries of the priced year add
+// up to in the ledger, with their credits.
+pub proof fn limit_is_within_ledger(request: Request, books: Books, others: [Outcome]) {
+  claim ceiling(request, books, others)
+    <= max(request.references.keys().sum(it => books.priced_amount(it)), 0)
+
+  worth_is_within_ledger(request, books, others)
 }
 
 // Spreads an amount over the claim's expenses, or returns none if they can't bear it. Those that

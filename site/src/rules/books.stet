@@ -16,6 +16,13 @@ pub type Books {
 }
   claim @lines.map(line => line.entry) == @ledger.entries.values()
   // No credit is left out of the record.
+  claim every reference: Text {
+    if @ledger.entries.get(reference) is some(entry) and entry.amount < 0 {
+      @credits.by_reference.get(reference) is some(credit) and credit.entry == entry
+    } else {
+      not @credits.by_reference.has(reference)
+    }
+  }
   claim every line in @lines {
     if @credits.by_reference.get(line.entry.reference) is some(credit) {
       line.entry.amount < 0
@@ -25,6 +32,7 @@ pub type Books {
       line.entry.amount >= 0
     }
   }
+  claim @credits.is_within(@ledger, @year_end)
   // So all that Credits.new claims is true of this ledger.
   claim identical(@credits, Credits(@ledger, @year_end))
 
@@ -42,12 +50,23 @@ pub fn Books.is_priced(self, entry: Entry) -> Bool {
   years.is_in_priced_year(entry.date, @year_end)
 }
 
+// What the ledger says that an entry took out of the priced year's profit, before any credits.
+pub spec fn Books.priced_amount(self, reference: Str) -> Money {
+  if @ledger.entries.get(reference) is some(entry) and @year_of(entry) == @year_end.year {
+    entry.amount
+  } else {
+    0
+  }
+}
+
 // The most that can ever be added back for an entry.
 pub fn Books.booked(self, reference: Str) -> Money {
   claim result >= 0
   claim if result > 0 {
     @ledger.entries.get(reference) is some(entry) and @is_priced(entry) and result <= entry.amount
   }
+
+  claim result == max(@priced_amount(reference), 0) - @credits.taken_off(reference)
 
   entry = @ledger.entries.get(reference) else return 0
   if not @is_priced(entry) { return 0 }

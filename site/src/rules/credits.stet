@@ -22,6 +22,7 @@ pub type Credit {
 
 pub type Credits { pub readonly by_reference: Map<Text, Credit>, refunded: Map<Text, Money> }
   claim every _, amount in @refunded { amount >= 0 }
+  claim every reference, credit in @by_reference { credit.entry.reference == reference }
   // What's been taken off a cost is the sum of its refunds.
   claim every cost: Text {
     @taken_off(cost) == refunded_by(@by_reference.values(), cost)
@@ -67,10 +68,8 @@ pub fn Credits.new(ledger: Ledger, year_end: YearMonth) -> Credits {
     }
   }
 
-  // No more comes off an entry than it cost.
-  claim every reference, entry in ledger.entries {
-    result.taken_off(reference) <= max(entry.amount, 0)
-  }
+  // Money comes only off costs of the priced year, and no more than each cost.
+  claim result.is_within(ledger, year_end)
 
   var by_reference = Map<Text, Credit>(), refunded = Map<Text, Money>()
   longest = mentions.longest_reference(ledger)
@@ -92,7 +91,7 @@ pub fn Credits.new(ledger: Ledger, year_end: YearMonth) -> Credits {
       }
     }
 
-    invariant is_within_costs(refunded, ledger)
+    invariant is_within_costs(refunded, ledger, year_end)
 
     prove not by_reference.has(entry.reference)
     named = mentions.costs_in(entry.memo, ledger, longest)
@@ -144,9 +143,15 @@ spec fn is_next_refund(
   refund.cost == cost.reference and refund.amount == min(of_credit, max(of_cost, 0))
 }
 
-spec fn is_within_costs(refunded: Map<Text, Money>, ledger: Ledger) -> Bool {
-  every reference, entry in ledger.entries {
-    (refunded.get(reference) else 0) <= max(entry.amount, 0)
+pub spec fn Credits.is_within(self, ledger: Ledger, year_end: YearMonth) -> Bool {
+  is_within_costs(@refunded, ledger, year_end)
+}
+
+spec fn is_within_costs(refunded: Map<Text, Money>, ledger: Ledger, year_end: YearMonth) -> Bool {
+  every reference, amount in refunded {
+    ledger.entries.get(reference) is some(cost)
+      and years.is_in_priced_year(cost.date, year_end)
+      and amount <= cost.amount
   }
 }
 
@@ -162,8 +167,11 @@ fn use_up(
   require entry.amount < 0
   proved require every _, amount in refunded { amount >= 0 }
   proved require every cost: Text { (refunded.get(cost) else 0) == refunded_by(earlier, cost) }
-  proved require every cost in named { ledger.entries.get(cost.reference) == cost }
-  proved require is_within_costs(refunded, ledger)
+  proved require every cost in named {
+    ledger.entries.get(cost.reference) == cost and cost.amount > 0
+  }
+
+  proved require is_within_costs(refunded, ledger, year_end)
 
   claim identical(result.entry, entry) and identical(result.named, named)
   claim every _, amount in refunded { amount >= 0 }
@@ -175,7 +183,7 @@ fn use_up(
     (refunded.get(cost) else 0) >= ((old refunded).get(cost) else 0)
   }
 
-  claim is_within_costs(refunded, ledger)
+  claim is_within_costs(refunded, ledger, year_end)
 
   claim is_used_in_order(result, earlier, year_end)
   claim every cost in result.lowered(year_end) {

@@ -1,7 +1,7 @@
 // What the seller asks for. The page calls these claims, but in Stet that word is taken.
 import json { Json }
 import ./books { Books }
-import ./credits { Credit }
+import ./credits { Credit, Refund }
 import ./ledger { Entry }
 import ./money { Money, Positive }
 
@@ -34,14 +34,31 @@ pub fn Request.booked(self, books: Books) -> Money {
 // The priced year's credits that the seller cites, as a positive sum. It leaves out what the books
 // have already taken off this claim's own costs.
 pub fn Request.credits(self, books: Books) -> Money {
+  claim result == @references.keys()
+    .sum(reference => max(-books.priced_amount(reference), 0) - @already_off(reference, books))
+
   var total: Money = 0
-  for reference in @references {
+  references = @references.keys()
+  for at, reference in references {
+    invariant total
+      == references[..at].sum(it => max(-books.priced_amount(it), 0) - @already_off(it, books))
+
     if books.credits.by_reference.get(reference) is some(credit) and books.is_priced(credit.entry) {
       total += -credit.entry.amount - @off_own_costs(credit)
     }
   }
 
   total
+}
+
+// How much of a credit of the priced year has come off the costs that this claim cites.
+pub spec fn Request.already_off(self, reference: Str, books: Books) -> Money {
+  credit = books.credits.by_reference.get(reference) else return 0
+  if books.priced_amount(reference) < 0 { @off_cited(credit.refunds) } else { 0 }
+}
+
+pub spec fn Request.off_cited(self, refunds: [Refund]) -> Money {
+  refunds.sum(it => if @references.has(it.cost) { it.amount } else { 0 })
 }
 
 // Where a credit's money goes, as one claim sees it.

@@ -1,0 +1,85 @@
+part of allowance
+
+// A cited credit is let off only what has come off the cited costs, so it can't raise the limit.
+proof fn worth_is_within_ledger(request: Request, books: Books, others: [Outcome]) {
+  claim worth(request, books, others)
+    <= request.references.keys().sum(it => books.priced_amount(it))
+
+  references = request.references.keys()
+  credits = books.credits.by_reference.values()
+  cited_costs_bear_cited_credits(request, credits)
+  prove every it in references {
+    request.already_off(it, books) <= off_cited_by(it, request, credits)
+  }
+
+  prove references.sum(it => request.already_off(it, books))
+    <= references.sum(it => books.credits.taken_off(it))
+  prove every it in references {
+    worth_of(it, request, books, others)
+      <= books.priced_amount(it) + request.already_off(it, books) - books.credits.taken_off(it)
+  }
+
+  prove worth(request, books, others) <= references.sum(
+    it => books.priced_amount(it) + request.already_off(it, books) - books.credits.taken_off(it)
+  )
+  prove references.sum(
+    it => books.priced_amount(it) + request.already_off(it, books) - books.credits.taken_off(it)
+  )
+    == references.sum(it => books.priced_amount(it))
+      + references.sum(it => request.already_off(it, books))
+      - references.sum(it => books.credits.taken_off(it))
+}
+
+spec fn off_cited_by(reference: Str, request: Request, credits: [Credit]) -> Money {
+  credits.sum(it => if it.entry.reference == reference { request.off_cited(it.refunds) } else { 0 })
+}
+
+// What the cited credits took off the cited costs is part of all that came off those costs.
+proof fn cited_costs_bear_cited_credits(request: Request, credits: [Credit]) {
+  spec references = request.references.keys()
+  claim references.sum(it => off_cited_by(it, request, credits))
+    <= references.sum(it => refunded_by(credits, it))
+
+  if credits.last() is some(last) {
+    earlier = credits[..credits.size - 1]
+    off = request.off_cited(last.refunds)
+    cited_costs_bear_cited_credits(request, earlier)
+    parts_add_up(request, last.refunds)
+    is_cited_once(request, last.entry.reference, off)
+    prove off >= 0
+    prove every it in references {
+      refunded_by(credits, it) == refunded_by(earlier, it) + part_for(it, last.refunds)
+    }
+
+    prove references.sum(it => refunded_by(credits, it))
+      == references.sum(it => refunded_by(earlier, it))
+        + references.sum(it => part_for(it, last.refunds))
+    prove every it in references {
+      off_cited_by(it, request, credits)
+        == off_cited_by(it, request, earlier) + if last.entry.reference == it { off } else { 0 }
+    }
+
+    prove references.sum(it => off_cited_by(it, request, credits))
+      == references.sum(it => off_cited_by(it, request, earlier))
+        + references.sum(it => if last.entry.reference == it { off } else { 0 })
+  }
+}
+
+proof fn parts_add_up(request: Request, refunds: [Refund]) {
+  claim request.references.keys().sum(it => part_for(it, refunds)) == request.off_cited(refunds)
+
+  if refunds.last() is some(last) {
+    parts_add_up(request, refunds[..refunds.size - 1])
+    prove every it in request.references.keys() {
+      part_for(it, refunds)
+        == part_for(it, refunds[..refunds.size - 1]) + if last.cost == it { last.amount } else { 0 }
+    }
+
+    is_cited_once(request, last.cost, last.amount)
+  }
+}
+
+proof fn is_cited_once(request: Request, reference: Str, amount: Money) {
+  claim request.references.keys().sum(it => if reference == it { amount } else { 0 })
+    == if request.references.has(reference) { amount } else { 0 }
+}
