@@ -10,7 +10,7 @@ part proofs/allowance
 // The most that can be allowed, given what's been added back for the other claims.
 pub fn ceiling(request: Request, books: Books, others: [Outcome]) -> Money {
   claim 0 <= result <= request.asked
-  claim result == min(max(worth(request, books, others), 0), request.asked)
+  claim result == limit(request, books, others)
 
   prove every it in request.references.keys() {
     worth_of(it, request, books, others)
@@ -23,6 +23,14 @@ pub fn ceiling(request: Request, books: Books, others: [Outcome]) -> Money {
 }
 
 // README.md's rule for the limit, one cited entry at a time.
+pub spec fn limit(request: Request, books: Books, others: [Outcome]) -> Money {
+  opaque
+
+  claim 0 <= result <= request.asked
+
+  min(max(worth(request, books, others), 0), request.asked)
+}
+
 spec fn worth(request: Request, books: Books, others: [Outcome]) -> Money {
   request.references.keys().sum(reference => worth_of(reference, request, books, others))
 }
@@ -32,6 +40,19 @@ spec fn worth_of(reference: Str, request: Request, books: Books, others: [Outcom
   if amount < 0 { return amount + request.already_off(reference, books) }
   is_held = any other in others { other.add_backs.has(reference) }
   if is_held { 0 } else { amount - books.credits.taken_off(reference) }
+}
+
+// The more that other claims hold, the lower a limit is.
+pub proof fn limit_falls(request: Request, books: Books, fewer: [Outcome], more: [Outcome]) {
+  require every reference in request.references {
+    not is_taken(reference, fewer) or is_taken(reference, more)
+  }
+
+  claim limit(request, books, more) <= limit(request, books, fewer)
+
+  prove every it in request.references.keys() {
+    worth_of(it, request, books, more) <= worth_of(it, request, books, fewer)
+  }
 }
 
 // However the memos are read, a limit is never more than the cited entries of the priced year add

@@ -1,6 +1,6 @@
 // Decides which of the analyst's rulings count. Every figure on the page comes through here, so the
 // rules hold whatever has been saved, and however the books have changed since.
-import ./allowance { ceiling }
+import ./allowance { ceiling, limit }
 import ./books { Books }
 import ./money { Money, Positive }
 import ./requests { Request }
@@ -13,7 +13,13 @@ pub type Standing = open | decided | lapsed
 
 pub data Outcome { request: Request, standing: Standing, add_backs: Ruling }
 
-pub fn total(ruling: Ruling) -> Money { ruling.values().sum(amount => Money(amount)) }
+pub fn total(ruling: Ruling) -> Money {
+  claim result == exact_total(ruling)
+
+  ruling.values().sum(amount => Money(amount))
+}
+
+pub spec fn exact_total(ruling: Ruling) -> Money { ruling.values().sum(amount => Money(amount)) }
 
 pub fn Outcome.allowed(self) -> Money { total(@add_backs) }
 
@@ -32,34 +38,103 @@ pub spec fn is_each_added_once(outcomes: [Outcome]) -> Bool {
 // its amount in the ledger, less the credits that came off it. Together they come to no more than
 // the seller asked.
 pub spec fn is_backed(outcome: Outcome, books: Books) -> Bool {
-  outcome.allowed() <= outcome.request.asked and every reference, amount in outcome.add_backs {
-    outcome.request.references.has(reference)
-      and books.ledger.entries.get(reference) is some(entry)
-      and books.is_priced(entry)
-      and amount <= entry.amount - books.credits.taken_off(reference)
+  exact_total(outcome.add_backs) <= outcome.request.asked
+    and every reference, amount in outcome.add_backs {
+      outcome.request.references.has(reference)
+        and books.ledger.entries.get(reference) is some(entry)
+        and books.is_priced(entry)
+        and amount <= entry.amount - books.credits.taken_off(reference)
+    }
+}
+
+pub spec fn others_than(id: Int, queue: [Outcome]) -> [Outcome] {
+  queue.filter(other => other.request.id != id)
+}
+
+pub spec fn is_within_limit(outcome: Outcome, books: Books, queue: [Outcome]) -> Bool {
+  exact_total(outcome.add_backs)
+    <= limit(outcome.request, books, others_than(outcome.request.id, queue))
+}
+
+// All that a queue's add-backs have to fit.
+pub spec fn keeps_rules(queue: [Outcome], books: Books) -> Bool {
+  is_each_added_once(queue) and every outcome in queue {
+    is_backed(outcome, books) and is_within_limit(outcome, books, queue)
   }
+}
+
+// Whether one more ruling could count beside those that do.
+spec fn has_room(queue: [Outcome], at: Int, ruling: Ruling, books: Books) -> Bool {
+  require 0 <= at < queue.size
+
+  keeps_rules(
+    queue.with_item_at(at, Outcome {
+      request: queue[at].request,
+      standing: :decided,
+      add_backs: ruling,
+    }),
+    books,
+  )
 }
 
 // `rulings` is keyed by the claims' ids. If two rulings use one expense, the earlier claim's
 // stands.
 pub fn settle(books: Books, requests: [Request], rulings: Map<Int, Ruling>) -> List<Outcome> {
   claim result.size == requests.size
-  claim is_each_added_once(result)
-  claim every outcome in result { is_backed(outcome, books) }
   claim every i, outcome in result { identical(outcome.request, requests[i]) }
-  claim every outcome in result { not is_over_limit(outcome, books, result) }
+  claim keeps_rules(result, books)
 
   // A claim gets exactly its ruling, or else nothing.
   claim every outcome in result { is_ruling_or_nothing(outcome, rulings) }
 
-  // Unless some claim is over its limit, every ruling that can stand does.
+  // A ruling counts for nothing only if counting it would break one of the rules.
+  claim every at, outcome in result {
+    if outcome.standing != :decided and rulings.get(outcome.request.id) is some(ruling) {
+      not has_room(result, at, ruling, books)
+    }
+  }
+
+  // Unless some claim is over its limit, the queue's order alone says which rulings stand.
   spec in_order = settle_in_order(books, requests, rulings, [])
   claim if not in_order.any(it => is_over_limit(it, books, in_order)) {
     identical(result, in_order)
   }
 
-  // A credit that a claim cites has to come off costs that no other claim holds, and those aren't
-  // known until the whole queue is settled.
+  // A ruling that was withdrawn may fit after all, if what put it over its limit has gone too.
+  var outcomes = settle_within_limits(books, requests, rulings)
+  loop {
+    invariant outcomes.size == requests.size and keeps_rules(outcomes, books)
+    invariant every i, it in outcomes {
+      identical(it.request, requests[i]) and is_ruling_or_nothing(it, rulings)
+    }
+
+    invariant if not in_order.any(it => is_over_limit(it, books, in_order)) {
+      identical(outcomes, in_order)
+    }
+
+    (at, restored) = find_room(outcomes, rulings, books) else return outcomes
+    prove not follows(outcomes[at], rulings, books, outcomes[..at])
+    outcomes[at] = restored
+  }
+}
+
+// A credit that a claim cites has to come off costs that no other claim holds, and those aren't
+// known until the whole queue is settled.
+fn settle_within_limits(
+  books: Books,
+  requests: [Request],
+  rulings: Map<Int, Ruling>,
+) -> List<Outcome> {
+  claim result.size == requests.size and keeps_rules(result, books)
+  claim every i, it in result {
+    identical(it.request, requests[i]) and is_ruling_or_nothing(it, rulings)
+  }
+
+  spec in_order = settle_in_order(books, requests, rulings, [])
+  claim if not in_order.any(it => is_over_limit(it, books, in_order)) {
+    identical(result, in_order)
+  }
+
   var withdrawn = List<Int>()
   loop {
     outcomes = settle_in_order(books, requests, rulings, withdrawn)
@@ -68,7 +143,67 @@ pub fn settle(books: Books, requests: [Request], rulings: Map<Int, Ruling>) -> L
   }
 }
 
+// The first lapsed ruling that could count, with its place in the queue.
+fn find_room(queue: [Outcome], rulings: Map<Int, Ruling>, books: Books) -> (Int, Outcome)? {
+  proved require keeps_rules(queue, books)
+  proved require every it in queue { is_ruling_or_nothing(it, rulings) }
+  claim if result is some((at, restored)) {
+    0 <= at < queue.size
+      and queue[at].standing == :lapsed
+      and restored.standing == :decided
+      and identical(restored.request, queue[at].request)
+      and is_ruling_or_nothing(restored, rulings)
+      and can_stand(restored.add_backs, restored.request, books, queue)
+      and keeps_rules(queue.with_item_at(at, restored), books)
+  } else {
+    every at, it in queue {
+      if it.standing != :decided and rulings.get(it.request.id) is some(ruling) {
+        not has_room(queue, at, ruling, books)
+      }
+    }
+  }
+
+  for at, outcome in queue {
+    invariant every i, it in queue[..at] {
+      if it.standing != :decided and rulings.get(it.request.id) is some(ruling) {
+        not has_room(queue, i, ruling, books)
+      }
+    }
+
+    if outcome.standing != :lapsed { continue }
+    ruling = rulings.get(outcome.request.id) else continue
+    if is_room_for(ruling, at, queue, books) {
+      return (at, Outcome { request: outcome.request, standing: :decided, add_backs: ruling })
+    }
+  }
+
+  none
+}
+
+fn is_room_for(ruling: Ruling, at: Int, queue: [Outcome], books: Books) -> Bool {
+  proved require 0 <= at < queue.size
+    and queue[at].add_backs.is_empty()
+    and keeps_rules(queue, books)
+  claim result == has_room(queue, at, ruling, books)
+  claim if result { can_stand(ruling, queue[at].request, books, queue) }
+
+  request = queue[at].request
+  var tried: List<Outcome> = queue
+  tried[at] = Outcome { request, standing: :decided, add_backs: ruling }
+  proof allowance.limit_falls(request, books, [], others_than(request.id, tried))
+  prove if is_each_added_once(tried) {
+    every reference, _ in ruling { not is_taken(reference, queue) }
+  }
+
+  if not can_stand(ruling, request, books, queue) { return false }
+  prove is_each_added_once(tried)
+  prove every it in tried { is_backed(it, books) }
+  not tried.any(it => is_over_limit(it, books, tried))
+}
+
 fn is_over_limit(outcome: Outcome, books: Books, queue: [Outcome]) -> Bool {
+  claim result == not is_within_limit(outcome, books, queue)
+
   if outcome.allowed() == 0 { return false }
   others = queue.filter(other => other.request.id != outcome.request.id)
   outcome.allowed() > ceiling(outcome.request, books, others)
@@ -79,6 +214,7 @@ spec fn is_ruling_or_nothing(outcome: Outcome, rulings: Map<Int, Ruling>) -> Boo
     rulings.get(outcome.request.id) is some(ruling) and identical(outcome.add_backs, ruling)
   } else {
     outcome.add_backs.is_empty()
+      and (outcome.standing == :lapsed) == rulings.has(outcome.request.id)
   }
 }
 
@@ -89,13 +225,19 @@ fn settle_in_order(
   rulings: Map<Int, Ruling>,
   withdrawn: [Int],
 ) -> List<Outcome> {
+  claim result.size == requests.size and is_each_added_once(result)
+  claim every outcome in result {
+    is_backed(outcome, books) and is_ruling_or_nothing(outcome, rulings)
+  }
+
+  claim every i, outcome in result { identical(outcome.request, requests[i]) }
   claim every i, outcome in result {
     withdrawn.has(outcome.request.id) or follows(outcome, rulings, books, result[..i])
   }
 
   var outcomes = List<Outcome>()
   for request in requests {
-    if withdrawn.has(request.id) {
+    if withdrawn.has(request.id) and rulings.has(request.id) {
       outcomes.push(Outcome { request, standing: :lapsed, add_backs: Map() })
     } else {
       outcomes.push(judge(books, request, rulings, outcomes))
@@ -131,8 +273,13 @@ fn judge(books: Books, request: Request, rulings: Map<Int, Ruling>, earlier: [Ou
 }
 
 pub fn can_stand(ruling: Ruling, request: Request, books: Books, others: [Outcome]) -> Bool {
+  claim result
+    == (is_backed(Outcome { request, standing: :decided, add_backs: ruling }, books)
+      and exact_total(ruling) <= limit(request, books, [])
+      and every reference, _ in ruling { not is_taken(reference, others) })
+
   if ruling.is_empty() { return true }
-  if total(ruling) > min(Money(request.asked), request.booked(books)) { return false }
+  if total(ruling) > ceiling(request, books, []) { return false }
   ruling.all((reference, amount) => {
     request.references.has(reference)
       and amount <= books.booked(reference)

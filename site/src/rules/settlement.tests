@@ -28,3 +28,25 @@ test "a claim with no ruling is open, and one with an empty ruling is decided" {
   outcomes = settle(two_costs(), [request(1, 5, ["A"]), request(2, 5, ["GONE"])], rulings)
   expect outcomes.map(it => it.standing) == [:open, :decided]
 }
+
+// Each claim adds back its own cost of 10, and needs the next one's to bear the credit that it
+// cites. `cost_after_last` is the one that the last claim needs.
+fn settle_chain(cost_after_last: Str) -> List<Standing> {
+  costs = ["A", "B", "C", "SPARE"].map(it => entry(it, "2025-02-01", 10))
+  books = books_of(costs + [entry("R", "2025-05-01", -6)])
+  requests = [
+    request(1, 99, ["A", "B", "R"]),
+    request(2, 99, ["B", "C", "R"]),
+    request(3, 99, ["C", cost_after_last, "R"]),
+  ]
+  rulings = Map.of(requests, it => (it.id, ruling_of(it.references.keys()[0], 10)))
+  settle(books, requests, rulings).map(it => it.standing)
+}
+
+test "a ruling stands if the one that put it over its limit has lapsed too" {
+  expect settle_chain("SPARE") == [:decided, :lapsed, :decided]
+}
+
+test "of three rulings that each put another over its limit, only one can stand" {
+  expect settle_chain("A") == [:lapsed, :lapsed, :decided]
+}
