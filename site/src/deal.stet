@@ -4,7 +4,6 @@ import json { Json }
 import page
 import storage
 import extra/undo
-import ./rules/allowance
 import ./rules/books { Books }
 import ./rules/bridge { Bridge }
 import ./rules/dossier { Dossier, Inquiry }
@@ -47,12 +46,13 @@ pub live requests = @review.requests
 pub live notes = @review.notes
 live year_end = @terms.year_end
 live rulings = @review.rulings
+live sent_back = @review.sent_back
 live set_aside = @review.set_aside
 
 pub live books = Books(@ledger, @year_end)
 live periods = history.periods(@books)
 live evidence = @requests.map(request => Frozen.of(gather(request, @requests, @books)))
-pub live bridge = Bridge(@terms.reported, @books, @requests, @rulings)
+pub live bridge = Bridge(@terms.reported, @books, @requests, @rulings, @sent_back)
 
 live inquiries = List.filled_by(@requests.size, at => {
   Inquiry(@evidence[at], @set_aside.get(@requests[at].id) else Set(), @books, @periods)
@@ -99,14 +99,9 @@ fn change(make_change: fn(edit Review)) {
   save(next)
 }
 
-// Does nothing if the books can't bear the amount.
-pub fn allow(id: Int, amount: Money) {
-  request = @requests.first_where(it => it.id == id) else return
-  ruling = allowance.spread(amount, request, @books, @bridge.outcomes_except(id)) else return
-  change(it => it.rulings[id] = copy ruling)
-}
+pub fn allow(id: Int, amount: Money) { change(it => it.allow(id, amount, @books)) }
 
-pub fn reopen(id: Int) { change(it => it.rulings.swap_remove(id)) }
+pub fn reopen(id: Int) { change(it => it.reopen(id, @books)) }
 
 pub fn put_request(request: Request) { change(it => it.put(request)) }
 

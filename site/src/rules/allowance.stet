@@ -3,7 +3,7 @@ import ./books { Books }
 import ./credits { Credit, Refund, part_for, refunded_by }
 import ./money { Money, Positive }
 import ./requests { Request }
-import ./settlement { Outcome, Ruling, is_taken }
+import ./settlement { Outcome, Ruling, exact_total, is_backed, is_taken }
 
 part proofs/allowance
 
@@ -11,6 +11,9 @@ part proofs/allowance
 pub fn ceiling(request: Request, books: Books, others: [Outcome]) -> Money {
   claim 0 <= result <= request.asked
   claim result == limit(request, books, others)
+  claim result == 0
+    or result + request.credits(books)
+      <= free_references(request, others).sum(it => books.booked(it))
 
   prove every it in request.references.keys() {
     worth_of(it, request, books, others)
@@ -55,6 +58,25 @@ pub proof fn limit_falls(request: Request, books: Books, fewer: [Outcome], more:
   }
 }
 
+// A claim that cites no credit has room for whatever it holds, whichever other costs are taken.
+pub proof fn limit_without_credits(outcome: Outcome, books: Books, others: [Outcome]) {
+  require is_backed(outcome, books)
+  require every reference in outcome.request.references { books.priced_amount(reference) >= 0 }
+  require every reference, _ in outcome.add_backs { not is_taken(reference, others) }
+  claim exact_total(outcome.add_backs) <= limit(outcome.request, books, others)
+
+  (request, entries) = (outcome.request, outcome.add_backs.entry_list())
+  total_by_reference(request, entries)
+  prove every it in request.references.keys() {
+    added_for(it, entries) <= worth_of(it, request, books, others)
+  } by {
+    added_once(it, entries)
+  }
+
+  prove exact_total(outcome.add_backs) == entries.sum(it => Money(it.value))
+  prove exact_total(outcome.add_backs) <= worth(request, books, others)
+}
+
 // However the memos are read, a limit is never more than the cited entries of the priced year add
 // up to in the ledger, with their credits.
 pub proof fn limit_is_within_ledger(request: Request, books: Books, others: [Outcome]) {
@@ -68,13 +90,32 @@ pub proof fn limit_is_within_ledger(request: Request, books: Books, others: [Out
 // another claim cites are used last, so that they stay free for it if they can. The credits that
 // the claim cites use up the first ones, so that it holds the expenses that its amount rests on.
 pub fn spread(amount: Money, request: Request, books: Books, others: [Outcome]) -> Ruling? {
+  claim (result is not none) == (0 <= amount <= limit(request, books, others))
+  claim if result is some(ruling) {
+    exact_total(ruling) == amount and every reference, part in ruling {
+      request.references.has(reference)
+        and part <= books.booked(reference)
+        and not is_taken(reference, others)
+    }
+  }
+
   if amount < 0 or amount > ceiling(request, books, others) { return none }
 
-  var references = free_references(request, others)
-  references.sort_by(reference => others.any(other => other.request.references.has(reference)))
-
+  references = shared_last(free_references(request, others), others)
+  prove every it in references { free_references(request, others).has(it) }
+  prove every it in references { request.references.has(it) and not is_taken(it, others) }
+  proof each_is_once(request, others, references)
+  proof permutation_sum(references, free_references(request, others), it => books.booked(it).units)
+  prove references.sum(it => books.booked(it))
+    == free_references(request, others).sum(it => books.booked(it))
+  prove amount == 0 or amount + request.credits(books) <= references.sum(it => books.booked(it))
   var ruling = Map<Text, Positive>(), left = amount, credits = request.credits(books)
-  for reference in references {
+  for at, reference in references {
+    invariant left >= 0 and credits >= 0 and exact_total(ruling) + left == amount
+    invariant left == 0 or left + credits <= references[at..].sum(it => books.booked(it))
+    invariant every it, part in ruling { references[..at].has(it) and part <= books.booked(it) }
+
+    prove not references[..at].has(reference)
     booked = books.booked(reference)
     credited = min(credits, booked)
     credits -= credited
@@ -84,6 +125,12 @@ pub fn spread(amount: Money, request: Request, books: Books, others: [Outcome]) 
   }
 
   ruling
+}
+
+fn shared_last(references: [Text], others: [Outcome]) -> List<Text> {
+  claim is_permutation(result, references)
+
+  references.sorted_by(reference => others.any(other => other.request.references.has(reference)))
 }
 
 fn free_references(request: Request, others: [Outcome]) -> List<Text> {

@@ -26,17 +26,18 @@ pub fn Bridge.new(
   books: Books,
   requests: [Request],
   rulings: Map<Int, Ruling>,
+  sent_back: [Int],
 ) -> Bridge {
   claim result.reported == reported and result.steps.size == requests.size
   claim every i, step in result.steps { identical(step.outcome.request, requests[i]) }
-  claim identical(result.outcomes(), settle(books, requests, rulings))
+  claim identical(result.outcomes(), settle(books, requests, rulings, sent_back))
   claim is_each_added_once(result.outcomes())
   claim every step in result.steps { is_backed(step.outcome, books) }
 
   // The buyer never ends up paying on more profit than the seller asked for.
   claim reported <= result.defensible <= result.sellers_figure()
 
-  outcomes = settle(books, requests, rulings)
+  outcomes = settle(books, requests, rulings, sent_back)
   var steps = List<Step>(), profit: Money = reported
   for at, outcome in outcomes {
     invariant identical(steps.map(step => step.outcome), outcomes[..at])

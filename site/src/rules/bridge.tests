@@ -14,7 +14,7 @@ fn example() -> Bridge {
     (3, Map.of_pairs([("B", Positive(0.01))])),
     (4, Map()),
   ])
-  Bridge(-10, books, requests, rulings)
+  Bridge(-10, books, requests, rulings, [])
 }
 
 test "what was asked is allowed, refused or undecided" {

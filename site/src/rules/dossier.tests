@@ -7,7 +7,7 @@ import ./ledger { Entry }
 
 fn dossier_of(mine: Request, entries: [Entry], set_aside: [Text] = []) -> Dossier {
   books = books_of(entries)
-  bridge = Bridge(0, books, [mine], Map())
+  bridge = Bridge(0, books, [mine], Map(), [])
   found = Frozen.of(gather(mine, [mine], books))
   Dossier(bridge.steps[0], Inquiry(found, Set.of(set_aside), books, periods(books)), bridge, books)
 }

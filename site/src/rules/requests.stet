@@ -16,6 +16,13 @@ pub data Request {
 
 pub Request is Json
 
+// The page gives each claim an id of its own, and refuses a saved file that doesn't.
+pub spec fn have_own_ids(requests: [Request]) -> Bool {
+  every later in 0..requests.size {
+    every earlier in 0..later { requests[earlier].id != requests[later].id }
+  }
+}
+
 pub fn Request.cites(self, entry: Entry) -> Bool { @references.has(entry.reference) }
 
 pub fn Request.cited(self, books: Books) -> List<Entry> {
@@ -34,6 +41,7 @@ pub fn Request.booked(self, books: Books) -> Money {
 // The priced year's credits that the seller cites, as a positive sum. It leaves out what the books
 // have already taken off this claim's own costs.
 pub fn Request.credits(self, books: Books) -> Money {
+  claim result >= 0
   claim result == @references.keys()
     .sum(reference => max(-books.priced_amount(reference), 0) - @already_off(reference, books))
 

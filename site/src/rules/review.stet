@@ -1,9 +1,17 @@
 // Everything about a deal but its ledger: the terms, the seller's claims and the analyst's work.
 import json { Json }
 import time { YearMonth }
-import ./money { Amount, Multiple }
-import ./requests { Request }
-import ./settlement { Ruling }
+import ./allowance { limit, limit_falls, limit_without_credits, spread }
+import ./books { Books }
+import ./money { Amount, Money, Multiple }
+import ./requests { Request, have_own_ids }
+import ./settlement {
+  Outcome, Ruling, as_saved, exact_total, fits, fits_beside_less, holds_no_more,
+  is_ruling_or_nothing, is_taken, is_within_limit, keeps_rules, keeps_unopposed, others_than,
+  settle,
+}
+
+part proofs/review
 
 pub type Currency = usd | eur | gbp | cad | aud | chf | inr
 pub Currency is Json
@@ -26,9 +34,109 @@ pub data Review {
   notes: Map<Int, Text> = Map(),
   // The references of the evidence that the analyst has judged to be unrelated.
   set_aside: Map<Int, Set<Text>> = Map(),
+  // The claims whose rulings had lapsed when the last decision was made. If one of those comes to
+  // fit the books again, it mustn't take an expense from a decision that was made without it.
+  sent_back: List<Int> = [],
 }
 
 pub Review is Json
+
+pub fn Review.outcomes(self, books: Books) -> List<Outcome> {
+  settle(books, @requests, @rulings, @sent_back)
+}
+
+// Does nothing if the books can't bear the amount.
+pub fn Review.allow(edit self, id: Int, amount: Money, books: Books) {
+  spec before = (old self).outcomes(books)
+  spec is_fair = any it in before {
+    it.request.id == id and 0 <= amount <= limit(it.request, books, others_than(id, before))
+  }
+
+  claim identical(self, Review { ..old self, rulings: @rulings, sent_back: @sent_back })
+  claim every other: Int {
+    other == id or identical(@rulings.get(other), (old @rulings).get(other))
+  }
+
+  claim is_fair or identical(self, old self)
+
+  // A fair decision stands for its exact amount.
+  claim if is_fair and have_own_ids(@requests) {
+    every it in @outcomes(books) {
+      if it.request.id == id {
+        it.standing == :decided and exact_total(it.add_backs) == amount
+      }
+    }
+  }
+
+  // Every other decision still stands, unless this one takes an expense that bore its credit.
+  claim if is_fair and have_own_ids(@requests) {
+    every at, it in before {
+      if it.request.id != id and it.standing == :decided {
+        identical(@outcomes(books)[at], it) or is_displaced(it, id, @rulings[id], before, books)
+      }
+    }
+  }
+
+  request = @requests.first_where(it => it.id == id) else return
+  queue = @outcomes(books)
+  ruling = spread(amount, request, books, queue.filter(it => it.request.id != id)) else return
+  prove every it in queue {
+    if have_own_ids(@requests) and it.request.id == id { identical(it.request, request) }
+  }
+
+  prove fits(Outcome { request, standing: :decided, add_backs: ruling }, books, queue)
+  @rulings[id] = ruling
+  @sent_back = lapsed_except(id, queue)
+  proof one_decision(old self, self, id, @rulings[id], queue, @outcomes(books), books)
+}
+
+pub fn Review.reopen(edit self, id: Int, books: Books) {
+  claim not @rulings.has(id)
+
+  // Every other decision still stands.
+  claim if have_own_ids(@requests) {
+    every at, it in (old self).outcomes(books) {
+      if it.request.id != id and it.standing == :decided { identical(@outcomes(books)[at], it) }
+    }
+  }
+
+  queue = @outcomes(books)
+  @sent_back = lapsed_except(id, queue)
+  @rulings.swap_remove(id)
+  proof one_decision(old self, self, id, Map(), queue, @outcomes(books), books)
+}
+
+// The one way in which a new ruling can undo a decision: the claim cites a credit, and an expense
+// that the ruling takes, and is over its limit without that expense.
+spec fn is_displaced(
+  outcome: Outcome,
+  id: Int,
+  ruling: Ruling,
+  queue: [Outcome],
+  books: Books,
+) -> Bool {
+  references = outcome.request.references
+  (any reference in references { books.priced_amount(reference) < 0 })
+    and (any reference in references { ruling.has(reference) })
+    and not is_within_limit(outcome, books, with_ruling(queue, id, ruling))
+}
+
+spec fn with_ruling(queue: [Outcome], id: Int, ruling: Ruling) -> [Outcome] {
+  queue.map(it => if it.request.id == id {
+    Outcome { request: it.request, standing: :decided, add_backs: ruling }
+  } else {
+    it
+  })
+}
+
+fn lapsed_except(id: Int, queue: [Outcome]) -> List<Int> {
+  claim every other: Int {
+    result.has(other)
+      == (other != id and any it in queue { it.request.id == other and it.standing == :lapsed })
+  }
+
+  queue.filter(it => it.standing == :lapsed and it.request.id != id).map(it => it.request.id)
+}
 
 pub fn Review.next_id(self) -> Int { (@requests.map(request => request.id).max() else 0) + 1 }
 
@@ -47,6 +155,7 @@ pub fn Review.remove(edit self, id: Int) {
   @rulings.swap_remove(id)
   @notes.swap_remove(id)
   @set_aside.swap_remove(id)
+  @sent_back.retain(other => other != id)
 }
 
 pub fn Review.count_as_evidence(edit self, id: Int, references: [Text], is_counted: Bool) {

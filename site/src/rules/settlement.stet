@@ -3,7 +3,7 @@
 import ./allowance { ceiling, limit }
 import ./books { Books }
 import ./money { Money, Positive }
-import ./requests { Request }
+import ./requests { Request, have_own_ids }
 
 // How much of each ledger entry to add back, by its reference. An empty one allows nothing.
 pub type Ruling = Map<Text, Positive>
@@ -77,9 +77,39 @@ spec fn has_room(queue: [Outcome], at: Int, ruling: Ruling, books: Books) -> Boo
   )
 }
 
+// Whether an outcome keeps every rule beside the other claims' outcomes.
+pub spec fn fits(outcome: Outcome, books: Books, queue: [Outcome]) -> Bool {
+  is_backed(outcome, books)
+    and is_within_limit(outcome, books, queue)
+    and every reference, _ in outcome.add_backs {
+      not is_taken(reference, others_than(outcome.request.id, queue))
+    }
+}
+
+// What a claim would get if nothing were checked, unless it's been sent back.
+pub spec fn as_saved(request: Request, rulings: Map<Int, Ruling>, sent_back: [Int]) -> Outcome {
+  if rulings.get(request.id) is some(ruling) and not sent_back.has(request.id) {
+    Outcome { request, standing: :decided, add_backs: ruling }
+  } else {
+    Outcome { request, standing: :open, add_backs: Map() }
+  }
+}
+
+// A ruling that fits even if every other one counts is never the one that gives way.
+pub spec fn keeps_unopposed(outcomes: [Outcome], saved: [Outcome], books: Books) -> Bool {
+  outcomes.size == saved.size and every at, it in saved {
+    if it.standing == :decided and fits(it, books, saved) { outcomes[at].standing == :decided }
+  }
+}
+
 // `rulings` is keyed by the claims' ids. If two rulings use one expense, the earlier claim's
-// stands.
-pub fn settle(books: Books, requests: [Request], rulings: Map<Int, Ruling>) -> List<Outcome> {
+// stands. Those of the claims in `sent_back` give way to all the rest.
+pub fn settle(
+  books: Books,
+  requests: [Request],
+  rulings: Map<Int, Ruling>,
+  sent_back: [Int] = [],
+) -> List<Outcome> {
   claim result.size == requests.size
   claim every i, outcome in result { identical(outcome.request, requests[i]) }
   claim keeps_rules(result, books)
@@ -94,21 +124,26 @@ pub fn settle(books: Books, requests: [Request], rulings: Map<Int, Ruling>) -> L
     }
   }
 
-  // Unless some claim is over its limit, the queue's order alone says which rulings stand.
+  spec saved = requests.map(it => as_saved(it, rulings, sent_back))
+  claim if have_own_ids(requests) { keeps_unopposed(result, saved, books) }
+
+  // Unless some claim is over its limit or sent back, the queue's order alone says which stand.
   spec in_order = settle_in_order(books, requests, rulings, [])
-  claim if not in_order.any(it => is_over_limit(it, books, in_order)) {
+  claim if sent_back.is_empty() and not in_order.any(it => is_over_limit(it, books, in_order)) {
     identical(result, in_order)
   }
 
   // A ruling that was withdrawn may fit after all, if what put it over its limit has gone too.
-  var outcomes = settle_within_limits(books, requests, rulings)
+  var outcomes = settle_within_limits(books, requests, rulings, sent_back)
   loop {
     invariant outcomes.size == requests.size and keeps_rules(outcomes, books)
     invariant every i, it in outcomes {
       identical(it.request, requests[i]) and is_ruling_or_nothing(it, rulings)
     }
 
-    invariant if not in_order.any(it => is_over_limit(it, books, in_order)) {
+    invariant if have_own_ids(requests) { keeps_unopposed(outcomes, saved, books) }
+    invariant if sent_back.is_empty()
+        and not in_order.any(it => is_over_limit(it, books, in_order)) {
       identical(outcomes, in_order)
     }
 
@@ -124,23 +159,104 @@ fn settle_within_limits(
   books: Books,
   requests: [Request],
   rulings: Map<Int, Ruling>,
+  sent_back: [Int],
 ) -> List<Outcome> {
+  spec saved = requests.map(it => as_saved(it, rulings, sent_back))
+  claim if have_own_ids(requests) { keeps_unopposed(result, saved, books) }
   claim result.size == requests.size and keeps_rules(result, books)
   claim every i, it in result {
     identical(it.request, requests[i]) and is_ruling_or_nothing(it, rulings)
   }
 
   spec in_order = settle_in_order(books, requests, rulings, [])
-  claim if not in_order.any(it => is_over_limit(it, books, in_order)) {
+  claim if sent_back.is_empty() and not in_order.any(it => is_over_limit(it, books, in_order)) {
     identical(result, in_order)
   }
 
-  var withdrawn = List<Int>()
+  var withdrawn: List<Int> = sent_back
   loop {
+    invariant every id in sent_back { withdrawn.has(id) }
+    invariant if have_own_ids(requests) {
+      every it in saved {
+        if it.standing == :decided and fits(it, books, saved) { not withdrawn.has(it.request.id) }
+      }
+    }
+
+    invariant if sent_back.is_empty()
+        and not in_order.any(it => is_over_limit(it, books, in_order)) {
+      withdrawn.is_empty()
+    }
+
     outcomes = settle_in_order(books, requests, rulings, withdrawn)
+    prove every it in outcomes {
+      if withdrawn.has(it.request.id) { it.add_backs.is_empty() }
+    }
+
+    prove every it in saved { holds_no_more(outcomes, saved, it.request.id) }
+    prove every it in saved {
+      if fits(it, books, saved) { fits(it, books, outcomes) }
+    } by {
+      fits_beside_less(it, books, outcomes, saved)
+    }
+
+    prove every at, it in saved {
+      if have_own_ids(requests) and it.standing == :decided and fits(it, books, saved) {
+        identical(outcomes[at], it)
+      }
+    } by {
+      stands_if_it_fits(it, at, outcomes, rulings, books)
+    }
+
     over = outcomes.first_where(it => is_over_limit(it, books, outcomes)) else return outcomes
     withdrawn.push(over.request.id)
   }
+}
+
+// Apart from the claim that has this id, each holds nothing in `less`, or the same as in `more`.
+pub spec fn holds_no_more(less: [Outcome], more: [Outcome], id: Int) -> Bool {
+  less.size == more.size and every at, it in less {
+    it.request.id == more[at].request.id
+      and (it.request.id == id
+        or it.add_backs.is_empty()
+        or identical(it.add_backs, more[at].add_backs))
+  }
+}
+
+pub proof fn fits_beside_less(outcome: Outcome, books: Books, less: [Outcome], more: [Outcome]) {
+  require holds_no_more(less, more, outcome.request.id)
+  claim if fits(outcome, books, more) { fits(outcome, books, less) }
+  claim if is_within_limit(outcome, books, more) { is_within_limit(outcome, books, less) }
+
+  id = outcome.request.id
+  prove every reference: Text {
+    if is_taken(reference, others_than(id, less)) { is_taken(reference, others_than(id, more)) }
+  } by {
+    if less.find_where(it => it.request.id != id and it.add_backs.has(reference)) is some(at) {
+      prove more[at].request.id != id and more[at].add_backs.has(reference)
+    }
+  }
+
+  allowance.limit_falls(outcome.request, books, others_than(id, less), others_than(id, more))
+}
+
+proof fn stands_if_it_fits(
+  saved: Outcome,
+  at: Int,
+  queue: [Outcome],
+  rulings: Map<Int, Ruling>,
+  books: Books,
+) {
+  require 0 <= at < queue.size and fits(saved, books, queue)
+  require every it in queue[..at] { it.request.id != saved.request.id }
+  require identical(queue[at].request, saved.request)
+    and follows(queue[at], rulings, books, queue[..at])
+  require saved.standing == :decided
+    and rulings.get(saved.request.id) is some(ruling)
+    and identical(ruling, saved.add_backs)
+  claim identical(queue[at], saved)
+
+  allowance.limit_falls(saved.request, books, [], others_than(saved.request.id, queue))
+  prove every reference, _ in saved.add_backs { not is_taken(reference, queue[..at]) }
 }
 
 // The first lapsed ruling that could count, with its place in the queue.
@@ -153,7 +269,7 @@ fn find_room(queue: [Outcome], rulings: Map<Int, Ruling>, books: Books) -> (Int,
       and restored.standing == :decided
       and identical(restored.request, queue[at].request)
       and is_ruling_or_nothing(restored, rulings)
-      and can_stand(restored.add_backs, restored.request, books, queue)
+      and fits_alone(restored.add_backs, restored.request, books, queue)
       and keeps_rules(queue.with_item_at(at, restored), books)
   } else {
     every at, it in queue {
@@ -185,7 +301,7 @@ fn is_room_for(ruling: Ruling, at: Int, queue: [Outcome], books: Books) -> Bool 
     and queue[at].add_backs.is_empty()
     and keeps_rules(queue, books)
   claim result == has_room(queue, at, ruling, books)
-  claim if result { can_stand(ruling, queue[at].request, books, queue) }
+  claim if result { fits_alone(ruling, queue[at].request, books, queue) }
 
   request = queue[at].request
   var tried: List<Outcome> = queue
@@ -209,7 +325,7 @@ fn is_over_limit(outcome: Outcome, books: Books, queue: [Outcome]) -> Bool {
   outcome.allowed() > ceiling(outcome.request, books, others)
 }
 
-spec fn is_ruling_or_nothing(outcome: Outcome, rulings: Map<Int, Ruling>) -> Bool {
+pub spec fn is_ruling_or_nothing(outcome: Outcome, rulings: Map<Int, Ruling>) -> Bool {
   if outcome.standing == :decided {
     rulings.get(outcome.request.id) is some(ruling) and identical(outcome.add_backs, ruling)
   } else {
@@ -231,6 +347,10 @@ fn settle_in_order(
   }
 
   claim every i, outcome in result { identical(outcome.request, requests[i]) }
+  claim every it in result {
+    if withdrawn.has(it.request.id) { it.add_backs.is_empty() }
+  }
+
   claim every i, outcome in result {
     withdrawn.has(outcome.request.id) or follows(outcome, rulings, books, result[..i])
   }
@@ -255,7 +375,7 @@ spec fn follows(
   earlier: [Outcome],
 ) -> Bool {
   if rulings.get(outcome.request.id) is some(ruling)
-      and can_stand(ruling, outcome.request, books, earlier) {
+      and fits_alone(ruling, outcome.request, books, earlier) {
     outcome.standing == :decided and identical(outcome.add_backs, ruling)
   } else {
     outcome.standing != :decided and outcome.add_backs.is_empty()
@@ -272,11 +392,15 @@ fn judge(books: Books, request: Request, rulings: Map<Int, Ruling>, earlier: [Ou
   }
 }
 
-pub fn can_stand(ruling: Ruling, request: Request, books: Books, others: [Outcome]) -> Bool {
-  claim result
-    == (is_backed(Outcome { request, standing: :decided, add_backs: ruling }, books)
-      and exact_total(ruling) <= limit(request, books, [])
-      and every reference, _ in ruling { not is_taken(reference, others) })
+// This leaves out what the `others` do to the claim's limit.
+spec fn fits_alone(ruling: Ruling, request: Request, books: Books, others: [Outcome]) -> Bool {
+  is_backed(Outcome { request, standing: :decided, add_backs: ruling }, books)
+    and exact_total(ruling) <= limit(request, books, [])
+    and every reference, _ in ruling { not is_taken(reference, others) }
+}
+
+fn can_stand(ruling: Ruling, request: Request, books: Books, others: [Outcome]) -> Bool {
+  claim result == fits_alone(ruling, request, books, others)
 
   if ruling.is_empty() { return true }
   if total(ruling) > ceiling(request, books, []) { return false }

@@ -1,6 +1,6 @@
 // What the page shows and allows when money came back.
 import test_tabs { BrowserTab, css, open_tab }
-import ../helpers { column, equation, load_deal }
+import ../helpers { column, equation, load_deal, open_claim }
 
 with test_tabs
 
@@ -163,4 +163,43 @@ test "a saved decision is marked if it's above its limit once another claim has 
   expect tab.texts(css(".queue .verdict")) == ["Decide again", "Allowed"]
   tab.click("Allow the most")
   expect equation(tab)[1] == "$250,000"
+}
+
+// Fire cites a credit, so Roof can put it over its limit by taking AP-9. Dock shares its AP-7.
+fn open_with_fire_sent_back() -> BrowserTab {
+  tab = open_tab("/")
+  ledger = """
+    Reference,Date,Account,Vendor,Memo,Amount
+    AP-7,2025-03-10,Repairs,Brandt Builders,Dock,200000
+    AP-9,2025-03-12,Repairs,Brandt Builders,Roof,50000
+    CR-1,2025-08-01,Repairs,Brandt Builders,Rebate,-50000
+    """
+  claims = "Claim,Amount,Entries\nFire,200000,AP-9;AP-7;CR-1\nRoof,50000,AP-9\nDock,9000,AP-7"
+  load_deal(tab, ledger, claims)
+  for id in [1, 2] {
+    open_claim(tab, id)
+    tab.click("Allow all")
+  }
+
+  expect verdicts(tab) == ["Decide again", "Allowed", "To decide"]
+  tab
+}
+
+fn verdicts(tab: BrowserTab) -> List<Text> { tab.texts(css(".queue .verdict")) }
+
+test "a decision that was sent back counts again once it fits" {
+  tab = open_with_fire_sent_back()
+  tab.click("Allow none")
+  expect verdicts(tab) == ["Allowed", "Refused", "To decide"] and equation(tab)[1] == "$200,000"
+}
+
+test "a decision that was sent back doesn't take an expense from a later one" {
+  (button, verdict) = each(("Allow none", "Refused"), ("Reopen", "To decide"))
+  tab = open_with_fire_sent_back()
+  open_claim(tab, 3)
+  tab.click("Allow all")
+  open_claim(tab, 2)
+  tab.click(button)
+  tab.reload()
+  expect verdicts(tab) == ["Decide again", verdict, "Allowed"] and equation(tab)[1] == "$9,000"
 }

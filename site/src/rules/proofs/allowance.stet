@@ -83,3 +83,57 @@ proof fn is_cited_once(request: Request, reference: Str, amount: Money) {
   claim request.references.keys().sum(it => if reference == it { amount } else { 0 })
     == if request.references.has(reference) { amount } else { 0 }
 }
+
+proof fn each_is_once(request: Request, others: [Outcome], references: [Text]) {
+  spec free = request.references.keys().filter(reference => not is_taken(reference, others))
+
+  require is_permutation(references, free)
+
+  claim every at, it in references { not references[..at].has(it) }
+
+  prove every it in references { request.references.keys().count_of(it) <= 1 }
+  prove every it in references { free.count_of(it) <= 1 }
+  prove every it in references { references.count_of(it) <= 1 }
+  prove every at, it in references { not references[..at].has(it) } by {
+    count_of_concat(references[..at], references[at..], it)
+    prove references[at..].count_of(it) >= 1
+  }
+}
+
+spec fn added_for(reference: Str, entries: [MapEntry<Text, Positive>]) -> Money {
+  entries.sum(it => if it.key == reference { Money(it.value) } else { 0 })
+}
+
+proof fn added_once(reference: Text, entries: [MapEntry<Text, Positive>]) {
+  require every i in 0..entries.size {
+    every j in 0..i { entries[i].key != entries[j].key }
+  }
+
+  claim added_for(reference, entries) == 0 or any it in entries {
+    it.key == reference and added_for(reference, entries) == it.value
+  }
+
+  if entries.size > 0 { added_once(reference, entries[..entries.size - 1]) }
+}
+
+proof fn total_by_reference(request: Request, entries: [MapEntry<Text, Positive>]) {
+  spec references = request.references.keys()
+
+  require every it in entries { request.references.has(it.key) }
+
+  claim entries.sum(it => Money(it.value)) == references.sum(it => added_for(it, entries))
+
+  if entries.last() is some(last) {
+    earlier = entries[..entries.size - 1]
+    total_by_reference(request, earlier)
+    is_cited_once(request, last.key, last.value)
+    prove every it in references {
+      added_for(it, entries)
+        == added_for(it, earlier) + if last.key == it { Money(last.value) } else { 0 }
+    }
+
+    prove references.sum(it => added_for(it, entries))
+      == references.sum(it => added_for(it, earlier))
+        + references.sum(it => if last.key == it { Money(last.value) } else { 0 })
+  }
+}
