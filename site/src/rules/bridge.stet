@@ -2,7 +2,7 @@
 import ./books { Books }
 import ./money { Amount, Money, Multiple, price_of }
 import ./requests { Request }
-import ./settlement { Outcome, Ruling, is_backed, is_each_added_once, settle }
+import ./settlement { Outcome, Ruling, is_backed, keeps_rules, settle }
 
 // `before` and `after` are the running profit.
 pub data Step { outcome: Outcome, before: Money, after: Money }
@@ -31,7 +31,7 @@ pub fn Bridge.new(
   claim result.reported == reported and result.steps.size == requests.size
   claim every i, step in result.steps { identical(step.outcome.request, requests[i]) }
   claim identical(result.outcomes(), settle(books, requests, rulings, sent_back))
-  claim is_each_added_once(result.outcomes())
+  claim keeps_rules(result.outcomes(), books)
   claim every step in result.steps { is_backed(step.outcome, books) }
 
   // The buyer never ends up paying on more profit than the seller asked for.
@@ -57,7 +57,13 @@ pub fn Bridge.outcomes_except(self, id: Int) -> List<Outcome> {
 }
 
 pub fn Bridge.asked(self) -> Money { @steps.sum(step => Money(step.outcome.request.asked)) }
-pub fn Bridge.allowed(self) -> Money { @defensible - @reported }
+
+pub fn Bridge.allowed(self) -> Money {
+  claim result == @steps.sum(step => step.outcome.allowed())
+
+  @defensible - @reported
+}
+
 pub fn Bridge.refused(self) -> Money { @steps.sum(step => step.refused()) }
 pub fn Bridge.undecided(self) -> Money { @asked() - @allowed() - @refused() }
 pub fn Bridge.sellers_figure(self) -> Money { @reported + @asked() }
@@ -71,4 +77,23 @@ pub fn Step.refused(self) -> Money {
 // This is a difference of two prices, so that the steps still add up after rounding.
 pub fn Step.price_effect(self, multiple: Multiple) -> Money {
   price_of(@after, multiple) - price_of(@before, multiple)
+}
+
+// The steps' prices add up to the final price, to the cent.
+pub proof fn prices_add_up(bridge: Bridge, multiple: Multiple) {
+  require every step in bridge.steps { step.price_effect(multiple) returns _ }
+  claim price_of(bridge.reported, multiple) + bridge.steps.sum(step => step.price_effect(multiple))
+    == price_of(bridge.defensible, multiple)
+
+  prices_add_up_to(bridge, multiple, bridge.steps.size)
+}
+
+proof fn prices_add_up_to(bridge: Bridge, multiple: Multiple, count: Int) {
+  require 0 <= count <= bridge.steps.size
+  require every step in bridge.steps { step.price_effect(multiple) returns _ }
+  claim price_of(bridge.reported, multiple)
+      + bridge.steps[..count].sum(step => step.price_effect(multiple))
+    == price_of(if count == 0 { bridge.reported } else { bridge.steps[count - 1].after }, multiple)
+
+  if count > 0 { prices_add_up_to(bridge, multiple, count - 1) }
 }
