@@ -5,10 +5,8 @@ import page
 import storage
 import extra/undo
 import ./rules/books { Books }
-import ./rules/bridge { Bridge }
-import ./rules/dossier { Dossier, Inquiry }
-import ./rules/evidence { gather }
-import ./rules/history
+import ./rules/dossier { assess }
+import ./rules/inquiry { Inquiry, Search }
 import ./rules/ledger { Ledger }
 import ./rules/money { Money }
 import ./rules/requests { Request }
@@ -45,21 +43,17 @@ pub live terms = @review.terms
 pub live requests = @review.requests
 pub live notes = @review.notes
 live year_end = @terms.year_end
+live reported = @terms.reported
 live rulings = @review.rulings
 live sent_back = @review.sent_back
 live set_aside = @review.set_aside
 
-pub live books = Books(@ledger, @year_end)
-live periods = history.periods(@books)
-live evidence = @requests.map(request => Frozen.of(gather(request, @requests, @books)))
-pub live bridge = Bridge(@terms.reported, @books, @requests, @rulings, @sent_back)
-
-live inquiries = List.filled_by(@requests.size, at => {
-  Inquiry(@evidence[at], @set_aside.get(@requests[at].id) else Set(), @books, @periods)
-})
-
-pub live dossiers =
-  List.filled_by(@requests.size, at => Dossier(@bridge.steps[at], @inquiries[at], @bridge, @books))
+pub live books = Frozen.of(Books(@ledger, @year_end))
+live search = Search(@books, @requests)
+live inquiry = Inquiry(@search, @set_aside)
+live assessment = assess(@inquiry, @reported, @rulings, @sent_back)
+pub live bridge = @assessment.bridge
+pub live dossiers = @assessment.dossiers
 
 var steps = undo.History<Review>.new(max_steps: 200)
 
@@ -99,9 +93,9 @@ fn change(make_change: fn(edit Review)) {
   save(next)
 }
 
-pub fn allow(id: Int, amount: Money) { change(it => it.allow(id, amount, @books)) }
+pub fn allow(id: Int, amount: Money) { change(it => it.allow(id, amount, @books.value)) }
 
-pub fn reopen(id: Int) { change(it => it.reopen(id, @books)) }
+pub fn reopen(id: Int) { change(it => it.reopen(id, @books.value)) }
 
 pub fn put_request(request: Request) { change(it => it.put(request)) }
 

@@ -28,6 +28,7 @@ pub fn advise(
   books: Books,
   others: [Outcome],
 ) -> Advice {
+  claim result.ceiling == allowance.limit(request, books, others)
   claim result.ceiling == request.asked - result.unbooked - result.taken
   claim result.supported == result.ceiling - result.reversed - result.recurring
   claim 0 <= result.supported <= result.ceiling <= request.asked

@@ -1,27 +1,30 @@
 // All that's known about one claim. The views are given a claim only in this form, so its evidence
 // always comes with it.
 import ./advice { Advice, advise }
-import ./books { Books }
+import ./allowance { limit }
 import ./bridge { Bridge, Step }
-import ./evidence { Evidence }
-import ./history { History, Period }
-import ./money { Money }
+import ./evidence { Evidence, gather }
+import ./history { History }
+import ./inquiry { Inquiry }
+import ./money { Amount, Money }
 import ./requests { Request }
-import ./settlement { Outcome }
+import ./settlement { Outcome, Ruling, others_than }
 
 // Another claim that cites some of the same entries. `held` is those that it has added back.
 pub data Overlap { key id: Int, title: Text, shared: List<Text>, held: List<Text> }
 
-pub data Dossier {
-  key id: Int,
-  request: Request,
-  step: Step,
-  evidence: Frozen<Evidence>,
-  set_aside: Set<Text>,
-  history: History,
-  advice: Advice,
-  overlaps: List<Overlap>,
+// Only `assess` makes one.
+pub type Dossier {
+  pub readonly key id: Int,
+  pub readonly request: Request,
+  pub readonly step: Step,
+  pub readonly evidence: Frozen<Evidence>,
+  pub readonly set_aside: Set<Text>,
+  pub readonly history: History,
+  pub readonly advice: Advice,
+  pub readonly overlaps: List<Overlap>,
 }
+  claim @id == @request.id and identical(@step.outcome.request, @request)
 
 pub table Verdict | label: Str {
   open            | "To decide"
@@ -31,22 +34,47 @@ pub table Verdict | label: Str {
   refused         | "Refused"
 }
 
-// The part of a dossier that no decision changes. It's slow to work out for a large ledger.
-pub data Inquiry { evidence: Frozen<Evidence>, set_aside: Set<Text>, history: History }
+pub data Assessment { bridge: Bridge, dossiers: List<Dossier> }
 
-pub fn Inquiry.new(
-  evidence: Frozen<Evidence>,
-  set_aside: Set<Text>,
-  books: Books,
-  periods: [Period],
-) -> Inquiry {
-  Inquiry { evidence, set_aside, history: History(evidence.value, set_aside, books, periods) }
+pub fn assess(
+  inquiry: Inquiry,
+  reported: Amount,
+  rulings: Map<Int, Ruling>,
+  sent_back: [Int],
+) -> Assessment {
+  spec books = inquiry.search.books.value
+  spec requests = inquiry.search.requests
+
+  claim identical(result.bridge, Bridge(reported, books, requests, rulings, sent_back))
+  claim result.dossiers.size == requests.size
+  claim every at, it in result.dossiers {
+    identical(it.request, requests[at]) and identical(it.step, result.bridge.steps[at])
+  }
+
+  // All that comes with a claim is its own.
+  claim every it in result.dossiers { it.evidence.value == gather(it.request, requests, books) }
+  claim every it in result.dossiers { identical(it.set_aside, inquiry.set_aside_for(it.id)) }
+  claim every it in result.dossiers {
+    it.history == History(it.evidence.value, it.set_aside, books, inquiry.search.periods)
+  }
+
+  claim every it in result.dossiers {
+    it.advice.ceiling == limit(it.request, books, others_than(it.id, result.bridge.outcomes()))
+  }
+
+  search = inquiry.search
+  bridge = Bridge(reported, search.books.value, search.requests, rulings, sent_back)
+  dossiers = List.filled_by(bridge.steps.size, at => dossier_at(at, inquiry, bridge))
+  Assessment { bridge, dossiers }
 }
 
-pub fn Dossier.new(step: Step, inquiry: Inquiry, bridge: Bridge, books: Books) -> Dossier {
-  Inquiry { evidence, set_aside, history } = inquiry
+fn dossier_at(at: Int, inquiry: Inquiry, bridge: Bridge) -> Dossier {
+  step = bridge.steps[at]
   request = step.outcome.request
+  (evidence, history) = (inquiry.search.evidence[at], inquiry.histories[at])
+  set_aside = inquiry.set_aside_for(request.id)
   others = bridge.outcomes_except(request.id)
+  books = inquiry.search.books
   Dossier {
     id: request.id,
     request,
@@ -54,7 +82,7 @@ pub fn Dossier.new(step: Step, inquiry: Inquiry, bridge: Bridge, books: Books) -
     evidence,
     set_aside,
     history,
-    advice: advise(request, evidence.value, history.usual(), set_aside, books, others),
+    advice: advise(request, evidence.value, history.usual(), set_aside, books.value, others),
     overlaps: others.filter_map(other => find_overlap(request, other)),
   }
 }

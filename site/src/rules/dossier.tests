@@ -1,15 +1,13 @@
 // Tries the rules about credits together, from a ledger to the figures that the analyst sees. The
 // tables say what's true of each choice, so the expected answers owe nothing to the code.
-import ./evidence { gather }
 import ./fixtures { books_of, entry, request }
-import ./history { periods }
+import ./inquiry { Search }
 import ./ledger { Entry }
 
 fn dossier_of(mine: Request, entries: [Entry], set_aside: [Text] = []) -> Dossier {
-  books = books_of(entries)
-  bridge = Bridge(0, books, [mine], Map(), [])
-  found = Frozen.of(gather(mine, [mine], books))
-  Dossier(bridge.steps[0], Inquiry(found, Set.of(set_aside), books, periods(books)), bridge, books)
+  search = Search(Frozen.of(books_of(entries)), [mine])
+  inquiry = Inquiry(search, Map.of_pairs([(mine.id, Set.of(set_aside))]))
+  assess(inquiry, 0, Map(), []).dossiers[0]
 }
 
 table Reference | spelling: Str  | has_letter_and_digit: Bool {

@@ -1,5 +1,5 @@
 import test_tabs { css, open_tab }
-import ../helpers { equation }
+import ../helpers { equation, open_claim }
 
 with test_tabs
 
@@ -23,4 +23,20 @@ test "each claim in the queue is flagged with what was found" {
     "Similar in 1 other year, More than booked",
     "Nothing found",
   ]
+}
+
+test "each claim keeps its own evidence when the one before it is removed" {
+  tab = open_tab("/")
+  open_claim(tab, 5)
+  tab.click("Count PR-2306")
+  own = tab.texts(css(".lists tbody tr, .worksheet > div"))
+  expect own.any(row => row.contains("PR-2306"))
+
+  open_claim(tab, 1)
+  tab.click("Edit the claim")
+  tab.click("Remove the claim")
+  open_claim(tab, 5)
+  expect tab.count(css(".queue li")) == 7
+  expect tab.texts(css(".lists tbody tr, .worksheet > div")) == own
+  expect not tab.is_checked("Count PR-2306")
 }

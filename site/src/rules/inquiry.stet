@@ -1,0 +1,60 @@
+// The part of the dossiers that no decision changes. It's slow to work out for a large ledger, so
+// the page keeps it. Each stage holds what it was made from, and so can't be used with other claims
+// or other books.
+import ./books { Books }
+import ./evidence { Evidence, gather }
+import ./history { History, Period }
+import ./requests { Request }
+
+pub type Search {
+  pub readonly books: Frozen<Books>,
+  pub readonly requests: List<Request>,
+  pub readonly evidence: List<Frozen<Evidence>>,
+  pub readonly periods: List<Period>,
+}
+  claim @evidence.size == @requests.size
+  claim every at, request in @requests {
+    @evidence[at].value == gather(request, @requests, @books.value)
+  }
+
+pub fn Search.new(books: Frozen<Books>, requests: [Request]) -> Search {
+  claim identical(result.books.value, books.value) and identical(result.requests, requests)
+
+  evidence = requests.map(request => Frozen.of(gather(request, requests, books.value)))
+  Search { books, requests, evidence, periods: history.periods(books.value) }
+}
+
+// A search, added up without the evidence that the analyst has set aside.
+pub type Inquiry {
+  pub readonly search: Search,
+  // It's keyed by the claims' ids.
+  set_aside: Map<Int, Set<Text>>,
+  pub readonly histories: List<History>,
+}
+  claim @histories.size == @search.requests.size
+  claim every at, request in @search.requests {
+    @histories[at] == History(
+      @search.evidence[at].value,
+      listed_for(request.id, @set_aside),
+      @search.books.value,
+      @search.periods,
+    )
+  }
+
+pub fn Inquiry.new(search: Search, set_aside: Map<Int, Set<Text>>) -> Inquiry {
+  claim identical(result.search, search)
+  claim every id: Int {
+    identical(result.set_aside_for(id), set_aside.get(id) else Set())
+  }
+
+  histories = List.filled_by(search.requests.size, at => {
+    listed = listed_for(search.requests[at].id, set_aside)
+    History(search.evidence[at].value, listed, search.books.value, search.periods)
+  })
+
+  Inquiry { search, set_aside, histories }
+}
+
+pub fn Inquiry.set_aside_for(self, id: Int) -> Set<Text> { listed_for(id, @set_aside) }
+
+fn listed_for(id: Int, set_aside: Map<Int, Set<Text>>) -> Set<Text> { set_aside.get(id) else Set() }
