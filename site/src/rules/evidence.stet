@@ -2,7 +2,7 @@
 import time { Date }
 import ./books { Books }
 import ./ledger { Entry }
-import ./likeness { Line, Profile }
+import ./likeness { Line, Profile, is_similar }
 import ./mentions
 import ./money { Money }
 import ./requests { Request, Split }
@@ -35,13 +35,11 @@ pub fn Evidence.lists_recurrence(self, entry: Entry) -> Bool {
 
 // `queue` is all the seller's claims, including this one.
 pub fn gather(request: Request, queue: [Request], books: Books) -> Evidence {
-  spec wanted = Profile(request.title, request.cited(books))
-
-  // Every similar cost in another year is found.
+  // Every similar cost in another year is found, and nothing else is.
   claim every line in books.lines {
-    if is_other_years_cost(line.entry, books) and wanted.likeness(line) is not none {
-      result.lists_recurrence(line.entry)
-    }
+    result.lists_recurrence(line.entry)
+      == (is_other_years_cost(line.entry, books)
+        and is_cited_or_similar(line.entry, request, books))
   }
 
   // However it's worded and filed, a payment to the same vendor in another year is never missed.
@@ -64,19 +62,38 @@ pub fn gather(request: Request, queue: [Request], books: Books) -> Evidence {
     }
   }
 
+  // The only other reversals are the similar credits, from the first cited cost's date on.
+  claim every line in books.lines {
+    result.reversals.any(it => it.found.entry == line.entry)
+      == is_reversal(line.entry, request, books)
+  }
+
+  claim every line in books.lines {
+    result.neighbors.any(it => it.entry == line.entry)
+      == (line.entry.amount > 0
+        and books.is_priced(line.entry)
+        and is_cited_or_similar(line.entry, request, books)
+        and not queue.any(it => it.cites(line.entry)))
+  }
+
   cited = request.cited(books)
   profile = Profile(request.title, cited)
   similar = books.lines.filter_map(line => match_cost(line, request, profile))
   first_day = cited.filter(entry => entry.amount > 0).map(entry => entry.date).min()
+  prove every line in books.lines {
+    (first_day is some(day) and day <= line.entry.date)
+      == any cost in cited { cost.amount > 0 and cost.date <= line.entry.date }
+  }
+
+  reversals = books.lines.filter_map(line => match_credit(line, request, profile, first_day, books))
+  prove every it in reversals { is_reversal(it.found.entry, request, books) }
   Evidence {
     missing: request.references.keys().filter(reference => not books.ledger.entries.has(reference)),
     recurrences: similar.filter(found => not books.is_priced(found.entry)),
     neighbors: similar.filter(
       found => books.is_priced(found.entry) and not queue.any(queued => queued.cites(found.entry))
     ),
-    reversals: books.lines.filter_map(
-      line => match_credit(line, request, profile, first_day, books)
-    ),
+    reversals,
     cited,
   }
 }
@@ -85,11 +102,32 @@ spec fn is_other_years_cost(entry: Entry, books: Books) -> Bool {
   entry.amount > 0 and books.year_of(entry) != books.year_end.year
 }
 
+spec fn is_cited_or_similar(entry: Entry, request: Request, books: Books) -> Bool {
+  request.cites(entry) or is_similar(entry, request.title, request.cited(books))
+}
+
+spec fn is_reversal(entry: Entry, request: Request, books: Books) -> Bool {
+  cited = request.cited(books)
+  is_late_enough = any cost in cited { cost.amount > 0 and cost.date <= entry.date }
+  entry.amount < 0
+    and (names_cited_cost(entry, request, books)
+      or (is_late_enough and is_similar(entry, request.title, cited)))
+}
+
 spec fn names_cited_cost(credit: Entry, request: Request, books: Books) -> Bool {
   mentions.named_by(credit, books.ledger).any(cost => request.cites(cost))
 }
 
 fn match_cost(line: Line, request: Request, profile: Profile) -> Match? {
+  claim (result is not none)
+    == (line.entry.amount > 0
+      and (request.cites(line.entry) or is_similar(line.entry, profile.title, profile.cited)))
+  claim if result is some(found) { identical(found.entry, line.entry) }
+  claim if line.entry.amount > 0
+      and any it in profile.cited { it.vendor == line.entry.vendor and not it.vendor.is_blank() } {
+    result is not none
+  }
+
   if line.entry.amount <= 0 { return none }
   if request.cites(line.entry) {
     return Match { entry: line.entry, reason: "Cited by the seller" }
@@ -106,6 +144,18 @@ fn match_credit(
   first_day: Date?,
   books: Books,
 ) -> Reversal? {
+  proved require books.lines.has(line)
+  spec names = names_cited_cost(line.entry, request, books)
+  claim (result is not none)
+    == (line.entry.amount < 0
+      and (names
+        or (first_day is some(day)
+          and day <= line.entry.date
+          and is_similar(line.entry, profile.title, profile.cited))))
+  claim if result is some(it) {
+    identical(it.found.entry, line.entry) and it.names_cited_cost == names
+  }
+
   entry = line.entry
   credit = try books.credits.by_reference.get(entry.reference)
   named = credit.named.first_where(cost => request.cites(cost))

@@ -70,3 +70,111 @@ test "a shortened list keeps the largest entries, in order of date" {
   matches = entries.map(it => Match { entry: it, reason: "" })
   expect largest(matches, 2).map(it => it.reference) == ["C", "A"]
 }
+
+// Spellings with the same number are the same name, and 0 is blank. These tables say what's true of
+// each choice, so the expected answers owe nothing to the code.
+table Name | spelling: Str        | number: Int {
+  blank    | " "                  | 0
+  firm     | "Hale & Finch, LLP"  | 1
+  shouted  | "THE HALE AND FINCH" | 1
+  partner  | "Hale"               | 2
+  accented | "Café Nord Ltd."     | 3
+  plain    | "cafe-nord"          | 3
+  foreign  | "東京電力"           | 4
+}
+
+// Spellings with the same number are the same telling word, and 0 tells nothing.
+table Word   | spelling: Str | number: Int | topic: Int {
+  common     | "One-time"    | 0           | 0
+  dated      | "March 2025"  | 0           | 0
+  roof       | "roof"        | 1           | 0
+  roofs      | "ROOFS,"      | 1           | 0
+  patent     | "(patent)"    | 2           | 0
+  lawsuit    | "Lawsuits"    | 3           | 1
+  litigation | "litigation"  | 4           | 1
+  write_off  | "write-off"   | 5           | 2
+  impairment | "Impairment"  | 6           | 2
+}
+
+type Words = List<Word> where it.size <= 3
+type Dollars = Int where -5 <= it <= 5
+type Year = Int where 2024 <= it <= 2026
+type Day = Int where 1 <= it <= 2
+type Citer = nobody | me | another
+
+data Row {
+  year: Year,
+  day: Day,
+  vendor: Name,
+  account: Name,
+  memo: Words,
+  dollars: Dollars,
+  citer: Citer,
+}
+
+type Rows = List<Row> where it.size <= 8
+
+fn Row.date(self) -> Text { "{@year}-06-0{@day}" }
+fn Name.is_same(self, other: Name) -> Bool { @number != 0 and @number == other.number }
+fn text_of(words: [Word]) -> Text { words.map(word => word.spelling).join(" ") }
+
+// README.md's test of likeness, with the first reason that applies.
+fn why_similar(row: Row, title: [Word], cited: [Row]) -> Text? {
+  own = title + cited.flat_map(it => it.memo)
+  numbers = Set.of(row.memo.map(word => word.number)).into_list()
+  in_common = numbers.count(number => number != 0 and own.any(word => word.number == number))
+  sizes = cited.filter(it => it.account.is_same(row.account)).map(it => it.dollars.abs())
+  size = row.dollars.abs()
+  if cited.any(it => it.vendor.is_same(row.vendor)) { return "Same vendor" }
+  if not sizes.is_empty() and in_common >= 1 { return "Same account and wording" }
+  if sizes.any(it => max(it, size) <= 2 * min(it, size)) { return "Same account and size" }
+  if in_common >= 2 { return "Same wording" }
+  if row.memo.any(word => word.topic != 0 and own.any(it => it.topic == word.topic)) {
+    return "Same kind of cost"
+  }
+
+  none
+}
+
+test "each similar cost and credit is listed once, with its reason" (title: Words, rows: Rows) {
+  var entries = List<Entry>(), mine = List<Text>(), theirs = List<Text>()
+  for at, row in rows {
+    amount = Money.units(row.dollars * 100)
+    entries.push(
+      entry(
+        "E{at}",
+        row.date(),
+        amount,
+        vendor: row.vendor.spelling,
+        account: row.account.spelling,
+        memo: text_of(row.memo),
+      )
+    )
+    if row.citer == :me { mine.push("E{at}") }
+    if row.citer == :another { theirs.push("E{at}") }
+  }
+
+  cited = rows.filter(row => row.citer == :me)
+  var recurrences = List<Text>(), neighbors = List<Text>(), reversals = List<Text>()
+  for at, row in rows {
+    is_cited_cost = row.citer == :me and row.dollars > 0
+    reason: Text = if is_cited_cost {
+      "Cited by the seller"
+    } else {
+      why_similar(row, title, cited) else continue
+    }
+
+    line = "E{at}: {reason}"
+    if row.dollars > 0 and row.year != 2025 { recurrences.push(line) }
+    if row.dollars > 0 and row.year == 2025 and row.citer == :nobody { neighbors.push(line) }
+    if row.dollars < 0 and cited.any(it => it.dollars > 0 and it.date() <= row.date()) {
+      reversals.push(line)
+    }
+  }
+
+  queue = [request(1, 9, mine, title: text_of(title)), request(2, 9, theirs)]
+  evidence = gather(queue[0], queue, books_of(entries))
+  expect describe(evidence.recurrences) == recurrences
+  expect describe(evidence.neighbors) == neighbors
+  expect describe(evidence.reversals.map(it => it.found)) == reversals
+}

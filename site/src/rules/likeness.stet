@@ -3,6 +3,8 @@ import text_search
 import ./ledger { Entry }
 import ./money { Money }
 
+part proofs/likeness
+
 pub table Likeness    | label: Str {
   vendor              | "Same vendor"
   account_and_wording | "Same account and wording"
@@ -28,7 +30,22 @@ const topic_of_word = Map.of_pairs(
   Topic.all.flat_map(topic => topic.words.words().list().map(word => (Text(word), topic)))
 )
 
-fn topics_of(words: [Text]) -> List<Topic> { words.filter_map(word => topic_of_word.get(word)) }
+fn topics_of(words: [Text]) -> List<Topic> {
+  claim are_topics_of(result, words)
+
+  words.filter_map(word => topic_of_word.get(word))
+}
+
+spec fn are_topics_of(topics: [Topic], words: [Text]) -> Bool {
+  every topic in Topic.all {
+    topics.has(topic) == any word in words { is_word_for(word, topic) }
+  }
+}
+
+spec fn is_word_for(word: Str, topic: Topic) -> Bool {
+  opaque
+  topic_of_word.get(word) == topic
+}
 
 // An entry with its names and words folded for comparison, which is slow enough to do only once.
 pub type Line {
@@ -38,7 +55,9 @@ pub type Line {
   words: List<Text>,
   topics: List<Topic>,
 }
-  claim @vendor == name_key(@entry.vendor)
+  claim @vendor == name_key(@entry.vendor) and @account == name_key(@entry.account)
+  claim (@vendor is none) == @entry.vendor.is_blank()
+  claim identical(@words, telling_words(@entry.memo)) and are_topics_of(@topics, @words)
 
 pub fn Line.new(entry: Entry) -> Line {
   claim result.entry == entry
@@ -55,15 +74,23 @@ pub fn Line.new(entry: Entry) -> Line {
 
 // What a claim's entries look like. `sizes` has their amounts, by account.
 pub type Profile {
+  pub readonly title: Text,
+  pub readonly cited: List<Entry>,
   vendors: List<Text>,
   sizes: Map<Text, List<Money>>,
   words: Set<Text>,
   topics: List<Topic>,
 }
+  claim @is_of(@title, @cited)
 
 pub fn Profile.new(title: Str, cited: [Entry]) -> Profile {
+  claim identical(result.title, title) and identical(result.cited, cited)
+
   var sizes = Map<Text, List<Money>>(), words = Set.of(telling_words(title))
-  for entry in cited {
+  for at, entry in cited {
+    invariant every word: Text { words.has(word) == is_claims_word(word, title, cited[..at]) }
+    invariant are_sizes_of(sizes, cited[..at])
+
     words.extend(telling_words(entry.memo))
     if name_key(entry.account) is some(account) {
       sizes.get_or_insert(account, []).push(entry.amount.abs())
@@ -71,6 +98,8 @@ pub fn Profile.new(title: Str, cited: [Entry]) -> Profile {
   }
 
   Profile {
+    title,
+    cited,
     vendors: cited.filter_map(entry => name_key(entry.vendor)),
     sizes,
     topics: topics_of(words.keys()),
@@ -78,9 +107,73 @@ pub fn Profile.new(title: Str, cited: [Entry]) -> Profile {
   }
 }
 
+spec fn Profile.is_of(self, title: Str, cited: [Entry]) -> Bool {
+  opaque
+  (every key: Text {
+    @vendors.has(key) == any it in cited { name_key(it.vendor) == key }
+  })
+    and (every word: Text { @words.has(word) == is_claims_word(word, title, cited) })
+    and are_sizes_of(@sizes, cited)
+    and are_topics_of(@topics, @words.keys())
+}
+
+spec fn are_sizes_of(sizes: Map<Text, List<Money>>, cited: [Entry]) -> Bool {
+  (every it in cited {
+    if name_key(it.account) is some(key) {
+      sizes.get(key) is some(amounts) and amounts.has(it.amount.abs())
+    }
+  })
+    and every key, amounts in sizes {
+      amounts.size > 0 and every amount in amounts {
+        any it in cited { name_key(it.account) == key and it.amount.abs() == amount }
+      }
+    }
+}
+
+// README.md's test of likeness, for a claim that has this title and cites these entries.
+pub spec fn is_similar(entry: Entry, title: Str, cited: [Entry]) -> Bool {
+  opaque
+
+  if any it in cited { is_same_name(it.vendor, entry.vendor) } { return true }
+  words = telling_words(entry.memo)
+  in_common = words.count(word => is_claims_word(word, title, cited))
+  in_common >= 2
+    or (any it in cited {
+      is_same_name(it.account, entry.account) and (in_common >= 1 or is_within_double(it, entry))
+    })
+    or shares_topic(words, title, cited)
+}
+
+spec fn is_claims_word(word: Str, title: Str, cited: [Entry]) -> Bool {
+  telling_words(title).has(word) or any it in cited { telling_words(it.memo).has(word) }
+}
+
+spec fn shares_topic(words: [Text], title: Str, cited: [Entry]) -> Bool {
+  opaque
+  any topic in Topic.all {
+    is_claims_topic(topic, title, cited) and any word in words { is_word_for(word, topic) }
+  }
+}
+
+spec fn is_claims_topic(topic: Topic, title: Str, cited: [Entry]) -> Bool {
+  any word: Text {
+    is_word_for(word, topic) and is_claims_word(word, title, cited)
+  }
+}
+
+spec fn is_within_double(a: Entry, b: Entry) -> Bool {
+  max(a.amount.abs(), b.amount.abs()) <= min(a.amount.abs(), b.amount.abs()) * 2
+}
+
 // The vendor is enough by itself, since a seller can move a cost to an account for exceptional
 // items and reword it, but can't change who was paid.
 pub fn Profile.likeness(self, line: Line) -> Likeness? {
+  claim (result is not none) == is_similar(line.entry, @title, @cited)
+  claim if any it in @cited { it.vendor == line.entry.vendor and not it.vendor.is_blank() } {
+    result is not none
+  }
+
+  proof parts_follow_rule(self, line)
   if line.vendor is some(vendor) and @vendors.has(vendor) { return :vendor }
 
   shared_words = line.words.count(word => @words.has(word))

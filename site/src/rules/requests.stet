@@ -30,6 +30,10 @@ pub fn Request.cited(self, books: Books) -> List<Entry> {
     if books.ledger.entries.get(reference) is some(entry) { result.has(entry) }
   }
 
+  claim every entry in result {
+    @cites(entry) and books.ledger.entries.get(entry.reference) == entry
+  }
+
   @references.keys().filter_map(reference => books.ledger.entries.get(reference))
 }
 

@@ -1,0 +1,53 @@
+// The proofs take the folding of names and words as given, so it's tried here.
+import ./fixtures { entry }
+
+table Part | usual: Str | other: Str {
+  hale     | "Hale"     | "HALE"
+  finch    | "Finch"    | "finch"
+  dock     | "Dock9"    | "dock 9"
+  zurich   | "Zürich"   | "ZURICH"
+  initials | "JPK"      | "J.P.K."
+}
+
+type Parts = List<Part> where 1 <= it.size <= 3
+
+test "names are the same just if their words are, however they're written" (
+  parts: Parts,
+  others: Parts,
+) {
+  gap = each(" ", " & ", " and ", ", ", "—", "\u{a0}")
+  ending = each("", " Inc.", ", L.L.C.", " Company Ltd", " GmbH")
+  name = parts.map(part => part.usual).join(" ")
+  expect is_same_name(name, "The {parts.map(part => part.other).join(gap)}{ending}")
+  expect is_same_name(name, others.map(part => part.other).join(gap) + ending) == (parts == others)
+}
+
+test "a name is the same as itself, unless it's blank" (name: Text) {
+  expect is_same_name(name, name) == not name.is_blank()
+}
+
+// Each list is of one kind of cost.
+const kinds: List<Text> = [
+  "arbitration disputes lawsuit Litigation",
+  "layoffs redundancy redundancies restructuring severance",
+  "impairment obsolete write-down write-offs writeoff written",
+  "floods flooding hurricane storm",
+  "relocating relocation",
+  "headhunters recruiter recruiting recruitment",
+  "recalls",
+  "penalty penalties",
+]
+
+test "a word for a kind of cost finds the other words for that kind, and no others" {
+  for kind, words in kinds {
+    for word in words.words() {
+      profile = Profile(word, [])
+      for other_kind, others in kinds {
+        for other in others.words() {
+          found = profile.likeness(Line(entry("A", "2024-01-01", 1, memo: other)))
+          expect (found == :topic) == (kind == other_kind)
+        }
+      }
+    }
+  }
+}
