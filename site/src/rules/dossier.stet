@@ -62,6 +62,10 @@ pub fn assess(
     it.advice.ceiling == limit(it.request, books, others_than(it.id, result.bridge.outcomes()))
   }
 
+  claim every it in result.dossiers {
+    are_overlaps_of(it.overlaps, it.request, result.bridge.outcomes())
+  }
+
   search = inquiry.search
   bridge = Bridge(reported, search.books.value, search.requests, rulings, sent_back)
   dossiers = List.filled_by(bridge.steps.size, at => dossier_at(at, inquiry, bridge))
@@ -83,11 +87,51 @@ fn dossier_at(at: Int, inquiry: Inquiry, bridge: Bridge) -> Dossier {
     set_aside,
     history,
     advice: advise(request, evidence.value, history.usual(), set_aside, books.value, others),
-    overlaps: others.filter_map(other => find_overlap(request, other)),
+    overlaps: find_overlaps(request, bridge.outcomes()),
   }
 }
 
+// They're just the other claims that cite one of its references.
+spec fn are_overlaps_of(overlaps: [Overlap], request: Request, queue: [Outcome]) -> Bool {
+  opaque
+  (every other in queue {
+    if other.request.id != request.id
+        and any it in request.references { other.request.references.has(it) } {
+      any overlap in overlaps { is_overlap_with(overlap, request, other) }
+    }
+  })
+    and every overlap in overlaps {
+      overlap.id != request.id
+        and overlap.shared.size > 0
+        and any other in queue { is_overlap_with(overlap, request, other) }
+    }
+}
+
+spec fn is_overlap_with(overlap: Overlap, request: Request, other: Outcome) -> Bool {
+  opaque
+  overlap.id == other.request.id and overlap.title == other.request.title and every it: Text {
+    overlap.shared.has(it) == (request.references.has(it) and other.request.references.has(it))
+      and overlap.held.has(it) == (overlap.shared.has(it) and other.add_backs.has(it))
+  }
+}
+
+fn find_overlaps(request: Request, queue: [Outcome]) -> List<Overlap> {
+  claim are_overlaps_of(result, request, queue)
+
+  queue.filter_map(other => find_overlap(request, other))
+}
+
 fn find_overlap(request: Request, other: Outcome) -> Overlap? {
+  claim (result is not none)
+    == (other.request.id != request.id
+      and any it in request.references { other.request.references.has(it) })
+  claim if result is some(overlap) {
+    overlap.id != request.id
+      and overlap.shared.size > 0
+      and is_overlap_with(overlap, request, other)
+  }
+
+  if other.request.id == request.id { return none }
   shared = request.shared_with(other.request)
   if shared.is_empty() { return none }
   held = shared.filter(reference => other.add_backs.has(reference))

@@ -158,3 +158,26 @@ test "no dollar of a credit is lost, or comes off a claim twice" (
   (limit, suggestion) = follow_dollars(costs.keys(), credits)
   expect (advice.ceiling, advice.supported) == (dollars(limit), dollars(suggestion))
 }
+
+type Citations = List<Set<Cost>> where it.size <= 4
+
+test "each claim has its own cited entries, and one overlap for each claim that shares any" (
+  citations: Citations,
+) {
+  books = books_of(Cost.all.map(cost => entry(cost.reference, "2025-03-01", dollars(cost.dollars))))
+  cited = citations.map(costs => costs.keys().map(cost => Text(cost.reference)))
+
+  // The ids run backward, so that none can be taken for a place in the queue.
+  requests = List.filled_by(cited.size, at => request(3 - at, 99, cited[at]))
+  inquiry = Inquiry(Search(Frozen.of(books), requests), Map())
+  for at, dossier in assess(inquiry, 0, Map(), []).dossiers {
+    var expected = List<(Int, List<Text>)>()
+    for other, theirs in cited {
+      shared = cited[at].filter(reference => theirs.has(reference))
+      if other != at and not shared.is_empty() { expected.push((3 - other, shared)) }
+    }
+
+    expect dossier.evidence.cited.map(it => it.reference) == cited[at]
+    expect dossier.overlaps.map(it => (it.id, it.shared)) == expected
+  }
+}
