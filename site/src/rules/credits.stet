@@ -72,7 +72,7 @@ pub fn Credits.new(ledger: Ledger, year_end: YearMonth) -> Credits {
   claim result.is_within(ledger, year_end)
 
   var by_reference = Map<Text, Credit>(), refunded = Map<Text, Money>()
-  longest = mentions.longest_reference(ledger)
+  index = mentions.Index(ledger)
   entries = ledger.entries.values().filter(it => it.amount < 0)
   for at, entry in entries {
     invariant by_reference.values().map(it => it.entry) == entries[..at]
@@ -94,7 +94,7 @@ pub fn Credits.new(ledger: Ledger, year_end: YearMonth) -> Credits {
     invariant is_within_costs(refunded, ledger, year_end)
 
     prove not by_reference.has(entry.reference)
-    named = mentions.costs_in(entry.memo, ledger, longest)
+    named = mentions.costs_in(entry.memo, ledger, index)
     by_reference[entry.reference] = use_up(
       entry,
       named,

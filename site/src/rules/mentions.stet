@@ -7,18 +7,35 @@ pub fn is_distinctive(reference: Str) -> Bool {
   reference.chars.any(unicode.is_letter) and reference.chars.any(unicode.is_digit)
 }
 
-pub fn longest_reference(ledger: Ledger) -> Int {
-  ledger.entries.map((reference, _) => reference.size).max() else 0
+// What's needed to find a ledger's references. Their ASCII letters are capitals already, so
+// `by_folded` has only those with other characters.
+pub type Index { longest: Int, by_folded: Map<Text, Text> }
+
+pub fn Index.new(ledger: Ledger) -> Index {
+  references = ledger.entries.keys()
+  Index {
+    longest: references.map(it => it.size).max() else 0,
+    by_folded: Map.of(
+      references.filter(it => not it.is_ascii()),
+      it => (unicode.fold_simple(it), it),
+    ),
+  }
+}
+
+fn Index.look_up(self, text: Str, ledger: Ledger) -> Entry? {
+  if ledger.entries.get(text) is some(entry) { return entry }
+  if text.is_ascii() { return none }
+  ledger.entries.get(try @by_folded.get(unicode.fold_simple(text)))
 }
 
 pub spec fn named_by(credit: Entry, ledger: Ledger) -> [Entry] {
-  costs_in(credit.memo, ledger, longest_reference(ledger))
+  costs_in(credit.memo, ledger, Index(ledger))
 }
 
-// The costs that a memo names, in its order. `longest` is the ledger's `longest_reference`.
+// The costs that a memo names, in its order.
 // A reference can have spaces and punctuation of its own, so the memo isn't split at those. Where
 // several fit, as AP-7 and AP-7/B do, the longest is the one that's meant.
-pub fn costs_in(memo: Str, ledger: Ledger, longest: Int) -> List<Entry> {
+pub fn costs_in(memo: Str, ledger: Ledger, index: Index) -> List<Entry> {
   claim every cost in result {
     ledger.entries.get(cost.reference) == cost and cost.amount > 0
   }
@@ -31,8 +48,8 @@ pub fn costs_in(memo: Str, ledger: Ledger, longest: Int) -> List<Entry> {
 
     var found: Entry? = none
     for end in edges[at + 1..] {
-      if end - start > longest { break }
-      if ledger.entries.get(text[start..end]) is some(entry) {
+      if end - start > index.longest { break }
+      if index.look_up(text[start..end], ledger) is some(entry) {
         found = entry
         read_to = end
       }

@@ -1,12 +1,15 @@
 import ./fixtures { books_of, entry }
 
-fn named_by(memo: Str) -> List<Text> {
-  costs = ["AP-7", "AP-7/B", "AP-8", "7", "1042"].map(it => entry(it, "2025-01-01", 100))
+fn references_in(memo: Str) -> List<Text> {
+  costs = ["AP-7", "AP-7/B", "AP-8", "7", "1042", "СЧ-9", "DéP 3", "ж-1", "Ж-1"].map(
+    it => entry(it, "2025-01-01", 100)
+  )
   ledger = books_of(costs + [entry("CR-7", "2025-02-01", -1)]).ledger
-  costs_in(memo, ledger, longest_reference(ledger)).map(cost => cost.reference)
+  costs_in(memo, ledger, Index(ledger)).map(cost => cost.reference)
 }
 
-test named_by {
+test references_in {
+  "Возврат по сч-9"      => ["СЧ-9"]
   ""                     => []
   "AP-8/ap-7, then AP-8" => ["AP-8", "AP-7"]
   "AP-7/B"               => ["AP-7/B"]
@@ -14,4 +17,42 @@ test named_by {
   "AP-80 XAP-8 AP-8B"    => []
   "AP-8-1 ÉAP-8"         => []
   "1042.50 on 2025-7-1"  => []
+}
+
+// What a memo can say, and the cost that it names by that, if any.
+table Mention | text: Str     | names: Str {
+  plain       | "AP-7"        | "AP-7"
+  small       | "ap-8"        | "AP-8"
+  longer      | "Ap-7/b"      | "AP-7/B"
+  number      | "1042"        | "1042"
+  cyrillic    | "сч-9"        | "СЧ-9"
+  accented    | "DÉP 3"       | "DéP 3"
+  credit      | "CR-7"        | ""
+  more_digits | "AP-70"       | ""
+  amount      | "1042.50"     | ""
+  in_a_word   | "XAP-8"       | ""
+  word        | "Rückzahlung" | ""
+}
+
+table Gap | text: Str {
+  space   | " "
+  comma   | ", "
+  bracket | " ("
+  quote   | "” "
+  dash    | "—"
+  line    | "\n"
+}
+
+test "a memo names each cost that's in it once, in its order" (parts: List<(Mention, Gap)>) {
+  var memo = "", expected = List<Text>()
+  for (mention, gap) in parts {
+    memo.add("{mention.text}{gap.text}")
+    if mention.names != "" and not expected.has(mention.names) { expected.push(mention.names) }
+  }
+
+  expect references_in(memo) == expected
+}
+
+test "of two references that differ only in their capitals, the one that's spelled is named" {
+  expect references_in("ж-1") == ["ж-1"] and references_in("Ж-1") == ["Ж-1"]
 }
