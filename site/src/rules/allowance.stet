@@ -45,38 +45,6 @@ spec fn worth_of(reference: Str, request: Request, books: Books, others: [Outcom
   if is_held { 0 } else { amount - books.credits.taken_off(reference) }
 }
 
-// The more that other claims hold, the lower a limit is.
-pub proof fn limit_falls(request: Request, books: Books, fewer: [Outcome], more: [Outcome]) {
-  require every reference in request.references {
-    not is_taken(reference, fewer) or is_taken(reference, more)
-  }
-
-  claim limit(request, books, more) <= limit(request, books, fewer)
-
-  prove every it in request.references.keys() {
-    worth_of(it, request, books, more) <= worth_of(it, request, books, fewer)
-  }
-}
-
-// A claim that cites no credit has room for whatever it holds, whichever other costs are taken.
-pub proof fn limit_without_credits(outcome: Outcome, books: Books, others: [Outcome]) {
-  require is_backed(outcome, books)
-  require every reference in outcome.request.references { books.priced_amount(reference) >= 0 }
-  require every reference, _ in outcome.add_backs { not is_taken(reference, others) }
-  claim exact_total(outcome.add_backs) <= limit(outcome.request, books, others)
-
-  (request, entries) = (outcome.request, outcome.add_backs.entry_list())
-  total_by_reference(request, entries)
-  prove every it in request.references.keys() {
-    added_for(it, entries) <= worth_of(it, request, books, others)
-  } by {
-    added_once(it, entries)
-  }
-
-  prove exact_total(outcome.add_backs) == entries.sum(it => Money(it.value))
-  prove exact_total(outcome.add_backs) <= worth(request, books, others)
-}
-
 // However the memos are read, a limit is never more than the cited entries of the priced year add
 // up to in the ledger, with their credits.
 pub proof fn limit_is_within_ledger(request: Request, books: Books, others: [Outcome]) {

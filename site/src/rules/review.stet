@@ -138,10 +138,16 @@ fn lapsed_except(id: Int, queue: [Outcome]) -> List<Int> {
   queue.filter(it => it.standing == :lapsed and it.request.id != id).map(it => it.request.id)
 }
 
-pub fn Review.next_id(self) -> Int { (@requests.map(request => request.id).max() else 0) + 1 }
+pub fn Review.next_id(self) -> Int {
+  claim every request in @requests { request.id != result }
+
+  (@requests.map(request => request.id).max() else 0) + 1
+}
 
 // Replaces the claim that has this id, or else adds it to the end of the queue.
 pub fn Review.put(edit self, request: Request) {
+  claim if have_own_ids(old @requests) { have_own_ids(@requests) }
+
   if @requests.find_where(other => other.id == request.id) is some(at) {
     @requests[at] = request
   } else {
@@ -151,6 +157,9 @@ pub fn Review.put(edit self, request: Request) {
 
 // Its id may be used again, so nothing can be left under it.
 pub fn Review.remove(edit self, id: Int) {
+  claim if have_own_ids(old @requests) { have_own_ids(@requests) }
+  claim not (@rulings.has(id) or @notes.has(id) or @set_aside.has(id) or @sent_back.has(id))
+
   @requests.retain(request => request.id != id)
   @rulings.swap_remove(id)
   @notes.swap_remove(id)

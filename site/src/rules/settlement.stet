@@ -5,10 +5,12 @@ import ./books { Books }
 import ./money { Money, Positive }
 import ./requests { Request, have_own_ids }
 
+part proofs/settlement
+
 // How much of each ledger entry to add back, by its reference. An empty one allows nothing.
 pub type Ruling = Map<Text, Positive>
 
-// A ruling has lapsed if the books or the claim have changed so that it can't stand.
+// A ruling has lapsed if the books, the claim or another ruling has changed so that it can't stand.
 pub type Standing = open | decided | lapsed
 
 pub data Outcome { request: Request, standing: Standing, add_backs: Ruling }
@@ -113,6 +115,7 @@ pub fn settle(
   claim result.size == requests.size
   claim every i, outcome in result { identical(outcome.request, requests[i]) }
   claim keeps_rules(result, books)
+  claim terminates
 
   // A claim gets exactly its ruling, or else nothing.
   claim every outcome in result { is_ruling_or_nothing(outcome, rulings) }
@@ -136,6 +139,7 @@ pub fn settle(
   // A ruling that was withdrawn may fit after all, if what put it over its limit has gone too.
   var outcomes = settle_within_limits(books, requests, rulings, sent_back)
   loop {
+    decreases outcomes.count(it => it.standing == :lapsed)
     invariant outcomes.size == requests.size and keeps_rules(outcomes, books)
     invariant every i, it in outcomes {
       identical(it.request, requests[i]) and is_ruling_or_nothing(it, rulings)
@@ -175,6 +179,7 @@ fn settle_within_limits(
 
   var withdrawn: List<Int> = sent_back
   loop {
+    decreases requests.count(it => not withdrawn.has(it.id))
     invariant every id in sent_back { withdrawn.has(id) }
     invariant if have_own_ids(requests) {
       every it in saved {
@@ -210,53 +215,6 @@ fn settle_within_limits(
     over = outcomes.first_where(it => is_over_limit(it, books, outcomes)) else return outcomes
     withdrawn.push(over.request.id)
   }
-}
-
-// Apart from the claim that has this id, each holds nothing in `less`, or the same as in `more`.
-pub spec fn holds_no_more(less: [Outcome], more: [Outcome], id: Int) -> Bool {
-  less.size == more.size and every at, it in less {
-    it.request.id == more[at].request.id
-      and (it.request.id == id
-        or it.add_backs.is_empty()
-        or identical(it.add_backs, more[at].add_backs))
-  }
-}
-
-pub proof fn fits_beside_less(outcome: Outcome, books: Books, less: [Outcome], more: [Outcome]) {
-  require holds_no_more(less, more, outcome.request.id)
-  claim if fits(outcome, books, more) { fits(outcome, books, less) }
-  claim if is_within_limit(outcome, books, more) { is_within_limit(outcome, books, less) }
-
-  id = outcome.request.id
-  prove every reference: Text {
-    if is_taken(reference, others_than(id, less)) { is_taken(reference, others_than(id, more)) }
-  } by {
-    if less.find_where(it => it.request.id != id and it.add_backs.has(reference)) is some(at) {
-      prove more[at].request.id != id and more[at].add_backs.has(reference)
-    }
-  }
-
-  allowance.limit_falls(outcome.request, books, others_than(id, less), others_than(id, more))
-}
-
-proof fn stands_if_it_fits(
-  saved: Outcome,
-  at: Int,
-  queue: [Outcome],
-  rulings: Map<Int, Ruling>,
-  books: Books,
-) {
-  require 0 <= at < queue.size and fits(saved, books, queue)
-  require every it in queue[..at] { it.request.id != saved.request.id }
-  require identical(queue[at].request, saved.request)
-    and follows(queue[at], rulings, books, queue[..at])
-  require saved.standing == :decided
-    and rulings.get(saved.request.id) is some(ruling)
-    and identical(ruling, saved.add_backs)
-  claim identical(queue[at], saved)
-
-  allowance.limit_falls(saved.request, books, [], others_than(saved.request.id, queue))
-  prove every reference, _ in saved.add_backs { not is_taken(reference, queue[..at]) }
 }
 
 // The first lapsed ruling that could count, with its place in the queue.

@@ -1,0 +1,48 @@
+part of settlement
+
+// Apart from the claim that has this id, each holds nothing in `less`, or the same as in `more`.
+pub spec fn holds_no_more(less: [Outcome], more: [Outcome], id: Int) -> Bool {
+  less.size == more.size and every at, it in less {
+    it.request.id == more[at].request.id
+      and (it.request.id == id
+        or it.add_backs.is_empty()
+        or identical(it.add_backs, more[at].add_backs))
+  }
+}
+
+pub proof fn fits_beside_less(outcome: Outcome, books: Books, less: [Outcome], more: [Outcome]) {
+  require holds_no_more(less, more, outcome.request.id)
+  claim if fits(outcome, books, more) { fits(outcome, books, less) }
+  claim if is_within_limit(outcome, books, more) { is_within_limit(outcome, books, less) }
+
+  id = outcome.request.id
+  prove every reference: Text {
+    if is_taken(reference, others_than(id, less)) { is_taken(reference, others_than(id, more)) }
+  } by {
+    if less.find_where(it => it.request.id != id and it.add_backs.has(reference)) is some(at) {
+      prove more[at].request.id != id and more[at].add_backs.has(reference)
+    }
+  }
+
+  allowance.limit_falls(outcome.request, books, others_than(id, less), others_than(id, more))
+}
+
+proof fn stands_if_it_fits(
+  saved: Outcome,
+  at: Int,
+  queue: [Outcome],
+  rulings: Map<Int, Ruling>,
+  books: Books,
+) {
+  require 0 <= at < queue.size and fits(saved, books, queue)
+  require every it in queue[..at] { it.request.id != saved.request.id }
+  require identical(queue[at].request, saved.request)
+    and follows(queue[at], rulings, books, queue[..at])
+  require saved.standing == :decided
+    and rulings.get(saved.request.id) is some(ruling)
+    and identical(ruling, saved.add_backs)
+  claim identical(queue[at], saved)
+
+  allowance.limit_falls(saved.request, books, [], others_than(saved.request.id, queue))
+  prove every reference, _ in saved.add_backs { not is_taken(reference, queue[..at]) }
+}
