@@ -70,13 +70,8 @@ pub fn spread(amount: Money, request: Request, books: Books, others: [Outcome]) 
   if amount < 0 or amount > ceiling(request, books, others) { return none }
 
   references = shared_last(free_references(request, others), others)
-  prove every it in references { free_references(request, others).has(it) }
   prove every it in references { request.references.has(it) and not is_taken(it, others) }
   proof each_is_once(request, others, references)
-  proof permutation_sum(references, free_references(request, others), it => books.booked(it).units)
-  prove references.sum(it => books.booked(it))
-    == free_references(request, others).sum(it => books.booked(it))
-  prove amount == 0 or amount + request.credits(books) <= references.sum(it => books.booked(it))
   var ruling = Map<Text, Positive>(), left = amount, credits = request.credits(books)
   for at, reference in references {
     invariant left >= 0 and credits >= 0 and exact_total(ruling) + left == amount

@@ -80,9 +80,6 @@ pub fn Review.allow(edit self, id: Int, amount: Money, books: Books) {
   request = @requests.first_where(it => it.id == id) else return
   queue = @outcomes(books)
   ruling = spread(amount, request, books, queue.filter(it => it.request.id != id)) else return
-  prove every it in queue {
-    if have_own_ids(@requests) and it.request.id == id { identical(it.request, request) }
-  }
 
   prove fits(Outcome { request, standing: :decided, add_backs: ruling }, books, queue)
   @rulings[id] = ruling

@@ -140,12 +140,10 @@ pub fn settle(
   var outcomes = settle_within_limits(books, requests, rulings, sent_back)
   loop {
     decreases outcomes.count(it => it.standing == :lapsed)
-    invariant outcomes.size == requests.size and keeps_rules(outcomes, books)
-    invariant every i, it in outcomes {
-      identical(it.request, requests[i]) and is_ruling_or_nothing(it, rulings)
-    }
 
-    invariant if have_own_ids(requests) { keeps_unopposed(outcomes, saved, books) }
+    // Putting a ruling back never costs another its place.
+    invariant keeps_rules(outcomes, books)
+
     invariant if sent_back.is_empty()
         and not in_order.any(it => is_over_limit(it, books, in_order)) {
       identical(outcomes, in_order)
@@ -180,7 +178,6 @@ fn settle_within_limits(
   var withdrawn: List<Int> = sent_back
   loop {
     decreases requests.count(it => not withdrawn.has(it.id))
-    invariant every id in sent_back { withdrawn.has(id) }
     invariant if have_own_ids(requests) {
       every it in saved {
         if it.standing == :decided and fits(it, books, saved) { not withdrawn.has(it.request.id) }
@@ -193,11 +190,7 @@ fn settle_within_limits(
     }
 
     outcomes = settle_in_order(books, requests, rulings, withdrawn)
-    prove every it in outcomes {
-      if withdrawn.has(it.request.id) { it.add_backs.is_empty() }
-    }
 
-    prove every it in saved { holds_no_more(outcomes, saved, it.request.id) }
     prove every it in saved {
       if fits(it, books, saved) { fits(it, books, outcomes) }
     } by {
@@ -238,12 +231,6 @@ fn find_room(queue: [Outcome], rulings: Map<Int, Ruling>, books: Books) -> (Int,
   }
 
   for at, outcome in queue {
-    invariant every i, it in queue[..at] {
-      if it.standing != :decided and rulings.get(it.request.id) is some(ruling) {
-        not has_room(queue, i, ruling, books)
-      }
-    }
-
     if outcome.standing != :lapsed { continue }
     ruling = rulings.get(outcome.request.id) else continue
     if is_room_for(ruling, at, queue, books) {

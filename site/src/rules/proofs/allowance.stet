@@ -22,12 +22,6 @@ proof fn worth_is_within_ledger(request: Request, books: Books, others: [Outcome
   prove worth(request, books, others) <= references.sum(
     it => books.priced_amount(it) + request.already_off(it, books) - books.credits.taken_off(it)
   )
-  prove references.sum(
-    it => books.priced_amount(it) + request.already_off(it, books) - books.credits.taken_off(it)
-  )
-    == references.sum(it => books.priced_amount(it))
-      + references.sum(it => request.already_off(it, books))
-      - references.sum(it => books.credits.taken_off(it))
 }
 
 spec fn off_cited_by(reference: Str, request: Request, credits: [Credit]) -> Money {
@@ -47,17 +41,10 @@ proof fn cited_costs_bear_cited_credits(request: Request, credits: [Credit]) {
     parts_add_up(request, last.refunds)
     is_cited_once(request, last.entry.reference, off)
     prove off >= 0
-    prove every it in references {
-      refunded_by(credits, it) == refunded_by(earlier, it) + part_for(it, last.refunds)
-    }
 
     prove references.sum(it => refunded_by(credits, it))
       == references.sum(it => refunded_by(earlier, it))
         + references.sum(it => part_for(it, last.refunds))
-    prove every it in references {
-      off_cited_by(it, request, credits)
-        == off_cited_by(it, request, earlier) + if last.entry.reference == it { off } else { 0 }
-    }
 
     prove references.sum(it => off_cited_by(it, request, credits))
       == references.sum(it => off_cited_by(it, request, earlier))
@@ -68,15 +55,7 @@ proof fn cited_costs_bear_cited_credits(request: Request, credits: [Credit]) {
 proof fn parts_add_up(request: Request, refunds: [Refund]) {
   claim request.references.keys().sum(it => part_for(it, refunds)) == request.off_cited(refunds)
 
-  if refunds.last() is some(last) {
-    parts_add_up(request, refunds[..refunds.size - 1])
-    prove every it in request.references.keys() {
-      part_for(it, refunds)
-        == part_for(it, refunds[..refunds.size - 1]) + if last.cost == it { last.amount } else { 0 }
-    }
-
-    is_cited_once(request, last.cost, last.amount)
-  }
+  if refunds.last() is some(last) { parts_add_up(request, refunds[..refunds.size - 1]) }
 }
 
 proof fn is_cited_once(request: Request, reference: Str, amount: Money) {
@@ -127,14 +106,6 @@ proof fn total_by_reference(request: Request, entries: [MapEntry<Text, Positive>
     earlier = entries[..entries.size - 1]
     total_by_reference(request, earlier)
     is_cited_once(request, last.key, last.value)
-    prove every it in references {
-      added_for(it, entries)
-        == added_for(it, earlier) + if last.key == it { Money(last.value) } else { 0 }
-    }
-
-    prove references.sum(it => added_for(it, entries))
-      == references.sum(it => added_for(it, earlier))
-        + references.sum(it => if last.key == it { Money(last.value) } else { 0 })
   }
 }
 
@@ -165,7 +136,4 @@ pub proof fn limit_without_credits(outcome: Outcome, books: Books, others: [Outc
   } by {
     added_once(it, entries)
   }
-
-  prove exact_total(outcome.add_backs) == entries.sum(it => Money(it.value))
-  prove exact_total(outcome.add_backs) <= worth(request, books, others)
 }

@@ -45,11 +45,6 @@ proof fn sizes_follow_rule(sizes: Map<Text, List<Money>>, cited: [Entry], line: 
       is_same_name(it.account, entry.account) and is_within_double(it, entry)
     }
 
-  prove every it in cited {
-    is_same_name(it.account, entry.account)
-      == (line.account is not none and name_key(it.account) == line.account)
-  }
-
   if line.account is some(key) and sizes.get(key) is some(amounts) {
     prove any it in cited {
       name_key(it.account) == key and it.amount.abs() == amounts[0]

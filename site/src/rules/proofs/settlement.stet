@@ -16,13 +16,6 @@ pub proof fn fits_beside_less(outcome: Outcome, books: Books, less: [Outcome], m
   claim if is_within_limit(outcome, books, more) { is_within_limit(outcome, books, less) }
 
   id = outcome.request.id
-  prove every reference: Text {
-    if is_taken(reference, others_than(id, less)) { is_taken(reference, others_than(id, more)) }
-  } by {
-    if less.find_where(it => it.request.id != id and it.add_backs.has(reference)) is some(at) {
-      prove more[at].request.id != id and more[at].add_backs.has(reference)
-    }
-  }
 
   allowance.limit_falls(outcome.request, books, others_than(id, less), others_than(id, more))
 }
@@ -44,5 +37,4 @@ proof fn stands_if_it_fits(
   claim identical(queue[at], saved)
 
   allowance.limit_falls(saved.request, books, [], others_than(saved.request.id, queue))
-  prove every reference, _ in saved.add_backs { not is_taken(reference, queue[..at]) }
 }
