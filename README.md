@@ -20,17 +20,29 @@ It opens on an invented deal. For your own, press **Load a deal**, and give it t
 
 ## The rules, and how far they're proved
 
-**No expense is added back twice, or for more than was booked.** It's proved, for any books and any saved decisions, that each entry is added back under at most one claim, which cites it, that it's a cost of the priced year, and that no more is added back than its amount, less the credits that were taken off it. No claim gets more than the seller asked, or than its limit. This holds because every decision is checked each time that the bridge is worked out, and one that doesn't fit counts for nothing and is marked "Decide again". It's only tested that a fair decision passes that check, that it leaves the other decisions alone (with one exception, below), and that the right credits lower the limit, by the right amount.
+The proofs start from a ledger and claims that have been read, and end at the figures and lists that the views are given.
 
-**A claim with similar costs in other years is always shown with them.** It's proved that the search returns every cost in another year that the test of likeness (below) accepts, and, whatever that test does, every one whose vendor isn't blank and is spelled just as a cited entry's is. The rest of that test is only tested, and so is drawing the results. The claim's own screen lists them all, even those that are set aside. The memo lists the 25 largest and the CSV the 200 largest, and each says how many more there are. The queue and the bridge label the claim, and lead to its screen.
+**No expense is added back twice, or for more than was booked.** It's proved, for any books and any saved decisions, that each entry is added back under at most one claim, which cites it, that it's a cost of the priced year, and that no more is added back than its amount, less the credits that came off it. No claim gets more than the seller asked, or than its limit. This holds because every decision is checked each time that the bridge is worked out, and one that doesn't fit counts for nothing and is marked "Decide again".
 
-**Reported profit plus the allowed adjustments equals the final figure exactly.** That's proved, to the cent, and so is that each step starts where the last ended, and that the final figure is never above the seller's. A price is proved to be within half a cent of profit times multiple. That the steps' prices add up is only tested.
+**The credits are the ledger's.** It's proved that every credit in the ledger is on record, that it comes off just the costs that the rule (below) says, in that order and by those amounts, and that it has money left over only once those costs are used up. Which references a memo names, whether a reference has a letter and a digit, and whether two names are the same are only tested.
 
-**A credit that names a cited cost is always shown with that claim.** It's proved that once a memo has been read as naming a cited cost, its credit is among the claim's reversals, whatever its date, vendor or account. Reading the memos, and drawing the list on the screen and in the printed memo, are only tested.
+**The limit is what the rule gives.** It's proved to be exactly the cited costs of the priced year that no other claim holds, each less its credits, less the rest of that year's credits that the claim cites, kept between zero and what was asked. However the memos are read, it's proved never to be above what the cited entries of that year add up to in the ledger, or above zero if that's negative.
 
-**No credit comes off one claim twice.** It's proved that, for any claim, a credit splits into three parts that add up to it exactly: what's off the limit, what came off other costs, and what lowers the suggestion. That the limit and the suggestion fall by just those parts is only tested, against a model that follows each dollar.
+**A decision counts for nothing only if it doesn't fit.** It's proved that counting any decision that's marked "Decide again", beside those that do count, would break one of the rules above, for its own claim or for another. Where decisions conflict, the proofs don't always say which gives way.
 
-Reading files, finding similar credits and overlaps, the suggested amount, saving, undo and all that's drawn are only tested. The proofs say nothing about a total that's too large for 64 bits, which stops with an error.
+**A fair decision stands, and leaves the others alone.** It's proved that any amount from zero to the limit counts exactly, and that any other amount changes nothing. Every other decision that counted still does, unless its claim cites a credit, and the new decision takes a shared expense and so puts it over its limit. Reopening a claim undoes no other decision. These proofs take each claim to have an id of its own. Adding, editing and removing a claim are proved to keep that true, and that a loaded file starts that way is checked as it's read.
+
+**A claim with similar costs in other years is always shown with them.** It's proved that the search finds every cost in another year that's cited or is similar by the rule below, and no other entry of the ledger. The proof takes as given how a name is folded, which words are telling, and which kind of cost each stands for. Those are only tested, but a vendor that isn't blank and is spelled just as a cited entry's is proved to be found in any case. The claim's own screen lists them all, even those that are set aside. The memo lists the 25 largest and the CSV the 200 largest, and each says how many more there are. The queue and the bridge label the claim, and lead to its screen.
+
+**A credit that names a cited cost is always shown with that claim.** It's proved that any credit in the ledger whose memo is read as naming a cited cost is among the claim's reversals, whatever its date, vendor or account, and survives the shortening of the printed memo's list. The ledger's only other entries there are proved to be the similar credits, all of them, from the first cited cost's date on.
+
+**The evidence shown with a claim is its own.** It's proved that each claim comes with its own search, set-aside entries, yearly totals, limit and step of the bridge, and that its overlaps are just the other claims that cite one of its references.
+
+**Reported profit plus the allowed adjustments equals the final figure exactly.** That's proved, to the cent, and so is that each step starts where the last ended, and that the final figure is never above the seller's. A price is proved to be within half a cent of profit times multiple, and the steps' prices are proved to add up to the final price.
+
+**No credit comes off one claim twice.** For the limit, that's proved above. It's also proved that, for any claim, a credit splits into three parts that add up to it exactly: what's off the limit, what came off other costs, and what lowers the suggestion. That those parts match what the limit and the suggestion fall by is only tested, against a model that follows each dollar.
+
+**Only tested:** reading files; the reason that's given for each match, and that none is listed twice; the sums in the yearly totals; the suggested amount, beyond its being from zero to the limit; which of a claim's entries a partial amount comes from; saving and undo; that the page hands the rules the deal that's open; and all that's drawn. Generated memos, ledgers and runs of decisions are compared with plain models, and two ledgers of 40,000 rows go through the page from their files to the memo. The proofs say nothing about a total that's too large for 64 bits, which stops with an error.
 
 ## Money that came back
 
@@ -51,11 +63,12 @@ A credit that's only similar, from the first cited cost's date on, is a reversal
 ## What was decided where the brief is silent
 
 - An expense belongs to the first claim that's allowed from it, even if only part of it was used. A partial amount comes from a claim's unshared entries first, so far as the credits that it cites haven't used them up. A decision that's above its limit, for whatever reason, counts for nothing and is marked "Decide again". One decision can do that to another in just one way: by taking a shared expense that was bearing a credit which the other claim cites.
+- A decision that's marked "Decide again" counts again by itself once it fits. It doesn't fit if it would undo a decision that's been made since, by taking its expense or putting it over its limit. So it can stay marked while it's within its own limit, as it also can where several saved decisions each put another over. Deciding it again always counts.
 - A cost is **similar** if it has the same vendor; the same account, with a telling word in common or an amount within a factor of two; two telling words in common; or a word for the same kind of cost, such as "lawsuit" and "litigation". The words are English. This can miss things and can catch too much, so each match says why, and can be set aside.
 - **The evidence supports** the most that can be allowed, less the reversals that lower only the suggestion, and less a usual year's similar costs so far as the profit doesn't already bear them. A usual year is the other years' average for twelve months. It's advice, and the page says when a decision goes beyond it.
 
 ## The code
 
-In site/src, rules/ has the rules and their claims, files/ reads and writes files, deal.stet and place.stet hold the state, and views/ draws it. `claim` is a word of Stet's, so in the code a seller's claim is a `Request`.
+In site/src, rules/ has the rules and their claims, with the longer proofs in rules/proofs, files/ reads and writes files, deal.stet and place.stet hold the state, and views/ draws it. `claim` is a word of Stet's, so in the code a seller's claim is a `Request`.
 
 It uses Stet's look, data table, dialogs, tabs, menus, tooltips, toasts, combobox, shortcuts, uploads and undo. It leaves out extra/panes, since the columns fold into one on a narrow screen and have no need of dragging. The memo's entries are a plain list and not a data table, since paper can't sort or page. The charts are its own, as there's no part for them.
