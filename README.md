@@ -30,7 +30,7 @@ The proofs start from a ledger and claims that have been read, and end at the fi
 
 **A decision counts for nothing only if it doesn't fit.** It's proved that counting any decision that's marked "Decide again", beside those that do count, would break one of the rules above, for its own claim or for another. Where decisions conflict, the proofs don't always say which gives way.
 
-**A fair decision stands, and leaves the others alone.** It's proved that any amount from zero to the limit counts exactly, and that any other amount changes nothing. Every other decision that counted still does, unless its claim cites a credit, and the new decision takes a shared expense and so puts it over its limit. Reopening a claim undoes no other decision. These proofs take each claim to have an id of its own. Adding, editing and removing a claim are proved to keep that true, and that a loaded file starts that way is checked as it's read.
+**A fair decision stands, and leaves the others alone.** It's proved that any amount from zero to the limit counts exactly, and that any other amount changes nothing. Every other decision that counted still does, unless its claim cites a credit, and the new decision takes a shared expense and so puts it over its limit. Reopening a claim undoes no other decision. These proofs take each claim to have an id of its own. Adding, editing and removing a claim are proved to keep that true. It's only tested that a file's claims start that way.
 
 **A claim with similar costs in other years is always shown with them.** It's proved that the search finds every cost in another year that's cited or is similar by the rule below, and no other entry of the ledger. The proof takes as given how a name is folded, which words are telling, and which kind of cost each stands for. Those are only tested, but a vendor that isn't blank and is spelled just as a cited entry's is proved to be found in any case. The claim's own screen lists them all, even those that are set aside. The memo lists the 25 largest and the CSV the 200 largest, and each says how many more there are. The queue and the bridge label the claim, and lead to its screen.
 

@@ -12,6 +12,7 @@ pub type Search {
   pub readonly evidence: List<Frozen<Evidence>>,
   pub readonly periods: List<Period>,
 }
+  claim @periods == history.periods(@books.value)
   claim @evidence.size == @requests.size
   claim every at, request in @requests {
     @evidence[at].value == gather(request, @requests, @books.value)

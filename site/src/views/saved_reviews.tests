@@ -102,3 +102,10 @@ test "a review that was saved before claims could be sent back still opens" {
   expect text.contains(`,"sent_back":[]`)
   expect equation(open_elsewhere(text.replace(`,"sent_back":[]`, "")))[1] == "$186,000"
 }
+
+test "a file in which two claims have the same id is refused" {
+  text = saved_file(open_tab("/"))
+  expect text.contains(`"id":2,`)
+  tab = open_elsewhere(text.replace(`"id":2,`, `"id":1,`))
+  expect tab.is_visible("saved.json isn't a review that was saved from this page.")
+}
