@@ -36,6 +36,13 @@ test "the usual cost isn't taken off if the profit already bears it" {
   expect advice_for(request(1, 1_000, ["A"]), entries, 100, other: ["ROUTINE"]).recurring == 100
 }
 
+test "a cited cost that another claim has added back doesn't bear the usual cost" {
+  entries = [entry("A", "2025-02-01", 100), entry("SHARED", "2025-03-01", 100)]
+  mine = request(1, 100, ["A", "SHARED"])
+  expect advice_for(mine, entries, 100).supported == 100
+  expect advice_for(mine, entries, 100, other: ["SHARED"]).supported == 0
+}
+
 test "a claim below the usual cost has no support" {
   expect advice_for(request(1, 50, ["A"]), [entry("A", "2025-02-01", 50)], 100).supported == 0
 }
