@@ -33,6 +33,17 @@ pub fn advise(
   claim result.supported == result.ceiling - result.reversed - result.recurring
   claim 0 <= result.supported <= result.ceiling <= request.asked
 
+  // Following the advice never takes a usual year's cost out of the profit.
+  spec unclaimed = evidence.neighbors.sum(it => if set_aside.has(it.entry.reference) {
+    0
+  } else {
+    books.booked(it.entry.reference)
+  })
+
+  claim result.supported == 0
+    or unclaimed + allowance.worth(request, books, others) - result.reversed - result.supported
+      >= usual
+
   in_books = allowance.ceiling(request, books, [])
   ceiling = allowance.ceiling(request, books, others)
   came_back = evidence.reversals.sum(it => it.split.advisory - it.part_set_aside(set_aside))

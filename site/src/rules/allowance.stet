@@ -34,7 +34,8 @@ pub spec fn limit(request: Request, books: Books, others: [Outcome]) -> Money {
   min(max(worth(request, books, others), 0), request.asked)
 }
 
-spec fn worth(request: Request, books: Books, others: [Outcome]) -> Money {
+// What the cited entries that no other claim holds took out of the priced year's profit.
+pub spec fn worth(request: Request, books: Books, others: [Outcome]) -> Money {
   request.references.keys().sum(reference => worth_of(reference, request, books, others))
 }
 
