@@ -34,12 +34,9 @@ pub fn advise(
   claim 0 <= result.supported <= result.ceiling <= request.asked
 
   // Following the advice never takes a usual year's cost out of the profit.
-  spec unclaimed = evidence.neighbors.sum(it => if set_aside.has(it.entry.reference) {
-    0
-  } else {
-    books.booked(it.entry.reference)
-  })
-
+  spec unclaimed = evidence.neighbors
+    .filter(it => not set_aside.has(it.entry.reference))
+    .sum(it => books.booked(it.entry.reference))
   claim result.supported == 0
     or unclaimed + allowance.worth(request, books, others) - result.reversed - result.supported
       >= usual
@@ -48,7 +45,7 @@ pub fn advise(
   ceiling = allowance.ceiling(request, books, others)
   came_back = evidence.reversals.sum(it => it.split.advisory - it.part_set_aside(set_aside))
   reversed = came_back.clamp(0, ceiling)
-  unexplained = usual - left_in_profit(request, evidence, set_aside, books)
+  unexplained = usual - left_in_profit(request, evidence, set_aside, books, others)
   recurring = unexplained.clamp(0, ceiling - reversed)
   Advice {
     unbooked: request.asked - in_books,
@@ -67,8 +64,9 @@ fn left_in_profit(
   evidence: Evidence,
   set_aside: Set<Text>,
   books: Books,
+  others: [Outcome],
 ) -> Money {
   unclaimed = sum_counted(evidence.neighbors, set_aside, cost => books.booked(cost.reference))
-  beyond_asked = max(request.booked(books) - request.asked, 0)
+  beyond_asked = max(allowance.unheld(request, books, others) - request.asked, 0)
   unclaimed + beyond_asked
 }

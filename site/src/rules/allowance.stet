@@ -15,6 +15,15 @@ pub fn ceiling(request: Request, books: Books, others: [Outcome]) -> Money {
     or result + request.credits(books)
       <= free_references(request, others).sum(it => books.booked(it))
 
+  unheld(request, books, others).clamp(0, request.asked)
+}
+
+// What the cited entries that no other claim holds took out of the priced year's profit.
+pub fn unheld(request: Request, books: Books, others: [Outcome]) -> Money {
+  claim result == worth(request, books, others)
+  claim result + request.credits(books)
+    == free_references(request, others).sum(it => books.booked(it))
+
   prove every it in request.references.keys() {
     worth_of(it, request, books, others)
       == (if is_taken(it, others) { 0 } else { books.booked(it) })
@@ -22,7 +31,7 @@ pub fn ceiling(request: Request, books: Books, others: [Outcome]) -> Money {
   }
 
   free = free_references(request, others).sum(reference => books.booked(reference))
-  (free - request.credits(books)).clamp(0, request.asked)
+  free - request.credits(books)
 }
 
 // README.md's rule for the limit, one cited entry at a time.
@@ -34,7 +43,6 @@ pub spec fn limit(request: Request, books: Books, others: [Outcome]) -> Money {
   min(max(worth(request, books, others), 0), request.asked)
 }
 
-// What the cited entries that no other claim holds took out of the priced year's profit.
 pub spec fn worth(request: Request, books: Books, others: [Outcome]) -> Money {
   request.references.keys().sum(reference => worth_of(reference, request, books, others))
 }
