@@ -1,5 +1,5 @@
 import test_tabs { BrowserTab, css, open_tab, wait }
-import ../helpers { equation, open_claim }
+import ../helpers { equation, load_deal, open_claim }
 
 with test_tabs
 
@@ -57,4 +57,14 @@ test "a removed claim frees its entries, and leaves nothing to the next one" {
   pick_entry(tab, "boathouse")
   tab.click("Save")
   expect tab.value("Your reasoning") == "" and tab.is_visible("Follow the evidence: $38,200")
+}
+
+const header = "Ref,Date,Account,Vendor,Memo,Amount\n"
+
+test "a credit that's picked comes off what the entries cost" {
+  tab = open_tab("/")
+  ledger = header + "AP-1,2025-05-01,Legal,Hale,Suit,100\nCR-1,2025-06-01,Legal,Hale,Rebate,-30"
+  load_deal(tab, ledger, "Claim,Amount,Entries\nSuit,100,AP-1;CR-1")
+  tab.click("Edit the claim")
+  expect tab.texts(css("#picked-total")) == ["These cost $70 in 2025."]
 }
