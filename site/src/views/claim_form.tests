@@ -68,3 +68,33 @@ test "a credit that's picked comes off what the entries cost" {
   tab.click("Edit the claim")
   expect tab.texts(css("#picked-total")) == ["These cost $70 in 2025."]
 }
+
+test "a claim whose amount is left blank is for just what can be allowed" {
+  var ledger = Text(header), claims = "Claim,Amount,Entries\n", count = 0
+  for year in [2025, 2026] {
+    for names in ["", "BIG", "SMALL"] {
+      for cites in ["", "CR-*", "SMALL-*;CR-*"] {
+        count += 1
+        rows = """
+          BIG-*,2025-05-01,Legal,Hale,Suit,100
+          SMALL-*,2025-05-01,Legal,Hale,Suit,10
+          CR-*,{year}-06-01,Legal,Hale,Rebate {names}-*,-30
+          """
+        ledger.add("{rows}\n".replace("*", "{count}"))
+        claims.add("Suit,999,BIG-*;{cites}\n".replace("*", "{count}"))
+      }
+    }
+  }
+
+  tab = open_tab("/")
+  load_deal(tab, ledger, claims)
+  for id in 1..=count {
+    open_claim(tab, id)
+    tab.click("Allow the most")
+    most = tab.texts(css(".result .allowed b"))[0].trim_suffix(" allowed")
+    tab.click("Edit the claim")
+    tab.type("Amount claimed", "")
+    tab.click("Save")
+    expect tab.texts(css("#queued-{id} .asked, #queued-{id} .verdict")) == [most, "Allowed"]
+  }
+}
