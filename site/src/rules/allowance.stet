@@ -34,6 +34,12 @@ pub fn unheld(request: Request, books: Books, others: [Outcome]) -> Money {
   free - request.credits(books)
 }
 
+// The same for the entries of a claim that's still being written.
+pub fn cost_of(references: [Text], books: Books) -> Money {
+  draft = Request { id: 0, title: "", reason: "", asked: 1, references: Set.of(references) }
+  unheld(draft, books, [])
+}
+
 // README.md's rule for the limit, one cited entry at a time.
 pub spec fn limit(request: Request, books: Books, others: [Outcome]) -> Money {
   opaque

@@ -37,11 +37,6 @@ pub fn Request.cited(self, books: Books) -> List<Entry> {
   @references.keys().filter_map(reference => books.ledger.entries.get(reference))
 }
 
-// What the cited entries took out of the priced year's profit.
-pub fn Request.booked(self, books: Books) -> Money {
-  @references.keys().sum(reference => books.booked(reference)) - @credits(books)
-}
-
 // The priced year's credits that the seller cites, as a positive sum. It leaves out what the books
 // have already taken off this claim's own costs.
 pub fn Request.credits(self, books: Books) -> Money {

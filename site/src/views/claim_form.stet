@@ -6,6 +6,7 @@ import widgets/dialog
 import widgets/toasts
 import ../deal
 import ../place
+import ../rules/allowance
 import ../rules/ledger { Entry }
 import ../rules/money { Positive }
 import ../rules/requests { Request }
@@ -20,7 +21,7 @@ pub view ClaimForm(existing: Request?) {
   var references = existing?.references.keys() else []
   var problem: Text? = none
 
-  live booked = @references.sum(reference => deal.books.booked(reference))
+  live booked = allowance.cost_of(@references, deal.books.value)
 
   fn submit() {
     if @title.is_blank() {
