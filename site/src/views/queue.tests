@@ -25,6 +25,13 @@ test "each claim in the queue is flagged with what was found" {
   ]
 }
 
+test "a claim whose only reversal is set aside says so" {
+  tab = open_tab("/")
+  open_claim(tab, 2)
+  tab.click("Count CR-2602")
+  expect tab.texts(css("#queued-2 .badge")) == ["Reversal set aside"]
+}
+
 test "each claim keeps its own evidence when the one before it is removed" {
   tab = open_tab("/")
   open_claim(tab, 5)
