@@ -1,5 +1,5 @@
 import test_tabs { css, open_tab }
-import ../helpers { equation, open_claim }
+import ../helpers { equation, load_deal, open_claim }
 
 with test_tabs
 
@@ -30,6 +30,34 @@ test "a claim whose only reversal is set aside says so" {
   open_claim(tab, 2)
   tab.click("Count CR-2602")
   expect tab.texts(css("#queued-2 .badge")) == ["Reversal set aside"]
+}
+
+// What the books can hold against a claim that cites AP-*. The star stands for the claim's number.
+table Finding    | row: Str                     | also_cites: Str | can_set_aside: Bool {
+  nothing        | ""                           | ""              | false
+  similar_cost   | "X-*,2024-05-01,,Hale *,,9"  | ""              | true
+  similar_credit | "X-*,2025-06-01,,Hale *,,-9" | ""              | true
+  naming_credit  | "X-*,2026-06-01,,,AP-*,-9"   | ""              | true
+  netted_credit  | "X-*,2025-06-01,,,AP-*,-9"   | ""              | false
+  missing_entry  | ""                           | "X-*"           | false
+  overlap        | "SHARED,2025-06-01,,,,9"     | "SHARED"        | false
+  same_overlap   | ""                           | "SHARED"        | false
+}
+
+test "a claim is labelled “Nothing found” just if nothing was, whatever is set aside" {
+  var ledger = "Ref,Date,Account,Vendor,Memo,Amount\n", claims = "Claim,Amount,Entries\n"
+  for at, finding in Finding.all {
+    ledger.add("AP-*,2025-05-01,,Hale *,,100\n{finding.row}\n".replace("*", "{at + 1}"))
+    claims.add("Suit,50,AP-*;{finding.also_cites}\n".replace("*", "{at + 1}"))
+  }
+
+  tab = open_tab("/")
+  load_deal(tab, ledger, claims)
+  for at, finding in Finding.all {
+    open_claim(tab, at + 1)
+    if finding.can_set_aside { tab.click("Count X-{at + 1}") }
+    expect tab.texts(css("#queued-{at + 1} .badge")).has("Nothing found") == (finding == :nothing)
+  }
 }
 
 test "each claim keeps its own evidence when the one before it is removed" {
