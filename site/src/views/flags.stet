@@ -29,11 +29,17 @@ fn flags_of(dossier: Dossier) -> List<Flag> {
 
   if dossier.history.years.any(year => year.totals.reversed > 0) {
     flags.push(Flag { text: "Reversal", tone: "danger" })
+  } else if not dossier.evidence.reversals.is_empty() {
+    flags.push(Flag { text: "Reversal set aside", tone: "quiet" })
   }
 
   if not dossier.overlaps.is_empty() { flags.push(Flag { text: "Overlap", tone: "quiet" }) }
   if dossier.advice.unbooked > 0 {
     flags.push(Flag { text: "More than booked", tone: "danger" })
+  }
+
+  if not dossier.evidence.missing.is_empty() {
+    flags.push(Flag { text: "Missing entry", tone: "danger" })
   }
 
   if dossier.history.other_years == 0 {

@@ -20,7 +20,7 @@ test "each claim in the queue is flagged with what was found" {
     "Overlap",
     "Similar in 1 other year, Reversal, More than booked",
     "Similar in 4 other years",
-    "Similar in 1 other year, More than booked",
+    "Similar in 1 other year, More than booked, Missing entry",
     "Nothing found",
   ]
 }
