@@ -70,6 +70,7 @@ test "a credit that's picked comes off what the entries cost" {
 }
 
 test "a claim whose amount is left blank is for just what can be allowed" {
+  set_time_limit(120s)
   var ledger = Text(header), claims = "Claim,Amount,Entries\n", count = 0
   for year in [2025, 2026] {
     for names in ["", "BIG", "SMALL"] {
