@@ -95,3 +95,16 @@ test "the usual cost isn't taken off a claim if the profit already bears it" {
     == ["height: 75%", "height: 25%"]
   expect tab.is_visible("Follow the evidence: $700")
 }
+
+test "the line for a usual year is inside the chart, even if no year reaches it" {
+  tab = open_tab("/")
+  ledger = """
+    Ref,Date,Account,Vendor,Memo,Amount
+    OLD,2024-07-01,Legal,Hale,Suit,100
+    BIG,2025-05-01,Legal,Hale,Suit,100
+    NEW,2026-06-01,Legal,Hale,Suit,100
+    """
+  load_deal(tab, ledger, "Claim,Amount,Entries\nSuit,100,BIG")
+  expect tab.is_visible("A usual year, $200")
+  expect styles(tab, [".priced .usual", ".priced .bar.claimed"]) == ["bottom: 100%", "height: 50%"]
+}
