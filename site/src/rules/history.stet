@@ -11,6 +11,8 @@ pub data Period { year: Int, months: Int }
 // `reversed` is a positive sum.
 pub data Totals { claimed: Money = 0, similar: Money = 0, reversed: Money = 0 }
 
+pub fn Totals.spent(self) -> Money { @claimed + @similar }
+
 pub data Year { key period: Period, totals: Totals, by_month: List<Totals> }
 
 pub data History {
@@ -59,6 +61,13 @@ pub fn History.new(
 pub fn History.usual(self) -> Money {
   yearly = @similar_total.mul_div(12, max(@other_months, 12), :half_up)
   yearly?.round(0, :half_up) else panic("it's no more than the total")
+}
+
+// The top of the chart's scale. All that the chart draws fits under it.
+pub fn History.tallest(self) -> Money {
+  claim result >= @usual() and every year in @years { result >= year.totals.spent() }
+
+  @years.map(year => year.totals.spent()).max() else 0
 }
 
 // Adds up a figure for each of the entries that haven't been set aside.

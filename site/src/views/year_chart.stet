@@ -1,11 +1,11 @@
 // A column for each year, over a strip that shows the months in which the money moved.
 import ../deal
-import ../rules/history { History, Totals, Year }
+import ../rules/history { History, Year }
 import ../rules/money { Money }
 import ./show
 
 pub view YearChart(history: History) {
-  live tallest = history.years.map(year => spent(year.totals)).max() else 0
+  live tallest = history.tallest()
 
   <figure class="year-chart">
     <div class="years">
@@ -26,8 +26,6 @@ pub view YearChart(history: History) {
   </figure>
 }
 
-fn spent(totals: Totals) -> Money { totals.claimed + totals.similar }
-
 view Column(year: Year, tallest: Money, usual: Money) {
   totals = year.totals
 
@@ -36,7 +34,7 @@ view Column(year: Year, tallest: Money, usual: Money) {
       if usual > 0 {
         <span class="usual" style.bottom="{show.percent(usual, tallest)}%"></span>
       }
-      <span class="total" class.zero={spent(totals) == 0}>{show.money(spent(totals))}</span>
+      <span class="total" class.zero={totals.spent() == 0}>{show.money(totals.spent())}</span>
       <span class="bar claimed" style.height="{show.percent(totals.claimed, tallest)}%"></span>
       <span class="bar similar" style.height="{show.percent(totals.similar, tallest)}%"></span>
     </div>
