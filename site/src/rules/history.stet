@@ -67,7 +67,7 @@ pub fn History.usual(self) -> Money {
 pub fn History.tallest(self) -> Money {
   claim result >= @usual() and every year in @years { result >= year.totals.spent() }
 
-  @years.map(year => year.totals.spent()).max() else 0
+  max(@years.map(year => year.totals.spent()).max() else 0, @usual())
 }
 
 // Adds up a figure for each of the entries that haven't been set aside.
