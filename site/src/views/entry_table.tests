@@ -1,4 +1,4 @@
-import test_tabs { BrowserTab, css, open_tab }
+import test_tabs { BrowserTab, css, open_tab, wait }
 import ../helpers { load_deal }
 
 with test_tabs
@@ -61,4 +61,25 @@ test "every table fits its panel at any width, with the longest amounts and word
       if panel != "#cited" { expect shows_whole(tab, panel, "tbody input") }
     }
   }
+}
+
+const header = "Ref,Date,Account,Vendor,Memo,Amount\n"
+
+fn payroll(count: Int) -> Text {
+  List.filled_by(count, n => "P-{n},2024-01-15,Wages,Paywell,Payroll,100\n").join("")
+}
+
+test "a search in one deal doesn't hide the next deal's similar costs" {
+  tab = open_tab("/")
+  claims = "Claim,Amount,Entries\nBonus,100,B"
+  load_deal(tab, "{header}{payroll(30)}B,2025-05-01,Wages,Paywell,Bonus,100", claims)
+  tab.type(css("#recurrences input[type=search]"), "payroll")
+  wait(1s)
+  load_deal(
+    tab,
+    "{header}OLD,2024-05-01,Legal,Hale,Suit,70\nB,2025-05-01,Legal,Hale,Suit,100",
+    claims,
+  )
+  tab.click("Replace it")
+  expect tab.texts(css("#recurrences .memo small:not(.folded)")) == ["OLD · Hale · Legal"]
 }
