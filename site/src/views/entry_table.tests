@@ -1,4 +1,4 @@
-import test_tabs { BrowserTab, css, open_tab, wait }
+import test_tabs { BrowserTab, css, open_tab, role, wait }
 import ../helpers { load_deal }
 
 with test_tabs
@@ -82,4 +82,34 @@ test "a search in one deal doesn't hide the next deal's similar costs" {
   )
   tab.click("Replace it")
   expect tab.texts(css("#recurrences .memo small:not(.folded)")) == ["OLD · Hale · Legal"]
+}
+
+type Narrowing = search | small_pages
+type Change = shorter_ledger | longer_ledger | other_year
+
+test "however a long table was narrowed, a short list or another ledger's is shown afresh" {
+  set_time_limit(120s)
+  tab = open_tab("/")
+  bonuses = List.filled_by(15, n => "B-{n},2025-05-01,Wages,Paywell,Bonus,100\n").join("")
+  load_deal(tab, header + payroll(30) + bonuses, "Claim,Amount,Entries\nBonus,100,B-0")
+  match each(Narrowing.all) {
+    :search => tab.type(css("#recurrences input[type=search]"), "P-29")
+    :small_pages => tab.type(css("#recurrences select"), "10")
+  }
+
+  wait(1s)
+  expect tab.count(css("#recurrences .memo")) is 1 | 10
+
+  change = each(Change.all)
+  tab.click("Edit the terms")
+  if change == :other_year {
+    tab.type("Year being priced", "2024")
+  } else {
+    ledger = header + payroll(if change == :shorter_ledger { 15 } else { 40 }) + bonuses
+    tab.add_file("new.csv", "text/csv", ledger.bytes)
+    tab.drop_files(role(:group, "The ledger"), ["new.csv"])
+  }
+
+  tab.click("Save")
+  expect tab.count(css("#recurrences .memo")) == if change == :longer_ledger { 25 } else { 15 }
 }
