@@ -28,7 +28,7 @@ view Page() {
     <main>
       if deal.is_unreadable { <UnreadableNotice/> }
       if deal.is_sample { <SampleNotice/> }
-      if deal.has_ledger { <CurrentScreen/> } else { <NoLedger/> }
+      if deal.has_ledger { <CurrentScreen key={deal.ledger_key}/> } else { <NoLedger/> }
     </main>
     <OpenDialog/>
     <dialog.ConfirmDialog/>

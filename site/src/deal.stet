@@ -21,7 +21,9 @@ live store =
   storage.slot("deal", Saved { review: sample.sample_review() }, on.outside_change: forget_steps())
 
 live ledgers = storage.records<Ledger>("ledgers")
-live ledger_key = @store.value.ledger_key
+
+// This changes whenever the deal or its ledger is replaced.
+pub live ledger_key = @store.value.ledger_key
 
 pub live review = @store.value.review
 

@@ -2,7 +2,7 @@
 import fields
 import locale
 import time { Date }
-import extra/data_table
+import extra/data_table { Query }
 import ../deal
 import ../rules/dossier { Dossier }
 import ../rules/evidence { Match }
@@ -23,10 +23,20 @@ pub view EntryTable(
   can_set_aside: Bool = true,
   locked: Map<Text, Money> = Map(),
 ) {
+  var chosen = Query {}
   live rows = matches.map(found => row_of(found))
-  live table =
-    data_table.table(@rows, row => row.reference, columns(can_set_aside), default_sort: "date")
   live is_long = matches.size > page_size
+
+  // A short list has no search box and no pages, so nothing can be left narrowing it.
+  live query = if @is_long { @chosen } else { Query { sort: @chosen.sort, page_size } }
+  live table = data_table.table(
+    @rows,
+    row => row.reference,
+    columns(can_set_aside),
+    @query,
+    default_sort: "date",
+    on.query: @chosen = value,
+  )
 
   fn locked_part(row: Row) -> Money { locked.get(row.reference) else 0 }
   fn is_locked(row: Row) -> Bool { locked_part(row) == row.amount.abs() }
