@@ -65,12 +65,22 @@ var last_noted: Int? = none
 pub live can_undo = @steps.can_undo()
 pub live can_redo = @steps.can_redo()
 
+// A tab that's been asleep may not have heard of another's work yet, so this comes before anything
+// is saved. Returns false if the deal that this tab was showing has been replaced.
+pub fn catch_up() -> Bool {
+  shown = copy @ledger_key
+  @store.read_again()
+  @ledger_key == shown
+}
+
 pub fn undo_step() {
+  if not catch_up() { return }
   var review_now = copy @review
   if @steps.undo(edit review_now) { save(review_now) }
 }
 
 pub fn redo_step() {
+  if not catch_up() { return }
   var review_now = copy @review
   if @steps.redo(edit review_now) { save(review_now) }
 }
@@ -86,8 +96,7 @@ fn save(next: Review) {
 }
 
 fn change(make_change: fn(edit Review)) {
-  // A tab that's been asleep may not have heard of another's work yet.
-  @store.read_again()
+  if not catch_up() { return }
   var next = copy @review
   make_change(edit next)
   if next == @review { return }
@@ -108,6 +117,7 @@ pub fn count_as_evidence(id: Int, references: [Text], is_counted: Bool) {
 }
 
 pub fn write_note(id: Int, note: Str) {
+  if not catch_up() { return }
   if @last_noted != id { @steps.record(@review) }
   @store.change(saved => saved.review.notes[id] = note)
   @last_noted = id
@@ -120,6 +130,7 @@ pub fn start(next: Review, next_ledger: Ledger?) {
 }
 
 pub fn change_terms(next: Terms, next_ledger: Ledger?) {
+  if not catch_up() { return }
   change(it => it.terms = copy next)
   if next_ledger is not none { start(@review, next_ledger) }
 }

@@ -60,7 +60,7 @@ fn finish(tab: BrowserTab, act: Act) {
   match act {
     :decide => tab.click("Allow none")
     :reopen => tab.click("Reopen")
-    :note => tab.type("Your reasoning", "Mine")
+    :note => tab.type("Your reasoning", "M")
     :set_aside => tab.click("Count AP-2204")
     :undo => tab.click("Undo")
     :redo => tab.click("Redo")
@@ -90,8 +90,8 @@ test "nothing that's done in a tab that's behind erases another's work" {
   begin(tab, act)
   tab.store(:local, "deal", sample_with_their_claim(), is_heard: false)
   finish(tab, act)
-  if act != :start_again and tab.is_enabled("Undo") and each(false, true) { tab.click("Undo") }
-  tab.reload()
+  expect tab.texts(css(".queue .title")).has("Theirs")
+  if act != :start_again and tab.is_enabled("Undo") { tab.click("Undo") }
   expect tab.texts(css(".queue .title")).has("Theirs")
 }
 

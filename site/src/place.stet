@@ -72,8 +72,16 @@ pub fn close_part() {
 pub fn open_dialog(next: Dialog) { @dialog_shown = next }
 pub fn close_dialog() { @dialog_shown = none }
 
+// These forms hold parts of one deal, which mustn't be saved into another.
+task close_outdated_form {
+  restart on deal.ledger_key
+
+  if @dialog_shown is some(:terms | :request(_)) { close_dialog() }
+}
+
 // Replaces the deal that's open, after asking if that would lose any work.
 pub fn start_deal(review: Review, ledger: Ledger?) {
+  _ = deal.catch_up()
   if deal.has_work {
     is_sure = await dialog.confirm(
       "Replace your review of {deal.terms.company}?",

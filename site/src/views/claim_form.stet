@@ -36,6 +36,8 @@ pub view ClaimForm(existing: Request?) {
       return
     }
 
+    // Another tab may have taken the next id.
+    if not deal.catch_up() { return }
     id = existing?.id else deal.review.next_id()
     deal.put_request(Request {
       id,
@@ -50,6 +52,7 @@ pub view ClaimForm(existing: Request?) {
   }
 
   fn remove(request: Request) {
+    if not deal.catch_up() { return }
     deal.remove_request(request.id)
     place.close_dialog()
     toasts.show("Removed “{request.title}”. Undo brings it back.")
