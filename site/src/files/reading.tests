@@ -43,6 +43,28 @@ test "every bad row is named, and the file is refused" {
   ]
 }
 
+test "a payment to TotalEnergies that has no date isn't taken for the file's total" {
+  text = """
+    Vendor,Reference,Date,Account,Memo,Amount
+    TotalEnergies,A,,Fuel,Diesel,900
+    Hale,B,2025-01-01,Legal,Advice,5
+    """
+  expect ledger_problems(text) == ["Line 2 has “” where a date should be."]
+}
+
+test "a debit that's split at its comma, or cut off, is refused" {
+  text = """
+    Reference,Date,Account,Vendor,Memo,Debit,Credit
+    A,2025-01-01,Legal,Hale,Advice,1,200,
+    B,2025-01-01,Legal,Hale,Advice,900,
+    C,2025-01-01,Legal,Ha
+    """
+  expect ledger_problems(text) == [
+    "Line 2 has more cells than the header. Is there a comma outside quotes?",
+    "Line 4 has neither a debit nor a credit.",
+  ]
+}
+
 test "a file that isn't a ledger is refused" {
   expect ledger_problems("") == ["The file is empty."]
   expect ledger_problems(header) == ["The file has a header, but no rows."]
