@@ -83,3 +83,73 @@ test "a claim cites each entry once" {
   expect (only.title, only.asked, only.references.keys()) == ("Flood", 1_500, ["A-1", "B 2"])
   expect read_requests("Claim,Amount,Entries\nFlood,-5,A") fails Unreadable { .. }
 }
+
+// The ways in which exports lay out the same books. `first` is the column that they begin with.
+type Amounts = signed | signed_then_notes | debits_and_credits
+type First = Int where 0 <= it <= 4
+data Layout { amounts: Amounts, first: First, ends_in_comma: Bool, has_total: Bool }
+
+table Vendor | label: Str {
+  hale       | "Hale"
+  total      | "Total"
+  energies   | "TotalEnergies"
+}
+
+type Slip = nothing | no_date | no_reference | no_amount | unquoted_comma | cut_short
+
+fn Layout.line(self, words: [Text], amount: [Text]) -> Text {
+  (words[@first..] + words[..@first] + amount).join(",")
+}
+
+fn Layout.row(self, words: [Text], amount: Str) -> Text {
+  rest = (if @amounts == :signed { "" } else { "," }) + if @ends_in_comma { "," } else { "" }
+  @line(words, ["{amount}{rest}"])
+}
+
+// Its second entry is for 1,200, and has the slip.
+fn Layout.write(self, vendor: Vendor, slip: Slip) -> Text {
+  headings = match @amounts {
+    :signed => "Amount"
+    :signed_then_notes => "Amount,Notes"
+    :debits_and_credits => "Debit,Credit"
+  }
+
+  words: List<Text> = [
+    if slip == :no_reference { "" } else { "B" },
+    if slip == :no_date { "" } else { "2025-01-02" },
+    "Total rewards",
+    vendor.label,
+    "Total for May",
+  ]
+  var lines: List<Text> = [
+    @line(["Reference", "Date", "Account", "Vendor", "Memo"], [headings]),
+    @row(["A", "2025-01-01", "Legal", "Hale", "Advice"], "5"),
+    match slip {
+      :cut_short => @line(words, [])
+      :no_amount => @row(words, "")
+      :unquoted_comma => @row(words, "1,200")
+      else => @row(words, `"1,200"`)
+    },
+  ]
+  if @has_total {
+    lines.push(@row(List.filled_by(5, at => if at == @first { "Total" } else { "" }), "1205"))
+  }
+
+  lines.join("\n")
+}
+
+test "in any layout, each row is read as it was meant, or else its line is named" (
+  layout: Layout,
+  vendor: Vendor,
+  slip: Slip,
+) {
+  text = layout.write(vendor, slip)
+  if slip == :nothing {
+    expect describe(read_ledger(text, :month_first)) == [
+      "A|2025-01-01|Legal|Hale|Advice|5.00",
+      "B|2025-01-02|Total rewards|{vendor.label}|Total for May|1200.00",
+    ]
+  } else {
+    expect ledger_problems(text).map(problem => problem.first_bytes(7)) == ["Line 3 "]
+  }
+}
