@@ -70,10 +70,13 @@ fn choose_order(dates: [Text], preferred: DateOrder) -> (DateOrder, Bool) {
   (if month_first.size > day_first.size { :month_first } else { :day_first }, false)
 }
 
+// A total has nothing but its label and its amounts, since a vendor's name can begin the same way.
 fn is_total(sheet: Sheet, row: Row) -> Bool {
-  label = row.cells.first_where(cell => not cell.is_blank()) else return false
-  label.trim().lower_ascii().starts_with("total")
-    and not sheet.cell(row, date_column).bytes.any(byte => byte.is_digit())
+  label = (row.cells.first_where(cell => not cell.is_blank()) else return false).trim()
+  label.lower_ascii().starts_with("total")
+    and [reference_column, date_column, account_column, vendor_column, memo_column]
+      .map(column => sheet.cell(row, column))
+      .all(cell => cell.is_empty() or cell == label)
 }
 
 fn read_entry(sheet: Sheet, row: Row, order: DateOrder, mark: DecimalMark) -> Entry {
@@ -96,9 +99,13 @@ fn read_cost(sheet: Sheet, row: Row, mark: DecimalMark) -> Amount {
     return amount_in(sheet.cell(row, cost_column), mark)
   }
 
-  debit = amount_or_zero(sheet.cell(row, debit_column), mark)
-  credit = amount_or_zero(sheet.cell(row, credit_column), mark)
-  Amount.of(debit - credit.abs()) else fail BadRow { reason: "has an amount that's too large" }
+  (debit, credit) = (sheet.cell(row, debit_column), sheet.cell(row, credit_column))
+  if debit.is_empty() and credit.is_empty() {
+    fail BadRow { reason: "has neither a debit nor a credit" }
+  }
+
+  Amount.of(amount_or_zero(debit, mark) - amount_or_zero(credit, mark).abs())
+    else fail BadRow { reason: "has an amount that's too large" }
 }
 
 fn amount_or_zero(cell: Str, mark: DecimalMark) -> Amount {
