@@ -77,6 +77,20 @@ test "no text makes a reader panic" (text: Text) {
   _ = read_requests("Claim,Amount,Entries\n{text}") catch _ { return }
 }
 
+test "a space of any kind around a cell or a reference is dropped" {
+  space = each(" ", "\t", "\u{a0}", "\u{202f}", "\u{feff}")
+  text = """
+    Reference,Date,Account,Vendor,Memo,Amount*
+    *AP-7*,2025-01-01*,Legal,*,Advice,5
+    *,*
+    *Total,,,,,5
+    """
+  expect describe(read_ledger(text.replace("*", space), :month_first))
+    == ["AP-7|2025-01-01|Legal||Advice|5.00"]
+  requests = read_requests("Claim,Amount,Entries\nFlood,5,AP-7*;*AP-8;*".replace("*", space))
+  expect requests[0].references.keys() == ["AP-7", "AP-8"]
+}
+
 test "a claim cites each entry once" {
   [only] = read_requests("Claim,Amount,Entries\nFlood,\"1,500\",a-1; A-1 ;b 2;\nTotal,1500,")
     else panic("there's one claim")
