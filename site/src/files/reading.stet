@@ -1,4 +1,5 @@
 // Reads the two files that a deal begins with: the ledger and the seller's claims.
+import unicode
 import ../rules/ledger { Entry, Ledger }
 import ../rules/money { Amount, Positive }
 import ../rules/requests { Request }
@@ -72,7 +73,7 @@ fn choose_order(dates: [Text], preferred: DateOrder) -> (DateOrder, Bool) {
 
 // A total has nothing but its label and its amounts, since a vendor's name can begin the same way.
 fn is_total(sheet: Sheet, row: Row) -> Bool {
-  label = (row.cells.first_where(cell => not cell.is_blank()) else return false).trim()
+  label = row.cells.first_where(cell => not cell.is_empty()) else return false
   label.lower_ascii().starts_with("total")
     and [reference_column, date_column, account_column, vendor_column, memo_column]
       .map(column => sheet.cell(row, column))
@@ -156,6 +157,6 @@ pub fn read_requests(text: Str) -> List<Request> {
 }
 
 fn split_references(cell: Str) -> Set<Text> {
-  parts = cell.split_in(ascii_set(";,|\n")).map(part => part.trim().upper_ascii())
+  parts = cell.split_in(ascii_set(";,|\n")).map(part => unicode.trim(part).upper_ascii())
   Set.of(parts.filter(part => not part.is_empty()))
 }

@@ -1,5 +1,6 @@
 // A CSV file, with its columns found by any of their usual names.
 import csv
+import unicode
 import ./cells { DecimalMark, guess_mark }
 
 // Each problem is a sentence that says where it is.
@@ -7,6 +8,7 @@ pub data Unreadable { problems: List<Text> }
 
 pub data Column { names: List<Text>, is_required: Bool = false }
 
+// Its cells are trimmed.
 pub data Row { line: Int, cells: List<Text> }
 pub type Sheet { header: List<Text>, pub readonly rows: List<Row> }
 
@@ -39,7 +41,7 @@ pub fn Sheet.has(self, column: Column) -> Bool { position(@header, column) is no
 // A cell that the file doesn't have is blank.
 pub fn Sheet.cell(self, row: Row, column: Column) -> Text {
   at = position(@header, column) else return ""
-  csv.unescape_formula((row.cells.get(at) else return "").trim())
+  csv.unescape_formula(row.cells.get(at) else return "")
 }
 
 pub fn Sheet.decimal_mark(self, columns: [Column]) -> DecimalMark {
@@ -75,14 +77,15 @@ fn read_rows(text: Str) -> List<Row> {
   while (reader.next() catch e {
     fail Unreadable { problems: ["This isn't a CSV file: {e}."] }
   }) {
-    if reader.row.all(cell => cell.is_blank()) { continue }
-    rows.push(Row { line: reader.line, cells: reader.row })
+    cells = reader.row.map(cell => Text(unicode.trim(cell)))
+    if cells.all(cell => cell.is_empty()) { continue }
+    rows.push(Row { line: reader.line, cells })
   }
 
   rows
 }
 
-fn headings(row: Row) -> List<Text> { row.cells.map(cell => cell.trim().lower_ascii()) }
+fn headings(row: Row) -> List<Text> { row.cells.map(cell => cell.lower_ascii()) }
 
 // A column's earlier names are preferred.
 fn position(header: [Text], column: Column) -> Int? {
