@@ -28,3 +28,4 @@ table windows_char(byte: u8) -> Char {
 expect decode("Café".bytes) == "Café"
 expect decode([0x43, 0x61, 0x66, 0xe9, 0x20, 0x80]) == "Café €"
 expect decode([0x50, 0x4b, 3, 4, 0]) fails Unreadable { .. }
+expect decode([0x8a, 0x6b, 0x6f, 0x64, 0x61]) == "Škoda"
