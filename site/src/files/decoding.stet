@@ -29,3 +29,9 @@ expect decode("Café".bytes) == "Café"
 expect decode([0x43, 0x61, 0x66, 0xe9, 0x20, 0x80]) == "Café €"
 expect decode([0x50, 0x4b, 3, 4, 0]) fails Unreadable { .. }
 expect decode([0x8a, 0x6b, 0x6f, 0x64, 0x61]) == "Škoda"
+
+test "each character that Windows-1252 adds to Latin-1 is read" {
+  unused: List<u8> = [0x81, 0x8d, 0x8f, 0x90, 0x9d]
+  bytes = List.filled_by(32, at => u8(0x80 + at)).filter(byte => not unused.has(byte))
+  expect decode(bytes) == "€‚ƒ„…†‡ˆ‰Š‹ŒŽ‘’“”•–—˜™š›œžŸ"
+}
