@@ -1,4 +1,5 @@
 // The proofs take the folding of names and words as given, so it's tried here.
+import unicode
 import ./fixtures { entry }
 
 table Part | usual: Str | other: Str {
@@ -56,4 +57,13 @@ test "a sign beside a name or a word doesn't hide it" {
   profile = Profile("Lawsuit", [entry("A", "2025-01-01", 1, vendor: "Acme")])
   expect profile.likeness(Line(entry("B", "2024-01-01", 9, vendor: "Acme®"))) == :vendor
   expect profile.likeness(Line(entry("C", "2024-01-01", 9, vendor: "", memo: "Lawsuit…"))) == :topic
+}
+
+test "any punctuation, symbol or space ends a word, as a plain space does" {
+  for code in 0x80..0x3100 {
+    char = Char.of(code) else continue
+    if not unicode.is_punctuation_or_symbol(char) and not char.is_space() { continue }
+    expect telling_words("{char}Café{char}lawsuits{char}") == ["cafe", "lawsuit"]
+    expect is_same_name("{char}Acme{char}Ltd{char}", "Acme")
+  }
 }
