@@ -1,5 +1,6 @@
 // When an entry counts as similar to those that a claim cites.
 import text_search
+import unicode
 import ./ledger { Entry }
 import ./money { Money }
 
@@ -226,8 +227,20 @@ fn telling_words(text: Str) -> List<Text> {
 
 fn split_words(text: Str) -> List<Text> {
   separators = ascii_set_where(c => c is not 'a'..='z' | '0'..='9')
-  plain = text_search.fold(text).replace("–", " ").replace("—", " ").replace("’", " ")
+  plain = text_search.fold(without_signs(text))
   plain.split_in(separators).filter(word => not word.is_empty()).map(word => Text(word))
+}
+
+// Turns the punctuation, symbols and spaces of any alphabet into plain spaces.
+fn without_signs(text: Str) -> Text {
+  var plain = ""
+  for char in text.chars {
+    plain.push_char(
+      if unicode.is_punctuation_or_symbol(char) or char.is_space() { ' ' } else { char }
+    )
+  }
+
+  plain
 }
 
 fn word_set(words: Str) -> Set<Text> { Set.of(words.words().list().map(word => Text(word))) }

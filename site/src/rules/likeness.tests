@@ -56,7 +56,9 @@ test "a word for a kind of cost finds the other words for that kind, and no othe
 test "a sign beside a name or a word doesn't hide it" {
   profile = Profile("Lawsuit", [entry("A", "2025-01-01", 1, vendor: "Acme")])
   expect profile.likeness(Line(entry("B", "2024-01-01", 9, vendor: "Acme®"))) == :vendor
-  expect profile.likeness(Line(entry("C", "2024-01-01", 9, vendor: "", memo: "Lawsuit…"))) == :topic
+  expect profile.likeness(
+    Line(entry("C", "2024-01-01", 9, vendor: "", account: "", memo: "Lawsuit…"))
+  ) == :topic
 }
 
 test "any punctuation, symbol or space ends a word, as a plain space does" {
