@@ -1,5 +1,5 @@
 import test_tabs { BrowserTab, css, open_tab, role, wait }
-import ../helpers { choose_files, equation, load_deal }
+import ../helpers { choose_files, equation, load_deal, open_claim }
 
 with test_tabs
 
@@ -87,6 +87,30 @@ test "pricing another year takes back what was allowed, until that's undone" {
   expect tab.is_disabled("Allow all")
   tab.click("Undo")
   expect equation(tab)[1] == "$186,000"
+}
+
+fn edit_field(tab: BrowserTab, form: Str, field: Str, text: Str) {
+  tab.click(form)
+  tab.type(field, text)
+  tab.click("Save")
+}
+
+test "after a look at another year, an invoice is still with the later decision" {
+  tab = open_tab("/")
+  open_claim(tab, 3)
+  tab.click("Allow all")
+  edit_field(tab, "Edit the claim", "Amount claimed", "100")
+  open_claim(tab, 4)
+  tab.click("Allow all")
+  open_claim(tab, 3)
+  edit_field(tab, "Edit the claim", "Amount claimed", "148,500")
+  expect tab.texts(css(".queue .verdict"))[2..4] == ["Decide again", "Allowed"]
+
+  edit_field(tab, "Edit the terms", "Year being priced", "2024")
+  open_claim(tab, 8)
+  tab.click("Allow none")
+  edit_field(tab, "Edit the terms", "Year being priced", "2025")
+  expect tab.texts(css(".queue .verdict"))[2..4] == ["Decide again", "Allowed"]
 }
 
 test "a corrected ledger takes back an allowance that it can't bear" {
