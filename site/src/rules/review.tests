@@ -47,6 +47,25 @@ fn Deal.open(self) -> (Review, Books) {
   (Review { terms, requests }, books)
 }
 
+// Returns the amount that was allowed, if any.
+fn decide(edit review: Review, decision: Decision, deal: Deal, books: Books) -> Money? {
+  most = deal.limit(decision.which, review.outcomes(books).map(it => it.add_backs))
+  amount: Money? = match decision.choice {
+    :most => most
+    :part(count) => min(dollars(count), most)
+    :refuse => 0
+    :reopen => none
+  }
+
+  if amount is some(allowed) {
+    review.allow(decision.which, allowed, books)
+  } else {
+    review.reopen(decision.which, books)
+  }
+
+  amount
+}
+
 // Returns how many decisions were sent back by another.
 fn check_decisions(deal: Deal, decisions: [Decision]) -> Int {
   var (review, books) = deal.open()
@@ -54,19 +73,7 @@ fn check_decisions(deal: Deal, decisions: [Decision]) -> Int {
   for decision in decisions {
     before = review.outcomes(books)
     var held = before.map(it => it.add_backs)
-    most = deal.limit(decision.which, held)
-    amount: Money? = match decision.choice {
-      :most => most
-      :part(count) => min(dollars(count), most)
-      :refuse => 0
-      :reopen => none
-    }
-
-    if amount is some(allowed) {
-      review.allow(decision.which, allowed, books)
-    } else {
-      review.reopen(decision.which, books)
-    }
+    amount = decide(edit review, decision, deal, books)
 
     after = review.outcomes(books)
     expect after[decision.which].standing == if amount is none { :open } else { :decided }
@@ -117,6 +124,33 @@ test "that holds for any four decisions on a deal where one claim can send anoth
   }
 
   expect displaced > 0
+}
+
+// Reopening any claim while the books have none of the costs sends every allowance back.
+test "of decisions that have all lapsed, one stays out only for those that were made since" (
+  deal: Deal,
+  decisions: List<Decision>,
+) {
+  var (review, books) = deal.open()
+  var latest_first = List<Int>()
+  for decision in decisions {
+    _ = decide(edit review, decision, deal, books)
+    latest_first.retain(id => id != decision.which)
+    if decision.choice != :reopen { latest_first.insert(0, decision.which) }
+  }
+
+  review.reopen(-1, books_of([]))
+  var held: List<Ruling> = [Map(), Map(), Map()]
+  for id in latest_first {
+    var tried = copy held
+    tried[id] = review.rulings[id]
+    is_free = tried[id].all((cost, _) => held.all(ruling => not ruling.has(cost)))
+    if is_free and [0, 1, 2].all(it => settlement.total(tried[it]) <= deal.limit(it, tried)) {
+      held = tried
+    }
+  }
+
+  expect review.outcomes(books).map(it => it.add_backs) == held
 }
 
 test "an amount that's above the limit, or below zero, changes nothing" (deal: Deal, which: Which) {
