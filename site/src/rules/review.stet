@@ -30,6 +30,7 @@ pub Terms is Json
 pub data Review {
   terms: Terms,
   requests: List<Request>,
+  // These are in the order that they were made.
   rulings: Map<Int, Ruling> = Map(),
   notes: Map<Int, Text> = Map(),
   // The references of the evidence that the analyst has judged to be unrelated.
@@ -82,6 +83,7 @@ pub fn Review.allow(edit self, id: Int, amount: Money, books: Books) {
   ruling = spread(amount, request, books, queue.filter(it => it.request.id != id)) else return
 
   prove fits(Outcome { request, standing: :decided, add_backs: ruling }, books, queue)
+  @rulings.retain((other, _) => other != id)
   @rulings[id] = ruling
   @sent_back = lapsed_except(id, queue)
   proof one_decision(old self, self, id, @rulings[id], queue, @outcomes(books), books)
@@ -99,7 +101,7 @@ pub fn Review.reopen(edit self, id: Int, books: Books) {
 
   queue = @outcomes(books)
   @sent_back = lapsed_except(id, queue)
-  @rulings.swap_remove(id)
+  @rulings.retain((other, _) => other != id)
   proof one_decision(old self, self, id, Map(), queue, @outcomes(books), books)
 }
 
@@ -158,7 +160,7 @@ pub fn Review.remove(edit self, id: Int) {
   claim not (@rulings.has(id) or @notes.has(id) or @set_aside.has(id) or @sent_back.has(id))
 
   @requests.retain(request => request.id != id)
-  @rulings.swap_remove(id)
+  @rulings.retain((other, _) => other != id)
   @notes.swap_remove(id)
   @set_aside.swap_remove(id)
   @sent_back.retain(other => other != id)

@@ -105,7 +105,8 @@ pub spec fn keeps_unopposed(outcomes: [Outcome], saved: [Outcome], books: Books)
 }
 
 // `rulings` is keyed by the claims' ids. If two rulings use one expense, the earlier claim's
-// stands. Those of the claims in `sent_back` give way to all the rest.
+// stands. Those of the claims in `sent_back` give way to all the rest, and to later ones in
+// `rulings`.
 pub fn settle(
   books: Books,
   requests: [Request],
@@ -210,7 +211,7 @@ fn settle_within_limits(
   }
 }
 
-// The first lapsed ruling that could count, with its place in the queue.
+// The latest lapsed ruling that could count, with its place in the queue.
 fn find_room(queue: [Outcome], rulings: Map<Int, Ruling>, books: Books) -> (Int, Outcome)? {
   proved require keeps_rules(queue, books)
   proved require every it in queue { is_ruling_or_nothing(it, rulings) }
@@ -230,15 +231,26 @@ fn find_room(queue: [Outcome], rulings: Map<Int, Ruling>, books: Books) -> (Int,
     }
   }
 
-  for at, outcome in queue {
-    if outcome.standing != :lapsed { continue }
-    ruling = rulings.get(outcome.request.id) else continue
+  for at in lapsed_latest_first(queue, rulings) {
+    request = queue[at].request
+    ruling = rulings.get(request.id) else continue
     if is_room_for(ruling, at, queue, books) {
-      return (at, Outcome { request: outcome.request, standing: :decided, add_backs: ruling })
+      return (at, Outcome { request, standing: :decided, add_backs: ruling })
     }
   }
 
   none
+}
+
+// Returns places in the queue.
+fn lapsed_latest_first(queue: [Outcome], rulings: Map<Int, Ruling>) -> List<Int> {
+  claim every at: Int {
+    result.has(at) == (0 <= at < queue.size and queue[at].standing == :lapsed)
+  }
+
+  ids = rulings.keys()
+  lapsed = List.filled_by(queue.size, at => at).filter(at => queue[at].standing == :lapsed)
+  lapsed.sorted_by(at => -(ids.find(queue[at].request.id) else 0))
 }
 
 fn is_room_for(ruling: Ruling, at: Int, queue: [Outcome], books: Books) -> Bool {
