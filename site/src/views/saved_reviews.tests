@@ -109,3 +109,11 @@ test "a file in which two claims have the same id is refused" {
   tab = open_elsewhere(text.replace(`"id":2,`, `"id":1,`))
   expect tab.is_visible("saved.json isn't a review that was saved from this page.")
 }
+
+test "a review in the browser in which two claims have the same id is reported" {
+  tab = open_tab("/")
+  tab.click("Allow all")
+  saved = tab.stored(:local, "deal") else panic("the decision was saved")
+  tab.store(:local, "deal", saved.replace(`"id":2,`, `"id":1,`))
+  expect tab.has_text(css("main"), "can't be read")
+}
