@@ -9,7 +9,7 @@ import ./rules/dossier { assess }
 import ./rules/inquiry { Inquiry, Search }
 import ./rules/ledger { Ledger }
 import ./rules/money { Money }
-import ./rules/requests { Request }
+import ./rules/requests { Request, have_own_ids }
 import ./rules/review { Review, Terms }
 import ./sample/sample
 
@@ -17,8 +17,18 @@ import ./sample/sample
 data Saved { review: Review, ledger_key: Text? = none }
 Saved is Json
 
-live store =
-  storage.slot("deal", Saved { review: sample.sample_review() }, on.outside_change: forget_steps())
+fn read_saved(text: Str) -> Saved? {
+  claim if result is some(it) { have_own_ids(it.review.requests) }
+
+  json.try_decode<Saved>(text)
+}
+
+live store = storage.slot(
+  "deal",
+  Saved { review: sample.sample_review() },
+  from_text: read_saved,
+  on.outside_change: forget_steps(),
+)
 
 live ledgers = storage.records<Ledger>("ledgers")
 

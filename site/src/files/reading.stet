@@ -2,7 +2,7 @@
 import unicode
 import ../rules/ledger { Entry, Ledger }
 import ../rules/money { Amount, Positive }
-import ../rules/requests { Request }
+import ../rules/requests { Request, have_own_ids }
 import ./cells { DateOrder, DecimalMark, read_amount, read_date }
 import ./sheet { BadRow, Column, Row, Sheet, Unreadable }
 
@@ -133,11 +133,15 @@ const cited_column = Column {
 const reason_column = Column { names: ["reason", "rationale", "explanation", "notes"] }
 
 pub fn read_requests(text: Str) -> List<Request> {
+  claim if succeeds { have_own_ids(result) }
+
   sheet = Sheet.read(text, [title_column, asked_column, cited_column])
   mark = sheet.decimal_mark([asked_column])
 
   var requests = List<Request>()
   sheet.read_each(row => {
+    invariant every at, it in requests { it.id == at + 1 }
+
     title = sheet.cell(row, title_column)
     references = split_references(sheet.cell(row, cited_column))
     if title.lower_ascii() is "total" | "totals" and references.is_empty() { return }

@@ -53,7 +53,8 @@ pub data BadRow { reason: Text }
 // Reads every row or none, since the row that's left out could be the one that matters.
 pub fn Sheet.read_each(self, read_row: fn(Row) fails BadRow) {
   // Some exports end every row with a spare comma. If only some rows have one, it has split a cell.
-  width = @rows.map(row => row.cells.size).filter(size => size >= @header.size).min() else @header.size
+  width =
+    @rows.map(row => row.cells.size).filter(size => size >= @header.size).min() else @header.size
   var problems = List<Text>()
   for row in @rows {
     spare = row.cells[min(@header.size, row.cells.size)..]
