@@ -9,7 +9,7 @@ import ./rules/dossier { assess }
 import ./rules/inquiry { Inquiry, Search }
 import ./rules/ledger { Ledger }
 import ./rules/money { Money }
-import ./rules/requests { Request, have_own_ids }
+import ./rules/requests { Request, are_ids_distinct, have_own_ids }
 import ./rules/review { Review, Terms }
 import ./sample/sample
 
@@ -20,7 +20,8 @@ Saved is Json
 fn read_saved(text: Str) -> Saved? {
   claim if result is some(it) { have_own_ids(it.review.requests) }
 
-  json.try_decode<Saved>(text)
+  saved = try json.try_decode<Saved>(text)
+  if are_ids_distinct(saved.review.requests) { saved } else { none }
 }
 
 live store = storage.slot(

@@ -1,7 +1,7 @@
 // A whole deal in one file, to keep or to hand to a colleague.
 import json { Json }
 import ../rules/ledger { Ledger }
-import ../rules/requests { have_own_ids }
+import ../rules/requests { are_ids_distinct, have_own_ids }
 import ../rules/review { Review }
 
 pub data Backup { review: Review, ledger: Ledger }
@@ -14,7 +14,6 @@ pub fn read(text: Str) -> Backup? {
   claim if result is some(it) { have_own_ids(it.review.requests) }
 
   backup = try json.try_decode<Backup>(text)
-  ids = Set.of(backup.review.requests.map(request => request.id))
-  if ids.size < backup.review.requests.size or backup.ledger.entries.is_empty() { return none }
+  if not are_ids_distinct(backup.review.requests) or backup.ledger.entries.is_empty() { return none }
   backup
 }

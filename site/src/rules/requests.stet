@@ -16,11 +16,17 @@ pub data Request {
 
 pub Request is Json
 
-// The page gives each claim an id of its own, and refuses a saved file that doesn't.
+// The page gives each claim an id of its own, and refuses a saved review that doesn't.
 pub spec fn have_own_ids(requests: [Request]) -> Bool {
   every later in 0..requests.size {
     every earlier in 0..later { requests[earlier].id != requests[later].id }
   }
+}
+
+pub fn are_ids_distinct(requests: [Request]) -> Bool {
+  claim result == have_own_ids(requests)
+
+  Set.of(requests.map(request => request.id)).size == requests.size
 }
 
 pub fn Request.cites(self, entry: Entry) -> Bool { @references.has(entry.reference) }
