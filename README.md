@@ -9,30 +9,44 @@ It's written in Stet, whose pages are experimental and have been tried mostly in
     stet prove          # proves the claims
     stet release        # writes the site to site/dist
 
+## Open questions for the owner
+
+In the first five, the buyer can overpay.
+
+1. **Should a credit's own reference hide the cost that's inside it?** A credit numbered REV-AP-1, with the memo "Rev-AP-1", names only itself, since the longer reference wins. Unless it's also similar, the claim on AP-1 is labelled "Nothing found" and can be allowed in full. It could name AP-1 too, at the risk that CR-AP-1 is taken for a refund when it isn't one.
+2. **Should a Dr/Cr column be read?** It's ignored, so beside unsigned amounts every credit is taken for a cost, with no warning. Such a file could be read, or refused. A negative figure in a credit column is always a credit, though some books mean the opposite by it.
+3. **Should a cost that's been moved between accounts count once?** If the seller cites both the invoice and the journal that moved it, the limit has both. The journal's credit lowers the limit only if it's cited, or names one of them. Otherwise it lowers the suggestion, if it's similar.
+4. **Should a year with hardly any entries count as a year?** One stray row dated January 2023, in a ledger of 2024 and 2025, halves the usual cost. The analyst could be asked which months the ledger covers.
+5. **Is "write off" the same kind of cost as "write-off"?** As two words it isn't, so that's missed unless something else matches.
+6. **Should a seller who has already netted a payout lose it again?** For a $200 cost with $150 back next year, a claim of $50 gets a suggestion of $0. The reversal could come off the unclaimed part first.
+7. **Should the memo and the CSV show more?** The memo's 25 largest can all be entries that were set aside, and leave out those that count. The CSV has no reversals, and above some 2,000 entries its cell of add-backs is longer than a spreadsheet holds.
+8. **Should the claims' file be read more loosely?** A last row such as "Total add-backs" becomes a claim, and doubles the seller's figure until it's removed. A cited сч-9 is reported missing if the ledger has СЧ-9.
+9. **Is it worth moving the review to storage that outlasts a crash?** Stet's guide says that a browser that's killed can lose the last minute of saves from where it's kept now. Existing reviews would have to be carried over.
+
 ## Using it
 
 It opens on an invented deal. For your own, press **Load a deal**, and give it the reported profit, the multiple and two CSV files. There are examples of both in site/src/sample.
 
-- **The ledger** has the columns reference, date, account, vendor, memo and amount (or debit and credit). Costs are positive, and each row needs a reference of its own. If any row can't be read, the file is refused and the line is named.
+- **The ledger** has the columns reference, date, account, vendor, memo and amount (or debit and credit). Costs are positive, and each row needs a reference of its own. If any row can't be read, the file is refused and the line is named. That includes a row with neither a debit nor a credit, and one with a spare comma that other rows lack. A row with nothing but amounts and a label that begins with "Total" is skipped.
 - **The claims** have the columns claim, amount, entries and reason, where entries are references such as `AP-1; AP-2`. Claims can also be added by hand.
 
-**Claims** shows each one with its similar costs, reversals and overlapping claims. Allow all, part or none. **Bridge** charts the steps from reported to defensible profit, **Memo** prints them with their evidence or downloads them as CSV, and **Ledger** searches everything. Press `?` for the keys. The browser keeps one deal at a time, and **More** saves it to a file.
+**Claims** shows each one with its similar costs, reversals and overlapping claims. Allow all, part or none. **Bridge** charts the steps from reported to defensible profit, **Memo** prints them with their evidence or downloads them as CSV, and **Ledger** searches everything. Press `?` for the keys. The browser keeps one deal at a time, and **More** saves it to a file. Its tabs share that deal, so if one replaces the deal or its ledger, a form for the terms or a claim closes in the others.
 
 ## The rules, and how far they're proved
 
 The proofs start from a ledger and claims that have been read, and end at the figures and lists that the views are given.
 
-**No expense is added back twice, or for more than was booked.** It's proved, for any books and any saved decisions, that each entry is added back under at most one claim, which cites it, that it's a cost of the priced year, and that no more is added back than its amount, less the credits that came off it. No claim gets more than the seller asked, or than its limit. This holds because every decision is checked each time that the bridge is worked out, and one that doesn't fit counts for nothing and is marked "Decide again".
+**No expense is added back twice, or for more than was booked.** It's proved, for any books and any saved decisions, that each entry is added back under at most one claim, which cites it, that it's a cost of the priced year, and that no more is added back than its amount, less the credits that came off it. No claim gets more than the seller asked, or than its limit. This holds because every decision is checked each time that the bridge is worked out, and one that doesn't fit counts for nothing and is marked "Decide again". An expense here is one row of the ledger, so the proof can't tell if one cost is booked under two references.
 
 **The credits are the ledger's.** It's proved that every credit in the ledger is on record, that it comes off just the costs that the rule (below) says, in that order and by those amounts, and that it has money left over only once those costs are used up. Which references a memo names, whether a reference has a letter and a digit, and whether two names are the same are only tested.
 
 **The limit is what the rule gives.** It's proved to be exactly the cited costs of the priced year that no other claim holds, each less its credits, less the rest of that year's credits that the claim cites, kept between zero and what was asked. However the memos are read, it's proved never to be above what the cited entries of that year add up to in the ledger, or above zero if that's negative.
 
-**A decision counts for nothing only if it doesn't fit.** It's proved that counting any decision that's marked "Decide again", beside those that do count, would break one of the rules above, for its own claim or for another. Where decisions conflict, the proofs don't always say which gives way.
+**A decision counts for nothing only if it doesn't fit.** It's proved that counting any decision that's marked "Decide again", beside those that do count, would break one of the rules above, for its own claim or for another. Where decisions conflict, the proofs don't always say which gives way. It's only tested that lapsed ones come back latest first.
 
-**A fair decision stands, and leaves the others alone.** It's proved that any amount from zero to the limit counts exactly, and that any other amount changes nothing. Every other decision that counted still does, unless its claim cites a credit, and the new decision takes a shared expense and so puts it over its limit. Reopening a claim undoes no other decision. These proofs take each claim to have an id of its own. Adding, editing and removing a claim are proved to keep that true. It's only tested that a file's claims start that way.
+**A fair decision stands, and leaves the others alone.** It's proved that any amount from zero to the limit counts exactly, and that any other amount changes nothing. Every other decision that counted still does, unless its claim cites a credit, and the new decision takes a shared expense and so puts it over its limit. Reopening a claim undoes no other decision. These proofs take each claim to have an id of its own. That's proved of whatever is read from a claims' file, a saved review or the browser's storage, and adding, editing and removing a claim are proved to keep it true.
 
-**A claim with similar costs in other years is always shown with them.** It's proved that the search finds every cost in another year that's cited or is similar by the rule below, and no other entry of the ledger. The proof takes as given how a name is folded, which words are telling, and which kind of cost each stands for. Those are only tested, but a vendor that isn't blank and is spelled just as a cited entry's is proved to be found in any case. The claim's own screen lists them all, even those that are set aside. The memo lists the 25 largest and the CSV the 200 largest, and each says how many more there are. The queue and the bridge label the claim, and lead to its screen.
+**A claim with similar costs in other years is always shown with them.** It's proved that the search finds every cost in another year that's cited or is similar by the rule below, and no other entry of the ledger. The proof takes as given how a name is folded, which words are telling, and which kind of cost each stands for. Those are only tested, but a vendor that isn't blank and is spelled just as a cited entry's is proved to be found in any case. The rest is only tested. The claim's own screen lists them all, even those that are set aside. The memo lists the 25 largest and the CSV the 200 largest, and each says how many more there are. The queue and the bridge label the claim, and lead to its screen.
 
 **A credit that names a cited cost is always shown with that claim.** It's proved that any credit in the ledger whose memo is read as naming a cited cost is among the claim's reversals, whatever its date, vendor or account, and survives the shortening of the printed memo's list. The ledger's only other entries there are proved to be the similar credits, all of them, from the first cited cost's date on.
 
@@ -42,7 +56,9 @@ The proofs start from a ledger and claims that have been read, and end at the fi
 
 **No credit comes off one claim twice.** For the limit, that's proved above. It's also proved that, for any claim, a credit splits into three parts that add up to it exactly: what's off the limit, what came off other costs, and what lowers the suggestion. That those parts match what the limit and the suggestion fall by is only tested, against a model that follows each dollar.
 
-**Only tested:** reading files; the reason that's given for each match, and that none is listed twice; the sums in the yearly totals; the suggested amount, beyond its being from zero to the limit; which of a claim's entries a partial amount comes from; saving and undo; that the page hands the rules the deal that's open; and all that's drawn. Generated memos, ledgers and runs of decisions are compared with plain models, and two ledgers of 40,000 rows go through the page from their files to the memo. The proofs say nothing about a total that's too large for 64 bits, which stops with an error.
+**The suggestion leaves a usual year's cost in the profit.** It's proved to be from zero to the limit. Unless it's zero, it's also proved that a usual year's cost is covered by what's left: the similar costs that no claim cites, and the cited ones that no other claim holds, less the suggestion and what it took off for reversals. This is for one claim at a time. Working out the usual cost and those reversals is only tested, and so is that the suggestion is no lower than it need be.
+
+**Only tested:** reading files; the reason that's given for each match, and that none is listed twice; the sums in the yearly totals; which of a claim's entries a partial amount comes from; that editing or removing a claim leaves the others as they were; saving, undo and several tabs; that the page hands the rules the deal that's open; and all that's drawn. Generated memos, ledgers and runs of decisions are compared with plain models, and two ledgers of 40,000 rows go through the page from their files to the memo. The proofs say nothing about a total that's too large for 64 bits, which stops with an error.
 
 ## Money that came back
 
@@ -65,7 +81,7 @@ A credit that's only similar, from the first cited cost's date on, is a reversal
 - An expense belongs to the first claim that's allowed from it, even if only part of it was used. A partial amount comes from a claim's unshared entries first, so far as the credits that it cites haven't used them up. A decision that's above its limit, for whatever reason, counts for nothing and is marked "Decide again". One decision can do that to another in just one way: by taking a shared expense that was bearing a credit which the other claim cites.
 - A decision that's marked "Decide again" counts again by itself once it fits. It doesn't fit if it would undo a decision that's been made since, by taking its expense or putting it over its limit. So it can stay marked while it's within its own limit, as it also can where several saved decisions each put another over. Deciding it again always counts.
 - A cost is **similar** if it has the same vendor; the same account, with a telling word in common or an amount within a factor of two; two telling words in common; or a word for the same kind of cost, such as "lawsuit" and "litigation". The words are English. This can miss things and can catch too much, so each match says why, and can be set aside.
-- **The evidence supports** the most that can be allowed, less the reversals that lower only the suggestion, and less a usual year's similar costs so far as the profit doesn't already bear them. A usual year is the other years' average for twelve months. It's advice, and the page says when a decision goes beyond it.
+- **The evidence supports** the most that can be allowed, less the reversals that lower only the suggestion, and less a usual year's similar costs so far as the profit doesn't already bear them. A usual year is the other years' average for twelve months. The profit bears the similar costs that no claim cites, and what this claim cites beyond its amount, unless another claim holds that. It's advice, and the page says when a decision goes beyond it.
 
 ## The code
 

@@ -33,7 +33,7 @@ live store = storage.slot(
 
 live ledgers = storage.records<Ledger>("ledgers")
 
-// This changes whenever the deal or its ledger is replaced.
+// Each ledger that's loaded gets a new key, so this also tells one deal from the next.
 pub live ledger_key = @store.value.ledger_key
 
 pub live review = @store.value.review

@@ -14,6 +14,9 @@ pub fn read(text: Str) -> Backup? {
   claim if result is some(it) { have_own_ids(it.review.requests) }
 
   backup = try json.try_decode<Backup>(text)
-  if not are_ids_distinct(backup.review.requests) or backup.ledger.entries.is_empty() { return none }
+  if not are_ids_distinct(backup.review.requests) or backup.ledger.entries.is_empty() {
+    return none
+  }
+
   backup
 }
