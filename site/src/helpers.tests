@@ -1,5 +1,5 @@
 // Steps that the page tests share.
-import test_tabs { BrowserTab, css, role }
+import test_tabs { BrowserTab, css, open_tab, role }
 
 pub fn equation(tab: BrowserTab) -> List<Text> { tab.texts(css(".equation dd")) }
 
@@ -46,4 +46,50 @@ pub fn load_deal(tab: BrowserTab, ledger: Str, claims: Str, profit: Str = "10,00
   tab.type("Reported profit", profit)
   tab.type("Multiple of profit", "5")
   tab.click("Start the review")
+}
+
+// A fire that cost $200,000, under the reference `cost`, and then the other `rows`.
+pub fn fire_ledger(rows: [Text], cost: Str = "AP-7") -> Text {
+  """
+    Reference,Date,Account,Vendor,Memo,Amount
+    R-1,2024-01-05,Rent,Landlord,Rent,1000
+    {cost},2025-03-10,Repairs,Brandt Builders,Rebuild loading dock after fire,200000
+    {rows.join("\n")}
+    """
+}
+
+// `claims` are the rows of the claims' file.
+pub fn open_deal(ledger: Str, claims: [Text]) -> BrowserTab {
+  tab = open_tab("/")
+  load_deal(tab, ledger, "Claim,Amount,Entries\n{claims.join("\n")}", profit: "1,000,000")
+  tab
+}
+
+pub fn open_fire(
+  rows: [Text],
+  cost: Str = "AP-7",
+  asked: Int = 200_000,
+  also_cites: Str = "",
+) -> BrowserTab {
+  open_deal(fire_ledger(rows, cost: cost), ["Dock fire,{asked},{cost};{also_cites}"])
+}
+
+// The worksheet leaves out the limit if it's all that was claimed.
+pub fn limit_and_suggestion(tab: BrowserTab) -> List<Text> {
+  sums = tab.texts(css(".worksheet > :first-child dd, .worksheet .sum dd"))
+  sums[sums.size - 2..]
+}
+
+pub fn listed_in_memo(tab: BrowserTab) -> List<Text> {
+  tab.click("Memo")
+  tab.texts(css("#finding-1 li span"))
+}
+
+pub fn verdicts(tab: BrowserTab) -> List<Text> { tab.texts(css(".queue .verdict")) }
+
+// Puts work into the saved review, as if it had been done when the limit was higher.
+pub fn plant_saved(tab: BrowserTab, field: Str, value: Str) {
+  saved = tab.stored(:local, "deal") else panic("the deal was saved")
+  tab.store(:local, "deal", saved.replace("\"{field}\":[]", "\"{field}\":{value}"))
+  expect tab.stored(:local, "deal") != saved
 }

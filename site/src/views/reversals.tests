@@ -1,38 +1,11 @@
 // What the page shows and allows when money came back.
 import test_tabs { BrowserTab, css, open_tab }
-import ../helpers { column, equation, load_deal, open_claim }
+import ../helpers {
+  column, equation, limit_and_suggestion, listed_in_memo, load_deal, open_claim, open_fire,
+  plant_saved, verdicts,
+}
 
 with test_tabs
-
-// A fire that cost $200,000, under the reference `cost`, and then the other `rows`.
-fn open_fire(
-  rows: [Text],
-  cost: Str = "AP-7",
-  asked: Int = 200_000,
-  also_cites: Str = "",
-) -> BrowserTab {
-  tab = open_tab("/")
-  ledger = """
-    Reference,Date,Account,Vendor,Memo,Amount
-    R-1,2024-01-05,Rent,Landlord,Rent,1000
-    {cost},2025-03-10,Repairs,Brandt Builders,Rebuild loading dock after fire,200000
-    {rows.join("\n")}
-    """
-  claims = "Claim,Amount,Entries\nDock fire,{asked},{cost};{also_cites}"
-  load_deal(tab, ledger, claims, profit: "1,000,000")
-  tab
-}
-
-// The worksheet leaves out the limit if it's all that was claimed.
-fn limit_and_suggestion(tab: BrowserTab) -> List<Text> {
-  sums = tab.texts(css(".worksheet > :first-child dd, .worksheet .sum dd"))
-  sums[sums.size - 2..]
-}
-
-fn listed_in_memo(tab: BrowserTab) -> List<Text> {
-  tab.click("Memo")
-  tab.texts(css("#finding-1 li span"))
-}
 
 test "an insurer's payout that names the cost lowers the limit" {
   tab = open_fire(["CR-1,2025-08-01,Insurance recoveries,Granite Mutual,Payout for AP-7,-150000"])
@@ -112,13 +85,6 @@ test "the part of a credit that came off another cost isn't said to be off this 
     == ["Names AP-7. $40,000 is already off the booked cost. $10,000 came off other costs"]
 }
 
-// Puts work into the saved review, as if it had been done when the limit was higher.
-fn plant_saved(tab: BrowserTab, field: Str, value: Str) {
-  saved = tab.stored(:local, "deal") else panic("the deal was saved")
-  tab.store(:local, "deal", saved.replace("\"{field}\":[]", "\"{field}\":{value}"))
-  expect tab.stored(:local, "deal") != saved
-}
-
 test "saved work gives way to a credit that now lowers the limit" {
   tab = open_fire(["CR-1,2025-08-01,Refunds,Brandt Builders Inc.,Credit on AP-7,-50000"])
   plant_saved(tab, "rulings", `[[1,{"AP-7":150000.01}]]`)
@@ -184,8 +150,6 @@ fn open_with_fire_sent_back() -> BrowserTab {
   expect verdicts(tab) == ["Decide again", "Allowed", "To decide"]
   tab
 }
-
-fn verdicts(tab: BrowserTab) -> List<Text> { tab.texts(css(".queue .verdict")) }
 
 test "a decision that was sent back counts again once it fits" {
   tab = open_with_fire_sent_back()
