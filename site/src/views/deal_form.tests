@@ -1,5 +1,7 @@
 import test_tabs { BrowserTab, css, open_tab, role, wait }
-import ../helpers { choose_files, equation, load_deal, open_claim }
+import ../helpers {
+  choose_files, column, equation, limit_and_suggestion, load_deal, open_claim, open_deal,
+}
 
 with test_tabs
 
@@ -56,6 +58,32 @@ test "a bad file is refused, with its lines" {
   ]
   tab.click("Start the review")
   expect problem(tab) == ["Mend the file that wasn't loaded, and choose it again."]
+}
+
+fn marked_ledger(heading: Str, payout: Str) -> Text {
+  """
+    Reference,Date,Account,Vendor,Memo,Amount,{heading}
+    R-1,2024-01-05,Rent,Landlord,Rent,1000,Dr
+    AP-7,2025-03-10,Repairs,Brandt Builders,Rebuild loading dock after fire,200000,Dr
+    CR-1,2025-08-01,Insurance recoveries,Granite Mutual,Payout for AP-7,{payout}
+    """
+}
+
+test "a payout that's marked as a credit is read as one" {
+  (heading, payout) = each(("Dr/Cr", "150000,Cr"), ("D/C", "-150000,credit"))
+  tab = open_deal(marked_ledger(heading, payout), ["Dock fire,200000,AP-7"])
+  expect limit_and_suggestion(tab) == ["$50,000", "$50,000"]
+  expect column(tab, "#reversals", 4) == ["−$150,000"]
+}
+
+test "a ledger is refused for a negative debit, or a blank mark" {
+  (payout, sentence) = each(
+    ("-150000,Dr", "Line 4 has a negative amount that's marked as a debit."),
+    ("150000,", "Line 4 has “” where Dr or Cr should be."),
+  )
+  tab = open_tab("/")
+  choose_files(tab, marked_ledger("Dr/Cr", payout), roof_claim)
+  expect tab.texts(css(".problems p")) == [sentence]
 }
 
 test "the analyst is asked about dates that could go either way" {
