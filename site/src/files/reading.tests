@@ -167,3 +167,59 @@ test "in any layout, each row is read as it was meant, or else its line is named
     expect ledger_problems(text).map(problem => problem.first_bytes(7)) == ["Line 3 "]
   }
 }
+
+table Mark | spelling: Str | sign: Int {
+  dr       | "Dr"          | 1
+  d        | "D"           | 1
+  debit    | "Debit"       | 1
+  cr       | "Cr"          | -1
+  c        | "C"           | -1
+  credit   | "Credit"      | -1
+  blank    | ""            | 0
+  both     | "Dr/Cr"       | 0
+  dotted   | "Cr."         | 0
+  longer   | "Deposit"     | 0
+}
+
+table Figure | spelling: Str | is_negative: Bool {
+  plain      | "5"           | false
+  minus      | "-5"          | true
+  brackets   | "(5.00)"      | true
+}
+
+type Letters = as_is | capitals | small
+
+fn Letters.spell(self, text: Str) -> Text {
+  match self {
+    :as_is => text
+    :capitals => text.upper_ascii()
+    :small => text.lower_ascii()
+  }
+}
+
+test "each marked row is a cost or a credit as its mark says, or else its line is named" (
+  rows: List<(Figure, Mark)>,
+  letters: Letters,
+) {
+  heading = letters.spell(each("Dr/Cr", "Cr/Dr", "D/C", "Debit/Credit"))
+  var lines: List<Text> = ["Ref,Date,Account,Vendor,Memo,{heading},Amount", "A,2025-01-01,,,,Dr,0"]
+  var amounts: List<Int> = [0], refused = List<Text>()
+  for at, (figure, mark) in rows {
+    lines.push("E{at},2025-01-01,,,,{letters.spell(mark.spelling)},{figure.spelling}")
+    amounts.push(mark.sign * 500)
+    if mark.sign == 0 or (mark.sign == 1 and figure.is_negative) { refused.push("{at + 3}") }
+  }
+
+  text = "{lines.join("\n")}\nTotal,,,,,,5"
+  expect ledger_problems(text).map(problem => Text(problem.words().list()[1])) == refused
+  if refused.is_empty() {
+    expect read_ledger(text, :month_first).ledger.entries.map((_, it) => it.amount.units) == amounts
+  }
+}
+
+test "beside debits and credits, a column of marks is ignored" {
+  text =
+    "Ref,Date,Account,Vendor,Memo,Debit,Credit,Dr/Cr\nA,2025-01-01,,,,5,,Cr\nB,2025-01-01,,,,,5,"
+  expect describe(read_ledger(text, :month_first))
+    == ["A|2025-01-01||||5.00", "B|2025-01-01||||-5.00"]
+}
