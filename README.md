@@ -14,7 +14,6 @@ It's written in Stet, whose pages are experimental and have been tried mostly in
 In the first five, the buyer can overpay.
 
 1. **Should a credit's own reference hide the cost that's inside it?** A credit numbered REV-AP-1, with the memo "Rev-AP-1", names only itself, since the longer reference wins. Unless it's also similar, the claim on AP-1 is labelled "Nothing found" and can be allowed in full. It could name AP-1 too, at the risk that CR-AP-1 is taken for a refund when it isn't one.
-2. **Should a Dr/Cr column be read?** It's ignored, so beside unsigned amounts every credit is taken for a cost, with no warning. Such a file could be read, or refused. A negative figure in a credit column is always a credit, though some books mean the opposite by it.
 3. **Should a cost that's been moved between accounts count once?** If the seller cites both the invoice and the journal that moved it, the limit has both. The journal's credit lowers the limit only if it's cited, or names one of them. Otherwise it lowers the suggestion, if it's similar.
 4. **Should a year with hardly any entries count as a year?** One stray row dated January 2023, in a ledger of 2024 and 2025, halves the usual cost. The analyst could be asked which months the ledger covers.
 5. **Is "write off" the same kind of cost as "write-off"?** As two words it isn't, so that's missed unless something else matches.
@@ -28,6 +27,7 @@ In the first five, the buyer can overpay.
 It opens on an invented deal. For your own, press **Load a deal**, and give it the reported profit, the multiple and two CSV files. There are examples of both in site/src/sample.
 
 - **The ledger** has the columns reference, date, account, vendor, memo and amount (or debit and credit). Costs are positive, and each row needs a reference of its own. If any row can't be read, the file is refused and the line is named. That includes a row with neither a debit nor a credit, and one with a spare comma that other rows lack. A row with nothing but amounts and a label that begins with "Total" is skipped.
+- **A column of marks** is read beside a single amount column, if it's headed Dr/Cr, Cr/Dr, D/C or Debit/Credit. Dr, D or Debit is a cost, and Cr, C or Credit is a credit, whatever its sign. Capitals don't matter. Any other mark, a blank or a negative Dr has the file refused, with its line. A column with any other heading is ignored.
 - **The claims** have the columns claim, amount, entries and reason, where entries are references such as `AP-1; AP-2`. Claims can also be added by hand.
 
 **Claims** shows each one with its similar costs, reversals and overlapping claims. Allow all, part or none. **Bridge** charts the steps from reported to defensible profit, **Memo** prints them with their evidence or downloads them as CSV, and **Ledger** searches everything. Press `?` for the keys. The browser keeps one deal at a time, and **More** saves it to a file. Its tabs share that deal, so if one replaces the deal or its ledger, a form for the terms or a claim closes in the others.

@@ -19,6 +19,7 @@ const date_column = Column {
 const cost_column = Column { names: ["amount", "debit", "net"], is_required: true }
 const debit_column = Column { names: ["debit"] }
 const credit_column = Column { names: ["credit"] }
+const side_column = Column { names: ["dr/cr", "cr/dr", "d/c", "debit/credit"] }
 
 const account_column = Column {
   names: ["account", "account name", "gl account", "category"],
@@ -94,10 +95,15 @@ fn read_entry(sheet: Sheet, row: Row, order: DateOrder, mark: DecimalMark) -> En
   }
 }
 
-// A ledger has either one column of signed amounts, or debits and credits.
+// A ledger has either one column of amounts, which are signed or marked, or debits and credits.
 fn read_cost(sheet: Sheet, row: Row, mark: DecimalMark) -> Amount {
   if not sheet.has(debit_column) or not sheet.has(credit_column) {
-    return amount_in(sheet.cell(row, cost_column), mark)
+    amount = amount_in(sheet.cell(row, cost_column), mark)
+    return if sheet.has(side_column) {
+      on_side(amount, sheet.cell(row, side_column))
+    } else {
+      amount
+    }
   }
 
   (debit, credit) = (sheet.cell(row, debit_column), sheet.cell(row, credit_column))
@@ -107,6 +113,16 @@ fn read_cost(sheet: Sheet, row: Row, mark: DecimalMark) -> Amount {
 
   Amount.of(amount_or_zero(debit, mark) - amount_or_zero(credit, mark).abs())
     else fail BadRow { reason: "has an amount that's too large" }
+}
+
+// A negative debit could be a cost or a credit, depending on who kept the books.
+fn on_side(amount: Amount, side: Str) -> Amount {
+  match side.lower_ascii() {
+    "cr" | "c" | "credit" => -amount.abs()
+    "dr" | "d" | "debit" if amount >= 0 => amount
+    "dr" | "d" | "debit" => fail BadRow { reason: "has a negative amount that's marked as a debit" }
+    else => fail BadRow { reason: "has “{side}” where Dr or Cr should be" }
+  }
 }
 
 fn amount_or_zero(cell: Str, mark: DecimalMark) -> Amount {
