@@ -32,6 +32,12 @@ test "a journal that reverses the whole cost leaves nothing to allow" {
   expect tab.texts(css(".choices button:not([disabled])")) == ["Allow none"]
 }
 
+test "a credit's own reference doesn't hide the cost that it reverses" {
+  tab = open_fire(["REV-AP-7,2025-08-01,Other costs,,Rev-AP-7,-200000"])
+  expect limit_and_suggestion(tab) == ["$0", "$0"]
+  expect column(tab, "#reversals", 4) == ["−$200,000"]
+}
+
 test "a stranger's credit that names a bare number lowers only the suggestion" {
   payout = "CR-1,2025-08-01,Insurance recoveries,Granite Mutual,Payout for 1042,-150000"
   tab = open_fire([payout], cost: "1042")
