@@ -56,3 +56,22 @@ test "a memo names each cost that's in it once, in its order" (parts: List<(Ment
 test "of two references that differ only in their capitals, the one that's spelled is named" {
   expect references_in("ж-1") == ["ж-1"] and references_in("Ж-1") == ["Ж-1"]
 }
+
+// A credit's reference, and the cost's that's inside it.
+table Wrapper | text: Str      | holds: Str {
+  before      | "REV-AP-7"     | "AP-7"
+  after       | "AP-7/CR"      | "AP-7"
+  around      | "CN AP-8 (2)"  | "AP-8"
+  longer      | "AP-7/B-REV"   | "AP-7/B"
+  cyrillic    | "ВОЗВРАТ СЧ-9" | "СЧ-9"
+}
+
+test "a longer reference hides a cost in every memo but its own" (parts: List<(Wrapper, Gap)>) {
+  memo = unicode.lower(parts.map(((wrapper, gap)) => "{wrapper.text}{gap.text}").join(""))
+  costs = ["AP-7", "AP-7/B", "AP-8", "СЧ-9"].map(it => entry(it, "2025-01-01", 100))
+  books = books_of(costs + Wrapper.all.map(it => entry(it.text, "2025-02-01", -1, memo: memo)))
+  for own in Wrapper.all {
+    expected: List<Text> = if parts.any(part => part.0 == own) { [own.holds] } else { [] }
+    expect books.credits.by_reference[own.text].named.map(cost => cost.reference) == expected
+  }
+}
