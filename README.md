@@ -13,7 +13,6 @@ It's written in Stet, whose pages are experimental and have been tried mostly in
 
 In the first five, the buyer can overpay.
 
-1. **Should a credit's own reference hide the cost that's inside it?** A credit numbered REV-AP-1, with the memo "Rev-AP-1", names only itself, since the longer reference wins. Unless it's also similar, the claim on AP-1 is labelled "Nothing found" and can be allowed in full. It could name AP-1 too, at the risk that CR-AP-1 is taken for a refund when it isn't one.
 3. **Should a cost that's been moved between accounts count once?** If the seller cites both the invoice and the journal that moved it, the limit has both. The journal's credit lowers the limit only if it's cited, or names one of them. Otherwise it lowers the suggestion, if it's similar.
 4. **Should a year with hardly any entries count as a year?** One stray row dated January 2023, in a ledger of 2024 and 2025, halves the usual cost. The analyst could be asked which months the ledger covers.
 5. **Is "write off" the same kind of cost as "write-off"?** As two words it isn't, so that's missed unless something else matches.
@@ -70,7 +69,7 @@ A credit whose memo names a cited cost is always listed as that claim's **revers
 - Any other reference, such as 1042, can be in a memo by chance. Within the priced year, it lowers the limit only if the credit also has the cost's vendor or account, compared as they are for similar costs.
 - Otherwise it lowers only the suggestion, and can be set aside.
 
-A memo **names** a cost if it has the whole reference, in capitals or not, and whatever punctuation is around it. So `Rev-AP-7` names AP-7, but `AP-70` and `AP-7-1` don't. If a longer reference in the ledger fits, such as AP-7/B, only that one is named.
+A memo **names** a cost if it has the whole reference, in capitals or not, and whatever punctuation is around it. So `Rev-AP-7` names AP-7, but `AP-70` and `AP-7-1` don't. If a longer reference in the ledger fits, such as AP-7/B, only that one is named. The credit's own reference never hides a shorter one, so REV-AP-7 with the memo `Rev-AP-7` names AP-7. So does a credit numbered CR-AP-7 that only quotes its own number, even if it's no refund of AP-7.
 
 Credits come off costs in the ledger's order, and each is used up on its costs in the order that it names them. What's left of it then lowers the suggestion of a claim that cites one of them, and only that part can be set aside. A credit of the priced year that the seller cites comes off that claim's limit in full, whatever it names, but what has already come off the claim's own costs doesn't come off again. The claim's screen says how much of each credit went where.
 

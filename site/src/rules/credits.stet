@@ -94,7 +94,7 @@ pub fn Credits.new(ledger: Ledger, year_end: YearMonth) -> Credits {
     invariant is_within_costs(refunded, ledger, year_end)
 
     prove not by_reference.has(entry.reference)
-    named = mentions.costs_in(entry.memo, ledger, index)
+    named = mentions.costs_in(entry, ledger, index)
     by_reference[entry.reference] = use_up(
       entry,
       named,

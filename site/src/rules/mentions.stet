@@ -29,18 +29,19 @@ fn Index.look_up(self, text: Str, ledger: Ledger) -> Entry? {
 }
 
 pub spec fn named_by(credit: Entry, ledger: Ledger) -> [Entry] {
-  costs_in(credit.memo, ledger, Index(ledger))
+  costs_in(credit, ledger, Index(ledger))
 }
 
-// The costs that a memo names, in its order.
+// The costs that a credit's memo names, in its order.
 // A reference can have spaces and punctuation of its own, so the memo isn't split at those. Where
-// several fit, as AP-7 and AP-7/B do, the longest is the one that's meant.
-pub fn costs_in(memo: Str, ledger: Ledger, index: Index) -> List<Entry> {
+// several fit, as AP-7 and AP-7/B do, the longest is the one that's meant, unless it's the credit's
+// own. A reversal is often numbered after its cost, as in REV-AP-7.
+pub fn costs_in(credit: Entry, ledger: Ledger, index: Index) -> List<Entry> {
   claim every cost in result {
     ledger.entries.get(cost.reference) == cost and cost.amount > 0
   }
 
-  text = memo.upper_ascii()
+  text = credit.memo.upper_ascii()
   edges = word_edges(text)
   var costs = List<Entry>(), read_to = 0
   for at, start in edges {
@@ -49,7 +50,8 @@ pub fn costs_in(memo: Str, ledger: Ledger, index: Index) -> List<Entry> {
     var found: Entry? = none
     for end in edges[at + 1..] {
       if end - start > index.longest { break }
-      if index.look_up(text[start..end], ledger) is some(entry) {
+      if index.look_up(text[start..end], ledger) is some(entry)
+          and entry.reference != credit.reference {
         found = entry
         read_to = end
       }

@@ -5,7 +5,8 @@ fn references_in(memo: Str) -> List<Text> {
     it => entry(it, "2025-01-01", 100)
   )
   ledger = books_of(costs + [entry("CR-7", "2025-02-01", -1)]).ledger
-  costs_in(memo, ledger, Index(ledger)).map(cost => cost.reference)
+  credit = entry("OWN", "2025-03-01", -1, memo: memo)
+  costs_in(credit, ledger, Index(ledger)).map(cost => cost.reference)
 }
 
 test references_in {
