@@ -1,5 +1,7 @@
 import test_tabs { css, open_tab }
-import ../helpers { column, load_deal, open_claim, styles }
+import ../helpers {
+  column, fire_ledger, limit_and_suggestion, load_deal, open_claim, open_deal, styles,
+}
 
 with test_tabs
 
@@ -107,4 +109,14 @@ test "the line for a usual year is inside the chart, even if no year reaches it"
   load_deal(tab, ledger, "Claim,Amount,Entries\nSuit,100,BIG")
   expect tab.is_visible("A usual year, $200")
   expect styles(tab, [".priced .usual", ".priced .bar.claimed"]) == ["bottom: 100%", "height: 50%"]
+}
+
+test "last year's “write off” is the same kind of cost as this year's write-off" {
+  ledger = fire_ledger([
+    "JE-4,2024-12-31,Cost of goods,,Write off of expired soup,80000",
+    "JE-5,2025-12-31,Exceptional,,Inventory write-off,90000",
+  ])
+  tab = open_deal(ledger, ["Inventory write-off,90000,JE-5"])
+  expect limit_and_suggestion(tab) == ["$90,000", "$10,000"]
+  expect tab.texts(css("#recurrences .reason")) == ["Same kind of cost"]
 }
