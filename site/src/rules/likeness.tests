@@ -69,3 +69,23 @@ test "any punctuation, symbol or space ends a word, as a plain space does" {
     expect is_same_name("{char}Acme{char}Ltd{char}", "Acme")
   }
 }
+
+// The zero-width space isn't a space to Unicode, and nor is the soft hyphen a sign.
+test "“write off” and “write down” are one word each, whatever spaces or signs are between" {
+  (second, word) = each(("off", "writeoff"), ("OFFS", "writeoff"), ("Down", "writedown"))
+  for code in 0..0x3100 {
+    char = Char.of(code) else continue
+    is_invisible = char is '\u{ad}' | '\u{200b}'
+    if not (unicode.is_punctuation_or_symbol(char) or char.is_space() or is_invisible) { continue }
+    for gap in ["{char}", " {char} ", "-{char}{char}"] {
+      expect telling_words("Soup (Write{gap}{second}), expired") == ["soup", word, "expired"]
+    }
+  }
+}
+
+test telling_words {
+  "Write office manual"     => ["write", "office", "manual"]
+  "Write it down"           => ["write", "down"]
+  "Underwrite down payment" => ["underwrite", "down"]
+  "Write-back"              => ["writeback"]
+}
