@@ -216,7 +216,7 @@ const common_words = word_set(
 // The words that say what a cost was for, each once and without a plural's s.
 fn telling_words(text: Str) -> List<Text> {
   var found = Set<Text>()
-  for word in split_words(text.lower_ascii().replace("write-", "write")) {
+  for word in join_write_offs(split_words(text.lower_ascii().replace("write-", "write"))) {
     stem = if word.size > 3 { word.trim_suffix("s") } else { word[..] }
     if stem.size < 3 or stem.bytes.any(byte => byte.is_digit()) { continue }
     if not common_words.has(stem) { found.add(stem) }
@@ -225,19 +225,34 @@ fn telling_words(text: Str) -> List<Text> {
   found.into_list()
 }
 
+// Makes one word of "write off" or "write down", as a hyphen does of any word after "write".
+fn join_write_offs(take words: List<Text>) -> List<Text> {
+  var joined = List<Text>()
+  for word in take words {
+    if word is "off" | "offs" | "down" | "downs" and joined.last() == "write" {
+      joined[joined.size - 1].add(word)
+    } else {
+      joined.push(word)
+    }
+  }
+
+  joined
+}
+
 fn split_words(text: Str) -> List<Text> {
   separators = ascii_set_where(c => c is not 'a'..='z' | '0'..='9')
   plain = text_search.fold(without_signs(text))
   plain.split_in(separators).filter(word => not word.is_empty()).map(word => Text(word))
 }
 
+const zero_width_space: Char = '\u{200b}'
+
 // Turns the punctuation, symbols and spaces of any alphabet into plain spaces.
 fn without_signs(text: Str) -> Text {
   var plain = ""
   for char in text.chars {
-    plain.push_char(
-      if unicode.is_punctuation_or_symbol(char) or char.is_space() { ' ' } else { char }
-    )
+    is_space = char.is_space() or char == zero_width_space
+    plain.push_char(if is_space or unicode.is_punctuation_or_symbol(char) { ' ' } else { char })
   }
 
   plain
