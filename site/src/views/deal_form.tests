@@ -1,6 +1,7 @@
 import test_tabs { BrowserTab, css, open_tab, role, wait }
 import ../helpers {
-  choose_files, column, equation, limit_and_suggestion, load_deal, open_claim, open_deal,
+  choose_files, column, equation, fire_ledger, limit_and_suggestion, load_deal, open_claim,
+  open_deal,
 }
 
 with test_tabs
@@ -84,6 +85,14 @@ test "a ledger is refused for a negative debit, or a blank mark" {
   tab = open_tab("/")
   choose_files(tab, marked_ledger("Dr/Cr", payout), roof_claim)
   expect tab.texts(css(".problems p")) == [sentence]
+}
+
+test "the total of the claims isn't another claim" {
+  (last_row, count, sum) =
+    each(("Total add-backs,230000,", 2, "$230,000"), ("Total loss of van,18000,", 3, "$248,000"))
+  tab = open_deal(fire_ledger([]), ["Dock fire,200000,AP-7", "Boat,30000,", last_row])
+  expect tab.count(css(".queue li")) == count
+  expect tab.screen().contains("The seller claims {sum}, for a price")
 }
 
 test "the analyst is asked about dates that could go either way" {
