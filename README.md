@@ -17,7 +17,6 @@ In the first five, the buyer can overpay.
 4. **Should a year with hardly any entries count as a year?** One stray row dated January 2023, in a ledger of 2024 and 2025, halves the usual cost. The analyst could be asked which months the ledger covers.
 6. **Should a seller who has already netted a payout lose it again?** For a $200 cost with $150 back next year, a claim of $50 gets a suggestion of $0. The reversal could come off the unclaimed part first.
 7. **Should the memo and the CSV show more?** The memo's 25 largest can all be entries that were set aside, and leave out those that count. The CSV has no reversals, and above some 2,000 entries its cell of add-backs is longer than a spreadsheet holds.
-8. **Should the claims' file be read more loosely?** A last row such as "Total add-backs" becomes a claim, and doubles the seller's figure until it's removed. A cited сч-9 is reported missing if the ledger has СЧ-9.
 9. **Is it worth moving the review to storage that outlasts a crash?** Stet's guide says that a browser that's killed can lose the last minute of saves from where it's kept now. Existing reviews would have to be carried over.
 
 ## Using it
@@ -26,7 +25,7 @@ It opens on an invented deal. For your own, press **Load a deal**, and give it t
 
 - **The ledger** has the columns reference, date, account, vendor, memo and amount (or debit and credit). Costs are positive, and each row needs a reference of its own. If any row can't be read, the file is refused and the line is named. That includes a row with neither a debit nor a credit, and one with a spare comma that other rows lack. A row with nothing but amounts and a label that begins with "Total" is skipped.
 - **A column of marks** is read beside a single amount column, if it's headed Dr/Cr, Cr/Dr, D/C or Debit/Credit. Dr, D or Debit is a cost, and Cr, C or Credit is a credit, whatever its sign. Capitals don't matter. Any other mark, a blank or a negative Dr has the file refused, with its line. A column with any other heading is ignored.
-- **The claims** have the columns claim, amount, entries and reason, where entries are references such as `AP-1; AP-2`. Claims can also be added by hand.
+- **The claims** have the columns claim, amount, entries and reason, where entries are references such as `AP-1; AP-2`. A row that cites nothing is skipped if it's titled just Total or Totals, or if that's its first word and its amount is the sum of all the claims above it. Any other total, such as "Subtotal" or that of a second section, becomes a claim. Claims can also be added by hand.
 
 **Claims** shows each one with its similar costs, reversals and overlapping claims. Allow all, part or none. **Bridge** charts the steps from reported to defensible profit, **Memo** prints them with their evidence or downloads them as CSV, and **Ledger** searches everything. Press `?` for the keys. The browser keeps one deal at a time, and **More** saves it to a file. Its tabs share that deal, so if one replaces the deal or its ledger, a form for the terms or a claim closes in the others.
 

@@ -1,7 +1,7 @@
 // Reads the two files that a deal begins with: the ledger and the seller's claims.
 import unicode
 import ../rules/ledger { Entry, Ledger }
-import ../rules/money { Amount, Positive }
+import ../rules/money { Amount, Money, Positive }
 import ../rules/requests { Request, have_own_ids }
 import ./cells { DateOrder, DecimalMark, read_amount, read_date }
 import ./sheet { BadRow, Column, Row, Sheet, Unreadable }
@@ -160,7 +160,7 @@ pub fn read_requests(text: Str) -> List<Request> {
 
     title = sheet.cell(row, title_column)
     references = split_references(sheet.cell(row, cited_column))
-    if title.lower_ascii() is "total" | "totals" and references.is_empty() { return }
+    if references.is_empty() and is_total_of(requests, sheet, row, mark) { return }
     if title.is_empty() { fail BadRow { reason: "has no title for its claim" } }
     asked = Positive.of(amount_in(sheet.cell(row, asked_column), mark))
       else fail BadRow { reason: "claims an amount that isn't above zero" }
@@ -174,6 +174,21 @@ pub fn read_requests(text: Str) -> List<Request> {
   })
 
   requests
+}
+
+// A claim's title can begin like a total, as in "Total loss of van", so then its amount decides.
+fn is_total_of(above: [Request], sheet: Sheet, row: Row, mark: DecimalMark) -> Bool {
+  title = sheet.cell(row, title_column)
+  if title.lower_ascii() is "total" | "totals" { return true }
+  label = if title.is_empty() { row.cells.join(" ") } else { title }
+  first_word(label).lower_ascii() is "total" | "totals"
+    and read_amount(sheet.cell(row, asked_column), mark: mark) is some(amount)
+    and amount == above.sum(request => Money(request.asked))
+}
+
+fn first_word(text: Str) -> Str {
+  (_, rest) = unicode.split_prefix_where(text, char => not unicode.is_word_char(char))
+  unicode.split_prefix_where(rest, unicode.is_word_char).0
 }
 
 fn split_references(cell: Str) -> Set<Text> {
