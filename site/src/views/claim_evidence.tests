@@ -1,6 +1,7 @@
 import test_tabs { css, open_tab }
 import ../helpers {
-  column, fire_ledger, limit_and_suggestion, load_deal, open_claim, open_deal, styles,
+  column, fire_ledger, limit_and_suggestion, listed_in_memo, load_deal, open_claim, open_deal,
+  open_fire, styles,
 }
 
 with test_tabs
@@ -119,4 +120,34 @@ test "last year's “write off” is the same kind of cost as this year's write-
   tab = open_deal(ledger, ["Inventory write-off,90000,JE-5"])
   expect limit_and_suggestion(tab) == ["$90,000", "$10,000"]
   expect tab.texts(css("#recurrences .reason")) == ["Same kind of cost"]
+}
+
+// Two years of rent, and last year's repairs.
+fn two_full_years() -> List<Text> {
+  rent = List.filled_by(23, at => {
+    month = at + 1
+    "R-{month + 1},{2024 + month / 12}-{(month % 12 + 1).zero_pad(2)}-05,Rent,Landlord,Rent,1000"
+  })
+
+  rent + ["AP-3,2024-06-01,Repairs,Brandt Builders,Roof,160000"]
+}
+
+const thin_2023 = "2023 is thin: it has fewer than a tenth as many entries a month as 2025. Its months are left out of a usual year, but its similar costs count."
+
+test "one stray row doesn't halve the usual cost, and its year is named as thin" {
+  has_stray = each(false, true)
+  stray: List<Text> = if has_stray { ["X-1,2023-01-15,Travel,Cab Co,Taxi,40"] } else { [] }
+  tab = open_fire(two_full_years() + stray)
+  expect limit_and_suggestion(tab) == ["$200,000", "$40,000"]
+  expect tab.is_visible(thin_2023) == has_stray
+  tab.click("Memo")
+  expect tab.is_visible(thin_2023) == has_stray
+}
+
+test "a thin year's similar costs still count, and are still shown" {
+  tab = open_fire(two_full_years() + ["X-1,2023-01-15,Repairs,Brandt Builders,Gutters,10000"])
+  expect limit_and_suggestion(tab) == ["$200,000", "$30,000"]
+  expect column(tab, "#recurrences", 4) == ["$10,000", "$160,000"]
+  expect tab.is_visible("$170,000 in 12 months makes $170,000 in a usual year.")
+  expect listed_in_memo(tab).has("Jan 15, 2023 · X-1 · Gutters")
 }
