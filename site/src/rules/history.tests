@@ -39,3 +39,57 @@ test "a few other months aren't scaled up to a year" {
     == 5
   expect history_of([]).usual() == 0
 }
+
+type AnyYear = Int where 2023 <= it <= 2026
+type AnyMonth = Int where 1 <= it <= 12
+
+table Volume | count: Int {
+  one        | 1
+  two        | 2
+  ten        | 10
+  twenty     | 20
+  many       | 120
+}
+
+// Entries of one day, for $12 each.
+data Batch { year: AnyYear, month: AnyMonth, volume: Volume, is_similar: Bool }
+type Batches = List<Batch> where it.size <= 5
+
+test "a usual year has every other year's similar costs, and the months of those that aren't thin" (
+  others: Batches,
+) {
+  batches = others + [Batch { year: 2025, month: 5, volume: :twenty, is_similar: true }]
+  var entries = List<Entry>()
+  for at, batch in batches {
+    for number in 0..batch.volume.count {
+      reference = if at == others.size and number == 0 { "CLAIMED" } else { "E{at}-{number}" }
+      name = if batch.is_similar { "Acme" } else { "Landlord" }
+      date = "{batch.year}-{batch.month.zero_pad(2)}-01"
+      entries.push(entry(reference, date, 12, vendor: name, account: name))
+    }
+  }
+
+  (priced_entries, priced_months) = entries_and_months(2025, batches)
+  var months = 0
+  for year in [2023, 2024, 2026] {
+    (count, length) = entries_and_months(year, batches)
+    if count > 0 and 10 * count * priced_months >= priced_entries * length { months += length }
+  }
+
+  similar = batches.filter(it => it.year != 2025 and it.is_similar).sum(it => it.volume.count) * 12
+  found = history_of(entries)
+  expect (found.other_months, found.similar_total.units) == (months, similar * 100)
+  expect found.usual().units == (similar * 24 / max(months, 12) + 1) / 2 * 100
+}
+
+// A year's months are those from the ledger's first to its last.
+fn entries_and_months(year: Int, batches: [Batch]) -> (Int, Int) {
+  var months = 0
+  for month in 1..=12 {
+    has_begun = batches.any(it => (it.year, Int(it.month)) <= (year, month))
+    goes_on = batches.any(it => (it.year, Int(it.month)) >= (year, month))
+    if has_begun and goes_on { months += 1 }
+  }
+
+  (batches.filter(it => it.year == year).sum(it => it.volume.count), months)
+}
