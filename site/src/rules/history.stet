@@ -6,7 +6,7 @@ import ./money { Money }
 import ./years
 
 // A year that has entries. Only the ledger's first and last can have fewer than twelve months.
-pub data Period { year: Int, months: Int }
+pub data Period { year: Int, months: Int, entries: Int }
 
 // `reversed` is a positive sum.
 pub data Totals { claimed: Money = 0, similar: Money = 0, reversed: Money = 0 }
@@ -19,6 +19,8 @@ pub data History {
   years: List<Year>,
   // These leave out the priced year.
   other_years: Int,
+  thin_years: List<Int>,
+  // This also leaves out the thin years.
   other_months: Int,
   years_with_similar: Int,
   similar_total: Money,
@@ -29,12 +31,18 @@ pub fn periods(books: Books) -> List<Period> {
   first = dates.min() else return []
   last = dates.max() else return []
   end = books.year_end
-  found = Set.of(dates.map(date => years.year_of(date, end))).into_list().sorted()
-  found.map(year => {
+  by_year = dates.group_by(date => years.year_of(date, end))
+  by_year.keys().sorted().map(year => {
     from = if year == years.year_of(first, end) { years.month_of(first, end) } else { 0 }
     to = if year == years.year_of(last, end) { years.month_of(last, end) } else { 11 }
-    Period { year, months: to - from + 1 }
+    Period { year, months: to - from + 1, entries: by_year[year].size }
   })
+}
+
+// With fewer than a tenth as many entries a month as the priced year, it's likely to be a few stray
+// rows, and not that year's books.
+fn Period.is_thin(self, priced: Period?) -> Bool {
+  priced is some(it) and @entries * it.months * 10 < it.entries * @months
 }
 
 // `set_aside` has the references of the entries that the analyst has judged to be unrelated.
@@ -47,10 +55,14 @@ pub fn History.new(
   by_month = add_up_months(evidence, set_aside, books)
   all_years = periods.map(period => add_up_year(period, by_month))
   others = all_years.filter(year => year.period.year != books.year_end.year)
+  priced = periods.first_where(period => period.year == books.year_end.year)
   History {
     years: all_years,
     other_years: others.size,
-    other_months: others.sum(year => year.period.months),
+    thin_years: periods.filter(period => period.is_thin(priced)).map(period => period.year),
+    other_months: others
+      .filter(year => not year.period.is_thin(priced))
+      .sum(year => year.period.months),
     years_with_similar: others.count(year => year.totals.similar > 0),
     similar_total: others.sum(year => year.totals.similar),
   }

@@ -40,6 +40,16 @@ test "a few other months aren't scaled up to a year" {
   expect history_of([]).usual() == 0
 }
 
+test "a year with just a tenth of the priced year's entries isn't thin" {
+  (count, thin) = each((10, 0), (11, 1))
+  priced = List.filled_by(count, at => entry("E{at}", "2025-12-01", 5))
+  expect history_of(priced + [entry("OLD", "2024-01-01", 5)]).thin_years.size == thin
+}
+
+test "no year is thin if the priced year has no entries" {
+  expect history_of([entry("OLD", "2024-01-01", 5)]).thin_years.is_empty()
+}
+
 type AnyYear = Int where 2023 <= it <= 2026
 type AnyMonth = Int where 1 <= it <= 12
 
@@ -70,14 +80,20 @@ test "a usual year has every other year's similar costs, and the months of those
   }
 
   (priced_entries, priced_months) = entries_and_months(2025, batches)
-  var months = 0
+  var months = 0, thin = List<Int>()
   for year in [2023, 2024, 2026] {
     (count, length) = entries_and_months(year, batches)
-    if count > 0 and 10 * count * priced_months >= priced_entries * length { months += length }
+    if count == 0 { continue }
+    if 10 * count * priced_months >= priced_entries * length {
+      months += length
+    } else {
+      thin.push(year)
+    }
   }
 
   similar = batches.filter(it => it.year != 2025 and it.is_similar).sum(it => it.volume.count) * 12
   found = history_of(entries)
+  expect found.thin_years == thin
   expect (found.other_months, found.similar_total.units) == (months, similar * 100)
   expect found.usual().units == (similar * 24 / max(months, 12) + 1) / 2 * 100
 }

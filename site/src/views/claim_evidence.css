@@ -1,6 +1,7 @@
 .answer h3 { margin: 0.2rem 0 0.9rem; color: var(--success); font-size: 1.35rem; font-weight: 400; }
 .answer.untested h3 { color: inherit; }
 .answer.recurs h3 { color: var(--warning); }
+.thin { margin: 0.6rem 0 0; color: var(--muted-foreground); font-size: 0.85rem; }
 
 .lists { display: grid; grid-template-columns: minmax(0, 1fr); gap: 1rem; }
 .part { display: grid; grid-template-columns: minmax(0, 1fr); gap: 0.75rem; }

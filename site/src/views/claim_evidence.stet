@@ -18,6 +18,7 @@ pub view Answer(dossier: Dossier) {
     <p class="eyebrow">"Was it really one time?"</p>
     <h3>{findings.headline(dossier)}</h3>
     <YearChart history={dossier.history}/>
+    for sentence in findings.thin_years(dossier) { <p class="thin">{sentence}</p> }
   </section>
 }
 

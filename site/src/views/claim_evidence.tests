@@ -151,3 +151,11 @@ test "a thin year's similar costs still count, and are still shown" {
   expect tab.is_visible("$170,000 in 12 months makes $170,000 in a usual year.")
   expect listed_in_memo(tab).has("Jan 15, 2023 · X-1 · Gutters")
 }
+
+test "if every other year is thin, each is named, and their similar costs are one usual year" {
+  rent = List.filled_by(20, at => "RENT-{at},2025-12-05,Rent,Landlord,Rent,1000")
+  tab = open_fire(rent + ["X-1,2023-01-15,Repairs,Brandt Builders,Gutters,10000"])
+  expect tab.texts(css(".thin")) == [thin_2023, thin_2023.replace("2023", "2024")]
+  expect tab.is_visible("Every other year is thin, so all $10,000 is taken as a usual year.")
+  expect limit_and_suggestion(tab) == ["$200,000", "$190,000"]
+}

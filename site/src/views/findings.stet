@@ -44,7 +44,17 @@ pub fn missing(dossier: Dossier) -> Text? {
 
 pub fn usual_year(dossier: Dossier) -> Text {
   history = dossier.history
+  if history.other_months == 0 {
+    return "Every other year is thin, so all {show.money(history.usual())} is taken as a usual year."
+  }
+
   "{show.money(history.similar_total)} in {history.other_months.with_noun("month", "months")} makes {show.money(history.usual())} in a usual year."
+}
+
+pub fn thin_years(dossier: Dossier) -> List<Text> {
+  dossier.history.thin_years.map(
+    year => "{show.year(year)} is thin: it has fewer than a tenth as many entries a month as {show.priced_year()}. Its months are left out of a usual year, but its similar costs count."
+  )
 }
 
 pub fn added_back(dossier: Dossier) -> Text {

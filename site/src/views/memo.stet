@@ -63,6 +63,7 @@ view Finding(dossier: Dossier) {
         <YearChart history={dossier.history}/>
       </div>
     </div>
+    for sentence in findings.thin_years(dossier) { <p>{sentence}</p> }
     if findings.missing(dossier) is some(sentence) { <p>{sentence}</p> }
     for overlap in dossier.overlaps {
       <p>"“{overlap.title}” also cites {overlap.shared.join(", ")}."</p>
