@@ -25,6 +25,26 @@ test "a payout in the next year lowers only the suggestion" {
   expect listed_in_memo(tab) == ["Feb 1, 2026 · CR-1 · Payout for AP-7 (set aside)", "−$150,000"]
 }
 
+const late_payout = "CR-1,2026-02-01,Insurance recoveries,Granite Mutual,Payout for AP-7,-150000"
+
+test "a seller who has netted next year's payout doesn't lose it again" {
+  (asked, limit) = each((50_000, "$50,000"), (80_000, "$80,000"))
+  tab = open_fire([late_payout], asked: asked)
+  expect limit_and_suggestion(tab) == [limit, "$50,000"]
+  expect column(tab, "#reversals", 4) == ["−$150,000"]
+}
+
+test "the part of a cost that a payout has used up doesn't also bear a usual year" {
+  rows: List<Text> = [
+    late_payout,
+    "AP-3,2024-06-01,Repairs,Brandt Builders,Roof,24000",
+    "R-2,2026-12-05,Rent,Landlord,Rent,1000",
+  ]
+  tab = open_fire(rows, asked: 50_000)
+  expect tab.is_visible("A usual year, $12,000")
+  expect limit_and_suggestion(tab) == ["$50,000", "$38,000"]
+}
+
 test "a journal that reverses the whole cost leaves nothing to allow" {
   tab = open_fire(["JE-1,2025-08-01,Other costs,,Reverse AP-7,-200000"])
   expect limit_and_suggestion(tab) == ["$0", "$0"]
