@@ -33,13 +33,19 @@ pub fn advise(
   claim result.supported == result.ceiling - result.reversed - result.recurring
   claim 0 <= result.supported <= result.ceiling <= request.asked
 
-  // Following the advice never takes a usual year's cost out of the profit.
+  // Following the advice never takes a usual year's cost out of the profit, or adds back money
+  // that came back.
   spec unclaimed = evidence.neighbors
     .filter(it => not set_aside.has(it.entry.reference))
     .sum(it => books.booked(it.entry.reference))
-  claim result.supported == 0
-    or unclaimed + allowance.worth(request, books, others) - result.reversed - result.supported
-      >= usual
+  spec returned = evidence.reversals
+    .filter(it => not set_aside.has(it.found.entry.reference))
+    .sum(it => it.split.advisory)
+  spec left = allowance.worth(request, books, others) - max(returned, 0) - result.supported
+  claim result.supported == 0 or (left >= 0 and unclaimed + left >= usual)
+
+  // The seller loses no more than that takes.
+  claim result.supported == result.ceiling or left <= 0 or unclaimed + left <= usual
 
   in_books = allowance.ceiling(request, books, [])
   ceiling = allowance.ceiling(request, books, others)

@@ -106,6 +106,7 @@ data Credit {
 }
 
 type Credits = List<Credit> where it.size <= 4
+type Asked = Int where 1 <= it <= 40
 
 // Returns the limit and the suggestion. Each dollar of each credit goes to just one place.
 fn follow_dollars(cited: [Cost], credits: [Credit]) -> (Int, Int) {
@@ -136,6 +137,7 @@ fn dollars(count: Int) -> Money { Money.units(count * 100) }
 test "no dollar of a credit is lost, or comes off a claim twice" (
   costs: Set<Cost>,
   credits: Credits,
+  asked: Asked,
 ) {
   var entries = Cost.all.map(cost => entry(cost.reference, "2025-03-01", dollars(cost.dollars)))
   var cited = costs.keys().map(cost => Text(cost.reference)), set_aside = List<Text>()
@@ -154,9 +156,12 @@ test "no dollar of a credit is lost, or comes off a claim twice" (
     if credit.is_set_aside { set_aside.push("CR-{at}") }
   }
 
-  advice = dossier_of(request(1, 999, cited), entries, set_aside: set_aside).advice
   (limit, suggestion) = follow_dollars(costs.keys(), credits)
-  expect (advice.ceiling, advice.supported) == (dollars(limit), dollars(suggestion))
+  for most in [Int(asked), 999] {
+    advice = dossier_of(request(1, dollars(most), cited), entries, set_aside: set_aside).advice
+    expect advice.ceiling == dollars(min(limit, most))
+    expect advice.supported == dollars(min(suggestion, most))
+  }
 }
 
 type Citations = List<Set<Cost>> where it.size <= 4
