@@ -14,7 +14,6 @@ It's written in Stet, whose pages are experimental and have been tried mostly in
 In the first five, the buyer can overpay.
 
 3. **Should a cost that's been moved between accounts count once?** If the seller cites both the invoice and the journal that moved it, the limit has both. The journal's credit lowers the limit only if it's cited, or names one of them. Otherwise it lowers the suggestion, if it's similar.
-6. **Should a seller who has already netted a payout lose it again?** For a $200 cost with $150 back next year, a claim of $50 gets a suggestion of $0. The reversal could come off the unclaimed part first.
 7. **Should the memo and the CSV show more?** The memo's 25 largest can all be entries that were set aside, and leave out those that count. The CSV has no reversals, and above some 2,000 entries its cell of add-backs is longer than a spreadsheet holds.
 9. **Is it worth moving the review to storage that outlasts a crash?** Stet's guide says that a browser that's killed can lose the last minute of saves from where it's kept now. Existing reviews would have to be carried over.
 
@@ -77,7 +76,7 @@ A credit that's only similar, from the first cited cost's date on, is a reversal
 - An expense belongs to the first claim that's allowed from it, even if only part of it was used. A partial amount comes from a claim's unshared entries first, so far as the credits that it cites haven't used them up. A decision that's above its limit, for whatever reason, counts for nothing and is marked "Decide again". One decision can do that to another in just one way: by taking a shared expense that was bearing a credit which the other claim cites.
 - A decision that's marked "Decide again" counts again by itself once it fits. It doesn't fit if it would undo a decision that's been made since, by taking its expense or putting it over its limit. So it can stay marked while it's within its own limit, as it also can where several saved decisions each put another over. Deciding it again always counts.
 - A cost is **similar** if it has the same vendor; the same account, with a telling word in common or an amount within a factor of two; two telling words in common; or a word for the same kind of cost, such as "lawsuit" and "litigation". The words are English. "Write off" and "write down" match as "write-off" and "write-down" do, whatever spaces or signs come between the two words, though "write it off" doesn't. This can miss things and can catch too much, so each match says why, and can be set aside.
-- **The evidence supports** the most that can be allowed, less the reversals that lower only the suggestion, and less a usual year's similar costs so far as the profit doesn't already bear them. A usual year is the other years' average for twelve months. The profit bears the similar costs that no claim cites, and what this claim cites beyond its amount, unless another claim holds that. It's advice, and the page says when a decision goes beyond it.
+- **The evidence supports** the most that can be allowed, less the reversals that lower only the suggestion, and less a usual year's similar costs so far as the profit doesn't already bear them. A claim's **excess** is what it cites beyond its amount, unless another claim holds that. Those reversals come off the excess first, so a seller who has netted a payout doesn't lose it again. A usual year is the other years' average for twelve months. The profit bears the similar costs that no claim cites, and what's left of the excess. It's advice, and the page says when a decision goes beyond it.
 - A year is **thin** if it has fewer than a tenth as many entries a month as the priced year. Every year that has an entry counts twelve months, except that the ledger's first begins, and its last ends, with the month of its first or last entry. A thin year's months don't go into a usual year's average, but its similar costs do, and are still shown. The claim's screen and the memo name each thin year.
 
 ## The code

@@ -14,6 +14,8 @@ pub data Advice {
   // The part that's been added back under other claims.
   taken: Money,
   ceiling: Money,
+  // The reversals that came off what the claim cites beyond its amount, and so cost it nothing.
+  absorbed: Money,
   reversed: Money,
   recurring: Money,
   supported: Money,
@@ -38,9 +40,12 @@ pub fn advise(
   spec unclaimed = evidence.neighbors
     .filter(it => not set_aside.has(it.entry.reference))
     .sum(it => books.booked(it.entry.reference))
-  spec returned = evidence.reversals
-    .filter(it => not set_aside.has(it.found.entry.reference))
-    .sum(it => it.split.advisory)
+  spec returned = evidence.reversals.sum(it => if set_aside.has(it.found.entry.reference) {
+    0
+  } else {
+    it.split.advisory
+  })
+
   spec left = allowance.worth(request, books, others) - max(returned, 0) - result.supported
   claim result.supported == 0 or (left >= 0 and unclaimed + left >= usual)
 
@@ -50,29 +55,23 @@ pub fn advise(
   in_books = allowance.ceiling(request, books, [])
   ceiling = allowance.ceiling(request, books, others)
   came_back = evidence.reversals.sum(it => it.split.advisory - it.part_set_aside(set_aside))
-  reversed = came_back.clamp(0, ceiling)
-  unexplained = usual - left_in_profit(request, evidence, set_aside, books, others)
+  prove came_back == returned
+  excess = max(allowance.unheld(request, books, others) - request.asked, 0)
+  absorbed = came_back.clamp(0, excess)
+  reversed = (came_back - absorbed).clamp(0, ceiling)
+
+  // The reported profit already bears the usual cost as far as these go, since nobody asks to add
+  // them back.
+  uncited = sum_counted(evidence.neighbors, set_aside, cost => books.booked(cost.reference))
+  unexplained = usual - uncited - (excess - absorbed)
   recurring = unexplained.clamp(0, ceiling - reversed)
   Advice {
     unbooked: request.asked - in_books,
     taken: in_books - ceiling,
     ceiling,
+    absorbed,
     reversed,
     recurring,
     supported: ceiling - reversed - recurring,
   }
-}
-
-// The priced year's similar costs that nobody asks to add back. As far as they go, the reported
-// profit already bears the usual cost.
-fn left_in_profit(
-  request: Request,
-  evidence: Evidence,
-  set_aside: Set<Text>,
-  books: Books,
-  others: [Outcome],
-) -> Money {
-  unclaimed = sum_counted(evidence.neighbors, set_aside, cost => books.booked(cost.reference))
-  beyond_asked = max(allowance.unheld(request, books, others) - request.asked, 0)
-  unclaimed + beyond_asked
 }

@@ -22,6 +22,7 @@ test "each deduction is made once" {
     unbooked: 330,
     taken: 200,
     ceiling: 970,
+    absorbed: 0,
     reversed: 4,
     recurring: 100,
     supported: 866,
@@ -45,4 +46,15 @@ test "a cited cost that another claim has added back doesn't bear the usual cost
 
 test "a claim below the usual cost has no support" {
   expect advice_for(request(1, 50, ["A"]), [entry("A", "2025-02-01", 50)], 100).supported == 0
+}
+
+test "a cited cost that another claim has added back doesn't bear a reversal" {
+  entries = [
+    entry("A", "2025-02-01", 100),
+    entry("SHARED", "2025-03-01", 100),
+    entry("NEXT-YEAR", "2026-04-01", -30, memo: "Refund on A"),
+  ]
+  mine = request(1, 100, ["A", "SHARED"])
+  expect advice_for(mine, entries, 0).supported == 100
+  expect advice_for(mine, entries, 0, other: ["SHARED"]).supported == 70
 }

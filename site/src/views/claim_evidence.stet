@@ -82,6 +82,7 @@ view Reversals(dossier: Dossier) {
 
   <Part title="Reversals" hint="These credits may have undone the cost." id="reversals">
     <EntryTable label="Reversals" matches={@matches} dossier={dossier} locked={@locked}/>
+    if findings.absorbed(dossier) is some(sentence) { <p>{sentence}</p> }
   </Part>
 }
 

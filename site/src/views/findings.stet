@@ -57,6 +57,12 @@ pub fn thin_years(dossier: Dossier) -> List<Text> {
   )
 }
 
+pub fn absorbed(dossier: Dossier) -> Text? {
+  amount = dossier.advice.absorbed
+  if amount == 0 { return none }
+  "{show.money(amount)} of what came back is covered by what the seller cites but doesn't claim."
+}
+
 pub fn added_back(dossier: Dossier) -> Text {
   parts =
     dossier.step.outcome.add_backs.map((reference, amount) => "{reference} ({show.money(amount)})")

@@ -64,6 +64,7 @@ view Finding(dossier: Dossier) {
       </div>
     </div>
     for sentence in findings.thin_years(dossier) { <p>{sentence}</p> }
+    if findings.absorbed(dossier) is some(sentence) { <p>{sentence}</p> }
     if findings.missing(dossier) is some(sentence) { <p>{sentence}</p> }
     for overlap in dossier.overlaps {
       <p>"“{overlap.title}” also cites {overlap.shared.join(", ")}."</p>

@@ -28,10 +28,15 @@ test "a payout in the next year lowers only the suggestion" {
 const late_payout = "CR-1,2026-02-01,Insurance recoveries,Granite Mutual,Payout for AP-7,-150000"
 
 test "a seller who has netted next year's payout doesn't lose it again" {
-  (asked, limit) = each((50_000, "$50,000"), (80_000, "$80,000"))
+  (asked, limit, covered) = each((50_000, "$50,000", "$150,000"), (80_000, "$80,000", "$120,000"))
   tab = open_fire([late_payout], asked: asked)
   expect limit_and_suggestion(tab) == [limit, "$50,000"]
   expect column(tab, "#reversals", 4) == ["−$150,000"]
+
+  sentence = "{covered} of what came back is covered by what the seller cites but doesn't claim."
+  expect tab.is_visible(sentence)
+  tab.click("Memo")
+  expect tab.is_visible(sentence)
 }
 
 test "the part of a cost that a payout has used up doesn't also bear a usual year" {
