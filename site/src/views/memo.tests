@@ -1,5 +1,5 @@
-import test_tabs { css, open_tab }
-import ../helpers { follow_all_evidence, open_claim }
+import test_tabs { BrowserTab, css, open_tab }
+import ../helpers { follow_all_evidence, listed_in_memo, open_claim, open_fire, plant_saved }
 
 with test_tabs
 
@@ -37,4 +37,32 @@ test "the schedule has the same steps as the bridge, and runs no formulas" {
     == "Sales team severance,102000.00,663000.00,165000.00,Part allowed,JE-2504 102000.00,PR-2306 2023-06-30 63000.00,"
   expect lines[9].contains("'=1+1")
   expect lines[10] == "Defensible profit,3431100.00,22302150.00,,,,,"
+}
+
+fn set_aside(tab: BrowserTab, references: [Text]) {
+  plant_saved(tab, "set_aside", "[[1,[{references.map(it => "\"{it}\"").join(",")}]]]")
+}
+
+fn references_in_memo(tab: BrowserTab) -> List<Text> {
+  listed_in_memo(tab).filter_map(line => Text(try line.split_text(" · ").get(1)))
+}
+
+// The cell of similar costs, for the first claim.
+fn listed_in_schedule(tab: BrowserTab) -> List<Text> {
+  tab.click("Download the schedule")
+  text = tab.downloads()[0].text()
+  text.lines()[2].split_text(",")[6].split_text("; ").map(part => Text(part))
+}
+
+test "the one entry that counts is listed before the larger ones that were set aside" {
+  large = List.filled_by(25, at => "AP-{101 + at}")
+  tab = open_fire(
+    ["AP-3,2024-06-01,Repairs,Brandt Builders,Roof,5000"]
+      + large.map(it => "{it},2024-07-01,Repairs,Brandt Builders,Roof,10000")
+  )
+  set_aside(tab, large)
+  expect references_in_memo(tab) == ["AP-3"] + large[..24]
+  expect tab.is_visible("And 1 more entry.")
+  expect listed_in_schedule(tab)[..2]
+    == ["AP-3 2024-06-01 5000.00", "AP-101 2024-07-01 10000.00 (set aside)"]
 }
