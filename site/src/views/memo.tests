@@ -66,3 +66,27 @@ test "the one entry that counts is listed before the larger ones that were set a
   expect listed_in_schedule(tab)[..2]
     == ["AP-3 2024-06-01 5000.00", "AP-101 2024-07-01 10000.00 (set aside)"]
 }
+
+// The higher an entry's number, the larger it is. Those that are set aside are larger than any that
+// count, and earlier.
+test "in every shortened list, the largest that count come first, and then the largest set aside" {
+  set_time_limit(120s)
+  (counted, aside) = each((0, 26), (3, 200), (26, 2), (201, 1))
+  (year, sign) = each((2024, 1), (2026, -1))
+  references = List.filled_by(counted + aside, at => "E-{at}")
+  rows = List.filled_by(references.size, at => {
+    month = if at < counted { "07" } else { "06" }
+    "{references[at]},{year}-{month}-01,Repairs,Brandt Builders,Roof,{sign * (at + 1)}"
+  })
+
+  tab = open_fire(rows)
+  set_aside(tab, references[counted..])
+  in_order = references[..counted].reversed() + references[counted..].reversed()
+  expect references_in_memo(tab) == in_order[..25]
+  expect tab.is_visible("And {(in_order.size - 25).with_noun("more entry", "more entries")}.")
+  if sign > 0 and in_order.size > 200 {
+    listed = listed_in_schedule(tab)
+    expect listed[..200].map(part => Text(part.cut(' ').0)) == in_order[..200]
+    expect listed[200..] == ["{in_order.size - 200} more"]
+  }
+}
