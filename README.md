@@ -14,7 +14,6 @@ It's written in Stet, whose pages are experimental and have been tried mostly in
 In the first five, the buyer can overpay.
 
 3. **Should a cost that's been moved between accounts count once?** If the seller cites both the invoice and the journal that moved it, the limit has both. The journal's credit lowers the limit only if it's cited, or names one of them. Otherwise it lowers the suggestion, if it's similar.
-7. **Should the memo and the CSV show more?** The memo's 25 largest can all be entries that were set aside, and leave out those that count. The CSV has no reversals, and above some 2,000 entries its cell of add-backs is longer than a spreadsheet holds.
 9. **Is it worth moving the review to storage that outlasts a crash?** Stet's guide says that a browser that's killed can lose the last minute of saves from where it's kept now. Existing reviews would have to be carried over.
 
 ## Using it
@@ -41,7 +40,7 @@ The proofs start from a ledger and claims that have been read, and end at the fi
 
 **A fair decision stands, and leaves the others alone.** It's proved that any amount from zero to the limit counts exactly, and that any other amount changes nothing. Every other decision that counted still does, unless its claim cites a credit, and the new decision takes a shared expense and so puts it over its limit. Reopening a claim undoes no other decision. These proofs take each claim to have an id of its own. That's proved of whatever is read from a claims' file, a saved review or the browser's storage, and adding, editing and removing a claim are proved to keep it true.
 
-**A claim with similar costs in other years is always shown with them.** It's proved that the search finds every cost in another year that's cited or is similar by the rule below, and no other entry of the ledger. The proof takes as given how a name is folded, which words are telling, and which kind of cost each stands for. Those are only tested, but a vendor that isn't blank and is spelled just as a cited entry's is proved to be found in any case. The rest is only tested. The claim's own screen lists them all, even those that are set aside. The memo lists the 25 largest and the CSV the 200 largest, and each says how many more there are. The queue and the bridge label the claim, and lead to its screen.
+**A claim with similar costs in other years is always shown with them.** It's proved that the search finds every cost in another year that's cited or is similar by the rule below, and no other entry of the ledger. The proof takes as given how a name is folded, which words are telling, and which kind of cost each stands for. Those are only tested, but a vendor that isn't blank and is spelled just as a cited entry's is proved to be found in any case. The rest is only tested. The claim's own screen lists them all, even those that are set aside. The memo lists 25 and the CSV 200, and each says how many more there are. The queue and the bridge label the claim, and lead to its screen.
 
 **A credit that names a cited cost is always shown with that claim.** It's proved that any credit in the ledger whose memo is read as naming a cited cost is among the claim's reversals, whatever its date, vendor or account, and survives the shortening of the printed memo's list. The ledger's only other entries there are proved to be the similar credits, all of them, from the first cited cost's date on.
 
@@ -59,7 +58,7 @@ The proofs start from a ledger and claims that have been read, and end at the fi
 
 **The limit** is the most that can be allowed, and **the suggestion** is what the evidence supports.
 
-A credit whose memo names a cited cost is always listed as that claim's **reversal**, whoever paid it and whichever account it's in. The printed memo has it too, even if it isn't among the 25 largest. What it lowers goes by one rule:
+A credit whose memo names a cited cost is always listed as that claim's **reversal**, whoever paid it and whichever account it's in. The printed memo has it too, even if it gets none of the 25 places. What it lowers goes by one rule:
 
 - If the credit and the cost are both of the priced year, and the reference has both a letter and a digit, it lowers the limit.
 - Any other reference, such as 1042, can be in a memo by chance. Within the priced year, it lowers the limit only if the credit also has the cost's vendor or account, compared as they are for similar costs.
@@ -78,6 +77,7 @@ A credit that's only similar, from the first cited cost's date on, is a reversal
 - A cost is **similar** if it has the same vendor; the same account, with a telling word in common or an amount within a factor of two; two telling words in common; or a word for the same kind of cost, such as "lawsuit" and "litigation". The words are English. "Write off" and "write down" match as "write-off" and "write-down" do, whatever spaces or signs come between the two words, though "write it off" doesn't. This can miss things and can catch too much, so each match says why, and can be set aside.
 - **The evidence supports** the most that can be allowed, less the reversals that lower only the suggestion, and less a usual year's similar costs so far as the profit doesn't already bear them. A claim's **excess** is what it cites beyond its amount, unless another claim holds that. Those reversals come off the excess first, so a seller who has netted a payout doesn't lose it again. A usual year is the other years' average for twelve months. The profit bears the similar costs that no claim cites, and what's left of the excess. It's advice, and the page says when a decision goes beyond it.
 - A year is **thin** if it has fewer than a tenth as many entries a month as the priced year. Every year that has an entry counts twelve months, except that the ledger's first begins, and its last ends, with the month of its first or last entry. A thin year's months don't go into a usual year's average, but its similar costs do, and are still shown. The claim's screen and the memo name each thin year.
+- In the memo and the CSV, the entries that count get their places first, largest first, and those that are set aside follow. Within each of those two groups, they're printed in order of date. A credit counts if any part of it does.
 
 ## The code
 

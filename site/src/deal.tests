@@ -56,7 +56,7 @@ test "a ledger of 40,000 rows and 30 claims is searched, decided and kept" {
   expect equation(tab) == decided
 
   tab.click("Memo")
-  expect tab.count(css(".finding li", text: "And 245 smaller entries.")) == claim_count
+  expect tab.count(css(".finding li", text: "And 245 more entries.")) == claim_count
   expect tab.has_text(css("#finding-30"), "CR-30 · Payout for BIG-30")
 
   tab.click("Ledger")

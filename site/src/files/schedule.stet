@@ -2,7 +2,7 @@
 import csv
 import ../rules/bridge { Bridge }
 import ../rules/dossier { Dossier }
-import ../rules/evidence { largest }
+import ../rules/evidence { shortlist }
 import ../rules/money { Money, Multiple, price_of }
 
 const header: List<Text> = [
@@ -58,11 +58,11 @@ const most_listed = 200
 
 fn similar_costs(dossier: Dossier) -> Text {
   recurrences = dossier.evidence.recurrences
-  var parts = largest(recurrences, most_listed).map(entry => {
+  var parts = shortlist(recurrences, dossier.set_aside, most_listed).map(entry => {
     remark = if dossier.set_aside.has(entry.reference) { " (set aside)" } else { "" }
     "{entry.reference} {entry.date} {entry.amount}{remark}"
   })
 
-  if recurrences.size > most_listed { parts.push("{recurrences.size - most_listed} smaller") }
+  if recurrences.size > most_listed { parts.push("{recurrences.size - most_listed} more") }
   parts.join("; ")
 }

@@ -173,21 +173,29 @@ fn match_credit(
   }
 }
 
-// For a document that hasn't room for thousands of entries. They're in order of date.
-pub fn largest(matches: [Match], count: Size) -> List<Entry> {
+// For a document that hasn't room for thousands of entries. Those that count get their places
+// first, and those that are set aside follow. Each kind keeps its largest, in order of date.
+pub fn shortlist(matches: [Match], set_aside: Set<Text>, count: Size) -> List<Entry> {
   var entries = matches.map(found => found.entry)
-  entries.sort_by(entry => -entry.amount.abs())
+  entries.sort_by(entry => (set_aside.has(entry.reference), -entry.amount.abs()))
   entries.truncate(count)
-  entries.sorted_by(entry => entry.date)
+  entries.sorted_by(entry => (set_aside.has(entry.reference), entry.date))
 }
 
-// Like `largest`, but it also has every credit that names a cited cost.
-pub fn largest_or_naming(reversals: [Reversal], count: Size) -> List<Entry> {
+// Like `shortlist`, but it also has every credit that names a cited cost. A credit counts if any
+// part of it does.
+pub fn shortlist_or_naming(
+  reversals: [Reversal],
+  set_aside: Set<Text>,
+  count: Size,
+) -> List<Entry> {
   claim every reversal in reversals {
     if reversal.names_cited_cost { result.has(reversal.found.entry) }
   }
 
-  large = largest(reversals.map(it => it.found), count)
-  kept = reversals.filter(it => it.names_cited_cost or large.has(it.found.entry))
-  kept.map(it => it.found.entry).sorted_by(entry => (entry.date, entry.amount))
+  uncounted = reversals.filter(it => it.part_set_aside(set_aside) == -it.found.entry.amount)
+  last = Set.of(uncounted.map(it => it.found.entry.reference))
+  placed = shortlist(reversals.map(it => it.found), last, count)
+  kept = reversals.filter(it => it.names_cited_cost or placed.has(it.found.entry))
+  kept.map(it => it.found.entry).sorted_by(it => (last.has(it.reference), it.date, it.amount))
 }

@@ -180,7 +180,7 @@ test "hundreds of routine payments can be set aside at once" {
   expect tab.is_visible("Follow the evidence: $930")
 
   tab.click("Memo")
-  expect tab.count(css("#finding-1 li")) == 26 and tab.is_visible("And 176 smaller entries.")
+  expect tab.count(css("#finding-1 li")) == 26 and tab.is_visible("And 176 more entries.")
 }
 
 test "the largest amounts are still exact to the cent" {

@@ -5,7 +5,7 @@ import locale
 import ../deal
 import ../files/schedule
 import ../rules/dossier { Dossier }
-import ../rules/evidence { largest, largest_or_naming }
+import ../rules/evidence { shortlist, shortlist_or_naming }
 import ../rules/ledger { Entry }
 import ./findings
 import ./flags { VerdictLabel }
@@ -71,13 +71,13 @@ view Finding(dossier: Dossier) {
     }
     <Exhibit
       title="Similar costs in other years"
-      entries={largest(evidence.recurrences, longest_exhibit)}
+      entries={shortlist(evidence.recurrences, dossier.set_aside, longest_exhibit)}
       total={evidence.recurrences.size}
       dossier={dossier}
     />
     <Exhibit
       title="Reversals"
-      entries={largest_or_naming(evidence.reversals, longest_exhibit)}
+      entries={shortlist_or_naming(evidence.reversals, dossier.set_aside, longest_exhibit)}
       total={evidence.reversals.size}
       dossier={dossier}
     />
@@ -97,7 +97,7 @@ view Exhibit(title: Str, entries: [Entry], total: Int, dossier: Dossier) {
       </li>
     }
     if total > entries.size {
-      <li>"And {(total - entries.size).with_noun("smaller entry", "smaller entries")}."</li>
+      <li>"And {(total - entries.size).with_noun("more entry", "more entries")}."</li>
     }
   </ul>
 }

@@ -51,7 +51,8 @@ fn references_in_memo(tab: BrowserTab) -> List<Text> {
 fn listed_in_schedule(tab: BrowserTab) -> List<Text> {
   tab.click("Download the schedule")
   text = tab.downloads()[0].text()
-  text.lines()[2].split_text(",")[6].split_text("; ").map(part => Text(part))
+  cell = text.lines()[2].split_text(",")[6].replace("\"", "")
+  cell.split_text("; ").map(part => Text(part))
 }
 
 test "the one entry that counts is listed before the larger ones that were set aside" {

@@ -130,7 +130,7 @@ test "the memo's shortened list keeps a credit that names the cost" {
   similar = List.filled_by(26, at => "SIM-{at},2025-08-01,Repairs,Brandt Builders,Rebate,-100")
   tab = open_fire(similar + ["CR-1,2025-09-01,Other,,For AP-7,-1"])
   expect listed_in_memo(tab).has("Sep 1, 2025 · CR-1 · For AP-7")
-  expect tab.is_visible("And 1 smaller entry.")
+  expect tab.is_visible("And 1 more entry.")
 }
 
 test "the memo has the 25 largest reversals and every naming one, whatever their number and size" {
@@ -142,7 +142,7 @@ test "the memo has the 25 largest reversals and every naming one, whatever their
   listed = listed_in_memo(tab)
   expect listed.count(it => it.ends_with("For AP-7")) == naming
   expect listed.count(it => it.ends_with("Rebate")) == similar_shown
-  expect tab.is_visible("And {27 - similar_shown} smaller entries.")
+  expect tab.is_visible("And {27 - similar_shown} more entries.")
 }
 
 test "a saved decision is marked if it's above its limit once another claim has a shared cost" {
