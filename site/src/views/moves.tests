@@ -1,0 +1,51 @@
+// What the page shows and allows when a journal has moved a cost to another account.
+import test_tabs { BrowserTab, css }
+import ../helpers {
+  equation, fire_ledger, limit_and_suggestion, open_claim, open_deal, plant_saved, verdicts,
+}
+
+with test_tabs
+
+const reclass: List<Text> = [
+  "JE-1,2025-12-31,Repairs,,Reclass,-200000", "JE-2,2025-12-31,Exceptional,,Reclass,200000",
+]
+
+const invoice_claim = "Dock fire,200000,AP-7"
+const journal_claim = "Exceptional,200000,JE-2"
+const moved = "$200,000 of AP-7 was moved to JE-2, which the seller cites too. So the credit JE-1 comes off this claim's limit."
+
+fn open_moved(claims: [Text]) -> BrowserTab { open_deal(fire_ledger(reclass), claims) }
+
+test "one claim that cites the invoice and the journal gets the cost once" {
+  tab = open_moved(["Dock fire,400000,{each("AP-7;JE-2", "AP-7;JE-2;JE-1")}"])
+  expect limit_and_suggestion(tab) == ["$200,000", "$200,000"]
+  expect tab.is_visible(moved) and tab.is_disabled("Count JE-1")
+}
+
+test "of two claims, the one that cites the invoice gets nothing, and says where the cost went" {
+  tab = open_moved([invoice_claim, journal_claim])
+  expect limit_and_suggestion(tab) == ["$0", "$0"] and tab.is_visible(moved)
+  open_claim(tab, 2)
+  expect limit_and_suggestion(tab) == ["$200,000", "$200,000"] and not tab.is_visible(moved)
+  tab.click("Allow all")
+  expect equation(tab)[1] == "$200,000"
+  tab.click("Memo")
+  expect tab.has_text(css("#finding-1"), moved) and not tab.has_text(css("#finding-2"), "moved")
+}
+
+test "either claim alone has the whole cost for its limit" {
+  tab = open_moved([each(invoice_claim, journal_claim)])
+  expect limit_and_suggestion(tab)[0] == "$200,000" and not tab.is_visible(moved)
+}
+
+test "a saved decision that's above its new limit is marked to decide again" {
+  tab = open_moved([invoice_claim, journal_claim])
+  plant_saved(tab, "rulings", `[[1,{"AP-7":200000}],[2,{"JE-2":200000}]]`)
+  expect verdicts(tab) == ["Decide again", "Allowed"] and equation(tab)[1] == "$200,000"
+}
+
+test "a saved decision that's within its new limit stands" {
+  tab = open_moved(["Dock fire,400000,AP-7;JE-2"])
+  plant_saved(tab, "rulings", `[[1,{"AP-7":200000}]]`)
+  expect verdicts(tab) == ["Part allowed"] and equation(tab)[1] == "$200,000"
+}
