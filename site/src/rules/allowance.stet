@@ -1,7 +1,9 @@
 // How much of a claim can be allowed, and which expenses that amount comes from.
 import ./books { Books }
 import ./credits { Credit, Refund, part_for, refunded_by }
+import ./ledger { Entry }
 import ./money { Money, Positive }
+import ./moves { is_move, is_original }
 import ./requests { Request }
 import ./settlement { Outcome, Ruling, exact_total, is_backed, is_taken }
 
@@ -67,6 +69,25 @@ pub proof fn limit_is_within_ledger(request: Request, books: Books, others: [Out
     <= max(request.references.keys().sum(it => books.priced_amount(it)), 0)
 
   worth_is_within_ledger(request, books, others)
+}
+
+// Once any claim cites the entry that a cost was moved to, the original brings a claim nothing:
+// its limit is never more than its other cited entries add up to in the ledger.
+pub proof fn moved_cost_counts_once(
+  request: Request,
+  books: Books,
+  others: [Outcome],
+  original: Entry,
+  credit: Entry,
+  cost: Entry,
+) {
+  require every it in [original, credit, cost] { books.ledger.entries.get(it.reference) == it }
+  require is_move(credit, cost, books) and is_original(credit, original, books)
+  require request.cites(original)
+  require request.cites(cost) or any other in others { other.request.cites(cost) }
+
+  spec rest = request.references.keys().filter(it => it != original.reference and it != credit.reference)
+  claim ceiling(request, books, others) <= max(rest.sum(it => books.priced_amount(it)), 0)
 }
 
 // Spreads an amount over the claim's expenses, or returns none if they can't bear it. Those that

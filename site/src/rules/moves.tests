@@ -1,0 +1,104 @@
+// Compares the limits with a plain reading of README.md's rule for moves.
+import ./dossier { Dossier, assess }
+import ./fixtures { books_of, entry, request }
+import ./inquiry { Inquiry, Search }
+import ./money { Money }
+
+// Spellings with the same number are the same account, and 0 is none.
+table Account | spelling: Str        | number: Int {
+  repairs     | "Repairs & Upkeep"   | 1
+  shouted     | "REPAIRS AND UPKEEP" | 1
+  exceptional | "Exceptional"        | 2
+  blank       | ""                   | 0
+}
+
+table Day   | text: Str    | is_priced: Bool {
+  last_year | "2024-12-31" | false
+  march     | "2025-03-10" | true
+  december  | "2025-12-31" | true
+}
+
+table Figure    | dollars: Int {
+  cost          | 2
+  credit        | -2
+  larger_cost   | 3
+  larger_credit | -3
+}
+
+type Which = Int where 0 <= it <= 1
+type Place = Int where 0 <= it <= 5
+data Row { day: Day, account: Account, figure: Figure, citers: Set<Which>, names: Place? }
+type Rows = List<Row> where it.size <= 5
+
+fn Row.shares_account(self, other: Row) -> Bool {
+  @account.number != 0 and @account.number == other.account.number
+}
+
+fn comes_off_claim(credit: Row, id: Which, rows: [Row]) -> Bool {
+  if credit.figure.dollars > 0 or not credit.day.is_priced { return false }
+  costs = rows.filter(row => row.day.is_priced and row.figure.dollars == -credit.figure.dollars)
+  costs.any(it => it.day == credit.day and not it.shares_account(credit) and it.citers.size > 0)
+    and costs.any(
+      it => it.day.text <= credit.day.text and it.shares_account(credit) and it.citers.has(id)
+    )
+}
+
+fn dossiers_of(rows: [Row]) -> List<Dossier> {
+  var entries = List<Entry>(), cited: List<List<Text>> = [[], []]
+  for at, row in rows {
+    entries.push(
+      entry(
+        "E-{at}",
+        row.day.text,
+        Money.units(row.figure.dollars * 100),
+        vendor: "",
+        account: row.account.spelling,
+        memo: row.names.map(place => "E-{place}") else "",
+      )
+    )
+    for id in row.citers { cited[id].push("E-{at}") }
+  }
+
+  requests = List.filled_by(2, id => request(id, 99, cited[id]))
+  assess(Inquiry(Search(Frozen.of(books_of(entries)), requests), Map()), 0, Map(), []).dossiers
+}
+
+// The first three rows are a move and its original, with one thing changed.
+fn with_near_move(original: Row, credit: Row, cost: Row, change: Int, rest: [Row]) -> List<Row> {
+  drawn = [original, credit, cost]
+  var rows: List<Row> = [
+    Row { ..original, day: :march, account: :repairs, figure: :cost },
+    Row { ..credit, day: :december, account: :shouted, figure: :credit },
+    Row { ..cost, day: :december, account: :exceptional, figure: :cost },
+  ]
+  at = change % 3
+  match change / 3 {
+    0 => rows[at].day = drawn[at].day
+    1 => rows[at].account = drawn[at].account
+    else => rows[at].figure = drawn[at].figure
+  }
+
+  rows + rest
+}
+
+test "a move's credit comes off a claim just as if it were cited, and only once" (
+  original: Row,
+  credit: Row,
+  cost: Row,
+  rest: Rows,
+) {
+  rows = with_near_move(original, credit, cost, each(0..9), rest)
+  dossiers = dossiers_of(rows)
+  for id in [Which(0), Which(1)] {
+    var as_cited = copy rows
+    for edit row in as_cited {
+      if comes_off_claim(row, id, rows) { row.citers.add(id) }
+    }
+
+    expect dossiers[id].advice == dossiers_of(as_cited)[id].advice
+
+    unnamed = dossiers_of(rows.map(row => Row { ..row, names: none }))
+    sum = as_cited.filter(it => it.day.is_priced and it.citers.has(id)).sum(it => it.figure.dollars)
+    expect unnamed[id].advice.ceiling.units == max(sum, 0) * 100
+  }
+}
