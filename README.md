@@ -13,7 +13,6 @@ It's written in Stet, whose pages are experimental and have been tried mostly in
 
 In the first five, the buyer can overpay.
 
-3. **Should a cost that's been moved between accounts count once?** If the seller cites both the invoice and the journal that moved it, the limit has both. The journal's credit lowers the limit only if it's cited, or names one of them. Otherwise it lowers the suggestion, if it's similar.
 9. **Is it worth moving the review to storage that outlasts a crash?** Stet's guide says that a browser that's killed can lose the last minute of saves from where it's kept now. Existing reviews would have to be carried over.
 
 ## Using it
@@ -70,9 +69,15 @@ Credits come off costs in the ledger's order, and each is used up on its costs i
 
 A credit that's only similar, from the first cited cost's date on, is a reversal too. It lowers only the suggestion.
 
+## Costs that were moved
+
+A **move** is a credit and a cost of the priced year with the same date and amount, in different accounts. Its **original** is any cost of that year and amount in the credit's account, dated no later. Accounts are compared as they are for similar costs, so a blank one is the same as no other.
+
+Once any claim cites the move's cost, decided or not, the credit comes off the limit of each claim that cites an original, just as if that claim cited the credit. It comes off a claim once, however many originals or moves it belongs to, and can't be set aside. The claim's screen and the memo say which entry the cost was moved to.
+
 ## What was decided where the brief is silent
 
-- An expense belongs to the first claim that's allowed from it, even if only part of it was used. A partial amount comes from a claim's unshared entries first, so far as the credits that it cites haven't used them up. A decision that's above its limit, for whatever reason, counts for nothing and is marked "Decide again". One decision can do that to another in just one way: by taking a shared expense that was bearing a credit which the other claim cites.
+- An expense belongs to the first claim that's allowed from it, even if only part of it was used. A partial amount comes from a claim's unshared entries first, so far as the credits that come off the claim haven't used them up. The originals of a move come before even those, so that its credit uses them up. A decision that's above its limit, for whatever reason, counts for nothing and is marked "Decide again". One decision can do that to another in just one way: by taking a shared expense that was bearing a credit which the other claim cites, or has from a move.
 - A decision that's marked "Decide again" counts again by itself once it fits. It doesn't fit if it would undo a decision that's been made since, by taking its expense or putting it over its limit. So it can stay marked while it's within its own limit, as it also can where several saved decisions each put another over. Deciding it again always counts.
 - A cost is **similar** if it has the same vendor; the same account, with a telling word in common or an amount within a factor of two; two telling words in common; or a word for the same kind of cost, such as "lawsuit" and "litigation". The words are English. "Write off" and "write down" match as "write-off" and "write-down" do, whatever spaces or signs come between the two words, though "write it off" doesn't. This can miss things and can catch too much, so each match says why, and can be set aside.
 - **The evidence supports** the most that can be allowed, less the reversals that lower only the suggestion, and less a usual year's similar costs so far as the profit doesn't already bear them. A claim's **excess** is what it cites beyond its amount, unless another claim holds that. Those reversals come off the excess first, so a seller who has netted a payout doesn't lose it again. A usual year is the other years' average for twelve months. The profit bears the similar costs that no claim cites, and what's left of the excess. It's advice, and the page says when a decision goes beyond it.

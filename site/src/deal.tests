@@ -85,3 +85,29 @@ test "a claim can cite 2,000 of 40,000 rows, each with a credit that names it" {
   tab.click("Memo")
   expect tab.count(css("#finding-1 li")) == 2_000
 }
+
+// The work here could grow with the credits times the costs, since they're all for one amount.
+test "2,000 of 40,000 rows can be moved on one day, each from an account of its own" {
+  set_time_limit(300s)
+  others = List.filled_by(34_000, row => "AP-{row},{2022 + row % 4}-01-15,Wages,Agency,Temps,100")
+  moved = List.filled_by(2_000, row => """
+    PAY-{row},2025-03-31,Worker {row},,,100
+    OUT-{row},2025-12-31,Worker {row},,,-100
+    IN-{row},2025-12-31,Exceptional,,,100
+    """)
+  (paid, journals) =
+    (List.filled_by(2_000, row => "PAY-{row}"), List.filled_by(2_000, row => "IN-{row}"))
+  tab = open_tab("/")
+  load_deal(
+    tab,
+    "Reference,Date,Account,Vendor,Memo,Amount\n{(others + moved).join("\n")}",
+    "Claim,Amount,Entries\nLayoffs,200000,{paid.join(";")}\nExceptional,200000,{journals.join(";")}",
+  )
+  expect worksheet(tab).has("The most you can allow $0")
+  tab.click("Allow none")
+  open_claim(tab, 2)
+  tab.click("Allow all")
+  expect equation(tab)[1] == "$200,000"
+  tab.click("Memo")
+  expect tab.has_text(css("#finding-1"), "$200,000 of PAY-0, PAY-1, ")
+}

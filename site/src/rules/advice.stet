@@ -52,7 +52,7 @@ pub fn advise(
   // The seller loses no more than that takes.
   claim result.supported == result.ceiling or left <= 0 or unclaimed + left <= usual
 
-  in_books = allowance.ceiling(request, books, [])
+  in_books = allowance.ceiling_if_unheld(request, books, others)
   ceiling = allowance.ceiling(request, books, others)
   came_back = evidence.reversals.sum(it => it.split.advisory - it.part_set_aside(set_aside))
   prove came_back == returned

@@ -3,7 +3,7 @@ import ./books { Books }
 import ./credits { Credit, Refund, part_for, refunded_by }
 import ./ledger { Entry }
 import ./money { Money, Positive }
-import ./moves { is_move, is_original }
+import ./moves { Moves, comes_off, is_move, is_original }
 import ./requests { Request }
 import ./settlement { Outcome, Ruling, exact_total, is_backed, is_taken }
 
@@ -14,7 +14,7 @@ pub fn ceiling(request: Request, books: Books, others: [Outcome]) -> Money {
   claim 0 <= result <= request.asked
   claim result == limit(request, books, others)
   claim result == 0
-    or result + request.credits(books)
+    or result + request.credits(books) + moved(request, books, requests_of(others))
       <= free_references(request, others).sum(it => books.booked(it))
 
   unheld(request, books, others).clamp(0, request.asked)
@@ -23,6 +23,14 @@ pub fn ceiling(request: Request, books: Books, others: [Outcome]) -> Money {
 // What the cited entries that no other claim holds took out of the priced year's profit.
 pub fn unheld(request: Request, books: Books, others: [Outcome]) -> Money {
   claim result == worth(request, books, others)
+  claim result + request.credits(books) + moved(request, books, requests_of(others))
+    == free_references(request, others).sum(it => books.booked(it))
+
+  free_as_cited(request, books, others) - moved_away(request, books, others)
+}
+
+fn free_as_cited(request: Request, books: Books, others: [Outcome]) -> Money {
+  claim result == request.references.keys().sum(it => worth_of(it, request, books, others))
   claim result + request.credits(books)
     == free_references(request, others).sum(it => books.booked(it))
 
@@ -34,6 +42,34 @@ pub fn unheld(request: Request, books: Books, others: [Outcome]) -> Money {
 
   free = free_references(request, others).sum(reference => books.booked(reference))
   free - request.credits(books)
+}
+
+fn moved_away(request: Request, books: Books, others: [Outcome]) -> Money {
+  claim result == moved(request, books, requests_of(others))
+
+  var total: Money = 0
+  credits = moves_of(request, books, others).credits
+  for at, credit in credits {
+    invariant total == credits[..at].sum(it => still_to_come_off(it, request, books))
+
+    if request.cites(credit) { continue }
+    total += -credit.amount - request.off_own_costs(books.credits.by_reference[credit.reference])
+  }
+
+  total
+}
+
+fn moves_of(request: Request, books: Books, others: [Outcome]) -> Moves {
+  moves.find(request, others.map(other => other.request), books)
+}
+
+// The most that could be allowed if no other claim held anything.
+pub fn ceiling_if_unheld(request: Request, books: Books, others: [Outcome]) -> Money {
+  ceiling(request, books, others.map(it => Outcome {
+    request: it.request,
+    standing: :open,
+    add_backs: Map(),
+  }))
 }
 
 // The same for the entries of a claim that's still being written.
@@ -53,6 +89,7 @@ pub spec fn limit(request: Request, books: Books, others: [Outcome]) -> Money {
 
 pub spec fn worth(request: Request, books: Books, others: [Outcome]) -> Money {
   request.references.keys().sum(reference => worth_of(reference, request, books, others))
+    - moved(request, books, requests_of(others))
 }
 
 spec fn worth_of(reference: Str, request: Request, books: Books, others: [Outcome]) -> Money {
@@ -62,13 +99,42 @@ spec fn worth_of(reference: Str, request: Request, books: Books, others: [Outcom
   if is_held { 0 } else { amount - books.credits.taken_off(reference) }
 }
 
+pub spec fn requests_of(queue: [Outcome]) -> [Request] { queue.map(it => it.request) }
+
+// A move's credit comes off as if the claim cited it, and so not again if it does.
+pub spec fn moved(request: Request, books: Books, others: [Request]) -> Money {
+  opaque
+
+  claim result >= 0
+
+  books.lines.sum(line => moved_by(line.entry, request, books, others))
+}
+
+spec fn moved_by(credit: Entry, request: Request, books: Books, others: [Request]) -> Money {
+  claim if books.ledger.entries.get(credit.reference) == credit { result >= 0 }
+
+  if comes_off(credit, request, others, books) {
+    still_to_come_off(credit, request, books)
+  } else {
+    0
+  }
+}
+
+spec fn still_to_come_off(credit: Entry, request: Request, books: Books) -> Money {
+  if request.cites(credit) {
+    0
+  } else {
+    -credit.amount - request.already_off(credit.reference, books)
+  }
+}
+
 // However the memos are read, a limit is never more than the cited entries of the priced year add
 // up to in the ledger, with their credits.
 pub proof fn limit_is_within_ledger(request: Request, books: Books, others: [Outcome]) {
   claim ceiling(request, books, others)
     <= max(request.references.keys().sum(it => books.priced_amount(it)), 0)
 
-  worth_is_within_ledger(request, books, others)
+  worth_is_within_ledger(request, books, others, "")
 }
 
 // Once any claim cites the entry that a cost was moved to, the original brings a claim nothing:
@@ -86,13 +152,20 @@ pub proof fn moved_cost_counts_once(
   require request.cites(original)
   require request.cites(cost) or any other in others { other.request.cites(cost) }
 
-  spec rest = request.references.keys().filter(it => it != original.reference and it != credit.reference)
+  spec rest =
+    request.references.keys().filter(it => it != original.reference and it != credit.reference)
   claim ceiling(request, books, others) <= max(rest.sum(it => books.priced_amount(it)), 0)
+
+  moves.cited_move_comes_off(request, requests_of(others), original, credit, cost, books)
+  moved_has(credit, request, books, requests_of(others))
+  worth_is_within_ledger(request, books, others, credit.reference)
+  sum_of_rest(request, original, credit, books)
 }
 
 // Spreads an amount over the claim's expenses, or returns none if they can't bear it. Those that
 // another claim cites are used last, so that they stay free for it if they can. The credits that
-// the claim cites use up the first ones, so that it holds the expenses that its amount rests on.
+// come off the claim use up the first ones, so that it holds the expenses that its amount rests on.
+// Those that have been moved are the very first, since they're added back from where they went.
 pub fn spread(amount: Money, request: Request, books: Books, others: [Outcome]) -> Ruling? {
   claim (result is not none) == (0 <= amount <= limit(request, books, others))
   claim if result is some(ruling) {
@@ -105,10 +178,12 @@ pub fn spread(amount: Money, request: Request, books: Books, others: [Outcome]) 
 
   if amount < 0 or amount > ceiling(request, books, others) { return none }
 
-  references = shared_last(free_references(request, others), others)
+  originals = Set.of(moves_of(request, books, others).originals.map(entry => entry.reference))
+  references = in_order_of_use(free_references(request, others), originals, others)
   prove every it in references { request.references.has(it) and not is_taken(it, others) }
   proof each_is_once(request, others, references)
-  var ruling = Map<Text, Positive>(), left = amount, credits = request.credits(books)
+  var ruling = Map<Text, Positive>(), left = amount
+  var credits = request.credits(books) + moved_away(request, books, others)
   for at, reference in references {
     invariant left >= 0 and credits >= 0 and exact_total(ruling) + left == amount
     invariant left == 0 or left + credits <= references[at..].sum(it => books.booked(it))
@@ -126,10 +201,14 @@ pub fn spread(amount: Money, request: Request, books: Books, others: [Outcome]) 
   ruling
 }
 
-fn shared_last(references: [Text], others: [Outcome]) -> List<Text> {
+fn in_order_of_use(references: [Text], originals: Set<Text>, others: [Outcome]) -> List<Text> {
   claim is_permutation(result, references)
 
-  references.sorted_by(reference => others.any(other => other.request.references.has(reference)))
+  references.sorted_by(reference => (not originals.has(reference), is_shared(reference, others)))
+}
+
+fn is_shared(reference: Str, others: [Outcome]) -> Bool {
+  others.any(other => other.request.references.has(reference))
 }
 
 fn free_references(request: Request, others: [Outcome]) -> List<Text> {

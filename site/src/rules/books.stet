@@ -6,6 +6,7 @@ import ./ledger { Entry, Ledger }
 import ./likeness { Line }
 import ./mentions
 import ./money { Money }
+import ./moves { is_offset_credit, offset_credits }
 import ./years
 
 pub type Books {
@@ -13,6 +14,7 @@ pub type Books {
   pub readonly year_end: YearMonth,
   pub readonly lines: List<Line>,
   pub readonly credits: Credits,
+  pub readonly offset_credits: List<Line>,
 }
   claim @lines.map(line => line.entry) == @ledger.entries.values()
   // No credit is left out of the record.
@@ -35,13 +37,24 @@ pub type Books {
   claim @credits.is_within(@ledger, @year_end)
   // So all that Credits.new claims is true of this ledger.
   claim identical(@credits, Credits(@ledger, @year_end))
+  claim identical(@offset_credits, @lines.filter(it => is_offset_credit(it.entry, @lines)))
 
 pub fn Books.new(take ledger: Ledger, year_end: YearMonth) -> Books {
   claim identical(result.ledger, ledger) and result.year_end == year_end
 
   credits = Credits(ledger, year_end)
   lines = ledger.entries.values().map(entry => Line(entry))
-  Books { ledger, year_end, lines, credits }
+  Books { ledger, year_end, offset_credits: offset_credits(lines), lines, credits }
+}
+
+pub fn Books.line(self, reference: Str) -> Line? {
+  claim if result is some(line) {
+    @ledger.entries.get(reference) == line.entry
+  } else {
+    not @ledger.entries.has(reference)
+  }
+
+  @lines[try @ledger.entries.position(reference)]
 }
 
 pub fn Books.year_of(self, entry: Entry) -> Int { years.year_of(entry.date, @year_end) }

@@ -5,6 +5,7 @@ import ./ledger { Entry }
 import ./likeness { Line, Profile, is_similar }
 import ./mentions
 import ./money { Money }
+import ./moves { Moves }
 import ./requests { Request, Split }
 
 // `reason` tells the analyst why the entry was picked.
@@ -27,6 +28,7 @@ pub data Evidence {
   neighbors: List<Match>,
   // Credits that may undo the cited costs.
   reversals: List<Reversal>,
+  moves: Moves,
 }
 
 pub fn Evidence.lists_recurrence(self, entry: Entry) -> Bool {
@@ -76,6 +78,12 @@ pub fn gather(request: Request, queue: [Request], books: Books) -> Evidence {
         and not queue.any(it => it.cites(line.entry)))
   }
 
+  // A credit that's off the limit as a move doesn't lower the suggestion too.
+  claim identical(result.moves, moves.find(request, queue, books))
+  claim every it in result.reversals {
+    if result.moves.credits.has(it.found.entry) { it.split.advisory == 0 }
+  }
+
   cited = request.cited(books)
   profile = Profile(request.title, cited)
   similar = books.lines.filter_map(line => match_cost(line, request, profile))
@@ -85,7 +93,10 @@ pub fn gather(request: Request, queue: [Request], books: Books) -> Evidence {
       == any cost in cited { cost.amount > 0 and cost.date <= line.entry.date }
   }
 
-  reversals = books.lines.filter_map(line => match_credit(line, request, profile, first_day, books))
+  own_moves = moves.find(request, queue, books)
+  moved = own_moves.credit_references()
+  reversals =
+    books.lines.filter_map(line => match_credit(line, request, profile, first_day, moved, books))
   prove every it in reversals { is_reversal(it.found.entry, request, books) }
   Evidence {
     missing: request.references.keys().filter(reference => not books.ledger.entries.has(reference)),
@@ -94,6 +105,7 @@ pub fn gather(request: Request, queue: [Request], books: Books) -> Evidence {
       found => books.is_priced(found.entry) and not queue.any(queued => queued.cites(found.entry))
     ),
     reversals,
+    moves: own_moves,
     cited,
   }
 }
@@ -142,6 +154,7 @@ fn match_credit(
   request: Request,
   profile: Profile,
   first_day: Date?,
+  moved: Set<Text>,
   books: Books,
 ) -> Reversal? {
   proved require books.lines.has(line)
@@ -153,7 +166,9 @@ fn match_credit(
           and day <= line.entry.date
           and is_similar(line.entry, profile.title, profile.cited))))
   claim if result is some(it) {
-    identical(it.found.entry, line.entry) and it.names_cited_cost == names
+    identical(it.found.entry, line.entry)
+      and it.names_cited_cost == names
+      and if moved.has(line.entry.reference) { it.split.advisory == 0 }
   }
 
   entry = line.entry
@@ -169,7 +184,7 @@ fn match_credit(
   Reversal {
     found: Match { entry, reason },
     names_cited_cost: named is not none,
-    split: request.split(credit, books),
+    split: request.split(credit, moved.has(entry.reference), books),
   }
 }
 

@@ -73,6 +73,17 @@ pub fn Line.new(entry: Entry) -> Line {
   }
 }
 
+pub spec fn have_one_account(a: Entry, b: Entry) -> Bool {
+  opaque
+  is_same_name(a.account, b.account)
+}
+
+pub fn Line.shares_account(self, other: Line) -> Bool {
+  claim result == have_one_account(@entry, other.entry)
+
+  @account is not none and @account == other.account
+}
+
 // What a claim's entries look like. `sizes` has their amounts, by account.
 pub type Profile {
   pub readonly title: Text,

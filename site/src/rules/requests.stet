@@ -3,6 +3,7 @@ import json { Json }
 import ./books { Books }
 import ./credits { Credit, Refund }
 import ./ledger { Entry }
+import ./likeness { Line }
 import ./money { Money, Positive }
 
 pub data Request {
@@ -41,6 +42,24 @@ pub fn Request.cited(self, books: Books) -> List<Entry> {
   }
 
   @references.keys().filter_map(reference => books.ledger.entries.get(reference))
+}
+
+// Only those of the priced year.
+pub fn Request.cited_costs(self, books: Books) -> List<Line> {
+  claim every reference in @references {
+    if books.priced_amount(reference) > 0 {
+      any line in result { books.ledger.entries.get(reference) == line.entry }
+    }
+  }
+
+  claim every line in result {
+    @cites(line.entry)
+      and books.ledger.entries.get(line.entry.reference) == line.entry
+      and books.priced_amount(line.entry.reference) > 0
+  }
+
+  lines = @references.keys().filter_map(reference => books.line(reference))
+  lines.filter(line => line.entry.amount > 0 and books.is_priced(line.entry))
 }
 
 // The priced year's credits that the seller cites, as a positive sum. It leaves out what the books
@@ -84,13 +103,17 @@ pub data Split {
   advisory: Money = 0,
 }
 
-pub fn Request.split(self, credit: Credit, books: Books) -> Split {
+// `is_moved` says that the credit comes off the limit as a move.
+pub fn Request.split(self, credit: Credit, is_moved: Bool, books: Books) -> Split {
   // No part of a credit is lost, or counted twice.
   claim result.netted + result.elsewhere + result.advisory == -credit.entry.amount
   claim result.netted >= 0 and result.elsewhere >= 0 and result.advisory >= 0
 
   whole: Money = -credit.entry.amount
-  if @cites(credit.entry) and books.is_priced(credit.entry) { return Split { netted: whole } }
+  if is_moved or (@cites(credit.entry) and books.is_priced(credit.entry)) {
+    return Split { netted: whole }
+  }
+
   if not credit.refunds.any(refund => @references.has(refund.cost)) {
     return Split { advisory: whole }
   }
@@ -100,7 +123,7 @@ pub fn Request.split(self, credit: Credit, books: Books) -> Split {
   Split { netted, elsewhere: used - netted, advisory: whole - used }
 }
 
-fn Request.off_own_costs(self, credit: Credit) -> Money {
+pub fn Request.off_own_costs(self, credit: Credit) -> Money {
   credit.refunds.sum(refund => if @references.has(refund.cost) { refund.amount } else { 0 })
 }
 

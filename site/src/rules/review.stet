@@ -1,7 +1,7 @@
 // Everything about a deal but its ledger: the terms, the seller's claims and the analyst's work.
 import json { Json }
 import time { YearMonth }
-import ./allowance { limit, limit_falls, limit_without_credits, spread }
+import ./allowance { limit, limit_falls, limit_without_credits, moved, requests_of, spread }
 import ./books { Books }
 import ./money { Amount, Money, Multiple }
 import ./requests { Request, have_own_ids }
@@ -105,8 +105,8 @@ pub fn Review.reopen(edit self, id: Int, books: Books) {
   proof one_decision(old self, self, id, Map(), queue, @outcomes(books), books)
 }
 
-// The one way in which a new ruling can undo a decision: the claim cites a credit, and an expense
-// that the ruling takes, and is over its limit without that expense.
+// The one way in which a new ruling can undo a decision: the claim cites a credit or bears a
+// move's, cites an expense that the ruling takes, and is over its limit without that expense.
 spec fn is_displaced(
   outcome: Outcome,
   id: Int,
@@ -115,9 +115,18 @@ spec fn is_displaced(
   books: Books,
 ) -> Bool {
   references = outcome.request.references
-  (any reference in references { books.priced_amount(reference) < 0 })
+  bears_credit(
+    outcome.request,
+    books,
+    others_than(outcome.request.id, with_ruling(queue, id, ruling)),
+  )
     and (any reference in references { ruling.has(reference) })
     and not is_within_limit(outcome, books, with_ruling(queue, id, ruling))
+}
+
+spec fn bears_credit(request: Request, books: Books, others: [Outcome]) -> Bool {
+  moved(request, books, requests_of(others)) > 0
+    or any reference in request.references { books.priced_amount(reference) < 0 }
 }
 
 spec fn with_ruling(queue: [Outcome], id: Int, ruling: Ruling) -> [Outcome] {

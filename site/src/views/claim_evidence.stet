@@ -81,6 +81,7 @@ view Reversals(dossier: Dossier) {
     Map.of(@reversals, it => (it.found.entry.reference, it.split.netted + it.split.elsewhere))
 
   <Part title="Reversals" hint="These credits may have undone the cost." id="reversals">
+    for sentence in findings.moves(dossier) { <p class="alert warning">{sentence}</p> }
     <EntryTable label="Reversals" matches={@matches} dossier={dossier} locked={@locked}/>
     if findings.absorbed(dossier) is some(sentence) { <p>{sentence}</p> }
   </Part>
@@ -146,6 +147,8 @@ fn standing_of(entry: Entry, dossier: Dossier) -> Text {
   if dossier.overlaps.first_where(it => it.held.has(entry.reference)) is some(other) {
     return "Added back under {other.title}"
   }
+
+  if dossier.evidence.moves.originals.has(entry) { return "Moved to another account" }
 
   booked = deal.books.booked(entry.reference)
   if booked < entry.amount { "{show.money(booked)} after credits" } else { "Booked in full" }

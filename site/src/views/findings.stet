@@ -3,6 +3,7 @@ import locale
 import ../deal
 import ../rules/bridge { Bridge }
 import ../rules/dossier { Dossier }
+import ../rules/ledger { Entry }
 import ../rules/money { price_of }
 import ./show
 
@@ -40,6 +41,27 @@ pub fn missing(dossier: Dossier) -> Text? {
   references = dossier.evidence.missing
   if references.is_empty() { return none }
   "The ledger has no entry {references.join(" or ")}, which the seller cites."
+}
+
+// There's a sentence for each amount, since the rule can't tell equal costs apart.
+pub fn moves(dossier: Dossier) -> List<Text> {
+  found = dossier.evidence.moves
+  originals = found.originals.group_by(entry => entry.amount.abs())
+  costs = found.costs.group_by(entry => entry.amount.abs())
+  found.credits.group_by(entry => entry.amount.abs()).map((amount, credits) => {
+    total = show.money(amount * credits.size)
+    subject = if credits.size == 1 {
+      "credit {name(credits)} comes"
+    } else {
+      "credits {name(credits)} come"
+    }
+
+    "{total} of {name(originals[amount])} was moved to {name(costs[amount])}, which the seller cites too. So the {subject} off this claim's limit."
+  })
+}
+
+fn name(entries: [Entry]) -> Text {
+  locale.list(Set.of(entries.map(entry => entry.reference)).into_list())
 }
 
 pub fn usual_year(dossier: Dossier) -> Text {

@@ -1,25 +1,34 @@
 part of allowance
 
 // A cited credit is let off only what has come off the cited costs, so it can't raise the limit.
-proof fn worth_is_within_ledger(request: Request, books: Books, others: [Outcome]) {
-  claim worth(request, books, others)
+// That leaves room for what any one other credit, `extra`, took off those costs.
+proof fn worth_is_within_ledger(request: Request, books: Books, others: [Outcome], extra: Str) {
+  spec off_by_extra = if request.references.has(extra) {
+    0
+  } else {
+    request.already_off(extra, books)
+  }
+
+  claim worth(request, books, others) + moved(request, books, requests_of(others)) + off_by_extra
     <= request.references.keys().sum(it => books.priced_amount(it))
+  claim off_by_extra >= 0
 
   references = request.references.keys()
   credits = books.credits.by_reference.values()
-  cited_costs_bear_cited_credits(request, credits)
+  cited_costs_bear_cited_credits(request, credits, extra)
+  prove request.already_off(extra, books) <= off_cited_by(extra, request, credits)
   prove every it in references {
     request.already_off(it, books) <= off_cited_by(it, request, credits)
   }
 
-  prove references.sum(it => request.already_off(it, books))
+  prove references.sum(it => request.already_off(it, books)) + off_by_extra
     <= references.sum(it => books.credits.taken_off(it))
   prove every it in references {
     worth_of(it, request, books, others)
       <= books.priced_amount(it) + request.already_off(it, books) - books.credits.taken_off(it)
   }
 
-  prove worth(request, books, others) <= references.sum(
+  prove references.sum(it => worth_of(it, request, books, others)) <= references.sum(
     it => books.priced_amount(it) + request.already_off(it, books) - books.credits.taken_off(it)
   )
 }
@@ -29,15 +38,16 @@ spec fn off_cited_by(reference: Str, request: Request, credits: [Credit]) -> Mon
 }
 
 // What the cited credits took off the cited costs is part of all that came off those costs.
-proof fn cited_costs_bear_cited_credits(request: Request, credits: [Credit]) {
+proof fn cited_costs_bear_cited_credits(request: Request, credits: [Credit], extra: Str) {
   spec references = request.references.keys()
   claim references.sum(it => off_cited_by(it, request, credits))
+      + (if request.references.has(extra) { 0 } else { off_cited_by(extra, request, credits) })
     <= references.sum(it => refunded_by(credits, it))
 
   if credits.last() is some(last) {
     earlier = credits[..credits.size - 1]
     off = request.off_cited(last.refunds)
-    cited_costs_bear_cited_credits(request, earlier)
+    cited_costs_bear_cited_credits(request, earlier, extra)
     parts_add_up(request, last.refunds)
     is_cited_once(request, last.entry.reference, off)
     prove off >= 0
@@ -61,6 +71,40 @@ proof fn parts_add_up(request: Request, refunds: [Refund]) {
 proof fn is_cited_once(request: Request, reference: Str, amount: Money) {
   claim request.references.keys().sum(it => if reference == it { amount } else { 0 })
     == if request.references.has(reference) { amount } else { 0 }
+}
+
+proof fn moved_has(credit: Entry, request: Request, books: Books, others: [Request]) {
+  require books.ledger.entries.get(credit.reference) == credit
+    and comes_off(credit, request, others, books)
+  claim moved(request, books, others) >= still_to_come_off(credit, request, books)
+
+  prove books.lines.map(line => line.entry).has(credit)
+  prove every line in books.lines { moved_by(line.entry, request, books, others) >= 0 }
+}
+
+proof fn sum_of_rest(request: Request, a: Entry, b: Entry, books: Books) {
+  spec references = request.references.keys()
+  spec (of_a, of_b) = (books.priced_amount(a.reference), books.priced_amount(b.reference))
+
+  require a.reference != b.reference
+
+  claim references
+      .filter(it => it != a.reference and it != b.reference)
+      .sum(it => books.priced_amount(it))
+    == references.sum(it => books.priced_amount(it))
+      - (if request.cites(a) { of_a } else { 0 })
+      - (if request.cites(b) { of_b } else { 0 })
+
+  is_cited_once(request, a.reference, of_a)
+  is_cited_once(request, b.reference, of_b)
+  prove references
+      .filter(it => it != a.reference and it != b.reference)
+      .sum(it => books.priced_amount(it))
+    == references.sum(
+      it => books.priced_amount(it)
+        - (if a.reference == it { of_a } else { 0 })
+        - (if b.reference == it { of_b } else { 0 })
+    )
 }
 
 proof fn each_is_once(request: Request, others: [Outcome], references: [Text]) {
@@ -109,23 +153,43 @@ proof fn total_by_reference(request: Request, entries: [MapEntry<Text, Positive>
   }
 }
 
-// The more that other claims hold, the lower a limit is.
+// The more that other claims hold or cite, the lower a limit is.
 pub proof fn limit_falls(request: Request, books: Books, fewer: [Outcome], more: [Outcome]) {
   require every reference in request.references {
     not is_taken(reference, fewer) or is_taken(reference, more)
   }
 
+  require every it in fewer {
+    any other in more { identical(other.request, it.request) }
+  }
+
   claim limit(request, books, more) <= limit(request, books, fewer)
 
+  moved_rises(request, books, requests_of(fewer), requests_of(more))
   prove every it in request.references.keys() {
     worth_of(it, request, books, more) <= worth_of(it, request, books, fewer)
   }
 }
 
-// A claim that cites no credit has room for whatever it holds, whichever other costs are taken.
+proof fn moved_rises(request: Request, books: Books, fewer: [Request], more: [Request]) {
+  require every it in fewer {
+    any other in more { identical(other, it) }
+  }
+
+  claim moved(request, books, fewer) <= moved(request, books, more)
+
+  prove every line in books.lines {
+    moved_by(line.entry, request, books, fewer) <= moved_by(line.entry, request, books, more)
+  } by {
+    moves.more_come_off(line.entry, request, fewer, more, books)
+  }
+}
+
+// A claim that bears no credit has room for whatever it holds, whichever other costs are taken.
 pub proof fn limit_without_credits(outcome: Outcome, books: Books, others: [Outcome]) {
   require is_backed(outcome, books)
   require every reference in outcome.request.references { books.priced_amount(reference) >= 0 }
+  require moved(outcome.request, books, requests_of(others)) == 0
   require every reference, _ in outcome.add_backs { not is_taken(reference, others) }
   claim exact_total(outcome.add_backs) <= limit(outcome.request, books, others)
 

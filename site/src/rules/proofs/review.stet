@@ -128,7 +128,7 @@ proof fn still_fits(at: Int, id: Int, ruling: Ruling, queue: [Outcome], books: B
   prove every reference, _ in outcome.add_backs { not is_taken(reference, before) }
   if every reference in request.references { not ruling.has(reference) } {
     limit_falls(request, books, after, before)
-  } else if every reference in request.references { books.priced_amount(reference) >= 0 } {
+  } else if not bears_credit(request, books, after) {
     limit_without_credits(outcome, books, after)
   }
 }

@@ -3,7 +3,7 @@ part of settlement
 // Apart from the claim that has this id, each holds nothing in `less`, or the same as in `more`.
 pub spec fn holds_no_more(less: [Outcome], more: [Outcome], id: Int) -> Bool {
   less.size == more.size and every at, it in less {
-    it.request.id == more[at].request.id
+    identical(it.request, more[at].request)
       and (it.request.id == id
         or it.add_backs.is_empty()
         or identical(it.add_backs, more[at].add_backs))

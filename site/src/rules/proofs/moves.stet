@@ -1,0 +1,150 @@
+part of moves
+
+spec fn are_priced_costs(lines: [Line], requests: [Request], books: Books) -> Bool {
+  (every line in lines {
+    books.ledger.entries.get(line.entry.reference) == line.entry
+      and line.entry.amount > 0
+      and books.is_priced(line.entry)
+      and any it in requests { it.cites(line.entry) }
+  })
+    and every request in requests {
+      every reference in request.references {
+        if books.ledger.entries.get(reference) is some(cost)
+            and cost.amount > 0
+            and books.is_priced(cost) {
+          any line in lines { line.entry == cost }
+        }
+      }
+    }
+}
+
+spec fn has_partner(line: Line, partners: [Line], link: Link) -> Bool {
+  any it in partners {
+    it.entry.amount == -line.entry.amount
+      and if line.entry.amount < 0 { link.joins(line, it) } else { link.joins(it, line) }
+  }
+}
+
+proof fn link_follows_rule(
+  credit: Line,
+  costs: [Line],
+  requests: [Request],
+  link: Link,
+  books: Books,
+) {
+  require are_priced_costs(costs, requests, books)
+  claim any_cites(requests, credit.entry, link, books)
+    == (credit.entry.amount < 0
+      and books.is_priced(credit.entry)
+      and has_partner(credit, costs, link))
+
+  if any_cites(requests, credit.entry, link, books) {
+    prove has_partner(credit, costs, link)
+  } else if credit.entry.amount < 0 and books.is_priced(credit.entry) {
+    prove every cost in costs {
+      not (cost.entry.amount == -credit.entry.amount and link.joins(credit, cost))
+    }
+  }
+}
+
+proof fn pairs_follow_rule(
+  request: Request,
+  others: [Request],
+  own: [Line],
+  claimed: [Line],
+  books: Books,
+) {
+  spec of_own = books.offset_credits
+    .filter(it => books.is_priced(it.entry))
+    .filter(it => has_partner(it, own, :moved_from))
+
+  require are_priced_costs(own, [request], books)
+  require of_own.is_empty() or are_priced_costs(claimed, [request] + others, books)
+
+  claim identical(
+    of_own.filter(it => has_partner(it, claimed, :moved_to)),
+    books.lines.filter(it => comes_off(it.entry, request, others, books)),
+  )
+
+  filters_join(
+    books.lines,
+    it => is_offset_credit(it.entry, books.lines),
+    it => books.is_priced(it.entry),
+    it => has_partner(it, own, :moved_from),
+  )
+  filters_join(
+    books.lines,
+    it => is_offset_credit(it.entry, books.lines) and books.is_priced(it.entry),
+    it => has_partner(it, own, :moved_from),
+    it => has_partner(it, claimed, :moved_to),
+  )
+  prove every it in books.lines {
+    comes_off(it.entry, request, others, books)
+      == (is_offset_credit(it.entry, books.lines)
+        and books.is_priced(it.entry)
+        and has_partner(it, own, :moved_from)
+        and has_partner(it, claimed, :moved_to))
+  } by {
+    link_follows_rule(it, own, [request], :moved_from, books)
+    move_is_offset([request] + others, it.entry, books)
+    if not of_own.is_empty() {
+      link_follows_rule(it, claimed, [request] + others, :moved_to, books)
+    }
+  }
+}
+
+proof fn move_is_offset(requests: [Request], credit: Entry, books: Books) {
+  claim if any_cites(requests, credit, :moved_to, books) { is_offset_credit(credit, books.lines) }
+
+  prove every _, entry in books.ledger.entries { books.lines.map(line => line.entry).has(entry) }
+}
+
+pub proof fn cited_move_comes_off(
+  request: Request,
+  others: [Request],
+  original: Entry,
+  credit: Entry,
+  cost: Entry,
+  books: Books,
+) {
+  require books.ledger.entries.get(original.reference) == original
+    and books.ledger.entries.get(cost.reference) == cost
+  require is_move(credit, cost, books) and is_original(credit, original, books)
+  require request.cites(original) and (request.cites(cost) or any it in others { it.cites(cost) })
+  claim comes_off(credit, request, others, books)
+
+  prove any it in [request] + others { it.cites(cost) }
+}
+
+pub proof fn more_come_off(
+  credit: Entry,
+  request: Request,
+  fewer: [Request],
+  more: [Request],
+  books: Books,
+) {
+  require every it in fewer {
+    any other in more { identical(other, it) }
+  }
+
+  claim if comes_off(credit, request, fewer, books) { comes_off(credit, request, more, books) }
+
+  prove every it in [request] + fewer {
+    any other in [request] + more { identical(other, it) }
+  }
+}
+
+proof fn filters_join(
+  lines: [Line],
+  a: fn(Line) -> Bool,
+  b: fn(Line) -> Bool,
+  c: fn(Line) -> Bool,
+) {
+  claim identical(lines.filter(a).filter(b), lines.filter(it => a(it) and b(it)))
+  claim identical(
+    lines.filter(a).filter(b).filter(c),
+    lines.filter(it => a(it) and b(it) and c(it)),
+  )
+
+  if lines.size > 0 { filters_join(lines[..lines.size - 1], a, b, c) }
+}
