@@ -49,3 +49,26 @@ test "a saved decision that's within its new limit stands" {
   plant_saved(tab, "rulings", `[[1,{"AP-7":200000}]]`)
   expect verdicts(tab) == ["Part allowed"] and equation(tab)[1] == "$200,000"
 }
+
+// Neither claim has room for more than AP-9, which they share.
+test "two earlier decisions can't both keep a moved invoice on the strength of one other cost" {
+  rows: List<Text> = [
+    "AP-8,2025-03-11,Legal,Hale,Suit,200000",
+    "JE-3,2025-11-30,Legal,,Reclass,-200000",
+    "JE-4,2025-11-30,Exceptional,,Reclass,200000",
+    "AP-9,2025-03-12,Systems,Northgate,Servers,200000",
+  ]
+  tab = open_deal(fire_ledger(reclass + rows), [
+    "Dock fire,200000,AP-7;AP-9",
+    "Suit,200000,AP-8;AP-9",
+    "Exceptional,400000,JE-2;JE-4",
+  ])
+  plant_saved(
+    tab,
+    "rulings",
+    `[[1,{"AP-7":200000}],[2,{"AP-8":200000}],[3,{"JE-2":200000,"JE-4":200000}]]`,
+  )
+  expect verdicts(tab) == ["Decide again", "Decide again", "Allowed"]
+  tab.click("Allow all")
+  expect verdicts(tab) == ["Allowed", "Decide again", "Allowed"] and equation(tab)[1] == "$600,000"
+}
