@@ -3,6 +3,7 @@ import ./dossier { Dossier, assess }
 import ./fixtures { books_of, entry, request }
 import ./inquiry { Inquiry, Search }
 import ./money { Money }
+import ./review { Review, Terms }
 
 // Spellings with the same number are the same account, and 0 is none.
 table Account | spelling: Str        | number: Int {
@@ -100,5 +101,80 @@ test "a move's credit comes off a claim just as if it were cited, and only once"
     unnamed = dossiers_of(rows.map(row => Row { ..row, names: none }))
     sum = as_cited.filter(it => it.day.is_priced and it.citers.has(id)).sum(it => it.figure.dollars)
     expect unnamed[id].advice.ceiling.units == max(sum, 0) * 100
+  }
+}
+
+// Three costs of $2 were paid, and two of them were then moved.
+table Booking | date: Str    | account: Str  | dollars: Int | paid: Int {
+  first       | "2025-03-01" | "Repairs"     | 2            | 1
+  first_out   | "2025-11-30" | "Repairs"     | -2           | 0
+  first_in    | "2025-11-30" | "Exceptional" | 2            | 1
+  second      | "2025-03-01" | "Legal"       | 2            | 2
+  second_out  | "2025-12-31" | "Legal"       | -2           | 0
+  second_in   | "2025-12-31" | "Exceptional" | 2            | 2
+  third       | "2025-03-01" | "Systems"     | 2            | 3
+}
+
+type Claimant = Int where 0 <= it <= 2
+type Dollars = Int where 0 <= it <= 6
+
+type Step =
+  | cite(Claimant, Set<Booking>)
+  | allow_most(Claimant)
+  | allow(Claimant, Dollars)
+  | reopen(Claimant)
+
+fn take_steps(steps: [Step]) {
+  books = books_of(
+    Booking.all.map(
+      it => entry(it.name, it.date, Money.units(it.dollars * 100), account: it.account)
+    )
+  )
+  terms = Terms { company: "", reported: 0, multiple: 1, year_end: books.year_end, currency: :usd }
+  var review = Review { terms, requests: List.filled_by(3, id => request(id, 99, [])) }
+  for step in steps {
+    match step {
+      :cite(id, bookings) => review.put(request(id, 99, bookings.keys().map(it => Text(it.name))))
+      :allow_most(id) => for dollars in 0..=10 {
+        review.allow(id, Money.units(dollars * 100), books)
+      }
+      :allow(id, dollars) => review.allow(id, Money.units(dollars * 100), books)
+      :reopen(id) => review.reopen(id, books)
+    }
+
+    cited =
+      Booking.all.filter(booking => review.requests.any(it => it.references.has(booking.name)))
+    paid = [1, 2, 3].count(number => cited.any(it => it.paid == number))
+    expect review.outcomes(books).sum(it => it.allowed()).units <= paid * 200
+  }
+}
+
+test "however claims are edited and decided, a moved cost raises the profit only once" (
+  steps: List<Step>,
+) {
+  take_steps(steps)
+}
+
+test "that holds whatever two claims were allowed before a third cited the journals" {
+  set_time_limit(120s)
+  choices: List<Booking> = [:third, :first, :second, :first_out]
+  var citations: List<Set<Booking>> = [Set()]
+  for choice in choices {
+    citations = citations + citations.map(it => Set.of(it.keys() + [choice]))
+  }
+
+  for mine in citations {
+    for theirs in citations {
+      for (my_dollars, their_dollars) in [(1, 2), (2, 2), (4, 2)] {
+        take_steps([
+          :cite(0, mine),
+          :cite(1, theirs),
+          :allow(0, my_dollars),
+          :allow(1, their_dollars),
+          :cite(2, Set.of([Booking.first_in, :second_in])),
+          :allow(2, 4),
+        ])
+      }
+    }
   }
 }
