@@ -75,6 +75,8 @@ A **move** is a credit and a cost of the priced year with the same date and amou
 
 Once any claim cites the move's cost, decided or not, the credit comes off the limit of each claim that cites an original, just as if that claim cited the credit. It comes off a claim once, however many originals or moves it belongs to, and can't be set aside. The claim's screen and the memo say which entry the cost was moved to.
 
+A decision from before the move's cost was cited may add back the original itself. It stands if it's within its new limit without counting on an expense that it doesn't hold and that another claim cites, apart from the originals. Otherwise it's marked "Decide again", since two claims could each be leaving a credit to that one expense.
+
 ## What was decided where the brief is silent
 
 - An expense belongs to the first claim that's allowed from it, even if only part of it was used. A partial amount comes from a claim's unshared entries first, so far as the credits that come off the claim haven't used them up. The originals of a move come before even those, so that its credit uses them up. A decision that's above its limit, for whatever reason, counts for nothing and is marked "Decide again". One decision can do that to another in just one way: by taking a shared expense that was bearing a credit which the other claim cites, or has from a move.

@@ -3,9 +3,9 @@ import ./books { Books }
 import ./credits { Credit, Refund, part_for, refunded_by }
 import ./ledger { Entry }
 import ./money { Money, Positive }
-import ./moves { Moves, comes_off, is_move, is_original }
+import ./moves { Moves, comes_off, is_move, is_original, was_moved }
 import ./requests { Request }
-import ./settlement { Outcome, Ruling, exact_total, is_backed, is_taken }
+import ./settlement { Outcome, Ruling, exact_total, is_backed, is_taken, total }
 
 part proofs/allowance
 
@@ -26,7 +26,7 @@ pub fn unheld(request: Request, books: Books, others: [Outcome]) -> Money {
   claim result + request.credits(books) + moved(request, books, requests_of(others))
     == free_references(request, others).sum(it => books.booked(it))
 
-  free_as_cited(request, books, others) - moved_away(request, books, others)
+  free_as_cited(request, books, others) - find_moves(request, books, others.map(it => it.request)).1
 }
 
 fn free_as_cited(request: Request, books: Books, others: [Outcome]) -> Money {
@@ -44,23 +44,34 @@ fn free_as_cited(request: Request, books: Books, others: [Outcome]) -> Money {
   free - request.credits(books)
 }
 
-fn moved_away(request: Request, books: Books, others: [Outcome]) -> Money {
-  claim result == moved(request, books, requests_of(others))
-
-  var total: Money = 0
-  credits = moves_of(request, books, others).credits
-  for at, credit in credits {
-    invariant total == credits[..at].sum(it => still_to_come_off(it, request, books))
-
-    if request.cites(credit) { continue }
-    total += -credit.amount - request.off_own_costs(books.credits.by_reference[credit.reference])
+// `credits` are those of the moves that come off the claim.
+fn moved_away(request: Request, credits: [Entry], books: Books) -> Money {
+  proved require every it in credits {
+    books.ledger.entries.get(it.reference) == it and books.priced_amount(it.reference) < 0
   }
 
-  total
+  claim result == credits.sum(it => still_to_come_off(it, request, books))
+
+  var sum: Money = 0
+  for at, entry in credits {
+    invariant sum == credits[..at].sum(it => still_to_come_off(it, request, books))
+
+    if books.credits.by_reference.get(entry.reference) is some(credit)
+        and not request.cites(entry) {
+      sum += -entry.amount - request.off_own_costs(credit)
+    }
+  }
+
+  sum
 }
 
-fn moves_of(request: Request, books: Books, others: [Outcome]) -> Moves {
-  moves.find(request, others.map(other => other.request), books)
+// The same as `moves.find`, with what their credits take off the claim.
+fn find_moves(request: Request, books: Books, others: [Request]) -> (Moves, Money) {
+  claim identical(result.0, moves.find(request, others, books))
+  claim result.1 == moved(request, books, others)
+
+  found = moves.find(request, others, books)
+  (found, moved_away(request, found.credits, books))
 }
 
 // The most that could be allowed if no other claim held anything.
@@ -162,6 +173,57 @@ pub proof fn moved_cost_counts_once(
   sum_of_rest(request, original, credit, books)
 }
 
+// A ruling from before a move was cited may add back its original, and leave the credit to the
+// claim's other costs. A shared cost won't do for that unless the ruling holds it, since it could
+// be bearing another claim's credit too.
+pub spec fn bears_own_moves(
+  ruling: Ruling,
+  request: Request,
+  books: Books,
+  others: [Request],
+) -> Bool {
+  opaque
+
+  claim if ruling.is_empty() { result }
+
+  own = own_references(ruling, request, books, others)
+  (every reference, _ in ruling { not was_moved(reference, request, others, books) })
+    or exact_total(ruling) + request.exact_credits(books) + moved(request, books, others)
+      <= own.sum(it => books.exact_booked(it))
+}
+
+spec fn own_references(
+  ruling: Ruling,
+  request: Request,
+  books: Books,
+  others: [Request],
+) -> [Text] {
+  request.references.keys().filter(
+    it => was_moved(it, request, others, books)
+      or ruling.has(it)
+      or not (any other in others { other.references.has(it) })
+  )
+}
+
+pub fn leans_on_shared_cost(
+  ruling: Ruling,
+  request: Request,
+  books: Books,
+  others: [Request],
+) -> Bool {
+  claim result == not bears_own_moves(ruling, request, books, others)
+
+  (found, moved_off) = find_moves(request, books, others)
+  originals = found.originals
+  if not ruling.any((reference, _) => originals.has(reference)) { return false }
+  own = request.references.keys()
+    .filter(it => originals.has(it) or ruling.has(it) or not is_shared(it, others))
+  prove identical(own, own_references(ruling, request, books, others))
+  prove own.sum(it => books.booked(it)) == own.sum(it => books.exact_booked(it))
+  prove any it, _ in ruling { was_moved(it, request, others, books) }
+  total(ruling) + request.credits(books) + moved_off > own.sum(it => books.booked(it))
+}
+
 // Spreads an amount over the claim's expenses, or returns none if they can't bear it. Those that
 // another claim cites are used last, so that they stay free for it if they can. The credits that
 // come off the claim use up the first ones, so that it holds the expenses that its amount rests on.
@@ -176,39 +238,63 @@ pub fn spread(amount: Money, request: Request, books: Books, others: [Outcome]) 
     }
   }
 
+  claim if result is some(ruling) { bears_own_moves(ruling, request, books, requests_of(others)) }
+
   if amount < 0 or amount > ceiling(request, books, others) { return none }
 
-  originals = Set.of(moves_of(request, books, others).originals.map(entry => entry.reference))
-  references = in_order_of_use(free_references(request, others), originals, others)
+  rest = others.map(other => other.request)
+  (found, moved_off) = find_moves(request, books, rest)
+  originals = found.originals
+  references = in_order_of_use(free_references(request, others), originals, rest)
   prove every it in references { request.references.has(it) and not is_taken(it, others) }
   proof each_is_once(request, others, references)
   var ruling = Map<Text, Positive>(), left = amount
-  var credits = request.credits(books) + moved_away(request, books, others)
+  var credits = request.credits(books) + moved_off
+  spec all_credits = credits
   for at, reference in references {
     invariant left >= 0 and credits >= 0 and exact_total(ruling) + left == amount
     invariant left == 0 or left + credits <= references[at..].sum(it => books.booked(it))
     invariant every it, part in ruling { references[..at].has(it) and part <= books.booked(it) }
+    invariant ruling.is_empty() or credits == 0
+    invariant if (every it in references[..at] { originals.has(it) })
+        or any it, _ in ruling { originals.has(it) } {
+      exact_total(ruling) + all_credits - credits
+        <= booked_in_use(references[..at], originals, ruling, books)
+    }
 
     prove not references[..at].has(reference)
     booked = books.booked(reference)
     credited = min(credits, booked)
     credits -= credited
     part = Positive.of(min(left, booked - credited)) else continue
+    spec before = ruling
     ruling[reference] = part
     left -= part
+    proof use_grows(references[..at], originals, before, ruling, books)
   }
+
+  proof use_is_own(references, originals, ruling, request, books, others, rest)
 
   ruling
 }
 
-fn in_order_of_use(references: [Text], originals: Set<Text>, others: [Outcome]) -> List<Text> {
+fn in_order_of_use(
+  references: [Text],
+  originals: Map<Text, Entry>,
+  others: [Request],
+) -> List<Text> {
   claim is_permutation(result, references)
+  claim every at, it in result {
+    if originals.has(it) {
+      every earlier in result[..at] { originals.has(earlier) }
+    }
+  }
 
   references.sorted_by(reference => (not originals.has(reference), is_shared(reference, others)))
 }
 
-fn is_shared(reference: Str, others: [Outcome]) -> Bool {
-  others.any(other => other.request.references.has(reference))
+fn is_shared(reference: Str, others: [Request]) -> Bool {
+  others.any(other => other.references.has(reference))
 }
 
 fn free_references(request: Request, others: [Outcome]) -> List<Text> {

@@ -72,6 +72,10 @@ pub spec fn Books.priced_amount(self, reference: Str) -> Money {
   }
 }
 
+pub spec fn Books.exact_booked(self, reference: Str) -> Money {
+  max(@priced_amount(reference), 0) - @credits.taken_off(reference)
+}
+
 // The most that can ever be added back for an entry.
 pub fn Books.booked(self, reference: Str) -> Money {
   claim result >= 0
@@ -79,7 +83,7 @@ pub fn Books.booked(self, reference: Str) -> Money {
     @ledger.entries.get(reference) is some(entry) and @is_priced(entry) and result <= entry.amount
   }
 
-  claim result == max(@priced_amount(reference), 0) - @credits.taken_off(reference)
+  claim result == @exact_booked(reference)
 
   entry = @ledger.entries.get(reference) else return 0
   if not @is_priced(entry) { return 0 }

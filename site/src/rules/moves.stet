@@ -32,6 +32,16 @@ pub spec fn comes_off(credit: Entry, request: Request, others: [Request], books:
     and any_cites([request] + others, credit, :moved_to, books)
 }
 
+// Whether a claim cites this entry as the original of a move that comes off it.
+pub spec fn was_moved(reference: Str, request: Request, others: [Request], books: Books) -> Bool {
+  opaque
+  request.references.has(reference)
+    and books.ledger.entries.get(reference) is some(cost)
+    and any line in books.lines {
+      comes_off(line.entry, request, others, books) and is_original(line.entry, cost, books)
+    }
+}
+
 // The two costs that a move's credit has to do with.
 type Link = moved_from | moved_to
 
@@ -68,7 +78,7 @@ pub spec fn is_offset_credit(entry: Entry, lines: [Line]) -> Bool {
 
 // The moves that come off one claim: the originals that it cites, the credits that moved them, and
 // the cited costs that they were moved to.
-pub data Moves { originals: List<Entry> = [], credits: List<Entry> = [], costs: List<Entry> = [] }
+pub data Moves { originals: Map<Text, Entry>, credits: List<Entry>, costs: List<Entry> }
 
 pub fn Moves.credit_references(self) -> Set<Text> {
   claim every credit in @credits { result.has(credit.reference) }
@@ -82,14 +92,20 @@ pub fn find(request: Request, others: [Request], books: Books) -> Moves {
     books.lines.filter(it => comes_off(it.entry, request, others, books)).map(it => it.entry),
   )
 
+  claim every reference: Text {
+    result.originals.has(reference) == was_moved(reference, request, others, books)
+  }
+
   own = priced_costs([request], books)
   priced = books.offset_credits.filter(it => books.is_priced(it.entry))
   of_own = paired(priced, own, :moved_from)
   claimed = if of_own.is_empty() { [] } else { priced_costs([request] + others, books) }
   credits = paired(of_own, claimed, :moved_to)
   proof pairs_follow_rule(request, others, own, claimed, books)
+  originals = paired(own, credits, :moved_from)
+  proof originals_follow_rule(request, others, own, credits, books)
   Moves {
-    originals: entries_of(paired(own, credits, :moved_from)),
+    originals: Map.of(originals, it => (it.entry.reference, it.entry)),
     credits: entries_of(credits),
     costs: entries_of(paired(claimed, credits, :moved_to)),
   }

@@ -66,8 +66,7 @@ pub fn Request.cited_costs(self, books: Books) -> List<Line> {
 // have already taken off this claim's own costs.
 pub fn Request.credits(self, books: Books) -> Money {
   claim result >= 0
-  claim result == @references.keys()
-    .sum(reference => max(-books.priced_amount(reference), 0) - @already_off(reference, books))
+  claim result == @exact_credits(books)
 
   var total: Money = 0
   references = @references.keys()
@@ -81,6 +80,10 @@ pub fn Request.credits(self, books: Books) -> Money {
   }
 
   total
+}
+
+pub spec fn Request.exact_credits(self, books: Books) -> Money {
+  @references.keys().sum(it => max(-books.priced_amount(it), 0) - @already_off(it, books))
 }
 
 // How much of a credit of the priced year has come off the costs that this claim cites.

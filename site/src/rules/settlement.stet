@@ -1,6 +1,6 @@
 // Decides which of the analyst's rulings count. Every figure on the page comes through here, so the
 // rules hold whatever has been saved, and however the books have changed since.
-import ./allowance { ceiling, limit }
+import ./allowance { bears_own_moves, ceiling, leans_on_shared_cost, limit, requests_of }
 import ./books { Books }
 import ./money { Money, Positive }
 import ./requests { Request, have_own_ids }
@@ -54,8 +54,9 @@ pub spec fn others_than(id: Int, queue: [Outcome]) -> [Outcome] {
 }
 
 pub spec fn is_within_limit(outcome: Outcome, books: Books, queue: [Outcome]) -> Bool {
-  exact_total(outcome.add_backs)
-    <= limit(outcome.request, books, others_than(outcome.request.id, queue))
+  others = others_than(outcome.request.id, queue)
+  exact_total(outcome.add_backs) <= limit(outcome.request, books, others)
+    and bears_own_moves(outcome.add_backs, outcome.request, books, requests_of(others))
 }
 
 // All that a queue's add-backs have to fit.
@@ -178,7 +179,7 @@ fn settle_within_limits(
 
   var withdrawn: List<Int> = sent_back
   loop {
-    decreases requests.count(it => not withdrawn.has(it.id))
+    decreases count_left(requests, withdrawn)
     invariant if have_own_ids(requests) {
       every it in saved {
         if it.standing == :decided and fits(it, books, saved) { not withdrawn.has(it.request.id) }
@@ -207,7 +208,10 @@ fn settle_within_limits(
     }
 
     over = outcomes.first_where(it => is_over_limit(it, books, outcomes)) else return outcomes
+    spec before = withdrawn
+    prove any it in requests { it.id == over.request.id and not before.has(it.id) }
     withdrawn.push(over.request.id)
+    proof fewer_are_left(requests, before, withdrawn)
   }
 }
 
@@ -276,10 +280,12 @@ fn is_room_for(ruling: Ruling, at: Int, queue: [Outcome], books: Books) -> Bool 
 
 fn is_over_limit(outcome: Outcome, books: Books, queue: [Outcome]) -> Bool {
   claim result == not is_within_limit(outcome, books, queue)
+  claim not (result and outcome.add_backs.is_empty())
 
   if outcome.allowed() == 0 { return false }
   others = queue.filter(other => other.request.id != outcome.request.id)
   outcome.allowed() > ceiling(outcome.request, books, others)
+    or leans_on_shared_cost(outcome.add_backs, outcome.request, books, others.map(it => it.request))
 }
 
 pub spec fn is_ruling_or_nothing(outcome: Outcome, rulings: Map<Int, Ruling>) -> Bool {

@@ -148,7 +148,7 @@ fn standing_of(entry: Entry, dossier: Dossier) -> Text {
     return "Added back under {other.title}"
   }
 
-  if dossier.evidence.moves.originals.has(entry) { return "Moved to another account" }
+  if dossier.evidence.moves.originals.has(entry.reference) { return "Moved to another account" }
 
   booked = deal.books.booked(entry.reference)
   if booked < entry.amount { "{show.money(booked)} after credits" } else { "Booked in full" }

@@ -46,7 +46,7 @@ pub fn missing(dossier: Dossier) -> Text? {
 // There's a sentence for each amount, since the rule can't tell equal costs apart.
 pub fn moves(dossier: Dossier) -> List<Text> {
   found = dossier.evidence.moves
-  originals = found.originals.group_by(entry => entry.amount.abs())
+  originals = found.originals.values().group_by(entry => entry.amount.abs())
   costs = found.costs.group_by(entry => entry.amount.abs())
   found.credits.group_by(entry => entry.amount.abs()).map((amount, credits) => {
     total = show.money(amount * credits.size)

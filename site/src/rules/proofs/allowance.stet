@@ -123,6 +123,51 @@ proof fn each_is_once(request: Request, others: [Outcome], references: [Text]) {
   }
 }
 
+// What's booked for those of the references that are originals, or that the ruling holds.
+spec fn booked_in_use(
+  references: [Text],
+  originals: Map<Text, Entry>,
+  ruling: Ruling,
+  books: Books,
+) -> Money {
+  references.sum(it => if originals.has(it) or ruling.has(it) { books.booked(it) } else { 0 })
+}
+
+proof fn use_grows(
+  references: [Text],
+  originals: Map<Text, Entry>,
+  before: Ruling,
+  after: Ruling,
+  books: Books,
+) {
+  require every it, _ in before { after.has(it) }
+  claim booked_in_use(references, originals, before, books)
+    <= booked_in_use(references, originals, after, books)
+}
+
+proof fn use_is_own(
+  references: [Text],
+  originals: Map<Text, Entry>,
+  ruling: Ruling,
+  request: Request,
+  books: Books,
+  others: [Outcome],
+  rest: [Request],
+) {
+  spec cited = request.references.keys()
+
+  require is_permutation(references, cited.filter(it => not is_taken(it, others)))
+  require every it: Text { originals.has(it) == was_moved(it, request, rest, books) }
+
+  claim booked_in_use(references, originals, ruling, books)
+    <= own_references(ruling, request, books, rest).sum(it => books.exact_booked(it))
+
+  prove booked_in_use(references, originals, ruling, books)
+    == booked_in_use(cited.filter(it => not is_taken(it, others)), originals, ruling, books)
+  prove booked_in_use(references, originals, ruling, books)
+    <= booked_in_use(cited, originals, ruling, books)
+}
+
 spec fn added_for(reference: Str, entries: [MapEntry<Text, Positive>]) -> Money {
   entries.sum(it => if it.key == reference { Money(it.value) } else { 0 })
 }

@@ -148,3 +148,30 @@ proof fn filters_join(
 
   if lines.size > 0 { filters_join(lines[..lines.size - 1], a, b, c) }
 }
+
+proof fn originals_follow_rule(
+  request: Request,
+  others: [Request],
+  own: [Line],
+  credits: [Line],
+  books: Books,
+) {
+  require are_priced_costs(own, [request], books)
+  require identical(credits, books.lines.filter(it => comes_off(it.entry, request, others, books)))
+  claim every reference: Text {
+    was_moved(reference, request, others, books) == any it in own {
+      it.entry.reference == reference and has_partner(it, credits, :moved_from)
+    }
+  }
+
+  prove every it in credits { it.entry.amount < 0 and books.is_priced(it.entry) }
+  prove every it in own {
+    was_moved(it.entry.reference, request, others, books) == has_partner(it, credits, :moved_from)
+  }
+
+  prove every reference: Text {
+    if was_moved(reference, request, others, books) {
+      any it in own { it.entry.reference == reference }
+    }
+  }
+}

@@ -126,6 +126,7 @@ proof fn still_fits(at: Int, id: Int, ruling: Ruling, queue: [Outcome], books: B
 
   prove every reference, _ in outcome.add_backs { is_taken(reference, others_than(id, queue)) }
   prove every reference, _ in outcome.add_backs { not is_taken(reference, before) }
+  settlement.same_others(request.id, queue, changed)
   if every reference in request.references { not ruling.has(reference) } {
     limit_falls(request, books, after, before)
   } else if not bears_credit(request, books, after) {

@@ -18,6 +18,14 @@ pub proof fn fits_beside_less(outcome: Outcome, books: Books, less: [Outcome], m
   id = outcome.request.id
 
   allowance.limit_falls(outcome.request, books, others_than(id, less), others_than(id, more))
+  same_others(id, less, more)
+}
+
+pub proof fn same_others(id: Int, a: [Outcome], b: [Outcome]) {
+  require a.size == b.size and every at, it in a { identical(it.request, b[at].request) }
+  claim identical(requests_of(others_than(id, a)), requests_of(others_than(id, b)))
+
+  if a.size > 0 { same_others(id, a[..a.size - 1], b[..b.size - 1]) }
 }
 
 proof fn stands_if_it_fits(
@@ -37,4 +45,18 @@ proof fn stands_if_it_fits(
   claim identical(queue[at], saved)
 
   allowance.limit_falls(saved.request, books, [], others_than(saved.request.id, queue))
+}
+
+spec fn count_left(requests: [Request], withdrawn: [Int]) -> Int {
+  opaque
+
+  claim result >= 0
+
+  requests.count(it => not withdrawn.has(it.id))
+}
+
+proof fn fewer_are_left(requests: [Request], before: [Int], after: [Int]) {
+  require every id in before { after.has(id) }
+  require any it in requests { after.has(it.id) and not before.has(it.id) }
+  claim count_left(requests, after) < count_left(requests, before)
 }
