@@ -97,14 +97,6 @@ proof fn sum_of_rest(request: Request, a: Entry, b: Entry, books: Books) {
 
   is_cited_once(request, a.reference, of_a)
   is_cited_once(request, b.reference, of_b)
-  prove references
-      .filter(it => it != a.reference and it != b.reference)
-      .sum(it => books.priced_amount(it))
-    == references.sum(
-      it => books.priced_amount(it)
-        - (if a.reference == it { of_a } else { 0 })
-        - (if b.reference == it { of_b } else { 0 })
-    )
 }
 
 proof fn each_is_once(request: Request, others: [Outcome], references: [Text]) {
@@ -161,11 +153,6 @@ proof fn use_is_own(
 
   claim booked_in_use(references, originals, ruling, books)
     <= own_references(ruling, request, books, rest).sum(it => books.exact_booked(it))
-
-  prove booked_in_use(references, originals, ruling, books)
-    == booked_in_use(cited.filter(it => not is_taken(it, others)), originals, ruling, books)
-  prove booked_in_use(references, originals, ruling, books)
-    <= booked_in_use(cited, originals, ruling, books)
 }
 
 spec fn added_for(reference: Str, entries: [MapEntry<Text, Positive>]) -> Money {
@@ -225,8 +212,6 @@ proof fn moved_rises(request: Request, books: Books, fewer: [Request], more: [Re
 
   prove every line in books.lines {
     moved_by(line.entry, request, books, fewer) <= moved_by(line.entry, request, books, more)
-  } by {
-    moves.more_come_off(line.entry, request, fewer, more, books)
   }
 }
 

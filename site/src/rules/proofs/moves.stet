@@ -112,26 +112,6 @@ pub proof fn cited_move_comes_off(
   require is_move(credit, cost, books) and is_original(credit, original, books)
   require request.cites(original) and (request.cites(cost) or any it in others { it.cites(cost) })
   claim comes_off(credit, request, others, books)
-
-  prove any it in [request] + others { it.cites(cost) }
-}
-
-pub proof fn more_come_off(
-  credit: Entry,
-  request: Request,
-  fewer: [Request],
-  more: [Request],
-  books: Books,
-) {
-  require every it in fewer {
-    any other in more { identical(other, it) }
-  }
-
-  claim if comes_off(credit, request, fewer, books) { comes_off(credit, request, more, books) }
-
-  prove every it in [request] + fewer {
-    any other in [request] + more { identical(other, it) }
-  }
 }
 
 proof fn filters_join(
