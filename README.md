@@ -9,18 +9,24 @@ It's written in Stet, whose pages are experimental and have been tried mostly in
     stet prove          # proves the claims
     stet release        # writes the site to site/dist
 
-## Open questions for the owner
+## The limits that remain
 
-In the first five, the buyer can overpay.
+The rules are given below. This is where they stop, and in the first four the buyer can overpay.
 
-9. **Is it worth moving the review to storage that outlasts a crash?** Stet's guide says that a browser that's killed can lose the last minute of saves from where it's kept now. Existing reviews would have to be carried over.
+- **Other moves aren't caught,** such as of several invoices at once, of part of one, on two dates, or from another year. Nor is a cost that's been moved twice, if only the invoice and the last journal are cited.
+- **A claim that cites only a move's journal is tested by that journal.** Costs that are similar only to the invoice, and credits that name the invoice, are shown only with a claim that cites the invoice.
+- **A stray row doesn't always make a thin year.** It doesn't if the priced year has few entries too, or if the row is so late in the ledger's first year, or so early in its last, that the year has few months. Those months then lower the usual cost. So do the months that a stray row adds to a real first or last year: if the books begin in July 2024, a row dated January 2024, or any time in 2023, makes 2024 count as twelve months.
+- **A mark of Cr is read only under the four headings below.** Under any other, unsigned credits are taken for costs.
+- **The rules can also catch too much.** A credit and a cost that match by chance are taken for a move, and can't be set aside. A real year that was very quiet is taken to be thin, which raises the usual cost.
+- **Files.** A negative figure in a credit column is always a credit, though some books mean the opposite by it. A cited сч-9 is reported missing if the ledger has СЧ-9. The CSV has no reversals or moves, and above some 2,000 entries its cell of add-backs is longer than a spreadsheet holds.
+- **Storage.** Stet's guide says that a browser that's killed can lose the last minute of saves.
 
 ## Using it
 
 It opens on an invented deal. For your own, press **Load a deal**, and give it the reported profit, the multiple and two CSV files. There are examples of both in site/src/sample.
 
 - **The ledger** has the columns reference, date, account, vendor, memo and amount (or debit and credit). Costs are positive, and each row needs a reference of its own. If any row can't be read, the file is refused and the line is named. That includes a row with neither a debit nor a credit, and one with a spare comma that other rows lack. A row with nothing but amounts and a label that begins with "Total" is skipped.
-- **A column of marks** is read beside a single amount column, if it's headed Dr/Cr, Cr/Dr, D/C or Debit/Credit. Dr, D or Debit is a cost, and Cr, C or Credit is a credit, whatever its sign. Capitals don't matter. Any other mark, a blank or a negative Dr has the file refused, with its line. A column with any other heading is ignored.
+- **A column of marks** is read beside a single amount column, if it's headed Dr/Cr, Cr/Dr, D/C or Debit/Credit. Dr, D or Debit is a cost, and Cr, C or Credit is a credit, whatever its sign. Capitals don't matter. Any other mark, a blank or a negative Dr has the file refused, with its line.
 - **The claims** have the columns claim, amount, entries and reason, where entries are references such as `AP-1; AP-2`. A row that cites nothing is skipped if it's titled just Total or Totals, or if that's its first word and its amount is the sum of all the claims above it. Any other total, such as "Subtotal" or that of a second section, becomes a claim. Claims can also be added by hand.
 
 **Claims** shows each one with its similar costs, reversals and overlapping claims. Allow all, part or none. **Bridge** charts the steps from reported to defensible profit, **Memo** prints them with their evidence or downloads them as CSV, and **Ledger** searches everything. Press `?` for the keys. The browser keeps one deal at a time, and **More** saves it to a file. Its tabs share that deal, so if one replaces the deal or its ledger, a form for the terms or a claim closes in the others.
@@ -29,15 +35,17 @@ It opens on an invented deal. For your own, press **Load a deal**, and give it t
 
 The proofs start from a ledger and claims that have been read, and end at the figures and lists that the views are given.
 
-**No expense is added back twice, or for more than was booked.** It's proved, for any books and any saved decisions, that each entry is added back under at most one claim, which cites it, that it's a cost of the priced year, and that no more is added back than its amount, less the credits that came off it. No claim gets more than the seller asked, or than its limit. This holds because every decision is checked each time that the bridge is worked out, and one that doesn't fit counts for nothing and is marked "Decide again". An expense here is one row of the ledger, so the proof can't tell if one cost is booked under two references.
+**No expense is added back twice, or for more than was booked.** It's proved, for any books and any saved decisions, that each entry is added back under at most one claim, which cites it, that it's a cost of the priced year, and that no more is added back than its amount, less the credits that came off it. No claim gets more than the seller asked, or than its limit. This holds because every decision is checked each time that the bridge is worked out, and one that doesn't fit counts for nothing and is marked "Decide again". An expense here is one row of the ledger, so the proof can't tell if one cost is booked under two references, except by a move.
+
+**A cost that's been moved raises the profit only once.** It's proved that the credits and originals that are found for a claim are just those that the rule (below) gives. Once any claim cites a move's cost, it's proved that a claim which cites an original can get no more than its other cited entries add up to in the ledger. That's for one claim and one move at a time. That the whole bridge stays within what was paid, as claims are edited and decided, is only tested. So are whether two accounts are the same, and which entry the page says that the cost was moved to.
 
 **The credits are the ledger's.** It's proved that every credit in the ledger is on record, that it comes off just the costs that the rule (below) says, in that order and by those amounts, and that it has money left over only once those costs are used up. Which references a memo names, whether a reference has a letter and a digit, and whether two names are the same are only tested.
 
-**The limit is what the rule gives.** It's proved to be exactly the cited costs of the priced year that no other claim holds, each less its credits, less the rest of that year's credits that the claim cites, kept between zero and what was asked. However the memos are read, it's proved never to be above what the cited entries of that year add up to in the ledger, or above zero if that's negative.
+**The limit is what the rule gives.** It's proved to be exactly the cited costs of the priced year that no other claim holds, each less its credits, less the rest of that year's credits that the claim cites or has from a move, kept between zero and what was asked. However the memos are read, it's proved never to be above what the cited entries of that year add up to in the ledger, or above zero if that's negative.
 
-**A decision counts for nothing only if it doesn't fit.** It's proved that counting any decision that's marked "Decide again", beside those that do count, would break one of the rules above, for its own claim or for another. Where decisions conflict, the proofs don't always say which gives way. It's only tested that lapsed ones come back latest first.
+**A decision counts for nothing only if it doesn't fit.** It's proved that counting any decision that's marked "Decide again", beside those that do count, would break one of the rules above, or the one below for a decision from before a move, for its own claim or for another. Where decisions conflict, the proofs don't always say which gives way. It's only tested that lapsed ones come back latest first.
 
-**A fair decision stands, and leaves the others alone.** It's proved that any amount from zero to the limit counts exactly, and that any other amount changes nothing. Every other decision that counted still does, unless its claim cites a credit, and the new decision takes a shared expense and so puts it over its limit. Reopening a claim undoes no other decision. These proofs take each claim to have an id of its own. That's proved of whatever is read from a claims' file, a saved review or the browser's storage, and adding, editing and removing a claim are proved to keep it true.
+**A fair decision stands, and leaves the others alone.** It's proved that any amount from zero to the limit counts exactly, and that any other amount changes nothing. Every other decision that counted still does, unless its claim cites a credit or has one from a move, and the new decision takes a shared expense and so puts it over its limit. Reopening a claim undoes no other decision. These proofs take each claim to have an id of its own. That's proved of whatever is read from a claims' file, a saved review or the browser's storage, and adding, editing and removing a claim are proved to keep it true.
 
 **A claim with similar costs in other years is always shown with them.** It's proved that the search finds every cost in another year that's cited or is similar by the rule below, and no other entry of the ledger. The proof takes as given how a name is folded, which words are telling, and which kind of cost each stands for. Those are only tested, but a vendor that isn't blank and is spelled just as a cited entry's is proved to be found in any case. The rest is only tested. The claim's own screen lists them all, even those that are set aside. The memo lists 25 and the CSV 200, and each says how many more there are. The queue and the bridge label the claim, and lead to its screen.
 
@@ -47,11 +55,11 @@ The proofs start from a ledger and claims that have been read, and end at the fi
 
 **Reported profit plus the allowed adjustments equals the final figure exactly.** That's proved, to the cent, and so is that each step starts where the last ended, and that the final figure is never above the seller's. A price is proved to be within half a cent of profit times multiple, and the steps' prices are proved to add up to the final price.
 
-**No credit comes off one claim twice.** For the limit, that's proved above. It's also proved that, for any claim, a credit splits into three parts that add up to it exactly: what's off the limit, what came off other costs, and what lowers the suggestion. That those parts match what the limit and the suggestion fall by is only tested, against a model that follows each dollar.
+**No credit comes off one claim twice.** For the limit, that's proved above. It's also proved that, for any claim, a credit splits into three parts that add up to it exactly: what's off the limit, what came off other costs, and what lowers the suggestion, and that no part of a move's credit lowers the suggestion once it's off the limit. That those parts match what the limit and the suggestion fall by is only tested, against a model that follows each dollar, and for a move against the same claim with the credit cited.
 
-**The suggestion leaves a usual year's cost in the profit.** It's proved to be from zero to the limit. Unless it's zero, it's also proved that a usual year's cost is covered by what's left: the similar costs that no claim cites, and the cited ones that no other claim holds, less the suggestion and what it took off for reversals. This is for one claim at a time. Working out the usual cost and those reversals is only tested, and so is that the suggestion is no lower than it need be.
+**The suggestion leaves a usual year's cost in the profit.** It's proved to be from zero to the limit. Unless it's zero, it's also proved that a usual year's cost is covered by what's left: the similar costs that no claim cites, and the cited ones that no other claim holds, less the suggestion and the reversals that lower only the suggestion. It's proved to add back none of those reversals, and to be as high as all that allows. This is for one claim at a time. Working out the usual cost, which years are thin and the size of those reversals is only tested.
 
-**Only tested:** reading files; the reason that's given for each match, and that none is listed twice; the sums in the yearly totals; which of a claim's entries a partial amount comes from; that editing or removing a claim leaves the others as they were; saving, undo and several tabs; that the page hands the rules the deal that's open; and all that's drawn. Generated memos, ledgers and runs of decisions are compared with plain models, and two ledgers of 40,000 rows go through the page from their files to the memo. The proofs say nothing about a total that's too large for 64 bits, which stops with an error.
+**Only tested:** reading files; the reason that's given for each match, and that none is listed twice; the sums in the yearly totals; which entries get the places in the memo and the CSV; which of a claim's entries a partial amount comes from; that editing or removing a claim leaves the others as they were; saving, undo and several tabs; that the page hands the rules the deal that's open; and all that's drawn. Generated memos, ledgers and runs of decisions are compared with plain models, and three ledgers of 40,000 rows go through the page from their files to the memo. The proofs say nothing about a total that's too large for 64 bits, which stops with an error.
 
 ## Money that came back
 
@@ -67,7 +75,7 @@ A memo **names** a cost if it has the whole reference, in capitals or not, and w
 
 Credits come off costs in the ledger's order, and each is used up on its costs in the order that it names them. What's left of it then lowers the suggestion of a claim that cites one of them, and only that part can be set aside. A credit of the priced year that the seller cites comes off that claim's limit in full, whatever it names, but what has already come off the claim's own costs doesn't come off again. The claim's screen says how much of each credit went where.
 
-A credit that's only similar, from the first cited cost's date on, is a reversal too. It lowers only the suggestion.
+A credit that's only similar, from the first cited cost's date on, is a reversal too. It lowers only the suggestion, unless the claim cites it or has it from a move.
 
 ## Costs that were moved
 
@@ -77,10 +85,10 @@ Once any claim cites the move's cost, decided or not, the credit comes off the l
 
 A decision from before the move's cost was cited may add back the original itself. It stands if it's within its new limit without counting on an expense that it doesn't hold and that another claim cites, apart from the originals. Otherwise it's marked "Decide again", since two claims could each be leaving a credit to that one expense.
 
-## What was decided where the brief is silent
+## Other rules, where the brief is silent
 
 - An expense belongs to the first claim that's allowed from it, even if only part of it was used. A partial amount comes from a claim's unshared entries first, so far as the credits that come off the claim haven't used them up. The originals of a move come before even those, so that its credit uses them up. A decision that's above its limit, for whatever reason, counts for nothing and is marked "Decide again". One decision can do that to another in just one way: by taking a shared expense that was bearing a credit which the other claim cites, or has from a move.
-- A decision that's marked "Decide again" counts again by itself once it fits. It doesn't fit if it would undo a decision that's been made since, by taking its expense or putting it over its limit. So it can stay marked while it's within its own limit, as it also can where several saved decisions each put another over. Deciding it again always counts.
+- A decision that's marked "Decide again" counts again by itself once it fits. It doesn't fit if it would undo a decision that's been made since, by taking its expense or putting it over its limit. So it can stay marked while it's within its own limit, as it also can where several saved decisions each put another over, or if it's from before a move. Deciding it again always counts.
 - A cost is **similar** if it has the same vendor; the same account, with a telling word in common or an amount within a factor of two; two telling words in common; or a word for the same kind of cost, such as "lawsuit" and "litigation". The words are English. "Write off" and "write down" match as "write-off" and "write-down" do, whatever spaces or signs come between the two words, though "write it off" doesn't. This can miss things and can catch too much, so each match says why, and can be set aside.
 - **The evidence supports** the most that can be allowed, less the reversals that lower only the suggestion, and less a usual year's similar costs so far as the profit doesn't already bear them. A claim's **excess** is what it cites beyond its amount, unless another claim holds that. Those reversals come off the excess first, so a seller who has netted a payout doesn't lose it again. A usual year is the other years' average for twelve months. The profit bears the similar costs that no claim cites, and what's left of the excess. It's advice, and the page says when a decision goes beyond it.
 - A year is **thin** if it has fewer than a tenth as many entries a month as the priced year. Every year that has an entry counts twelve months, except that the ledger's first begins, and its last ends, with the month of its first or last entry. A thin year's months don't go into a usual year's average, but its similar costs do, and are still shown. The claim's screen and the memo name each thin year.
