@@ -49,7 +49,7 @@ pub fn moves(dossier: Dossier) -> List<Text> {
   originals = found.originals.values().group_by(entry => entry.amount.abs())
   costs = found.costs.group_by(entry => entry.amount.abs())
   found.credits.group_by(entry => entry.amount.abs()).map((amount, credits) => {
-    total = show.money(amount * credits.size)
+    total = show.money(amount * min(credits.size, originals[amount].size))
     subject = if credits.size == 1 {
       "credit {name(credits)} comes"
     } else {

@@ -33,6 +33,14 @@ test "of two claims, the one that cites the invoice gets nothing, and says where
   expect tab.has_text(css("#finding-1"), moved) and not tab.has_text(css("#finding-2"), "moved")
 }
 
+test "two credits that could each be the move both come off, and are named together" {
+  ledger = fire_ledger(reclass + ["JE-3,2025-12-31,Repairs,,Reclass,-200000"])
+  tab = open_deal(ledger, ["Dock fire,400000,AP-7;JE-2"])
+  expect limit_and_suggestion(tab) == ["$0", "$0"]
+  expect tab.is_visible(moved.replace("credit JE-1 comes", "credits JE-1 and JE-3 come"))
+  expect tab.texts(css("#cited .reason")) == ["Moved to another account", "Booked in full"]
+}
+
 test "either claim alone has the whole cost for its limit" {
   tab = open_moved([each(invoice_claim, journal_claim)])
   expect limit_and_suggestion(tab)[0] == "$200,000" and not tab.is_visible(moved)
