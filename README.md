@@ -11,8 +11,9 @@ It's written in Stet, whose pages are experimental and have been tried mostly in
 
 ## The limits that remain
 
-The rules are given below. This is where they stop, and in the first four the buyer can overpay.
+The rules are given below. This is where they stop, and in the first five the buyer can overpay.
 
+- **Quarterly or variously worded spending isn't routine, and can still hide a cost.** If it grows, the profit seems to bear a usual year of everything that's similar, as it does of a payroll that ran in only five months of the priced year. The table of groups shows it, and its box sets it aside. A cost that's worded and filed just as the routine ones are can hide among them too, unless it's unusually large.
 - **Other moves aren't caught,** such as of several invoices at once, of part of one, on two dates, or from another year. Nor is a cost that's been moved twice, if only the invoice and the last journal are cited.
 - **A claim that cites only a move's journal is tested by that journal.** Costs that are similar only to the invoice, and credits that name the invoice, are shown only with a claim that cites the invoice.
 - **A stray row doesn't always make a thin year.** It doesn't if the priced year has few entries too, or if the row is so late in the ledger's first year, or so early in its last, that the year has few months. Those months then lower the usual cost. So do the months that a stray row adds to a real first or last year: if the books begin in July 2024, a row dated January 2024, or any time in 2023, makes 2024 count as twelve months.
@@ -85,6 +86,18 @@ Once any claim cites the move's cost, decided or not, the credit comes off the l
 
 A decision from before the move's cost was cited may add back the original itself. It stands if it's within its new limit without counting on an expense that it doesn't hold and that another claim cites, apart from the originals. Otherwise it's marked "Decide again", since two claims could each be leaving a credit to that one expense.
 
+## Routine spending
+
+A claim's similar costs, from other years and the priced one, go into **groups** that have the same account and the same set of telling words in their memos, whoever was paid. Accounts are compared as they are for similar costs, except that blank ones go together. Every similar cost is in exactly one group.
+
+A group is **routine** if it has costs in at least six different months of the priced year, and in at least six of some one other year. It's never routine if a cost that the claim cites has the same set of telling words, in any account or year, or if it has a word for the same kind of cost as the claim. Two memos with no telling words have the same set. A cost in a routine group that's more than twice the group's largest of the priced year isn't routine. Each routine group's such costs form one group of their own, marked "Unusually large", and the rest stay routine however few are left. Setting entries aside never changes the groups, or which are routine.
+
+**The suggestion is the lower of two figures,** each worked out as "The evidence supports" says below. The first is from all the similar costs that count, and the second is as if the routine ones were set aside too. So routine spending never lifts a suggestion above what it would be with every routine cost set aside. The first is there because a fall in routine spending can mean that the seller has relabeled some. In the worksheet, "Spent in a usual year" is what the second takes off, and "Routine spending below usual" is any more that the first does. The screen and the memo say how much of the second's usual year the profit already bears, if any.
+
+**The answer, the label and the chart** go by the costs that aren't routine. If only routine ones count in other years, the label is "Routine costs only", and the answer is "It seems so. Only routine spending is like it." If routine spending has also lowered the suggestion, the answer is "Perhaps not. Routine spending is below its usual level."
+
+**A table of groups** comes above the lists if any group has two entries or more. A row gives the group's earliest memo, its account, its number of entries, its total for each year, set aside or not, and its mark. Routine groups come last. Otherwise the largest total in other years comes first, and ties go by earliest date. A row's box counts or sets aside all its entries, as one step of undo. It shows when only some count, and pressing it then counts them all. Choosing a row narrows that claim's two lists of similar costs to the group, until it's cleared or the page or the ledger is loaded again. Reversals and cited entries are never narrowed. In the lists, routine entries are marked and start out last. The memo prints the first 25 groups, and says how many more there are.
+
 ## Other rules, where the brief is silent
 
 - An expense belongs to the first claim that's allowed from it, even if only part of it was used. A partial amount comes from a claim's unshared entries first, so far as the credits that come off the claim haven't used them up. The originals of a move come before even those, so that its credit uses them up. A decision that's above its limit, for whatever reason, counts for nothing and is marked "Decide again". One decision can do that to another in just one way: by taking a shared expense that was bearing a credit which the other claim cites, or has from a move.
@@ -92,7 +105,7 @@ A decision from before the move's cost was cited may add back the original itsel
 - A cost is **similar** if it has the same vendor; the same account, with a telling word in common or an amount within a factor of two; two telling words in common; or a word for the same kind of cost, such as "lawsuit" and "litigation". The words are English. "Write off" and "write down" match as "write-off" and "write-down" do, whatever spaces or signs come between the two words, though "write it off" doesn't. This can miss things and can catch too much, so each match says why, and can be set aside.
 - **The evidence supports** the most that can be allowed, less the reversals that lower only the suggestion, and less a usual year's similar costs so far as the profit doesn't already bear them. A claim's **excess** is what it cites beyond its amount, unless another claim holds that. Those reversals come off the excess first, so a seller who has netted a payout doesn't lose it again. A usual year is the other years' average for twelve months. The profit bears the similar costs that no claim cites, and what's left of the excess. It's advice, and the page says when a decision goes beyond it.
 - A year is **thin** if it has fewer than a tenth as many entries a month as the priced year. Every year that has an entry counts twelve months, except that the ledger's first begins, and its last ends, with the month of its first or last entry. A thin year's months don't go into a usual year's average, but its similar costs do, and are still shown. The claim's screen and the memo name each thin year.
-- In the memo and the CSV, the entries that count get their places first, largest first, and those that are set aside follow. Within each of those two groups, they're printed in order of date. A credit counts if any part of it does.
+- In the memo and the CSV, the entries that count and aren't routine get their places first, then the routine ones that count, marked "(routine)", and then those that are set aside. Within each of those three, the largest get the places, and they're printed in order of date. A credit counts if any part of it does.
 
 ## The code
 
