@@ -48,6 +48,10 @@ spec fn is_word_for(word: Str, topic: Topic) -> Bool {
   topic_of_word.get(word) == topic
 }
 
+// What the costs of one group have in common. Blank accounts are all none, and `wording` has a
+// memo's telling words in alphabetical order.
+pub data Heading { account: Text?, wording: Text }
+
 // An entry with its names and words folded for comparison, which is slow enough to do only once.
 pub type Line {
   pub readonly entry: Entry,
@@ -55,6 +59,7 @@ pub type Line {
   account: Text?,
   words: List<Text>,
   topics: List<Topic>,
+  pub readonly heading: Heading,
 }
   claim @vendor == name_key(@entry.vendor) and @account == name_key(@entry.account)
   claim (@vendor is none) == @entry.vendor.is_blank()
@@ -63,11 +68,12 @@ pub type Line {
 pub fn Line.new(entry: Entry) -> Line {
   claim result.entry == entry
 
-  words = telling_words(entry.memo)
+  (account, words) = (name_key(entry.account), telling_words(entry.memo))
   Line {
     entry,
     vendor: name_key(entry.vendor),
-    account: name_key(entry.account),
+    heading: Heading { account, wording: words.sorted().join(" ") },
+    account,
     topics: topics_of(words),
     words,
   }
@@ -195,7 +201,12 @@ pub fn Profile.likeness(self, line: Line) -> Likeness? {
   }
 
   if shared_words >= 2 { return :wording }
-  if line.topics.any(topic => @topics.has(topic)) { :topic } else { none }
+  if @is_same_kind(line) { :topic } else { none }
+}
+
+// Whether the line has a word for the same kind of cost as the claim.
+pub fn Profile.is_same_kind(self, line: Line) -> Bool {
+  line.topics.any(topic => @topics.has(topic))
 }
 
 fn is_near(a: Money, b: Money) -> Bool { a <= b * 2 and b <= a * 2 }
