@@ -34,7 +34,7 @@ test "a ledger of 40,000 rows and 30 claims is searched, decided and kept" {
     "Reference,Date,Account,Vendor,Memo,Amount\n{rows.join("\n")}",
     "Claim,Amount,Entries\n{claims.join("\n")}",
   )
-  expect tab.count(css(".queue .badge", text: "Similar in 3 other years")) == claim_count
+  expect tab.count(css(".queue .badge", text: "Routine costs only")) == claim_count
 
   // A usual year costs $9,000, and the priced year's profit bears $8,900 of that.
   open_claim(tab, 30)
@@ -42,10 +42,13 @@ test "a ledger of 40,000 rows and 30 claims is searched, decided and kept" {
     "Claimed $300,000",
     "Not a cost of 2025 −$1,000",
     "The most you can allow $299,000",
-    "Spent in a usual year −$100",
+    "Routine spending below usual −$100",
     "The evidence supports $298,900",
   ]
-  expect tab.has_text(css("#recurrences"), "$27,000 in 36 months makes $9,000 in a usual year.")
+  expect tab.has_text(
+    css("#recurrences"),
+    "$27,000 of routine spending, with which a usual year is $9,000.",
+  )
 
   for id in 1..=10 {
     open_claim(tab, id)

@@ -93,3 +93,32 @@ pub fn plant_saved(tab: BrowserTab, field: Str, value: Str) {
   tab.store(:local, "deal", saved.replace("\"{field}\":[]", "\"{field}\":{value}"))
   expect tab.stored(:local, "deal") != saved
 }
+
+pub fn wages_row(reference: Str, date: Str, memo: Str, dollars: Int) -> Text {
+  "{reference},{date},Wages,Paywell,{memo},{dollars}"
+}
+
+// S-1 and S-2, the severances of 2023 and 2024.
+pub fn earlier_severances(dollars: Int = 90_000) -> List<Text> {
+  [
+    wages_row("S-1", "2023-09-30", "Severance", dollars),
+    wages_row("S-2", "2024-09-30", "Severance", dollars),
+  ]
+}
+
+// A monthly payroll from 2023 on, the severance S-3 of 2025, and then the other `rows`. The year
+// 2025 has `runs` runs, of `pay` each.
+pub fn open_payroll(
+  rows: [Text] = [],
+  runs: Size = 12,
+  pay: Int = 120_000,
+  claims: Str = "Severance,90000,S-3",
+) -> BrowserTab {
+  payroll = List.filled_by(24 + runs, at => {
+    date = "{2023 + at / 12}-{(at % 12 + 1).zero_pad(2)}-28"
+    wages_row("P-{at + 1}", date, "Payroll", [100_000, 110_000, pay][at / 12])
+  })
+
+  all = payroll + [wages_row("S-3", "2025-09-30", "Severance", 90_000)] + rows
+  open_deal("Reference,Date,Account,Vendor,Memo,Amount\n{all.join("\n")}", [claims])
+}

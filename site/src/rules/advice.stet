@@ -17,28 +17,37 @@ pub data Advice {
   // The reversals that came off what the claim cites beyond its amount, and so cost it nothing.
   absorbed: Money,
   reversed: Money,
+  // How much of a usual year the profit already bears, and what the rest takes off the claim. Both
+  // leave out routine spending.
+  borne: Money,
   recurring: Money,
+  // Any more that comes off when routine spending is counted too.
+  below_usual: Money,
   supported: Money,
 }
 
-// `usual` is what similar costs come to in a usual year.
+// `usual` is what similar costs come to in a usual year, without those in `routine`.
 pub fn advise(
   request: Request,
   evidence: Evidence,
   usual: Money,
+  usual_with_routine: Money,
   set_aside: Set<Text>,
+  routine: Set<Text>,
   books: Books,
   others: [Outcome],
 ) -> Advice {
   claim result.ceiling == allowance.limit(request, books, others)
   claim result.ceiling == request.asked - result.unbooked - result.taken
-  claim result.supported == result.ceiling - result.reversed - result.recurring
+  claim result.supported == result.ceiling - result.reversed - result.recurring - result.below_usual
   claim 0 <= result.supported <= result.ceiling <= request.asked
 
   // Following the advice never takes a usual year's cost out of the profit, or adds back money
-  // that came back.
-  spec unclaimed = evidence.neighbors
-    .filter(it => not set_aside.has(it.entry.reference))
+  // that came back. That's so both with routine spending and without it.
+  spec counted = evidence.neighbors.filter(it => not set_aside.has(it.entry.reference))
+  spec unclaimed_with_routine = counted.sum(it => books.booked(it.entry.reference))
+  spec unclaimed = counted
+    .filter(it => not routine.has(it.entry.reference))
     .sum(it => books.booked(it.entry.reference))
   spec returned = evidence.reversals.sum(it => if set_aside.has(it.found.entry.reference) {
     0
@@ -48,9 +57,13 @@ pub fn advise(
 
   spec left = allowance.worth(request, books, others) - max(returned, 0) - result.supported
   claim result.supported == 0 or (left >= 0 and unclaimed + left >= usual)
+  claim result.supported == 0 or unclaimed_with_routine + left >= usual_with_routine
 
   // The seller loses no more than that takes.
-  claim result.supported == result.ceiling or left <= 0 or unclaimed + left <= usual
+  claim result.supported == result.ceiling
+    or left <= 0
+    or unclaimed + left <= usual
+    or unclaimed_with_routine + left <= usual_with_routine
 
   in_books = allowance.ceiling_if_unheld(request, books, others)
   ceiling = allowance.ceiling(request, books, others)
@@ -62,16 +75,32 @@ pub fn advise(
 
   // The reported profit already bears the usual cost as far as these go, since nobody asks to add
   // them back.
-  uncited = sum_counted(evidence.neighbors, set_aside, cost => books.booked(cost.reference))
-  unexplained = usual - uncited - (excess - absorbed)
-  recurring = unexplained.clamp(0, ceiling - reversed)
+  uncited = sum_counted(evidence.neighbors, set_aside, cost => if routine.has(cost.reference) {
+    0
+  } else {
+    books.booked(cost.reference)
+  })
+
+  uncited_routine = sum_counted(
+    evidence.neighbors,
+    set_aside,
+    cost => if routine.has(cost.reference) { books.booked(cost.reference) } else { 0 },
+  )
+  in_profit = uncited + (excess - absorbed)
+  recurring = (usual - in_profit).clamp(0, ceiling - reversed)
+
+  // A rise in routine spending mustn't hide a cost, but a fall can mean that some was relabeled.
+  with_routine = (usual_with_routine - in_profit - uncited_routine).clamp(0, ceiling - reversed)
+  below_usual = max(with_routine - recurring, 0)
   Advice {
     unbooked: request.asked - in_books,
     taken: in_books - ceiling,
     ceiling,
     absorbed,
     reversed,
+    borne: min(in_profit, usual),
     recurring,
-    supported: ceiling - reversed - recurring,
+    below_usual,
+    supported: ceiling - reversed - recurring - below_usual,
   }
 }

@@ -8,7 +8,8 @@ fn advice_for(mine: Request, entries: [Entry], usual: Money, other: [Text] = [])
   books = books_of(entries)
   rulings: Map<Int, Ruling> = Map.of_pairs([(2, Map.of(other, it => (it, Positive(1))))])
   others = settle(books, [request(2, 9, other)], rulings)
-  advise(mine, gather(mine, [mine, request(2, 9, other)], books), usual, Set(), books, others)
+  evidence = gather(mine, [mine, request(2, 9, other)], books)
+  advise(mine, evidence, usual, usual, Set(), Set(), books, others)
 }
 
 test "each deduction is made once" {
@@ -24,7 +25,9 @@ test "each deduction is made once" {
     ceiling: 970,
     absorbed: 0,
     reversed: 4,
+    borne: 0,
     recurring: 100,
+    below_usual: 0,
     supported: 866,
   }
 }

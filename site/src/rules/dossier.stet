@@ -4,6 +4,7 @@ import ./advice { Advice, advise }
 import ./allowance { limit }
 import ./bridge { Bridge, Step }
 import ./evidence { Evidence, gather }
+import ./groups { Grouping }
 import ./history { History }
 import ./inquiry { Inquiry }
 import ./money { Amount, Money }
@@ -19,6 +20,7 @@ pub type Dossier {
   pub readonly request: Request,
   pub readonly step: Step,
   pub readonly evidence: Frozen<Evidence>,
+  pub readonly grouping: Frozen<Grouping>,
   pub readonly set_aside: Set<Text>,
   pub readonly history: History,
   pub readonly advice: Advice,
@@ -53,9 +55,15 @@ pub fn assess(
 
   // All that comes with a claim is its own.
   claim every it in result.dossiers { it.evidence.value == gather(it.request, requests, books) }
+  claim every it in result.dossiers {
+    it.grouping.value == Grouping(it.request, it.evidence.value, books)
+  }
+
   claim every it in result.dossiers { identical(it.set_aside, inquiry.set_aside_for(it.id)) }
   claim every it in result.dossiers {
-    it.history == History(it.evidence.value, it.set_aside, books, inquiry.search.periods)
+    it.history == History(
+      it.evidence.value, it.set_aside, it.grouping.routine, books, inquiry.search.periods,
+    )
   }
 
   claim every it in result.dossiers {
@@ -76,6 +84,7 @@ fn dossier_at(at: Int, inquiry: Inquiry, bridge: Bridge) -> Dossier {
   step = bridge.steps[at]
   request = step.outcome.request
   (evidence, history) = (inquiry.search.evidence[at], inquiry.histories[at])
+  grouping = inquiry.search.groupings[at]
   set_aside = inquiry.set_aside_for(request.id)
   others = bridge.outcomes_except(request.id)
   books = inquiry.search.books
@@ -84,9 +93,19 @@ fn dossier_at(at: Int, inquiry: Inquiry, bridge: Bridge) -> Dossier {
     request,
     step,
     evidence,
+    grouping,
     set_aside,
     history,
-    advice: advise(request, evidence.value, history.usual(), set_aside, books.value, others),
+    advice: advise(
+      request,
+      evidence.value,
+      history.usual(),
+      history.usual_with_routine(),
+      set_aside,
+      grouping.routine,
+      books.value,
+      others,
+    ),
     overlaps: find_overlaps(request, bridge.outcomes()),
   }
 }

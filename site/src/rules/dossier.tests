@@ -186,3 +186,60 @@ test "each claim has its own cited entries, and one overlap for each claim that 
     expect dossier.overlaps.map(it => (it.id, it.shared)) == expected
   }
 }
+
+// What's paid in each of a year's first six months, in twelves of dollars, so that no average is
+// rounded. Payroll is routine, since no run is more than twice another.
+type Pay = Int where 2 <= it <= 4
+type Twelves = Int where 0 <= it <= 20
+data Spending { pay: Pay, severance: Twelves, is_pay_aside: Bool, is_severance_aside: Bool }
+
+fn Spending.counted_pay(self) -> Int {
+  if @is_pay_aside { 0 } else { Int(@pay) * 6 * 12 }
+}
+
+fn Spending.counted_severance(self) -> Int {
+  if @is_severance_aside { 0 } else { Int(@severance) * 12 }
+}
+
+test "the suggestion is the lower of the figures with routine spending and without it" (
+  first: Spending,
+  second: Spending,
+  priced: Spending,
+  unclaimed: Twelves,
+  refunded: Twelves,
+) {
+  var entries =
+    [entry("CLAIMED", "2025-01-01", dollars(240 + unclaimed * 12), memo: "Severance")].list()
+  entries.push(entry("BACK", "2025-12-31", dollars(Int(refunded) * -12)))
+  var set_aside = List<Text>(), payroll = List<Text>()
+  for (year, spending) in [(2023, first), (2024, second), (2025, priced)] {
+    severance = dollars(Int(spending.severance) * 12)
+    entries.push(entry("S-{year}", "{year}-01-01", severance, memo: "Severance"))
+    if spending.is_severance_aside { set_aside.push("S-{year}") }
+    for month in 1..=6 {
+      reference = "P-{year}-{month}"
+      entries.push(
+        entry(reference, "{year}-0{month}-28", dollars(spending.pay * 12), memo: "Payroll")
+      )
+      payroll.push(reference)
+      if spending.is_pay_aside { set_aside.push(reference) }
+    }
+  }
+
+  // The claim is for $240, and what's left in the profit has to cover the refund and a usual year.
+  spare = (Int(unclaimed) - refunded) * 12
+  usual = (first.counted_severance() + second.counted_severance()) / 2
+  more_severance = priced.counted_severance() - usual
+  more_pay = priced.counted_pay() - (first.counted_pay() + second.counted_pay()) / 2
+  most = min(240, 240 + spare)
+  without_routine = (240 + spare + more_severance).clamp(0, most)
+  with_routine = (240 + spare + more_severance + more_pay).clamp(0, most)
+
+  mine = request(1, 240, ["CLAIMED"])
+  advice = dossier_of(mine, entries, set_aside: set_aside).advice
+  expect advice.supported == dollars(min(with_routine, without_routine))
+  expect advice.recurring == dollars(most - without_routine)
+  expect advice.borne == dollars(min(usual, priced.counted_severance() + max(spare, 0)))
+  expect dossier_of(mine, entries, set_aside: set_aside + payroll).advice.supported
+    == dollars(without_routine)
+}

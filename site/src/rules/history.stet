@@ -24,6 +24,8 @@ pub data History {
   other_months: Int,
   years_with_similar: Int,
   similar_total: Money,
+  // The other years' routine costs, which are in none of the other figures.
+  routine_total: Money,
 }
 
 pub fn periods(books: Books) -> List<Period> {
@@ -45,14 +47,16 @@ fn Period.is_thin(self, priced: Period?) -> Bool {
   priced is some(it) and @entries * it.months * 10 < it.entries * @months
 }
 
-// `set_aside` has the references of the entries that the analyst has judged to be unrelated.
+// `set_aside` has the references of the entries that the analyst has judged to be unrelated, and
+// `routine` those of the routine costs.
 pub fn History.new(
   evidence: Evidence,
   set_aside: Set<Text>,
+  routine: Set<Text>,
   books: Books,
   periods: [Period],
 ) -> History {
-  by_month = add_up_months(evidence, set_aside, books)
+  by_month = add_up_months(evidence, set_aside, routine, books)
   all_years = periods.map(period => add_up_year(period, by_month))
   others = all_years.filter(year => year.period.year != books.year_end.year)
   priced = periods.first_where(period => period.year == books.year_end.year)
@@ -65,15 +69,28 @@ pub fn History.new(
       .sum(year => year.period.months),
     years_with_similar: others.count(year => year.totals.similar > 0),
     similar_total: others.sum(year => year.totals.similar),
+    routine_total: sum_counted(
+      evidence.recurrences,
+      set_aside,
+      cost => if routine.has(cost.reference) { cost.amount } else { 0 },
+    ),
   }
 }
 
-// The other years' similar costs for each twelve months, to a whole unit of money. A few months
-// aren't scaled up, since what was paid in them may be paid only once a year.
-pub fn History.usual(self) -> Money {
-  yearly = @similar_total.mul_div(12, max(@other_months, 12), :half_up)
+// What similar costs come to in a usual year, without the routine ones.
+pub fn History.usual(self) -> Money { @per_year(@similar_total) }
+
+pub fn History.usual_with_routine(self) -> Money { @per_year(@similar_total + @routine_total) }
+
+// The other years' total for each twelve months, to a whole unit of money. A few months aren't
+// scaled up, since what was paid in them may be paid only once a year.
+fn History.per_year(self, total: Money) -> Money {
+  yearly = total.mul_div(12, max(@other_months, 12), :half_up)
   yearly?.round(0, :half_up) else panic("it's no more than the total")
 }
+
+// Whether the similar costs that count in other years are all routine, and there are some.
+pub fn History.has_only_routine(self) -> Bool { @years_with_similar == 0 and @routine_total > 0 }
 
 // The top of the chart's scale. All that the chart draws fits under it.
 pub fn History.tallest(self) -> Money {
@@ -91,6 +108,7 @@ pub fn sum_counted(matches: [Match], set_aside: Set<Text>, figure: fn(Entry) -> 
 fn add_up_months(
   evidence: Evidence,
   set_aside: Set<Text>,
+  routine: Set<Text>,
   books: Books,
 ) -> Map<(Int, Int), Totals> {
   var months = Map<(Int, Int), Totals>()
@@ -101,7 +119,7 @@ fn add_up_months(
 
   for matches in [evidence.recurrences[..], evidence.neighbors[..]] {
     for found in matches {
-      if set_aside.has(found.entry.reference) { continue }
+      if set_aside.has(found.entry.reference) or routine.has(found.entry.reference) { continue }
       months.get_or_insert(month_key(found.entry, books), Totals {}).similar += found.entry.amount
     }
   }

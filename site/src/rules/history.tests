@@ -1,10 +1,10 @@
 import ./evidence { gather }
 import ./fixtures { books_of, entry, request }
 
-fn history_of(entries: [Entry], set_aside: [Text] = []) -> History {
+fn history_of(entries: [Entry], set_aside: [Text] = [], routine: [Text] = []) -> History {
   books = books_of(entries)
   mine = request(1, 1, ["CLAIMED"])
-  History(gather(mine, [mine], books), Set.of(set_aside), books, periods(books))
+  History(gather(mine, [mine], books), Set.of(set_aside), Set.of(routine), books, periods(books))
 }
 
 fn three_years() -> List<Entry> {
@@ -32,6 +32,14 @@ test "an entry that's set aside isn't counted" {
   found = history_of(three_years(), set_aside: ["FIRST", "BACK"])
   expect (found.years_with_similar, found.similar_total) == (1, 40)
   expect found.years[3].totals.reversed == 0
+}
+
+test "routine costs are added up apart from the rest, unless they're set aside" {
+  found = history_of(three_years(), routine: ["FIRST", "BESIDE"])
+  expect (found.years_with_similar, found.similar_total, found.routine_total) == (1, 40, 60)
+  expect (found.usual(), found.usual_with_routine()) == (23, 57)
+  expect found.years[2].totals.similar == 0
+  expect history_of(three_years(), set_aside: ["FIRST"], routine: ["FIRST"]).routine_total == 0
 }
 
 test "a few other months aren't scaled up to a year" {

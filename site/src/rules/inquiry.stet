@@ -3,6 +3,7 @@
 // or other books.
 import ./books { Books }
 import ./evidence { Evidence, gather }
+import ./groups { Grouping }
 import ./history { History, Period }
 import ./requests { Request }
 
@@ -10,19 +11,24 @@ pub type Search {
   pub readonly books: Frozen<Books>,
   pub readonly requests: List<Request>,
   pub readonly evidence: List<Frozen<Evidence>>,
+  pub readonly groupings: List<Frozen<Grouping>>,
   pub readonly periods: List<Period>,
 }
   claim @periods == history.periods(@books.value)
-  claim @evidence.size == @requests.size
+  claim @evidence.size == @requests.size and @groupings.size == @requests.size
   claim every at, request in @requests {
     @evidence[at].value == gather(request, @requests, @books.value)
+  }
+  claim every at, request in @requests {
+    @groupings[at].value == Grouping(request, @evidence[at].value, @books.value)
   }
 
 pub fn Search.new(books: Frozen<Books>, requests: [Request]) -> Search {
   claim identical(result.books.value, books.value) and identical(result.requests, requests)
 
   evidence = requests.map(request => Frozen.of(gather(request, requests, books.value)))
-  Search { books, requests, evidence, periods: history.periods(books.value) }
+  groupings = List.filled_by(requests.size, at => Frozen.of(Grouping(requests[at], evidence[at].value, books.value)))
+  Search { books, requests, evidence, groupings, periods: history.periods(books.value) }
 }
 
 // A search, added up without the evidence that the analyst has set aside.
@@ -37,6 +43,7 @@ pub type Inquiry {
     @histories[at] == History(
       @search.evidence[at].value,
       listed_for(request.id, @set_aside),
+      @search.groupings[at].routine,
       @search.books.value,
       @search.periods,
     )
@@ -50,7 +57,8 @@ pub fn Inquiry.new(search: Search, set_aside: Map<Int, Set<Text>>) -> Inquiry {
 
   histories = List.filled_by(search.requests.size, at => {
     listed = listed_for(search.requests[at].id, set_aside)
-    History(search.evidence[at].value, listed, search.books.value, search.periods)
+    routine = search.groupings[at].routine
+    History(search.evidence[at].value, listed, routine, search.books.value, search.periods)
   })
 
   Inquiry { search, set_aside, histories }

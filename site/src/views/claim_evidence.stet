@@ -13,11 +13,11 @@ pub view Answer(dossier: Dossier) {
   <section
     class="panel answer"
     class.untested={dossier.history.other_years == 0 or dossier.evidence.cited.is_empty()}
-    class.recurs={dossier.history.years_with_similar > 0}
+    class.recurs={dossier.history.years_with_similar > 0 or dossier.advice.below_usual > 0}
   >
     <p class="eyebrow">"Was it really one time?"</p>
     <h3>{findings.headline(dossier)}</h3>
-    <YearChart history={dossier.history}/>
+    <YearChart dossier={dossier}/>
     for sentence in findings.thin_years(dossier) { <p class="thin">{sentence}</p> }
   </section>
 }
@@ -53,7 +53,7 @@ pub view EvidenceLists(dossier: Dossier) {
     if not evidence.neighbors.is_empty() {
       <Part
         title="Similar costs in {show.priced_year()}"
-        hint="No claim cites these, so the profit already bears that much of the usual cost."
+        hint={findings.unclaimed(dossier)}
         id="neighbors"
       >
         <EntryTable

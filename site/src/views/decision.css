@@ -1,5 +1,6 @@
 .decision { display: grid; grid-template-columns: minmax(0, 1fr); gap: 0.85rem; outline: none; }
 p { margin: 0; }
+.borne { color: var(--muted-foreground); font-size: 0.85rem; }
 
 .choices { display: grid; grid-template-columns: repeat(3, auto); gap: 0.35rem; }
 .choices button { padding-inline: 0.25rem; white-space: nowrap; }

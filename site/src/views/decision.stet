@@ -4,6 +4,7 @@ import ../deal
 import ../place
 import ../rules/dossier { Dossier }
 import ../rules/money { Money }
+import ./findings
 import ./part_form { PartForm }
 import ./show
 import ./worksheet { Worksheet }
@@ -12,6 +13,7 @@ pub view Decision(dossier: Dossier) {
   <section class="panel decision" aria-label="Your decision" tabindex="-1">
     <h3 class="eyebrow">"Your decision"</h3>
     <Worksheet dossier={dossier}/>
+    if findings.borne(dossier) is some(sentence) { <p class="borne">{sentence}</p> }
     if dossier.verdict() == :lapsed {
       <p class="alert warning">
         "The books or the claim have changed, and your earlier decision no longer fits. Nothing is added back until you decide again."

@@ -4,7 +4,7 @@ import ../deal
 import ../rules/bridge { Bridge }
 import ../rules/dossier { Dossier }
 import ../rules/ledger { Entry }
-import ../rules/money { price_of }
+import ../rules/money { Money, price_of }
 import ./show
 
 // The answer to the page's question.
@@ -12,6 +12,14 @@ pub fn headline(dossier: Dossier) -> Text {
   history = dossier.history
   if history.other_years == 0 {
     return "There's no telling. The ledger has no other year to compare."
+  }
+
+  if history.has_only_routine() {
+    if dossier.advice.below_usual > 0 {
+      return "Perhaps not. Routine spending is below its usual level."
+    }
+
+    return "It seems so. Only routine spending is like it."
   }
 
   if history.years_with_similar == 0 {
@@ -66,11 +74,30 @@ fn name(entries: [Entry]) -> Text {
 
 pub fn usual_year(dossier: Dossier) -> Text {
   history = dossier.history
-  if history.other_months == 0 {
-    return "Every other year is thin, so all {show.money(history.usual())} is taken as a usual year."
+  average = averaging(history.similar_total, history.other_months, history.usual())
+  if history.routine_total == 0 { return average }
+  "{average} That leaves out {show.money(history.routine_total)} of routine spending, with which a usual year is {show.money(history.usual_with_routine())}."
+}
+
+fn averaging(total: Money, months: Int, usual: Money) -> Text {
+  if months == 0 {
+    return "Every other year is thin, so all {show.money(usual)} is taken as a usual year."
   }
 
-  "{show.money(history.similar_total)} in {history.other_months.with_noun("month", "months")} makes {show.money(history.usual())} in a usual year."
+  "{show.money(total)} in {months.with_noun("month", "months")} makes {show.money(usual)} in a usual year."
+}
+
+pub fn unclaimed(dossier: Dossier) -> Text {
+  sentence = "No claim cites these, so the profit already bears that much of the usual cost."
+  if dossier.grouping.routine.is_empty() { return sentence }
+  "{sentence} But routine spending never bears the cost of the rest."
+}
+
+pub fn borne(dossier: Dossier) -> Text? {
+  (amount, usual) = (dossier.advice.borne, dossier.history.usual())
+  if amount == 0 { return none }
+  if amount == usual { return "The profit already bears all {show.money(usual)} of a usual year." }
+  "The profit already bears {show.money(amount)} of a usual year's {show.money(usual)}."
 }
 
 pub fn thin_years(dossier: Dossier) -> List<Text> {

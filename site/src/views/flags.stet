@@ -23,6 +23,8 @@ fn flags_of(dossier: Dossier) -> List<Flag> {
       text: "Similar in {years.with_noun("other year", "other years")}",
       tone: "warning",
     })
+  } else if dossier.history.has_only_routine() {
+    flags.push(Flag { text: "Routine costs only", tone: "quiet" })
   } else if not dossier.evidence.recurrences.is_empty() {
     flags.push(Flag { text: "Similar costs set aside", tone: "quiet" })
   }

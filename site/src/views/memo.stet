@@ -53,6 +53,7 @@ view Finding(dossier: Dossier) {
           }
           <p><b>"One time? "</b>{findings.headline(dossier)}</p>
           <Worksheet dossier={dossier}/>
+          if findings.borne(dossier) is some(sentence) { <p class="borne">{sentence}</p> }
           if dossier.allowed() > 0 {
             <p class="added"><b>"Added back: "</b>{findings.added_back(dossier)}</p>
           }
@@ -60,7 +61,7 @@ view Finding(dossier: Dossier) {
             <p class="note"><b>"Reasoning: "</b>{note}</p>
           }
         </div>
-        <YearChart history={dossier.history}/>
+        <YearChart dossier={dossier}/>
       </div>
     </div>
     for sentence in findings.thin_years(dossier) { <p>{sentence}</p> }

@@ -15,6 +15,7 @@ pub view Worksheet(dossier: Dossier) {
     }
     <Less label="Came back later" amount={advice.reversed}/>
     <Less label="Spent in a usual year" amount={advice.recurring}/>
+    <Less label="Routine spending below usual" amount={advice.below_usual}/>
     <div class="sum last">
       <dt>"The evidence supports"</dt><dd>{show.money(advice.supported)}</dd>
     </div>

@@ -1,11 +1,13 @@
 // A column for each year, over a strip that shows the months in which the money moved.
 import ../deal
-import ../rules/history { History, Year }
+import ../rules/dossier { Dossier }
+import ../rules/history { Year }
 import ../rules/money { Money }
 import ./show
 
-pub view YearChart(history: History) {
-  live tallest = history.tallest()
+pub view YearChart(dossier: Dossier) {
+  live tallest = dossier.history.tallest()
+  history = dossier.history
 
   <figure class="year-chart">
     <div class="years">
@@ -22,6 +24,7 @@ pub view YearChart(history: History) {
       if history.usual() > 0 {
         <span class="key line">"A usual year, {show.money(history.usual())}"</span>
       }
+      if not dossier.grouping.routine.is_empty() { <span>"Routine spending is left out"</span> }
     </figcaption>
   </figure>
 }
