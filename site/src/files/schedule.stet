@@ -2,7 +2,7 @@
 import csv
 import ../rules/bridge { Bridge }
 import ../rules/dossier { Dossier }
-import ../rules/evidence { shortlist }
+import ../rules/evidence { shortlist, weight_of }
 import ../rules/money { Money, Multiple, price_of }
 
 const header: List<Text> = [
@@ -57,9 +57,9 @@ fn step_row(dossier: Dossier, note: Str, multiple: Multiple) -> List<Text> {
 const most_listed = 200
 
 fn similar_costs(dossier: Dossier) -> Text {
-  recurrences = dossier.evidence.recurrences
-  var parts = shortlist(recurrences, dossier.set_aside, most_listed).map(entry => {
-    remark = if dossier.set_aside.has(entry.reference) { " (set aside)" } else { "" }
+  (recurrences, routine) = (dossier.evidence.recurrences, dossier.grouping.routine)
+  var parts = shortlist(recurrences, dossier.set_aside, routine, most_listed).map(entry => {
+    remark = weight_of(entry, dossier.set_aside, routine).remark
     "{entry.reference} {entry.date} {entry.amount}{remark}"
   })
 

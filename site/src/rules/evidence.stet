@@ -188,13 +188,30 @@ fn match_credit(
   }
 }
 
-// For a document that hasn't room for thousands of entries. Those that count get their places
-// first, and those that are set aside follow. Each kind keeps its largest, in order of date.
-pub fn shortlist(matches: [Match], set_aside: Set<Text>, count: Size) -> List<Entry> {
+// How much an entry tells, from most to least.
+pub table Weight | remark: Str {
+  counted        | ""
+  routine        | " (routine)"
+  set_aside      | " (set aside)"
+}
+
+pub fn weight_of(entry: Entry, set_aside: Set<Text>, routine: Set<Text>) -> Weight {
+  if set_aside.has(entry.reference) { return :set_aside }
+  if routine.has(entry.reference) { :routine } else { :counted }
+}
+
+// For a document that hasn't room for thousands of entries. They get their places by weight, and
+// each weight keeps its largest, in order of date.
+pub fn shortlist(
+  matches: [Match],
+  set_aside: Set<Text>,
+  routine: Set<Text>,
+  count: Size,
+) -> List<Entry> {
   var entries = matches.map(found => found.entry)
-  entries.sort_by(entry => (set_aside.has(entry.reference), -entry.amount.abs()))
+  entries.sort_by(entry => (Int(weight_of(entry, set_aside, routine)), -entry.amount.abs()))
   entries.truncate(count)
-  entries.sorted_by(entry => (set_aside.has(entry.reference), entry.date))
+  entries.sorted_by(entry => (Int(weight_of(entry, set_aside, routine)), entry.date))
 }
 
 // Like `shortlist`, but it also has every credit that names a cited cost. A credit counts if any
@@ -210,7 +227,7 @@ pub fn shortlist_or_naming(
 
   uncounted = reversals.filter(it => it.part_set_aside(set_aside) == -it.found.entry.amount)
   last = Set.of(uncounted.map(it => it.found.entry.reference))
-  placed = shortlist(reversals.map(it => it.found), last, count)
+  placed = shortlist(reversals.map(it => it.found), last, Set(), count)
   kept = reversals.filter(it => it.names_cited_cost or placed.has(it.found.entry))
   kept.map(it => it.found.entry).sorted_by(it => (last.has(it.reference), it.date, it.amount))
 }

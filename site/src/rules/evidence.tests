@@ -68,8 +68,10 @@ test "a reversal is a credit that names a cited cost, or a similar one that come
 test "a shortened list keeps the largest entries, in order of date" {
   entries = [entry("A", "2024-01-01", 9), entry("B", "2023-01-01", 1), entry("C", "2022-01-01", -5)]
   matches = entries.map(it => Match { entry: it, reason: "" })
-  expect shortlist(matches, Set(), 2).map(it => it.reference) == ["C", "A"]
-  expect shortlist(matches, Set.of(["A", "C"]), 2).map(it => it.reference) == ["B", "A"]
+  expect shortlist(matches, Set(), Set(), 2).map(it => it.reference) == ["C", "A"]
+  expect shortlist(matches, Set.of(["A", "C"]), Set(), 2).map(it => it.reference) == ["B", "A"]
+  expect shortlist(matches, Set.of(["C"]), Set.of(["A", "C"]), 3).map(it => it.reference)
+    == ["B", "A", "C"]
 }
 
 test "a credit keeps its place if part of it counts, and a naming one is listed in any case" {

@@ -1,5 +1,6 @@
 .entries { container-type: inline-size; display: grid; grid-template-columns: minmax(0, 1fr); gap: 0.5rem; }
 .memo small { display: block; color: var(--muted-foreground); }
+.badge { font-size: 0.72rem; }
 .reason { color: var(--muted-foreground); font-size: 0.85rem; }
 .set-aside { color: var(--muted-foreground); text-decoration: line-through; }
 .memo .folded { display: none; }

@@ -9,7 +9,16 @@ import ../rules/evidence { Match }
 import ../rules/money { Money }
 import ./show
 
-data Row { reference: Text, date: Date, memo: Text, source: Text, reason: Text, amount: Money }
+data Row {
+  reference: Text,
+  date: Date,
+  memo: Text,
+  source: Text,
+  reason: Text,
+  amount: Money,
+  is_routine: Bool,
+}
+
 Row is fields.Fields
 
 const page_size = 25
@@ -24,7 +33,9 @@ pub view EntryTable(
   locked: Map<Text, Money> = Map(),
 ) {
   var chosen = Query {}
-  live rows = matches.map(found => row_of(found))
+  live routine = dossier.grouping.routine
+  live rows = in_starting_order(matches, @routine)
+  live has_routine = @rows.any(row => row.is_routine)
   live is_long = matches.size > page_size
 
   // A short list has no search box and no pages, so nothing can be left narrowing it.
@@ -34,7 +45,7 @@ pub view EntryTable(
     row => row.reference,
     columns(can_set_aside),
     @query,
-    default_sort: "date",
+    default_sort: if @has_routine { "" } else { "date" },
     on.query: @chosen = value,
   )
 
@@ -62,7 +73,9 @@ pub view EntryTable(
         match field {
           "date" => "{locale.date(row.date)}"
           "memo" => <span class="memo">
-            {row.memo} <small>{row.source}</small> <small class="folded">
+            {row.memo}
+            if row.is_routine { " " <span class="badge">"Routine"</span> }
+            <small>{row.source}</small> <small class="folded">
               "{locale.date(row.date)} · {row.reason}"
             </small>
           </span>
@@ -102,7 +115,14 @@ fn columns(can_set_aside: Bool) -> List<data_table.Column> {
   all
 }
 
-fn row_of(found: Match) -> Row {
+// No column sorts the routine entries last, so a table that has some starts in this order.
+fn in_starting_order(matches: [Match], routine: Set<Text>) -> List<Row> {
+  var rows = matches.map(found => row_of(found, routine))
+  if not routine.is_empty() { rows.sort_by(row => (row.is_routine, row.date)) }
+  rows
+}
+
+fn row_of(found: Match, routine: Set<Text>) -> Row {
   entry = found.entry
   Row {
     reference: entry.reference,
@@ -113,5 +133,6 @@ fn row_of(found: Match) -> Row {
       .join(" · "),
     reason: found.reason,
     amount: entry.amount,
+    is_routine: routine.has(entry.reference),
   }
 }

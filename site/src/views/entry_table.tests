@@ -1,5 +1,5 @@
 import test_tabs { BrowserTab, css, open_tab, role, wait }
-import ../helpers { load_deal }
+import ../helpers { column, earlier_severances, load_deal, open_payroll, wages_row }
 
 with test_tabs
 
@@ -112,4 +112,18 @@ test "however a long table was narrowed, a short list or another ledger's is sho
 
   tab.click("Save")
   expect tab.count(css("#recurrences .memo")) == if change == :longer_ledger { 25 } else { 15 }
+}
+
+test "routine entries are marked and start out last, but can be sorted among the rest" {
+  tab = open_payroll(
+    rows: earlier_severances().reversed() + [wages_row("B", "2025-12-31", "Bonus", 5)]
+  )
+  expect column(tab, "#recurrences", 4)[..3] == ["$90,000", "$90,000", "$100,000"]
+  expect tab.texts(css("#recurrences .memo small:not(.folded)"))[..3].map(it => Text(it.cut(' ').0))
+    == ["S-1", "S-2", "P-1"]
+  expect tab.texts(css("#recurrences .badge")) == List.filled(23, Text("Routine"))
+  expect column(tab, "#neighbors", 4)[..2] == ["$5", "$120,000"]
+  expect tab.count(css("#neighbors .badge")) == 12
+  tab.click(css("#neighbors th button", text: "Date"))
+  expect column(tab, "#neighbors", 4).last() == "$5"
 }

@@ -5,7 +5,7 @@ import locale
 import ../deal
 import ../files/schedule
 import ../rules/dossier { Dossier }
-import ../rules/evidence { shortlist, shortlist_or_naming }
+import ../rules/evidence { shortlist, shortlist_or_naming, weight_of }
 import ../rules/ledger { Entry }
 import ./findings
 import ./flags { VerdictLabel }
@@ -73,7 +73,9 @@ view Finding(dossier: Dossier) {
     }
     <Exhibit
       title="Similar costs in other years"
-      entries={shortlist(evidence.recurrences, dossier.set_aside, longest_exhibit)}
+      entries={shortlist(
+        evidence.recurrences, dossier.set_aside, dossier.grouping.routine, longest_exhibit,
+      )}
       total={evidence.recurrences.size}
       dossier={dossier}
     />
@@ -92,7 +94,7 @@ view Exhibit(title: Str, entries: [Entry], total: Int, dossier: Dossier) {
   <h4 class="eyebrow">{title}</h4>
   <ul>
     for entry in entries {
-      remark = set_aside_remark(entry, dossier)
+      remark = remark_on(entry, dossier)
       <li>
         <span>"{locale.date(entry.date)} · {entry.reference} · {entry.memo}{remark}"</span>
         <span class="amount">{show.money(entry.amount)}</span>
@@ -104,13 +106,14 @@ view Exhibit(title: Str, entries: [Entry], total: Int, dossier: Dossier) {
   </ul>
 }
 
-fn set_aside_remark(entry: Entry, dossier: Dossier) -> Text {
-  if not dossier.set_aside.has(entry.reference) { return "" }
-  if dossier.evidence.reversals.first_where(it => it.found.entry == entry) is some(reversal) {
+fn remark_on(entry: Entry, dossier: Dossier) -> Text {
+  weight = weight_of(entry, dossier.set_aside, dossier.grouping.routine)
+  if weight == :set_aside
+      and dossier.evidence.reversals.first_where(it => it.found.entry == entry) is some(reversal) {
     part = reversal.split.advisory
     if part == 0 { return "" }
     if part < -entry.amount { return " ({show.money(part)} set aside)" }
   }
 
-  " (set aside)"
+  weight.remark
 }

@@ -1,5 +1,8 @@
 import test_tabs { BrowserTab, css, open_tab }
-import ../helpers { follow_all_evidence, listed_in_memo, open_claim, open_fire, plant_saved }
+import ../helpers {
+  earlier_severances, open_payroll, follow_all_evidence, listed_in_memo, open_claim, open_fire,
+  plant_saved,
+}
 
 with test_tabs
 
@@ -90,4 +93,26 @@ test "in every shortened list, the largest that count come first, and then the l
     expect listed[..200].map(part => Text(part.cut(' ').0)) == in_order[..200]
     expect listed[200..] == ["{in_order.size - 200} more"]
   }
+}
+
+test "routine entries are marked, and get their places between the others and those set aside" {
+  tab = open_payroll(rows: earlier_severances())
+  runs = List.filled_by(24, at => "P-{at + 1}")
+  expect references_in_memo(tab) == ["S-1", "S-2"] + runs[..11] + runs[12..]
+  expect tab.count(css("#finding-1 li", text: "And 1 more entry.")) == 1
+  expect listed_in_memo(tab).count(line => line.ends_with("· Payroll (routine)")) == 23
+  expect tab.is_visible("Sep 30, 2023 · S-1 · Severance")
+
+  set_aside(tab, ["S-1", "P-24"])
+  expect references_in_memo(tab) == ["S-2"] + runs[..23] + ["P-24"]
+  listed = listed_in_schedule(tab)
+  expect listed[..2] == ["S-2 2024-09-30 90000.00", "P-1 2023-01-28 100000.00 (routine)"]
+  expect listed[24..]
+    == ["S-1 2023-09-30 90000.00 (set aside)", "P-24 2024-12-28 110000.00 (set aside)"]
+}
+
+test "the CSV begins with the severances, though the payroll runs are larger and earlier" {
+  tab = open_payroll(rows: earlier_severances())
+  tab.click("Memo")
+  expect listed_in_schedule(tab)[..3].map(part => Text(part.cut(' ').0)) == ["S-1", "S-2", "P-1"]
 }
