@@ -23,8 +23,16 @@ pub data Group {
   in_other_years: Money,
 }
 
+// How many of its entries count as evidence.
+pub fn Group.counted(self, set_aside: Set<Text>) -> Int {
+  @references.count(reference => not set_aside.has(reference))
+}
+
 // `routine` has the references of the costs in the routine groups.
 pub data Grouping { groups: List<Group>, routine: Set<Text> }
+
+// If no group has two entries, a table of them would only repeat the lists.
+pub fn Grouping.has_table(self) -> Bool { @groups.any(group => group.references.size >= 2) }
 
 // It isn't told what's been set aside, so that can't change a group or its mark.
 pub fn Grouping.new(request: Request, evidence: Evidence, books: Books) -> Grouping {

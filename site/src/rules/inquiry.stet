@@ -27,7 +27,10 @@ pub fn Search.new(books: Frozen<Books>, requests: [Request]) -> Search {
   claim identical(result.books.value, books.value) and identical(result.requests, requests)
 
   evidence = requests.map(request => Frozen.of(gather(request, requests, books.value)))
-  groupings = List.filled_by(requests.size, at => Frozen.of(Grouping(requests[at], evidence[at].value, books.value)))
+  groupings = List.filled_by(
+    requests.size,
+    at => Frozen.of(Grouping(requests[at], evidence[at].value, books.value)),
+  )
   Search { books, requests, evidence, groupings, periods: history.periods(books.value) }
 }
 

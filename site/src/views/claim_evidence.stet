@@ -6,6 +6,7 @@ import ../rules/evidence { Match, Reversal }
 import ../rules/ledger { Entry }
 import ./entry_table { EntryTable }
 import ./findings
+import ./group_table { GroupTable }
 import ./show
 import ./year_chart { YearChart }
 
@@ -26,6 +27,15 @@ pub view EvidenceLists(dossier: Dossier) {
   evidence = dossier.evidence
 
   <div class="lists">
+    if dossier.grouping.has_table() {
+      <Part
+        title="Similar costs, in groups"
+        hint="A group has one account and the same telling words. Its totals include any entries that are set aside."
+        id="groups"
+      >
+        <GroupTable dossier={dossier}/>
+      </Part>
+    }
     if not evidence.recurrences.is_empty() {
       <Part
         title="Similar costs in other years"

@@ -96,7 +96,10 @@ pub fn unclaimed(dossier: Dossier) -> Text {
 pub fn borne(dossier: Dossier) -> Text? {
   (amount, usual) = (dossier.advice.borne, dossier.history.usual())
   if amount == 0 { return none }
-  if amount == usual { return "The profit already bears all {show.money(usual)} of a usual year." }
+  if amount == usual {
+    return "The profit already bears all {show.money(usual)} of a usual year."
+  }
+
   "The profit already bears {show.money(amount)} of a usual year's {show.money(usual)}."
 }
 

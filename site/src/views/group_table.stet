@@ -1,0 +1,126 @@
+// A claim's similar costs in their groups, with each year's total.
+import fields
+import extra/data_table { Query }
+import ../deal
+import ../rules/dossier { Dossier }
+import ../rules/groups { Group }
+import ./show
+
+// `at` is a position among the claim's groups.
+data Row { at: Int }
+Row is fields.Fields
+
+const page_size = 25
+
+// Each row has a box that says whether the group's entries count as evidence.
+pub view GroupTable(dossier: Dossier) {
+  var chosen = Query {}
+  live grouping = dossier.grouping
+  live years = dossier.history.years.map(year => year.period.year)
+  live is_long = @grouping.groups.size > page_size
+  live table = data_table.table(
+    List.filled_by(@grouping.groups.size, at => Row { at }),
+    row => "{row.at}",
+    columns(@years),
+    if @is_long { @chosen } else { Query { page_size } },
+    on.query: @chosen = value,
+  )
+
+  <div class="groups" style.font-size="{width_needed(@grouping.groups, @years)}rem">
+    <data_table.Table table={@table} label="Groups of similar costs" cards={false}>
+      view cell(row, field) {
+        group = @grouping.groups[row.at]
+        match field {
+          "group" => <Name group={group} years={@years} set_aside={dossier.set_aside}/>
+          "counts" => <CountBox group={group} dossier={dossier}/>
+          else => <Total
+            group={group}
+            year={field.to_int() else panic("the other columns are years")}
+          />
+        }
+      }
+    </data_table.Table>
+    if @is_long {
+      <data_table.Footer table={@table} label="Pages of groups"/>
+    }
+  </div>
+}
+
+view Name(group: Group, years: [Int], set_aside: Set<Text>) {
+  live counted = group.counted(set_aside)
+  size = group.references.size
+
+  <div class="name">
+    <div class="heading">
+      {title_of(group)}
+      match group.id.mark {
+        :plain => {}
+        :unusually_large => " " <span class="badge warning">"Unusually large"</span>
+        :routine => " " <span class="badge">"Routine"</span>
+      }
+    </div>
+    <small class="about">
+      "{account_of(group)} · {size.with_noun("entry", "entries")}"
+      if @counted == 0 { ", set aside" } else if @counted < size { ", {size - @counted} set aside" }
+    </small>
+    <dl class="folded">
+      for year in years {
+        <div><dt>{show.year(year)}</dt><dd><Total group={group} year={year}/></dd></div>
+      }
+    </dl>
+  </div>
+}
+
+view Total(group: Group, year: Int) {
+  <span class="year-total">
+    if group.by_year.get(year) is some(total) { {show.money(total)} } else { "—" }
+  </span>
+}
+
+view CountBox(group: Group, dossier: Dossier) {
+  live counted = group.counted(dossier.set_aside)
+
+  <input
+    type="checkbox"
+    aria-label="Count {describe(group)}"
+    checked={@counted == group.references.size}
+    indeterminate={0 < @counted < group.references.size}
+    on.change={deal.count_as_evidence(dossier.id, group.references, checked)}
+  />
+}
+
+fn columns(years: [Int]) -> List<data_table.Column> {
+  var all: List<data_table.Column> = [
+    data_table.column("group", "Group", cell_class: "wrap", has_data: false),
+  ]
+  for year in years {
+    all.push(data_table.column("{year}", show.year(year), numeric: true, has_data: false))
+  }
+
+  all.push(data_table.column("counts", "Counts", numeric: true, has_data: false))
+  all
+}
+
+// In rems, roughly. With less room than this, the years fold under each group's name.
+fn width_needed(groups: [Group], years: [Int]) -> Int {
+  characters = years.sum(year => {
+    largest = groups.filter_map(group => group.by_year.get(year)).max() else 0
+    max(show.money(largest).char_count(), 6)
+  })
+
+  13 + years.size + characters.ceil_div(2)
+}
+
+fn title_of(group: Group) -> Text {
+  if group.earliest.memo.is_blank() { "No memo" } else { group.earliest.memo }
+}
+
+fn account_of(group: Group) -> Text {
+  if group.earliest.account.is_blank() { "No account" } else { group.earliest.account }
+}
+
+// It tells a group from any other that has the same memo.
+fn describe(group: Group) -> Text {
+  large = if group.id.mark == :unusually_large { ", unusually large" } else { "" }
+  "{title_of(group)} ({account_of(group)}{large})"
+}
