@@ -1,6 +1,7 @@
 // Where the analyst is on the page.
 import widgets/dialog
 import ./deal
+import ./rules/groups { GroupId }
 import ./rules/ledger { Ledger }
 import ./rules/money { Money }
 import ./rules/requests { Request }
@@ -21,6 +22,9 @@ var chosen_id: Int? = none
 
 // The claim whose form for a partial amount is open.
 var part_id: Int? = none
+
+// The group that each claim's lists are narrowed to, by the claim's id.
+pub var chosen_groups = Map<Int, GroupId>()
 
 live position = deal.dossiers.find_where(it => it.id == @chosen_id) else 0
 
@@ -69,6 +73,16 @@ pub fn close_part() {
   Window.focus("allow-part")
 }
 
+pub fn choose_group(id: Int, group: GroupId) { @chosen_groups[id] = group }
+pub fn clear_group(id: Int) { @chosen_groups.swap_remove(id) }
+
+// A choice that was made in one ledger mustn't hide the evidence of the next.
+task clear_outdated_groups {
+  restart on deal.ledger_key
+
+  @chosen_groups.clear()
+}
+
 pub fn open_dialog(next: Dialog) { @dialog_shown = next }
 pub fn close_dialog() { @dialog_shown = none }
 
@@ -96,4 +110,5 @@ pub fn start_deal(review: Review, ledger: Ledger?) {
   deal.start(review, ledger)
   close_dialog()
   (@screen, @chosen_id, @part_id) = (:claims, none, none)
+  @chosen_groups.clear()
 }

@@ -1,7 +1,7 @@
 // Puts a claim's similar costs into groups, and tells the routine ones from the real evidence.
 import time { Date }
 import ./books { Books }
-import ./evidence { Evidence }
+import ./evidence { Evidence, Match }
 import ./ledger { Entry }
 import ./likeness { Heading, Line, Profile }
 import ./money { Money }
@@ -26,6 +26,12 @@ pub data Group {
 // How many of its entries count as evidence.
 pub fn Group.counted(self, set_aside: Set<Text>) -> Int {
   @references.count(reference => not set_aside.has(reference))
+}
+
+// The matches that are in this group.
+pub fn Group.select(self, matches: [Match]) -> List<Match> {
+  own = Set.of(@references)
+  matches.filter(found => own.has(found.entry.reference))
 }
 
 // `routine` has the references of the costs in the routine groups.

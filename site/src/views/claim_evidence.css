@@ -8,3 +8,5 @@
 .part h3 { margin: 0; font-size: 1.1rem; }
 .part p { margin: 0; }
 hgroup p { color: var(--muted-foreground); font-size: 0.85rem; }
+.narrowable { display: grid; grid-template-columns: minmax(0, 1fr); gap: 0.75rem; outline: none; }
+.narrowed { display: flex; flex-wrap: wrap; align-items: center; justify-content: space-between; gap: 0.5rem; overflow-wrap: anywhere; }

@@ -3,10 +3,11 @@ import ../deal
 import ../place
 import ../rules/dossier { Dossier, Overlap }
 import ../rules/evidence { Match, Reversal }
+import ../rules/groups { Group }
 import ../rules/ledger { Entry }
 import ./entry_table { EntryTable }
 import ./findings
-import ./group_table { GroupTable }
+import ./group_table { GroupTable, describe }
 import ./show
 import ./year_chart { YearChart }
 
@@ -30,7 +31,7 @@ pub view EvidenceLists(dossier: Dossier) {
     if dossier.grouping.has_table() {
       <Part
         title="Similar costs, in groups"
-        hint="A group has one account and the same telling words. Its totals include any entries that are set aside."
+        hint="A group has one account and the same telling words. Its totals include any entries that are set aside. Choose a group to list only its entries below."
         id="groups"
       >
         <GroupTable dossier={dossier}/>
@@ -42,7 +43,7 @@ pub view EvidenceLists(dossier: Dossier) {
         hint={findings.usual_year(dossier)}
         id="recurrences"
       >
-        <EntryTable
+        <SimilarCosts
           label="Similar costs in other years"
           matches={evidence.recurrences}
           dossier={dossier}
@@ -66,7 +67,7 @@ pub view EvidenceLists(dossier: Dossier) {
         hint={findings.unclaimed(dossier)}
         id="neighbors"
       >
-        <EntryTable
+        <SimilarCosts
           label="Similar costs in the priced year"
           matches={evidence.neighbors}
           dossier={dossier}
@@ -81,6 +82,35 @@ view Part(title: Str, hint: Str, children: view(), ...section) {
     <hgroup><h3>{title}</h3><p>{hint}</p></hgroup>
     children()
   </section>
+}
+
+// A list that's narrowed while one of the table's groups is chosen.
+view SimilarCosts(label: Str, matches: [Match], dossier: Dossier) {
+  live grouping = dossier.grouping
+  live chosen_id = place.chosen_groups.get(dossier.id)
+  live chosen: Group? = if @grouping.has_table() {
+    @grouping.groups.first_where(it => it.id == @chosen_id)
+  } else {
+    none
+  }
+
+  live listed = if @chosen is some(group) { group.select(matches) } else { matches.list() }
+
+  <div class="narrowable" tabindex="-1">
+    if @chosen is some(group) {
+      <p class="alert narrowed">
+        <span>"Only {describe(group)} is listed."</span>
+        <button class="small" on.click={place.clear_group(dossier.id)}>"List every group"</button>
+      </p>
+    }
+    <EntryTable
+      label={label}
+      matches={@listed}
+      dossier={dossier}
+      empty="That group has none of these."
+      key={@chosen?.id}
+    />
+  </div>
 }
 
 // The part of a credit that has already come off a cost can't be set aside.

@@ -54,6 +54,7 @@ pub view ClaimForm(existing: Request?) {
   fn remove(request: Request) {
     if not deal.catch_up() { return }
     deal.remove_request(request.id)
+    place.clear_group(request.id)
     place.close_dialog()
     toasts.show("Removed “{request.title}”. Undo brings it back.")
   }

@@ -31,6 +31,7 @@ pub view EntryTable(
   dossier: Dossier,
   can_set_aside: Bool = true,
   locked: Map<Text, Money> = Map(),
+  empty: Str = "",
 ) {
   var chosen = Query {}
   live routine = dossier.grouping.routine
@@ -67,7 +68,7 @@ pub view EntryTable(
         }
       </div>
     }
-    <data_table.Table table={@table} label={label} cards={false}>
+    <data_table.Table table={@table} label={label} empty={empty} cards={false}>
       view cell(row, field) {
         is_counted = not can_set_aside or is_locked(row) or not dossier.set_aside.has(row.reference)
         match field {

@@ -5,6 +5,9 @@
 .groups :global(td.wrap) { width: 100%; min-width: 6rem; overflow-wrap: anywhere; }
 .groups :global(tr > :not(:first-child, :last-child)) { padding-inline: 0.5rem; }
 
+.groups :global(tr:has([aria-pressed="true"])) { --row-background: color-mix(in srgb, var(--claimed) 10%, var(--card)); }
+button { text-align: start; white-space: normal; }
+button[aria-pressed="true"] { font-weight: 700; }
 .badge { font-size: 0.72rem; }
 .about { display: block; color: var(--muted-foreground); }
 

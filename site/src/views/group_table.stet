@@ -2,6 +2,7 @@
 import fields
 import extra/data_table { Query }
 import ../deal
+import ../place
 import ../rules/dossier { Dossier }
 import ../rules/groups { Group }
 import ./show
@@ -31,7 +32,9 @@ pub view GroupTable(dossier: Dossier) {
       view cell(row, field) {
         group = @grouping.groups[row.at]
         match field {
-          "group" => <Name group={group} years={@years} set_aside={dossier.set_aside}/>
+          "group" => <Summary group={group} years={@years} set_aside={dossier.set_aside}>
+            <Chooser group={group} id={dossier.id}/>
+          </Summary>
           "counts" => <CountBox group={group} dossier={dossier}/>
           else => <Total
             group={group}
@@ -46,13 +49,14 @@ pub view GroupTable(dossier: Dossier) {
   </div>
 }
 
-view Name(group: Group, years: [Int], set_aside: Set<Text>) {
+// `children` is the group's title.
+view Summary(group: Group, years: [Int], set_aside: Set<Text>, children: view()) {
   live counted = group.counted(set_aside)
   size = group.references.size
 
-  <div class="name">
+  <div>
     <div class="heading">
-      {title_of(group)}
+      children()
       match group.id.mark {
         :plain => {}
         :unusually_large => " " <span class="badge warning">"Unusually large"</span>
@@ -69,6 +73,20 @@ view Name(group: Group, years: [Int], set_aside: Set<Text>) {
       }
     </dl>
   </div>
+}
+
+// Narrows a claim's lists to the group, or widens them again.
+view Chooser(group: Group, id: Int) {
+  live is_chosen = place.chosen_groups.get(id) == group.id
+
+  <button
+    class="link row-link"
+    aria-label="List only {describe(group)}"
+    aria-pressed={@is_chosen}
+    on.click={if @is_chosen { place.clear_group(id) } else { place.choose_group(id, group.id) }}
+  >
+    {title_of(group)}
+  </button>
 }
 
 view Total(group: Group, year: Int) {
@@ -120,7 +138,7 @@ fn account_of(group: Group) -> Text {
 }
 
 // It tells a group from any other that has the same memo.
-fn describe(group: Group) -> Text {
+pub fn describe(group: Group) -> Text {
   large = if group.id.mark == :unusually_large { ", unusually large" } else { "" }
   "{title_of(group)} ({account_of(group)}{large})"
 }

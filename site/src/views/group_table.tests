@@ -1,5 +1,7 @@
-import test_tabs { BrowserTab, css, open_tab }
-import ../helpers { earlier_severances, limit_and_suggestion, open_claim, open_payroll, wages_row }
+import test_tabs { BrowserTab, css, open_tab, role, wait }
+import ../helpers {
+  column, earlier_severances, limit_and_suggestion, open_claim, open_payroll, wages_row,
+}
 
 with test_tabs
 
@@ -78,6 +80,74 @@ test "a group's box sets aside all its entries in one step, and shows when only 
   expect suggestion(tab) == "$30,000" and tab.is_checked(box) and not is_mixed(tab)
   tab.click("Undo")
   expect suggestion(tab) == "$80,000" and is_mixed(tab)
+}
+
+// How many entries are listed for other years, and for the priced one.
+fn listed(tab: BrowserTab) -> (Int, Int) {
+  (tab.count(css("#recurrences .memo")), tab.count(css("#neighbors .memo")))
+}
+
+test "choosing a group narrows both lists until it's cleared, and changes no figure" {
+  refund = wages_row("CR-1", "2025-11-01", "Refund", -5_000)
+  tab = open_payroll(rows: earlier_severances(dollars: 40_000) + [refund])
+  tab.type(css("#recurrences input[type=search]"), "P-7")
+  wait(1s)
+  tab.press_in("List only Severance (Wages)", "enter")
+  expect column(tab, "#recurrences", 4) == ["$40,000", "$40,000"]
+  expect listed(tab) == (2, 0) and tab.is_visible("That group has none of these.")
+  expect tab.count(css("#reversals .memo, #cited .memo")) == 2 and suggestion(tab) == "$45,000"
+
+  tab.click("List only Payroll (Wages)")
+  tab.click("Count Payroll (Wages)")
+  for screen in ["Memo", "Claims"] { tab.click(screen) }
+  expect listed(tab) == (24, 12) and tab.is_visible("Only Payroll (Wages) is listed.")
+  tab.press_in(css("#neighbors .narrowed button"), "enter")
+  expect listed(tab) == (25, 12) and tab.is_focused(css("#neighbors .narrowable"))
+
+  for expected in [(2, 0), (25, 12)] {
+    tab.click("List only Severance (Wages)")
+    expect listed(tab) == expected
+  }
+}
+
+test "a group that's chosen doesn't narrow another claim's lists" {
+  tab = open_payroll(rows: earlier_severances(), claims: "Severance,90000,S-3\nAgain,90000,S-3")
+  tab.click("List only Severance (Wages)")
+  open_claim(tab, 2)
+  expect listed(tab) == (25, 12)
+  tab.click("List only Severance (Wages)")
+  tab.click("Edit the claim")
+  tab.click("Remove the claim")
+  expect listed(tab) == (2, 0)
+  tab.click("Undo")
+  open_claim(tab, 2)
+  expect listed(tab) == (25, 12)
+}
+
+test "a choice hides nothing once its group has gone" {
+  tab = open_payroll(rows: [wages_row("X-1", "2024-06-15", "Payroll", 240_001)])
+  tab.click("List only Payroll (Wages, unusually large)")
+  expect listed(tab) == (1, 0)
+  tab.click("Edit the terms")
+  tab.type("Year being priced", "2024")
+  tab.click("Save")
+  expect listed(tab) == (25, 13)
+}
+
+test "a choice hides nothing in the next ledger" {
+  tab = open_payroll(rows: earlier_severances())
+  tab.click("List only Severance (Wages)")
+  rows = earlier_severances()
+    + [wages_row("B", "2024-01-01", "Bonus", 5), wages_row("S-3", "2025-09-30", "Severance", 5)]
+  tab.click("Edit the terms")
+  tab.add_file(
+    "new.csv",
+    "text/csv",
+    "Ref,Date,Account,Vendor,Memo,Amount\n{rows.join("\n")}".bytes,
+  )
+  tab.drop_files(role(:group, "The ledger"), ["new.csv"])
+  tab.click("Save")
+  expect listed(tab) == (3, 0)
 }
 
 // Each has a word of its own, and a later one is larger.
