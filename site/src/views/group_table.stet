@@ -13,8 +13,9 @@ Row is fields.Fields
 
 const page_size = 25
 
-// Each row has a box that says whether the group's entries count as evidence.
-pub view GroupTable(dossier: Dossier) {
+// On the screen, a row can be chosen, and has a box that says whether its entries count as
+// evidence. A table that's printed has neither, and has only its first page.
+pub view GroupTable(dossier: Dossier, is_printed: Bool = false) {
   var chosen = Query {}
   live grouping = dossier.grouping
   live years = dossier.history.years.map(year => year.period.year)
@@ -22,18 +23,22 @@ pub view GroupTable(dossier: Dossier) {
   live table = data_table.table(
     List.filled_by(@grouping.groups.size, at => Row { at }),
     row => "{row.at}",
-    columns(@years),
+    columns(@years, is_printed),
     if @is_long { @chosen } else { Query { page_size } },
     on.query: @chosen = value,
   )
 
-  <div class="groups" style.font-size="{width_needed(@grouping.groups, @years)}rem">
+  <div
+    class="groups"
+    class.printed={is_printed}
+    style.font-size="{width_needed(@grouping.groups, @years)}rem"
+  >
     <data_table.Table table={@table} label="Groups of similar costs" cards={false}>
       view cell(row, field) {
         group = @grouping.groups[row.at]
         match field {
           "group" => <Summary group={group} years={@years} set_aside={dossier.set_aside}>
-            <Chooser group={group} id={dossier.id}/>
+            if is_printed { {title_of(group)} } else { <Chooser group={group} id={dossier.id}/> }
           </Summary>
           "counts" => <CountBox group={group} dossier={dossier}/>
           else => <Total
@@ -43,7 +48,9 @@ pub view GroupTable(dossier: Dossier) {
         }
       }
     </data_table.Table>
-    if @is_long {
+    if @is_long and is_printed {
+      <p>"And {(@grouping.groups.size - page_size).with_noun("more group", "more groups")}."</p>
+    } else if @is_long {
       <data_table.Footer table={@table} label="Pages of groups"/>
     }
   </div>
@@ -107,7 +114,7 @@ view CountBox(group: Group, dossier: Dossier) {
   />
 }
 
-fn columns(years: [Int]) -> List<data_table.Column> {
+fn columns(years: [Int], is_printed: Bool) -> List<data_table.Column> {
   var all: List<data_table.Column> = [
     data_table.column("group", "Group", cell_class: "wrap", has_data: false),
   ]
@@ -115,7 +122,10 @@ fn columns(years: [Int]) -> List<data_table.Column> {
     all.push(data_table.column("{year}", show.year(year), numeric: true, has_data: false))
   }
 
-  all.push(data_table.column("counts", "Counts", numeric: true, has_data: false))
+  if not is_printed {
+    all.push(data_table.column("counts", "Counts", numeric: true, has_data: false))
+  }
+
   all
 }
 

@@ -58,6 +58,8 @@ test "there's no table if no group has two entries" {
   expect tab.count(css("#groups")) == 0
   open_claim(tab, 6)
   expect tab.count(css("#groups")) == 1
+  tab.click("Memo")
+  expect tab.count(css(".groups")) == 1 and tab.count(css("#finding-6 .groups")) == 1
 }
 
 test "a group's box sets aside all its entries in one step, and shows when only some count" {
@@ -165,14 +167,29 @@ test "many groups are in pages" {
   expect groups(tab)[4..] == ["Jobaax | Wages · 1 entry | — $1 —", payroll]
 }
 
+test "the memo prints the first 25 groups, and says how many more there are" {
+  (count, more) = each((23, 0), (24, 1))
+  tab = open_payroll(rows: earlier_severances() + unlike_costs(count))
+  tab.click("Count Severance (Wages)")
+  on_screen = groups(tab)
+  tab.click("List only Severance (Wages)")
+  tab.click("Memo")
+  expect groups_in(tab, "#finding-1") == on_screen and on_screen.size == 25
+  expect on_screen[0] == "Severance | Wages · 2 entries, set aside | $90,000 $90,000 —"
+  expect tab.texts(css("#finding-1 .groups p")) == List.filled(more, Text("And 1 more group."))
+  expect tab.count(css("#finding-1 input, #finding-1 button")) == 0
+}
+
 test "the table fits its panel at any width, and shows each year's total once" {
   set_time_limit(120s)
   long = wages_row("L", "2022-05-28", "Wasserschadenbeseitigung".repeat(3), 99_999_999)
   tab = open_payroll(rows: earlier_severances() + [long])
+  screen = each("Claims", "Memo")
+  tab.click(screen)
   for width in [320, 375, 480, 640, 700, 768, 896, 1024, 1216, 1280, 1366, 1440, 1920] {
     tab.resize(width, 800)
-    expect not tab.overflows_horizontally(css("html, #groups, .groups :has(table), #groups td"))
-    expect tab.texts(css("#groups .year-total")).count(it => it == "$1,320,000") == 1
-    expect tab.is_visible("Count Payroll (Wages)")
+    expect not tab.overflows_horizontally(css("html, .panel, .groups :has(table), .groups td"))
+    expect tab.texts(css(".year-total")).count(it => it == "$1,320,000") == 1
+    expect tab.is_visible("Count Payroll (Wages)") == (screen == "Claims")
   }
 }

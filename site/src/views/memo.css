@@ -13,7 +13,7 @@ p { margin: 0; overflow-wrap: anywhere; }
 
 h4.eyebrow { margin-top: 0.9rem; break-after: avoid; }
 ul { margin: 0.25rem 0 0; padding: 0; font-size: 0.88rem; list-style: none; }
-li { display: flex; justify-content: space-between; gap: 1rem; margin: 0; padding-block: 0.15rem; border-bottom: 1px dotted var(--border); }
+li { display: flex; justify-content: space-between; gap: 1rem; margin: 0; padding-block: 0.15rem; border-bottom: 1px dotted var(--border); overflow-wrap: anywhere; }
 .amount { font-variant-numeric: tabular-nums; white-space: nowrap; }
 
 @media print {

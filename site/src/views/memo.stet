@@ -9,6 +9,7 @@ import ../rules/evidence { shortlist, shortlist_or_naming, weight_of }
 import ../rules/ledger { Entry }
 import ./findings
 import ./flags { VerdictLabel }
+import ./group_table { GroupTable }
 import ./show
 import ./waterfall { Waterfall }
 import ./worksheet { Worksheet }
@@ -70,6 +71,10 @@ view Finding(dossier: Dossier) {
     for sentence in findings.moves(dossier) { <p>{sentence}</p> }
     for overlap in dossier.overlaps {
       <p>"“{overlap.title}” also cites {overlap.shared.join(", ")}."</p>
+    }
+    if dossier.grouping.has_table() {
+      <h4 class="eyebrow">"Similar costs, in groups"</h4>
+      <GroupTable dossier={dossier} is_printed={true}/>
     }
     <Exhibit
       title="Similar costs in other years"
