@@ -1,6 +1,9 @@
 // A deal of a real company's size, from its files to its memo.
 import test_tabs { css, open_tab }
-import ./helpers { equation, load_deal, open_claim, worksheet }
+import ./helpers {
+  earlier_severances, equation, job_name, limit_and_suggestion, load_deal, open_claim, open_payroll,
+  wages_row, worksheet,
+}
 
 with test_tabs
 
@@ -113,4 +116,25 @@ test "2,000 of 40,000 rows can be moved on one day, each from an account of its 
   expect equation(tab)[1] == "$200,000"
   tab.click("Memo")
   expect tab.has_text(css("#finding-1"), "$200,000 of PAY-0, PAY-1, ")
+}
+
+// The work here could grow with the number of groups times the number of similar costs.
+test "40,000 similar costs can be in one huge group and 10,000 small ones" {
+  set_time_limit(300s)
+  runs = List.filled_by(20_000, row => wages_row("R-{row}", "2024-06-15", "Payroll", 20))
+  jobs = List.filled_by(20_000, row => wages_row("J-{row}", "2023-06-15", job_name(row / 2), 1))
+  tab = open_payroll(rows: earlier_severances(dollars: 20_000) + runs + jobs)
+
+  // Without the payroll a usual year is $30,000, and the payroll is $20,000 below its usual level.
+  expect limit_and_suggestion(tab)[1] == "$40,000"
+  tab.click(css("#groups nav button", text: "401"))
+  tab.click("List only Payroll (Wages)")
+  expect tab.has_text(css("#recurrences"), "1–25 of 20,024")
+  tab.click("Count Payroll (Wages)")
+  expect tab.is_visible("Wages · 20,036 entries, set aside")
+  expect limit_and_suggestion(tab)[1] == "$60,000"
+  tab.click("Undo")
+  expect limit_and_suggestion(tab)[1] == "$40,000"
+  tab.click("Memo")
+  expect tab.is_visible("And 9,977 more groups.")
 }

@@ -98,6 +98,12 @@ pub fn wages_row(reference: Str, date: Str, memo: Str, dollars: Int) -> Text {
   "{reference},{date},Wages,Paywell,{memo},{dollars}"
 }
 
+// A telling word of its own for each number. One with a digit wouldn't be telling.
+pub fn job_name(number: Size) -> Text {
+  letters = [676, 26, 1].map(place => "{Char(u8(97 + number / place % 26))}")
+  "Job{letters.join("")}x"
+}
+
 // S-1 and S-2, the severances of 2023 and 2024.
 pub fn earlier_severances(dollars: Int = 90_000) -> List<Text> {
   [

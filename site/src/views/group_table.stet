@@ -19,6 +19,7 @@ pub view GroupTable(dossier: Dossier, is_printed: Bool = false) {
   var chosen = Query {}
   live grouping = dossier.grouping
   live years = dossier.history.years.map(year => year.period.year)
+  live width = width_needed(@grouping.groups, @years)
   live is_long = @grouping.groups.size > page_size
   live table = data_table.table(
     List.filled_by(@grouping.groups.size, at => Row { at }),
@@ -28,11 +29,7 @@ pub view GroupTable(dossier: Dossier, is_printed: Bool = false) {
     on.query: @chosen = value,
   )
 
-  <div
-    class="groups"
-    class.printed={is_printed}
-    style.font-size="{width_needed(@grouping.groups, @years)}rem"
-  >
+  <div class="groups" class.printed={is_printed} style.font-size="{@width}rem">
     <data_table.Table table={@table} label="Groups of similar costs" cards={false}>
       view cell(row, field) {
         group = @grouping.groups[row.at]
@@ -72,7 +69,11 @@ view Summary(group: Group, years: [Int], set_aside: Set<Text>, children: view())
     </div>
     <small class="about">
       "{account_of(group)} · {size.with_noun("entry", "entries")}"
-      if @counted == 0 { ", set aside" } else if @counted < size { ", {size - @counted} set aside" }
+      if @counted == 0 {
+        ", set aside"
+      } else if @counted < size {
+        ", {(size - @counted).with_commas()} set aside"
+      }
     </small>
     <dl class="folded">
       for year in years {

@@ -1,6 +1,6 @@
 import test_tabs { BrowserTab, css, open_tab, role, wait }
 import ../helpers {
-  column, earlier_severances, limit_and_suggestion, open_claim, open_payroll, wages_row,
+  column, earlier_severances, job_name, limit_and_suggestion, open_claim, open_payroll, wages_row,
 }
 
 with test_tabs
@@ -154,17 +154,14 @@ test "a choice hides nothing in the next ledger" {
 
 // Each has a word of its own, and a later one is larger.
 fn unlike_costs(count: Size) -> List<Text> {
-  List.filled_by(count, at => {
-    word = "Job{Char(u8(97 + at / 26))}{Char(u8(97 + at % 26))}x"
-    wages_row("U-{at}", "2024-03-01", word, at + 1)
-  })
+  List.filled_by(count, at => wages_row("U-{at}", "2024-03-01", job_name(at), at + 1))
 }
 
 test "many groups are in pages" {
   tab = open_payroll(rows: unlike_costs(30))
   expect groups(tab).size == 25
   tab.click(css("#groups nav button", text: "2"))
-  expect groups(tab)[4..] == ["Jobaax | Wages · 1 entry | — $1 —", payroll]
+  expect groups(tab)[4..] == ["Jobaaax | Wages · 1 entry | — $1 —", payroll]
 }
 
 test "the memo prints the first 25 groups, and says how many more there are" {
