@@ -86,6 +86,7 @@ pub fn advise(
     set_aside,
     cost => if routine.has(cost.reference) { books.booked(cost.reference) } else { 0 },
   )
+  prove uncited == unclaimed and uncited + uncited_routine == unclaimed_with_routine
   in_profit = uncited + (excess - absorbed)
   recurring = (usual - in_profit).clamp(0, ceiling - reversed)
 

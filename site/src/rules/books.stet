@@ -59,6 +59,11 @@ pub fn Books.line(self, reference: Str) -> Line? {
 
 pub fn Books.year_of(self, entry: Entry) -> Int { years.year_of(entry.date, @year_end) }
 
+// The entry's financial year, and its month of that year.
+pub fn Books.month_of(self, entry: Entry) -> (Int, Int) {
+  (@year_of(entry), years.month_of(entry.date, @year_end))
+}
+
 pub fn Books.is_priced(self, entry: Entry) -> Bool {
   years.is_in_priced_year(entry.date, @year_end)
 }

@@ -35,6 +35,10 @@ pub fn Evidence.lists_recurrence(self, entry: Entry) -> Bool {
   @recurrences.any(found => found.entry == entry)
 }
 
+pub spec fn Evidence.lists_similar(self, reference: Str) -> Bool {
+  any found in @recurrences + @neighbors { found.entry.reference == reference }
+}
+
 // `queue` is all the seller's claims, including this one.
 pub fn gather(request: Request, queue: [Request], books: Books) -> Evidence {
   // Every similar cost in another year is found, and nothing else is.

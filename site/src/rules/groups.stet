@@ -1,12 +1,12 @@
 // Puts a claim's similar costs into groups, and tells the routine ones from the real evidence.
-import time { Date }
 import ./books { Books }
 import ./evidence { Evidence, Match }
 import ./ledger { Entry }
-import ./likeness { Heading, Line, Profile }
+import ./likeness { Heading, Line, Profile, has_claims_topic, wording_of }
 import ./money { Money }
 import ./requests { Request }
-import ./years
+
+part proofs/groups
 
 const routine_months = 6
 
@@ -42,55 +42,280 @@ pub fn Grouping.has_table(self) -> Bool { @groups.any(group => group.references.
 
 // It isn't told what's been set aside, so that can't change a group or its mark.
 pub fn Grouping.new(request: Request, evidence: Evidence, books: Books) -> Grouping {
-  similar = evidence.recurrences.map(it => line_of(it.entry, books))
-    + evidence.neighbors.map(it => line_of(it.entry, books))
-  cited = evidence.cited.filter(entry => entry.amount > 0).map(entry => line_of(entry, books))
-  wordings = Set.of(cited.map(line => line.heading.wording))
-  profile = Profile(request.title, evidence.cited)
+  // Every similar cost is in exactly one group, and nothing else is in any.
+  claim every reference: Text {
+    result.groups.count(it => it.references.has(reference))
+      == Int(evidence.lists_similar(reference))
+  }
 
-  var groups = List<Group>(), routine = Set<Text>()
-  for heading, costs in similar.group_by(line => line.heading) {
-    is_like_claim = wordings.has(heading.wording) or profile.is_same_kind(costs[0])
-    is_routine = not is_like_claim and is_regular(costs, books)
-    largest = costs.filter(it => books.is_priced(it.entry)).map(it => it.entry.amount).max() else 0
-    for mark, part in costs.group_by(it => mark_of(it.entry, is_routine, largest)) {
-      group = add_up(GroupId { heading, mark }, part, books)
-      if mark == :routine { routine.extend(group.references) }
-      groups.push(group)
+  // The costs that are treated as routine are just those of the groups that are marked so.
+  claim every reference: Text {
+    result.routine.has(reference)
+      == any it in result.groups { it.id.mark == :routine and it.references.has(reference) }
+  }
+
+  // Each cost is under its own heading, with the mark that the rule gives it.
+  spec costs = similar_lines(evidence, books)
+  claim result.groups.all_distinct(it => it.id)
+  claim every cost in costs {
+    any it in result.groups {
+      it.references.has(cost.entry.reference)
+        and it.id.heading == cost.heading
+        and it.id.mark == rightful_mark(cost, costs, request.title, evidence.cited, books)
     }
   }
 
-  groups.sort_by(it => (it.id.mark == :routine, -it.in_other_years, it.earliest.date))
-  Grouping { groups, routine }
+  placed = place(similar_lines(evidence, books), request.title, evidence.cited, books)
+  groups = collect(placed, books)
+  prove every a in placed {
+    every b in placed {
+      if a.entry.reference == b.entry.reference { a.id == b.id }
+    }
+  }
+
+  prove every reference: Text {
+    evidence.lists_similar(reference) == any it in placed { it.entry.reference == reference }
+  }
+
+  prove every reference: Text {
+    groups.count(it => it.references.has(reference)) == Int(evidence.lists_similar(reference))
+  } by {
+    has_one_group(reference, groups, placed)
+  }
+
+  Grouping { routine: routine_references(groups), groups }
+}
+
+// A similar cost, and the group that it belongs in.
+data Placed { entry: Entry, id: GroupId }
+
+fn place(similar: [Line], title: Str, cited: [Entry], books: Books) -> List<Placed> {
+  claim result.size == similar.size
+  claim every at, cost in similar {
+    result[at].entry == cost.entry
+      and result[at].id == GroupId {
+        heading: cost.heading,
+        mark: rightful_mark(cost, similar, title, cited, books),
+      }
+  }
+
+  largest = largest_if_regular(similar, books)
+  profile = Profile(title, cited)
+  wordings = wordings_of(cited)
+  prove every cost in similar {
+    mark_of(cost, largest, profile, wordings) == rightful_mark(cost, similar, title, cited, books)
+  } by {
+    mark_follows_rule(cost, similar, largest, profile, wordings, books)
+  }
+
+  similar.map(cost => Placed {
+    entry: cost.entry,
+    id: GroupId { heading: cost.heading, mark: mark_of(cost, largest, profile, wordings) },
+  })
+}
+
+fn wordings_of(cited: [Entry]) -> Set<Text> {
+  claim every wording: Text { result.has(wording) == is_cited_wording(wording, cited) }
+
+  Set.of(cited.filter(it => it.amount > 0).map(it => wording_of(it.memo)))
+}
+
+spec fn is_cited_wording(wording: Str, cited: [Entry]) -> Bool {
+  opaque
+  any it in cited { it.amount > 0 and wording_of(it.memo) == wording }
+}
+
+fn collect(costs: [Placed], books: Books) -> List<Group> {
+  claim are_groups_of(result, costs)
+
+  by_id = costs.group_by(cost => cost.id)
+  groups = by_id.map((id, members) => add_up(id, members, books))
+  prove every it in groups {
+    it.references == costs.filter(cost => cost.id == it.id).map(cost => cost.entry.reference)
+  }
+
+  prove every it in groups { has_just_its_own(it, costs) }
+  spec unsorted = groups
+  sorted = groups.sorted_by(it => (it.id.mark == :routine, -it.in_other_years, it.earliest.date))
+  proof order_keeps_groups(sorted, unsorted, costs)
+  sorted
+}
+
+spec fn are_groups_of(groups: [Group], costs: [Placed]) -> Bool {
+  groups.all_distinct(it => it.id)
+    and (every cost in costs {
+      any it in groups { it.id == cost.id }
+    })
+    and every it in groups { has_just_its_own(it, costs) }
+}
+
+spec fn has_just_its_own(group: Group, costs: [Placed]) -> Bool {
+  opaque
+  every reference: Text {
+    group.references.has(reference)
+      == any cost in costs { cost.id == group.id and cost.entry.reference == reference }
+  }
+}
+
+fn routine_references(groups: [Group]) -> Set<Text> {
+  claim every reference: Text {
+    result.has(reference)
+      == any it in groups { it.id.mark == :routine and it.references.has(reference) }
+  }
+
+  var routine = Set<Text>()
+  for group in groups {
+    if group.id.mark == :routine { routine.extend(group.references) }
+  }
+
+  routine
+}
+
+// README.md's rule, for one of the `similar` costs of a claim that has this title and cites these
+// entries.
+spec fn rightful_mark(
+  cost: Line,
+  similar: [Line],
+  title: Str,
+  cited: [Entry],
+  books: Books,
+) -> Mark {
+  opaque
+
+  fellows = similar.filter(it => it.heading == cost.heading)
+  is_like_claim =
+    is_cited_wording(cost.heading.wording, cited) or has_claims_topic(cost.entry, title, cited)
+  if is_like_claim or not is_monthly(fellows, books) { return :plain }
+  is_usual = any it in fellows {
+    books.is_priced(it.entry) and cost.entry.amount <= it.entry.amount * 2
+  }
+
+  if is_usual { :routine } else { :unusually_large }
+}
+
+spec fn is_monthly(costs: [Line], books: Books) -> Bool {
+  opaque
+  months_with(costs, books.year_end.year, books) >= 6 and any it in costs {
+    not books.is_priced(it.entry) and months_with(costs, books.year_of(it.entry), books) >= 6
+  }
+}
+
+spec fn months_with(costs: [Line], year: Int, books: Books) -> Int {
+  range_list(0, 12).count(month => any it in costs { books.month_of(it.entry) == (year, month) })
+}
+
+fn similar_lines(evidence: Evidence, books: Books) -> List<Line> {
+  claim every it in result {
+    books.line(it.entry.reference) is some(line) and identical(line, it)
+  }
+
+  claim every reference: Text {
+    evidence.lists_similar(reference) == any it in result { it.entry.reference == reference }
+  }
+
+  evidence.recurrences.map(it => line_of(it.entry, books))
+    + evidence.neighbors.map(it => line_of(it.entry, books))
 }
 
 fn line_of(entry: Entry, books: Books) -> Line {
+  claim result.entry.reference == entry.reference
+  claim books.line(entry.reference) is some(line) and identical(line, result)
+
   books.line(entry.reference) else panic("the evidence is from these books")
 }
 
-fn is_regular(costs: [Line], books: Books) -> Bool {
-  end = books.year_end
-  var months = Map<Int, Set<Int>>()
-  for cost in costs {
-    months.get_or_insert(books.year_of(cost.entry), Set()).add(years.month_of(cost.entry.date, end))
+// The largest cost of the priced year, for each heading whose costs come often enough to be
+// routine.
+fn largest_if_regular(similar: [Line], books: Books) -> Map<Heading, Money> {
+  claim every cost in similar {
+    is_largest_if_monthly(
+      result.get(cost.heading),
+      similar.filter(it => it.heading == cost.heading),
+      books,
+    )
   }
 
-  months.any((year, seen) => year == end.year and seen.size >= routine_months)
-    and months.any((year, seen) => year != end.year and seen.size >= routine_months)
+  var largest = Map<Heading, Money>()
+  by_heading = similar.group_by(line => line.heading)
+  for heading, costs in by_heading {
+    invariant every key, fellows in by_heading {
+      if _rest.has(key) {
+        not largest.has(key)
+      } else {
+        is_largest_if_monthly(largest.get(key), fellows, books)
+      }
+    }
+
+    if largest_priced(costs, books) is some(amount) { largest[heading] = amount }
+  }
+
+  largest
 }
 
-// `largest` is the group's largest cost of the priced year.
-fn mark_of(cost: Entry, is_routine: Bool, largest: Money) -> Mark {
-  if not is_routine {
-    :plain
-  } else if cost.amount > largest * 2 {
-    :unusually_large
+fn largest_priced(costs: [Line], books: Books) -> Money? {
+  claim is_largest_if_monthly(result, costs, books)
+
+  if not is_regular(costs, books) { return none }
+  largest = costs.filter(it => books.is_priced(it.entry)).max_by(it => it.entry.amount)
+    else panic("a regular group has costs in the priced year")
+  largest.entry.amount
+}
+
+spec fn is_largest_if_monthly(largest: Money?, costs: [Line], books: Books) -> Bool {
+  opaque
+  if largest is some(amount) {
+    is_monthly(costs, books)
+      and (any it in costs { books.is_priced(it.entry) and it.entry.amount == amount })
+      and every it in costs {
+        if books.is_priced(it.entry) { it.entry.amount <= amount }
+      }
   } else {
-    :routine
+    not is_monthly(costs, books)
   }
 }
 
-fn add_up(id: GroupId, costs: [Line], books: Books) -> Group {
+fn is_regular(costs: [Line], books: Books) -> Bool {
+  claim result == is_monthly(costs, books)
+
+  months = Set.of(costs.map(it => books.month_of(it.entry)))
+  prove every year: Int {
+    count_months(year, months) == months_with(costs, year, books)
+  }
+
+  is_busy(books.year_end.year, months)
+    and months.any(((year, _)) => year != books.year_end.year and is_busy(year, months))
+}
+
+fn is_busy(year: Int, months: Set<(Int, Int)>) -> Bool {
+  claim result == (count_months(year, months) >= 6)
+
+  var count = 0
+  for month in 0..12 {
+    if months.has((year, month)) { count += 1 }
+  }
+
+  count >= routine_months
+}
+
+spec fn count_months(year: Int, months: Set<(Int, Int)>) -> Int {
+  range_list(0, 12).count(month => months.has((year, month)))
+}
+
+// `wordings` are those of the costs that the claim cites.
+fn mark_of(
+  cost: Line,
+  largest: Map<Heading, Money>,
+  profile: Profile,
+  wordings: Set<Text>,
+) -> Mark {
+  usual = largest.get(cost.heading) else return :plain
+  if wordings.has(cost.heading.wording) or profile.is_same_kind(cost) { return :plain }
+  if cost.entry.amount > usual * 2 { :unusually_large } else { :routine }
+}
+
+fn add_up(id: GroupId, costs: [Placed], books: Books) -> Group {
+  claim result.id == id and result.references == costs.map(it => it.entry.reference)
+
   earliest = costs.min_by(it => it.entry.date) else panic("no group is empty")
   var by_year = Map<Int, Money>()
   for cost in costs {

@@ -114,27 +114,23 @@ fn add_up_months(
   var months = Map<(Int, Int), Totals>()
   for entry in evidence.cited {
     if entry.amount <= 0 or not books.is_priced(entry) { continue }
-    months.get_or_insert(month_key(entry, books), Totals {}).claimed += entry.amount
+    months.get_or_insert(books.month_of(entry), Totals {}).claimed += entry.amount
   }
 
   for matches in [evidence.recurrences[..], evidence.neighbors[..]] {
     for found in matches {
       if set_aside.has(found.entry.reference) or routine.has(found.entry.reference) { continue }
-      months.get_or_insert(month_key(found.entry, books), Totals {}).similar += found.entry.amount
+      months.get_or_insert(books.month_of(found.entry), Totals {}).similar += found.entry.amount
     }
   }
 
   for reversal in evidence.reversals {
     entry = reversal.found.entry
     counted = -entry.amount - reversal.part_set_aside(set_aside)
-    months.get_or_insert(month_key(entry, books), Totals {}).reversed += counted
+    months.get_or_insert(books.month_of(entry), Totals {}).reversed += counted
   }
 
   months
-}
-
-fn month_key(entry: Entry, books: Books) -> (Int, Int) {
-  (books.year_of(entry), years.month_of(entry.date, books.year_end))
 }
 
 fn add_up_year(period: Period, months: Map<(Int, Int), Totals>) -> Year {

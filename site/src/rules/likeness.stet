@@ -48,8 +48,7 @@ spec fn is_word_for(word: Str, topic: Topic) -> Bool {
   topic_of_word.get(word) == topic
 }
 
-// What the costs of one group have in common. Blank accounts are all none, and `wording` has a
-// memo's telling words in alphabetical order.
+// What the costs of one group have in common. Blank accounts are all none.
 pub data Heading { account: Text?, wording: Text }
 
 // An entry with its names and words folded for comparison, which is slow enough to do only once.
@@ -64,6 +63,7 @@ pub type Line {
   claim @vendor == name_key(@entry.vendor) and @account == name_key(@entry.account)
   claim (@vendor is none) == @entry.vendor.is_blank()
   claim identical(@words, telling_words(@entry.memo)) and are_topics_of(@topics, @words)
+  claim @heading == Heading { account: name_key(@entry.account), wording: wording_of(@entry.memo) }
 
 pub fn Line.new(entry: Entry) -> Line {
   claim result.entry == entry
@@ -72,12 +72,17 @@ pub fn Line.new(entry: Entry) -> Line {
   Line {
     entry,
     vendor: name_key(entry.vendor),
-    heading: Heading { account, wording: words.sorted().join(" ") },
+    heading: Heading { account, wording: alphabetical(words) },
     account,
     topics: topics_of(words),
     words,
   }
 }
+
+// Two memos have the same wording if they have the same set of telling words.
+pub fn wording_of(memo: Str) -> Text { alphabetical(telling_words(memo)) }
+
+fn alphabetical(words: [Text]) -> Text { words.sorted().join(" ") }
 
 pub spec fn have_one_account(a: Entry, b: Entry) -> Bool {
   opaque
@@ -166,6 +171,10 @@ spec fn is_claims_word(word: Str, title: Str, cited: [Entry]) -> Bool {
   telling_words(title).has(word) or any it in cited { telling_words(it.memo).has(word) }
 }
 
+pub spec fn has_claims_topic(entry: Entry, title: Str, cited: [Entry]) -> Bool {
+  shares_topic(telling_words(entry.memo), title, cited)
+}
+
 spec fn shares_topic(words: [Text], title: Str, cited: [Entry]) -> Bool {
   opaque
   any topic in Topic.all {
@@ -206,6 +215,9 @@ pub fn Profile.likeness(self, line: Line) -> Likeness? {
 
 // Whether the line has a word for the same kind of cost as the claim.
 pub fn Profile.is_same_kind(self, line: Line) -> Bool {
+  claim result == has_claims_topic(line.entry, @title, @cited)
+
+  proof topics_follow_rule(self, @title, @cited, line)
   line.topics.any(topic => @topics.has(topic))
 }
 
