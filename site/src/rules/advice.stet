@@ -75,17 +75,8 @@ pub fn advise(
 
   // The reported profit already bears the usual cost as far as these go, since nobody asks to add
   // them back.
-  uncited = sum_counted(evidence.neighbors, set_aside, cost => if routine.has(cost.reference) {
-    0
-  } else {
-    books.booked(cost.reference)
-  })
-
-  uncited_routine = sum_counted(
-    evidence.neighbors,
-    set_aside,
-    cost => if routine.has(cost.reference) { books.booked(cost.reference) } else { 0 },
-  )
+  (uncited, uncited_routine) =
+    sum_counted(evidence.neighbors, set_aside, routine, cost => books.booked(cost.reference))
   prove uncited == unclaimed and uncited + uncited_routine == unclaimed_with_routine
   in_profit = uncited + (excess - absorbed)
   recurring = (usual - in_profit).clamp(0, ceiling - reversed)

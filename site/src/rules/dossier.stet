@@ -2,14 +2,17 @@
 // always comes with it.
 import ./advice { Advice, advise }
 import ./allowance { limit }
+import ./books { Books }
 import ./bridge { Bridge, Step }
 import ./evidence { Evidence, gather }
 import ./groups { Grouping }
-import ./history { History }
+import ./history { History, Period }
 import ./inquiry { Inquiry }
 import ./money { Amount, Money }
 import ./requests { Request }
 import ./settlement { Outcome, Ruling, others_than }
+
+part proofs/dossier
 
 // Another claim that cites some of the same entries. `held` is those that it has added back.
 pub data Overlap { key id: Int, title: Text, shared: List<Text>, held: List<Text> }
@@ -71,6 +74,18 @@ pub fn assess(
   }
 
   claim every it in result.dossiers {
+    it.advice.supported == suggestion(
+      it.request,
+      it.evidence.value,
+      it.set_aside,
+      it.grouping.routine,
+      books,
+      inquiry.search.periods,
+      others_than(it.id, result.bridge.outcomes()),
+    )
+  }
+
+  claim every it in result.dossiers {
     are_overlaps_of(it.overlaps, it.request, result.bridge.outcomes())
   }
 
@@ -108,6 +123,67 @@ fn dossier_at(at: Int, inquiry: Inquiry, bridge: Bridge) -> Dossier {
     ),
     overlaps: find_overlaps(request, bridge.outcomes()),
   }
+}
+
+// A claim's suggestion, from its evidence on. The page keeps the stages of this apart.
+fn suggestion(
+  request: Request,
+  evidence: Evidence,
+  set_aside: Set<Text>,
+  routine: Set<Text>,
+  books: Books,
+  periods: [Period],
+  others: [Outcome],
+) -> Money {
+  history = History(evidence, set_aside, routine, books, periods)
+  advise(
+    request,
+    evidence,
+    history.usual(),
+    history.usual_with_routine(),
+    set_aside,
+    routine,
+    books,
+    others,
+  ).supported
+}
+
+// Routine spending never lifts a suggestion above what it would be with every routine cost set
+// aside.
+pub proof fn routine_lifts_nothing(
+  request: Request,
+  queue: [Request],
+  set_aside: Set<Text>,
+  more_aside: Set<Text>,
+  books: Books,
+  periods: [Period],
+  others: [Outcome],
+) {
+  spec evidence = gather(request, queue, books)
+  spec routine = Grouping(request, evidence, books).routine
+
+  require gather(request, queue, books) returns _
+  require Grouping(request, evidence, books) returns _
+  require suggestion(request, evidence, set_aside, routine, books, periods, others) returns _
+  require suggestion(request, evidence, more_aside, routine, books, periods, others) returns _
+  require every it: Text { more_aside.has(it) == (set_aside.has(it) or routine.has(it)) }
+
+  claim suggestion(request, evidence, set_aside, routine, books, periods, others)
+    <= suggestion(request, evidence, more_aside, routine, books, periods, others)
+
+  prove every it in evidence.reversals { not routine.has(it.found.entry.reference) }
+  same_without_routine(evidence, set_aside, more_aside, routine, books, periods)
+  advice_with_more_aside(
+    request,
+    evidence,
+    History(evidence, set_aside, routine, books, periods).usual(),
+    History(evidence, set_aside, routine, books, periods).usual_with_routine(),
+    set_aside,
+    more_aside,
+    routine,
+    books,
+    others,
+  )
 }
 
 // They're just the other claims that cite one of its references.

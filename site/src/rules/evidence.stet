@@ -82,6 +82,9 @@ pub fn gather(request: Request, queue: [Request], books: Books) -> Evidence {
         and not queue.any(it => it.cites(line.entry)))
   }
 
+  // No reversal is among the similar costs, and so none is in a group.
+  claim every it in result.reversals { not result.lists_similar(it.found.entry.reference) }
+
   // A credit that's off the limit as a move doesn't lower the suggestion too.
   claim identical(result.moves, moves.find(request, queue, books))
   claim every it in result.reversals {

@@ -1,6 +1,6 @@
 // A claim's evidence added up by year and by month, and what it says a usual year costs.
 import ./books { Books }
-import ./evidence { Evidence, Match }
+import ./evidence { Evidence, Match, weight_of }
 import ./ledger { Entry }
 import ./money { Money }
 import ./years
@@ -56,25 +56,32 @@ pub fn History.new(
   books: Books,
   periods: [Period],
 ) -> History {
+  spec counted = evidence.recurrences.filter(it => not set_aside.has(it.entry.reference))
+  claim result.similar_total
+    == counted.filter(it => not routine.has(it.entry.reference)).sum(it => it.entry.amount)
+  claim result.similar_total + result.routine_total == counted.sum(it => it.entry.amount)
+  claim result.other_months == months_to_average(periods, books.year_end.year)
+
   by_month = add_up_months(evidence, set_aside, routine, books)
   all_years = periods.map(period => add_up_year(period, by_month))
   others = all_years.filter(year => year.period.year != books.year_end.year)
   priced = periods.first_where(period => period.year == books.year_end.year)
+  (similar_total, routine_total) =
+    sum_counted(evidence.recurrences, set_aside, routine, cost => cost.amount)
   History {
     years: all_years,
     other_years: others.size,
     thin_years: periods.filter(period => period.is_thin(priced)).map(period => period.year),
-    other_months: others
-      .filter(year => not year.period.is_thin(priced))
-      .sum(year => year.period.months),
+    other_months: months_to_average(periods, books.year_end.year),
     years_with_similar: others.count(year => year.totals.similar > 0),
-    similar_total: others.sum(year => year.totals.similar),
-    routine_total: sum_counted(
-      evidence.recurrences,
-      set_aside,
-      cost => if routine.has(cost.reference) { cost.amount } else { 0 },
-    ),
+    similar_total,
+    routine_total,
   }
+}
+
+fn months_to_average(periods: [Period], priced_year: Int) -> Int {
+  priced = periods.first_where(period => period.year == priced_year)
+  periods.filter(it => it.year != priced_year and not it.is_thin(priced)).sum(it => it.months)
 }
 
 // What similar costs come to in a usual year, without the routine ones.
@@ -99,9 +106,26 @@ pub fn History.tallest(self) -> Money {
   max(@years.map(year => year.totals.spent()).max() else 0, @usual())
 }
 
-// Adds up a figure for each of the entries that haven't been set aside.
-pub fn sum_counted(matches: [Match], set_aside: Set<Text>, figure: fn(Entry) -> Money) -> Money {
-  matches.sum(found => if set_aside.has(found.entry.reference) { 0 } else { figure(found.entry) })
+// Adds up a figure for each of the entries that haven't been set aside. Returns the sum for those
+// that aren't routine, and then for those that are.
+pub fn sum_counted(
+  matches: [Match],
+  set_aside: Set<Text>,
+  routine: Set<Text>,
+  figure: fn(Entry) -> Money,
+) -> (Money, Money) {
+  (
+    matches.sum(it => if weight_of(it.entry, set_aside, routine) == :counted {
+      figure(it.entry)
+    } else {
+      0
+    }),
+    matches.sum(it => if weight_of(it.entry, set_aside, routine) == :routine {
+      figure(it.entry)
+    } else {
+      0
+    }),
+  )
 }
 
 // The keys are a year and a month of it.
@@ -119,7 +143,7 @@ fn add_up_months(
 
   for matches in [evidence.recurrences[..], evidence.neighbors[..]] {
     for found in matches {
-      if set_aside.has(found.entry.reference) or routine.has(found.entry.reference) { continue }
+      if weight_of(found.entry, set_aside, routine) != :counted { continue }
       months.get_or_insert(books.month_of(found.entry), Totals {}).similar += found.entry.amount
     }
   }
