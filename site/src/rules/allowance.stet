@@ -71,6 +71,8 @@ fn find_moves(request: Request, books: Books, others: [Request]) -> (Moves, Mone
   claim result.1 == moved(request, books, others)
 
   found = moves.find(request, others, books)
+  prove found.credits.sum(it => still_to_come_off(it, request, books))
+    == books.lines.sum(line => moved_by(line.entry, request, books, others))
   (found, moved_away(request, found.credits, books))
 }
 

@@ -66,7 +66,9 @@ pub fn Grouping.new(request: Request, evidence: Evidence, books: Books) -> Group
   }
 
   placed = place(similar_lines(evidence, books), request.title, evidence.cited, books)
-  groups = collect(placed, books)
+  unsorted = collect(placed, books)
+  groups = in_table_order(unsorted)
+  proof order_keeps_groups(groups, unsorted, placed)
   prove every a in placed {
     every b in placed {
       if a.entry.reference == b.entry.reference { a.id == b.id }
@@ -135,10 +137,18 @@ fn collect(costs: [Placed], books: Books) -> List<Group> {
   }
 
   prove every it in groups { has_just_its_own(it, costs) }
-  spec unsorted = groups
-  sorted = groups.sorted_by(it => (it.id.mark == :routine, -it.in_other_years, it.earliest.date))
-  proof order_keeps_groups(sorted, unsorted, costs)
-  sorted
+  prove groups.all_distinct(it => it.id)
+  prove every cost in costs {
+    any it in groups { it.id == cost.id }
+  }
+
+  groups
+}
+
+fn in_table_order(groups: [Group]) -> List<Group> {
+  claim is_permutation(result, groups)
+
+  groups.sorted_by(it => (it.id.mark == :routine, -it.in_other_years, it.earliest.date))
 }
 
 spec fn are_groups_of(groups: [Group], costs: [Placed]) -> Bool {
