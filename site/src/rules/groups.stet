@@ -69,15 +69,6 @@ pub fn Grouping.new(request: Request, evidence: Evidence, books: Books) -> Group
   unsorted = collect(placed, books)
   groups = in_table_order(unsorted)
   proof order_keeps_groups(groups, unsorted, placed)
-  prove every a in placed {
-    every b in placed {
-      if a.entry.reference == b.entry.reference { a.id == b.id }
-    }
-  }
-
-  prove every reference: Text {
-    evidence.lists_similar(reference) == any it in placed { it.entry.reference == reference }
-  }
 
   prove every reference: Text {
     groups.count(it => it.references.has(reference)) == Int(evidence.lists_similar(reference))
@@ -86,99 +77,6 @@ pub fn Grouping.new(request: Request, evidence: Evidence, books: Books) -> Group
   }
 
   Grouping { routine: routine_references(groups), groups }
-}
-
-// A similar cost, and the group that it belongs in.
-data Placed { entry: Entry, id: GroupId }
-
-fn place(similar: [Line], title: Str, cited: [Entry], books: Books) -> List<Placed> {
-  claim result.size == similar.size
-  claim every at, cost in similar {
-    result[at].entry == cost.entry
-      and result[at].id == GroupId {
-        heading: cost.heading,
-        mark: rightful_mark(cost, similar, title, cited, books),
-      }
-  }
-
-  largest = largest_if_regular(similar, books)
-  profile = Profile(title, cited)
-  wordings = wordings_of(cited)
-  prove every cost in similar {
-    mark_of(cost, largest, profile, wordings) == rightful_mark(cost, similar, title, cited, books)
-  } by {
-    mark_follows_rule(cost, similar, largest, profile, wordings, books)
-  }
-
-  similar.map(cost => Placed {
-    entry: cost.entry,
-    id: GroupId { heading: cost.heading, mark: mark_of(cost, largest, profile, wordings) },
-  })
-}
-
-fn wordings_of(cited: [Entry]) -> Set<Text> {
-  claim every wording: Text { result.has(wording) == is_cited_wording(wording, cited) }
-
-  Set.of(cited.filter(it => it.amount > 0).map(it => wording_of(it.memo)))
-}
-
-spec fn is_cited_wording(wording: Str, cited: [Entry]) -> Bool {
-  opaque
-  any it in cited { it.amount > 0 and wording_of(it.memo) == wording }
-}
-
-fn collect(costs: [Placed], books: Books) -> List<Group> {
-  claim are_groups_of(result, costs)
-
-  by_id = costs.group_by(cost => cost.id)
-  groups = by_id.map((id, members) => add_up(id, members, books))
-  prove every it in groups {
-    it.references == costs.filter(cost => cost.id == it.id).map(cost => cost.entry.reference)
-  }
-
-  prove every it in groups { has_just_its_own(it, costs) }
-  prove groups.all_distinct(it => it.id)
-  prove every cost in costs {
-    any it in groups { it.id == cost.id }
-  }
-
-  groups
-}
-
-fn in_table_order(groups: [Group]) -> List<Group> {
-  claim is_permutation(result, groups)
-
-  groups.sorted_by(it => (it.id.mark == :routine, -it.in_other_years, it.earliest.date))
-}
-
-spec fn are_groups_of(groups: [Group], costs: [Placed]) -> Bool {
-  groups.all_distinct(it => it.id)
-    and (every cost in costs {
-      any it in groups { it.id == cost.id }
-    })
-    and every it in groups { has_just_its_own(it, costs) }
-}
-
-spec fn has_just_its_own(group: Group, costs: [Placed]) -> Bool {
-  opaque
-  every reference: Text {
-    group.references.has(reference)
-      == any cost in costs { cost.id == group.id and cost.entry.reference == reference }
-  }
-}
-
-fn routine_references(groups: [Group]) -> Set<Text> {
-  claim every reference: Text {
-    result.has(reference)
-      == any it in groups { it.id.mark == :routine and it.references.has(reference) }
-  }
-
-  var routine = Set<Text>()
-  for group in groups {
-    if group.id.mark == :routine { routine.extend(group.references) }
-  }
-
-  routine
 }
 
 // README.md's rule, for one of the `similar` costs of a claim that has this title and cites these
@@ -203,6 +101,11 @@ spec fn rightful_mark(
   if is_usual { :routine } else { :unusually_large }
 }
 
+spec fn is_cited_wording(wording: Str, cited: [Entry]) -> Bool {
+  opaque
+  any it in cited { it.amount > 0 and wording_of(it.memo) == wording }
+}
+
 spec fn is_monthly(costs: [Line], books: Books) -> Bool {
   opaque
   months_with(costs, books.year_end.year, books) >= 6 and any it in costs {
@@ -212,6 +115,74 @@ spec fn is_monthly(costs: [Line], books: Books) -> Bool {
 
 spec fn months_with(costs: [Line], year: Int, books: Books) -> Int {
   range_list(0, 12).count(month => any it in costs { books.month_of(it.entry) == (year, month) })
+}
+
+// A similar cost, and the group that it belongs in.
+data Placed { entry: Entry, id: GroupId }
+
+fn place(similar: [Line], title: Str, cited: [Entry], books: Books) -> List<Placed> {
+  claim result.size == similar.size
+  claim every at, cost in similar {
+    result[at].entry == cost.entry
+      and result[at].id == GroupId {
+        heading: cost.heading,
+        mark: rightful_mark(cost, similar, title, cited, books),
+      }
+  }
+
+  largest = largest_by_heading(similar, books)
+  profile = Profile(title, cited)
+  wordings = wordings_of(cited)
+  prove every cost in similar {
+    mark_of(cost, largest, profile, wordings) == rightful_mark(cost, similar, title, cited, books)
+  } by {
+    mark_follows_rule(cost, similar, largest, profile, wordings, books)
+  }
+
+  similar.map(cost => Placed {
+    entry: cost.entry,
+    id: GroupId { heading: cost.heading, mark: mark_of(cost, largest, profile, wordings) },
+  })
+}
+
+fn wordings_of(cited: [Entry]) -> Set<Text> {
+  claim every wording: Text { result.has(wording) == is_cited_wording(wording, cited) }
+
+  Set.of(cited.filter(it => it.amount > 0).map(it => wording_of(it.memo)))
+}
+
+fn collect(costs: [Placed], books: Books) -> List<Group> {
+  claim are_groups_of(result, costs)
+
+  by_id = costs.group_by(cost => cost.id)
+  groups = by_id.map((id, members) => add_up(id, members, books))
+  prove every it in groups {
+    it.references == costs.filter(cost => cost.id == it.id).map(cost => cost.entry.reference)
+  }
+
+  prove every it in groups { has_just_its_own(it, costs) }
+
+  groups
+}
+
+fn in_table_order(groups: [Group]) -> List<Group> {
+  claim is_permutation(result, groups)
+
+  groups.sorted_by(it => (it.id.mark == :routine, -it.in_other_years, it.earliest.date))
+}
+
+fn routine_references(groups: [Group]) -> Set<Text> {
+  claim every reference: Text {
+    result.has(reference)
+      == any it in groups { it.id.mark == :routine and it.references.has(reference) }
+  }
+
+  var routine = Set<Text>()
+  for group in groups {
+    if group.id.mark == :routine { routine.extend(group.references) }
+  }
+
+  routine
 }
 
 fn similar_lines(evidence: Evidence, books: Books) -> List<Line> {
@@ -236,7 +207,7 @@ fn line_of(entry: Entry, books: Books) -> Line {
 
 // The largest cost of the priced year, for each heading whose costs come often enough to be
 // routine.
-fn largest_if_regular(similar: [Line], books: Books) -> Map<Heading, Money> {
+fn largest_by_heading(similar: [Line], books: Books) -> Map<Heading, Money> {
   claim every cost in similar {
     is_largest_if_monthly(
       result.get(cost.heading),
@@ -256,32 +227,19 @@ fn largest_if_regular(similar: [Line], books: Books) -> Map<Heading, Money> {
       }
     }
 
-    if largest_priced(costs, books) is some(amount) { largest[heading] = amount }
+    if largest_if_regular(costs, books) is some(amount) { largest[heading] = amount }
   }
 
   largest
 }
 
-fn largest_priced(costs: [Line], books: Books) -> Money? {
+fn largest_if_regular(costs: [Line], books: Books) -> Money? {
   claim is_largest_if_monthly(result, costs, books)
 
   if not is_regular(costs, books) { return none }
   largest = costs.filter(it => books.is_priced(it.entry)).max_by(it => it.entry.amount)
     else panic("a regular group has costs in the priced year")
   largest.entry.amount
-}
-
-spec fn is_largest_if_monthly(largest: Money?, costs: [Line], books: Books) -> Bool {
-  opaque
-  if largest is some(amount) {
-    is_monthly(costs, books)
-      and (any it in costs { books.is_priced(it.entry) and it.entry.amount == amount })
-      and every it in costs {
-        if books.is_priced(it.entry) { it.entry.amount <= amount }
-      }
-  } else {
-    not is_monthly(costs, books)
-  }
 }
 
 fn is_regular(costs: [Line], books: Books) -> Bool {
@@ -305,10 +263,6 @@ fn is_busy(year: Int, months: Set<(Int, Int)>) -> Bool {
   }
 
   count >= routine_months
-}
-
-spec fn count_months(year: Int, months: Set<(Int, Int)>) -> Int {
-  range_list(0, 12).count(month => months.has((year, month)))
 }
 
 // `wordings` are those of the costs that the claim cites.

@@ -1,5 +1,38 @@
 part of groups
 
+spec fn are_groups_of(groups: [Group], costs: [Placed]) -> Bool {
+  groups.all_distinct(it => it.id)
+    and (every cost in costs {
+      any it in groups { it.id == cost.id }
+    })
+    and every it in groups { has_just_its_own(it, costs) }
+}
+
+spec fn has_just_its_own(group: Group, costs: [Placed]) -> Bool {
+  opaque
+  every reference: Text {
+    group.references.has(reference)
+      == any cost in costs { cost.id == group.id and cost.entry.reference == reference }
+  }
+}
+
+spec fn is_largest_if_monthly(largest: Money?, costs: [Line], books: Books) -> Bool {
+  opaque
+  if largest is some(amount) {
+    is_monthly(costs, books)
+      and (any it in costs { books.is_priced(it.entry) and it.entry.amount == amount })
+      and every it in costs {
+        if books.is_priced(it.entry) { it.entry.amount <= amount }
+      }
+  } else {
+    not is_monthly(costs, books)
+  }
+}
+
+spec fn count_months(year: Int, months: Set<(Int, Int)>) -> Int {
+  range_list(0, 12).count(month => months.has((year, month)))
+}
+
 proof fn mark_follows_rule(
   cost: Line,
   similar: [Line],
@@ -38,9 +71,5 @@ proof fn has_one_group(reference: Text, groups: [Group], costs: [Placed]) {
 
   if costs.first_where(it => it.entry.reference == reference) is some(cost) {
     prove every it in groups { it.references.has(reference) == (it.id == cost.id) }
-    at = groups.find_where(it => it.id == cost.id) else return
-    proof count_differs_at(groups, at, it => it.references.has(reference), _ => false)
-  } else {
-    prove every it in groups { not it.references.has(reference) }
   }
 }
