@@ -30,7 +30,7 @@ It opens on an invented deal. For your own, press **Load a deal**, and give it t
 - **A column of marks** is read beside a single amount column, if it's headed Dr/Cr, Cr/Dr, D/C or Debit/Credit. Dr, D or Debit is a cost, and Cr, C or Credit is a credit, whatever its sign. Capitals don't matter. Any other mark, a blank or a negative Dr has the file refused, with its line.
 - **The claims** have the columns claim, amount, entries and reason, where entries are references such as `AP-1; AP-2`. A row that cites nothing is skipped if it's titled just Total or Totals, or if that's its first word and its amount is the sum of all the claims above it. Any other total, such as "Subtotal" or that of a second section, becomes a claim. Claims can also be added by hand.
 
-**Claims** shows each one with its similar costs, reversals and overlapping claims. Allow all, part or none. **Bridge** charts the steps from reported to defensible profit, **Memo** prints them with their evidence or downloads them as CSV, and **Ledger** searches everything. Press `?` for the keys. The browser keeps one deal at a time, and **More** saves it to a file. Its tabs share that deal, so if one replaces the deal or its ledger, a form for the terms or a claim closes in the others.
+**Claims** shows each one with its similar costs, in groups and one by one, and with its reversals and overlapping claims. Allow all, part or none. **Bridge** charts the steps from reported to defensible profit, **Memo** prints them with their evidence or downloads them as CSV, and **Ledger** searches everything. Press `?` for the keys. The browser keeps one deal at a time, and **More** saves it to a file. Its tabs share that deal, so if one replaces the deal or its ledger, a form for the terms or a claim closes in the others.
 
 ## The rules, and how far they're proved
 
@@ -48,19 +48,23 @@ The proofs start from a ledger and claims that have been read, and end at the fi
 
 **A fair decision stands, and leaves the others alone.** It's proved that any amount from zero to the limit counts exactly, and that any other amount changes nothing. Every other decision that counted still does, unless its claim cites a credit or has one from a move, and the new decision takes a shared expense and so puts it over its limit. Reopening a claim undoes no other decision. These proofs take each claim to have an id of its own. That's proved of whatever is read from a claims' file, a saved review or the browser's storage, and adding, editing and removing a claim are proved to keep it true.
 
-**A claim with similar costs in other years is always shown with them.** It's proved that the search finds every cost in another year that's cited or is similar by the rule below, and no other entry of the ledger. The proof takes as given how a name is folded, which words are telling, and which kind of cost each stands for. Those are only tested, but a vendor that isn't blank and is spelled just as a cited entry's is proved to be found in any case. The rest is only tested. The claim's own screen lists them all, even those that are set aside. The memo lists 25 and the CSV 200, and each says how many more there are. The queue and the bridge label the claim, and lead to its screen.
+**A claim with similar costs in other years is always shown with them.** It's proved that the search finds every cost in another year that's cited or is similar by the rule below, and no other entry of the ledger. The proof takes as given how a name is folded, which words are telling, and which kind of cost each stands for. Those are only tested, but a vendor that isn't blank and is spelled just as a cited entry's is proved to be found in any case. The rest is only tested. The claim's own screen lists them all, even those that are set aside, unless you've narrowed it to one group. The memo lists 25 and the CSV 200, and each says how many more there are. The queue and the bridge label the claim, and lead to its screen.
 
 **A credit that names a cited cost is always shown with that claim.** It's proved that any credit in the ledger whose memo is read as naming a cited cost is among the claim's reversals, whatever its date, vendor or account, and survives the shortening of the printed memo's list. The ledger's only other entries there are proved to be the similar credits, all of them, from the first cited cost's date on.
 
-**The evidence shown with a claim is its own.** It's proved that each claim comes with its own search, set-aside entries, yearly totals, limit and step of the bridge, and that its overlaps are just the other claims that cite one of its references.
+**The evidence shown with a claim is its own.** It's proved that each claim comes with its own search, groups, set-aside entries, yearly totals, limit, suggestion and step of the bridge, and that its overlaps are just the other claims that cite one of its references.
 
 **Reported profit plus the allowed adjustments equals the final figure exactly.** That's proved, to the cent, and so is that each step starts where the last ended, and that the final figure is never above the seller's. A price is proved to be within half a cent of profit times multiple, and the steps' prices are proved to add up to the final price.
 
 **No credit comes off one claim twice.** For the limit, that's proved above. It's also proved that, for any claim, a credit splits into three parts that add up to it exactly: what's off the limit, what came off other costs, and what lowers the suggestion, and that no part of a move's credit lowers the suggestion once it's off the limit. That those parts match what the limit and the suggestion fall by is only tested, against a model that follows each dollar, and for a move against the same claim with the credit cited.
 
-**The suggestion leaves a usual year's cost in the profit.** It's proved to be from zero to the limit. Unless it's zero, it's also proved that a usual year's cost is covered by what's left: the similar costs that no claim cites, and the cited ones that no other claim holds, less the suggestion and the reversals that lower only the suggestion. It's proved to add back none of those reversals, and to be as high as all that allows. This is for one claim at a time. Working out the usual cost, which years are thin and the size of those reversals is only tested.
+**The suggestion leaves a usual year's cost in the profit.** It's proved to be from zero to the limit. Unless it's zero, it's also proved that a usual year's cost is covered by what's left: the similar costs that no claim cites, and the cited ones that no other claim holds, less the suggestion and the reversals that lower only the suggestion. That holds both with the routine costs and without them. It's proved to add back none of those reversals, and to be as high as all that allows. This is for one claim at a time. Averaging the other years' costs, which years are thin and the size of those reversals are only tested, and so is how the worksheet splits what comes off, and how much the profit is said to bear.
 
-**Only tested:** reading files; the reason that's given for each match, and that none is listed twice; the sums in the yearly totals; which entries get the places in the memo and the CSV; which of a claim's entries a partial amount comes from; that editing or removing a claim leaves the others as they were; saving, undo and several tabs; that the page hands the rules the deal that's open; and all that's drawn. Generated memos, ledgers and runs of decisions are compared with plain models, and three ledgers of 40,000 rows go through the page from their files to the memo. The proofs say nothing about a total that's too large for 64 bits, which stops with an error.
+**Routine spending never lifts a suggestion above what it would be with every routine cost set aside.** That's proved, for any books, any other decisions and whatever else is set aside.
+
+**Every similar cost is in exactly one group.** That's proved, and so is that a group has nothing else, and that no reversal is in one. It's proved that costs share a group just when they have the same account, wording and mark, that each is routine or unusually large just as the rule (below) says, and that the suggestion takes just those costs to be routine. The proof takes as given how an account is folded, and how a memo is reduced to its set of telling words. Those are only tested, as are a row's memo, its totals and the order of the rows.
+
+**Only tested:** reading files; the answer and the label; the reason that's given for each match, and that none is listed twice; the sums in the yearly totals; which entries get the places in the memo and the CSV; which of a claim's entries a partial amount comes from; that editing or removing a claim leaves the others as they were; saving, undo and several tabs; that the page hands the rules the deal that's open; and all that's drawn. Generated memos, ledgers and runs of decisions are compared with plain models, and four ledgers of 40,000 rows go through the page from their files to the memo. The proofs say nothing about a total that's too large for 64 bits, which stops with an error.
 
 ## Money that came back
 
@@ -103,7 +107,7 @@ A group is **routine** if it has costs in at least six different months of the p
 - An expense belongs to the first claim that's allowed from it, even if only part of it was used. A partial amount comes from a claim's unshared entries first, so far as the credits that come off the claim haven't used them up. The originals of a move come before even those, so that its credit uses them up. A decision that's above its limit, for whatever reason, counts for nothing and is marked "Decide again". One decision can do that to another in just one way: by taking a shared expense that was bearing a credit which the other claim cites, or has from a move.
 - A decision that's marked "Decide again" counts again by itself once it fits. It doesn't fit if it would undo a decision that's been made since, by taking its expense or putting it over its limit. So it can stay marked while it's within its own limit, as it also can where several saved decisions each put another over, or if it's from before a move. Deciding it again always counts.
 - A cost is **similar** if it has the same vendor; the same account, with a telling word in common or an amount within a factor of two; two telling words in common; or a word for the same kind of cost, such as "lawsuit" and "litigation". The words are English. "Write off" and "write down" match as "write-off" and "write-down" do, whatever spaces or signs come between the two words, though "write it off" doesn't. This can miss things and can catch too much, so each match says why, and can be set aside.
-- **The evidence supports** the most that can be allowed, less the reversals that lower only the suggestion, and less a usual year's similar costs so far as the profit doesn't already bear them. A claim's **excess** is what it cites beyond its amount, unless another claim holds that. Those reversals come off the excess first, so a seller who has netted a payout doesn't lose it again. A usual year is the other years' average for twelve months. The profit bears the similar costs that no claim cites, and what's left of the excess. It's advice, and the page says when a decision goes beyond it.
+- **The evidence supports** the most that can be allowed, less the reversals that lower only the suggestion, and less a usual year's similar costs so far as the profit doesn't already bear them. A claim's **excess** is what it cites beyond its amount, unless another claim holds that. Those reversals come off the excess first, so a seller who has netted a payout doesn't lose it again. A usual year is the other years' average for twelve months. The profit bears the similar costs that no claim cites, and what's left of the excess. It's worked out with routine spending and without it, as above. It's advice, and the page says when a decision goes beyond it.
 - A year is **thin** if it has fewer than a tenth as many entries a month as the priced year. Every year that has an entry counts twelve months, except that the ledger's first begins, and its last ends, with the month of its first or last entry. A thin year's months don't go into a usual year's average, but its similar costs do, and are still shown. The claim's screen and the memo name each thin year.
 - In the memo and the CSV, the entries that count and aren't routine get their places first, then the routine ones that count, marked "(routine)", and then those that are set aside. Within each of those three, the largest get the places, and they're printed in order of date. A credit counts if any part of it does.
 
@@ -111,4 +115,4 @@ A group is **routine** if it has costs in at least six different months of the p
 
 In site/src, rules/ has the rules and their claims, with the longer proofs in rules/proofs, files/ reads and writes files, deal.stet and place.stet hold the state, and views/ draws it. `claim` is a word of Stet's, so in the code a seller's claim is a `Request`.
 
-It uses Stet's look, data table, dialogs, tabs, menus, tooltips, toasts, combobox, shortcuts, uploads and undo. It leaves out extra/panes, since the columns fold into one on a narrow screen and have no need of dragging. The memo's entries are a plain list and not a data table, since paper can't sort or page. The charts are its own, as there's no part for them.
+It uses Stet's look, data table, dialogs, tabs, menus, tooltips, toasts, combobox, shortcuts, uploads and undo. It leaves out extra/panes, since the columns fold into one on a narrow screen and have no need of dragging. The memo's entries are a plain list and not a data table, since paper can't sort or page, but its groups are the screen's own table. The charts are its own, as there's no part for them.
