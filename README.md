@@ -11,14 +11,15 @@ It's written in Stet, whose pages are experimental and have been tried mostly in
 
 ## The limits that remain
 
-The rules are given below. This is where they stop, and in the first five the buyer can overpay.
+The rules are given below. This is where they stop, and in the first six the buyer can overpay.
 
 - **Quarterly or variously worded spending isn't routine, and can still hide a cost.** If it grows, the profit seems to bear a usual year of everything that's similar, as it does of a payroll that ran in only five months of the priced year. The table of groups shows it, and its box sets it aside. A cost that's worded and filed just as the routine ones are can hide among them too, unless it's unusually large.
 - **Other moves aren't caught,** such as of several invoices at once, of part of one, on two dates, or from another year. Nor is a cost that's been moved twice, if only the invoice and the last journal are cited.
 - **A claim that cites only a move's journal is tested by that journal.** Costs that are similar only to the invoice, and credits that name the invoice, are shown only with a claim that cites the invoice.
 - **A stray row doesn't always make a thin year.** It doesn't if the priced year has few entries too, or if the row is so late in the ledger's first year, or so early in its last, that the year has few months. Those months then lower the usual cost. So do the months that a stray row adds to a real first or last year: if the books begin in July 2024, a row dated January 2024, or any time in 2023, makes 2024 count as twelve months.
 - **A mark of Cr is read only under the four headings below.** Under any other, unsigned credits are taken for costs.
-- **The rules can also catch too much.** A credit and a cost that match by chance are taken for a move, and can't be set aside. A real year that was very quiet is taken to be thin, which raises the usual cost.
+- **A bill's lines are known only by their places.** A row that was exported twice is taken for two lines. If the ledger is loaded again with a bill's rows in another order, what was cited, allowed or set aside as B-1#2 goes with the place, and not with the row. A credit that names just the bill comes off its first lines, whichever it was really for.
+- **The rules can also catch too much.** A credit and a cost that match by chance are taken for a move, and can't be set aside. A journal's credit line that only quotes the journal's own number comes off its cost lines. A real year that was very quiet is taken to be thin, which raises the usual cost.
 - **Files.** A negative figure in a credit column is always a credit, though some books mean the opposite by it. A cited сч-9 is reported missing if the ledger has СЧ-9. The CSV has no reversals or moves, and above some 2,000 entries its cell of add-backs is longer than a spreadsheet holds.
 - **Storage.** Stet's guide says that a browser that's killed can lose the last minute of saves.
 
@@ -26,9 +27,9 @@ The rules are given below. This is where they stop, and in the first five the bu
 
 It opens on an invented deal. For your own, press **Load a deal**, and give it the reported profit, the multiple and two CSV files. There are examples of both in site/src/sample.
 
-- **The ledger** has the columns reference, date, account, vendor, memo and amount (or debit and credit). Costs are positive, and each row needs a reference of its own. If any row can't be read, the file is refused and the line is named. That includes a row with neither a debit nor a credit, and one with a spare comma that other rows lack. A row with nothing but amounts and a label that begins with "Total" is skipped.
+- **The ledger** has the columns reference, date, account, vendor, memo and amount (or debit and credit). Costs are positive, and each row needs a reference, which it shares only with the other lines of its bill (below). If any row can't be read, the file is refused and the line is named. That includes a row with neither a debit nor a credit, and one with a spare comma that other rows lack. A row with nothing but amounts and a label that begins with "Total" is skipped.
 - **A column of marks** is read beside a single amount column, if it's headed Dr/Cr, Cr/Dr, D/C or Debit/Credit. Dr, D or Debit is a cost, and Cr, C or Credit is a credit, whatever its sign. Capitals don't matter. Any other mark, a blank or a negative Dr has the file refused, with its line.
-- **The claims** have the columns claim, amount, entries and reason, where entries are references such as `AP-1; AP-2`. A row that cites nothing is skipped if it's titled just Total or Totals, or if that's its first word and its amount is the sum of all the claims above it. Any other total, such as "Subtotal" or that of a second section, becomes a claim. Claims can also be added by hand.
+- **The claims** have the columns claim, amount, entries and reason, where entries are references such as `AP-1; AP-2`, or lines such as `B-1#2`. A row that cites nothing is skipped if it's titled just Total or Totals, or if that's its first word and its amount is the sum of all the claims above it. Any other total, such as "Subtotal" or that of a second section, becomes a claim. Claims can also be added by hand.
 
 **Claims** shows each one with its similar costs, in groups and one by one, and with its reversals and overlapping claims. Allow all, part or none. **Bridge** charts the steps from reported to defensible profit, **Memo** prints them with their evidence or downloads them as CSV, and **Ledger** searches everything. Press `?` for the keys. The browser keeps one deal at a time, and **More** saves it to a file. Its tabs share that deal, so if one replaces the deal or its ledger, a form for the terms or a claim closes in the others.
 
@@ -65,6 +66,18 @@ The proofs start from a ledger and claims that have been read, and end at the fi
 **Every similar cost is in exactly one group.** That's proved, and so is that a group has nothing else, and that no reversal is in one. It's proved that costs share a group just when they have the same account, wording and mark, that each is routine or unusually large just as the rule (below) says, and that the suggestion takes just those costs to be routine. The proof takes as given how an account is folded, and how a memo is reduced to its set of telling words. Those are only tested, as are a row's memo, its totals and the order of the rows.
 
 **Only tested:** reading files; the answer and the label; the reason that's given for each match, and that none is listed twice; the sums in the yearly totals; which entries get the places in the memo and the CSV; which of a claim's entries a partial amount comes from; that editing or removing a claim leaves the others as they were; saving, undo and several tabs; that the page hands the rules the deal that's open; and all that's drawn. Generated memos, ledgers and runs of decisions are compared with plain models, and four ledgers of 40,000 rows go through the page from their files to the memo. The proofs say nothing about a total that's too large for 64 bits, which stops with an error.
+
+## Bills that have several lines
+
+Rows that have the same reference and the same date are the **lines** of one bill, whether or not they're next to each other. Each line is an entry of its own, with its own account, vendor, memo and amount. It's known by the reference, a # and its place among the bill's rows in the file, as B-1#1 and B-1#2 are, on the screen, in the memo and in the CSV. Each is found to be similar, put in a group and set aside by itself. A reference that only one row has stays as it is, even if it has a # of its own, and is no line of any bill.
+
+**A claim** that cites B-1 cites the whole bill, with any credits among its lines, and one that cites B-1#2 cites just that line. Both can be given in the claims' file and in the form for a claim, in capitals or not. A line that's cited both ways counts once. A line that doesn't exist is a missing entry, and so is R-3#1 if R-3 has only one row. A claim is saved as it was written, so if the ledger is loaded again, B-1 stands for the lines that the bill has then.
+
+**A credit's memo** that has B-1 names each of the bill's costs, in their order, and one that has B-1#2 names just that line. Whether a line's reference has both a letter and a digit goes by the bill's, without the # and the place. A credit that's a line itself, and quotes its own bill's reference, names that bill's costs after all the others that it names, and that reference never hides a shorter one.
+
+**The file is refused** if a reference is used on two different dates, and each line that differs from the reference's first date is named. It's also refused if a row's reference is the name of another bill's line, as B-1#1 is beside two rows of B-1, since a claim couldn't tell them apart.
+
+Reviews that were saved before bills had lines still open, with their decisions.
 
 ## Money that came back
 
