@@ -1,5 +1,7 @@
 // Reads the two files that a deal begins with: the ledger and the seller's claims.
+import time { Date }
 import unicode
+import ../rules/bills
 import ../rules/ledger { Entry, Ledger }
 import ../rules/money { Amount, Money, Positive }
 import ../rules/requests { Request, have_own_ids }
@@ -52,16 +54,26 @@ pub fn read_ledger(text: Str, preferred: DateOrder) -> LedgerFile {
   (order, is_order_in_doubt) = choose_order(dates, preferred)
   mark = sheet.decimal_mark([cost_column, credit_column])
 
-  var ledger = Ledger()
+  var rows = List<Entry>(), line_numbers = List<Int>(), first_dates = Map<Text, Date>()
   sheet.read_each(row => {
     if is_total(sheet, row) { return }
     entry = read_entry(sheet, row, order, mark)
-    if not ledger.add(entry) {
+    if first_dates.get_or_insert(entry.reference, entry.date) != entry.date {
       fail BadRow { reason: "uses the reference {entry.reference} a second time" }
     }
+
+    rows.push(entry)
+    line_numbers.push(row.line)
   })
 
-  if ledger.entries.is_empty() { fail Unreadable { problems: ["The file has no entries."] } }
+  if rows.is_empty() { fail Unreadable { problems: ["The file has no entries."] } }
+  ledger = bills.ledger_of(rows) catch taken {
+    (line, reference) = (line_numbers[taken.at], rows[taken.at].reference)
+    fail Unreadable {
+      problems: ["Line {line} uses the reference {reference}, which names a line of another bill."],
+    }
+  }
+
   LedgerFile { ledger, is_order_in_doubt }
 }
 

@@ -33,7 +33,7 @@ test "dates that could go either way are read as asked, and flagged" {
 }
 
 test "every bad row is named, and the file is refused" {
-  rows = "A,2025-01-01,,,,1\na,2025-01-01,,,,1\n,2025-01-01,,,,1\nB,soon,,,,1\nC,2025-01-01,,,,\nD,2025-01-01,,,,1,200"
+  rows = "A,2025-01-01,,,,1\na,2025-01-02,,,,1\n,2025-01-01,,,,1\nB,soon,,,,1\nC,2025-01-01,,,,\nD,2025-01-01,,,,1,200"
   expect ledger_problems(header + rows) == [
     "Line 3 uses the reference A a second time.",
     "Line 4 has no reference.",
@@ -41,6 +41,77 @@ test "every bad row is named, and the file is refused" {
     "Line 6 has “” where an amount should be.",
     "Line 7 has more cells than the header. Is there a comma outside quotes?",
   ]
+}
+
+test "rows with one reference and date are a bill's lines, however those are written" {
+  rows = """
+    B-1,2025-03-10,Legal,Hale,Suit,80
+    R-1,2025-03-10,Rent,Landlord,Rent,1
+    b-1 ,03/10/2025,Travel,Air Co,Flights,-5
+    """
+  expect describe(read_ledger(header + rows, :month_first)) == [
+    "B-1#1|2025-03-10|Legal|Hale|Suit|80.00",
+    "R-1|2025-03-10|Rent|Landlord|Rent|1.00",
+    "B-1#2|2025-03-10|Travel|Air Co|Flights|-5.00",
+  ]
+}
+
+test "a row can't have the name of another bill's line" {
+  bill = "B-1,2025-03-10,,,,1\nB-1,2025-03-10,,,,2\n"
+  clash = "b-1#2,2025-03-10,,,,3\n".repeat(each(1, 2))
+  reason = "uses the reference B-1#2, which names a line of another bill."
+  expect ledger_problems(header + bill + clash) == ["Line 4 {reason}"]
+  expect ledger_problems(header + clash + bill) == ["Line 2 {reason}"]
+}
+
+// The last two are what the first one's second line, and its own first, would be called.
+table Number | text: Str {
+  bill       | "B-1"
+  longer     | "B-11"
+  like_line  | "B-1#2"
+  twice      | "B-1#2#1"
+}
+
+data BillRow { number: Number, is_late: Bool, dollars: i8 }
+
+test "each row is one entry, or else the file is refused for a date or a name" (
+  first: BillRow,
+  rest: List<BillRow>,
+  has_one_date: Bool,
+) {
+  rows = ([first] + rest.first_items(12)).map(row => BillRow {
+    ..row,
+    is_late: row.is_late and not has_one_date,
+  })
+
+  var text = Text(header), expected = List<Text>()
+  var misdated = List<Text>(), line_names = List<Text>()
+  for at, row in rows {
+    date = if row.is_late { "2025-03-11" } else { "2025-03-10" }
+    text.add("{row.number.text},{date},Account {at},Vendor {at},Memo {at},{row.dollars}\n")
+    alike = rows.filter(it => it.number == row.number)
+    if row.is_late != alike[0].is_late {
+      misdated.push("Line {at + 2} uses the reference {row.number.text} a second time.")
+    }
+
+    var name = Text(row.number.text)
+    if alike.size > 1 {
+      name.add("#{rows[..at + 1].count(it => it.number == row.number)}")
+      line_names.push(name)
+    }
+
+    expected.push("{name}|{date}|Account {at}|Vendor {at}|Memo {at}|{row.dollars}.00")
+  }
+
+  if not misdated.is_empty() {
+    expect ledger_problems(text) == misdated
+  } else if rows.find_where(it => line_names.has(it.number.text)) is some(at) {
+    expect ledger_problems(text) == [
+      "Line {at + 2} uses the reference {rows[at].number.text}, which names a line of another bill.",
+    ]
+  } else {
+    expect describe(read_ledger(text, :month_first)) == expected
+  }
 }
 
 test "a payment to TotalEnergies that has no date isn't taken for the file's total" {

@@ -12,6 +12,9 @@ pub data Entry {
   vendor: Text,
   memo: Text,
   amount: Amount,
+  // A line such as B-1#2 has its bill's reference here. Its name alone wouldn't tell, since a row
+  // that stands alone can have a # in its reference too.
+  bill: Text? = none,
 }
 
 pub Entry is Json

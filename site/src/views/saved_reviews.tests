@@ -103,6 +103,27 @@ test "a review that was saved before claims could be sent back still opens" {
   expect equation(open_elsewhere(text.replace(`,"sent_back":[]`, "")))[1] == "$186,000"
 }
 
+// It was renumbered by hand, so its B-1#1 and B-1#2 are rows of their own, and there's no B-1.
+const saved_before_bills: List<Text> = [
+  `{"review":{"terms":{"company":"Tiny Ltd","reported":1000000.00,"multiple":5.00,`,
+  `"year_end":"2025-12","currency":"usd"},"requests":[{"id":1,"title":"Lawsuit","reason":"",`,
+  `"asked":85000.00,"references":["B-1#1","B-1"]}],"rulings":[[1,{"B-1#1":80000.00}]],"notes":[],`,
+  `"set_aside":[[1,["A-9"]]],"sent_back":[]},"ledger":{"entries":{`,
+  `"A-9":{"reference":"A-9","date":"2024-03-10","account":"Legal","vendor":"Hale",`,
+  `"memo":"Advice","amount":2000.00},`,
+  `"B-1#1":{"reference":"B-1#1","date":"2025-03-10","account":"Legal","vendor":"Hale",`,
+  `"memo":"Patent lawsuit","amount":80000.00},`,
+  `"B-1#2":{"reference":"B-1#2","date":"2025-03-10","account":"Travel","vendor":"Hale",`,
+  `"memo":"Flights","amount":5000.00}}}}`,
+]
+
+test "a review that was saved before bills had lines opens as it was, and is saved the same" {
+  tab = open_elsewhere(saved_before_bills.join(""))
+  expect equation(tab)[1] == "$80,000" and not tab.is_checked("Count A-9")
+  expect tab.is_visible("The ledger has no entry B-1, which the seller cites.")
+  expect saved_file(tab) == saved_before_bills.join("")
+}
+
 test "a file in which two claims have the same id is refused" {
   text = saved_file(open_tab("/"))
   expect text.contains(`"id":2,`)
