@@ -9,7 +9,7 @@ import ./rules/dossier { assess }
 import ./rules/inquiry { Inquiry, Search }
 import ./rules/ledger { Ledger }
 import ./rules/money { Money }
-import ./rules/requests { Request, are_ids_distinct, have_own_ids }
+import ./rules/requests { Request, are_ids_distinct, have_own_ids, itemize }
 import ./rules/review { Review, Terms }
 import ./sample/sample
 
@@ -62,7 +62,8 @@ live sent_back = @review.sent_back
 live set_aside = @review.set_aside
 
 pub live books = Frozen.of(Books(@ledger, @year_end))
-live search = Search(@books, @requests)
+pub live itemized_requests = itemize(@requests, @books.bills)
+live search = Search(@books, @itemized_requests)
 live inquiry = Inquiry(@search, @set_aside)
 live assessment = assess(@inquiry, @reported, @rulings, @sent_back)
 pub live bridge = @assessment.bridge

@@ -128,3 +128,21 @@ pub fn open_payroll(
   all = payroll + [wages_row("S-3", "2025-09-30", "Severance", 90_000)] + rows
   open_deal("Reference,Date,Account,Vendor,Memo,Amount\n{all.join("\n")}", [claims])
 }
+
+pub fn last_download(tab: BrowserTab) -> Text {
+  (tab.downloads().last() else panic("something was downloaded")).text()
+}
+
+pub fn saved_file(tab: BrowserTab) -> Text {
+  tab.click("More")
+  tab.click("Save the review to a file")
+  last_download(tab)
+}
+
+pub fn open_elsewhere(text: Str) -> BrowserTab {
+  tab = open_tab("/", browser: "colleague")
+  tab.click("Load a deal")
+  tab.add_file("saved.json", "application/json", text.bytes)
+  tab.type(css("footer input[type=file]"), "saved.json")
+  tab
+}

@@ -86,6 +86,11 @@ task clear_outdated_groups {
 pub fn open_dialog(next: Dialog) { @dialog_shown = next }
 pub fn close_dialog() { @dialog_shown = none }
 
+// The form gets the claim as it was written, and not its dossier's, in which bills are itemized.
+pub fn edit_claim(id: Int) {
+  open_dialog(:request(deal.requests.first_where(it => it.id == id) else return))
+}
+
 // These forms hold parts of one deal, which mustn't be saved into another.
 task close_outdated_form {
   restart on deal.ledger_key

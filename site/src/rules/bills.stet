@@ -33,3 +33,24 @@ fn name_lines(rows: [Entry]) -> List<Entry> {
 
   entries
 }
+
+// The names of each bill's lines, in order, by the bill's reference.
+pub type Bills { pub readonly lines: Map<Text, List<Text>> }
+
+pub fn Bills.new(ledger: Ledger) -> Bills {
+  var lines = Map<Text, List<Text>>()
+  for name, entry in ledger.entries {
+    if entry.bill is some(bill) { lines.get_or_insert(bill, []).push(name) }
+  }
+
+  Bills { lines }
+}
+
+// A bill's reference stands for all its lines, and any other for itself.
+pub fn Bills.entries_for(self, reference: Str) -> List<Text> {
+  @lines.get(reference) else [Text(reference)]
+}
+
+pub fn Bills.itemize(self, references: [Text]) -> Set<Text> {
+  Set.of(references.flat_map(reference => @entries_for(reference)))
+}

@@ -1,6 +1,7 @@
 // A ledger as seen from the year that's being priced, which says how much each expense really took
 // out of that year's profit.
 import time { YearMonth }
+import ./bills { Bills }
 import ./credits { Credits }
 import ./ledger { Entry, Ledger }
 import ./likeness { Line }
@@ -13,10 +14,12 @@ pub type Books {
   pub readonly ledger: Ledger,
   pub readonly year_end: YearMonth,
   pub readonly lines: List<Line>,
+  pub readonly bills: Bills,
   pub readonly credits: Credits,
   pub readonly offset_credits: List<Line>,
 }
   claim @lines.map(line => line.entry) == @ledger.entries.values()
+  claim identical(@bills, Bills(@ledger))
   // No credit is left out of the record.
   claim every reference: Text {
     if @ledger.entries.get(reference) is some(entry) and entry.amount < 0 {
@@ -42,9 +45,10 @@ pub type Books {
 pub fn Books.new(take ledger: Ledger, year_end: YearMonth) -> Books {
   claim identical(result.ledger, ledger) and result.year_end == year_end
 
+  bills = Bills(ledger)
   credits = Credits(ledger, year_end)
   lines = ledger.entries.values().map(entry => Line(entry))
-  Books { ledger, year_end, offset_credits: offset_credits(lines), lines, credits }
+  Books { ledger, year_end, offset_credits: offset_credits(lines), lines, bills, credits }
 }
 
 pub fn Books.line(self, reference: Str) -> Line? {

@@ -1,5 +1,6 @@
 // What the seller asks for. The page calls these claims, but in Stet that word is taken.
 import json { Json }
+import ./bills { Bills }
 import ./books { Books }
 import ./credits { Credit, Refund }
 import ./ledger { Entry }
@@ -11,7 +12,8 @@ pub data Request {
   title: Text,
   reason: Text,
   asked: Positive,
-  // The ledger entries that the seller cites, some of which may not exist.
+  // The ledger entries that the seller cites, some of which may not exist. A saved claim can also
+  // cite whole bills, so it's itemized before the rules are given it.
   references: Set<Text>,
 }
 
@@ -28,6 +30,11 @@ pub fn are_ids_distinct(requests: [Request]) -> Bool {
   claim result == have_own_ids(requests)
 
   Set.of(requests.map(request => request.id)).size == requests.size
+}
+
+// The same claims, with each bill's lines in place of its reference.
+pub fn itemize(requests: [Request], bills: Bills) -> List<Request> {
+  requests.map(it => Request { ..it, references: bills.itemize(it.references.keys()) })
 }
 
 pub fn Request.cites(self, entry: Entry) -> Bool { @references.has(entry.reference) }

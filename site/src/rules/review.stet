@@ -4,7 +4,7 @@ import time { YearMonth }
 import ./allowance { limit, limit_falls, limit_without_credits, moved, requests_of, spread }
 import ./books { Books }
 import ./money { Amount, Money, Multiple }
-import ./requests { Request, have_own_ids }
+import ./requests { Request, have_own_ids, itemize }
 import ./settlement {
   Outcome, Ruling, as_saved, exact_total, fits, fits_beside_less, holds_no_more,
   is_ruling_or_nothing, is_taken, is_within_limit, keeps_rules, keeps_unopposed, others_than,
@@ -29,6 +29,7 @@ pub Terms is Json
 // The maps are keyed by the claims' ids.
 pub data Review {
   terms: Terms,
+  // These are as they were written, so that a bill's lines follow the ledger if that's replaced.
   requests: List<Request>,
   // These are in the order that they were made.
   rulings: Map<Int, Ruling> = Map(),
@@ -43,7 +44,7 @@ pub data Review {
 pub Review is Json
 
 pub fn Review.outcomes(self, books: Books) -> List<Outcome> {
-  settle(books, @requests, @rulings, @sent_back)
+  settle(books, itemize(@requests, books.bills), @rulings, @sent_back)
 }
 
 // Does nothing if the books can't bear the amount.
@@ -78,8 +79,8 @@ pub fn Review.allow(edit self, id: Int, amount: Money, books: Books) {
     }
   }
 
-  request = @requests.first_where(it => it.id == id) else return
   queue = @outcomes(books)
+  request = queue.first_where(it => it.request.id == id)?.request else return
   ruling = spread(amount, request, books, queue.filter(it => it.request.id != id)) else return
 
   prove fits(Outcome { request, standing: :decided, add_backs: ruling }, books, queue)

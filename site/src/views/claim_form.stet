@@ -8,7 +8,7 @@ import ../deal
 import ../place
 import ../rules/allowance
 import ../rules/ledger { Entry }
-import ../rules/money { Positive }
+import ../rules/money { Money, Positive }
 import ../rules/requests { Request }
 import ./show
 
@@ -98,12 +98,7 @@ pub view ClaimForm(existing: Request?) {
 
 view EntryPicker(edit references: List<Text>) {
   var typed = ""
-  live searchable = priced_first().map(
-    entry => (
-      entry.reference,
-      text_search.fold("{entry.reference} {entry.memo} {entry.vendor} {entry.account}"),
-    )
-  )
+  live searchable = searchable_texts()
   live options = search(@searchable, @typed)
 
   <MultiSelect
@@ -116,18 +111,31 @@ view EntryPicker(edit references: List<Text>) {
     on.change={@references = value.map(option => option.value)}
   >
     view row(option) {
-      if deal.ledger.entries.get(option.value) is some(entry) {
-        <span class="option">
-          <span>
-            {entry.memo} <small>
-              "{entry.reference} · {locale.date(entry.date)} · {entry.vendor}"
-            </small>
-          </span>
-          {show.money(entry.amount)}
-        </span>
-      }
+      <Choice reference={option.value}/>
     }
   </MultiSelect>
+}
+
+// One entry, or a whole bill.
+view Choice(reference: Str) {
+  entries = entries_for(reference)
+  first = entries.first() else return
+  vendors = Set.of(entries.map(entry => entry.vendor))
+
+  <span class="option">
+    <span>
+      if entries.size == 1 { {first.memo} } else { "The whole bill, {entries.size} lines" }
+      <small>
+        "{reference} · {locale.date(first.date)} · "
+        if vendors.size == 1 { {first.vendor} } else { "Several vendors" }
+      </small>
+    </span>
+    {show.money(entries.sum(entry => Money(entry.amount)))}
+  </span>
+}
+
+fn entries_for(reference: Str) -> List<Entry> {
+  deal.books.bills.entries_for(reference).filter_map(name => deal.ledger.entries.get(name))
 }
 
 fn option_for(reference: Str) -> Option { Option { value: reference, label: reference } }
@@ -136,15 +144,34 @@ fn priced_first() -> List<Entry> {
   deal.ledger.entries.values().sorted_by(entry => not deal.books.is_priced(entry))
 }
 
-// `searchable` has each entry's reference and its folded text.
-fn search(searchable: [(Text, Text)], typed: Str) -> List<Option> {
-  folded = text_search.fold(typed)
-  words = folded.words().list()
-  var found = List<Option>()
-  for (reference, text) in searchable {
-    if found.size == most_options { break }
-    if words.all(word => text.contains(word)) { found.push(option_for(reference)) }
+// Each reference with its folded text. A bill comes just before its first line, and has the words
+// of all its lines but not their names, so that B-1#2 finds only that line.
+fn searchable_texts() -> Map<Text, Text> {
+  var texts = Map<Text, Text>()
+  for entry in priced_first() {
+    words = "{entry.memo} {entry.vendor} {entry.account}"
+    if entry.bill is some(bill) {
+      texts.get_or_insert(bill, text_search.fold(bill)).add(text_search.fold(" {words}"))
+    }
+
+    texts[entry.reference] = text_search.fold("{entry.reference} {words}")
   }
 
-  found
+  texts
+}
+
+fn search(searchable: Map<Text, Text>, typed: Str) -> List<Option> {
+  folded = text_search.fold(typed)
+  words = folded.words().list()
+  var found = Set<Text>()
+
+  // The lines of B-10 and B-11 mustn't crowd out the bill B-1.
+  exact = typed.trim().upper_ascii()
+  if deal.books.bills.lines.has(exact) { found.add(exact) }
+  for reference, text in searchable {
+    if found.size == most_options { break }
+    if words.all(word => text.contains(word)) { found.add(reference) }
+  }
+
+  found.map(reference => option_for(reference))
 }

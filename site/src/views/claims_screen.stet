@@ -34,7 +34,7 @@ view Claim(dossier: Dossier) {
           class="ghost icon small"
           aria-label="Edit the claim"
           data-tip="Edit the claim"
-          on.click={place.open_dialog(:request(request))}
+          on.click={place.edit_claim(dossier.id)}
         >
           <Icon name={icons.pencil}/>
         </button>

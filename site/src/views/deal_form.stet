@@ -6,8 +6,9 @@ import ../deal
 import ../files/cells { DateOrder }
 import ../files/reading { LedgerFile }
 import ../place
+import ../rules/bills { Bills }
 import ../rules/ledger { Ledger }
-import ../rules/requests { Request }
+import ../rules/requests { Request, itemize }
 import ../rules/review { Review }
 import ../sample/sample
 import ./file_slot { FileSlot, Reading }
@@ -26,9 +27,10 @@ pub view DealForm(is_new: Bool) {
   live new_ledger = @ledger_file.value()?.ledger
   live ledger = @new_ledger else if is_new { Ledger() } else { deal.ledger }
   live requests = if is_new { @claims_file.value() else [] } else { deal.requests }
+  live itemized = itemize(@requests, Bills(@ledger))
   live last_month = @draft.last_month
   live picked_year = @draft.year
-  live choices = year_choices(@ledger, @requests, @last_month, @picked_year)
+  live choices = year_choices(@ledger, @itemized, @last_month, @picked_year)
 
   action submit() {
     skip if running
@@ -79,7 +81,7 @@ pub view DealForm(is_new: Bool) {
         if is_new {
           <FileSlot
             title="The seller's claims"
-            summary={describe_claims(@requests, @ledger)}
+            summary={describe_claims(@itemized, @ledger)}
             problems={@claims_file.problems()}
             on.text={@claims_text = value}
           >

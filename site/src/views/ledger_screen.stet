@@ -61,7 +61,7 @@ pub view LedgerScreen() {
 }
 
 fn citing(reference: Str) -> List<Request> {
-  deal.requests.filter(request => request.references.has(reference))
+  deal.itemized_requests.filter(request => request.references.has(reference))
 }
 
 fn row_of(entry: Entry) -> Row {

@@ -1,21 +1,7 @@
-import test_tabs { BrowserTab, css, open_tab }
-import ../helpers { equation, open_claim }
+import test_tabs { css, open_tab }
+import ../helpers { equation, open_claim, open_elsewhere, saved_file }
 
 with test_tabs
-
-fn saved_file(tab: BrowserTab) -> Text {
-  tab.click("More")
-  tab.click("Save the review to a file")
-  tab.downloads()[0].text()
-}
-
-fn open_elsewhere(text: Str) -> BrowserTab {
-  tab = open_tab("/", browser: "colleague")
-  tab.click("Load a deal")
-  tab.add_file("saved.json", "application/json", text.bytes)
-  tab.type(css("footer input[type=file]"), "saved.json")
-  tab
-}
 
 test "a saved review opens in another browser" {
   tab = open_tab("/")
