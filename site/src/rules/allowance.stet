@@ -87,7 +87,14 @@ pub fn ceiling_if_unheld(request: Request, books: Books, others: [Outcome]) -> M
 
 // The same for the entries of a claim that's still being written.
 pub fn cost_of(references: [Text], books: Books) -> Money {
-  draft = Request { id: 0, title: "", reason: "", asked: 1, references: books.bills.itemize(references) }
+  draft = Request {
+    id: 0,
+    title: "",
+    reason: "",
+    asked: 1,
+    references: books.bills.itemize(references),
+  }
+
   unheld(draft, books, [])
 }
 

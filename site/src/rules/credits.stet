@@ -116,7 +116,7 @@ pub spec fn Credit.lowered(self, year_end: YearMonth) -> [Entry] {
 spec fn must_lower(credit: Entry, cost: Entry, year_end: YearMonth) -> Bool {
   if years.year_of(credit.date, year_end) != year_end.year { return false }
   if years.year_of(cost.date, year_end) != year_end.year { return false }
-  if mentions.is_distinctive(cost.reference) { return true }
+  if mentions.is_distinctive(cost) { return true }
   is_same_name(cost.vendor, credit.vendor) or is_same_name(cost.account, credit.account)
 }
 
@@ -221,7 +221,7 @@ fn use_up(
 fn lowers_limit(credit: Entry, cost: Entry, year_end: YearMonth) -> Bool {
   years.is_in_priced_year(credit.date, year_end)
     and years.is_in_priced_year(cost.date, year_end)
-    and (mentions.is_distinctive(cost.reference)
+    and (mentions.is_distinctive(cost)
       or is_same_name(cost.vendor, credit.vendor)
       or is_same_name(cost.account, credit.account))
 }

@@ -87,6 +87,27 @@ test "a credit that names a cited cost is listed, and lowers what the rule says"
   expect (set_aside.advice.ceiling, set_aside.advice.supported) == (limit, limit - usual_year)
 }
 
+test "splitting a cost into a bill's lines changes nothing that a credit does to its claim" {
+  (reference, payer, timing) = (each(Reference.all), each(Payer.all), each(Timing.all))
+  credit = entry(
+    "CR-1",
+    timing.date,
+    -130,
+    vendor: payer.vendor,
+    account: payer.account,
+    memo: "Payout for {reference.spelling.lower_ascii()}",
+  )
+  lowers_limit = timing.is_priced and (reference.has_letter_and_digit or payer.is_related)
+  cost = entry(reference.spelling, "2025-03-10", 100, vendor: "Brandt Builders")
+  line = Entry { ..cost, account: "Repairs & Upkeep" }
+  mine = request(1, 200, ["{reference.spelling}#1", "{reference.spelling}#2"])
+
+  dossier = dossier_of(mine, [line, line, credit])
+  expect dossier.evidence.reversals.map(it => it.names_cited_cost) == [true]
+  expect dossier.advice.ceiling == if lowers_limit { 70 } else { 200 }
+  expect dossier.advice.supported == 70
+}
+
 // They're all of the priced year, from Acme.
 table Cost | reference: Str | dollars: Int {
   small    | "AP-1"         | 3

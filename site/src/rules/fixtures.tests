@@ -1,7 +1,8 @@
 // Short ways to write the books that the rules' tests use. The priced year is always 2025.
 import time { Date, YearMonth }
+import ./bills
 import ./books { Books }
-import ./ledger { Entry, Ledger }
+import ./ledger { Entry }
 import ./money { Amount, Positive }
 import ./requests { Request }
 
@@ -17,12 +18,9 @@ pub fn entry(
   Entry { reference, date: day, account, vendor, memo, amount }
 }
 
-pub fn books_of(entries: [Entry]) -> Books {
-  var ledger = Ledger()
-  for entry in entries {
-    if not ledger.add(entry) { panic("{entry.reference} is there twice") }
-  }
-
+// Rows that have the same reference are the lines of a bill.
+pub fn books_of(rows: [Entry]) -> Books {
+  ledger = bills.ledger_of(rows) catch taken { panic("row {taken.at} has the name of a line") }
   Books(ledger, YearMonth { year: 2025, month: 12 })
 }
 

@@ -76,3 +76,26 @@ test "a longer reference hides a cost in every memo but its own" (parts: List<(W
     expect books.credits.by_reference[own.text].named.map(cost => cost.reference) == expected
   }
 }
+
+// The credit is the last line of REV-AP-7.
+fn lines_in(memo: Str) -> List<Text> {
+  costs = ["AP-7", "B-1", "B-1", "B-1/A", "B-1/A", "СЧ-9", "СЧ-9", "REV-AP-7", "REV-AP-7"].map(
+    it => entry(it, "2025-01-01", 100)
+  )
+  credits = [entry("B-1", "2025-01-01", -1), entry("REV-AP-7", "2025-01-01", -1, memo: memo)]
+  books_of(costs + credits).credits.by_reference["REV-AP-7#3"].named.map(cost => cost.reference)
+}
+
+test lines_in {
+  "Refund of b-1"   => ["B-1#1", "B-1#2"]
+  "Refund of b-1#2" => ["B-1#2"]
+  "B-1#2, then B-1" => ["B-1#2", "B-1#1"]
+  "B-1#3"           => []
+  "B-1#9"           => ["B-1#1", "B-1#2"]
+  "B-1/A"           => ["B-1/A#1", "B-1/A#2"]
+  "B-10 B-1-1"      => []
+  "по сч-9"         => ["СЧ-9#1", "СЧ-9#2"]
+  "по сч-9#2"       => ["СЧ-9#2"]
+  "Rev-AP-7: B-1#2" => ["AP-7", "B-1#2", "REV-AP-7#1", "REV-AP-7#2"]
+  "Rev-AP-7#2"      => ["REV-AP-7#2"]
+}

@@ -213,3 +213,30 @@ test "a bill is found by its reference, however many others begin the same way" 
   found = search_form(tab, "b-1")
   expect found.size == 30 and found[0] == "B-1 · Mar 10, 2025 · Hale"
 }
+
+test "a payout that names a bill comes off its lines in order, and is shown with either" {
+  (cites, memo, limit, reason) = each(
+    ("B-1", "Payout for B-1", "$3,000", "Names B-1#1"),
+    ("B-1#2", "Payout for B-1", "$3,000", "Names B-1#2"),
+    ("B-1", "Payout for B-1#2", "$80,000", "Names B-1#2"),
+  )
+  tab = open_lawsuit(cites, more: ["CR-1,2025-08-01,Recoveries,Granite Mutual,{memo},-82000"])
+  expect limit_and_suggestion(tab)[0] == limit
+  expect listed(tab, "#reversals") == ["CR-1"]
+  expect column(tab, "#reversals", 3)[0].starts_with(reason)
+}
+
+test "a cost that's moved by the two lines of one journal raises the profit only once" {
+  memo = each("Reclass", "JE-5: reclass AP-7")
+  ledger = ledger_with([
+    "AP-7,2025-03-10,Legal,Hale,Patent lawsuit,80000",
+    "JE-5,2025-12-31,Legal,,{memo},-80000",
+    "JE-5,2025-12-31,Exceptional,,{memo},80000",
+  ])
+  tab = open_deal(ledger, ["Lawsuit,80000,AP-7", "Exceptional,80000,JE-5#2"])
+  expect limit_and_suggestion(tab)[0] == "$0"
+  expect tab.has_text(css("#reversals"), "$80,000 of AP-7 was moved to JE-5#2")
+  open_claim(tab, 2)
+  tab.click("Allow all")
+  expect equation(tab)[1] == "$80,000"
+}
