@@ -138,3 +138,31 @@ test "40,000 similar costs can be in one huge group and 10,000 small ones" {
   tab.click("Memo")
   expect tab.is_visible("And 9,977 more groups.")
 }
+
+// The work here could grow with the square of a bill's lines, for each credit that names it.
+test "40,000 rows can be the lines of 9,000 small bills and one that 100 credits name" {
+  set_time_limit(300s)
+  small = List.filled_by(
+    35_900,
+    row => "AP-{row % 9_000},{2022 + row % 9_000 % 3}-01-15,Temps,Agency,Cover,1",
+  )
+  journal = List.filled_by(4_000, row => "JE-1,2025-03-31,Wages,Worker {row},Severance,100")
+  refunds = List.filled_by(100, row => "CR-{row},2025-04-30,Bank,,Overpaid on JE-1,-150")
+  tab = open_tab("/")
+  load_deal(
+    tab,
+    "Reference,Date,Account,Vendor,Memo,Amount\n{(small + journal + refunds).join("\n")}",
+    "Claim,Amount,Entries\nLayoffs,400000,JE-1",
+  )
+  tab.click("Allow the most")
+  expect equation(tab)[1] == "$385,000"
+  tab.click("Edit the claim")
+  expect tab.texts(css("#picked-total")) == ["These cost $385,000 in 2025."]
+  tab.click("Cancel")
+  tab.click("Memo")
+  expect tab.has_text(css("#finding-1 .added"), "$385,000, from JE-1#151 ($100), ")
+  tab.click("Ledger")
+  expect tab.texts(css("#ledger-total")) == ["40,000 entries, for $420,900 in all"]
+  tab.reload()
+  expect equation(tab)[1] == "$385,000"
+}
