@@ -186,7 +186,7 @@ test "a line that's picked in the form doesn't overlap with the bill's other lin
   expect equation(tab)[2] == "$1,085,000"
 }
 
-test "the form offers a whole bill before its lines, by its reference or any line's words" {
+test "the form offers a whole bill before its lines, by its reference or a vendor" {
   tab = open_deal(ledger_with([lawsuit, flights.replace("Hale", "Air Co")]), ["Rent,1000,R-3"])
   tab.click("Add a claim")
   tab.type("Title", "Lawsuit")
@@ -195,7 +195,8 @@ test "the form offers a whole bill before its lines, by its reference or any lin
     "B-1#1 · Mar 10, 2025 · Hale",
     "B-1#2 · Mar 10, 2025 · Air Co",
   )
-  expect search_form(tab, "flights") == [bill, second]
+  expect search_form(tab, "flights") == [second]
+  expect search_form(tab, "air co") == [bill, second]
   expect search_form(tab, each("B-1", "b-1")) == [bill, first, second]
   whole = css("[role=option]", showing: "The whole bill, 2 lines")
   expect tab.has_text(whole, "$85,000")

@@ -144,17 +144,16 @@ fn priced_first() -> List<Entry> {
   deal.ledger.entries.values().sorted_by(entry => not deal.books.is_priced(entry))
 }
 
-// Each reference with its folded text. A bill comes just before its first line, and has the words
-// of all its lines but not their names, so that B-1#2 finds only that line.
+// Each reference with its folded text. A bill comes just before its first line. It has only its
+// vendors, since Enter picks the first option, and a search for one line's memo means that line.
 fn searchable_texts() -> Map<Text, Text> {
   var texts = Map<Text, Text>()
   for entry in priced_first() {
-    words = "{entry.memo} {entry.vendor} {entry.account}"
     if entry.bill is some(bill) {
-      texts.get_or_insert(bill, text_search.fold(bill)).add(text_search.fold(" {words}"))
+      texts.get_or_insert(bill, text_search.fold(bill)).add(text_search.fold(" {entry.vendor}"))
     }
 
-    texts[entry.reference] = text_search.fold("{entry.reference} {words}")
+    texts[entry.reference] = text_search.fold("{entry.reference} {entry.memo} {entry.vendor} {entry.account}")
   }
 
   texts
