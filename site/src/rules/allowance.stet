@@ -92,7 +92,7 @@ pub fn cost_of(references: [Text], books: Books) -> Money {
     title: "",
     reason: "",
     asked: 1,
-    references: books.bills.itemize(references),
+    references: books.bills.itemize(Set.of(references)),
   }
 
   unheld(draft, books, [])

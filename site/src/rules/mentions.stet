@@ -43,7 +43,7 @@ pub fn costs_in(credit: Entry, ledger: Ledger, index: Index) -> List<Entry> {
     ledger.entries.get(cost.reference) == cost and cost.amount > 0
   }
 
-  names = index.bills.itemize(references_in_memo(credit, ledger, index).keys())
+  names = index.bills.itemize(references_in_memo(credit, ledger, index))
   names.keys().filter_map(name => ledger.entries.get(name)).filter(entry => entry.amount > 0)
 }
 

@@ -1,9 +1,9 @@
 // What the seller asks for. The page calls these claims, but in Stet that word is taken.
 import json { Json }
-import ./bills { Bills }
+import ./bills { Bills, is_bill, is_line_of }
 import ./books { Books }
 import ./credits { Credit, Refund }
-import ./ledger { Entry }
+import ./ledger { Entry, Ledger }
 import ./likeness { Line }
 import ./money { Money, Positive }
 
@@ -34,7 +34,46 @@ pub fn are_ids_distinct(requests: [Request]) -> Bool {
 
 // The same claims, with each bill's lines in place of its reference.
 pub fn itemize(requests: [Request], bills: Bills) -> List<Request> {
-  requests.map(it => Request { ..it, references: bills.itemize(it.references.keys()) })
+  claim result.size == requests.size and every at, it in result {
+    identical(it, Request { ..requests[at], references: it.references })
+  }
+
+  claim if bills.lines.is_empty() {
+    every at, it in result { it.references.keys() == requests[at].references.keys() }
+  }
+
+  requests.map(it => Request { ..it, references: bills.itemize(it.references) })
+}
+
+// A claim cites every line of the bills that it gives, whatever else it gives, and nothing more.
+pub proof fn cites_whole_bills(requests: [Request], ledger: Ledger) {
+  require Bills(ledger) returns _
+  require itemize(requests, Bills(ledger)) returns _
+
+  claim every at, it in itemize(requests, Bills(ledger)) {
+    every name: Text {
+      it.references.has(name) == any given in requests[at].references {
+        if is_bill(given, ledger) { is_line_of(given, name, ledger) } else { name == given }
+      }
+    }
+  }
+}
+
+// With no bills in the ledger, the rules are given the claims just as they were written.
+pub proof fn no_bills_no_change(requests: [Request], ledger: Ledger) {
+  require Bills(ledger) returns _
+  require itemize(requests, Bills(ledger)) returns _
+  require every _, entry in ledger.entries { entry.bill is none }
+
+  claim identical(itemize(requests, Bills(ledger)), requests)
+
+  maps_go_by_entries()
+  prove Bills(ledger).lines.is_empty()
+  prove every at, it in itemize(requests, Bills(ledger)) {
+    it.references.keys() == requests[at].references.keys()
+  }
+
+  prove every at, it in itemize(requests, Bills(ledger)) { identical(it, requests[at]) }
 }
 
 pub fn Request.cites(self, entry: Entry) -> Bool { @references.has(entry.reference) }

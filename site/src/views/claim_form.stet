@@ -153,7 +153,8 @@ fn searchable_texts() -> Map<Text, Text> {
       texts.get_or_insert(bill, text_search.fold(bill)).add(text_search.fold(" {entry.vendor}"))
     }
 
-    texts[entry.reference] = text_search.fold("{entry.reference} {entry.memo} {entry.vendor} {entry.account}")
+    texts[entry.reference] =
+      text_search.fold("{entry.reference} {entry.memo} {entry.vendor} {entry.account}")
   }
 
   texts

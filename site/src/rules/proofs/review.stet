@@ -19,9 +19,10 @@ spec fn is_one_decision(
     }
 }
 
-spec fn is_queue_of(queue: [Outcome], review: Review) -> Bool {
-  queue.size == review.requests.size and every at, it in queue {
-    identical(it.request, review.requests[at]) and is_ruling_or_nothing(it, review.rulings)
+spec fn is_queue_of(queue: [Outcome], review: Review, books: Books) -> Bool {
+  requests = itemize(review.requests, books.bills)
+  queue.size == requests.size and every at, it in queue {
+    identical(it.request, requests[at]) and is_ruling_or_nothing(it, review.rulings)
   }
 }
 
@@ -35,10 +36,12 @@ proof fn one_decision(
   after: [Outcome],
   books: Books,
 ) {
-  spec saved = now.requests.map(it => as_saved(it, now.rulings, now.sent_back))
+  spec saved =
+    itemize(now.requests, books.bills).map(it => as_saved(it, now.rulings, now.sent_back))
 
   require is_one_decision(was, now, id, ruling, before)
-  require is_queue_of(before, was) and is_queue_of(after, now) and keeps_rules(before, books)
+  require is_queue_of(before, was, books) and is_queue_of(after, now, books)
+  require keeps_rules(before, books)
   require if have_own_ids(now.requests) { keeps_unopposed(after, saved, books) }
   require every reference, _ in ruling { not is_taken(reference, others_than(id, before)) }
 
