@@ -21,6 +21,7 @@ The rules are given below. This is where they stop, and in the first six the buy
 - **A bill's lines are known only by their places.** A row that was exported twice is taken for two lines. If the ledger is loaded again with a bill's rows in another order, what was cited, allowed or set aside as B-1#2 goes with the place, and not with the row. A credit that names just the bill comes off its first lines, whichever it was really for.
 - **The rules can also catch too much.** A credit and a cost that match by chance are taken for a move, and can't be set aside. A journal's credit line that only quotes the journal's own number comes off its cost lines. A real year that was very quiet is taken to be thin, which raises the usual cost.
 - **Files.** A negative figure in a credit column is always a credit, though some books mean the opposite by it. A cited сч-9 is reported missing if the ledger has СЧ-9. The CSV has no reversals or moves, and above some 2,000 entries its cell of add-backs is longer than a spreadsheet holds.
+- **Speed.** The work for a bill grows with its lines times the credits that name it. A journal of 4,000 lines, half of them credits that quote its number, takes a few seconds.
 - **Storage.** Stet's guide says that a browser that's killed can lose the last minute of saves.
 
 ## Using it
@@ -35,13 +36,19 @@ It opens on an invented deal. For your own, press **Load a deal**, and give it t
 
 ## The rules, and how far they're proved
 
-The proofs start from a ledger and claims that have been read, and end at the figures and lists that the views are given.
+The proofs start from the rows and claims that have been read from the files, and end at the figures and lists that the views are given.
+
+**Every row of a bill is in the ledger as exactly one entry, with its own amount.** It's proved that a ledger which is accepted has one entry for each row that was read, in order, with that row's date, account, vendor, memo and amount, under the name that the rule (below) gives, and so has the rows' total. Which files with a repeated reference are accepted, and which line a refusal names, are only tested.
+
+**A claim cites just what it gives.** It's proved that the rules are given every line of each bill that a claim gives, its other references as they are, and nothing else. Below, what a claim cites means those entries, so a line is never added back both with its bill and by itself.
+
+**A ledger that repeats no reference is as it was before bills had lines.** It's proved that its rows become its entries unchanged, with none refused for its name, and that the rules are given its claims just as they were written. That its memos name the same costs, and that an older saved review opens, are only tested.
 
 **No expense is added back twice, or for more than was booked.** It's proved, for any books and any saved decisions, that each entry is added back under at most one claim, which cites it, that it's a cost of the priced year, and that no more is added back than its amount, less the credits that came off it. No claim gets more than the seller asked, or than its limit. This holds because every decision is checked each time that the bridge is worked out, and one that doesn't fit counts for nothing and is marked "Decide again". An expense here is one row of the ledger, so the proof can't tell if one cost is booked under two references, except by a move.
 
 **A cost that's been moved raises the profit only once.** It's proved that the credits and originals that are found for a claim are just those that the rule (below) gives. Once any claim cites a move's cost, it's proved that a claim which cites an original can get no more than its other cited entries add up to in the ledger. That's for one claim and one move at a time. That the whole bridge stays within what was paid, as claims are edited and decided, is only tested. So are whether two accounts are the same, and which entry the page says that the cost was moved to.
 
-**The credits are the ledger's.** It's proved that every credit in the ledger is on record, that it comes off just the costs that the rule (below) says, in that order and by those amounts, and that it has money left over only once those costs are used up. Which references a memo names, whether a reference has a letter and a digit, and whether two names are the same are only tested.
+**The credits are the ledger's.** It's proved that every credit in the ledger is on record, that it comes off just the costs that the rule (below) says, in that order and by those amounts, and that it has money left over only once those costs are used up. Which references and lines a memo names, whether a reference has a letter and a digit, and whether two names are the same are only tested.
 
 **The limit is what the rule gives.** It's proved to be exactly the cited costs of the priced year that no other claim holds, each less its credits, less the rest of that year's credits that the claim cites or has from a move, kept between zero and what was asked. However the memos are read, it's proved never to be above what the cited entries of that year add up to in the ledger, or above zero if that's negative.
 
@@ -65,15 +72,15 @@ The proofs start from a ledger and claims that have been read, and end at the fi
 
 **Every similar cost is in exactly one group.** That's proved, and so is that a group has nothing else, and that no reversal is in one. It's proved that costs share a group just when they have the same account, wording and mark, that each is routine or unusually large just as the rule (below) says, and that the suggestion takes just those costs to be routine. The proof takes as given how an account is folded, and how a memo is reduced to its set of telling words. Those are only tested, as are a row's memo, its totals and the order of the rows.
 
-**Only tested:** reading files; the answer and the label; the reason that's given for each match, and that none is listed twice; the sums in the yearly totals; which entries get the places in the memo and the CSV; which of a claim's entries a partial amount comes from; that editing or removing a claim leaves the others as they were; saving, undo and several tabs; that the page hands the rules the deal that's open; and all that's drawn. Generated memos, ledgers and runs of decisions are compared with plain models, and four ledgers of 40,000 rows go through the page from their files to the memo. The proofs say nothing about a total that's too large for 64 bits, which stops with an error.
+**Only tested:** reading files; the answer and the label; the reason that's given for each match, and that none is listed twice; the sums in the yearly totals; which entries get the places in the memo and the CSV; which of a claim's entries a partial amount comes from; that editing or removing a claim leaves the others as they were; saving, undo and several tabs; that the page hands the rules the deal that's open; and all that's drawn. Generated memos, ledgers and runs of decisions are compared with plain models, and five ledgers of 40,000 rows go through the page from their files to the memo. The proofs say nothing about a total that's too large for 64 bits, which stops with an error.
 
 ## Bills that have several lines
 
 Rows that have the same reference and the same date are the **lines** of one bill, whether or not they're next to each other. Each line is an entry of its own, with its own account, vendor, memo and amount. It's known by the reference, a # and its place among the bill's rows in the file, as B-1#1 and B-1#2 are, on the screen, in the memo and in the CSV. Each is found to be similar, put in a group and set aside by itself. A reference that only one row has stays as it is, even if it has a # of its own, and is no line of any bill.
 
-**A claim** that cites B-1 cites the whole bill, with any credits among its lines, and one that cites B-1#2 cites just that line. Both can be given in the claims' file and in the form for a claim, in capitals or not. A line that's cited both ways counts once. A line that doesn't exist is a missing entry, and so is R-3#1 if R-3 has only one row. A claim is saved as it was written, so if the ledger is loaded again, B-1 stands for the lines that the bill has then.
+**A claim** that cites B-1 cites the whole bill, with any credits among its lines, and one that cites B-1#2 cites just that line. Both can be given in the claims' file and in the form for a claim, in capitals or not. The form offers a whole bill by its reference or a vendor. A line that's cited both ways counts once. A line that doesn't exist is a missing entry, and so is R-3#1 if R-3 has only one row. A claim is saved as it was written, so if the ledger is loaded again, B-1 stands for the lines that the bill has then.
 
-**A credit's memo** that has B-1 names each of the bill's costs, in their order, and one that has B-1#2 names just that line. Whether a line's reference has both a letter and a digit goes by the bill's, without the # and the place. A credit that's a line itself, and quotes its own bill's reference, names that bill's costs after all the others that it names, and that reference never hides a shorter one.
+**A credit's memo** that has B-1 names each of the bill's costs, in their order, and one that has B-1#2 names just that line, or the whole bill if there's no such line. Whether a line's reference has both a letter and a digit goes by the bill's, without the # and the place. A credit that's a line itself, and quotes its own bill's reference, names that bill's costs after all the others that it names, and that reference never hides a shorter one.
 
 **The file is refused** if a reference is used on two different dates, and each line that differs from the reference's first date is named. It's also refused if a row's reference is the name of another bill's line, as B-1#1 is beside two rows of B-1, since a claim couldn't tell them apart.
 
