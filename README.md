@@ -36,43 +36,62 @@ It opens on an invented deal. For your own, press **Load a deal**, and give it t
 
 ## The rules, and how far they're proved
 
-The proofs start from the rows and claims that have been read from the files, and end at the figures and lists that the views are given.
+A claim's **limit** is the most that can be allowed, and its **suggestion** is what the evidence supports. A **credit** is a negative entry, such as a refund, and a **reversal** is a credit that may have undone a claim's cost. A claim **holds** an entry once any of it is added back under that claim. The later sections give the rules in full.
 
-**Every row of a bill is in the ledger as exactly one entry, with its own amount.** It's proved that a ledger which is accepted has one entry for each row that was read, in order, with that row's date, account, vendor, memo and amount, under the name that the rule (below) gives, and so has the rows' total. Which files with a repeated reference are accepted, and which line a refusal names, are only tested.
+The proofs start from the rows and claims that have been read from the files, and end at the figures and lists that the page is given to draw. They all take as given how text is understood: whether two vendors or accounts are the same, which words of a memo are telling and what kind of cost they stand for, which references a memo names, and whether a reference has a letter and a digit. Those are only tested.
 
-**A claim cites just what it gives.** It's proved that the rules are given every line of each bill that a claim gives, its other references as they are, and nothing else. Below, what a claim cites means those entries, so a line is never added back both with its bill and by itself.
+### What can be added back
 
-**A ledger that repeats no reference is as it was before bills had lines.** It's proved that its rows become its entries unchanged, with none refused for its name, and that the rules are given its claims just as they were written. That its memos name the same costs, and that an older saved review opens, are only tested.
+**No expense is added back twice, or for more than was booked.** This is proved for any books and any saved decisions. Each entry is added back under at most one claim, which cites it. It's a cost of the priced year, and no more is added back than its amount, less the credits that came off it. No claim gets more than the seller asked, or than its limit. Every decision is checked each time that the bridge is worked out, and one that doesn't fit counts for nothing and is marked "Decide again". An expense here is one row of the ledger. So a cost that's in two rows can still be added back twice, unless that's by a move, as defined below.
 
-**No expense is added back twice, or for more than was booked.** It's proved, for any books and any saved decisions, that each entry is added back under at most one claim, which cites it, that it's a cost of the priced year, and that no more is added back than its amount, less the credits that came off it. No claim gets more than the seller asked, or than its limit. This holds because every decision is checked each time that the bridge is worked out, and one that doesn't fit counts for nothing and is marked "Decide again". An expense here is one row of the ledger, so the proof can't tell if one cost is booked under two references, except by a move.
+**Reported profit plus the allowed adjustments equals the final figure exactly.** That's proved, to the cent. So is that each step starts where the last ended, and that the final figure is never above the seller's. A price is proved to be within half a cent of profit times multiple, and the steps' prices to add up to the final price.
 
-**A cost that's been moved raises the profit only once.** It's proved that the credits and originals that are found for a claim are just those that the rule (below) gives. Once any claim cites a move's cost, it's proved that a claim which cites an original can get no more than its other cited entries add up to in the ledger. That's for one claim and one move at a time. That the whole bridge stays within what was paid, as claims are edited and decided, is only tested. So are whether two accounts are the same, and which entry the page says that the cost was moved to.
+**The limit is what the rule gives.** It's proved to be the cited costs of the priced year that no other claim holds, less the credits that came off them, and less what remains of that year's credits that the claim cites or has from a move. It's kept between zero and what was asked. However the memos are read, it's proved to be zero or else no more than the cited entries of that year add up to in the ledger.
 
-**The credits are the ledger's.** It's proved that every credit in the ledger is on record, that it comes off just the costs that the rule (below) says, in that order and by those amounts, and that it has money left over only once those costs are used up. Which references and lines a memo names, whether a reference has a letter and a digit, and whether two names are the same are only tested.
+**A cost that's been moved raises the profit only once.** This covers only a move as defined below: one whole cost, moved on one day. It's proved that a claim's moves are found just as that rule says. Once any claim cites the entry that a cost was moved to, it's proved that a claim which cites the original gets no more than its other cited entries add up to. That's for one claim and one move at a time. That the whole bridge stays within what was paid is only tested, as is which entry the page says that the cost was moved to.
 
-**The limit is what the rule gives.** It's proved to be exactly the cited costs of the priced year that no other claim holds, each less its credits, less the rest of that year's credits that the claim cites or has from a move, kept between zero and what was asked. However the memos are read, it's proved never to be above what the cited entries of that year add up to in the ledger, or above zero if that's negative.
+**Credits come off the costs that they name.** It's proved that each credit in the ledger comes off just the costs that the rule below says, in that order and by those amounts, and has money left over only once they're used up.
 
-**A decision counts for nothing only if it doesn't fit.** It's proved that counting any decision that's marked "Decide again", beside those that do count, would break one of the rules above, or the one below for a decision from before a move, for its own claim or for another. Where decisions conflict, the proofs don't always say which gives way. It's only tested that lapsed ones come back latest first.
+### Decisions
 
-**A fair decision stands, and leaves the others alone.** It's proved that any amount from zero to the limit counts exactly, and that any other amount changes nothing. Every other decision that counted still does, unless its claim cites a credit or has one from a move, and the new decision takes a shared expense and so puts it over its limit. Reopening a claim undoes no other decision. These proofs take each claim to have an id of its own. That's proved of whatever is read from a claims' file, a saved review or the browser's storage, and adding, editing and removing a claim are proved to keep it true.
+**A fair decision stands, and leaves the others alone.** It's proved that any amount from zero to the limit counts exactly, and that any other amount changes nothing. A new decision can undo another in only one way: by taking a shared expense that the other claim needed to cover a credit, which that claim cites or has from a move. Reopening a claim undoes no other decision. These proofs need each claim to have an id of its own, which is proved of every way to load, add, edit or remove one.
 
-**A claim with similar costs in other years is always shown with them.** It's proved that the search finds every cost in another year that's cited or is similar by the rule below, and no other entry of the ledger. The proof takes as given how a name is folded, which words are telling, and which kind of cost each stands for. Those are only tested, but a vendor that isn't blank and is spelled just as a cited entry's is proved to be found in any case. The rest is only tested. The claim's own screen lists them all, even those that are set aside, unless you've narrowed it to one group. The memo lists 25 and the CSV 200, and each says how many more there are. The queue and the bridge label the claim, and lead to its screen.
+**A decision counts for nothing only if it doesn't fit.** It's proved that counting a decision that's marked "Decide again" would break a rule for its own claim or for another. Those rules are the ones for what can be added back, and the one below for a decision from before a move. Where decisions conflict, the proofs don't always say which gives way, and it's only tested that the latest comes back first.
 
-**A credit that names a cited cost is always shown with that claim.** It's proved that any credit in the ledger whose memo is read as naming a cited cost is among the claim's reversals, whatever its date, vendor or account, and survives the shortening of the printed memo's list. The ledger's only other entries there are proved to be the similar credits, all of them, from the first cited cost's date on.
+### The evidence
 
-**The evidence shown with a claim is its own.** It's proved that each claim comes with its own search, groups, set-aside entries, yearly totals, limit, suggestion and step of the bridge, and that its overlaps are just the other claims that cite one of its references.
+**A claim with similar costs in other years is always shown with them.** It's proved that the search finds every cost in another year that's cited or is similar by the rule below, and no other entry. That always includes a cost whose vendor isn't blank and is spelled just as a cited entry's. Showing them is only tested. The claim's own screen lists them all, even those that are set aside, unless you've narrowed it to one group. The memo lists 25 and the CSV 200, and each says how many more there are. The queue and the bridge label the claim, and lead to its screen.
 
-**Reported profit plus the allowed adjustments equals the final figure exactly.** That's proved, to the cent, and so is that each step starts where the last ended, and that the final figure is never above the seller's. A price is proved to be within half a cent of profit times multiple, and the steps' prices are proved to add up to the final price.
+**A credit that names a cited cost is always shown with that claim.** It's proved to be among the claim's reversals, whatever its date, vendor or account, and to stay in the memo's shortened list. The other reversals are proved to be just the similar credits, from the first cited cost's date on.
 
-**No credit comes off one claim twice.** For the limit, that's proved above. It's also proved that, for any claim, a credit splits into three parts that add up to it exactly: what's off the limit, what came off other costs, and what lowers the suggestion, and that no part of a move's credit lowers the suggestion once it's off the limit. That those parts match what the limit and the suggestion fall by is only tested, against a model that follows each dollar, and for a move against the same claim with the credit cited.
+**The evidence shown with a claim is its own.** It's proved that each claim comes with its own search, groups, set-aside entries, yearly totals, limit, suggestion and step of the bridge. Its overlaps are proved to be just the other claims that cite one of its references.
 
-**The suggestion leaves a usual year's cost in the profit.** It's proved to be from zero to the limit. Unless it's zero, it's also proved that a usual year's cost is covered by what's left: the similar costs that no claim cites, and the cited ones that no other claim holds, less the suggestion and the reversals that lower only the suggestion. That holds both with the routine costs and without them. It's proved to add back none of those reversals, and to be as high as all that allows. This is for one claim at a time. Averaging the other years' costs, which years are thin and the size of those reversals are only tested, and so is how the worksheet splits what comes off, and how much the profit is said to bear.
+**Every similar cost is in exactly one group.** That's proved, and so is that a group has nothing else. It's proved that costs share a group just when they have the same account, wording and mark, and that the suggestion treats as routine just those that the rule below marks so. A row's memo, its totals and the order of the rows are only tested.
+
+### The suggestion
+
+**The suggestion leaves a usual year's cost in the profit.** Only the arithmetic is proved, for one claim at a time, and the rule doesn't always hold.
+
+- It's proved that the suggestion is from zero to the limit. Unless it's zero, what it leaves is proved to cover a usual year, both with routine spending and without it, and to cover the reversals that count. It's as high as that allows.
+- "What it leaves" is the rest of the cited costs that no other claim holds, and the priced year's similar costs that no claim cites and you haven't set aside.
+- It isn't proved that those similar costs are really still in the profit. One that was moved to the cited entry still counts, as does one that was reversed, without being named, before the first cited cost. **The suggestion is then too high** (REVIEWS.md, bugs 1 and 2).
+- The size of a usual year, which years are thin and the size of the reversals are only tested. So are the worksheet's separate lines, and how much the profit is said to bear.
+
+**No credit comes off one claim twice.** That's proved for the limit, but not for the suggestion. **The suggestion can lose a credit twice,** if the credit names a similar cost of the priced year that no claim cites (REVIEWS.md, bug 3). It's proved that, for each claim, a credit splits exactly into what's off the limit, what came off other costs and what lowers the suggestion, and that a move's credit which is off the limit has no third part. That the limit and the suggestion fall by just those parts is only tested, and the tests miss that case.
 
 **Routine spending never lifts a suggestion above what it would be with every routine cost set aside.** That's proved, for any books, any other decisions and whatever else is set aside.
 
-**Every similar cost is in exactly one group.** That's proved, and so is that a group has nothing else, and that no reversal is in one. It's proved that costs share a group just when they have the same account, wording and mark, that each is routine or unusually large just as the rule (below) says, and that the suggestion takes just those costs to be routine. The proof takes as given how an account is folded, and how a memo is reduced to its set of telling words. Those are only tested, as are a row's memo, its totals and the order of the rows.
+### Bills
 
-**Only tested:** reading files; the answer and the label; the reason that's given for each match, and that none is listed twice; the sums in the yearly totals; which entries get the places in the memo and the CSV; which of a claim's entries a partial amount comes from; that editing or removing a claim leaves the others as they were; saving, undo and several tabs; that the page hands the rules the deal that's open; and all that's drawn. Generated memos, ledgers and runs of decisions are compared with plain models, and five ledgers of 40,000 rows go through the page from their files to the memo. The proofs say nothing about a total that's too large for 64 bits, which stops with an error.
+**Every row of a bill is in the ledger as exactly one entry, with its own amount.** It's proved that an accepted ledger has one entry for each row that was read, in order, with that row's date, account, vendor, memo and amount, and named as the next section says. Which files with a repeated reference are accepted, and which line a refusal names, are only tested.
+
+**A claim cites just what it gives.** It's proved that a bill's reference stands for all its lines, and any other reference for itself. The rules above go by those lines, so a line is never added back both with its bill and by itself.
+
+**A ledger that repeats no reference is as it was before bills had lines.** It's proved that its rows become its entries unchanged, with none refused for its name, and that its claims are taken just as they were written. That its memos name the same costs, and that an older saved review opens, are only tested.
+
+### Only tested
+
+Besides what's named above: reading files; the answer and the label; the reason that's given for each match, and that none is listed twice; the sums in the yearly totals; which entries get the places in the memo and the CSV; which of a claim's entries a partial amount comes from; that editing or removing a claim leaves the others as they were; saving, undo and several tabs; that the page hands the rules the deal that's open; and all that's drawn. Generated memos, ledgers and runs of decisions are compared with plain models, and five ledgers of 40,000 rows go through the page from their files to the memo. The proofs say nothing about a total that's too large for 64 bits, which stops with an error.
 
 ## Bills that have several lines
 
