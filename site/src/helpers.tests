@@ -74,6 +74,28 @@ pub fn open_fire(
   open_deal(fire_ledger(rows, cost: cost), ["Dock fire,{asked},{cost};{also_cites}"])
 }
 
+pub const last_years_suit = "AP-1,2024-06-01,Legal,Hale,Contract lawsuit,50000"
+pub const patent_suit = "AP-7,2025-03-10,Legal,Hale,Patent lawsuit,100000"
+pub const lease_advice = "AP-8,2025-06-01,Legal,Hale,Lease advice,50000"
+pub const suit_claim = "Lawsuit,100000,AP-7"
+
+// With no other `rows`, a usual year is $50,000, and so is the suggestion for `suit_claim`.
+pub fn suit_ledger(rows: [Text]) -> Text {
+  """
+    Reference,Date,Account,Vendor,Memo,Amount
+    R-1,2024-01-05,Rent,Landlord,Rent,1000
+    R-2,2025-12-05,Rent,Landlord,Rent,1000
+    {last_years_suit}
+    {patent_suit}
+    {rows.join("\n")}
+    """
+}
+
+// The references in one of the claim's lists.
+pub fn listed(tab: BrowserTab, list: Str) -> List<Text> {
+  tab.texts(css("{list} .memo small:not(.folded)")).map(source => Text(source.cut(' ').0))
+}
+
 // The worksheet leaves out the limit if it's all that was claimed.
 pub fn limit_and_suggestion(tab: BrowserTab) -> List<Text> {
   sums = tab.texts(css(".worksheet > :first-child dd, .worksheet .sum dd"))

@@ -1,7 +1,7 @@
 // Bills that have several lines, from their files to the memo.
 import test_tabs { BrowserTab, css, open_tab, role, wait }
 import ../helpers {
-  choose_files, column, equation, last_download, limit_and_suggestion, listed_in_memo, open_claim,
+  choose_files, column, equation, last_download, limit_and_suggestion, listed, listed_in_memo, open_claim,
   open_deal, open_elsewhere, saved_file, verdicts, worksheet,
 }
 
@@ -24,11 +24,6 @@ fn ledger_with(last: [Text], first: [Text] = []) -> Text {
 fn open_lawsuit(cites: Str, more: [Text] = []) -> BrowserTab {
   bill: List<Text> = [lawsuit, flights]
   open_deal(ledger_with(bill + more), ["Lawsuit,85000,{cites}"])
-}
-
-// The references in one of the claim's lists.
-fn listed(tab: BrowserTab, list: Str) -> List<Text> {
-  tab.texts(css("{list} .memo small:not(.folded)")).map(source => Text(source.cut(' ').0))
 }
 
 fn schedule(tab: BrowserTab) -> Text {

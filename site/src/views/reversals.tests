@@ -2,7 +2,7 @@
 import test_tabs { BrowserTab, css, open_tab }
 import ../helpers {
   column, equation, limit_and_suggestion, listed_in_memo, load_deal, open_claim, open_fire,
-  plant_saved, verdicts,
+  plant_saved, verdicts, lease_advice, listed, open_deal, suit_claim, suit_ledger, worksheet,
 }
 
 with test_tabs
@@ -114,6 +114,40 @@ test "the part of a credit that came off another cost isn't said to be off this 
   expect limit_and_suggestion(tab) == ["$160,000", "$160,000"]
   expect remarks(tab)
     == ["Names AP-7. $40,000 is already off the booked cost. $10,000 came off other costs"]
+}
+
+const lease_refund = "CR-1,2025-07-01,Legal,Hale,Refund of AP-8,-50000"
+
+test "the refund of a cost that the claim doesn't cite is listed, but didn't come back to it" {
+  tab = open_deal(suit_ledger([lease_advice, lease_refund]), [
+    suit_claim,
+    each("", "Lease,50000,AP-8"),
+  ])
+  expect limit_and_suggestion(tab) == ["$100,000", "$50,000"]
+  expect listed(tab, "#reversals") == ["CR-1"]
+  expect remarks(tab) == ["Same vendor. $50,000 came off other costs"]
+  expect tab.count(css(".priced .back")) == 0
+  expect tab.texts(css("#queued-1 .badge")) == ["Similar in 1 other year", "Reversal"]
+  if tab.is_visible(css("#queued-2")) {
+    open_claim(tab, 2)
+    expect limit_and_suggestion(tab)[0] == "$0"
+  }
+}
+
+test "what's left of another cost's refund did come back" {
+  tab = open_deal(suit_ledger([lease_advice, lease_refund.replace("50000", "70000")]), [suit_claim])
+  expect worksheet(tab) == [
+    "Claimed $100,000",
+    "Came back later −$20,000",
+    "Spent in a usual year −$50,000",
+    "The evidence supports $30,000",
+  ]
+  expect tab.texts(css(".priced .back")) == ["−$20,000"]
+}
+
+test "another cost's refund that the seller cites comes off the limit, and not off that cost too" {
+  tab = open_deal(suit_ledger([lease_advice, lease_refund]), ["{suit_claim};CR-1"])
+  expect limit_and_suggestion(tab) == ["$50,000", "$50,000"]
 }
 
 test "saved work gives way to a credit that now lowers the limit" {
