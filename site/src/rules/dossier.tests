@@ -155,12 +155,10 @@ fn follow_dollars(cited: [Cost], credits: [Credit]) -> (Int, Int) {
 
 fn dollars(count: Int) -> Money { Money.units(count * 100) }
 
-test "no dollar of a credit is lost, or comes off a claim twice" (
-  costs: Set<Cost>,
-  credits: Credits,
-  asked: Asked,
-) {
+// `usual` is what Acme was paid in the year before.
+fn advice_on(costs: Set<Cost>, credits: [Credit], asked: Int, usual: Int = 0) -> Advice {
   var entries = Cost.all.map(cost => entry(cost.reference, "2025-03-01", dollars(cost.dollars)))
+  if usual > 0 { entries.push(entry("USUAL", "2024-01-01", dollars(usual))) }
   var cited = costs.keys().map(cost => Text(cost.reference)), set_aside = List<Text>()
   for at, credit in credits {
     entries.push(
@@ -177,12 +175,51 @@ test "no dollar of a credit is lost, or comes off a claim twice" (
     if credit.is_set_aside { set_aside.push("CR-{at}") }
   }
 
+  dossier_of(request(1, dollars(asked), cited), entries, set_aside: set_aside).advice
+}
+
+test "no dollar of a credit is lost, or comes off a claim twice" (
+  costs: Set<Cost>,
+  credits: Credits,
+  asked: Asked,
+) {
   (limit, suggestion) = follow_dollars(costs.keys(), credits)
   for most in [Int(asked), 999] {
-    advice = dossier_of(request(1, dollars(most), cited), entries, set_aside: set_aside).advice
+    advice = advice_on(costs, credits, most)
     expect advice.ceiling == dollars(min(limit, most))
     expect advice.supported == dollars(min(suggestion, most))
   }
+}
+
+type Usual = Int where 0 <= it <= 31
+
+test "a credit never takes more than its amount off a limit or a suggestion" (
+  costs: Set<Cost>,
+  drawn: Credits,
+  asked: Asked,
+  usual: Usual,
+) {
+  credits = drawn.map(it => Credit { ..it, is_priced: true })
+  for at, credit in credits {
+    before = advice_on(costs, credits[..at], asked, usual: usual)
+    after = advice_on(costs, credits[..at + 1], asked, usual: usual)
+    expect 0 <= before.ceiling - after.ceiling <= dollars(credit.dollars)
+    expect 0 <= before.supported - after.supported <= dollars(credit.dollars)
+  }
+}
+
+test "whatever the credits name, a usual year is left of what the vendor was paid in all" (
+  costs: Set<Cost>,
+  drawn: Credits,
+  asked: Asked,
+  usual: Usual,
+) {
+  credits =
+    drawn.map(it => Credit { ..it, is_priced: true, is_from_acme: true, is_set_aside: false })
+  paid = Cost.all.sum(it => it.dollars) - credits.sum(it => Int(it.dollars))
+  if_one_time = advice_on(costs, credits, asked).supported
+  expect advice_on(costs, credits, asked, usual: usual).supported
+    == dollars(paid - usual).clamp(0, if_one_time)
 }
 
 type Citations = List<Set<Cost>> where it.size <= 4

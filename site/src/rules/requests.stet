@@ -158,6 +158,9 @@ pub fn Request.split(self, credit: Credit, is_moved: Bool, books: Books) -> Spli
   claim result.netted + result.elsewhere + result.advisory == -credit.entry.amount
   claim result.netted >= 0 and result.elsewhere >= 0 and result.advisory >= 0
 
+  // Money that has come off any cost, cited or not, doesn't lower the suggestion as well.
+  claim result.advisory + credit.refunds.sum(it => it.amount) <= -credit.entry.amount
+
   whole: Money = -credit.entry.amount
   if is_moved or (@cites(credit.entry) and books.is_priced(credit.entry)) {
     return Split { netted: whole }
