@@ -77,7 +77,7 @@ The proofs start from the rows and claims that have been read from the files, an
 - It isn't proved that those similar costs are really still in the profit. One that was moved to the cited entry still counts, as does one that was reversed, without being named, before the first cited cost. **The suggestion is then too high** (REVIEWS.md, bugs 1 and 2).
 - The size of a usual year, which years are thin and the size of the reversals are only tested. So are the worksheet's separate lines, and how much the profit is said to bear.
 
-**No credit comes off one claim twice.** That's proved for the limit, but not for the suggestion. **The suggestion can lose a credit twice,** if the credit names a similar cost of the priced year that no claim cites (REVIEWS.md, bug 3). It's proved that, for each claim, a credit splits exactly into what's off the limit, what came off other costs and what lowers the suggestion, and that a move's credit which is off the limit has no third part. That the limit and the suggestion fall by just those parts is only tested, and the tests miss that case.
+**No credit comes off one claim twice.** That's proved for the limit, and in part for the suggestion. It's proved that, for each claim, a credit splits exactly into what's off the limit, what came off other costs and what lowers the suggestion, that nothing which came off a cost is in the third part, and that a move's credit which is off the limit has no third part. That the suggestion as a whole falls by no more than the credit is only tested, on generated ledgers.
 
 **Routine spending never lifts a suggestion above what it would be with every routine cost set aside.** That's proved, for any books, any other decisions and whatever else is set aside.
 
@@ -120,6 +120,8 @@ A memo **names** a cost if it has the whole reference, in capitals or not, and w
 Credits come off costs in the ledger's order, and each is used up on its costs in the order that it names them. What's left of it then lowers the suggestion of a claim that cites one of them, and only that part can be set aside. A credit of the priced year that the seller cites comes off that claim's limit in full, whatever it names, but what has already come off the claim's own costs doesn't come off again. The claim's screen says how much of each credit went where.
 
 A credit that's only similar, from the first cited cost's date on, is a reversal too. It lowers only the suggestion, unless the claim cites it or has it from a move.
+
+**A credit comes off a claim only once.** What it has already taken off a cost that the claim doesn't cite isn't money that came back to the claim, in the suggestion or in the chart. The credit is still listed and labeled, and only what's left of it counts, or can be set aside. If it's off the claim's limit in full, because the claim cites it or has it from a move, it doesn't also lower the similar costs that the profit bears for that claim.
 
 ## Costs that were moved
 

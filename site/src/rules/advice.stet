@@ -45,10 +45,10 @@ pub fn advise(
   // Following the advice never takes a usual year's cost out of the profit, or adds back money
   // that came back. That's so both with routine spending and without it.
   spec counted = evidence.neighbors.filter(it => not set_aside.has(it.entry.reference))
-  spec unclaimed_with_routine = counted.sum(it => books.booked(it.entry.reference))
+  spec unclaimed_with_routine = counted.sum(it => evidence.left_of(it.entry, books))
   spec unclaimed = counted
     .filter(it => not routine.has(it.entry.reference))
-    .sum(it => books.booked(it.entry.reference))
+    .sum(it => evidence.left_of(it.entry, books))
   spec returned = evidence.reversals.sum(it => if set_aside.has(it.found.entry.reference) {
     0
   } else {
@@ -76,7 +76,7 @@ pub fn advise(
   // The reported profit already bears the usual cost as far as these go, since nobody asks to add
   // them back.
   (uncited, uncited_routine) =
-    sum_counted(evidence.neighbors, set_aside, routine, cost => books.booked(cost.reference))
+    sum_counted(evidence.neighbors, set_aside, routine, cost => evidence.left_of(cost, books))
   prove uncited == unclaimed and uncited + uncited_routine == unclaimed_with_routine
   in_profit = uncited + (excess - absorbed)
   recurring = (usual - in_profit).clamp(0, ceiling - reversed)

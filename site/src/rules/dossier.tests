@@ -141,10 +141,9 @@ fn follow_dollars(cited: [Cost], credits: [Credit]) -> (Int, Int) {
       target = lowered.first_where(cost => room[Int(cost)] > 0)
       if target is some(cost) { room[Int(cost)] -= 1 }
 
-      is_used_elsewhere = target is not none and lowered.any(cost => cited.has(cost))
       if (credit.is_cited and credit.is_priced) or cited.any(cost => target == cost) {
         limit -= 1
-      } else if is_reversal and not is_used_elsewhere and not credit.is_set_aside {
+      } else if is_reversal and target is none and not credit.is_set_aside {
         doubted += 1
       }
     }

@@ -18,6 +18,10 @@ pub fn Reversal.part_set_aside(self, set_aside: Set<Text>) -> Money {
   if set_aside.has(@found.entry.reference) { @split.advisory } else { 0 }
 }
 
+pub fn Reversal.is_wholly_aside(self, set_aside: Set<Text>) -> Bool {
+  @part_set_aside(set_aside) == -@found.entry.amount
+}
+
 pub data Evidence {
   cited: List<Entry>,
   // The cited references that aren't in the ledger.
@@ -29,6 +33,13 @@ pub data Evidence {
   // Credits that may undo the cited costs.
   reversals: List<Reversal>,
   moves: Moves,
+  // What was taken off each cost by the credits that come off this claim's limit in full.
+  off_limit_too: Map<Text, Money>,
+}
+
+// How much of a similar cost the profit bears. A credit that's off the limit isn't off this too.
+pub fn Evidence.left_of(self, cost: Entry, books: Books) -> Money {
+  books.booked(cost.reference) + (@off_limit_too.get(cost.reference) else 0)
 }
 
 pub fn Evidence.lists_recurrence(self, entry: Entry) -> Bool {
@@ -112,9 +123,21 @@ pub fn gather(request: Request, queue: [Request], books: Books) -> Evidence {
       found => books.is_priced(found.entry) and not queue.any(queued => queued.cites(found.entry))
     ),
     reversals,
+    off_limit_too: refunds_off_limit(request, moved, books),
     moves: own_moves,
     cited,
   }
+}
+
+// `moved` has the credits that come off the claim as moves.
+fn refunds_off_limit(request: Request, moved: Set<Text>, books: Books) -> Map<Text, Money> {
+  var by_cost = Map<Text, Money>()
+  for reference, credit in books.credits.by_reference {
+    if not request.references.has(reference) and not moved.has(reference) { continue }
+    for refund in credit.refunds { by_cost.get_or_insert(refund.cost, 0) += refund.amount }
+  }
+
+  by_cost
 }
 
 spec fn is_other_years_cost(entry: Entry, books: Books) -> Bool {
@@ -232,7 +255,7 @@ pub fn shortlist_or_naming(
     if reversal.names_cited_cost { result.has(reversal.found.entry) }
   }
 
-  uncounted = reversals.filter(it => it.part_set_aside(set_aside) == -it.found.entry.amount)
+  uncounted = reversals.filter(it => it.is_wholly_aside(set_aside))
   last = Set.of(uncounted.map(it => it.found.entry.reference))
   placed = shortlist(reversals.map(it => it.found), last, Set(), count)
   kept = reversals.filter(it => it.names_cited_cost or placed.has(it.found.entry))

@@ -150,7 +150,7 @@ fn add_up_months(
 
   for reversal in evidence.reversals {
     entry = reversal.found.entry
-    counted = -entry.amount - reversal.part_set_aside(set_aside)
+    counted = -entry.amount - reversal.split.elsewhere - reversal.part_set_aside(set_aside)
     months.get_or_insert(books.month_of(entry), Totals {}).reversed += counted
   }
 

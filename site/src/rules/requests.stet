@@ -166,10 +166,6 @@ pub fn Request.split(self, credit: Credit, is_moved: Bool, books: Books) -> Spli
     return Split { netted: whole }
   }
 
-  if not credit.refunds.any(refund => @references.has(refund.cost)) {
-    return Split { advisory: whole }
-  }
-
   netted = @off_own_costs(credit)
   used = credit.refunds.sum(refund => refund.amount)
   Split { netted, elsewhere: used - netted, advisory: whole - used }

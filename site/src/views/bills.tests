@@ -1,8 +1,8 @@
 // Bills that have several lines, from their files to the memo.
 import test_tabs { BrowserTab, css, open_tab, role, wait }
 import ../helpers {
-  choose_files, column, equation, last_download, limit_and_suggestion, listed, listed_in_memo, open_claim,
-  open_deal, open_elsewhere, saved_file, verdicts, worksheet,
+  choose_files, column, equation, last_download, limit_and_suggestion, listed, listed_in_memo,
+  open_claim, open_deal, open_elsewhere, saved_file, verdicts, worksheet,
 }
 
 with test_tabs

@@ -29,7 +29,7 @@ fn flags_of(dossier: Dossier) -> List<Flag> {
     flags.push(Flag { text: "Similar costs set aside", tone: "quiet" })
   }
 
-  if dossier.history.years.any(year => year.totals.reversed > 0) {
+  if dossier.evidence.reversals.any(it => not it.is_wholly_aside(dossier.set_aside)) {
     flags.push(Flag { text: "Reversal", tone: "danger" })
   } else if not dossier.evidence.reversals.is_empty() {
     flags.push(Flag { text: "Reversal set aside", tone: "quiet" })
