@@ -121,6 +121,8 @@ data Credit {
   dollars: Dollars,
   names: List<Cost>,
   is_priced: Bool,
+  // Whether it comes before the costs, if it's of the priced year.
+  is_early: Bool,
   is_from_acme: Bool,
   is_cited: Bool,
   is_set_aside: Bool,
@@ -129,27 +131,35 @@ data Credit {
 type Credits = List<Credit> where it.size <= 4
 type Asked = Int where 1 <= it <= 40
 
-// Returns the limit and the suggestion. Each dollar of each credit goes to just one place.
-fn follow_dollars(cited: [Cost], credits: [Credit]) -> (Int, Int) {
+// Returns the limit, the suggestion if there's no usual year, and what's really left of the costs
+// that aren't cited. Each dollar of each credit goes to just one place.
+fn follow_dollars(cited: [Cost], credits: [Credit]) -> (Int, Int, Int) {
   var room = Cost.all.map(cost => cost.dollars)
   var limit = Cost.all.filter(cost => cited.has(cost)).sum(cost => cost.dollars), doubted = 0
+  var uncited = room.sum() - limit
   for credit in credits {
     lowered =
       credit.names.filter(cost => credit.is_priced and (cost != :bare or credit.is_from_acme))
-    is_reversal = credit.is_from_acme or credit.names.any(cost => cited.has(cost))
+    is_early = credit.is_priced and credit.is_early
+    is_reversal =
+      (credit.is_from_acme and not is_early) or credit.names.any(cost => cited.has(cost))
     for _ in 0..credit.dollars {
       target = lowered.first_where(cost => room[Int(cost)] > 0)
       if target is some(cost) { room[Int(cost)] -= 1 }
 
       if (credit.is_cited and credit.is_priced) or cited.any(cost => target == cost) {
         limit -= 1
-      } else if is_reversal and target is none and not credit.is_set_aside {
+      } else if target is not none {
+        uncited -= 1
+      } else if is_reversal and not credit.is_set_aside {
         doubted += 1
+      } else if is_early and credit.is_from_acme and not credit.is_set_aside {
+        uncited -= 1
       }
     }
   }
 
-  (max(limit, 0), max(limit - doubted, 0))
+  (max(limit, 0), max(limit - doubted, 0), max(uncited, 0))
 }
 
 fn dollars(count: Int) -> Money { Money.units(count * 100) }
@@ -163,7 +173,11 @@ fn advice_on(costs: Set<Cost>, credits: [Credit], asked: Int, usual: Int = 0) ->
     entries.push(
       entry(
         "CR-{at}",
-        if credit.is_priced { "2025-08-01" } else { "2026-02-01" },
+        if credit.is_priced {
+          if credit.is_early { "2025-02-01" } else { "2025-08-01" }
+        } else {
+          "2026-02-01"
+        },
         dollars(-credit.dollars),
         vendor: if credit.is_from_acme { "Acme" } else { "" },
         account: "",
@@ -182,7 +196,7 @@ test "no dollar of a credit is lost, or comes off a claim twice" (
   credits: Credits,
   asked: Asked,
 ) {
-  (limit, suggestion) = follow_dollars(costs.keys(), credits)
+  (limit, suggestion, _) = follow_dollars(costs.keys(), credits)
   for most in [Int(asked), 999] {
     advice = advice_on(costs, credits, most)
     expect advice.ceiling == dollars(min(limit, most))
@@ -213,12 +227,33 @@ test "whatever the credits name, a usual year is left of what the vendor was pai
   asked: Asked,
   usual: Usual,
 ) {
-  credits =
-    drawn.map(it => Credit { ..it, is_priced: true, is_from_acme: true, is_set_aside: false })
+  credits = drawn.map(it => Credit {
+    ..it,
+    is_priced: true,
+    is_early: false,
+    is_from_acme: true,
+    is_set_aside: false,
+  })
+
   paid = Cost.all.sum(it => it.dollars) - credits.sum(it => Int(it.dollars))
   if_one_time = advice_on(costs, credits, asked).supported
   expect advice_on(costs, credits, asked, usual: usual).supported
     == dollars(paid - usual).clamp(0, if_one_time)
+}
+
+// A long list of names nearly always has a cited cost, so the shorter ones are tried too.
+test "only what's really left of the uncited costs bears a usual year" (
+  drawn: Credits,
+  asked: Asked,
+  usual: Usual,
+) {
+  (cited, most_names) = (each(Cost.all), each(0, 1, 3))
+  credits =
+    drawn.map(it => Credit { ..it, is_priced: true, names: it.names.first_items(most_names) })
+  (limit, if_one_time, uncited) = follow_dollars([cited], credits)
+  advice = advice_on(Set.of([cited]), credits, asked, usual: usual)
+  expect advice.ceiling == dollars(min(limit, asked))
+  expect advice.supported == dollars((if_one_time - max(usual - uncited, 0)).clamp(0, asked))
 }
 
 type Citations = List<Set<Cost>> where it.size <= 4
