@@ -32,7 +32,7 @@ It opens on an invented deal. For your own, press **Load a deal**, and give it t
 - **A column of marks** is read beside a single amount column, if it's headed Dr/Cr, Cr/Dr, D/C or Debit/Credit. Dr, D or Debit is a cost, and Cr, C or Credit is a credit, whatever its sign. Capitals don't matter. Any other mark, a blank or a negative Dr has the file refused, with its line.
 - **The claims** have the columns claim, amount, entries and reason, where entries are references such as `AP-1; AP-2`, or lines such as `B-1#2`. A row that cites nothing is skipped if it's titled just Total or Totals, or if that's its first word and its amount is the sum of all the claims above it. Any other total, such as "Subtotal" or that of a second section, becomes a claim. Claims can also be added by hand.
 
-**Claims** shows each one with its similar costs, in groups and one by one, and with its reversals and overlapping claims. Allow all, part or none. **Bridge** charts the steps from reported to defensible profit, **Memo** prints them with their evidence or downloads them as CSV, and **Ledger** searches everything. Press `?` for the keys. The browser keeps one deal at a time, and **More** saves it to a file. Its tabs share that deal, so if one replaces the deal or its ledger, a form for the terms or a claim closes in the others.
+**Claims** shows each one with its similar costs, in groups and one by one, and with its reversals, earlier credits and overlapping claims. Allow all, part or none. **Bridge** charts the steps from reported to defensible profit, **Memo** prints them with their evidence or downloads them as CSV, and **Ledger** searches everything. Press `?` for the keys. The browser keeps one deal at a time, and **More** saves it to a file. Its tabs share that deal, so if one replaces the deal or its ledger, a form for the terms or a claim closes in the others.
 
 ## The rules, and how far they're proved
 
@@ -62,7 +62,7 @@ The proofs start from the rows and claims that have been read from the files, an
 
 **A claim with similar costs in other years is always shown with them.** It's proved that the search finds every cost in another year that's cited or is similar by the rule below, and no other entry. That always includes a cost whose vendor isn't blank and is spelled just as a cited entry's. Showing them is only tested. The claim's own screen lists them all, even those that are set aside, unless you've narrowed it to one group. The memo lists 25 and the CSV 200, and each says how many more there are. The queue and the bridge label the claim, and lead to its screen.
 
-**A credit that names a cited cost is always shown with that claim.** It's proved to be among the claim's reversals, whatever its date, vendor or account, and to stay in the memo's shortened list. The other reversals are proved to be just the similar credits, from the first cited cost's date on.
+**A credit that names a cited cost is always shown with that claim.** It's proved to be among the claim's reversals, whatever its date, vendor or account, and to stay in the memo's shortened list. The other reversals are proved to be just the similar credits, from the first cited cost's date on, and the earlier credits to be just the priced year's similar ones from before it.
 
 **The evidence shown with a claim is its own.** It's proved that each claim comes with its own search, groups, set-aside entries, yearly totals, limit, suggestion and step of the bridge. Its overlaps are proved to be just the other claims that cite one of its references.
 
@@ -73,8 +73,8 @@ The proofs start from the rows and claims that have been read from the files, an
 **The suggestion leaves a usual year's cost in the profit.** Only the arithmetic is proved, for one claim at a time, and the rule doesn't always hold.
 
 - It's proved that the suggestion is from zero to the limit. Unless it's zero, what it leaves is proved to cover a usual year, both with routine spending and without it, and to cover the reversals that count. It's as high as that allows.
-- "What it leaves" is the rest of the cited costs that no other claim holds, and the priced year's similar costs that no claim cites and you haven't set aside.
-- It isn't proved that those similar costs are really still in the profit. One that was moved to the cited entry still counts, as does one that was reversed, without being named, before the first cited cost. **The suggestion is then too high** (REVIEWS.md, bugs 1 and 2).
+- "What it leaves" is the rest of the cited costs that no other claim holds, and the priced year's similar costs that no claim cites and you haven't set aside, less the earlier credits that count.
+- It isn't proved that those similar costs are really still in the profit. One that was moved to the cited entry still counts. **The suggestion is then too high** (REVIEWS.md, bug 1).
 - The size of a usual year, which years are thin and the size of the reversals are only tested. So are the worksheet's separate lines, and how much the profit is said to bear.
 
 **No credit comes off one claim twice.** That's proved for the limit, and in part for the suggestion. It's proved that, for each claim, a credit splits exactly into what's off the limit, what came off other costs and what lowers the suggestion, that nothing which came off a cost is in the third part, and that a move's credit which is off the limit has no third part. That the suggestion as a whole falls by no more than the credit is only tested, on generated ledgers.
@@ -121,6 +121,8 @@ Credits come off costs in the ledger's order, and each is used up on its costs i
 
 A credit that's only similar, from the first cited cost's date on, is a reversal too. It lowers only the suggestion, unless the claim cites it or has it from a move.
 
+A similar credit of the priced year that's dated before the first cited cost, and names none, is an **earlier credit**, such as the release of an accrual. It has a list of its own, on the screen and in the memo, and can be set aside. Whatever of it hasn't already come off a cost or this claim's limit comes off the similar costs that the profit bears, down to zero, both with routine spending and without it. It lowers nothing else, and doesn't change the answer, the label or the chart.
+
 **A credit comes off a claim only once.** What it has already taken off a cost that the claim doesn't cite isn't money that came back to the claim, in the suggestion or in the chart. The credit is still listed and labeled, and only what's left of it counts, or can be set aside. If it's off the claim's limit in full, because the claim cites it or has it from a move, it doesn't also lower the similar costs that the profit bears for that claim.
 
 ## Costs that were moved
@@ -141,14 +143,14 @@ A group is **routine** if it has costs in at least six different months of the p
 
 **The answer, the label and the chart** go by the costs that aren't routine. If only routine ones count in other years, the label is "Routine costs only", and the answer is "It seems so. Only routine spending is like it." If routine spending has also lowered the suggestion, the answer is "Perhaps not. Routine spending is below its usual level."
 
-**A table of groups** comes above the lists if any group has two entries or more. A row gives the group's earliest memo, its account, its number of entries, its total for each year, set aside or not, and its mark. Routine groups come last. Otherwise the largest total in other years comes first, and ties go by earliest date. A row's box counts or sets aside all its entries, as one step of undo. It shows when only some count, and pressing it then counts them all. Choosing a row narrows that claim's two lists of similar costs to the group, until it's cleared or the page or the ledger is loaded again. Reversals and cited entries are never narrowed. In the lists, routine entries are marked and start out last. The memo prints the first 25 groups, and says how many more there are.
+**A table of groups** comes above the lists if any group has two entries or more. A row gives the group's earliest memo, its account, its number of entries, its total for each year, set aside or not, and its mark. Routine groups come last. Otherwise the largest total in other years comes first, and ties go by earliest date. A row's box counts or sets aside all its entries, as one step of undo. It shows when only some count, and pressing it then counts them all. Choosing a row narrows that claim's two lists of similar costs to the group, until it's cleared or the page or the ledger is loaded again. Credits and cited entries are never narrowed. In the lists, routine entries are marked and start out last. The memo prints the first 25 groups, and says how many more there are.
 
 ## Other rules, where the brief is silent
 
 - An expense belongs to the first claim that's allowed from it, even if only part of it was used. A partial amount comes from a claim's unshared entries first, so far as the credits that come off the claim haven't used them up. The originals of a move come before even those, so that its credit uses them up. A decision that's above its limit, for whatever reason, counts for nothing and is marked "Decide again". One decision can do that to another in just one way: by taking a shared expense that was bearing a credit which the other claim cites, or has from a move.
 - A decision that's marked "Decide again" counts again by itself once it fits. It doesn't fit if it would undo a decision that's been made since, by taking its expense or putting it over its limit. So it can stay marked while it's within its own limit, as it also can where several saved decisions each put another over, or if it's from before a move. Deciding it again always counts.
 - A cost is **similar** if it has the same vendor; the same account, with a telling word in common or an amount within a factor of two; two telling words in common; or a word for the same kind of cost, such as "lawsuit" and "litigation". The words are English. "Write off" and "write down" match as "write-off" and "write-down" do, whatever spaces or signs come between the two words, though "write it off" doesn't. This can miss things and can catch too much, so each match says why, and can be set aside.
-- **The evidence supports** the most that can be allowed, less the reversals that lower only the suggestion, and less a usual year's similar costs so far as the profit doesn't already bear them. A claim's **excess** is what it cites beyond its amount, unless another claim holds that. Those reversals come off the excess first, so a seller who has netted a payout doesn't lose it again. A usual year is the other years' average for twelve months. The profit bears the similar costs that no claim cites, and what's left of the excess. It's worked out with routine spending and without it, as above. It's advice, and the page says when a decision goes beyond it.
+- **The evidence supports** the most that can be allowed, less the reversals that lower only the suggestion, and less a usual year's similar costs so far as the profit doesn't already bear them. A claim's **excess** is what it cites beyond its amount, unless another claim holds that. Those reversals come off the excess first, so a seller who has netted a payout doesn't lose it again. A usual year is the other years' average for twelve months. The profit bears the similar costs that no claim cites, less the earlier credits, and what's left of the excess. It's worked out with routine spending and without it, as above. It's advice, and the page says when a decision goes beyond it.
 - A year is **thin** if it has fewer than a tenth as many entries a month as the priced year. Every year that has an entry counts twelve months, except that the ledger's first begins, and its last ends, with the month of its first or last entry. A thin year's months don't go into a usual year's average, but its similar costs do, and are still shown. The claim's screen and the memo name each thin year.
 - In the memo and the CSV, the entries that count and aren't routine get their places first, then the routine ones that count, marked "(routine)", and then those that are set aside. Within each of those three, the largest get the places, and they're printed in order of date. A credit counts if any part of it does.
 

@@ -2,7 +2,7 @@
 // the analyst, and the rest is only advice.
 import ./allowance
 import ./books { Books }
-import ./evidence { Evidence }
+import ./evidence { Evidence, Reversal }
 import ./history { sum_counted }
 import ./money { Money }
 import ./requests { Request }
@@ -45,16 +45,14 @@ pub fn advise(
   // Following the advice never takes a usual year's cost out of the profit, or adds back money
   // that came back. That's so both with routine spending and without it.
   spec counted = evidence.neighbors.filter(it => not set_aside.has(it.entry.reference))
-  spec unclaimed_with_routine = counted.sum(it => evidence.left_of(it.entry, books))
-  spec unclaimed = counted
+  spec released = advisory_sum(evidence.early_credits, set_aside)
+  spec similar_with_routine = counted.sum(it => evidence.left_of(it.entry, books))
+  spec similar = counted
     .filter(it => not routine.has(it.entry.reference))
     .sum(it => evidence.left_of(it.entry, books))
-  spec returned = evidence.reversals.sum(it => if set_aside.has(it.found.entry.reference) {
-    0
-  } else {
-    it.split.advisory
-  })
-
+  spec unclaimed_with_routine = max(similar_with_routine - released, 0)
+  spec unclaimed = max(similar - released, 0)
+  spec returned = advisory_sum(evidence.reversals, set_aside)
   spec left = allowance.worth(request, books, others) - max(returned, 0) - result.supported
   claim result.supported == 0 or (left >= 0 and unclaimed + left >= usual)
   claim result.supported == 0 or unclaimed_with_routine + left >= usual_with_routine
@@ -67,22 +65,25 @@ pub fn advise(
 
   in_books = allowance.ceiling_if_unheld(request, books, others)
   ceiling = allowance.ceiling(request, books, others)
-  came_back = evidence.reversals.sum(it => it.split.advisory - it.part_set_aside(set_aside))
+  came_back = evidence.reversals.sum(it => it.part_counted(set_aside))
   prove came_back == returned
   excess = max(allowance.unheld(request, books, others) - request.asked, 0)
   absorbed = came_back.clamp(0, excess)
   reversed = (came_back - absorbed).clamp(0, ceiling)
 
   // The reported profit already bears the usual cost as far as these go, since nobody asks to add
-  // them back.
+  // them back, unless an early credit has taken them out again.
   (uncited, uncited_routine) =
     sum_counted(evidence.neighbors, set_aside, routine, cost => evidence.left_of(cost, books))
-  prove uncited == unclaimed and uncited + uncited_routine == unclaimed_with_routine
-  in_profit = uncited + (excess - absorbed)
+  prove uncited == similar and uncited + uncited_routine == similar_with_routine
+  early = evidence.early_credits.sum(it => it.part_counted(set_aside))
+  prove early == released
+  in_profit = max(uncited - early, 0) + (excess - absorbed)
   recurring = (usual - in_profit).clamp(0, ceiling - reversed)
 
   // A rise in routine spending mustn't hide a cost, but a fall can mean that some was relabeled.
-  with_routine = (usual_with_routine - in_profit - uncited_routine).clamp(0, ceiling - reversed)
+  in_profit_with_routine = max(uncited + uncited_routine - early, 0) + (excess - absorbed)
+  with_routine = (usual_with_routine - in_profit_with_routine).clamp(0, ceiling - reversed)
   below_usual = max(with_routine - recurring, 0)
   Advice {
     unbooked: request.asked - in_books,
@@ -95,4 +96,8 @@ pub fn advise(
     below_usual,
     supported: ceiling - reversed - recurring - below_usual,
   }
+}
+
+spec fn advisory_sum(credits: [Reversal], set_aside: Set<Text>) -> Money {
+  credits.sum(it => if set_aside.has(it.found.entry.reference) { 0 } else { it.split.advisory })
 }

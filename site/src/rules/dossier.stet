@@ -172,6 +172,7 @@ pub proof fn routine_lifts_nothing(
     <= suggestion(request, evidence, more_aside, routine, books, periods, others)
 
   prove every it in evidence.reversals { not routine.has(it.found.entry.reference) }
+  prove every it in evidence.early_credits { not routine.has(it.found.entry.reference) }
   same_without_routine(evidence, set_aside, more_aside, routine, books, periods)
   advice_with_more_aside(
     request,

@@ -299,10 +299,12 @@ test "the suggestion is the lower of the figures with routine spending and witho
   priced: Spending,
   unclaimed: Twelves,
   refunded: Twelves,
+  released: Twelves,
 ) {
   var entries =
-    [entry("CLAIMED", "2025-01-01", dollars(240 + unclaimed * 12), memo: "Severance")].list()
+    [entry("CLAIMED", "2025-01-02", dollars(240 + unclaimed * 12), memo: "Severance")].list()
   entries.push(entry("BACK", "2025-12-31", dollars(Int(refunded) * -12)))
+  entries.push(entry("EARLY", "2025-01-01", dollars(Int(released) * -12)))
   var set_aside = List<Text>(), payroll = List<Text>()
   for (year, spending) in [(2023, first), (2024, second), (2025, priced)] {
     severance = dollars(Int(spending.severance) * 12)
@@ -321,17 +323,18 @@ test "the suggestion is the lower of the figures with routine spending and witho
   // The claim is for $240, and what's left in the profit has to cover the refund and a usual year.
   spare = (Int(unclaimed) - refunded) * 12
   usual = (first.counted_severance() + second.counted_severance()) / 2
-  more_severance = priced.counted_severance() - usual
-  more_pay = priced.counted_pay() - (first.counted_pay() + second.counted_pay()) / 2
+  usual_pay = (first.counted_pay() + second.counted_pay()) / 2
+  severance_left = max(priced.counted_severance() - released * 12, 0)
+  all_left = max(priced.counted_severance() + priced.counted_pay() - released * 12, 0)
   most = min(240, 240 + spare)
-  without_routine = (240 + spare + more_severance).clamp(0, most)
-  with_routine = (240 + spare + more_severance + more_pay).clamp(0, most)
+  without_routine = (240 + spare + severance_left - usual).clamp(0, most)
+  with_routine = (240 + spare + all_left - usual - usual_pay).clamp(0, most)
 
   mine = request(1, 240, ["CLAIMED"])
   advice = dossier_of(mine, entries, set_aside: set_aside).advice
   expect advice.supported == dollars(min(with_routine, without_routine))
   expect advice.recurring == dollars(most - without_routine)
-  expect advice.borne == dollars(min(usual, priced.counted_severance() + max(spare, 0)))
+  expect advice.borne == dollars(min(usual, severance_left + max(spare, 0)))
   expect dossier_of(mine, entries, set_aside: set_aside + payroll).advice.supported
     == dollars(without_routine)
 }

@@ -18,6 +18,11 @@ pub fn Reversal.part_set_aside(self, set_aside: Set<Text>) -> Money {
   if set_aside.has(@found.entry.reference) { @split.advisory } else { 0 }
 }
 
+// What's left of the credit to lower the suggestion.
+pub fn Reversal.part_counted(self, set_aside: Set<Text>) -> Money {
+  @split.advisory - @part_set_aside(set_aside)
+}
+
 pub fn Reversal.is_wholly_aside(self, set_aside: Set<Text>) -> Bool {
   @part_set_aside(set_aside) == -@found.entry.amount
 }
@@ -32,6 +37,8 @@ pub data Evidence {
   neighbors: List<Match>,
   // Credits that may undo the cited costs.
   reversals: List<Reversal>,
+  // Similar credits of the priced year that come too early for that, but may undo the `neighbors`.
+  early_credits: List<Reversal>,
   moves: Moves,
   // What was taken off each cost by the credits that come off this claim's limit in full.
   off_limit_too: Map<Text, Money>,
@@ -40,6 +47,11 @@ pub data Evidence {
 // How much of a similar cost the profit bears. A credit that's off the limit isn't off this too.
 pub fn Evidence.left_of(self, cost: Entry, books: Books) -> Money {
   books.booked(cost.reference) + (@off_limit_too.get(cost.reference) else 0)
+}
+
+pub fn Evidence.credit_for(self, entry: Entry) -> Reversal? {
+  @reversals.first_where(it => it.found.entry == entry)
+    else @early_credits.first_where(it => it.found.entry == entry)
 }
 
 pub fn Evidence.lists_recurrence(self, entry: Entry) -> Bool {
@@ -85,6 +97,12 @@ pub fn gather(request: Request, queue: [Request], books: Books) -> Evidence {
       == is_reversal(line.entry, request, books)
   }
 
+  // The priced year's other similar credits are found too, and so no credit is in both lists.
+  claim every line in books.lines {
+    result.early_credits.any(it => it.found.entry == line.entry)
+      == is_early_credit(line.entry, request, books)
+  }
+
   claim every line in books.lines {
     result.neighbors.any(it => it.entry == line.entry)
       == (line.entry.amount > 0
@@ -93,8 +111,9 @@ pub fn gather(request: Request, queue: [Request], books: Books) -> Evidence {
         and not queue.any(it => it.cites(line.entry)))
   }
 
-  // No reversal is among the similar costs, and so none is in a group.
+  // No credit is among the similar costs, and so none is in a group.
   claim every it in result.reversals { not result.lists_similar(it.found.entry.reference) }
+  claim every it in result.early_credits { not result.lists_similar(it.found.entry.reference) }
 
   // A credit that's off the limit as a move doesn't lower the suggestion too.
   claim identical(result.moves, moves.find(request, queue, books))
@@ -116,6 +135,9 @@ pub fn gather(request: Request, queue: [Request], books: Books) -> Evidence {
   reversals =
     books.lines.filter_map(line => match_credit(line, request, profile, first_day, moved, books))
   prove every it in reversals { is_reversal(it.found.entry, request, books) }
+  early_credits = books.lines.filter_map(
+    line => match_early_credit(line, request, profile, first_day, moved, books)
+  )
   Evidence {
     missing: request.references.keys().filter(reference => not books.ledger.entries.has(reference)),
     recurrences: similar.filter(found => not books.is_priced(found.entry)),
@@ -123,6 +145,7 @@ pub fn gather(request: Request, queue: [Request], books: Books) -> Evidence {
       found => books.is_priced(found.entry) and not queue.any(queued => queued.cites(found.entry))
     ),
     reversals,
+    early_credits,
     off_limit_too: refunds_off_limit(request, moved, books),
     moves: own_moves,
     cited,
@@ -154,6 +177,15 @@ spec fn is_reversal(entry: Entry, request: Request, books: Books) -> Bool {
   entry.amount < 0
     and (names_cited_cost(entry, request, books)
       or (is_late_enough and is_similar(entry, request.title, cited)))
+}
+
+spec fn is_early_credit(entry: Entry, request: Request, books: Books) -> Bool {
+  cited = request.cited(books)
+  entry.amount < 0
+    and books.is_priced(entry)
+    and (any cost in cited { cost.amount > 0 })
+    and is_similar(entry, request.title, cited)
+    and not is_reversal(entry, request, books)
 }
 
 spec fn names_cited_cost(credit: Entry, request: Request, books: Books) -> Bool {
@@ -214,6 +246,35 @@ fn match_credit(
   Reversal {
     found: Match { entry, reason },
     names_cited_cost: named is not none,
+    split: request.split(credit, moved.has(entry.reference), books),
+  }
+}
+
+fn match_early_credit(
+  line: Line,
+  request: Request,
+  profile: Profile,
+  first_day: Date?,
+  moved: Set<Text>,
+  books: Books,
+) -> Reversal? {
+  proved require books.lines.has(line)
+  claim (result is not none)
+    == (line.entry.amount < 0
+      and books.is_priced(line.entry)
+      and first_day is some(day)
+      and line.entry.date < day
+      and not names_cited_cost(line.entry, request, books)
+      and is_similar(line.entry, profile.title, profile.cited))
+  claim if result is some(it) { identical(it.found.entry, line.entry) }
+
+  entry = line.entry
+  if entry.amount >= 0 or not books.is_priced(entry) or entry.date >= (try first_day) { return none }
+  credit = books.credits.by_reference[entry.reference]
+  if credit.named.any(cost => request.cites(cost)) { return none }
+  Reversal {
+    found: Match { entry, reason: (try profile.likeness(line)).label },
+    names_cited_cost: false,
     split: request.split(credit, moved.has(entry.reference), books),
   }
 }

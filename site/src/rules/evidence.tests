@@ -171,6 +171,7 @@ test "each similar cost and credit is listed once, with its reason" (title: Word
 
   cited = rows.filter(row => row.citer == :me)
   var recurrences = List<Text>(), neighbors = List<Text>(), reversals = List<Text>()
+  var early_credits = List<Text>()
   for at, row in rows {
     is_cited_cost = row.citer == :me and row.dollars > 0
     reason: Text = if is_cited_cost {
@@ -184,6 +185,8 @@ test "each similar cost and credit is listed once, with its reason" (title: Word
     if row.dollars > 0 and row.year == 2025 and row.citer == :nobody { neighbors.push(line) }
     if row.dollars < 0 and cited.any(it => it.dollars > 0 and it.date() <= row.date()) {
       reversals.push(line)
+    } else if row.dollars < 0 and row.year == 2025 and cited.any(it => it.dollars > 0) {
+      early_credits.push(line)
     }
   }
 
@@ -192,4 +195,5 @@ test "each similar cost and credit is listed once, with its reason" (title: Word
   expect describe(evidence.recurrences) == recurrences
   expect describe(evidence.neighbors) == neighbors
   expect describe(evidence.reversals.map(it => it.found)) == reversals
+  expect describe(evidence.early_credits.map(it => it.found)) == early_credits
 }

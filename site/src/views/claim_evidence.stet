@@ -74,6 +74,15 @@ pub view EvidenceLists(dossier: Dossier) {
         />
       </Part>
     }
+    if not evidence.early_credits.is_empty() {
+      <Part
+        title="Earlier credits in {show.priced_year()}"
+        hint="These are dated before the cost. What's left of them comes off the similar costs that the profit bears, and lowers nothing else."
+        id="early-credits"
+      >
+        <CreditTable label="Earlier credits" credits={evidence.early_credits} dossier={dossier}/>
+      </Part>
+    }
   </div>
 }
 
@@ -113,18 +122,21 @@ view SimilarCosts(label: Str, matches: [Match], dossier: Dossier) {
   </div>
 }
 
-// The part of a credit that has already come off a cost can't be set aside.
 view Reversals(dossier: Dossier) {
-  live reversals = dossier.evidence.reversals
-  live matches = @reversals.map(it => Match { ..it.found, reason: explain(it, dossier.set_aside) })
-  live locked =
-    Map.of(@reversals, it => (it.found.entry.reference, it.split.netted + it.split.elsewhere))
-
   <Part title="Reversals" hint="These credits may have undone the cost." id="reversals">
     for sentence in findings.moves(dossier) { <p class="alert warning">{sentence}</p> }
-    <EntryTable label="Reversals" matches={@matches} dossier={dossier} locked={@locked}/>
+    <CreditTable label="Reversals" credits={dossier.evidence.reversals} dossier={dossier}/>
     if findings.absorbed(dossier) is some(sentence) { <p>{sentence}</p> }
   </Part>
+}
+
+// The part of a credit that has already come off a cost can't be set aside.
+view CreditTable(label: Str, credits: [Reversal], dossier: Dossier) {
+  live matches = credits.map(it => Match { ..it.found, reason: explain(it, dossier.set_aside) })
+  live locked =
+    Map.of(credits, it => (it.found.entry.reference, it.split.netted + it.split.elsewhere))
+
+  <EntryTable label={label} matches={@matches} dossier={dossier} locked={@locked}/>
 }
 
 // Why a credit is listed, and where its money went.

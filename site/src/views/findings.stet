@@ -88,7 +88,8 @@ fn averaging(total: Money, months: Int, usual: Money) -> Text {
 }
 
 pub fn unclaimed(dossier: Dossier) -> Text {
-  sentence = "No claim cites these, so the profit already bears that much of the usual cost."
+  less = if dossier.evidence.early_credits.is_empty() { "" } else { ", less the earlier credits" }
+  sentence = "No claim cites these, so the profit already bears that much of the usual cost{less}."
   if dossier.grouping.routine.is_empty() { return sentence }
   "{sentence} But routine spending never bears the cost of the rest."
 }

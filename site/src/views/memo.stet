@@ -90,6 +90,12 @@ view Finding(dossier: Dossier) {
       total={evidence.reversals.size}
       dossier={dossier}
     />
+    <Exhibit
+      title="Earlier credits in {show.priced_year()}"
+      entries={shortlist_or_naming(evidence.early_credits, dossier.set_aside, longest_exhibit)}
+      total={evidence.early_credits.size}
+      dossier={dossier}
+    />
   </section>
 }
 
@@ -113,9 +119,8 @@ view Exhibit(title: Str, entries: [Entry], total: Int, dossier: Dossier) {
 
 fn remark_on(entry: Entry, dossier: Dossier) -> Text {
   weight = weight_of(entry, dossier.set_aside, dossier.grouping.routine)
-  if weight == :set_aside
-      and dossier.evidence.reversals.first_where(it => it.found.entry == entry) is some(reversal) {
-    part = reversal.split.advisory
+  if weight == :set_aside and dossier.evidence.credit_for(entry) is some(credit) {
+    part = credit.split.advisory
     if part == 0 { return "" }
     if part < -entry.amount { return " ({show.money(part)} set aside)" }
   }

@@ -33,6 +33,7 @@ proof fn advice_with_more_aside(
 ) {
   require every it: Text { more_aside.has(it) == (set_aside.has(it) or routine.has(it)) }
   require every it in evidence.reversals { not routine.has(it.found.entry.reference) }
+  require every it in evidence.early_credits { not routine.has(it.found.entry.reference) }
 
   claim advise(
     request, evidence, usual, usual_with_routine, set_aside, routine, books, others,
