@@ -1,7 +1,8 @@
 // What the page shows and allows when a journal has moved a cost to another account.
 import test_tabs { BrowserTab, css }
 import ../helpers {
-  equation, fire_ledger, limit_and_suggestion, open_claim, open_deal, plant_saved, verdicts,
+  equation, fire_ledger, limit_and_suggestion, open_claim, open_deal, plant_saved, verdicts, listed,
+  suit_claim, suit_ledger, worksheet,
 }
 
 with test_tabs
@@ -79,4 +80,78 @@ test "two earlier decisions can't both keep a moved invoice on the strength of o
   expect verdicts(tab) == ["Decide again", "Decide again", "Allowed"]
   tab.click("Allow all")
   expect verdicts(tab) == ["Allowed", "Decide again", "Allowed"] and equation(tab)[1] == "$600,000"
+}
+
+const journal = """
+  JE-5,2025-12-31,Legal,,Reclass,-100000
+  JE-5,2025-12-31,Exceptional,,Reclass,100000
+  """
+
+const journal_only = "Lawsuit,100000,JE-5#2"
+const moved_from = "The cost was moved from AP-7, so this claim is tested as if it cited that too."
+
+test "a claim that cites only the journal is tested by its original" {
+  set_time_limit(120s)
+  (memo, claims) = each(
+    ("Reclass", journal_only),
+    ("Reclass", "Exceptional,100000,JE-5#2"),
+    ("Reclass patent lawsuit", journal_only),
+    ("Reclass AP-7", journal_only),
+    ("Reclass", "{journal_only}\n{suit_claim}"),
+  )
+  tab = open_deal(suit_ledger([journal.replace("Reclass", memo)]), [claims])
+  expect limit_and_suggestion(tab) == ["$100,000", "$50,000"]
+  expect tab.is_visible("No. There are similar costs in the one other year.")
+  expect listed(tab, "#recurrences") == ["AP-1"] and listed(tab, "#neighbors").is_empty()
+  expect listed(tab, "#cited") == ["JE-5#2"] and listed(tab, "#originals") == ["AP-7"]
+  expect tab.is_visible(moved_from) and not tab.has_text(css("#reversals"), "seller cites too")
+  tab.click("Memo")
+  expect tab.has_text(css("#finding-1"), moved_from)
+  if claims.ends_with(suit_claim) {
+    expect tab.has_text(css("#finding-2 .worksheet"), "The most you can allow")
+    expect tab.texts(css("#finding-2 .worksheet .sum dd")) == ["$0", "$0"]
+  }
+}
+
+test "a payout for the original lowers the journal's suggestion, and not its limit" {
+  payout = "CR-2,2025-08-01,Recoveries,Granite,Payout for AP-7,-30000"
+  tab = open_deal(suit_ledger([journal, payout]), [journal_only])
+  expect listed(tab, "#reversals") == ["CR-2", "JE-5#1"]
+  expect worksheet(tab) == [
+    "Claimed $100,000",
+    "Already off the original −$30,000",
+    "Spent in a usual year −$50,000",
+    "The evidence supports $20,000",
+  ]
+  tab.click("Allow all")
+  expect equation(tab)[1] == "$100,000"
+}
+
+test "the latest original is the one that was moved, and an earlier one bears the usual year" {
+  earlier = "AP-6,2025-02-10,Legal,Hale,Lease advice,100000"
+  tab = open_deal(suit_ledger([journal, earlier]), ["Lawsuit,200000,JE-5#2"])
+  expect tab.is_visible(moved_from) and listed(tab, "#neighbors") == ["AP-6"]
+  expect limit_and_suggestion(tab) == ["$100,000", "$100,000"]
+}
+
+test "the original doesn't bear another claim's usual year" {
+  other = "AP-9,2025-04-01,Advisers,Hale,Tax advice,80000"
+  tab = open_deal(suit_ledger([journal, other]), ["Tax,80000,AP-9", journal_only])
+  expect limit_and_suggestion(tab) == ["$80,000", "$30,000"]
+}
+
+test "the limit still caps the suggestion, where the original would have raised it" {
+  tab = open_deal(suit_ledger([journal]), ["Lawsuit,100000,JE-5"])
+  expect limit_and_suggestion(tab) == ["$0", "$0"] and tab.is_visible(moved_from)
+}
+
+test "a cost that was moved twice is followed back to its invoice" {
+  again = """
+    JE-4,2025-11-30,Legal,,Reclass,-100000
+    JE-4,2025-11-30,Suspense,,Reclass,100000
+    {journal.replace("Legal", "Suspense")}
+    """
+  tab = open_deal(suit_ledger([again]), ["Exceptional,100000,JE-5#2"])
+  expect listed(tab, "#originals") == ["AP-7", "JE-4#2"]
+  expect limit_and_suggestion(tab) == ["$100,000", "$50,000"]
 }
