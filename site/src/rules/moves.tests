@@ -2,7 +2,7 @@
 import ./dossier { Dossier, assess }
 import ./fixtures { books_of, entry, request }
 import ./inquiry { Inquiry, Search }
-import ./money { Money }
+import ./money { Money, Positive }
 import ./review { Review, Terms }
 
 // Spellings with the same number are the same account, and 0 is none.
@@ -44,7 +44,7 @@ fn comes_off_claim(credit: Row, id: Which, rows: [Row]) -> Bool {
     )
 }
 
-fn dossiers_of(rows: [Row]) -> List<Dossier> {
+fn dossiers_of(rows: [Row], asked: Positive = 99) -> List<Dossier> {
   var entries = List<Entry>(), cited: List<List<Text>> = [[], []]
   for at, row in rows {
     entries.push(
@@ -60,7 +60,7 @@ fn dossiers_of(rows: [Row]) -> List<Dossier> {
     for id in row.citers { cited[id].push("E-{at}") }
   }
 
-  requests = List.filled_by(2, id => request(id, 99, cited[id]))
+  requests = List.filled_by(2, id => request(id, asked, cited[id]))
   assess(Inquiry(Search(Frozen.of(books_of(entries)), requests), Map()), 0, Map(), []).dossiers
 }
 
@@ -101,6 +101,63 @@ test "a move's credit comes off a claim just as if it were cited, and only once"
     unnamed = dossiers_of(rows.map(row => Row { ..row, names: none }))
     sum = as_cited.filter(it => it.day.is_priced and it.citers.has(id)).sum(it => it.figure.dollars)
     expect unnamed[id].advice.ceiling.units == max(sum, 0) * 100
+  }
+}
+
+// The places of the originals that a claim leaves out, and then of those that these leave out.
+fn uncited_originals(id: Which, rows: [Row]) -> List<Int> {
+  var found = List<Int>()
+  for credit in rows {
+    if credit.figure.dollars > 0 or not credit.day.is_priced { continue }
+    var is_cited_move = false, is_original_cited = false
+    var latest: Int? = none
+    for at, cost in rows {
+      if not cost.day.is_priced or cost.figure.dollars != -credit.figure.dollars { continue }
+      if not cost.shares_account(credit) {
+        if cost.day == credit.day and cost.citers.has(id) { is_cited_move = true }
+      } else if cost.day.text <= credit.day.text {
+        if cost.citers.has(id) { is_original_cited = true }
+        if not (latest is some(other) and rows[other].day.text > cost.day.text) { latest = at }
+      }
+    }
+
+    if is_cited_move and not is_original_cited and latest is some(at) { found.push(at) }
+  }
+
+  if found.is_empty() { [] } else { found + uncited_originals(id, also_citing(id, found, rows)) }
+}
+
+fn also_citing(id: Which, places: [Int], rows: [Row]) -> List<Row> {
+  var changed = rows.list()
+  for at in places { changed[at].citers.add(id) }
+  changed
+}
+
+type Asked = Int where 1 <= it <= 6
+
+test "leaving a move's original uncited changes no evidence, and no suggestion within the limit" (
+  original: Row,
+  credit: Row,
+  cost: Row,
+  rest: Rows,
+  dollars: Asked,
+) {
+  usual = Row { day: :last_year, account: :repairs, figure: :cost, citers: Set(), names: none }
+  rows = with_near_move(Row { ..original, citers: Set() }, credit, cost, each(0..9), rest + [usual])
+  asked = Positive(Money.units(dollars * 100))
+  dossiers = dossiers_of(rows, asked: asked)
+  for id in [Which(0), Which(1)] {
+    originals = uncited_originals(id, rows)
+    (mine, cited) = (dossiers[id], dossiers_of(also_citing(id, originals, rows), asked: asked)[id])
+    expect mine.evidence.recurrences == cited.evidence.recurrences
+    expect mine.evidence.neighbors == cited.evidence.neighbors
+    expect mine.evidence.reversals == cited.evidence.reversals
+    expect mine.evidence.early_credits == cited.evidence.early_credits
+    expect mine.history == cited.history and mine.grouping.value == cited.grouping.value
+    expect mine.advice.supported == min(cited.advice.supported, mine.advice.ceiling)
+
+    in_profit = dossiers.flat_map(it => it.evidence.neighbors).map(it => it.entry.reference)
+    expect not originals.any(at => in_profit.has("E-{at}"))
   }
 }
 
