@@ -11,11 +11,10 @@ It's written in Stet, whose pages are experimental and have been tried mostly in
 
 ## The limits that remain
 
-The rules are given below. This is where they stop, and in the first six the buyer can overpay.
+The rules are given below. This is where they stop, and in the first five the buyer can overpay.
 
 - **Quarterly or variously worded spending isn't routine, and can still hide a cost.** If it grows, the profit seems to bear a usual year of everything that's similar, as it does of a payroll that ran in only five months of the priced year. The table of groups shows it, and its box sets it aside. A cost that's worded and filed just as the routine ones are can hide among them too, unless it's unusually large.
 - **Other moves aren't caught,** such as of several invoices at once, of part of one, on two dates, or from another year. Nor is a cost that's been moved twice, if only the invoice and the last journal are cited.
-- **A claim that cites only a move's journal is tested by that journal.** Costs that are similar only to the invoice, and credits that name the invoice, are shown only with a claim that cites the invoice.
 - **A stray row doesn't always make a thin year.** It doesn't if the priced year has few entries too, or if the row is so late in the ledger's first year, or so early in its last, that the year has few months. Those months then lower the usual cost. So do the months that a stray row adds to a real first or last year: if the books begin in July 2024, a row dated January 2024, or any time in 2023, makes 2024 count as twelve months.
 - **A mark of Cr is read only under the four headings below.** Under any other, unsigned credits are taken for costs.
 - **A bill's lines are known only by their places.** A row that was exported twice is taken for two lines. If the ledger is loaded again with a bill's rows in another order, what was cited, allowed or set aside as B-1#2 goes with the place, and not with the row. A credit that names just the bill comes off its first lines, whichever it was really for.
@@ -74,7 +73,7 @@ The proofs start from the rows and claims that have been read from the files, an
 
 - It's proved that the suggestion is from zero to the limit. Unless it's zero, what it leaves is proved to cover a usual year, both with routine spending and without it, and to cover the reversals that count. It's as high as that allows.
 - "What it leaves" is the rest of the cited costs that no other claim holds, and the priced year's similar costs that no claim cites and you haven't set aside, less the earlier credits that count.
-- It isn't proved that those similar costs are really still in the profit. One that was moved to the cited entry still counts. **The suggestion is then too high** (REVIEWS.md, bug 1).
+- It isn't proved that those similar costs are really still in the profit. One that was moved in a way that isn't caught still counts, and **the suggestion is then too high.**
 - The size of a usual year, which years are thin and the size of the reversals are only tested. So are the worksheet's separate lines, and how much the profit is said to bear.
 
 **No credit comes off one claim twice.** That's proved for the limit, and in part for the suggestion. It's proved that, for each claim, a credit splits exactly into what's off the limit, what came off other costs and what lowers the suggestion, that nothing which came off a cost is in the third part, and that a move's credit which is off the limit has no third part. That the suggestion as a whole falls by no more than the credit is only tested, on generated ledgers.
@@ -130,6 +129,8 @@ A similar credit of the priced year that's dated before the first cited cost, an
 A **move** is a credit and a cost of the priced year with the same date and amount, in different accounts. Its **original** is any cost of that year and amount in the credit's account, dated no later. Accounts are compared as they are for similar costs, so a blank one is the same as no other.
 
 Once any claim cites the move's cost, decided or not, the credit comes off the limit of each claim that cites an original, just as if that claim cited the credit. It comes off a claim once, however many originals or moves it belongs to, and can't be set aside. The claim's screen and the memo say which entry the cost was moved to.
+
+**A claim that cites a move's cost and none of its originals is tested as if it cited the original too.** It gets the same similar costs, credits, groups, answer, chart and suggestion. Of several originals it's the latest, and of one date, the last in the file. This goes for each such move, and again if the original is itself a move's cost. That original bears no claim's usual year. Every limit goes by what's really cited, and still caps the suggestion. The screen and the memo say which entry the cost was moved from. If citing it would have lowered the limit, as when a payout names it or another claim holds it, the worksheet takes that off the suggestion as "Already off the original", and it can't be set aside.
 
 A decision from before the move's cost was cited may add back the original itself. It stands if it's within its new limit without counting on an expense that it doesn't hold and that another claim cites, apart from the originals. Otherwise it's marked "Decide again", since two claims could each be leaving a credit to that one expense.
 

@@ -14,6 +14,8 @@ pub data Advice {
   // The part that's been added back under other claims.
   taken: Money,
   ceiling: Money,
+  // How much lower the ceiling would be if the claim cited the originals that it leaves out.
+  off_original: Money,
   // The reversals that came off what the claim cites beyond its amount, and so cost it nothing.
   absorbed: Money,
   reversed: Money,
@@ -39,7 +41,7 @@ pub fn advise(
 ) -> Advice {
   claim result.ceiling == allowance.limit(request, books, others)
   claim result.ceiling == request.asked - result.unbooked - result.taken
-  claim result.supported == result.ceiling - result.reversed - result.recurring - result.below_usual
+  claim result.supported == result.ceiling - result.off_original - result.reversed - result.recurring - result.below_usual
   claim 0 <= result.supported <= result.ceiling <= request.asked
 
   // Following the advice never takes a usual year's cost out of the profit, or adds back money
@@ -53,7 +55,7 @@ pub fn advise(
   spec unclaimed_with_routine = max(similar_with_routine - released, 0)
   spec unclaimed = max(similar - released, 0)
   spec returned = advisory_sum(evidence.reversals, set_aside)
-  spec left = allowance.worth(request, books, others) - max(returned, 0) - result.supported
+  spec left = allowance.worth(evidence.traced, books, others) - max(returned, 0) - result.supported
   claim result.supported == 0 or (left >= 0 and unclaimed + left >= usual)
   claim result.supported == 0 or unclaimed_with_routine + left >= usual_with_routine
 
@@ -67,9 +69,11 @@ pub fn advise(
   ceiling = allowance.ceiling(request, books, others)
   came_back = evidence.reversals.sum(it => it.part_counted(set_aside))
   prove came_back == returned
-  excess = max(allowance.unheld(request, books, others) - request.asked, 0)
+  unheld = allowance.unheld(evidence.traced, books, others)
+  most = unheld.clamp(0, ceiling)
+  excess = max(unheld - ceiling, 0)
   absorbed = came_back.clamp(0, excess)
-  reversed = (came_back - absorbed).clamp(0, ceiling)
+  reversed = (came_back - absorbed).clamp(0, most)
 
   // The reported profit already bears the usual cost as far as these go, since nobody asks to add
   // them back, unless an early credit has taken them out again.
@@ -79,22 +83,23 @@ pub fn advise(
   early = evidence.early_credits.sum(it => it.part_counted(set_aside))
   prove early == released
   in_profit = max(uncited - early, 0) + (excess - absorbed)
-  recurring = (usual - in_profit).clamp(0, ceiling - reversed)
+  recurring = (usual - in_profit).clamp(0, most - reversed)
 
   // A rise in routine spending mustn't hide a cost, but a fall can mean that some was relabeled.
   in_profit_with_routine = max(uncited + uncited_routine - early, 0) + (excess - absorbed)
-  with_routine = (usual_with_routine - in_profit_with_routine).clamp(0, ceiling - reversed)
+  with_routine = (usual_with_routine - in_profit_with_routine).clamp(0, most - reversed)
   below_usual = max(with_routine - recurring, 0)
   Advice {
     unbooked: request.asked - in_books,
     taken: in_books - ceiling,
     ceiling,
+    off_original: ceiling - most,
     absorbed,
     reversed,
     borne: min(in_profit, usual),
     recurring,
     below_usual,
-    supported: ceiling - reversed - recurring - below_usual,
+    supported: most - reversed - recurring - below_usual,
   }
 }
 

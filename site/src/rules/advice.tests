@@ -1,5 +1,4 @@
-import ./evidence { gather }
-import ./fixtures { books_of, entry, request }
+import ./fixtures { books_of, entry, evidence_on, request }
 import ./ledger { Entry }
 import ./money { Positive }
 import ./settlement { Ruling, settle }
@@ -8,7 +7,7 @@ fn advice_for(mine: Request, entries: [Entry], usual: Money, other: [Text] = [])
   books = books_of(entries)
   rulings: Map<Int, Ruling> = Map.of_pairs([(2, Map.of(other, it => (it, Positive(1))))])
   others = settle(books, [request(2, 9, other)], rulings)
-  evidence = gather(mine, [mine, request(2, 9, other)], books)
+  evidence = evidence_on(mine, books, others: [request(2, 9, other)])
   advise(mine, evidence, usual, usual, Set(), Set(), books, others)
 }
 
@@ -23,6 +22,7 @@ test "each deduction is made once" {
     unbooked: 330,
     taken: 200,
     ceiling: 970,
+    off_original: 0,
     absorbed: 0,
     reversed: 4,
     borne: 0,

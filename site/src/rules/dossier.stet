@@ -8,7 +8,9 @@ import ./evidence { Evidence, gather }
 import ./groups { Grouping }
 import ./history { History, Period }
 import ./inquiry { Inquiry }
+import ./ledger { Entry }
 import ./money { Amount, Money }
+import ./originals { traced_references }
 import ./requests { Request }
 import ./settlement { Outcome, Ruling, others_than }
 
@@ -57,7 +59,7 @@ pub fn assess(
   }
 
   // All that comes with a claim is its own.
-  claim every it in result.dossiers { it.evidence.value == gather(it.request, requests, books) }
+  claim every it in result.dossiers { it.evidence.value == gather(it.request, requests, traced_references(requests, books), books) }
   claim every it in result.dossiers {
     it.grouping.value == Grouping(it.request, it.evidence.value, books)
   }
@@ -153,16 +155,17 @@ fn suggestion(
 pub proof fn routine_lifts_nothing(
   request: Request,
   queue: [Request],
+  claimed: Set<Text>,
   set_aside: Set<Text>,
   more_aside: Set<Text>,
   books: Books,
   periods: [Period],
   others: [Outcome],
 ) {
-  spec evidence = gather(request, queue, books)
+  spec evidence = gather(request, queue, claimed, books)
   spec routine = Grouping(request, evidence, books).routine
 
-  require gather(request, queue, books) returns _
+  require gather(request, queue, claimed, books) returns _
   require Grouping(request, evidence, books) returns _
   require suggestion(request, evidence, set_aside, routine, books, periods, others) returns _
   require suggestion(request, evidence, more_aside, routine, books, periods, others) returns _
@@ -235,6 +238,9 @@ fn find_overlap(request: Request, other: Outcome) -> Overlap? {
 }
 
 pub fn Dossier.allowed(self) -> Money { @step.outcome.allowed() }
+
+// The entries that its costs were moved from, where it doesn't cite them.
+pub fn Dossier.originals(self) -> List<Entry> { @evidence.tested.filter(it => not @request.cites(it)) }
 
 pub fn Dossier.verdict(self) -> Verdict {
   match @step.outcome.standing {

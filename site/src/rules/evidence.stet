@@ -6,6 +6,7 @@ import ./likeness { Line, Profile, is_similar }
 import ./mentions
 import ./money { Money }
 import ./moves { Moves }
+import ./originals
 import ./requests { Request, Split }
 
 // `reason` tells the analyst why the entry was picked.
@@ -29,16 +30,21 @@ pub fn Reversal.is_wholly_aside(self, set_aside: Set<Text>) -> Bool {
 
 pub data Evidence {
   cited: List<Entry>,
+  // The claim as it's tested, with any originals that it leaves out, and the entries that it then
+  // cites. All the lists go by these.
+  traced: Request,
+  tested: List<Entry>,
   // The cited references that aren't in the ledger.
   missing: List<Text>,
   // Similar costs in other years.
   recurrences: List<Match>,
-  // Similar costs in the priced year, which no claim cites.
+  // Similar costs in the priced year, which no claim cites or is traced to.
   neighbors: List<Match>,
   // Credits that may undo the cited costs.
   reversals: List<Reversal>,
   // Similar credits of the priced year that come too early for that, but may undo the `neighbors`.
   early_credits: List<Reversal>,
+  // Those that come off the limit, which goes by what's really cited.
   moves: Moves,
   // What was taken off each cost by the credits that come off this claim's limit in full.
   off_limit_too: Map<Text, Money>,
@@ -62,18 +68,21 @@ pub spec fn Evidence.lists_similar(self, reference: Str) -> Bool {
   any found in @recurrences + @neighbors { found.entry.reference == reference }
 }
 
-// `queue` is all the seller's claims, including this one.
-pub fn gather(request: Request, queue: [Request], books: Books) -> Evidence {
+// `queue` is all the seller's claims, including this one, and `claimed` is their traced references.
+pub fn gather(request: Request, queue: [Request], claimed: Set<Text>, books: Books) -> Evidence {
+  claim identical(result.traced, originals.trace(request, books))
+  claim identical(result.tested, result.traced.cited(books))
+
   // Every similar cost in another year is found, and nothing else is.
   claim every line in books.lines {
     result.lists_recurrence(line.entry)
       == (is_other_years_cost(line.entry, books)
-        and is_cited_or_similar(line.entry, request, books))
+        and is_cited_or_similar(line.entry, result.traced, books))
   }
 
   // However it's worded and filed, a payment to the same vendor in another year is never missed.
   claim every line in books.lines {
-    every cited in request.cited(books) {
+    every cited in result.tested {
       if is_other_years_cost(line.entry, books)
           and line.entry.vendor == cited.vendor
           and not cited.vendor.is_blank() {
@@ -86,7 +95,7 @@ pub fn gather(request: Request, queue: [Request], books: Books) -> Evidence {
 
   // A credit that names a cited cost is never missed, whatever its date, its vendor or its account.
   claim every line in books.lines {
-    if line.entry.amount < 0 and names_cited_cost(line.entry, request, books) {
+    if line.entry.amount < 0 and names_cited_cost(line.entry, result.traced, books) {
       result.reversals.any(it => it.found.entry == line.entry and it.names_cited_cost)
     }
   }
@@ -94,21 +103,21 @@ pub fn gather(request: Request, queue: [Request], books: Books) -> Evidence {
   // The only other reversals are the similar credits, from the first cited cost's date on.
   claim every line in books.lines {
     result.reversals.any(it => it.found.entry == line.entry)
-      == is_reversal(line.entry, request, books)
+      == is_reversal(line.entry, result.traced, books)
   }
 
   // The priced year's other similar credits are found too, and so no credit is in both lists.
   claim every line in books.lines {
     result.early_credits.any(it => it.found.entry == line.entry)
-      == is_early_credit(line.entry, request, books)
+      == is_early_credit(line.entry, result.traced, books)
   }
 
   claim every line in books.lines {
     result.neighbors.any(it => it.entry == line.entry)
       == (line.entry.amount > 0
         and books.is_priced(line.entry)
-        and is_cited_or_similar(line.entry, request, books)
-        and not queue.any(it => it.cites(line.entry)))
+        and is_cited_or_similar(line.entry, result.traced, books)
+        and not claimed.has(line.entry.reference))
   }
 
   // No credit is among the similar costs, and so none is in a group.
@@ -118,37 +127,39 @@ pub fn gather(request: Request, queue: [Request], books: Books) -> Evidence {
   // A credit that's off the limit as a move doesn't lower the suggestion too.
   claim identical(result.moves, moves.find(request, queue, books))
   claim every it in result.reversals {
-    if result.moves.credits.has(it.found.entry) { it.split.advisory == 0 }
+    if moves.find(result.traced, queue, books).credits.has(it.found.entry) { it.split.advisory == 0 }
   }
 
-  cited = request.cited(books)
-  profile = Profile(request.title, cited)
-  similar = books.lines.filter_map(line => match_cost(line, request, profile))
-  first_day = cited.filter(entry => entry.amount > 0).map(entry => entry.date).min()
+  traced = originals.trace(request, books)
+  tested = traced.cited(books)
+  profile = Profile(request.title, tested)
+  similar = books.lines.filter_map(line => match_cost(line, traced, profile))
+  first_day = tested.filter(entry => entry.amount > 0).map(entry => entry.date).min()
   prove every line in books.lines {
     (first_day is some(day) and day <= line.entry.date)
-      == any cost in cited { cost.amount > 0 and cost.date <= line.entry.date }
+      == any cost in tested { cost.amount > 0 and cost.date <= line.entry.date }
   }
 
-  own_moves = moves.find(request, queue, books)
-  moved = own_moves.credit_references()
+  moved = moves.find(traced, queue, books).credit_references()
   reversals =
-    books.lines.filter_map(line => match_credit(line, request, profile, first_day, moved, books))
-  prove every it in reversals { is_reversal(it.found.entry, request, books) }
+    books.lines.filter_map(line => match_credit(line, traced, profile, first_day, moved, books))
+  prove every it in reversals { is_reversal(it.found.entry, traced, books) }
   early_credits = books.lines.filter_map(
-    line => match_early_credit(line, request, profile, first_day, moved, books)
+    line => match_early_credit(line, traced, profile, first_day, moved, books)
   )
   Evidence {
     missing: request.references.keys().filter(reference => not books.ledger.entries.has(reference)),
     recurrences: similar.filter(found => not books.is_priced(found.entry)),
     neighbors: similar.filter(
-      found => books.is_priced(found.entry) and not queue.any(queued => queued.cites(found.entry))
+      found => books.is_priced(found.entry) and not claimed.has(found.entry.reference)
     ),
     reversals,
     early_credits,
-    off_limit_too: refunds_off_limit(request, moved, books),
-    moves: own_moves,
-    cited,
+    off_limit_too: refunds_off_limit(traced, moved, books),
+    moves: moves.find(request, queue, books),
+    cited: request.cited(books),
+    traced,
+    tested,
   }
 }
 

@@ -1,11 +1,9 @@
-import ./fixtures { books_of, entry, request }
-
-fn gather_alone(mine: Request, books: Books) -> Evidence { gather(mine, [mine], books) }
+import ./fixtures { books_of, entry, evidence_on, request }
 
 fn gather_for(others: List<Entry>) -> Evidence {
   claimed =
     entry("CLAIMED", "2025-06-01", 1_000, vendor: "Hale & Finch LLP", memo: "Patent lawsuit fees")
-  gather_alone(request(1, 1_000, ["CLAIMED", "GONE"]), books_of([claimed] + others))
+  evidence_on(request(1, 1_000, ["CLAIMED", "GONE"]), books_of([claimed] + others))
 }
 
 fn describe(matches: [Match]) -> List<Text> {
@@ -44,12 +42,12 @@ test "a similar cost in the priced year isn't a recurrence" {
 test "blank vendors and accounts aren't alike" {
   books =
     books_of(["2025", "2024"].map(year => entry(year, "{year}-01-01", 5, vendor: "", account: " ")))
-  expect gather_alone(request(1, 5, ["2025"]), books).recurrences.is_empty()
+  expect evidence_on(request(1, 5, ["2025"]), books).recurrences.is_empty()
 }
 
 test "a claim that cites nothing is matched by its title" {
   books = books_of([entry("A", "2024-01-01", 5, memo: "Roof repair")])
-  evidence = gather_alone(request(1, 5, [], title: "Repairs to the roof"), books)
+  evidence = evidence_on(request(1, 5, [], title: "Repairs to the roof"), books)
   expect describe(evidence.recurrences) == ["A: Same wording"]
 }
 
@@ -191,7 +189,7 @@ test "each similar cost and credit is listed once, with its reason" (title: Word
   }
 
   queue = [request(1, 9, mine, title: text_of(title)), request(2, 9, theirs)]
-  evidence = gather(queue[0], queue, books_of(entries))
+  evidence = evidence_on(queue[0], books_of(entries), others: queue[1..])
   expect describe(evidence.recurrences) == recurrences
   expect describe(evidence.neighbors) == neighbors
   expect describe(evidence.reversals.map(it => it.found)) == reversals

@@ -2,8 +2,10 @@
 import time { Date, YearMonth }
 import ./bills
 import ./books { Books }
+import ./evidence { Evidence, gather }
 import ./ledger { Entry }
 import ./money { Amount, Positive }
+import ./originals { traced_references }
 import ./requests { Request }
 
 pub fn entry(
@@ -26,4 +28,9 @@ pub fn books_of(rows: [Entry]) -> Books {
 
 pub fn request(id: Int, asked: Positive, references: [Text], title: Str = "") -> Request {
   Request { id, title, reason: "", asked, references: Set.of(references) }
+}
+
+pub fn evidence_on(mine: Request, books: Books, others: [Request] = []) -> Evidence {
+  queue = [mine].list() + others
+  gather(mine, queue, traced_references(queue, books), books)
 }

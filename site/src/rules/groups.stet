@@ -61,11 +61,11 @@ pub fn Grouping.new(request: Request, evidence: Evidence, books: Books) -> Group
     any it in result.groups {
       it.references.has(cost.entry.reference)
         and it.id.heading == cost.heading
-        and it.id.mark == rightful_mark(cost, costs, request.title, evidence.cited, books)
+        and it.id.mark == rightful_mark(cost, costs, request.title, evidence.tested, books)
     }
   }
 
-  placed = place(similar_lines(evidence, books), request.title, evidence.cited, books)
+  placed = place(similar_lines(evidence, books), request.title, evidence.tested, books)
   unsorted = collect(placed, books)
   groups = in_table_order(unsorted)
   proof order_keeps_groups(groups, unsorted, placed)

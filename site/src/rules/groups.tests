@@ -1,6 +1,5 @@
 import time { YearMonth }
-import ./evidence { gather }
-import ./fixtures { books_of, entry, request }
+import ./fixtures { books_of, entry, evidence_on, request }
 import ./money { Amount }
 
 // One cost on the 28th of each of `count` months, from `month` of `year` on.
@@ -23,7 +22,7 @@ fn groups_for(others: [Entry], memo: Str = "Severance", title: Str = "") -> List
   books =
     books_of([entry("CLAIMED", "2025-09-30", 90, account: "Exceptional", memo: memo)] + others)
   mine = request(1, 90, ["CLAIMED"], title: title)
-  Grouping(mine, gather(mine, [mine], books), books).groups
+  Grouping(mine, evidence_on(mine, books), books).groups
 }
 
 fn marks(groups: [Group]) -> List<(Mark, Int)> {
@@ -63,7 +62,7 @@ test "the months are those of the financial year" {
   calendar = books_of([entry("CLAIMED", "2025-05-01", 90)] + monthly(2024, first_month, 12))
   books = Books(calendar.ledger, YearMonth { year: 2025, month: 6 })
   mine = request(1, 90, ["CLAIMED"])
-  expect marks(Grouping(mine, gather(mine, [mine], books), books).groups) == [(mark, 12)]
+  expect marks(Grouping(mine, evidence_on(mine, books), books).groups) == [(mark, 12)]
 }
 
 test "spending that's worded like a cited cost, or is of the claim's kind, is never routine" {

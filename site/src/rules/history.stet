@@ -136,7 +136,7 @@ fn add_up_months(
   books: Books,
 ) -> Map<(Int, Int), Totals> {
   var months = Map<(Int, Int), Totals>()
-  for entry in evidence.cited {
+  for entry in evidence.tested {
     if entry.amount <= 0 or not books.is_priced(entry) { continue }
     months.get_or_insert(books.month_of(entry), Totals {}).claimed += entry.amount
   }

@@ -1,10 +1,9 @@
-import ./evidence { gather }
-import ./fixtures { books_of, entry, request }
+import ./fixtures { books_of, entry, evidence_on, request }
 
 fn history_of(entries: [Entry], set_aside: [Text] = [], routine: [Text] = []) -> History {
   books = books_of(entries)
   mine = request(1, 1, ["CLAIMED"])
-  History(gather(mine, [mine], books), Set.of(set_aside), Set.of(routine), books, periods(books))
+  History(evidence_on(mine, books), Set.of(set_aside), Set.of(routine), books, periods(books))
 }
 
 fn three_years() -> List<Entry> {

@@ -5,6 +5,7 @@ import ./books { Books }
 import ./evidence { Evidence, gather }
 import ./groups { Grouping }
 import ./history { History, Period }
+import ./originals { traced_references }
 import ./requests { Request }
 
 pub type Search {
@@ -17,7 +18,7 @@ pub type Search {
   claim @periods == history.periods(@books.value)
   claim @evidence.size == @requests.size and @groupings.size == @requests.size
   claim every at, request in @requests {
-    @evidence[at].value == gather(request, @requests, @books.value)
+    @evidence[at].value == gather(request, @requests, traced_references(@requests, @books.value), @books.value)
   }
   claim every at, request in @requests {
     @groupings[at].value == Grouping(request, @evidence[at].value, @books.value)
@@ -26,7 +27,8 @@ pub type Search {
 pub fn Search.new(books: Frozen<Books>, requests: [Request]) -> Search {
   claim identical(result.books.value, books.value) and identical(result.requests, requests)
 
-  evidence = requests.map(request => Frozen.of(gather(request, requests, books.value)))
+  claimed = traced_references(requests, books.value)
+  evidence = requests.map(request => Frozen.of(gather(request, requests, claimed, books.value)))
   groupings = List.filled_by(
     requests.size,
     at => Frozen.of(Grouping(requests[at], evidence[at].value, books.value)),

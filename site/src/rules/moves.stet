@@ -111,6 +111,14 @@ pub fn find(request: Request, others: [Request], books: Books) -> Moves {
   }
 }
 
+// The credits of the moves whose cost the claim cites, if it cites none of their originals.
+pub fn without_original(request: Request, books: Books) -> List<Line> {
+  own = priced_costs([request], books)
+  credits = paired(books.offset_credits.filter(it => books.is_priced(it.entry)), own, :moved_to)
+  with_original = Set.of(paired(credits, own, :moved_from).map(it => it.entry.reference))
+  credits.filter(it => not with_original.has(it.entry.reference))
+}
+
 fn priced_costs(requests: [Request], books: Books) -> List<Line> {
   claim are_priced_costs(result, requests, books)
 

@@ -28,6 +28,11 @@ pub view EvidenceLists(dossier: Dossier) {
   evidence = dossier.evidence
 
   <div class="lists">
+    if findings.moved_from(dossier) is some(sentence) {
+      <Part title="Where the cost was first booked" hint={sentence} id="originals">
+        <BookedEntries label="Originals" entries={dossier.originals()} dossier={dossier}/>
+      </Part>
+    }
     if dossier.grouping.has_table() {
       <Part
         title="Similar costs, in groups"
@@ -163,9 +168,6 @@ fn explain(reversal: Reversal, set_aside: Set<Text>) -> Text {
 }
 
 view Cited(dossier: Dossier) {
-  live matches =
-    dossier.evidence.cited.map(entry => Match { entry, reason: standing_of(entry, dossier) })
-
   <Part
     title="What the seller cites"
     hint="Only costs of {show.priced_year()} can be added back to its profit."
@@ -175,10 +177,16 @@ view Cited(dossier: Dossier) {
     if dossier.request.references.is_empty() {
       <p class="alert danger">"The seller cites no entries for this claim."</p>
     }
-    if not @matches.is_empty() {
-      <EntryTable label="Cited entries" matches={@matches} dossier={dossier} can_set_aside={false}/>
+    if not dossier.evidence.cited.is_empty() {
+      <BookedEntries label="Cited entries" entries={dossier.evidence.cited} dossier={dossier}/>
     }
   </Part>
+}
+
+view BookedEntries(label: Str, entries: [Entry], dossier: Dossier) {
+  live matches = entries.map(entry => Match { entry, reason: standing_of(entry, dossier) })
+
+  <EntryTable label={label} matches={@matches} dossier={dossier} can_set_aside={false}/>
 }
 
 view OverlapLine(overlap: Overlap) {
@@ -200,7 +208,9 @@ fn standing_of(entry: Entry, dossier: Dossier) -> Text {
     return "Added back under {other.title}"
   }
 
-  if dossier.evidence.moves.originals.has(entry.reference) { return "Moved to another account" }
+  if dossier.evidence.moves.originals.has(entry.reference) or not dossier.request.cites(entry) {
+    return "Moved to another account"
+  }
 
   booked = deal.books.booked(entry.reference)
   if booked < entry.amount { "{show.money(booked)} after credits" } else { "Booked in full" }

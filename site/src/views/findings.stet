@@ -68,6 +68,12 @@ pub fn moves(dossier: Dossier) -> List<Text> {
   })
 }
 
+pub fn moved_from(dossier: Dossier) -> Text? {
+  originals = dossier.originals()
+  if originals.is_empty() { return none }
+  "The cost was moved from {name(originals)}, so this claim is tested as if it cited {if originals.size == 1 { "that" } else { "those" }} too."
+}
+
 fn name(entries: [Entry]) -> Text {
   locale.list(Set.of(entries.map(entry => entry.reference)).into_list())
 }

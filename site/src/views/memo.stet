@@ -68,6 +68,7 @@ view Finding(dossier: Dossier) {
     for sentence in findings.thin_years(dossier) { <p>{sentence}</p> }
     if findings.absorbed(dossier) is some(sentence) { <p>{sentence}</p> }
     if findings.missing(dossier) is some(sentence) { <p>{sentence}</p> }
+    if findings.moved_from(dossier) is some(sentence) { <p>{sentence}</p> }
     for sentence in findings.moves(dossier) { <p>{sentence}</p> }
     for overlap in dossier.overlaps {
       <p>"“{overlap.title}” also cites {overlap.shared.join(", ")}."</p>

@@ -14,6 +14,7 @@ const reclass: List<Text> = [
 const invoice_claim = "Dock fire,200000,AP-7"
 const journal_claim = "Exceptional,200000,JE-2"
 const moved = "$200,000 of AP-7 was moved to JE-2, which the seller cites too. So the credit JE-1 comes off this claim's limit."
+const moved_from = "The cost was moved from AP-7, so this claim is tested as if it cited that too."
 
 fn open_moved(claims: [Text]) -> BrowserTab { open_deal(fire_ledger(reclass), claims) }
 
@@ -31,7 +32,9 @@ test "of two claims, the one that cites the invoice gets nothing, and says where
   tab.click("Allow all")
   expect equation(tab)[1] == "$200,000"
   tab.click("Memo")
-  expect tab.has_text(css("#finding-1"), moved) and not tab.has_text(css("#finding-2"), "moved")
+  expect tab.has_text(css("#finding-1"), moved) and not tab.has_text(css("#finding-2"), "moved to")
+  expect tab.has_text(css("#finding-2"), moved_from)
+    and not tab.has_text(css("#finding-1"), "moved from")
 }
 
 test "two credits that could each be the move both come off, and are named together" {
@@ -88,7 +91,6 @@ const journal = """
   """
 
 const journal_only = "Lawsuit,100000,JE-5#2"
-const moved_from = "The cost was moved from AP-7, so this claim is tested as if it cited that too."
 
 test "a claim that cites only the journal is tested by its original" {
   set_time_limit(120s)
@@ -108,7 +110,6 @@ test "a claim that cites only the journal is tested by its original" {
   tab.click("Memo")
   expect tab.has_text(css("#finding-1"), moved_from)
   if claims.ends_with(suit_claim) {
-    expect tab.has_text(css("#finding-2 .worksheet"), "The most you can allow")
     expect tab.texts(css("#finding-2 .worksheet .sum dd")) == ["$0", "$0"]
   }
 }
@@ -154,4 +155,14 @@ test "a cost that was moved twice is followed back to its invoice" {
   tab = open_deal(suit_ledger([again]), ["Exceptional,100000,JE-5#2"])
   expect listed(tab, "#originals") == ["AP-7", "JE-4#2"]
   expect limit_and_suggestion(tab) == ["$100,000", "$50,000"]
+}
+
+test "of the originals of one date, the last in the file is the one that was moved" {
+  rows: List<Text> = [
+    "AP-5,2025-03-10,Legal,Finch,Lease advice,100000",
+    "AP-4,2025-03-09,Legal,Finch,Lease advice,100000",
+    journal,
+  ]
+  tab = open_deal(suit_ledger(rows), [journal_only])
+  expect listed(tab, "#originals") == ["AP-5"]
 }

@@ -13,6 +13,7 @@ pub view Worksheet(dossier: Dossier) {
     if advice.ceiling < dossier.request.asked {
       <div class="sum"><dt>"The most you can allow"</dt><dd>{show.money(advice.ceiling)}</dd></div>
     }
+    <Less label="Already off the original" amount={advice.off_original}/>
     <Less label="Came back later" amount={advice.reversed}/>
     <Less label="Spent in a usual year" amount={advice.recurring}/>
     <Less label="Routine spending below usual" amount={advice.below_usual}/>

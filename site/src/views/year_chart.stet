@@ -16,7 +16,9 @@ pub view YearChart(dossier: Dossier) {
       }
     </div>
     <figcaption>
-      <span class="key claimed">"Cited by the seller"</span>
+      <span class="key claimed">
+        if dossier.originals().is_empty() { "Cited by the seller" } else { "Cited by the seller, with its original" }
+      </span>
       <span class="key similar">"Similar costs"</span>
       if history.years.any(year => year.totals.reversed > 0) {
         <span class="key reversed">"Came back"</span>
