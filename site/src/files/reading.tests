@@ -329,3 +329,34 @@ test "a total's label can be in a column before the titles" {
   expect read_requests(text.replace("*", "5")).size == 1
   expect read_requests(text.replace("*", "6")) fails Unreadable { .. }
 }
+
+// Each choice but the first changes one cell, or only how the row is written.
+table Twin     | row: Str                                    | number: Int {
+  invoice      | "AP-7,2025-03-10,Legal,Hale,Suit,100,"      | 1
+  quoted       | `"AP-7", 2025-03-10 ,Legal,Hale,Suit,100,`  | 1
+  cut_short    | "AP-7,2025-03-10,Legal,Hale,Suit,100"       | 1
+  other_bill   | "AP-8,2025-03-10,Legal,Hale,Suit,100,"      | 2
+  other_vendor | "AP-7,2025-03-10,Legal,Finch,Suit,100,"     | 3
+  other_memo   | "AP-7,2025-03-10,Legal,Hale,suit,100,"      | 4
+  other_amount | "AP-7,2025-03-10,Legal,Hale,Suit,-100,"     | 5
+  other_note   | "AP-7,2025-03-10,Legal,Hale,Suit,100,Again" | 6
+}
+
+fn file_of(rows: [Twin]) -> Text {
+  "Ref,Date,Account,Vendor,Memo,Amount,Notes\n{rows.map(it => it.row).join("\n")}\nTotal\nTotal"
+}
+
+test "unless it's asked for, no row is in the ledger twice, and no other is left out" (
+  first: Twin,
+  rest: List<Twin>,
+) {
+  rows = [first] + rest.first_items(8)
+  var distinct = List<Twin>()
+  for row in rows {
+    if not distinct.any(it => it.number == row.number) { distinct.push(row) }
+  }
+
+  file = read_ledger(file_of(rows), :month_first)
+  expect file.ledger.entries.size == distinct.size
+  expect file.ledger == read_ledger(file_of(distinct), :month_first).ledger
+}
