@@ -17,7 +17,7 @@ The rules are given below. This is where they stop, and in the first five the bu
 - **Other moves aren't caught,** such as of several invoices at once, of part of one, on two dates, or from another year. Nor is a cost that's been moved twice, if only the invoice and the last journal are cited.
 - **A stray row doesn't always make a thin year.** It doesn't if the priced year has few entries too, or if the row is so late in the ledger's first year, or so early in its last, that the year has few months. Those months then lower the usual cost. So do the months that a stray row adds to a real first or last year: if the books begin in July 2024, a row dated January 2024, or any time in 2023, makes 2024 count as twelve months.
 - **A mark of Cr is read only under the four headings below.** Under any other, unsigned credits are taken for costs.
-- **A bill's lines are known only by their places.** A row that was exported twice is taken for two lines. If the ledger is loaded again with a bill's rows in another order, what was cited, allowed or set aside as B-1#2 goes with the place, and not with the row. A credit that names just the bill comes off its first lines, whichever it was really for.
+- **A bill's lines are known only by their places.** A row that was exported twice is still taken for two lines if any cell differs, such as a running balance. If the ledger is loaded again with a bill's rows in another order, what was cited, allowed or set aside as B-1#2 goes with the place, and not with the row. A credit that names just the bill comes off its first lines, whichever it was really for.
 - **The rules can also catch too much.** A credit and a cost that match by chance are taken for a move, and can't be set aside. A journal's credit line that only quotes the journal's own number comes off its cost lines. A real year that was very quiet is taken to be thin, which raises the usual cost.
 - **Files.** A negative figure in a credit column is always a credit, though some books mean the opposite by it. A cited сч-9 is reported missing if the ledger has СЧ-9. The CSV has no reversals or moves, and above some 2,000 entries its cell of add-backs is longer than a spreadsheet holds.
 - **Speed.** The work for a bill grows with its lines times the credits that name it. A journal of 4,000 lines, half of them credits that quote its number, takes a few seconds.
@@ -82,7 +82,7 @@ The proofs start from the rows and claims that have been read from the files, an
 
 ### Bills
 
-**Every row of a bill is in the ledger as exactly one entry, with its own amount.** It's proved that an accepted ledger has one entry for each row that was read, in order, with that row's date, account, vendor, memo and amount, and named as the next section says. Which files with a repeated reference are accepted, and which line a refusal names, are only tested.
+**Every row of a bill is in the ledger as exactly one entry, with its own amount.** It's proved that an accepted ledger has one entry for each row that was read and not left out as a repeat, in order, with that row's date, account, vendor, memo and amount, and named as the next section says. Which rows are repeats, which files with a repeated reference are accepted, and which line a refusal names, are only tested.
 
 **A claim cites just what it gives.** It's proved that a bill's reference stands for all its lines, and any other reference for itself. The rules above go by those lines, so a line is never added back both with its bill and by itself.
 
@@ -95,6 +95,8 @@ Besides what's named above: reading files; the answer and the label; the reason 
 ## Bills that have several lines
 
 Rows that have the same reference and the same date are the **lines** of one bill, whether or not they're next to each other. Each line is an entry of its own, with its own account, vendor, memo and amount. It's known by the reference, a # and its place among the bill's rows in the file, as B-1#1 and B-1#2 are, on the screen, in the memo and in the CSV. Each is found to be similar, put in a group and set aside by itself. A reference that only one row has stays as it is, even if it has a # of its own, and is no line of any bill.
+
+**Rows that are the same in every cell** may be one row that was exported twice, or identical lines of a bill. The form counts these **repeats**, names the first five by line, and won't go on until you choose, once for that file, to leave them out or keep them as lines. Leaving them out is just as if the later rows weren't in the file. Columns that the page doesn't read count too, but spaces and quotes around a cell don't, and a missing last cell is blank. A saved review opens as it is, with no question.
 
 **A claim** that cites B-1 cites the whole bill, with any credits among its lines, and one that cites B-1#2 cites just that line. Both can be given in the claims' file and in the form for a claim, in capitals or not. The form offers a whole bill by its reference or a vendor. A line that's cited both ways counts once. A line that doesn't exist is a missing entry, and so is R-3#1 if R-3 has only one row. A claim is saved as it was written, so if the ledger is loaded again, B-1 stands for the lines that the bill has then.
 

@@ -39,9 +39,10 @@ const memo_column = Column {
 }
 
 // `is_order_in_doubt` says that the dates could be read either way, and were read as asked.
-pub data LedgerFile { ledger: Ledger, is_order_in_doubt: Bool }
+// `repeats` has the lines whose rows are the same as an earlier one in every cell.
+pub data LedgerFile { ledger: Ledger, is_order_in_doubt: Bool, repeats: List<Int> }
 
-pub fn read_ledger(text: Str, preferred: DateOrder) -> LedgerFile {
+pub fn read_ledger(text: Str, preferred: DateOrder, keeps_repeats: Bool = false) -> LedgerFile {
   sheet = Sheet.read(text, [
     reference_column,
     date_column,
@@ -55,11 +56,17 @@ pub fn read_ledger(text: Str, preferred: DateOrder) -> LedgerFile {
   mark = sheet.decimal_mark([cost_column, credit_column])
 
   var rows = List<Entry>(), line_numbers = List<Int>(), first_dates = Map<Text, Date>()
+  var seen = Set<List<Text>>(), repeats = List<Int>()
   sheet.read_each(row => {
     if is_total(sheet, row) { return }
     entry = read_entry(sheet, row, order, mark)
     if first_dates.get_or_insert(entry.reference, entry.date) != entry.date {
       fail BadRow { reason: "uses the reference {entry.reference} a second time" }
+    }
+
+    if not seen.add(row.filled_cells()) {
+      repeats.push(row.line)
+      if not keeps_repeats { return }
     }
 
     rows.push(entry)
@@ -74,7 +81,7 @@ pub fn read_ledger(text: Str, preferred: DateOrder) -> LedgerFile {
     }
   }
 
-  LedgerFile { ledger, is_order_in_doubt }
+  LedgerFile { ledger, is_order_in_doubt, repeats }
 }
 
 fn choose_order(dates: [Text], preferred: DateOrder) -> (DateOrder, Bool) {

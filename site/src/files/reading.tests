@@ -7,7 +7,7 @@ fn describe(file: LedgerFile) -> List<Text> {
 }
 
 fn ledger_problems(text: Str) -> List<Text> {
-  _ = read_ledger(text, :month_first) catch e { return e.problems }
+  _ = read_ledger(text, :month_first, keeps_repeats: true) catch e { return e.problems }
   []
 }
 
@@ -351,12 +351,18 @@ test "unless it's asked for, no row is in the ledger twice, and no other is left
   rest: List<Twin>,
 ) {
   rows = [first] + rest.first_items(8)
-  var distinct = List<Twin>()
-  for row in rows {
-    if not distinct.any(it => it.number == row.number) { distinct.push(row) }
+  var distinct = List<Twin>(), repeats = List<Int>()
+  for at, row in rows {
+    if distinct.any(it => it.number == row.number) {
+      repeats.push(at + 2)
+    } else {
+      distinct.push(row)
+    }
   }
 
   file = read_ledger(file_of(rows), :month_first)
-  expect file.ledger.entries.size == distinct.size
+  expect file.ledger.entries.size == distinct.size and file.repeats == repeats
   expect file.ledger == read_ledger(file_of(distinct), :month_first).ledger
+  expect read_ledger(file_of(rows), :month_first, keeps_repeats: true).ledger.entries.size
+    == rows.size
 }

@@ -10,6 +10,12 @@ pub data Column { names: List<Text>, is_required: Bool = false }
 
 // Its cells are trimmed.
 pub data Row { line: Int, cells: List<Text> }
+
+// Without the blank cells at its end, which an export may or may not write.
+pub fn Row.filled_cells(self) -> [Text] {
+  @cells[..(@cells.find_last_where(cell => not cell.is_empty()) else -1) + 1]
+}
+
 pub type Sheet { header: List<Text>, pub readonly rows: List<Row> }
 
 // An export often has a title above its header, so the header is the first row with every required

@@ -15,14 +15,26 @@ import ./file_slot { FileSlot, Reading }
 import ./saved_reviews { OpenSavedButton }
 import ./terms_fields { Incomplete, TermsDraft, TermsFields, year_choices }
 
+const repeats_named = 5
+
+type Repeats = unanswered | left_out | kept
+
 pub view DealForm(is_new: Bool) {
   var draft = if is_new { TermsDraft {} } else { TermsDraft.from(deal.terms) }
   var ledger_text: Text? = none
   var claims_text: Text? = none
   var order = if locale.is_month_first() { DateOrder.month_first } else { :day_first }
+  var repeats = Repeats.unanswered
   var problem: Text? = none
 
-  live ledger_file = try_ledger(@ledger_text, @order)
+  live without_repeats = try_ledger(@ledger_text, @order, keeps_repeats: false)
+  live repeated_lines = @without_repeats.value()?.repeats else []
+  live ledger_file = if @repeats == :kept {
+    try_ledger(@ledger_text, @order, keeps_repeats: true)
+  } else {
+    @without_repeats
+  }
+
   live claims_file = try_claims(@claims_text)
   live new_ledger = @ledger_file.value()?.ledger
   live ledger = @new_ledger else if is_new { Ledger() } else { deal.ledger }
@@ -32,12 +44,22 @@ pub view DealForm(is_new: Bool) {
   live picked_year = @draft.year
   live choices = year_choices(@ledger, @itemized, @last_month, @picked_year)
 
+  fn take_ledger(text: Str) {
+    @ledger_text = text
+    @repeats = :unanswered
+  }
+
   action submit() {
     skip if running
 
     @problem = none
     if @ledger_file is :refused(_) or @claims_file is :refused(_) {
       @problem = "Mend the file that wasn't loaded, and choose it again."
+      return
+    }
+
+    if not @repeated_lines.is_empty() and @repeats == :unanswered {
+      @problem = "Choose whether to leave the repeated rows out or keep them."
       return
     }
 
@@ -73,7 +95,7 @@ pub view DealForm(is_new: Bool) {
           title="The ledger"
           summary={describe_ledger(@ledger)}
           problems={@ledger_file.problems()}
-          on.text={@ledger_text = value}
+          on.text={take_ledger(value)}
         >
           "Drop a CSV file of several years' expenses, with columns for reference, date, account, vendor, memo and amount. "
           <Example name="expenses.csv" text={sample.expenses_csv}/>
@@ -90,6 +112,9 @@ pub view DealForm(is_new: Bool) {
           </FileSlot>
         }
       </div>
+      if not @repeated_lines.is_empty() {
+        <RepeatsQuestion lines={@repeated_lines} answer={edit @repeats}/>
+      }
       if @ledger_file.value()?.is_order_in_doubt == true {
         <label>
           "In this ledger, 03/04/2025 means"
@@ -114,6 +139,28 @@ pub view DealForm(is_new: Bool) {
   </dialog.AlertDialog>
 }
 
+view RepeatsQuestion(lines: [Int], edit answer: Repeats) {
+  <fieldset id="repeats">
+    <legend>{describe_repeats(lines)}</legend>
+    <small class="muted">
+      "A row may have been exported twice, or a bill may have identical lines."
+    </small>
+    <label>
+      <input
+        type="radio"
+        name="repeats"
+        checked={@answer == :left_out}
+        on.change={@answer = :left_out}
+      />
+      "Leave the repeats out"
+    </label>
+    <label>
+      <input type="radio" name="repeats" checked={@answer == :kept} on.change={@answer = :kept}/>
+      "Keep them as lines"
+    </label>
+  </fieldset>
+}
+
 view Example(name: Str, text: Str) {
   <button
     type="button"
@@ -125,10 +172,12 @@ view Example(name: Str, text: Str) {
   </button>
 }
 
-fn try_ledger(text: Text?, order: DateOrder) -> Reading<LedgerFile> {
-  :read(reading.read_ledger(text else return :nothing, order) catch e {
-    return :refused(e.problems)
-  })
+fn try_ledger(text: Text?, order: DateOrder, keeps_repeats: Bool) -> Reading<LedgerFile> {
+  :read(
+    reading.read_ledger(text else return :nothing, order, keeps_repeats: keeps_repeats) catch e {
+      return :refused(e.problems)
+    }
+  )
 }
 
 fn try_claims(text: Text?) -> Reading<List<Request>> {
@@ -146,6 +195,19 @@ fn describe_ledger(ledger: Ledger) -> Text? {
   }
 
   "{dates.size.with_noun("entry", "entries")}, {span}.{warning}"
+}
+
+fn describe_repeats(lines: [Int]) -> Text {
+  if lines is [line] {
+    return "1 row repeats an earlier one in every cell, on line {line}."
+  }
+
+  var named = lines.first_items(repeats_named).map(line => "{line}")
+  if lines.size > repeats_named {
+    named.push("{(lines.size - repeats_named).with_commas()} more")
+  }
+
+  "{lines.size.with_commas()} rows repeat earlier ones in every cell, on lines {locale.list(named)}."
 }
 
 fn describe_claims(requests: [Request], ledger: Ledger) -> Text? {
