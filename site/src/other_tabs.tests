@@ -1,6 +1,8 @@
 // What one tab does must never erase another's work, or land in a deal that it wasn't meant for.
 import test_tabs { BrowserTab, css, open_tab, wait }
-import ./helpers { equation, load_deal, open_claim }
+import ./helpers {
+  allow_part, equation, load_deal, open_claim, open_deal, suit_claim, suit_ledger, verdicts,
+}
 
 with test_tabs
 
@@ -109,4 +111,82 @@ test "a form closes when another tab replaces its deal, and only then" {
   begin(tab, each(Act.edit_terms, :edit_claim, :add_claim))
   tab.store(:local, "deal", if is_replaced { another_deal() } else { sample_with_their_claim() })
   expect tab.is_visible("Save") == not is_replaced
+}
+
+fn open_twice(claims: [Text] = [suit_claim]) -> (BrowserTab, BrowserTab) {
+  first = open_deal(suit_ledger([]), claims)
+  wait(1s)
+  (first, open_tab("/"))
+}
+
+fn save_field(tab: BrowserTab, label: Str, text: Str) {
+  tab.type(label, text)
+  tab.click("Save")
+}
+
+const closed = "so the form was closed without saving."
+
+test "the terms' form closes when another tab corrects them, and says why until it's opened again" {
+  (first, second) = open_twice()
+  first.click("Edit the terms")
+  second.click("Edit the terms")
+  save_field(second, "Reported profit", "800,000")
+  wait(60s)
+  why = "Another tab changed the terms, {closed}"
+  expect not first.is_visible("Save") and first.is_visible(why) and not second.is_visible(why)
+  expect equation(first)[3] == "$4,000,000" and equation(second)[3] == "$4,000,000"
+  first.click("Edit the terms")
+  save_field(first, "Multiple of profit", "6")
+  wait(1s)
+  expect equation(first)[3] == "$4,800,000" and not first.is_visible(why)
+}
+
+test "the terms' form stays open when another tab decides a claim" {
+  (first, second) = open_twice()
+  first.click("Edit the terms")
+  second.click("Allow none")
+  wait(1s)
+  save_field(first, "Multiple of profit", "6")
+  expect equation(first)[3] == "$6,000,000" and verdicts(first) == ["Refused"]
+}
+
+test "a removed claim's form doesn't replace the claim that has taken its id" {
+  (first, second) = open_twice(claims: [suit_claim, "Trip,1000,R-2"])
+  for tab in [first, second] {
+    open_claim(tab, 2)
+    tab.click("Edit the claim")
+  }
+
+  second.click("Remove the claim")
+  wait(1s)
+  second.click("Add a claim")
+  second.type("Title", "Flood")
+  save_field(second, "Amount claimed", "40,000")
+  wait(1s)
+  expect not first.is_visible("Save")
+    and first.is_visible("Another tab removed the claim, {closed}")
+  expect first.texts(css(".queue .title")) == ["Lawsuit", "Flood"]
+}
+
+test "the form for a part closes when another tab decides its claim, but not for this tab's Undo" {
+  (first, second) = open_twice()
+  first.click("Allow none")
+  first.click("Allow part")
+  first.click("Undo")
+  wait(1s)
+  expect first.is_visible("Allow this amount")
+  allow_part(second, "7")
+  wait(1s)
+  expect not first.is_visible("Allow this amount") and equation(first)[1] == "$7"
+  expect first.is_visible("Another tab changed the decision, {closed}")
+}
+
+test "agreeing to replace one deal doesn't erase the one that another tab has loaded since" {
+  (tab, theirs) = (open_tab("/"), another_deal().replace("Harbor & Pine Foods", "Theirs Ltd"))
+  tab.click("Allow none")
+  load_deal(tab, suit_ledger([]), "Claim,Amount,Entries\n{suit_claim}")
+  tab.store(:local, "deal", theirs, is_heard: each(false, true))
+  tab.click("Replace it")
+  expect tab.stored(:local, "deal") == theirs
+    and tab.is_visible("Replace your review of Theirs Ltd?")
 }
