@@ -190,3 +190,91 @@ test "agreeing to replace one deal doesn't erase the one that another tab has lo
   expect tab.stored(:local, "deal") == theirs
     and tab.is_visible("Replace your review of Theirs Ltd?")
 }
+
+// What another tab can do while a form is open for the terms, or for the second of two claims.
+type Work =
+  | terms
+  | claim_edited
+  | claim_removed
+  | id_reused
+  | decided
+  | noted
+  | first_edited
+  | first_decided
+
+fn do_work(tab: BrowserTab, work: Work) {
+  open_claim(tab, if work is :first_edited | :first_decided { 1 } else { 2 })
+  match work {
+    :terms => {
+      tab.click("Edit the terms")
+      save_field(tab, "Reported profit", "800,000")
+    }
+    :claim_edited | :first_edited => {
+      tab.click("Edit the claim")
+      save_field(tab, "Title", "Theirs")
+    }
+    :claim_removed | :id_reused => {
+      tab.click("Edit the claim")
+      tab.click("Remove the claim")
+    }
+    :decided | :first_decided => tab.click("Allow none")
+    :noted => tab.type("Your reasoning", "Theirs")
+  }
+
+  if work == :id_reused {
+    tab.click("Add a claim")
+    tab.type("Title", "Theirs")
+    save_field(tab, "Amount claimed", "7")
+  }
+}
+
+table Form | opener: Str      | field: Str           | button: Str {
+  terms    | "Edit the terms" | "Multiple of profit" | "Save"
+  edit_one | "Edit the claim" | "Amount claimed"     | "Save"
+  remove   | "Edit the claim" | "Amount claimed"     | "Remove the claim"
+  add      | "Add a claim"    | "Amount claimed"     | "Save"
+  in_part  | "Allow part"     | "Amount to allow"    | "Allow this amount"
+}
+
+table touches(work: Work, form: Form) -> Bool {
+  :terms   | :terms   => true
+  :claim_edited or :claim_removed or :id_reused | :edit_one or :remove or :in_part => true
+  :decided | :in_part => true
+  _        | _        => false
+}
+
+fn fill_in(tab: BrowserTab, form: Form) {
+  if form is not :terms | :add { open_claim(tab, 2) }
+  tab.click(form.opener)
+  if form == :add { tab.type("Title", "Mine") }
+  tab.type(form.field, "6")
+}
+
+fn saved_deal(tab: BrowserTab) -> Text { tab.stored(:local, "deal") else panic("it was saved") }
+
+test "a form either closes and saves nothing, or saves as if it were opened after the other's work" {
+  set_time_limit(120s)
+  (tab, work) = (open_deal(suit_ledger([]), [suit_claim, "Trip,1000,R-2"]), each(Work.all))
+  start = saved_deal(tab)
+  do_work(tab, work)
+  theirs = saved_deal(tab)
+  for form in Form.all {
+    tab.store(:local, "deal", theirs)
+    if not touches(work, form) {
+      fill_in(tab, form)
+      tab.click(form.button)
+      expect saved_deal(tab) != theirs
+    }
+
+    expected = saved_deal(tab)
+    for is_heard in [false, true] {
+      tab.store(:local, "deal", start)
+      fill_in(tab, form)
+      tab.store(:local, "deal", theirs, is_heard: is_heard)
+      expect tab.is_visible(form.button) == not (is_heard and touches(work, form))
+      if tab.is_visible(form.button) { tab.click(form.button) }
+      expect saved_deal(tab) == expected and not tab.is_visible(form.button)
+      expect tab.screen().contains(closed) == touches(work, form)
+    }
+  }
+}
