@@ -31,7 +31,9 @@ It opens on an invented deal. For your own, press **Load a deal**, and give it t
 - **A column of marks** is read beside a single amount column, if it's headed Dr/Cr, Cr/Dr, D/C or Debit/Credit. Dr, D or Debit is a cost, and Cr, C or Credit is a credit, whatever its sign. Capitals don't matter. Any other mark, a blank or a negative Dr has the file refused, with its line.
 - **The claims** have the columns claim, amount, entries and reason, where entries are references such as `AP-1; AP-2`, or lines such as `B-1#2`. A row that cites nothing is skipped if it's titled just Total or Totals, or if that's its first word and its amount is the sum of all the claims above it. Any other total, such as "Subtotal" or that of a second section, becomes a claim. Claims can also be added by hand.
 
-**Claims** shows each one with its similar costs, in groups and one by one, and with its reversals, earlier credits and overlapping claims. Allow all, part or none. **Bridge** charts the steps from reported to defensible profit, **Memo** prints them with their evidence or downloads them as CSV, and **Ledger** searches everything. Press `?` for the keys. The browser keeps one deal at a time, and **More** saves it to a file. Its tabs share that deal, so if one replaces the deal or its ledger, a form for the terms or a claim closes in the others.
+**Claims** shows each one with its similar costs, in groups and one by one, and with its reversals, earlier credits and overlapping claims. Allow all, part or none. **Bridge** charts the steps from reported to defensible profit, **Memo** prints them with their evidence or downloads them as CSV, and **Ledger** searches everything. Press `?` for the keys. The browser keeps one deal at a time, and **More** saves it to a file.
+
+**Saving a form never undoes another tab's work.** The browser's tabs share the deal. Once another tab has changed or removed what a form is editing, the form closes without saving, and a notice says why until it's dismissed or a form is opened. That's the terms for their form, the claim for its form, and the claim or its decision for **Allow part**. Replacing the deal or its ledger closes them all. Other work, such as a decision, leaves a form open. Removing a claim removes its decision and note too, whichever tab made them, and loading a deal asks before it replaces one.
 
 ## The rules, and how far they're proved
 

@@ -28,7 +28,7 @@ live store = storage.slot(
   "deal",
   Saved { review: sample.sample_review() },
   from_text: read_saved,
-  on.outside_change: forget_steps(),
+  on.outside_change: hear_other_tab(),
 )
 
 live ledgers = storage.records<Ledger>("ledgers")
@@ -74,6 +74,9 @@ var steps = undo.History<Review>.new(max_steps: 200)
 // The claim whose note was the last thing to change. Typing a note is one step to undo.
 var last_noted: Int? = none
 
+// How many times another tab's change has reached this one.
+pub var changes_heard = 0
+
 pub live can_undo = @steps.can_undo()
 pub live can_redo = @steps.can_redo()
 
@@ -95,6 +98,11 @@ pub fn redo_step() {
   if not catch_up() { return }
   var review_now = copy @review
   if @steps.redo(edit review_now) { save(review_now) }
+}
+
+fn hear_other_tab() {
+  @changes_heard += 1
+  forget_steps()
 }
 
 fn forget_steps() {

@@ -1,6 +1,8 @@
 // Where the analyst is on the page.
 import widgets/dialog
+import widgets/toasts
 import ./deal
+import ./rules/conflicts { Conflict, Subject }
 import ./rules/groups { GroupId }
 import ./rules/ledger { Ledger }
 import ./rules/money { Money }
@@ -66,7 +68,15 @@ pub fn decide(amount: Money) {
   @part_id = none
 }
 
-pub fn open_part() { @part_id = @current?.id }
+pub fn open_part() {
+  explain_closing.stop()
+  @part_id = @current?.id
+}
+
+pub fn save_part(amount: Money) {
+  catch_up()
+  if @is_entering_part { decide(amount) }
+}
 
 pub fn close_part() {
   @part_id = none
@@ -83,7 +93,11 @@ task clear_outdated_groups {
   @chosen_groups.clear()
 }
 
-pub fn open_dialog(next: Dialog) { @dialog_shown = next }
+pub fn open_dialog(next: Dialog) {
+  explain_closing.stop()
+  @dialog_shown = next
+}
+
 pub fn close_dialog() { @dialog_shown = none }
 
 // The form gets the claim as it was written, and not its dossier's, in which bills are itemized.
@@ -91,17 +105,78 @@ pub fn edit_claim(id: Int) {
   open_dialog(:request(deal.requests.first_where(it => it.id == id) else return))
 }
 
-// These forms hold parts of one deal, which mustn't be saved into another.
-task close_outdated_form {
-  restart on deal.ledger_key
+// The deal as it was when the open forms were last checked.
+data Checked { review: Review, ledger_key: Text?, changes_heard: Int }
 
-  if @dialog_shown is some(:terms | :request(_)) { close_dialog() }
+live latest = Checked { review: deal.review, ledger_key: deal.ledger_key, changes_heard: deal.changes_heard }
+var checked = @latest
+
+task watch_other_tabs {
+  restart on @latest
+
+  close_outdated_forms()
 }
 
-// Replaces the deal that's open, after asking if that would lose any work.
+// Returns false if another tab's work has closed it.
+pub fn may_save_dialog() -> Bool {
+  catch_up()
+  @dialog_shown is not none
+}
+
+// A tab that's been asleep may not have heard of another's work, so this comes before a form saves.
+fn catch_up() {
+  _ = deal.catch_up()
+  close_outdated_forms()
+}
+
+fn close_outdated_forms() {
+  before = copy @checked
+  @checked = @latest
+  if before.changes_heard == deal.changes_heard { return }
+  if @part_id is some(id) and conflict_since(before, :decision(id)) is some(conflict) {
+    @part_id = none
+    if @screen == :claims { explain_closing(conflict) }
+  }
+
+  if @dialog_shown?.subject() is some(subject) and conflict_since(before, subject) is some(conflict) {
+    close_dialog()
+    explain_closing(conflict)
+  }
+}
+
+fn Dialog.subject(self) -> Subject? {
+  match self {
+    :terms => :terms
+    :request(some(existing)) => :request(existing.id)
+    :request(none) => :new_request
+    :new_deal | :shortcuts => none
+  }
+}
+
+// Every such form holds part of one deal, which mustn't be saved into another.
+fn conflict_since(before: Checked, subject: Subject) -> Conflict? {
+  if before.ledger_key != deal.ledger_key { return :deal_replaced }
+  conflicts.between(before.review, deal.review, subject)
+}
+
+// The analyst is in the other tab when this appears, so it waits for her.
+action explain_closing(conflict: Conflict) {
+  restart if running
+
+  _ = await toasts.show_with_button(
+    "Another tab {conflict.deed}, so the form was closed without saving.",
+    "OK",
+    kind: :warning,
+    duration: 0s,
+  )
+}
+
+// Replaces the deal that's open, after asking if that would lose any work. If another tab replaces it
+// meanwhile, the answer wasn't about that deal, so it asks again.
 pub fn start_deal(review: Review, ledger: Ledger?) {
   _ = deal.catch_up()
-  if deal.has_work {
+  while deal.has_work {
+    asked_about = copy deal.ledger_key
     is_sure = await dialog.confirm(
       "Replace your review of {deal.terms.company}?",
       detail: "This browser keeps one deal at a time. To keep this one, first choose More, and save it to a file.",
@@ -110,6 +185,8 @@ pub fn start_deal(review: Review, ledger: Ledger?) {
       is_destructive: true,
     )
     if not is_sure { return }
+    _ = deal.catch_up()
+    if deal.ledger_key == asked_about { break }
   }
 
   deal.start(review, ledger)

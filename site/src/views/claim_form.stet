@@ -36,8 +36,8 @@ pub view ClaimForm(existing: Request?) {
       return
     }
 
-    // Another tab may have taken the next id.
-    if not deal.catch_up() { return }
+    // This comes first, since another tab may have taken the next id.
+    if not place.may_save_dialog() { return }
     id = existing?.id else deal.review.next_id()
     deal.put_request(Request {
       id,
@@ -52,7 +52,7 @@ pub view ClaimForm(existing: Request?) {
   }
 
   fn remove(request: Request) {
-    if not deal.catch_up() { return }
+    if not place.may_save_dialog() { return }
     deal.remove_request(request.id)
     place.clear_group(request.id)
     place.close_dialog()

@@ -70,7 +70,7 @@ pub view DealForm(is_new: Bool) {
 
     if is_new {
       await place.start_deal(Review { terms, requests: @requests }, @new_ledger)
-    } else {
+    } else if place.may_save_dialog() {
       deal.change_terms(terms, @new_ledger)
       place.close_dialog()
     }

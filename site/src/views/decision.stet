@@ -21,7 +21,7 @@ pub view Decision(dossier: Dossier) {
     }
     <Choices dossier={dossier}/>
     if place.is_entering_part {
-      <PartForm dossier={dossier} on.allow={place.decide(value)} on.cancel={place.close_part()}/>
+      <PartForm dossier={dossier} on.allow={place.save_part(value)} on.cancel={place.close_part()}/>
     } else if dossier.step.is_decided() {
       <Result dossier={dossier}/>
     } else {
