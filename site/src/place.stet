@@ -108,7 +108,12 @@ pub fn edit_claim(id: Int) {
 // The deal as it was when the open forms were last checked.
 data Checked { review: Review, ledger_key: Text?, changes_heard: Int }
 
-live latest = Checked { review: deal.review, ledger_key: deal.ledger_key, changes_heard: deal.changes_heard }
+live latest = Checked {
+  review: deal.review,
+  ledger_key: deal.ledger_key,
+  changes_heard: deal.changes_heard,
+}
+
 var checked = @latest
 
 task watch_other_tabs {
@@ -138,7 +143,8 @@ fn close_outdated_forms() {
     if @screen == :claims { explain_closing(conflict) }
   }
 
-  if @dialog_shown?.subject() is some(subject) and conflict_since(before, subject) is some(conflict) {
+  if @dialog_shown?.subject() is some(subject)
+      and conflict_since(before, subject) is some(conflict) {
     close_dialog()
     explain_closing(conflict)
   }
@@ -171,8 +177,8 @@ action explain_closing(conflict: Conflict) {
   )
 }
 
-// Replaces the deal that's open, after asking if that would lose any work. If another tab replaces it
-// meanwhile, the answer wasn't about that deal, so it asks again.
+// Replaces the deal that's open, after asking if that would lose any work. If another tab replaces
+// it meanwhile, the answer wasn't about that deal, so it asks again.
 pub fn start_deal(review: Review, ledger: Ledger?) {
   _ = deal.catch_up()
   while deal.has_work {

@@ -41,7 +41,12 @@ pub fn advise(
 ) -> Advice {
   claim result.ceiling == allowance.limit(request, books, others)
   claim result.ceiling == request.asked - result.unbooked - result.taken
-  claim result.supported == result.ceiling - result.off_original - result.reversed - result.recurring - result.below_usual
+  claim result.supported
+    == result.ceiling
+      - result.off_original
+      - result.reversed
+      - result.recurring
+      - result.below_usual
   claim 0 <= result.supported <= result.ceiling <= request.asked
 
   // Following the advice never takes a usual year's cost out of the profit, or adds back money

@@ -1,4 +1,5 @@
-// When a change to the review has left a form out of date, so that saving it would undo that change.
+// When a change to the review has left a form out of date, so that saving it would undo that
+// change.
 import ./review { Review }
 
 // What a form is editing. A claim and its decision go by the claim's id.

@@ -59,7 +59,10 @@ pub fn assess(
   }
 
   // All that comes with a claim is its own.
-  claim every it in result.dossiers { it.evidence.value == gather(it.request, requests, traced_references(requests, books), books) }
+  claim every it in result.dossiers {
+    it.evidence.value == gather(it.request, requests, traced_references(requests, books), books)
+  }
+
   claim every it in result.dossiers {
     it.grouping.value == Grouping(it.request, it.evidence.value, books)
   }
@@ -240,7 +243,9 @@ fn find_overlap(request: Request, other: Outcome) -> Overlap? {
 pub fn Dossier.allowed(self) -> Money { @step.outcome.allowed() }
 
 // The entries that its costs were moved from, where it doesn't cite them.
-pub fn Dossier.originals(self) -> List<Entry> { @evidence.tested.filter(it => not @request.cites(it)) }
+pub fn Dossier.originals(self) -> List<Entry> {
+  @evidence.tested.filter(it => not @request.cites(it))
+}
 
 pub fn Dossier.verdict(self) -> Verdict {
   match @step.outcome.standing {

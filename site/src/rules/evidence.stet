@@ -1,6 +1,7 @@
 // Searches the books for what bears on a claim.
 import time { Date }
 import ./books { Books }
+import ./credits { Credit, part_for, refunded_by }
 import ./ledger { Entry }
 import ./likeness { Line, Profile, is_similar }
 import ./mentions
@@ -70,19 +71,62 @@ pub spec fn Evidence.lists_similar(self, reference: Str) -> Bool {
 
 // `queue` is all the seller's claims, including this one, and `claimed` is their traced references.
 pub fn gather(request: Request, queue: [Request], claimed: Set<Text>, books: Books) -> Evidence {
-  claim identical(result.traced, originals.trace(request, books))
-  claim identical(result.tested, result.traced.cited(books))
+  // It's just what the claim would get if it cited its originals too, but for these two fields.
+  claim identical(result.cited, request.cited(books))
+  claim identical(result.moves, moves.find(request, queue, books))
+  claim identical(result, Evidence {
+    ..search(originals.trace(request, books), queue, claimed, books),
+    cited: result.cited,
+    moves: result.moves,
+  })
+
+  Evidence {
+    ..search(originals.trace(request, books), queue, claimed, books),
+    cited: request.cited(books),
+    moves: moves.find(request, queue, books),
+  }
+}
+
+// A claim that cites only a move's journal is shown with the costs in other years that are similar
+// to its original.
+pub proof fn journal_hides_nothing(
+  request: Request,
+  queue: [Request],
+  claimed: Set<Text>,
+  books: Books,
+  credit: Line,
+  original: Line,
+  other: Line,
+) {
+  require gather(request, queue, claimed, books) returns _
+  require books.lines.has(credit) and books.lines.has(original) and books.lines.has(other)
+  require moves.lacks_original(credit.entry, request, books)
+  require originals.is_the_original(credit.entry, original.entry, books)
+  require is_other_years_cost(other.entry, books)
+  require is_similar(other.entry, request.title, [original.entry])
+
+  claim gather(request, queue, claimed, books).lists_recurrence(other.entry)
+
+  spec traced = originals.trace(request, books)
+  prove traced.cites(original.entry)
+  prove traced.cited(books).has(original.entry)
+  likeness.similar_to_more(other.entry, request.title, original.entry, traced.cited(books))
+}
+
+// The evidence on a claim that's been traced.
+fn search(request: Request, queue: [Request], claimed: Set<Text>, books: Books) -> Evidence {
+  claim identical(result.traced, request) and identical(result.tested, request.cited(books))
 
   // Every similar cost in another year is found, and nothing else is.
   claim every line in books.lines {
     result.lists_recurrence(line.entry)
       == (is_other_years_cost(line.entry, books)
-        and is_cited_or_similar(line.entry, result.traced, books))
+        and is_cited_or_similar(line.entry, request, books))
   }
 
   // However it's worded and filed, a payment to the same vendor in another year is never missed.
   claim every line in books.lines {
-    every cited in result.tested {
+    every cited in request.cited(books) {
       if is_other_years_cost(line.entry, books)
           and line.entry.vendor == cited.vendor
           and not cited.vendor.is_blank() {
@@ -95,7 +139,7 @@ pub fn gather(request: Request, queue: [Request], claimed: Set<Text>, books: Boo
 
   // A credit that names a cited cost is never missed, whatever its date, its vendor or its account.
   claim every line in books.lines {
-    if line.entry.amount < 0 and names_cited_cost(line.entry, result.traced, books) {
+    if line.entry.amount < 0 and names_cited_cost(line.entry, request, books) {
       result.reversals.any(it => it.found.entry == line.entry and it.names_cited_cost)
     }
   }
@@ -103,20 +147,20 @@ pub fn gather(request: Request, queue: [Request], claimed: Set<Text>, books: Boo
   // The only other reversals are the similar credits, from the first cited cost's date on.
   claim every line in books.lines {
     result.reversals.any(it => it.found.entry == line.entry)
-      == is_reversal(line.entry, result.traced, books)
+      == is_reversal(line.entry, request, books)
   }
 
   // The priced year's other similar credits are found too, and so no credit is in both lists.
   claim every line in books.lines {
     result.early_credits.any(it => it.found.entry == line.entry)
-      == is_early_credit(line.entry, result.traced, books)
+      == is_early_credit(line.entry, request, books)
   }
 
   claim every line in books.lines {
     result.neighbors.any(it => it.entry == line.entry)
       == (line.entry.amount > 0
         and books.is_priced(line.entry)
-        and is_cited_or_similar(line.entry, result.traced, books)
+        and is_cited_or_similar(line.entry, request, books)
         and not claimed.has(line.entry.reference))
   }
 
@@ -127,26 +171,35 @@ pub fn gather(request: Request, queue: [Request], claimed: Set<Text>, books: Boo
   // A credit that's off the limit as a move doesn't lower the suggestion too.
   claim identical(result.moves, moves.find(request, queue, books))
   claim every it in result.reversals {
-    if moves.find(result.traced, queue, books).credits.has(it.found.entry) { it.split.advisory == 0 }
+    if result.moves.credits.has(it.found.entry) { it.split.advisory == 0 }
   }
 
-  traced = originals.trace(request, books)
-  tested = traced.cited(books)
-  profile = Profile(request.title, tested)
-  similar = books.lines.filter_map(line => match_cost(line, traced, profile))
-  first_day = tested.filter(entry => entry.amount > 0).map(entry => entry.date).min()
+  cited = request.cited(books)
+  profile = Profile(request.title, cited)
+  similar = books.lines.filter_map(line => match_cost(line, request, profile))
+  first_day = cited.filter(entry => entry.amount > 0).map(entry => entry.date).min()
   prove every line in books.lines {
     (first_day is some(day) and day <= line.entry.date)
-      == any cost in tested { cost.amount > 0 and cost.date <= line.entry.date }
+      == any cost in cited { cost.amount > 0 and cost.date <= line.entry.date }
   }
 
-  moved = moves.find(traced, queue, books).credit_references()
+  prove (first_day is not none) == any cost in cited { cost.amount > 0 }
+  own_moves = moves.find(request, queue, books)
+  moved = own_moves.credit_references()
   reversals =
-    books.lines.filter_map(line => match_credit(line, traced, profile, first_day, moved, books))
-  prove every it in reversals { is_reversal(it.found.entry, traced, books) }
+    books.lines.filter_map(line => match_credit(line, request, profile, first_day, moved, books))
+  prove every it in reversals { is_reversal(it.found.entry, request, books) }
   early_credits = books.lines.filter_map(
-    line => match_early_credit(line, traced, profile, first_day, moved, books)
+    line => match_early_credit(line, request, profile, first_day, moved, books)
   )
+  prove every it in early_credits { is_early_credit(it.found.entry, request, books) }
+  prove every it in similar {
+    it.entry.amount > 0 and books.ledger.entries.get(it.entry.reference) == it.entry
+  }
+
+  prove every it in reversals { books.credits.by_reference.has(it.found.entry.reference) }
+  prove every it in early_credits { books.credits.by_reference.has(it.found.entry.reference) }
+  prove every it in similar { not books.credits.by_reference.has(it.entry.reference) }
   Evidence {
     missing: request.references.keys().filter(reference => not books.ledger.entries.has(reference)),
     recurrences: similar.filter(found => not books.is_priced(found.entry)),
@@ -155,20 +208,41 @@ pub fn gather(request: Request, queue: [Request], claimed: Set<Text>, books: Boo
     ),
     reversals,
     early_credits,
-    off_limit_too: refunds_off_limit(traced, moved, books),
-    moves: moves.find(request, queue, books),
-    cited: request.cited(books),
-    traced,
-    tested,
+    off_limit_too: refunds_off_limit(request, moved, books),
+    moves: own_moves,
+    traced: request,
+    tested: cited,
+    cited,
   }
 }
 
 // `moved` has the credits that come off the claim as moves.
+fn credits_off_limit(request: Request, moved: Set<Text>, books: Books) -> List<Credit> {
+  books.credits.by_reference
+    .filter((reference, _) => request.references.has(reference) or moved.has(reference))
+    .values()
+}
+
 fn refunds_off_limit(request: Request, moved: Set<Text>, books: Books) -> Map<Text, Money> {
+  claim every cost: Text {
+    (result.get(cost) else 0) == refunded_by(credits_off_limit(request, moved, books), cost)
+  }
+
   var by_cost = Map<Text, Money>()
-  for reference, credit in books.credits.by_reference {
-    if not request.references.has(reference) and not moved.has(reference) { continue }
-    for refund in credit.refunds { by_cost.get_or_insert(refund.cost, 0) += refund.amount }
+  credits = credits_off_limit(request, moved, books)
+  for at, credit in credits {
+    invariant every cost: Text {
+      (by_cost.get(cost) else 0) == refunded_by(credits[..at], cost)
+    }
+
+    for i, refund in credit.refunds {
+      invariant every cost: Text {
+        (by_cost.get(cost) else 0)
+          == refunded_by(credits[..at], cost) + part_for(cost, credit.refunds[..i])
+      }
+
+      by_cost.get_or_insert(refund.cost, 0) += refund.amount
+    }
   }
 
   by_cost
@@ -192,11 +266,13 @@ spec fn is_reversal(entry: Entry, request: Request, books: Books) -> Bool {
 
 spec fn is_early_credit(entry: Entry, request: Request, books: Books) -> Bool {
   cited = request.cited(books)
+  is_early = (any cost in cited { cost.amount > 0 })
+    and not (any cost in cited { cost.amount > 0 and cost.date <= entry.date })
   entry.amount < 0
+    and not names_cited_cost(entry, request, books)
     and books.is_priced(entry)
-    and (any cost in cited { cost.amount > 0 })
+    and is_early
     and is_similar(entry, request.title, cited)
-    and not is_reversal(entry, request, books)
 }
 
 spec fn names_cited_cost(credit: Entry, request: Request, books: Books) -> Bool {
@@ -270,17 +346,21 @@ fn match_early_credit(
   books: Books,
 ) -> Reversal? {
   proved require books.lines.has(line)
+  spec names = names_cited_cost(line.entry, request, books)
   claim (result is not none)
     == (line.entry.amount < 0
       and books.is_priced(line.entry)
       and first_day is some(day)
       and line.entry.date < day
-      and not names_cited_cost(line.entry, request, books)
+      and not names
       and is_similar(line.entry, profile.title, profile.cited))
   claim if result is some(it) { identical(it.found.entry, line.entry) }
 
   entry = line.entry
-  if entry.amount >= 0 or not books.is_priced(entry) or entry.date >= (try first_day) { return none }
+  if entry.amount >= 0 or not books.is_priced(entry) or entry.date >= (try first_day) {
+    return none
+  }
+
   credit = books.credits.by_reference[entry.reference]
   if credit.named.any(cost => request.cites(cost)) { return none }
   Reversal {

@@ -18,7 +18,8 @@ pub type Search {
   claim @periods == history.periods(@books.value)
   claim @evidence.size == @requests.size and @groupings.size == @requests.size
   claim every at, request in @requests {
-    @evidence[at].value == gather(request, @requests, traced_references(@requests, @books.value), @books.value)
+    @evidence[at].value
+      == gather(request, @requests, traced_references(@requests, @books.value), @books.value)
   }
   claim every at, request in @requests {
     @groupings[at].value == Grouping(request, @evidence[at].value, @books.value)

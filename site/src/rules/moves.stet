@@ -111,11 +111,54 @@ pub fn find(request: Request, others: [Request], books: Books) -> Moves {
   }
 }
 
-// The credits of the moves whose cost the claim cites, if it cites none of their originals.
+// Whether it's the credit of a move whose cost the claim cites, with none of its originals.
+pub spec fn lacks_original(credit: Entry, request: Request, books: Books) -> Bool {
+  any_cites([request], credit, :moved_to, books)
+    and not any_cites([request], credit, :moved_from, books)
+}
+
 pub fn without_original(request: Request, books: Books) -> List<Line> {
+  claim every line in books.lines {
+    if lacks_original(line.entry, request, books) { result.has(line) }
+  }
+
+  claim every it in result {
+    books.lines.has(it) and lacks_original(it.entry, request, books)
+  }
+
   own = priced_costs([request], books)
   credits = paired(books.offset_credits.filter(it => books.is_priced(it.entry)), own, :moved_to)
-  with_original = Set.of(paired(credits, own, :moved_from).map(it => it.entry.reference))
+  settled = paired(credits, own, :moved_from)
+  with_original = Set.of(settled.map(it => it.entry.reference))
+  prove every it in books.lines {
+    if lacks_original(it.entry, request, books) {
+      credits.has(it) and not with_original.has(it.entry.reference)
+    }
+  } by {
+    link_follows_rule(it, own, [request], :moved_from, books)
+    link_follows_rule(it, own, [request], :moved_to, books)
+    move_is_offset([request], it.entry, books)
+    prove every other in settled {
+      books.lines.has(other) and has_partner(other, own, :moved_from)
+    }
+
+    prove every other in settled {
+      if other.entry.reference == it.entry.reference { other.entry == it.entry }
+    }
+
+    prove every other in settled {
+      if other.entry == it.entry { has_partner(it, own, :moved_from) }
+    }
+  }
+
+  prove every it in credits {
+    with_original.has(it.entry.reference)
+      or (books.lines.has(it) and lacks_original(it.entry, request, books))
+  } by {
+    link_follows_rule(it, own, [request], :moved_from, books)
+    link_follows_rule(it, own, [request], :moved_to, books)
+  }
+
   credits.filter(it => not with_original.has(it.entry.reference))
 }
 

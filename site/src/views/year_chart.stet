@@ -17,7 +17,11 @@ pub view YearChart(dossier: Dossier) {
     </div>
     <figcaption>
       <span class="key claimed">
-        if dossier.originals().is_empty() { "Cited by the seller" } else { "Cited by the seller, with its original" }
+        if dossier.originals().is_empty() {
+          "Cited by the seller"
+        } else {
+          "Cited by the seller, with its original"
+        }
       </span>
       <span class="key similar">"Similar costs"</span>
       if history.years.any(year => year.totals.reversed > 0) {

@@ -85,3 +85,20 @@ proof fn topics_follow_rule(profile: Profile, title: Str, cited: [Entry], line: 
 
   prove every topic in line.topics { Topic.all.has(topic) }
 }
+
+// What's similar to one cited entry stays so, whatever else is cited.
+pub proof fn similar_to_more(entry: Entry, title: Str, one: Entry, cited: [Entry]) {
+  require cited.has(one) and is_similar(entry, title, [one])
+
+  claim is_similar(entry, title, cited)
+
+  prove every word: Text {
+    if is_claims_word(word, title, [one]) { is_claims_word(word, title, cited) }
+  }
+
+  prove telling_words(entry.memo).count(word => is_claims_word(word, title, [one]))
+    <= telling_words(entry.memo).count(word => is_claims_word(word, title, cited))
+  prove if shares_topic(telling_words(entry.memo), title, [one]) {
+    shares_topic(telling_words(entry.memo), title, cited)
+  }
+}
