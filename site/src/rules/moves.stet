@@ -130,35 +130,7 @@ pub fn without_original(request: Request, books: Books) -> List<Line> {
   credits = paired(books.offset_credits.filter(it => books.is_priced(it.entry)), own, :moved_to)
   settled = paired(credits, own, :moved_from)
   with_original = Set.of(settled.map(it => it.entry.reference))
-  prove every it in books.lines {
-    if lacks_original(it.entry, request, books) {
-      credits.has(it) and not with_original.has(it.entry.reference)
-    }
-  } by {
-    link_follows_rule(it, own, [request], :moved_from, books)
-    link_follows_rule(it, own, [request], :moved_to, books)
-    move_is_offset([request], it.entry, books)
-    prove every other in settled {
-      books.lines.has(other) and has_partner(other, own, :moved_from)
-    }
-
-    prove every other in settled {
-      if other.entry.reference == it.entry.reference { other.entry == it.entry }
-    }
-
-    prove every other in settled {
-      if other.entry == it.entry { has_partner(it, own, :moved_from) }
-    }
-  }
-
-  prove every it in credits {
-    with_original.has(it.entry.reference)
-      or (books.lines.has(it) and lacks_original(it.entry, request, books))
-  } by {
-    link_follows_rule(it, own, [request], :moved_from, books)
-    link_follows_rule(it, own, [request], :moved_to, books)
-  }
-
+  proof unsettled_follow_rule(request, own, credits, settled, with_original, books)
   credits.filter(it => not with_original.has(it.entry.reference))
 }
 

@@ -23,13 +23,15 @@ pub fn trace(request: Request, books: Books) -> Request {
     invariant identical(traced, Request { ..request, references: traced.references })
     invariant every it in request.references { traced.references.has(it) }
     invariant identical(traced, request) or cites_originals(traced, request, books)
-
     invariant identical(traced, request)
       or any it in books.lines { lacks_original(it.entry, request, books) }
 
     found = left_out(traced, books)
     if found.is_empty() { return traced }
+    spec before = traced
     traced.references.extend(found.map(it => it.reference))
+    prove every it in found { traced.cites(it) }
+    prove every it in before.references { traced.references.has(it) }
   }
 }
 

@@ -92,13 +92,6 @@ pub proof fn similar_to_more(entry: Entry, title: Str, one: Entry, cited: [Entry
 
   claim is_similar(entry, title, cited)
 
-  prove every word: Text {
-    if is_claims_word(word, title, [one]) { is_claims_word(word, title, cited) }
-  }
-
   prove telling_words(entry.memo).count(word => is_claims_word(word, title, [one]))
     <= telling_words(entry.memo).count(word => is_claims_word(word, title, cited))
-  prove if shares_topic(telling_words(entry.memo), title, [one]) {
-    shares_topic(telling_words(entry.memo), title, cited)
-  }
 }

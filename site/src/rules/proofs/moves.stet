@@ -155,3 +155,64 @@ proof fn originals_follow_rule(
     }
   }
 }
+
+proof fn unsettled_follow_rule(
+  request: Request,
+  own: [Line],
+  credits: [Line],
+  settled: [Line],
+  with_original: Set<Text>,
+  books: Books,
+) {
+  require are_priced_costs(own, [request], books)
+  require identical(
+    credits,
+    books.offset_credits
+      .filter(it => books.is_priced(it.entry))
+      .filter(it => has_partner(it, own, :moved_to)),
+  )
+  require identical(settled, credits.filter(it => has_partner(it, own, :moved_from)))
+  require every reference: Text {
+    with_original.has(reference) == any it in settled { it.entry.reference == reference }
+  }
+
+  claim every it in books.lines {
+    if lacks_original(it.entry, request, books) {
+      credits.has(it) and not with_original.has(it.entry.reference)
+    }
+  }
+
+  claim every it in credits {
+    with_original.has(it.entry.reference)
+      or (books.lines.has(it) and lacks_original(it.entry, request, books))
+  }
+
+  prove every it in books.lines {
+    if lacks_original(it.entry, request, books) {
+      credits.has(it) and not with_original.has(it.entry.reference)
+    }
+  } by {
+    link_follows_rule(it, own, [request], :moved_from, books)
+    link_follows_rule(it, own, [request], :moved_to, books)
+    move_is_offset([request], it.entry, books)
+    prove every other in settled {
+      books.lines.has(other) and has_partner(other, own, :moved_from)
+    }
+
+    prove every other in settled {
+      if other.entry.reference == it.entry.reference { other.entry == it.entry }
+    }
+
+    prove every other in settled {
+      if other.entry == it.entry { has_partner(it, own, :moved_from) }
+    }
+  }
+
+  prove every it in credits {
+    with_original.has(it.entry.reference)
+      or (books.lines.has(it) and lacks_original(it.entry, request, books))
+  } by {
+    link_follows_rule(it, own, [request], :moved_from, books)
+    link_follows_rule(it, own, [request], :moved_to, books)
+  }
+}
