@@ -154,6 +154,8 @@ test "40,000 rows can be the lines of 9,000 small bills and one that 100 credits
     "Reference,Date,Account,Vendor,Memo,Amount\n{(small + journal + refunds).join("\n")}",
     "Claim,Amount,Entries\nLayoffs,400000,JE-1",
   )
+  tab.click("Keep them as lines")
+  tab.click("Start the review")
   tab.click("Allow the most")
   expect equation(tab)[1] == "$385,000"
   tab.click("Edit the claim")
@@ -165,4 +167,35 @@ test "40,000 rows can be the lines of 9,000 small bills and one that 100 credits
   expect tab.texts(css("#ledger-total")) == ["40,000 entries, for $420,900 in all"]
   tab.reload()
   expect equation(tab)[1] == "$385,000"
+}
+
+// The work here could grow with the repeats, or with the moves times their originals.
+test "40,000 rows can be 20,000 that were exported twice, with 2,000 journals to follow back" {
+  set_time_limit(300s)
+  accruals = List.filled_by(7_000, row => """
+    ACC-{row},2025-01-30,Wages,Agency,Accrued,2
+    REL-{row},2025-01-31,Wages,Agency,Released,-1
+    """)
+  moved = List.filled_by(2_000, row => """
+    PAY-{row},2025-03-31,Temps,Agency,,{100 + row}
+    OUT-{row},2025-12-31,Temps,,,-{100 + row}
+    IN-{row},2025-12-31,Exceptional,,,{100 + row}
+    """)
+  rows = (accruals + moved).join("\n")
+  tab = open_tab("/")
+  load_deal(
+    tab,
+    "Reference,Date,Account,Vendor,Memo,Amount\nOLD,2024-01-05,Temps,Agency,,10000\n{rows}\n{rows}",
+    "Claim,Amount,Entries\nExceptional,2199000,{List.filled_by(2_000, row => "IN-{row}").join(";")}",
+  )
+  expect tab.has_text(css("#repeats"), "20,000 rows, on lines 20003, ")
+  tab.click("Leave the repeats out")
+  tab.click("Start the review")
+
+  // A usual year is $10,000, and the profit bears $7,000 of accruals that weren't released.
+  expect limit_and_suggestion(tab) == ["$2,199,000", "$2,196,000"]
+  tab.click("Allow all")
+  tab.click("Memo")
+  expect tab.has_text(css("#finding-1"), "The cost was moved from PAY-0, PAY-1, ")
+  expect tab.is_visible("And 6,975 more entries.")
 }

@@ -199,7 +199,7 @@ fn describe_ledger(ledger: Ledger) -> Text? {
 
 fn describe_repeats(lines: [Int]) -> Text {
   if lines is [line] {
-    return "1 row repeats an earlier one in every cell, on line {line}."
+    return "1 row, on line {line}, repeats an earlier one in every cell."
   }
 
   var named = lines.first_items(repeats_named).map(line => "{line}")
@@ -207,7 +207,7 @@ fn describe_repeats(lines: [Int]) -> Text {
     named.push("{(lines.size - repeats_named).with_commas()} more")
   }
 
-  "{lines.size.with_commas()} rows repeat earlier ones in every cell, on lines {locale.list(named)}."
+  "{lines.size.with_commas()} rows, on lines {locale.list(named)}, repeat earlier ones in every cell."
 }
 
 fn describe_claims(requests: [Request], ledger: Ledger) -> Text? {

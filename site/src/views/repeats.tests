@@ -8,7 +8,7 @@ import ../helpers {
 with test_tabs
 
 const double_claim = "Lawsuit,200000,AP-7"
-const question = "1 row repeats an earlier one in every cell, on line 6."
+const question = "1 row, on line 6, repeats an earlier one in every cell."
 const reminder = "Choose whether to leave the repeated rows out or keep them."
 const leave_out = "Leave the repeats out"
 const keep = "Keep them as lines"
@@ -46,7 +46,7 @@ test "the terms' form asks too, and again for another file" {
   tab.click("Edit the terms")
   expect asked(tab).is_empty()
   drop_ledger(tab, suit_ledger([patent_suit, patent_suit]))
-  expect asked(tab) == ["2 rows repeat earlier ones in every cell, on lines 6 and 7."]
+  expect asked(tab) == ["2 rows, on lines 6 and 7, repeat earlier ones in every cell."]
   tab.click(keep)
   drop_ledger(tab, suit_ledger([patent_suit]))
   tab.click("Save")
@@ -60,7 +60,7 @@ test "many repeats are counted, and the first few are named" {
   tab = open_tab("/")
   choose_files(tab, suit_ledger(List.filled(1_200, Text(patent_suit))), "")
   expect asked(tab)
-    == ["1,200 rows repeat earlier ones in every cell, on lines 6, 7, 8, 9, 10, and 1,195 more."]
+    == ["1,200 rows, on lines 6, 7, 8, 9, 10, and 1,195 more, repeat earlier ones in every cell."]
 }
 
 test "if keeping the repeats has the file refused, they can still be left out" {
