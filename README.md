@@ -11,23 +11,28 @@ It's written in Stet, whose pages are experimental and have been tried mostly in
 
 ## The limits that remain
 
-The rules are given below. This is where they stop, and in the first five the buyer can overpay.
+The rules are given below. This is where they stop, with all that's still open from the two reviews in REVIEWS.md. In the first eight the buyer can overpay.
 
 - **Quarterly or variously worded spending isn't routine, and can still hide a cost.** If it grows, the profit seems to bear a usual year of everything that's similar, as it does of a payroll that ran in only five months of the priced year. The table of groups shows it, and its box sets it aside. A cost that's worded and filed just as the routine ones are can hide among them too, unless it's unusually large.
-- **Other moves aren't caught,** such as of several invoices at once, of part of one, on two dates, or from another year. Nor is a cost that's been moved twice, if only the invoice and the last journal are cited.
-- **A stray row doesn't always make a thin year.** It doesn't if the priced year has few entries too, or if the row is so late in the ledger's first year, or so early in its last, that the year has few months. Those months then lower the usual cost. So do the months that a stray row adds to a real first or last year: if the books begin in July 2024, a row dated January 2024, or any time in 2023, makes 2024 count as twelve months.
-- **A mark of Cr is read only under the four headings below.** Under any other, unsigned credits are taken for costs.
-- **A bill's lines are known only by their places.** A row that was exported twice is still taken for two lines if any cell differs, such as a running balance. If the ledger is loaded again with a bill's rows in another order, what was cited, allowed or set aside as B-1#2 goes with the place, and not with the row. A credit that names just the bill comes off its first lines, whichever it was really for.
-- **The rules can also catch too much.** A credit and a cost that match by chance are taken for a move, and can't be set aside. A journal's credit line that only quotes the journal's own number comes off its cost lines. A real year that was very quiet is taken to be thin, which raises the usual cost.
-- **Files.** A negative figure in a credit column is always a credit, though some books mean the opposite by it. A cited сч-9 is reported missing if the ledger has СЧ-9. The CSV has no reversals or moves, and above some 2,000 entries its cell of add-backs is longer than a spreadsheet holds.
-- **Speed.** The work for a bill grows with its lines times the credits that name it. A journal of 4,000 lines, half of them credits that quote its number, takes a few seconds.
-- **Storage.** Stet's guide says that a browser that's killed can lose the last minute of saves.
+- **Other moves aren't caught,** such as of several invoices or a whole bill in one sum, of part of one, on two dates, or from another year. Both entries can then be added back. A cost that's been moved twice keeps both limits too, if only the invoice and the last journal are cited.
+- **Each claim's suggestion is worked out by itself.** One uncited cost can bear the usual years of two claims. A shared cost can bear one claim's, and then be added back under another, so following the evidence can give a price that depends on the order.
+- **A payout that's dated before the invoice, and doesn't name it, isn't a reversal.** If it's similar and of the priced year, it's listed as an earlier credit, but it doesn't come off the claim's own cost, and the label can still be "Nothing found".
+- **A usual year can be too low.** Fewer than twelve months of other years aren't scaled up, and a cost that began lately is averaged with the years before it, so a monthly cost that's still being paid can be mostly supported. A stray row doesn't make a thin year if the priced year has few entries too, or if it's so late in the ledger's first year, or so early in its last, that the year has few months. Those months then lower the usual cost. So do the months that a stray row adds to a real first or last year: if the books begin in July 2024, a row dated January 2024, or any time in 2023, makes 2024 count as twelve months.
+- **A row can be misread with no warning.** An unquoted 52,500 is split at its comma if the other rows leave off their last cell, and a row that lacks a comma can take its amount from the next column. Ditto marks (") can join two rows into one. All currency signs are taken for the same money.
+- **A column or a file can be missed with no warning.** A mark of Cr is read only under the four headings below, and a credit column only under "Credit". Of two columns that fit, one is taken: "Amount" over "Net" or "Amount claimed", "Date" over "Posting date", and even an empty "Memo" over "Description". Of several files that are dropped at once, only the first is read.
+- **A bill's lines are known only by their places.** Any row with its reference and date is a line, even the bill's own total, another vendor's invoice, or a second export that differs in one cell. If the ledger is loaded again with a bill's rows in another order, what was cited, allowed or set aside as B-1#2 goes with the place, and not with the row. A credit that names just the bill comes off its first lines, whichever it was really for.
+- **The rules can also catch too much.** A credit and a cost that match by chance are taken for a move, and can't be set aside. Two moves of one amount from one account can be followed back to the same original, which lowers the suggestion. A journal's credit line that only quotes the journal's own number comes off its cost lines, so a moved cost may be allowed nowhere. A real year that was very quiet is taken to be thin, which raises the usual cost.
+- **Editing.** Raising a claim that's been decided shows the rise as refused. The claim form's search can offer B-10's lines in place of a single row B-1, and AB-2#2 before B-2#2.
+- **Printing.** With some six years of long amounts, the printed memo cuts off the chart's last years, even the priced one. The labels of the bridge's axis can print over each other.
+- **Files.** A negative figure in a credit column is always a credit, though some books mean the opposite by it. A cited сч-9 is reported missing if the ledger has СЧ-9. The CSV has no credits or moves, and above some 2,000 entries its cell of add-backs is longer than a spreadsheet holds.
+- **Speed.** The work for a bill grows with its lines times the credits that name it, and can hang the page for minutes. A journal of 10,000 lines that's reversed line by line, each quoting its number, took about 90 seconds, and one of 20,000 hadn't loaded after seven minutes.
+- **Storage.** Stet's guide says that a browser that's killed can lose the last minute of saves, and that of two tabs which save within a few milliseconds, one can lose its change.
 
 ## Using it
 
 It opens on an invented deal. For your own, press **Load a deal**, and give it the reported profit, the multiple and two CSV files. There are examples of both in site/src/sample.
 
-- **The ledger** has the columns reference, date, account, vendor, memo and amount (or debit and credit). Costs are positive, and each row needs a reference, which it shares only with the other lines of its bill (below). If any row can't be read, the file is refused and the line is named. That includes a row with neither a debit nor a credit, and one with a spare comma that other rows lack. A row with nothing but amounts and a label that begins with "Total" is skipped.
+- **The ledger** has the columns reference, date, account, vendor, memo and amount (or debit and credit). Costs are positive, and each row needs a reference, which it shares only with the other lines of its bill (below). If any row can't be read, the file is refused and the line is named. That includes a row with neither a debit nor a credit, and one with a spare comma that pushes a cell past the heading's last. Other slips can get through, as the limits above say. A row with nothing but amounts and a label that begins with "Total" is skipped.
 - **A column of marks** is read beside a single amount column, if it's headed Dr/Cr, Cr/Dr, D/C or Debit/Credit. Dr, D or Debit is a cost, and Cr, C or Credit is a credit, whatever its sign. Capitals don't matter. Any other mark, a blank or a negative Dr has the file refused, with its line.
 - **The claims** have the columns claim, amount, entries and reason, where entries are references such as `AP-1; AP-2`, or lines such as `B-1#2`. A row that cites nothing is skipped if it's titled just Total or Totals, or if that's its first word and its amount is the sum of all the claims above it. Any other total, such as "Subtotal" or that of a second section, becomes a claim. Claims can also be added by hand.
 
@@ -63,9 +68,11 @@ The proofs start from the rows and claims that have been read from the files, an
 
 **A claim with similar costs in other years is always shown with them.** It's proved that the search finds every cost in another year that's cited or is similar by the rule below, and no other entry. That always includes a cost whose vendor isn't blank and is spelled just as a cited entry's. Showing them is only tested. The claim's own screen lists them all, even those that are set aside, unless you've narrowed it to one group. The memo lists 25 and the CSV 200, and each says how many more there are. The queue and the bridge label the claim, and lead to its screen.
 
+**A claim that cites only a move's journal is always shown with the costs in other years that are similar to its original.** It's proved that the search finds them, where one original is later than the rest. It's proved that the whole search is that of the claim with its originals added, which is what "cited" means in this section and the next, and that nothing is added unless it cites a move's cost without an original. What's added is proved to be among no claim's similar costs of the priced year. Choosing among originals of one date, following a cost through several moves, adding no other entry, and that the suggestion is the one for citing the original too, are only tested.
+
 **A credit that names a cited cost is always shown with that claim.** It's proved to be among the claim's reversals, whatever its date, vendor or account, and to stay in the memo's shortened list. The other reversals are proved to be just the similar credits, from the first cited cost's date on, and the earlier credits to be just the priced year's similar ones from before it.
 
-**The evidence shown with a claim is its own.** It's proved that each claim comes with its own search, groups, set-aside entries, yearly totals, limit, suggestion and step of the bridge. Its overlaps are proved to be just the other claims that cite one of its references.
+**The evidence shown with a claim is its own.** It's proved that each claim comes with its own search, groups, set-aside entries, yearly totals, limit, suggestion and step of the bridge. Its overlaps are proved to be just the other claims that cite one of its references, with no originals added.
 
 **Every similar cost is in exactly one group.** That's proved, and so is that a group has nothing else. It's proved that costs share a group just when they have the same account, wording and mark, and that the suggestion treats as routine just those that the rule below marks so. A row's memo, its totals and the order of the rows are only tested.
 
@@ -74,9 +81,9 @@ The proofs start from the rows and claims that have been read from the files, an
 **The suggestion leaves a usual year's cost in the profit.** Only the arithmetic is proved, for one claim at a time, and the rule doesn't always hold.
 
 - It's proved that the suggestion is from zero to the limit. Unless it's zero, what it leaves is proved to cover a usual year, both with routine spending and without it, and to cover the reversals that count. It's as high as that allows.
-- "What it leaves" is the rest of the cited costs that no other claim holds, and the priced year's similar costs that no claim cites and you haven't set aside, less the earlier credits that count.
+- "What it leaves" is the rest of the cited costs that no other claim holds, and the priced year's similar costs that no claim cites and you haven't set aside, less the earlier credits that count, down to zero.
 - It isn't proved that those similar costs are really still in the profit. One that was moved in a way that isn't caught still counts, and **the suggestion is then too high.**
-- The size of a usual year, which years are thin and the size of the reversals are only tested. So are the worksheet's separate lines, and how much the profit is said to bear.
+- The size of a usual year, which years are thin and the size of the reversals are only tested. So are the size of the earlier credits, what's left of each similar cost after its refunds, the worksheet's separate lines, and how much the profit is said to bear.
 
 **No credit comes off one claim twice.** That's proved for the limit, and in part for the suggestion. It's proved that, for each claim, a credit splits exactly into what's off the limit, what came off other costs and what lowers the suggestion, that nothing which came off a cost is in the third part, and that a move's credit which is off the limit has no third part. That the suggestion as a whole falls by no more than the credit is only tested, on generated ledgers.
 
@@ -92,7 +99,7 @@ The proofs start from the rows and claims that have been read from the files, an
 
 ### Only tested
 
-Besides what's named above: reading files; the answer and the label; the reason that's given for each match, and that none is listed twice; the sums in the yearly totals; which entries get the places in the memo and the CSV; which of a claim's entries a partial amount comes from; that editing or removing a claim leaves the others as they were; saving, undo and several tabs; that the page hands the rules the deal that's open; and all that's drawn. Generated memos, ledgers and runs of decisions are compared with plain models, and five ledgers of 40,000 rows go through the page from their files to the memo. The proofs say nothing about a total that's too large for 64 bits, which stops with an error.
+Besides what's named above: reading files; the answer and the label; the reason that's given for each match, and that none is listed twice; the sums in the yearly totals; which entries get the places in the memo and the CSV; which of a claim's entries a partial amount comes from; that editing or removing a claim leaves the others as they were; saving, undo and several tabs, including that a form never undoes another's work; that the page hands the rules the deal that's open; and all that's drawn. Generated memos, ledgers and runs of decisions are compared with plain models, and six ledgers of 40,000 rows go through the page from their files to the memo. The proofs say nothing about a total that's too large for 64 bits, which stops with an error.
 
 ## Bills that have several lines
 
@@ -155,9 +162,9 @@ A group is **routine** if it has costs in at least six different months of the p
 - An expense belongs to the first claim that's allowed from it, even if only part of it was used. A partial amount comes from a claim's unshared entries first, so far as the credits that come off the claim haven't used them up. The originals of a move come before even those, so that its credit uses them up. A decision that's above its limit, for whatever reason, counts for nothing and is marked "Decide again". One decision can do that to another in just one way: by taking a shared expense that was bearing a credit which the other claim cites, or has from a move.
 - A decision that's marked "Decide again" counts again by itself once it fits. It doesn't fit if it would undo a decision that's been made since, by taking its expense or putting it over its limit. So it can stay marked while it's within its own limit, as it also can where several saved decisions each put another over, or if it's from before a move. Deciding it again always counts.
 - A cost is **similar** if it has the same vendor; the same account, with a telling word in common or an amount within a factor of two; two telling words in common; or a word for the same kind of cost, such as "lawsuit" and "litigation". The words are English. "Write off" and "write down" match as "write-off" and "write-down" do, whatever spaces or signs come between the two words, though "write it off" doesn't. This can miss things and can catch too much, so each match says why, and can be set aside.
-- **The evidence supports** the most that can be allowed, less the reversals that lower only the suggestion, and less a usual year's similar costs so far as the profit doesn't already bear them. A claim's **excess** is what it cites beyond its amount, unless another claim holds that. Those reversals come off the excess first, so a seller who has netted a payout doesn't lose it again. A usual year is the other years' average for twelve months. The profit bears the similar costs that no claim cites, less the earlier credits, and what's left of the excess. It's worked out with routine spending and without it, as above. It's advice, and the page says when a decision goes beyond it.
+- **The evidence supports** the most that can be allowed, less the reversals that lower only the suggestion, and less a usual year's similar costs so far as the profit doesn't already bear them. A claim's **excess** is what it cites beyond its amount, unless another claim holds that. Those reversals come off the excess first, so a seller who has netted a payout doesn't lose it again. A usual year is the other years' average for twelve months, but fewer than twelve months aren't scaled up: their total is taken as it is. The profit bears the similar costs that no claim cites, less the earlier credits, and what's left of the excess. It's worked out with routine spending and without it, as above. It's advice, and the page says when a decision goes beyond it.
 - A year is **thin** if it has fewer than a tenth as many entries a month as the priced year. Every year that has an entry counts twelve months, except that the ledger's first begins, and its last ends, with the month of its first or last entry. A thin year's months don't go into a usual year's average, but its similar costs do, and are still shown. The claim's screen and the memo name each thin year.
-- In the memo and the CSV, the entries that count and aren't routine get their places first, then the routine ones that count, marked "(routine)", and then those that are set aside. Within each of those three, the largest get the places, and they're printed in order of date. A credit counts if any part of it does.
+- In each of the memo's lists and in the CSV, the entries that count and aren't routine get their places first, then the routine ones that count, marked "(routine)", and then those that are set aside. Within each of those three, the largest get the places, and they're printed in order of date. A credit counts if any part of it does.
 
 ## The code
 

@@ -1,5 +1,7 @@
 # Reviews
 
+These are as they were written. Bugs 1, 2, 3, 5 and 7 have since been fixed, and README.md's limits say what's still open.
+
 ## 2027-01-09, at a07d220
 
 I read the rules, the readers and the views, and tried the page in Chromium: some 30 small ledgers of bills, journals, refunds and moves, each gap that README.md says can make the buyer overpay, a reloaded ledger, full storage, the claim form's search, and ledgers of up to 40,000 rows. For the proved rules, I made random decisions and undos on 25 random ledgers of bills, and reloaded each. I checked the CSVs of 20 by a separate script. No entry was added back twice or above its amount, no other year's cost from a cited vendor was left out, and profit and price added up to the cent.
