@@ -84,6 +84,12 @@ proof fn topics_follow_rule(profile: Profile, title: Str, cited: [Entry], line: 
   }
 
   prove every topic in line.topics { Topic.all.has(topic) }
+
+  if line.topics.first_where(topic => profile.topics.has(topic)) is some(shared) {
+    prove Topic.all.has(shared) and is_claims_topic(shared, title, cited)
+    prove any word in line.words { is_word_for(word, shared) }
+    prove shares_topic(line.words, title, cited)
+  }
 }
 
 // What's similar to one cited entry stays so, whatever else is cited.
