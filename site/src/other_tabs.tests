@@ -1,5 +1,5 @@
 // What one tab does must never erase another's work, or land in a deal that it wasn't meant for.
-import test_tabs { BrowserTab, css, open_tab, wait }
+import test_tabs { BrowserTab, css, open_tab, role, wait }
 import ./helpers {
   allow_part, equation, load_deal, open_claim, open_deal, suit_claim, suit_ledger, verdicts,
 }
@@ -148,6 +148,32 @@ test "the terms' form stays open when another tab decides a claim" {
   wait(1s)
   save_field(first, "Multiple of profit", "6")
   expect equation(first)[3] == "$6,000,000" and verdicts(first) == ["Refused"]
+}
+
+test "a claim's form closes when another tab renames it, and says why until that's dismissed" {
+  (first, second) = open_twice()
+  first.click("Edit the claim")
+  second.click("Edit the claim")
+  save_field(second, "Title", "Suit")
+  wait(1s)
+  why = "Another tab changed the claim, {closed}"
+  expect not first.is_visible("Save") and first.is_visible(why)
+  first.click("OK")
+  wait(1s)
+  expect not first.is_visible(why) and first.texts(css("#claim-title")) == ["Suit"]
+}
+
+test "the form for a new claim closes when another tab loads the same ledger again" {
+  (first, second) = open_twice()
+  first.click("Add a claim")
+  second.click("Edit the terms")
+  second.add_file("again.csv", "text/csv", suit_ledger([]).bytes)
+  second.drop_files(role(:group, "The ledger"), ["again.csv"])
+  second.click("Save")
+  wait(1s)
+  expect not first.is_visible("Save")
+  expect first.is_visible("Another tab replaced the deal or its ledger, {closed}")
+  expect first.texts(css(".queue .title")) == ["Lawsuit"]
 }
 
 test "a removed claim's form doesn't replace the claim that has taken its id" {

@@ -1,7 +1,7 @@
 import test_tabs { css, open_tab }
 import ../helpers {
   column, fire_ledger, limit_and_suggestion, listed_in_memo, load_deal, open_claim, open_deal,
-  open_fire, styles,
+  open_fire, styles, suit_ledger,
 }
 
 with test_tabs
@@ -58,6 +58,17 @@ test "entries that are missing, or from another year, are pointed out" {
   open_claim(tab, 7)
   expect tab.is_visible("The ledger has no entry AP-2590, which the seller cites.")
   expect column(tab, "#cited", 3) == ["Booked in 2024", "Booked in full", "Booked in full"]
+}
+
+test "a claim that cites nothing can't be tested, and can only be refused" {
+  tab = open_deal(suit_ledger([]), ["Roof,5000,"])
+  expect tab.texts(css(".answer h3"))
+    == ["There's no telling. The claim cites nothing in the ledger."]
+  expect tab.is_visible("The seller cites no entries for this claim.")
+  expect tab.texts(css("#queued-1 .badge")) == ["More than booked"]
+  expect limit_and_suggestion(tab) == ["$0", "$0"]
+  expect tab.count(css(".choices button")) == 3
+  expect tab.texts(css(".choices button:not([disabled])")) == ["Allow none"]
 }
 
 test "evidence that's set aside stops counting, but is still shown" {

@@ -1,7 +1,7 @@
 import test_tabs { BrowserTab, css, open_tab, role, wait }
 import ../helpers {
   choose_files, column, equation, fire_ledger, limit_and_suggestion, load_deal, open_claim,
-  open_deal,
+  open_deal, suit_ledger,
 }
 
 with test_tabs
@@ -59,6 +59,16 @@ test "a bad file is refused, with its lines" {
   ]
   tab.click("Start the review")
   expect problem(tab) == ["Mend the file that wasn't loaded, and choose it again."]
+}
+
+test "a claims' file is refused for a missing title, or an amount that isn't above zero" {
+  tab = open_tab("/")
+  choose_files(tab, suit_ledger([]), "Claim,Amount,Entries\n,5000,AP-7\nGain,-10,AP-7\nNil,0,AP-7")
+  expect tab.texts(css(".problems p")) == [
+    "Line 2 has no title for its claim.",
+    "Line 3 claims an amount that isn't above zero.",
+    "Line 4 claims an amount that isn't above zero.",
+  ]
 }
 
 fn marked_ledger(heading: Str, payout: Str) -> Text {

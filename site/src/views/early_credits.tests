@@ -53,3 +53,27 @@ test "only what's left of an early credit can be set aside" {
   expect limit_and_suggestion(tab) == ["$100,000", "$100,000"]
   expect listed_in_memo(tab)[2] == "Feb 1, 2025 · JE-2 · Reverse JE-1 ($20,000 set aside)"
 }
+
+test "an early credit that the seller cites comes off the limit, and not off the similar costs" {
+  tab = open_deal(suit_ledger([accrual, release]), ["{suit_claim};JE-2"])
+  expect tab.texts(css("#early-credits h3")) == ["Earlier credits in 2025"]
+  expect listed(tab, "#early-credits") == ["JE-2"] and tab.is_disabled("Count JE-2")
+  expect tab.texts(css("#early-credits .reason")) == ["Same vendor. Already off the booked cost"]
+  expect listed(tab, "#cited") == ["JE-2", "AP-7"]
+  expect tab.texts(css("#cited .reason")) == ["Not a cost", "Booked in full"]
+  expect tab.is_visible("The profit already bears all $50,000 of a usual year.")
+  expect limit_and_suggestion(tab) == ["$50,000", "$50,000"]
+}
+
+test "an advance is an earlier credit, but on the cost's own day it's a reversal" {
+  (date, list, label, supported) = each(
+    ("2025-03-01", "#early-credits", "Nothing found", "$100,000"),
+    ("2025-03-10", "#reversals", "Reversal", "$70,000"),
+  )
+  advance = "CR-1,{date},Legal,Granite,Advance for patent lawsuit,-30000"
+  tab = open_deal(suit_ledger([advance]).replace(last_years_suit, ""), [suit_claim])
+  expect listed(tab, list) == ["CR-1"] and tab.count(css("#early-credits, #reversals")) == 1
+  expect tab.texts(css("#queued-1 .badge")) == [label]
+  expect tab.texts(css(".year-chart .key")).has("Came back") == (list == "#reversals")
+  expect limit_and_suggestion(tab) == ["$100,000", supported]
+}

@@ -1,7 +1,7 @@
 import test_tabs { BrowserTab, css, open_tab }
 import ../helpers {
   earlier_severances, open_payroll, follow_all_evidence, listed_in_memo, open_claim, open_fire,
-  plant_saved,
+  plant_saved, open_deal, suit_claim, suit_ledger,
 }
 
 with test_tabs
@@ -24,6 +24,17 @@ test "the memo gives each claim with its similar costs, even those that were set
     "Nov 30, 2025 · JE-2511 · Unused part of JE-2504 released",
     "−$45,000",
   ]
+}
+
+test "the memo says what's left to decide, and names each overlap under both claims" {
+  tab = open_deal(suit_ledger([]), [suit_claim, "Suit,100000,AP-7"])
+  tab.click("Allow all")
+  tab.click("Memo")
+  expect tab.is_visible(
+    "So far you can defend a price of $5,500,000. There's 1 claim to decide, worth up to $500,000 more."
+  )
+  expect tab.has_text(css("#finding-1"), "“Suit” also cites AP-7.")
+  expect tab.has_text(css("#finding-2"), "“Lawsuit” also cites AP-7.")
 }
 
 test "the schedule has the same steps as the bridge, and runs no formulas" {

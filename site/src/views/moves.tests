@@ -166,3 +166,20 @@ test "of the originals of one date, the last in the file is the one that was mov
   tab = open_deal(suit_ledger(rows), [journal_only])
   expect listed(tab, "#originals") == ["AP-5"]
 }
+
+test "a claim that cites two journals is tested by both their originals" {
+  flood = """
+    F-1,2025-08-01,Repairs,Brandt,Flood repairs,40000
+    JE-6,2025-12-31,Repairs,,Reclass,-40000
+    JE-6,2025-12-31,Exceptional,,Reclass,40000
+    """
+  tab = open_deal(suit_ledger([journal, flood]), ["Exceptional,140000,JE-5#2;JE-6#2"])
+  expect tab.texts(css("#originals h3")) == ["Where the cost was first booked"]
+  expect listed(tab, "#originals") == ["AP-7", "F-1"]
+  expect tab.texts(css("#originals .reason")) == List.filled(2, Text("Moved to another account"))
+  expect tab.is_visible(
+    "The cost was moved from AP-7 and F-1, so this claim is tested as if it cited those too."
+  )
+  expect tab.texts(css(".key.claimed")) == ["Cited by the seller, with its original"]
+  expect limit_and_suggestion(tab) == ["$140,000", "$90,000"]
+}

@@ -1,5 +1,7 @@
 import test_tabs { css, open_tab }
-import ../helpers { equation, follow_all_evidence, open_claim, styles }
+import ../helpers {
+  equation, follow_all_evidence, open_claim, open_deal, styles, suit_claim, suit_ledger,
+}
 
 with test_tabs
 
@@ -57,4 +59,12 @@ test "a step shows what was found, and leads back to its claim" {
   expect tab.texts(css("[data-step='6'] .badge")) == ["Similar in 4 other years"]
   tab.click("Stock write-off")
   expect tab.is_visible("Follow the evidence: refuse")
+}
+
+test "with every claim allowed in full, the price is the seller's" {
+  tab = open_deal(suit_ledger([]), [suit_claim])
+  tab.click("Allow all")
+  tab.click("Bridge")
+  expect tab.texts(css("#conclusion"))
+    == ["You can defend a price of $5,500,000, which is the same as the seller's."]
 }
