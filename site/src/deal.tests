@@ -1,9 +1,7 @@
 // A deal of a real company's size, from its files to its memo.
 import test_tabs { css, open_tab }
-import ./helpers {
-  earlier_severances, equation, job_name, limit_and_suggestion, load_deal, open_claim, open_payroll,
-  wages_row, worksheet,
-}
+import ./helpers { equation, limit_and_suggestion, load_deal, open_claim, open_payroll, worksheet }
+import ./ledgers { earlier_severances, job_name, ledger_csv, wages_row }
 
 with test_tabs
 
@@ -32,11 +30,7 @@ test "a ledger of 40,000 rows and 30 claims is searched, decided and kept" {
   rows = routine_rows() + List.filled_by(claim_count, at => claimed_rows(at + 1))
   claims = List.filled_by(claim_count, at => "Claim {at + 1},{(at + 1) * 10_000},BIG-{at + 1}")
   tab = open_tab("/")
-  load_deal(
-    tab,
-    "Reference,Date,Account,Vendor,Memo,Amount\n{rows.join("\n")}",
-    "Claim,Amount,Entries\n{claims.join("\n")}",
-  )
+  load_deal(tab, ledger_csv(rows), claims)
   expect tab.count(css(".queue .badge", text: "Routine costs only")) == claim_count
 
   // A usual year costs $9,000, and the priced year's profit bears $8,900 of that.
@@ -80,11 +74,7 @@ test "a claim can cite 2,000 of 40,000 rows, each with a credit that names it" {
   paid = cited.map(reference => "{reference},2025-03-31,Wages,Worker {reference},Severance,100")
   refunds = cited.map(reference => "R{reference},2025-04-30,Bank,,Overpaid {reference},-10")
   tab = open_tab("/")
-  load_deal(
-    tab,
-    "Reference,Date,Account,Vendor,Memo,Amount\n{(others + paid + refunds).join("\n")}",
-    "Claim,Amount,Entries\nLayoffs,200000,{cited.join(";")}",
-  )
+  load_deal(tab, ledger_csv(others + paid + refunds), ["Layoffs,200000,{cited.join(";")}"])
   expect tab.texts(css("#queued-1 .badge")) == ["Reversal", "More than booked"]
   tab.click("Allow the most")
   expect equation(tab)[1] == "$180,000"
@@ -104,11 +94,10 @@ test "2,000 of 40,000 rows can be moved on one day, each from an account of its 
   (paid, journals) =
     (List.filled_by(2_000, row => "PAY-{row}"), List.filled_by(2_000, row => "IN-{row}"))
   tab = open_tab("/")
-  load_deal(
-    tab,
-    "Reference,Date,Account,Vendor,Memo,Amount\n{(others + moved).join("\n")}",
-    "Claim,Amount,Entries\nLayoffs,200000,{paid.join(";")}\nExceptional,200000,{journals.join(";")}",
-  )
+  load_deal(tab, ledger_csv(others + moved), [
+    "Layoffs,200000,{paid.join(";")}",
+    "Exceptional,200000,{journals.join(";")}",
+  ])
   expect worksheet(tab).has("The most you can allow $0")
   tab.click("Allow none")
   open_claim(tab, 2)
@@ -149,11 +138,7 @@ test "40,000 rows can be the lines of 9,000 small bills and one that 100 credits
   journal = List.filled_by(4_000, row => "JE-1,2025-03-31,Wages,Worker {row},Severance,100")
   refunds = List.filled_by(100, row => "CR-{row},2025-04-30,Bank,,Overpaid on JE-1,-150")
   tab = open_tab("/")
-  load_deal(
-    tab,
-    "Reference,Date,Account,Vendor,Memo,Amount\n{(small + journal + refunds).join("\n")}",
-    "Claim,Amount,Entries\nLayoffs,400000,JE-1",
-  )
+  load_deal(tab, ledger_csv(small + journal + refunds), ["Layoffs,400000,JE-1"])
   tab.click("Keep them as lines")
   tab.click("Start the review")
   tab.click("Allow the most")
@@ -183,11 +168,9 @@ test "40,000 rows can be 20,000 that were exported twice, with 2,000 journals to
     """)
   rows = (accruals + moved).join("\n")
   tab = open_tab("/")
-  load_deal(
-    tab,
-    "Reference,Date,Account,Vendor,Memo,Amount\nOLD,2024-01-05,Temps,Agency,,10000\n{rows}\n{rows}",
-    "Claim,Amount,Entries\nExceptional,2199000,{List.filled_by(2_000, row => "IN-{row}").join(";")}",
-  )
+  load_deal(tab, ledger_csv(["OLD,2024-01-05,Temps,Agency,,10000", rows, rows]), [
+    "Exceptional,2199000,{List.filled_by(2_000, row => "IN-{row}").join(";")}",
+  ])
   expect tab.has_text(css("#repeats"), "20,000 rows, on lines 20003, ")
   tab.click("Leave the repeats out")
   tab.click("Start the review")

@@ -1,5 +1,6 @@
 // Steps that the page tests share.
 import test_tabs { BrowserTab, css, open_tab, role }
+import ./ledgers { claims_csv, fire_ledger, payroll_ledger }
 
 pub fn equation(tab: BrowserTab) -> List<Text> { tab.texts(css(".equation dd")) }
 
@@ -39,29 +40,18 @@ pub fn choose_files(tab: BrowserTab, ledger: Str, claims: Str) {
   tab.drop_files(role(:group, "The seller's claims"), ["claims.csv"])
 }
 
-// Its multiple is 5.
-pub fn load_deal(tab: BrowserTab, ledger: Str, claims: Str, profit: Str = "10,000") {
-  choose_files(tab, ledger, claims)
+// `claims` are the rows of the claims' file. The multiple is 5.
+pub fn load_deal(tab: BrowserTab, ledger: Str, claims: [Text], profit: Str = "10,000") {
+  choose_files(tab, ledger, claims_csv(claims))
   tab.type("Company", "Tiny Ltd")
   tab.type("Reported profit", profit)
   tab.type("Multiple of profit", "5")
   tab.click("Start the review")
 }
 
-// A fire that cost $200,000, under the reference `cost`, and then the other `rows`.
-pub fn fire_ledger(rows: [Text], cost: Str = "AP-7") -> Text {
-  """
-    Reference,Date,Account,Vendor,Memo,Amount
-    R-1,2024-01-05,Rent,Landlord,Rent,1000
-    {cost},2025-03-10,Repairs,Brandt Builders,Rebuild loading dock after fire,200000
-    {rows.join("\n")}
-    """
-}
-
-// `claims` are the rows of the claims' file.
 pub fn open_deal(ledger: Str, claims: [Text]) -> BrowserTab {
   tab = open_tab("/")
-  load_deal(tab, ledger, "Claim,Amount,Entries\n{claims.join("\n")}", profit: "1,000,000")
+  load_deal(tab, ledger, claims, profit: "1,000,000")
   tab
 }
 
@@ -74,21 +64,13 @@ pub fn open_fire(
   open_deal(fire_ledger(rows, cost: cost), ["Dock fire,{asked},{cost};{also_cites}"])
 }
 
-pub const last_years_suit = "AP-1,2024-06-01,Legal,Hale,Contract lawsuit,50000"
-pub const patent_suit = "AP-7,2025-03-10,Legal,Hale,Patent lawsuit,100000"
-pub const lease_advice = "AP-8,2025-06-01,Legal,Hale,Lease advice,50000"
-pub const suit_claim = "Lawsuit,100000,AP-7"
-
-// With no other `rows`, a usual year is $50,000, and so is the suggestion for `suit_claim`.
-pub fn suit_ledger(rows: [Text]) -> Text {
-  """
-    Reference,Date,Account,Vendor,Memo,Amount
-    R-1,2024-01-05,Rent,Landlord,Rent,1000
-    R-2,2025-12-05,Rent,Landlord,Rent,1000
-    {last_years_suit}
-    {patent_suit}
-    {rows.join("\n")}
-    """
+pub fn open_payroll(
+  rows: [Text] = [],
+  runs: Size = 12,
+  pay: Int = 120_000,
+  claims: Str = "Severance,90000,S-3",
+) -> BrowserTab {
+  open_deal(payroll_ledger(rows, runs, pay), [claims])
 }
 
 // The references in one of the claim's lists.
@@ -114,41 +96,6 @@ pub fn plant_saved(tab: BrowserTab, field: Str, value: Str) {
   saved = tab.stored(:local, "deal") else panic("the deal was saved")
   tab.store(:local, "deal", saved.replace("\"{field}\":[]", "\"{field}\":{value}"))
   expect tab.stored(:local, "deal") != saved
-}
-
-pub fn wages_row(reference: Str, date: Str, memo: Str, dollars: Int) -> Text {
-  "{reference},{date},Wages,Paywell,{memo},{dollars}"
-}
-
-// A telling word of its own for each number. One with a digit wouldn't be telling.
-pub fn job_name(number: Size) -> Text {
-  letters = [676, 26, 1].map(place => "{Char(u8(97 + number / place % 26))}")
-  "Job{letters.join("")}x"
-}
-
-// S-1 and S-2, the severances of 2023 and 2024.
-pub fn earlier_severances(dollars: Int = 90_000) -> List<Text> {
-  [
-    wages_row("S-1", "2023-09-30", "Severance", dollars),
-    wages_row("S-2", "2024-09-30", "Severance", dollars),
-  ]
-}
-
-// A monthly payroll from 2023 on, the severance S-3 of 2025, and then the other `rows`. The year
-// 2025 has `runs` runs, of `pay` each.
-pub fn open_payroll(
-  rows: [Text] = [],
-  runs: Size = 12,
-  pay: Int = 120_000,
-  claims: Str = "Severance,90000,S-3",
-) -> BrowserTab {
-  payroll = List.filled_by(24 + runs, at => {
-    date = "{2023 + at / 12}-{(at % 12 + 1).zero_pad(2)}-28"
-    wages_row("P-{at + 1}", date, "Payroll", [100_000, 110_000, pay][at / 12])
-  })
-
-  all = payroll + [wages_row("S-3", "2025-09-30", "Severance", 90_000)] + rows
-  open_deal("Reference,Date,Account,Vendor,Memo,Amount\n{all.join("\n")}", [claims])
 }
 
 pub fn last_download(tab: BrowserTab) -> Text {

@@ -1,16 +1,15 @@
 // What one tab does must never erase another's work, or land in a deal that it wasn't meant for.
 import test_tabs { BrowserTab, css, open_tab, role, wait }
-import ./helpers {
-  allow_part, equation, load_deal, open_claim, open_deal, suit_claim, suit_ledger, verdicts,
-}
+import ./helpers { allow_part, equation, load_deal, open_claim, open_deal, verdicts }
+import ./ledgers { ledger_csv, suit_claim, suit_ledger }
 
 with test_tabs
 
 test "terms that were left open aren't saved into the deal that another tab has loaded" {
   (first, second) = (open_tab("/"), open_tab("/"))
   first.click("Edit the terms")
-  ledger = "Ref,Date,Account,Vendor,Memo,Amount\nB,2025-05-01,Legal,Hale,Suit,1000"
-  load_deal(second, ledger, "Claim,Amount,Entries\nSuit,1000,B")
+  ledger = ledger_csv(["B,2025-05-01,Legal,Hale,Suit,1000"])
+  load_deal(second, ledger, ["Suit,1000,B"])
   wait(1s)
   if first.is_visible("Save") { first.click("Save") }
   expect equation(second) == ["$10,000", "$0", "$10,000", "$50,000"]
@@ -210,7 +209,7 @@ test "the form for a part closes when another tab decides its claim, but not for
 test "agreeing to replace one deal doesn't erase the one that another tab has loaded since" {
   (tab, theirs) = (open_tab("/"), another_deal().replace("Harbor & Pine Foods", "Theirs Ltd"))
   tab.click("Allow none")
-  load_deal(tab, suit_ledger([]), "Claim,Amount,Entries\n{suit_claim}")
+  load_deal(tab, suit_ledger([]), [suit_claim])
   tab.store(:local, "deal", theirs, is_heard: each(false, true))
   tab.click("Replace it")
   expect tab.stored(:local, "deal") == theirs

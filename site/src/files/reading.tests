@@ -1,4 +1,4 @@
-const header = "Reference,Date,Account,Vendor,Memo,Amount\n"
+import ../ledgers { claims_csv, ledger_csv, ledger_heading }
 
 fn describe(file: LedgerFile) -> List<Text> {
   file.ledger.entries.map(
@@ -27,14 +27,14 @@ test "an export with a title, debits and credits, and a total is read" {
 }
 
 test "dates that could go either way are read as asked, and flagged" {
-  file = read_ledger(header + "A,03/04/2025,,,,1", :day_first)
+  file = read_ledger(ledger_csv(["A,03/04/2025,,,,1"]), :day_first)
   expect describe(file) == ["A|2025-04-03||||1.00"] and file.is_order_in_doubt
-  expect not read_ledger(header + "A,2025-03-04,,,,1", :day_first).is_order_in_doubt
+  expect not read_ledger(ledger_csv(["A,2025-03-04,,,,1"]), :day_first).is_order_in_doubt
 }
 
 test "every bad row is named, and the file is refused" {
   rows = "A,2025-01-01,,,,1\na,2025-01-02,,,,1\n,2025-01-01,,,,1\nB,soon,,,,1\nC,2025-01-01,,,,\nD,2025-01-01,,,,1,200"
-  expect ledger_problems(header + rows) == [
+  expect ledger_problems(ledger_csv([rows])) == [
     "Line 3 uses the reference A a second time.",
     "Line 4 has no reference.",
     "Line 5 has “soon” where a date should be.",
@@ -49,7 +49,7 @@ test "rows with one reference and date are a bill's lines, however those are wri
     R-1,2025-03-10,Rent,Landlord,Rent,1
     b-1 ,03/10/2025,Travel,Air Co,Flights,-5
     """
-  expect describe(read_ledger(header + rows, :month_first)) == [
+  expect describe(read_ledger(ledger_csv([rows]), :month_first)) == [
     "B-1#1|2025-03-10|Legal|Hale|Suit|80.00",
     "R-1|2025-03-10|Rent|Landlord|Rent|1.00",
     "B-1#2|2025-03-10|Travel|Air Co|Flights|-5.00",
@@ -60,8 +60,8 @@ test "a row can't have the name of another bill's line" {
   bill = "B-1,2025-03-10,,,,1\nB-1,2025-03-10,,,,2\n"
   clash = "b-1#2,2025-03-10,,,,3\n".repeat(each(1, 2))
   reason = "uses the reference B-1#2, which names a line of another bill."
-  expect ledger_problems(header + bill + clash) == ["Line 4 {reason}"]
-  expect ledger_problems(header + clash + bill) == ["Line 2 {reason}"]
+  expect ledger_problems(ledger_csv([bill + clash])) == ["Line 4 {reason}"]
+  expect ledger_problems(ledger_csv([clash + bill])) == ["Line 2 {reason}"]
 }
 
 // The last two are what the first one's second line, and its own first, would be called.
@@ -84,7 +84,7 @@ test "each row is one entry, or else the file is refused for a date or a name" (
     is_late: row.is_late and not has_one_date,
   })
 
-  var text = Text(header), expected = List<Text>()
+  var text = ledger_csv([]), expected = List<Text>()
   var misdated = List<Text>(), line_names = List<Text>()
   for at, row in rows {
     date = if row.is_late { "2025-03-11" } else { "2025-03-10" }
@@ -138,35 +138,35 @@ test "a debit that's split at its comma, or cut off, is refused" {
 
 test "a file that isn't a ledger is refused" {
   expect ledger_problems("") == ["The file is empty."]
-  expect ledger_problems(header) == ["The file has a header, but no rows."]
+  expect ledger_problems(ledger_csv([])) == ["The file has a header, but no rows."]
   expect ledger_problems("Ref,Date,Account,Vendor,Memo\nA,2025-01-01,,,")
     == ["There's no column named “amount”. These names would do too: debit, net."]
 }
 
 test "no text makes a reader panic" (text: Text) {
-  _ = ledger_problems(header + text)
-  _ = read_requests("Claim,Amount,Entries\n{text}") catch _ { return }
+  _ = ledger_problems(ledger_csv([text]))
+  _ = read_requests(claims_csv([text])) catch _ { return }
 }
 
 test "a space of any kind around a cell or a reference is dropped" {
   space = each(" ", "\t", "\u{a0}", "\u{202f}", "\u{feff}")
   text = """
-    Reference,Date,Account,Vendor,Memo,Amount*
+    {ledger_heading}*
     *AP-7*,2025-01-01*,Legal,*,Advice,5
     *,*
     *Total,,,,,5
     """
   expect describe(read_ledger(text.replace("*", space), :month_first))
     == ["AP-7|2025-01-01|Legal||Advice|5.00"]
-  requests = read_requests("Claim,Amount,Entries\nFlood,5,AP-7*;*AP-8;*".replace("*", space))
+  requests = read_requests(claims_csv(["Flood,5,AP-7*;*AP-8;*"]).replace("*", space))
   expect requests[0].references.keys() == ["AP-7", "AP-8"]
 }
 
 test "a claim cites each entry once" {
-  [only] = read_requests("Claim,Amount,Entries\nFlood,\"1,500\",a-1; A-1 ;b 2;\nTotal,1500,")
+  [only] = read_requests(claims_csv([`Flood,"1,500",a-1; A-1 ;b 2;`, "Total,1500,"]))
     else panic("there's one claim")
   expect (only.title, only.asked, only.references.keys()) == ("Flood", 1_500, ["A-1", "B 2"])
-  expect read_requests("Claim,Amount,Entries\nFlood,-5,A") fails Unreadable { .. }
+  expect read_requests(claims_csv(["Flood,-5,A"])) fails Unreadable { .. }
 }
 
 // The ways in which exports lay out the same books. `first` is the column that they begin with.

@@ -4,6 +4,7 @@ import ../helpers {
   choose_files, column, equation, last_download, limit_and_suggestion, listed, listed_in_memo,
   open_claim, open_deal, open_elsewhere, saved_file, verdicts, worksheet,
 }
+import ../ledgers { claims_csv, ledger_csv }
 
 with test_tabs
 
@@ -12,13 +13,12 @@ const flights = "B-1,2025-03-10,Travel,Hale,Flights,5000"
 
 // `first` comes just under the heading, and `last` after the rent.
 fn ledger_with(last: [Text], first: [Text] = []) -> Text {
-  heading: List<Text> = ["Reference,Date,Account,Vendor,Memo,Amount"]
   rent: List<Text> = [
     "R-1,2023-01-05,Rent,Landlord,Rent,1000",
     "R-2,2024-06-05,Rent,Landlord,Rent,1000",
     "R-3,2025-12-05,Rent,Landlord,Rent,1000",
   ]
-  (heading + first + rent + last).join("\n")
+  ledger_csv(first + rent + last)
 }
 
 fn open_lawsuit(cites: Str, more: [Text] = []) -> BrowserTab {
@@ -36,7 +36,7 @@ test "the files are accepted as they come, and the priced year is the bill's" {
   tab = open_tab("/")
   (later, count) = each(("", 5), ("R-4,2026-01-05,Rent,Landlord,Rent,1000", 6))
   ledger = ledger_with([lawsuit, flights, later])
-  choose_files(tab, ledger, "Claim,Amount,Entries\nLawsuit,85000,B-1")
+  choose_files(tab, ledger, claims_csv(["Lawsuit,85000,B-1"]))
   expect tab.texts(css(".found"))[0].starts_with("{count} entries, from")
   expect tab.texts(css(".found"))[1] == "1 claim."
   expect tab.value("Year being priced") == "2025"
@@ -153,7 +153,7 @@ test "a line that doesn't exist is a missing entry" {
 test "a reference that's used on two dates has the file refused" {
   tab = open_tab("/")
   ledger = ledger_with([lawsuit, flights.replace("03-10", "03-11")])
-  choose_files(tab, ledger, "Claim,Amount,Entries\nLawsuit,85000,B-1")
+  choose_files(tab, ledger, claims_csv(["Lawsuit,85000,B-1"]))
   expect tab.texts(css(".problems p")) == ["Line 6 uses the reference B-1 a second time."]
 }
 

@@ -1,8 +1,8 @@
 import test_tabs { css, open_tab }
 import ../helpers {
-  column, fire_ledger, limit_and_suggestion, listed_in_memo, load_deal, open_claim, open_deal,
-  open_fire, styles, suit_ledger,
+  column, limit_and_suggestion, listed_in_memo, load_deal, open_claim, open_deal, open_fire, styles,
 }
+import ../ledgers { fire_ledger, ledger_csv, suit_ledger }
 
 with test_tabs
 
@@ -97,13 +97,12 @@ test "a credit that has come off the booked cost can't be set aside, but a later
 
 test "the usual cost isn't taken off a claim if the profit already bears it" {
   tab = open_tab("/")
-  ledger = """
-    Ref,Date,Account,Vendor,Memo,Amount
-    OLD,2024-01-10,Repairs,Tiles,Gutters,300
-    ROUTINE,2025-02-01,Repairs,Tiles,Gutters,250
-    BIG,2025-12-01,Repairs,Tiles,Roof,750
-    """
-  load_deal(tab, ledger, "Claim,Amount,Entries\nRoof,750,BIG")
+  ledger = ledger_csv([
+    "OLD,2024-01-10,Repairs,Tiles,Gutters,300",
+    "ROUTINE,2025-02-01,Repairs,Tiles,Gutters,250",
+    "BIG,2025-12-01,Repairs,Tiles,Roof,750",
+  ])
+  load_deal(tab, ledger, ["Roof,750,BIG"])
   expect column(tab, "#recurrences", 4) == ["$300"] and column(tab, "#neighbors", 4) == ["$250"]
   expect styles(tab, [".priced .bar.claimed", ".priced .bar.similar"])
     == ["height: 75%", "height: 25%"]
@@ -112,13 +111,12 @@ test "the usual cost isn't taken off a claim if the profit already bears it" {
 
 test "the line for a usual year is inside the chart, even if no year reaches it" {
   tab = open_tab("/")
-  ledger = """
-    Ref,Date,Account,Vendor,Memo,Amount
-    OLD,2024-07-01,Legal,Hale,Suit,100
-    BIG,2025-05-01,Legal,Hale,Suit,100
-    NEW,2026-06-01,Legal,Hale,Suit,100
-    """
-  load_deal(tab, ledger, "Claim,Amount,Entries\nSuit,100,BIG")
+  ledger = ledger_csv([
+    "OLD,2024-07-01,Legal,Hale,Suit,100",
+    "BIG,2025-05-01,Legal,Hale,Suit,100",
+    "NEW,2026-06-01,Legal,Hale,Suit,100",
+  ])
+  load_deal(tab, ledger, ["Suit,100,BIG"])
   expect tab.is_visible("A usual year, $200")
   expect styles(tab, [".priced .usual", ".priced .bar.claimed"]) == ["bottom: 100%", "height: 50%"]
 }

@@ -1,5 +1,6 @@
 import test_tabs { BrowserTab, css, open_tab, wait }
 import ../helpers { equation, load_deal, open_claim }
+import ../ledgers { ledger_csv }
 
 with test_tabs
 
@@ -59,19 +60,18 @@ test "a removed claim frees its entries, and leaves nothing to the next one" {
   expect tab.value("Your reasoning") == "" and tab.is_visible("Follow the evidence: $38,200")
 }
 
-const header = "Ref,Date,Account,Vendor,Memo,Amount\n"
-
 test "a credit that's picked comes off what the entries cost" {
   tab = open_tab("/")
-  ledger = header + "AP-1,2025-05-01,Legal,Hale,Suit,100\nCR-1,2025-06-01,Legal,Hale,Rebate,-30"
-  load_deal(tab, ledger, "Claim,Amount,Entries\nSuit,100,AP-1;CR-1")
+  ledger =
+    ledger_csv(["AP-1,2025-05-01,Legal,Hale,Suit,100", "CR-1,2025-06-01,Legal,Hale,Rebate,-30"])
+  load_deal(tab, ledger, ["Suit,100,AP-1;CR-1"])
   tab.click("Edit the claim")
   expect tab.texts(css("#picked-total")) == ["These cost $70 in 2025."]
 }
 
 test "a claim whose amount is left blank is for just what can be allowed" {
   set_time_limit(120s)
-  var ledger = Text(header), claims = "Claim,Amount,Entries\n", count = 0
+  var ledger = List<Text>(), claims = List<Text>(), count = 0
   for year in [2025, 2026] {
     for names in ["", "BIG", "SMALL"] {
       for cites in ["", "CR-*", "SMALL-*;CR-*"] {
@@ -81,14 +81,14 @@ test "a claim whose amount is left blank is for just what can be allowed" {
           SMALL-*,2025-05-01,Legal,Hale,Suit,10
           CR-*,{year}-06-01,Legal,Hale,Rebate {names}-*,-30
           """
-        ledger.add("{rows}\n".replace("*", "{count}"))
-        claims.add("Suit,999,BIG-*;{cites}\n".replace("*", "{count}"))
+        ledger.push(rows.replace("*", "{count}"))
+        claims.push("Suit,999,BIG-*;{cites}".replace("*", "{count}"))
       }
     }
   }
 
   tab = open_tab("/")
-  load_deal(tab, ledger, claims)
+  load_deal(tab, ledger_csv(ledger), claims)
   for id in 1..=count {
     open_claim(tab, id)
     tab.click("Allow the most")

@@ -1,23 +1,24 @@
 import test_tabs { BrowserTab, css, open_tab, role, wait }
 import ../helpers {
-  choose_files, column, equation, fire_ledger, limit_and_suggestion, load_deal, open_claim,
-  open_deal, suit_ledger,
+  choose_files, column, equation, limit_and_suggestion, load_deal, open_claim, open_deal,
 }
+import ../ledgers { claims_csv, fire_ledger, ledger_csv, ledger_heading, suit_ledger }
 
 with test_tabs
 
-const header = "Ref,Date,Account,Vendor,Memo,Amount\n"
+const roof = ledger_csv([
+  "A,2023-08-01,Repairs,Tiles Ltd,Roof,400",
+  "B,2024-08-01,Repairs,Tiles Ltd,Roof,1000",
+  "C,2025-06-30,Rent,Landlord,Rent,5",
+])
 
-const roof = header
-  + "A,2023-08-01,Repairs,Tiles Ltd,Roof,400\nB,2024-08-01,Repairs,Tiles Ltd,Roof,1000\nC,2025-06-30,Rent,Landlord,Rent,5\n"
-
-const roof_claim = "Claim,Amount,Entries\nNew roof,1000,b\n"
+const roof_claim = "New roof,1000,b"
 
 fn problem(tab: BrowserTab) -> List<Text> { tab.texts(css("#form-problem")) }
 
 test "a deal of one's own is loaded, priced and kept" {
   tab = open_tab("/")
-  choose_files(tab, roof, roof_claim)
+  choose_files(tab, roof, claims_csv([roof_claim]))
   expect tab.texts(css(".found")) == ["3 entries, from Aug 1, 2023 to Jun 30, 2025.", "1 claim."]
   expect tab.value("Year being priced") == "2024"
   tab.type("Years end in", "June")
@@ -52,7 +53,7 @@ test "a form that's half filled says what's missing, and changes nothing" {
 
 test "a bad file is refused, with its lines" {
   tab = open_tab("/")
-  choose_files(tab, header + "A,someday,,,,1", "PK\u{0}")
+  choose_files(tab, ledger_csv(["A,someday,,,,1"]), "PK\u{0}")
   expect tab.texts(css(".problems p")) == [
     "Line 2 has “someday” where a date should be.",
     "This isn't a CSV file. In a spreadsheet, save it as “CSV UTF-8”.",
@@ -63,7 +64,7 @@ test "a bad file is refused, with its lines" {
 
 test "a claims' file is refused for a missing title, or an amount that isn't above zero" {
   tab = open_tab("/")
-  choose_files(tab, suit_ledger([]), "Claim,Amount,Entries\n,5000,AP-7\nGain,-10,AP-7\nNil,0,AP-7")
+  choose_files(tab, suit_ledger([]), claims_csv([",5000,AP-7", "Gain,-10,AP-7", "Nil,0,AP-7"]))
   expect tab.texts(css(".problems p")) == [
     "Line 2 has no title for its claim.",
     "Line 3 claims an amount that isn't above zero.",
@@ -73,7 +74,7 @@ test "a claims' file is refused for a missing title, or an amount that isn't abo
 
 fn marked_ledger(heading: Str, payout: Str) -> Text {
   """
-    Reference,Date,Account,Vendor,Memo,Amount,{heading}
+    {ledger_heading},{heading}
     R-1,2024-01-05,Rent,Landlord,Rent,1000,Dr
     AP-7,2025-03-10,Repairs,Brandt Builders,Rebuild loading dock after fire,200000,Dr
     CR-1,2025-08-01,Insurance recoveries,Granite Mutual,Payout for AP-7,{payout}
@@ -93,7 +94,7 @@ test "a ledger is refused for a negative debit, or a blank mark" {
     ("150000,", "Line 4 has “” where Dr or Cr should be."),
   )
   tab = open_tab("/")
-  choose_files(tab, marked_ledger("Dr/Cr", payout), roof_claim)
+  choose_files(tab, marked_ledger("Dr/Cr", payout), claims_csv([roof_claim]))
   expect tab.texts(css(".problems p")) == [sentence]
 }
 
@@ -107,7 +108,7 @@ test "the total of the claims isn't another claim" {
 
 test "the analyst is asked about dates that could go either way" {
   tab = open_tab("/")
-  choose_files(tab, header + "B,01/02/2025,,,,1", roof_claim)
+  choose_files(tab, ledger_csv(["B,01/02/2025,,,,1"]), claims_csv([roof_claim]))
   expect tab.texts(css(".found"))[0] == "1 entry, from Jan 2, 2025 to Jan 2, 2025."
   tab.type("In this ledger, 03/04/2025 means", "3 April")
   expect tab.texts(css(".found"))[0] == "1 entry, from Feb 1, 2025 to Feb 1, 2025."
@@ -116,7 +117,7 @@ test "the analyst is asked about dates that could go either way" {
 test "work isn't replaced without asking" {
   tab = open_tab("/")
   tab.click("Allow all")
-  load_deal(tab, roof, roof_claim)
+  load_deal(tab, roof, [roof_claim])
   tab.click("Keep it")
   expect equation(tab)[1] == "$186,000"
   tab.click("Start the review")
@@ -162,7 +163,7 @@ test "after a look at another year, an invoice is still with the later decision"
 
 test "a corrected ledger takes back an allowance that it can't bear" {
   tab = open_tab("/")
-  load_deal(tab, roof, roof_claim)
+  load_deal(tab, roof, [roof_claim])
   tab.click("Allow all")
   tab.click("Edit the terms")
   tab.add_file("new.csv", "text/csv", roof.replace("1000", "999").bytes)
@@ -177,11 +178,13 @@ test "a corrected ledger takes back an allowance that it can't bear" {
 
 test "hundreds of routine payments can be set aside at once" {
   tab = open_tab("/")
-  routine = List.filled_by(200, n => "P{n},2024-01-15,Wages,Paywell,Payroll,100\n").join("")
+  routine = List.filled_by(200, n => "P{n},2024-01-15,Wages,Paywell,Payroll,100")
   load_deal(
     tab,
-    "{header}{routine}OLD,2024-05-01,Wages,Paywell,Bonus,70\nB,2025-05-01,Wages,Paywell,Bonus,1000",
-    roof_claim,
+    ledger_csv(
+      routine + ["OLD,2024-05-01,Wages,Paywell,Bonus,70", "B,2025-05-01,Wages,Paywell,Bonus,1000"]
+    ),
+    [roof_claim],
   )
   expect tab.is_visible("Follow the evidence: refuse")
   tab.type(css("#recurrences input[type=search]"), "payroll")
@@ -195,11 +198,7 @@ test "hundreds of routine payments can be set aside at once" {
 
 test "the largest amounts are still exact to the cent" {
   tab = open_tab("/")
-  load_deal(
-    tab,
-    header + "B,2025-01-01,,,,99999999999.99",
-    "Claim,Amount,Entries\nHuge,100000000000,B",
-  )
+  load_deal(tab, ledger_csv(["B,2025-01-01,,,,99999999999.99"]), ["Huge,100000000000,B"])
   expect tab.is_visible("There's no telling. The ledger has no other year to compare.")
   tab.click("Allow the most")
   tab.click("Edit the terms")
@@ -210,7 +209,7 @@ test "the largest amounts are still exact to the cent" {
 
 test "a deal with no claims has a bridge with no steps" {
   tab = open_tab("/")
-  load_deal(tab, roof, roof_claim)
+  load_deal(tab, roof, [roof_claim])
   tab.click("Edit the claim")
   tab.click("Remove the claim")
   expect tab.is_visible("No claims yet")
@@ -221,7 +220,7 @@ test "a deal with no claims has a bridge with no steps" {
 
 test "files that don't fit together are pointed out before the review starts" {
   tab = open_tab("/")
-  choose_files(tab, header + "X,2025-01-01,,,,-1", roof_claim)
+  choose_files(tab, ledger_csv(["X,2025-01-01,,,,-1"]), claims_csv([roof_claim]))
   expect tab.texts(css(".found")) == [
     "1 entry, from Jan 1, 2025 to Jan 1, 2025. Most are negative, and will be taken as credits. Costs should be positive.",
     "1 claim, citing 1 entry that the ledger doesn't have.",

@@ -1,9 +1,7 @@
 // What the page shows and suggests when a similar credit comes before the cited costs.
 import test_tabs { BrowserTab, css }
-import ../helpers {
-  last_years_suit, lease_advice, limit_and_suggestion, listed, listed_in_memo, open_deal,
-  suit_claim, suit_ledger,
-}
+import ../helpers { limit_and_suggestion, listed, listed_in_memo, open_deal }
+import ../ledgers { last_years_suit, lease_advice, suit_claim, suit_ledger }
 
 with test_tabs
 

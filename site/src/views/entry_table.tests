@@ -1,5 +1,6 @@
 import test_tabs { BrowserTab, css, open_tab, role, wait }
-import ../helpers { column, earlier_severances, load_deal, open_payroll, wages_row }
+import ../helpers { column, load_deal, open_payroll }
+import ../ledgers { earlier_severances, fire_ledger, ledger_csv, wages_row }
 
 with test_tabs
 
@@ -19,13 +20,7 @@ test "the boxes and their heading show whole in a window 1280 wide" {
     12,
     at => "AP-{101 + at},2024-{(at + 1).zero_pad(2)}-28,Repairs,Brandt Builders,Roof,188956.80",
   )
-  ledger = """
-    Reference,Date,Account,Vendor,Memo,Amount
-    R-1,2024-01-05,Rent,Landlord,Rent,1000
-    AP-7,2025-03-10,Repairs,Brandt Builders,Rebuild loading dock after fire,200000
-    {roofs.join("\n")}
-    """
-  load_deal(tab, ledger, "Claim,Amount,Entries\nDock fire,200000,AP-7", profit: "1,000,000")
+  load_deal(tab, fire_ledger(roofs), ["Dock fire,200000,AP-7"], profit: "1,000,000")
   expect tab.texts(css("#recurrences thead th:last-child")) == ["Counts"]
   expect shows_whole(tab, "#recurrences", "thead th:last-child")
   for row in 1..=12 {
@@ -37,14 +32,13 @@ test "every table fits its panel at any width, with the longest amounts and word
   set_time_limit(120s)
   tab = open_tab("/")
   (word, cost) = ("Wasserschadenbeseitigung".repeat(3), "AP20250310000000000007")
-  ledger = """
-    Reference,Date,Account,Vendor,Memo,Amount
-    OLD,2024-05-28,Repairs,{word},{word},9999999.99
-    {cost},2025-05-28,Repairs,{word},{word},8888888.88
-    BESIDE,2025-05-28,Repairs,{word},{word},9999999.99
-    BACK,2025-05-28,Repairs,{word},{word} {cost},-9999999.99
-    """
-  load_deal(tab, ledger, "Claim,Amount,Entries\nFlood,9999999.99,{cost}")
+  ledger = ledger_csv([
+    "OLD,2024-05-28,Repairs,{word},{word},9999999.99",
+    "{cost},2025-05-28,Repairs,{word},{word},8888888.88",
+    "BESIDE,2025-05-28,Repairs,{word},{word},9999999.99",
+    "BACK,2025-05-28,Repairs,{word},{word} {cost},-9999999.99",
+  ])
+  load_deal(tab, ledger, ["Flood,9999999.99,{cost}"])
   tab.click("Edit the terms")
   tab.type("Currency", "CHF")
   tab.click("Save")
@@ -63,21 +57,19 @@ test "every table fits its panel at any width, with the longest amounts and word
   }
 }
 
-const header = "Ref,Date,Account,Vendor,Memo,Amount\n"
-
-fn payroll(count: Int) -> Text {
-  List.filled_by(count, n => "P-{n},2024-01-15,Wages,Paywell,Payroll,100\n").join("")
+fn payroll(count: Int) -> List<Text> {
+  List.filled_by(count, n => "P-{n},2024-01-15,Wages,Paywell,Payroll,100")
 }
 
 test "a search in one deal doesn't hide the next deal's similar costs" {
   tab = open_tab("/")
-  claims = "Claim,Amount,Entries\nBonus,100,B"
-  load_deal(tab, "{header}{payroll(30)}B,2025-05-01,Wages,Paywell,Bonus,100", claims)
+  claims: List<Text> = ["Bonus,100,B"]
+  load_deal(tab, ledger_csv(payroll(30) + ["B,2025-05-01,Wages,Paywell,Bonus,100"]), claims)
   tab.type(css("#recurrences input[type=search]"), "payroll")
   wait(1s)
   load_deal(
     tab,
-    "{header}OLD,2024-05-01,Legal,Hale,Suit,70\nB,2025-05-01,Legal,Hale,Suit,100",
+    ledger_csv(["OLD,2024-05-01,Legal,Hale,Suit,70", "B,2025-05-01,Legal,Hale,Suit,100"]),
     claims,
   )
   tab.click("Replace it")
@@ -90,8 +82,8 @@ type Change = shorter_ledger | longer_ledger | other_year
 test "however a long table was narrowed, a short list or another ledger's is shown afresh" {
   set_time_limit(120s)
   tab = open_tab("/")
-  bonuses = List.filled_by(15, n => "B-{n},2025-05-01,Wages,Paywell,Bonus,100\n").join("")
-  load_deal(tab, header + payroll(30) + bonuses, "Claim,Amount,Entries\nBonus,100,B-0")
+  bonuses = List.filled_by(15, n => "B-{n},2025-05-01,Wages,Paywell,Bonus,100")
+  load_deal(tab, ledger_csv(payroll(30) + bonuses), ["Bonus,100,B-0"])
   match each(Narrowing.all) {
     :search => tab.type(css("#recurrences input[type=search]"), "P-29")
     :small_pages => tab.type(css("#recurrences select"), "10")
@@ -105,7 +97,7 @@ test "however a long table was narrowed, a short list or another ledger's is sho
   if change == :other_year {
     tab.type("Year being priced", "2024")
   } else {
-    ledger = header + payroll(if change == :shorter_ledger { 15 } else { 40 }) + bonuses
+    ledger = ledger_csv(payroll(if change == :shorter_ledger { 15 } else { 40 }) + bonuses)
     tab.add_file("new.csv", "text/csv", ledger.bytes)
     tab.drop_files(role(:group, "The ledger"), ["new.csv"])
   }

@@ -1,7 +1,6 @@
 import test_tabs { BrowserTab, css, open_tab, role, wait }
-import ../helpers {
-  column, earlier_severances, job_name, limit_and_suggestion, open_claim, open_payroll, wages_row,
-}
+import ../helpers { column, limit_and_suggestion, open_claim, open_payroll }
+import ../ledgers { earlier_severances, job_name, ledger_csv, wages_row }
 
 with test_tabs
 
@@ -85,7 +84,7 @@ test "a group's box sets aside all its entries in one step, and shows when only 
 }
 
 // How many entries are listed for other years, and for the priced one.
-fn listed(tab: BrowserTab) -> (Int, Int) {
+fn list_sizes(tab: BrowserTab) -> (Int, Int) {
   (tab.count(css("#recurrences .memo")), tab.count(css("#neighbors .memo")))
 }
 
@@ -96,19 +95,19 @@ test "choosing a group narrows both lists until it's cleared, and changes no fig
   wait(1s)
   tab.press_in("List only Severance (Wages)", "enter")
   expect column(tab, "#recurrences", 4) == ["$40,000", "$40,000"]
-  expect listed(tab) == (2, 0) and tab.is_visible("That group has none of these.")
+  expect list_sizes(tab) == (2, 0) and tab.is_visible("That group has none of these.")
   expect tab.count(css("#reversals .memo, #cited .memo")) == 2 and suggestion(tab) == "$45,000"
 
   tab.click("List only Payroll (Wages)")
   tab.click("Count Payroll (Wages)")
   for screen in ["Memo", "Claims"] { tab.click(screen) }
-  expect listed(tab) == (24, 12) and tab.is_visible("Only Payroll (Wages) is listed.")
+  expect list_sizes(tab) == (24, 12) and tab.is_visible("Only Payroll (Wages) is listed.")
   tab.press_in(css("#neighbors .narrowed button"), "enter")
-  expect listed(tab) == (25, 12) and tab.is_focused(css("#neighbors .narrowable"))
+  expect list_sizes(tab) == (25, 12) and tab.is_focused(css("#neighbors .narrowable"))
 
   for expected in [(2, 0), (25, 12)] {
     tab.click("List only Severance (Wages)")
-    expect listed(tab) == expected
+    expect list_sizes(tab) == expected
   }
 }
 
@@ -116,24 +115,24 @@ test "a group that's chosen doesn't narrow another claim's lists" {
   tab = open_payroll(rows: earlier_severances(), claims: "Severance,90000,S-3\nAgain,90000,S-3")
   tab.click("List only Severance (Wages)")
   open_claim(tab, 2)
-  expect listed(tab) == (25, 12)
+  expect list_sizes(tab) == (25, 12)
   tab.click("List only Severance (Wages)")
   tab.click("Edit the claim")
   tab.click("Remove the claim")
-  expect listed(tab) == (2, 0)
+  expect list_sizes(tab) == (2, 0)
   tab.click("Undo")
   open_claim(tab, 2)
-  expect listed(tab) == (25, 12)
+  expect list_sizes(tab) == (25, 12)
 }
 
 test "a choice hides nothing once its group has gone" {
   tab = open_payroll(rows: [wages_row("X-1", "2024-06-15", "Payroll", 240_001)])
   tab.click("List only Payroll (Wages, unusually large)")
-  expect listed(tab) == (1, 0)
+  expect list_sizes(tab) == (1, 0)
   tab.click("Edit the terms")
   tab.type("Year being priced", "2024")
   tab.click("Save")
-  expect listed(tab) == (25, 13)
+  expect list_sizes(tab) == (25, 13)
 }
 
 test "a choice hides nothing in the next ledger" {
@@ -142,14 +141,10 @@ test "a choice hides nothing in the next ledger" {
   rows = earlier_severances()
     + [wages_row("B", "2024-01-01", "Bonus", 5), wages_row("S-3", "2025-09-30", "Severance", 5)]
   tab.click("Edit the terms")
-  tab.add_file(
-    "new.csv",
-    "text/csv",
-    "Ref,Date,Account,Vendor,Memo,Amount\n{rows.join("\n")}".bytes,
-  )
+  tab.add_file("new.csv", "text/csv", ledger_csv(rows).bytes)
   tab.drop_files(role(:group, "The ledger"), ["new.csv"])
   tab.click("Save")
-  expect listed(tab) == (3, 0)
+  expect list_sizes(tab) == (3, 0)
 }
 
 // Each has a word of its own, and a later one is larger.

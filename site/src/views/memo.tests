@@ -1,8 +1,8 @@
 import test_tabs { BrowserTab, css, open_tab }
 import ../helpers {
-  earlier_severances, open_payroll, follow_all_evidence, listed_in_memo, open_claim, open_fire,
-  plant_saved, open_deal, suit_claim, suit_ledger,
+  follow_all_evidence, listed_in_memo, open_claim, open_deal, open_fire, open_payroll, plant_saved,
 }
+import ../ledgers { earlier_severances, suit_claim, suit_ledger }
 
 with test_tabs
 

@@ -1,9 +1,9 @@
 // What the page shows and allows when a journal has moved a cost to another account.
 import test_tabs { BrowserTab, css }
 import ../helpers {
-  equation, fire_ledger, limit_and_suggestion, open_claim, open_deal, plant_saved, verdicts, listed,
-  suit_claim, suit_ledger, worksheet,
+  equation, limit_and_suggestion, listed, open_claim, open_deal, plant_saved, verdicts, worksheet,
 }
+import ../ledgers { fire_ledger, suit_claim, suit_ledger }
 
 with test_tabs
 

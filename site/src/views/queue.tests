@@ -1,5 +1,6 @@
 import test_tabs { css, open_tab }
 import ../helpers { equation, load_deal, open_claim }
+import ../ledgers { ledger_csv }
 
 with test_tabs
 
@@ -45,14 +46,14 @@ table Finding    | row: Str                     | also_cites: Str | can_set_asid
 }
 
 test "a claim is labelled “Nothing found” just if nothing was, whatever is set aside" {
-  var ledger = "Ref,Date,Account,Vendor,Memo,Amount\n", claims = "Claim,Amount,Entries\n"
+  var rows = List<Text>(), claims = List<Text>()
   for at, finding in Finding.all {
-    ledger.add("AP-*,2025-05-01,,Hale *,,100\n{finding.row}\n".replace("*", "{at + 1}"))
-    claims.add("Suit,50,AP-*;{finding.also_cites}\n".replace("*", "{at + 1}"))
+    rows.push("AP-*,2025-05-01,,Hale *,,100\n{finding.row}".replace("*", "{at + 1}"))
+    claims.push("Suit,50,AP-*;{finding.also_cites}".replace("*", "{at + 1}"))
   }
 
   tab = open_tab("/")
-  load_deal(tab, ledger, claims)
+  load_deal(tab, ledger_csv(rows), claims)
   for at, finding in Finding.all {
     open_claim(tab, at + 1)
     if finding.can_set_aside { tab.click("Count X-{at + 1}") }

@@ -1,9 +1,9 @@
 // A ledger with rows that are the same in every cell, which may have been exported twice.
 import test_tabs { BrowserTab, css, open_tab, role }
 import ../helpers {
-  choose_files, limit_and_suggestion, listed, load_deal, open_deal, open_elsewhere, patent_suit,
-  saved_file, suit_ledger,
+  choose_files, limit_and_suggestion, listed, load_deal, open_deal, open_elsewhere, saved_file,
 }
+import ../ledgers { patent_suit, suit_ledger }
 
 with test_tabs
 
@@ -66,7 +66,7 @@ test "many repeats are counted, and the first few are named" {
 test "if keeping the repeats has the file refused, they can still be left out" {
   tab = open_tab("/")
   ledger = suit_ledger([patent_suit, "AP-7#1,2025-03-11,Rent,Landlord,Rent,5"])
-  load_deal(tab, ledger, "Claim,Amount,Entries\n{double_claim}")
+  load_deal(tab, ledger, [double_claim])
   tab.click(keep)
   expect tab.texts(css(".problems p"))
     == ["Line 7 uses the reference AP-7#1, which names a line of another bill."]

@@ -1,9 +1,10 @@
 // What the page shows and allows when money came back.
 import test_tabs { BrowserTab, css, open_tab }
 import ../helpers {
-  column, equation, limit_and_suggestion, listed_in_memo, load_deal, open_claim, open_fire,
-  plant_saved, verdicts, lease_advice, listed, open_deal, suit_claim, suit_ledger, worksheet,
+  column, equation, limit_and_suggestion, listed, listed_in_memo, load_deal, open_claim, open_deal,
+  open_fire, plant_saved, verdicts, worksheet,
 }
+import ../ledgers { lease_advice, ledger_csv, suit_claim, suit_ledger }
 
 with test_tabs
 
@@ -181,14 +182,13 @@ test "the memo has the 25 largest reversals and every naming one, whatever their
 
 test "a saved decision is marked if it's above its limit once another claim has a shared cost" {
   tab = open_tab("/")
-  ledger = """
-    Reference,Date,Account,Vendor,Memo,Amount
-    AP-7,2025-03-10,Repairs,Brandt Builders,Dock,200000
-    AP-9,2025-03-12,Repairs,Brandt Builders,Roof,100000
-    {paint}
-    {paint_credit}
-    """
-  load_deal(tab, ledger, "Claim,Amount,Entries\nFire,300000,AP-7;AP-9;CR-1\nRoof,100000,AP-9")
+  ledger = ledger_csv([
+    "AP-7,2025-03-10,Repairs,Brandt Builders,Dock,200000",
+    "AP-9,2025-03-12,Repairs,Brandt Builders,Roof,100000",
+    paint,
+    paint_credit,
+  ])
+  load_deal(tab, ledger, ["Fire,300000,AP-7;AP-9;CR-1", "Roof,100000,AP-9"])
   plant_saved(tab, "rulings", `[[1,{"AP-7":200000}],[2,{"AP-9":100000}]]`)
   expect limit_and_suggestion(tab)[0] == "$150,000"
   expect tab.texts(css(".queue .verdict")) == ["Decide again", "Allowed"]
@@ -199,14 +199,12 @@ test "a saved decision is marked if it's above its limit once another claim has 
 // Fire cites a credit, so Roof can put it over its limit by taking AP-9. Dock shares its AP-7.
 fn open_with_fire_sent_back() -> BrowserTab {
   tab = open_tab("/")
-  ledger = """
-    Reference,Date,Account,Vendor,Memo,Amount
-    AP-7,2025-03-10,Repairs,Brandt Builders,Dock,200000
-    AP-9,2025-03-12,Repairs,Brandt Builders,Roof,50000
-    CR-1,2025-08-01,Repairs,Brandt Builders,Rebate,-50000
-    """
-  claims = "Claim,Amount,Entries\nFire,200000,AP-9;AP-7;CR-1\nRoof,50000,AP-9\nDock,9000,AP-7"
-  load_deal(tab, ledger, claims)
+  ledger = ledger_csv([
+    "AP-7,2025-03-10,Repairs,Brandt Builders,Dock,200000",
+    "AP-9,2025-03-12,Repairs,Brandt Builders,Roof,50000",
+    "CR-1,2025-08-01,Repairs,Brandt Builders,Rebate,-50000",
+  ])
+  load_deal(tab, ledger, ["Fire,200000,AP-9;AP-7;CR-1", "Roof,50000,AP-9", "Dock,9000,AP-7"])
   for id in [1, 2] {
     open_claim(tab, id)
     tab.click("Allow all")

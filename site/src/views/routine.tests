@@ -1,8 +1,7 @@
 // What routine spending does to the answer and the suggestion.
 import test_tabs { BrowserTab, css, wait }
-import ../helpers {
-  column, earlier_severances, equation, limit_and_suggestion, open_payroll, wages_row, worksheet,
-}
+import ../helpers { column, equation, limit_and_suggestion, open_payroll, worksheet }
+import ../ledgers { earlier_severances, wages_row }
 
 with test_tabs
 

@@ -1,7 +1,6 @@
 import test_tabs { css, open_tab }
-import ../helpers {
-  equation, follow_all_evidence, open_claim, open_deal, styles, suit_claim, suit_ledger,
-}
+import ../helpers { equation, follow_all_evidence, open_claim, open_deal, styles }
+import ../ledgers { suit_claim, suit_ledger }
 
 with test_tabs
 
