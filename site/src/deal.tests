@@ -1,6 +1,8 @@
 // A deal of a real company's size, from its files to its memo.
 import test_tabs { css, open_tab }
-import ./helpers { equation, limit_and_suggestion, load_deal, open_claim, open_payroll, worksheet }
+import ./helpers {
+  equation, limit_and_suggestion, load_deal, open_claim, open_payroll, suggestion, worksheet,
+}
 import ./ledgers { earlier_severances, job_name, ledger_csv, wages_row }
 
 with test_tabs
@@ -115,15 +117,15 @@ test "40,000 similar costs can be in one huge group and 10,000 small ones" {
   tab = open_payroll(rows: earlier_severances(dollars: 20_000) + runs + jobs)
 
   // Without the payroll a usual year is $30,000, and the payroll is $20,000 below its usual level.
-  expect limit_and_suggestion(tab)[1] == "$40,000"
+  expect suggestion(tab) == "$40,000"
   tab.click(css("#groups nav button", text: "401"))
   tab.click("List only Payroll (Wages)")
   expect tab.has_text(css("#recurrences"), "1–25 of 20,024")
   tab.click("Count Payroll (Wages)")
   expect tab.is_visible("Wages · 20,036 entries, set aside")
-  expect limit_and_suggestion(tab)[1] == "$60,000"
+  expect suggestion(tab) == "$60,000"
   tab.click("Undo")
-  expect limit_and_suggestion(tab)[1] == "$40,000"
+  expect suggestion(tab) == "$40,000"
   tab.click("Memo")
   expect tab.is_visible("And 9,977 more groups.")
 }

@@ -32,11 +32,28 @@ pub fn follow_all_evidence(tab: BrowserTab) {
   }
 }
 
+// `form` is the button that opens it.
+pub fn edit_field(tab: BrowserTab, form: Str, field: Str, text: Str) {
+  tab.click(form)
+  tab.type(field, text)
+  tab.click("Save")
+}
+
+pub fn drop_ledger(tab: BrowserTab, ledger: Str) {
+  tab.add_file("ledger.csv", "text/csv", ledger.bytes)
+  tab.drop_files(role(:group, "The ledger"), ["ledger.csv"])
+}
+
+pub fn replace_ledger(tab: BrowserTab, ledger: Str) {
+  tab.click("Edit the terms")
+  drop_ledger(tab, ledger)
+  tab.click("Save")
+}
+
 pub fn choose_files(tab: BrowserTab, ledger: Str, claims: Str) {
   tab.click("Load a deal")
-  tab.add_file("ledger.csv", "text/csv", ledger.bytes)
+  drop_ledger(tab, ledger)
   tab.add_file("claims.csv", "text/csv", claims.bytes)
-  tab.drop_files(role(:group, "The ledger"), ["ledger.csv"])
   tab.drop_files(role(:group, "The seller's claims"), ["claims.csv"])
 }
 
@@ -84,6 +101,8 @@ pub fn limit_and_suggestion(tab: BrowserTab) -> List<Text> {
   sums[sums.size - 2..]
 }
 
+pub fn suggestion(tab: BrowserTab) -> Text { limit_and_suggestion(tab)[1] }
+
 pub fn listed_in_memo(tab: BrowserTab) -> List<Text> {
   tab.click("Memo")
   tab.texts(css("#finding-1 li span"))
@@ -91,9 +110,13 @@ pub fn listed_in_memo(tab: BrowserTab) -> List<Text> {
 
 pub fn verdicts(tab: BrowserTab) -> List<Text> { tab.texts(css(".queue .verdict")) }
 
+pub fn saved_deal(tab: BrowserTab) -> Text {
+  tab.stored(:local, "deal") else panic("the deal was saved")
+}
+
 // Puts work into the saved review, as if it had been done when the limit was higher.
 pub fn plant_saved(tab: BrowserTab, field: Str, value: Str) {
-  saved = tab.stored(:local, "deal") else panic("the deal was saved")
+  saved = saved_deal(tab)
   tab.store(:local, "deal", saved.replace("\"{field}\":[]", "\"{field}\":{value}"))
   expect tab.stored(:local, "deal") != saved
 }

@@ -1,6 +1,9 @@
 // What one tab does must never erase another's work, or land in a deal that it wasn't meant for.
-import test_tabs { BrowserTab, css, open_tab, role, wait }
-import ./helpers { allow_part, equation, load_deal, open_claim, open_deal, verdicts }
+import test_tabs { BrowserTab, css, open_tab, wait }
+import ./helpers {
+  allow_part, edit_field, equation, load_deal, open_claim, open_deal, replace_ledger, saved_deal,
+  verdicts,
+}
 import ./ledgers { ledger_csv, suit_claim, suit_ledger }
 
 with test_tabs
@@ -78,7 +81,7 @@ fn sample_with_their_claim() -> Text {
   tab.type("Title", "Theirs")
   tab.type("Amount claimed", "7")
   tab.click("Save")
-  tab.stored(:local, "deal") else panic("the claim was saved")
+  saved_deal(tab)
 }
 
 fn another_deal() -> Text {
@@ -118,24 +121,17 @@ fn open_twice(claims: [Text] = [suit_claim]) -> (BrowserTab, BrowserTab) {
   (first, open_tab("/"))
 }
 
-fn save_field(tab: BrowserTab, label: Str, text: Str) {
-  tab.type(label, text)
-  tab.click("Save")
-}
-
 const closed = "so the form was closed without saving."
 
 test "the terms' form closes when another tab corrects them, and says why until it's opened again" {
   (first, second) = open_twice()
   first.click("Edit the terms")
-  second.click("Edit the terms")
-  save_field(second, "Reported profit", "800,000")
+  edit_field(second, "Edit the terms", "Reported profit", "800,000")
   wait(60s)
   why = "Another tab changed the terms, {closed}"
   expect not first.is_visible("Save") and first.is_visible(why) and not second.is_visible(why)
   expect equation(first)[3] == "$4,000,000" and equation(second)[3] == "$4,000,000"
-  first.click("Edit the terms")
-  save_field(first, "Multiple of profit", "6")
+  edit_field(first, "Edit the terms", "Multiple of profit", "6")
   wait(1s)
   expect equation(first)[3] == "$4,800,000" and not first.is_visible(why)
 }
@@ -145,15 +141,15 @@ test "the terms' form stays open when another tab decides a claim" {
   first.click("Edit the terms")
   second.click("Allow none")
   wait(1s)
-  save_field(first, "Multiple of profit", "6")
+  first.type("Multiple of profit", "6")
+  first.click("Save")
   expect equation(first)[3] == "$6,000,000" and verdicts(first) == ["Refused"]
 }
 
 test "a claim's form closes when another tab renames it, and says why until that's dismissed" {
   (first, second) = open_twice()
   first.click("Edit the claim")
-  second.click("Edit the claim")
-  save_field(second, "Title", "Suit")
+  edit_field(second, "Edit the claim", "Title", "Suit")
   wait(1s)
   why = "Another tab changed the claim, {closed}"
   expect not first.is_visible("Save") and first.is_visible(why)
@@ -165,10 +161,7 @@ test "a claim's form closes when another tab renames it, and says why until that
 test "the form for a new claim closes when another tab loads the same ledger again" {
   (first, second) = open_twice()
   first.click("Add a claim")
-  second.click("Edit the terms")
-  second.add_file("again.csv", "text/csv", suit_ledger([]).bytes)
-  second.drop_files(role(:group, "The ledger"), ["again.csv"])
-  second.click("Save")
+  replace_ledger(second, suit_ledger([]))
   wait(1s)
   expect not first.is_visible("Save")
   expect first.is_visible("Another tab replaced the deal or its ledger, {closed}")
@@ -186,7 +179,8 @@ test "a removed claim's form doesn't replace the claim that has taken its id" {
   wait(1s)
   second.click("Add a claim")
   second.type("Title", "Flood")
-  save_field(second, "Amount claimed", "40,000")
+  second.type("Amount claimed", "40,000")
+  second.click("Save")
   wait(1s)
   expect not first.is_visible("Save")
     and first.is_visible("Another tab removed the claim, {closed}")
@@ -231,13 +225,9 @@ fn do_work(tab: BrowserTab, work: Work) {
   open_claim(tab, if work is :first_edited | :first_decided { 1 } else { 2 })
   match work {
     :terms => {
-      tab.click("Edit the terms")
-      save_field(tab, "Reported profit", "800,000")
+      edit_field(tab, "Edit the terms", "Reported profit", "800,000")
     }
-    :claim_edited | :first_edited => {
-      tab.click("Edit the claim")
-      save_field(tab, "Title", "Theirs")
-    }
+    :claim_edited | :first_edited => { edit_field(tab, "Edit the claim", "Title", "Theirs") }
     :claim_removed | :id_reused => {
       tab.click("Edit the claim")
       tab.click("Remove the claim")
@@ -249,7 +239,8 @@ fn do_work(tab: BrowserTab, work: Work) {
   if work == :id_reused {
     tab.click("Add a claim")
     tab.type("Title", "Theirs")
-    save_field(tab, "Amount claimed", "7")
+    tab.type("Amount claimed", "7")
+    tab.click("Save")
   }
 }
 
@@ -274,8 +265,6 @@ fn fill_in(tab: BrowserTab, form: Form) {
   if form == :add { tab.type("Title", "Mine") }
   tab.type(form.field, "6")
 }
-
-fn saved_deal(tab: BrowserTab) -> Text { tab.stored(:local, "deal") else panic("it was saved") }
 
 test "a form either closes and saves nothing, or saves as if it were opened after the other's work" {
   set_time_limit(120s)

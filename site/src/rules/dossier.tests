@@ -1,6 +1,6 @@
 // Tries the rules about credits together, from a ledger to the figures that the analyst sees. The
 // tables say what's true of each choice, so the expected answers owe nothing to the code.
-import ./fixtures { books_of, entry, request }
+import ./fixtures { books_of, dollars, entry, request }
 import ./inquiry { Search }
 import ./ledger { Entry }
 
@@ -161,8 +161,6 @@ fn follow_dollars(cited: [Cost], credits: [Credit]) -> (Int, Int, Int) {
 
   (max(limit, 0), max(limit - doubted, 0), max(uncited, 0))
 }
-
-fn dollars(count: Int) -> Money { Money.units(count * 100) }
 
 // `usual` is what Acme was paid in the year before.
 fn advice_on(costs: Set<Cost>, credits: [Credit], asked: Int, usual: Int = 0) -> Advice {

@@ -4,9 +4,11 @@ import ./bills
 import ./books { Books }
 import ./evidence { Evidence, gather }
 import ./ledger { Entry }
-import ./money { Amount, Positive }
+import ./money { Amount, Money, Positive }
 import ./originals { traced_references }
 import ./requests { Request }
+
+pub fn dollars(count: Int) -> Money { Money.units(count * 100) }
 
 pub fn entry(
   reference: Str,

@@ -145,7 +145,7 @@ fn Cost.goes_with(self, other: Cost) -> Bool {
   @account.number == other.account.number and @memo.number == other.memo.number
 }
 
-// The ticket's rule, for one cost at a time.
+// README.md's rule for routine spending, for one cost at a time.
 fn expected_mark(cost: Cost, costs: [Cost], cited: Memo) -> Mark {
   if cited.number == cost.memo.number or (cited.is_layoff and cost.memo.is_layoff) { return :plain }
   fellows = costs.filter(it => it.goes_with(cost))

@@ -1,5 +1,5 @@
 // Makes generated decisions on generated books, where claims share costs and cite a credit.
-import ./fixtures { books_of, entry, request }
+import ./fixtures { books_of, dollars, entry, request }
 
 type Which = Int where 0 <= it <= 2
 type Dollars = Int where 1 <= it <= 9
@@ -20,8 +20,6 @@ fn Deal.cited(self, id: Int) -> List<Int> {
   if mine.cites_last { cited.push((id + 2) % 3) }
   cited
 }
-
-fn dollars(count: Int) -> Money { Money.units(count * 100) }
 
 // `held` has what each claim adds back.
 fn Deal.limit(self, id: Int, held: [Ruling]) -> Money {

@@ -1,8 +1,9 @@
 // Bills that have several lines, from their files to the memo.
-import test_tabs { BrowserTab, css, open_tab, role, wait }
+import test_tabs { BrowserTab, css, open_tab, wait }
 import ../helpers {
   choose_files, column, equation, last_download, limit_and_suggestion, listed, listed_in_memo,
-  open_claim, open_deal, open_elsewhere, saved_file, verdicts, worksheet,
+  open_claim, open_deal, open_elsewhere, replace_ledger, saved_file, suggestion, verdicts,
+  worksheet,
 }
 import ../ledgers { claims_csv, ledger_csv }
 
@@ -100,15 +101,8 @@ test "another year's lines are similar costs, and are set aside one at a time" {
 
   tab.click("Claims")
   tab.click("Count A-9#2")
-  expect tab.is_checked("Count A-9#1") and limit_and_suggestion(tab)[1] == "$70,000"
+  expect tab.is_checked("Count A-9#1") and suggestion(tab) == "$70,000"
   expect schedule(tab).contains(`"A-9#1 2024-03-10 30000.00; A-9#2 2024-03-10 2000.00 (set aside)"`)
-}
-
-fn load_again(tab: BrowserTab, ledger: Str) {
-  tab.click("Edit the terms")
-  tab.add_file("again.csv", "text/csv", ledger.bytes)
-  tab.drop_files(role(:group, "The ledger"), ["again.csv"])
-  tab.click("Save")
 }
 
 test "a claim that cites a bill follows it into a new ledger, even after it's been edited" {
@@ -119,9 +113,9 @@ test "a claim that cites a bill follows it into a new ledger, even after it's be
   tab.type("Title", "Patent suit")
   tab.click("Save")
 
-  load_again(tab, ledger_with([lawsuit, flights, "B-1,2025-03-10,Legal,Hale,Discount,-7000"]))
+  replace_ledger(tab, ledger_with([lawsuit, flights, "B-1,2025-03-10,Legal,Hale,Discount,-7000"]))
   expect listed(tab, "#cited") == ["B-1#1", "B-1#2", "B-1#3"] and verdicts(tab) == ["Decide again"]
-  load_again(tab, ledger_with([lawsuit]))
+  replace_ledger(tab, ledger_with([lawsuit]))
   expect listed(tab, "#cited") == ["B-1"] and limit_and_suggestion(tab)[0] == "$80,000"
 }
 

@@ -1,5 +1,5 @@
 import test_tabs { BrowserTab, css, open_tab, wait }
-import ../helpers { equation, load_deal, open_claim }
+import ../helpers { edit_field, equation, load_deal, open_claim }
 import ../ledgers { ledger_csv }
 
 with test_tabs
@@ -38,9 +38,7 @@ test "a claim needs a title and an amount" {
 test "lowering a claim below what was allowed takes the allowance back" {
   tab = open_tab("/")
   tab.click("Allow all")
-  tab.click("Edit the claim")
-  tab.type("Amount claimed", "100,000")
-  tab.click("Save")
+  edit_field(tab, "Edit the claim", "Amount claimed", "100,000")
   expect equation(tab)[1] == "$0" and tab.texts(css("#queued-1 .verdict")) == ["Decide again"]
 }
 
@@ -93,9 +91,7 @@ test "a claim whose amount is left blank is for just what can be allowed" {
     open_claim(tab, id)
     tab.click("Allow the most")
     most = tab.texts(css(".result .allowed b"))[0].trim_suffix(" allowed")
-    tab.click("Edit the claim")
-    tab.type("Amount claimed", "")
-    tab.click("Save")
+    edit_field(tab, "Edit the claim", "Amount claimed", "")
     expect tab.texts(css("#queued-{id} .asked, #queued-{id} .verdict")) == [most, "Allowed"]
   }
 }

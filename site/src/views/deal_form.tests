@@ -1,6 +1,7 @@
-import test_tabs { BrowserTab, css, open_tab, role, wait }
+import test_tabs { BrowserTab, css, open_tab, wait }
 import ../helpers {
-  choose_files, column, equation, limit_and_suggestion, load_deal, open_claim, open_deal,
+  choose_files, column, drop_ledger, edit_field, equation, limit_and_suggestion, load_deal,
+  open_deal,
 }
 import ../ledgers { claims_csv, fire_ledger, ledger_csv, ledger_heading, suit_ledger }
 
@@ -128,37 +129,11 @@ test "work isn't replaced without asking" {
 test "pricing another year takes back what was allowed, until that's undone" {
   tab = open_tab("/")
   tab.click("Allow all")
-  tab.click("Edit the terms")
-  tab.type("Year being priced", "2024")
-  tab.click("Save")
+  edit_field(tab, "Edit the terms", "Year being priced", "2024")
   expect equation(tab)[1] == "$0" and tab.texts(css("#queued-1 .verdict")) == ["Decide again"]
   expect tab.is_disabled("Allow all")
   tab.click("Undo")
   expect equation(tab)[1] == "$186,000"
-}
-
-fn edit_field(tab: BrowserTab, form: Str, field: Str, text: Str) {
-  tab.click(form)
-  tab.type(field, text)
-  tab.click("Save")
-}
-
-test "after a look at another year, an invoice is still with the later decision" {
-  tab = open_tab("/")
-  open_claim(tab, 3)
-  tab.click("Allow all")
-  edit_field(tab, "Edit the claim", "Amount claimed", "100")
-  open_claim(tab, 4)
-  tab.click("Allow all")
-  open_claim(tab, 3)
-  edit_field(tab, "Edit the claim", "Amount claimed", "148,500")
-  expect tab.texts(css(".queue .verdict"))[2..4] == ["Decide again", "Allowed"]
-
-  edit_field(tab, "Edit the terms", "Year being priced", "2024")
-  open_claim(tab, 8)
-  tab.click("Allow none")
-  edit_field(tab, "Edit the terms", "Year being priced", "2025")
-  expect tab.texts(css(".queue .verdict"))[2..4] == ["Decide again", "Allowed"]
 }
 
 test "a corrected ledger takes back an allowance that it can't bear" {
@@ -166,8 +141,7 @@ test "a corrected ledger takes back an allowance that it can't bear" {
   load_deal(tab, roof, [roof_claim])
   tab.click("Allow all")
   tab.click("Edit the terms")
-  tab.add_file("new.csv", "text/csv", roof.replace("1000", "999").bytes)
-  tab.drop_files(role(:group, "The ledger"), ["new.csv"])
+  drop_ledger(tab, roof.replace("1000", "999"))
   tab.type("Multiple of profit", "7")
   tab.click("Save")
   expect equation(tab)[3] == "$70,000"
@@ -201,9 +175,7 @@ test "the largest amounts are still exact to the cent" {
   load_deal(tab, ledger_csv(["B,2025-01-01,,,,99999999999.99"]), ["Huge,100000000000,B"])
   expect tab.is_visible("There's no telling. The ledger has no other year to compare.")
   tab.click("Allow the most")
-  tab.click("Edit the terms")
-  tab.type("Multiple of profit", "99.99")
-  tab.click("Save")
+  edit_field(tab, "Edit the terms", "Multiple of profit", "99.99")
   expect equation(tab)[2..] == ["$100,000,009,999.99", "$9,999,000,999,899"]
 }
 

@@ -1,5 +1,5 @@
-import test_tabs { BrowserTab, css, open_tab, role, wait }
-import ../helpers { column, load_deal, open_payroll }
+import test_tabs { BrowserTab, css, open_tab, wait }
+import ../helpers { column, drop_ledger, edit_field, load_deal, open_payroll }
 import ../ledgers { earlier_severances, fire_ledger, ledger_csv, wages_row }
 
 with test_tabs
@@ -39,9 +39,7 @@ test "every table fits its panel at any width, with the longest amounts and word
     "BACK,2025-05-28,Repairs,{word},{word} {cost},-9999999.99",
   ])
   load_deal(tab, ledger, ["Flood,9999999.99,{cost}"])
-  tab.click("Edit the terms")
-  tab.type("Currency", "CHF")
-  tab.click("Save")
+  edit_field(tab, "Edit the terms", "Currency", "CHF")
 
   // These include each side of each width at which the layout changes.
   for width in [
@@ -98,8 +96,7 @@ test "however a long table was narrowed, a short list or another ledger's is sho
     tab.type("Year being priced", "2024")
   } else {
     ledger = ledger_csv(payroll(if change == :shorter_ledger { 15 } else { 40 }) + bonuses)
-    tab.add_file("new.csv", "text/csv", ledger.bytes)
-    tab.drop_files(role(:group, "The ledger"), ["new.csv"])
+    drop_ledger(tab, ledger)
   }
 
   tab.click("Save")

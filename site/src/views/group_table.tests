@@ -1,5 +1,5 @@
-import test_tabs { BrowserTab, css, open_tab, role, wait }
-import ../helpers { column, limit_and_suggestion, open_claim, open_payroll }
+import test_tabs { BrowserTab, css, open_tab, wait }
+import ../helpers { column, edit_field, open_claim, open_payroll, replace_ledger, suggestion }
 import ../ledgers { earlier_severances, job_name, ledger_csv, wages_row }
 
 with test_tabs
@@ -12,7 +12,6 @@ fn groups_in(tab: BrowserTab, inside: Str) -> List<Text> {
 }
 
 fn groups(tab: BrowserTab) -> List<Text> { groups_in(tab, "#groups") }
-fn suggestion(tab: BrowserTab) -> Text { limit_and_suggestion(tab)[1] }
 fn is_mixed(tab: BrowserTab) -> Bool { tab.count(css("#groups input:indeterminate")) == 1 }
 
 const severances = "Severance | Wages · 2 entries | $90,000 $90,000 —"
@@ -129,9 +128,7 @@ test "a choice hides nothing once its group has gone" {
   tab = open_payroll(rows: [wages_row("X-1", "2024-06-15", "Payroll", 240_001)])
   tab.click("List only Payroll (Wages, unusually large)")
   expect list_sizes(tab) == (1, 0)
-  tab.click("Edit the terms")
-  tab.type("Year being priced", "2024")
-  tab.click("Save")
+  edit_field(tab, "Edit the terms", "Year being priced", "2024")
   expect list_sizes(tab) == (25, 13)
 }
 
@@ -140,10 +137,7 @@ test "a choice hides nothing in the next ledger" {
   tab.click("List only Severance (Wages)")
   rows = earlier_severances()
     + [wages_row("B", "2024-01-01", "Bonus", 5), wages_row("S-3", "2025-09-30", "Severance", 5)]
-  tab.click("Edit the terms")
-  tab.add_file("new.csv", "text/csv", ledger_csv(rows).bytes)
-  tab.drop_files(role(:group, "The ledger"), ["new.csv"])
-  tab.click("Save")
+  replace_ledger(tab, ledger_csv(rows))
   expect list_sizes(tab) == (3, 0)
 }
 

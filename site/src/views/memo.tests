@@ -100,9 +100,9 @@ test "in every shortened list, the largest that count come first, and then the l
   expect references_in_memo(tab) == in_order[..25]
   expect tab.is_visible("And {(in_order.size - 25).with_noun("more entry", "more entries")}.")
   if sign > 0 and in_order.size > 200 {
-    listed = listed_in_schedule(tab)
-    expect listed[..200].map(part => Text(part.cut(' ').0)) == in_order[..200]
-    expect listed[200..] == ["{in_order.size - 200} more"]
+    parts = listed_in_schedule(tab)
+    expect parts[..200].map(part => Text(part.cut(' ').0)) == in_order[..200]
+    expect parts[200..] == ["{in_order.size - 200} more"]
   }
 }
 
@@ -116,9 +116,9 @@ test "routine entries are marked, and get their places between the others and th
 
   set_aside(tab, ["S-1", "P-24"])
   expect references_in_memo(tab) == ["S-2"] + runs[..23] + ["P-24"]
-  listed = listed_in_schedule(tab)
-  expect listed[..2] == ["S-2 2024-09-30 90000.00", "P-1 2023-01-28 100000.00 (routine)"]
-  expect listed[24..]
+  parts = listed_in_schedule(tab)
+  expect parts[..2] == ["S-2 2024-09-30 90000.00", "P-1 2023-01-28 100000.00 (routine)"]
+  expect parts[24..]
     == ["S-1 2023-09-30 90000.00 (set aside)", "P-24 2024-12-28 110000.00 (set aside)"]
 }
 

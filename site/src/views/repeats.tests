@@ -1,7 +1,8 @@
 // A ledger with rows that are the same in every cell, which may have been exported twice.
-import test_tabs { BrowserTab, css, open_tab, role }
+import test_tabs { BrowserTab, css, open_tab }
 import ../helpers {
-  choose_files, limit_and_suggestion, listed, load_deal, open_deal, open_elsewhere, saved_file,
+  choose_files, drop_ledger, limit_and_suggestion, listed, load_deal, open_deal, open_elsewhere,
+  saved_file,
 }
 import ../ledgers { patent_suit, suit_ledger }
 
@@ -14,11 +15,6 @@ const leave_out = "Leave the repeats out"
 const keep = "Keep them as lines"
 
 fn asked(tab: BrowserTab) -> List<Text> { tab.texts(css("#repeats legend")) }
-
-fn drop_ledger(tab: BrowserTab, ledger: Str) {
-  tab.add_file("again.csv", "text/csv", ledger.bytes)
-  tab.drop_files(role(:group, "The ledger"), ["again.csv"])
-}
 
 test "the review doesn't start until the repeats are left out or kept" {
   set_time_limit(120s)

@@ -1,10 +1,10 @@
 // What the page shows and allows when money came back.
-import test_tabs { BrowserTab, css, open_tab }
+import test_tabs { BrowserTab, css }
 import ../helpers {
-  column, equation, limit_and_suggestion, listed, listed_in_memo, load_deal, open_claim, open_deal,
-  open_fire, plant_saved, verdicts, worksheet,
+  column, equation, limit_and_suggestion, listed, listed_in_memo, open_claim, open_deal, open_fire,
+  plant_saved, worksheet,
 }
-import ../ledgers { lease_advice, ledger_csv, suit_claim, suit_ledger }
+import ../ledgers { lease_advice, suit_claim, suit_ledger }
 
 with test_tabs
 
@@ -174,59 +174,8 @@ test "the memo has the 25 largest reversals and every naming one, whatever their
   rows = List.filled_by(naming, at => "CR-{at},{2025 + at % 2}-09-01,Other,,For AP-7,-{dollars}")
     + List.filled_by(27, at => "SIM-{at},2025-08-01,Repairs,Brandt Builders,Rebate,-100")
   tab = open_fire(rows)
-  listed = listed_in_memo(tab)
-  expect listed.count(it => it.ends_with("For AP-7")) == naming
-  expect listed.count(it => it.ends_with("Rebate")) == similar_shown
+  lines = listed_in_memo(tab)
+  expect lines.count(it => it.ends_with("For AP-7")) == naming
+  expect lines.count(it => it.ends_with("Rebate")) == similar_shown
   expect tab.is_visible("And {27 - similar_shown} more entries.")
-}
-
-test "a saved decision is marked if it's above its limit once another claim has a shared cost" {
-  tab = open_tab("/")
-  ledger = ledger_csv([
-    "AP-7,2025-03-10,Repairs,Brandt Builders,Dock,200000",
-    "AP-9,2025-03-12,Repairs,Brandt Builders,Roof,100000",
-    paint,
-    paint_credit,
-  ])
-  load_deal(tab, ledger, ["Fire,300000,AP-7;AP-9;CR-1", "Roof,100000,AP-9"])
-  plant_saved(tab, "rulings", `[[1,{"AP-7":200000}],[2,{"AP-9":100000}]]`)
-  expect limit_and_suggestion(tab)[0] == "$150,000"
-  expect tab.texts(css(".queue .verdict")) == ["Decide again", "Allowed"]
-  tab.click("Allow the most")
-  expect equation(tab)[1] == "$250,000"
-}
-
-// Fire cites a credit, so Roof can put it over its limit by taking AP-9. Dock shares its AP-7.
-fn open_with_fire_sent_back() -> BrowserTab {
-  tab = open_tab("/")
-  ledger = ledger_csv([
-    "AP-7,2025-03-10,Repairs,Brandt Builders,Dock,200000",
-    "AP-9,2025-03-12,Repairs,Brandt Builders,Roof,50000",
-    "CR-1,2025-08-01,Repairs,Brandt Builders,Rebate,-50000",
-  ])
-  load_deal(tab, ledger, ["Fire,200000,AP-9;AP-7;CR-1", "Roof,50000,AP-9", "Dock,9000,AP-7"])
-  for id in [1, 2] {
-    open_claim(tab, id)
-    tab.click("Allow all")
-  }
-
-  expect verdicts(tab) == ["Decide again", "Allowed", "To decide"]
-  tab
-}
-
-test "a decision that was sent back counts again once it fits" {
-  tab = open_with_fire_sent_back()
-  tab.click("Allow none")
-  expect verdicts(tab) == ["Allowed", "Refused", "To decide"] and equation(tab)[1] == "$200,000"
-}
-
-test "a decision that was sent back doesn't take an expense from a later one" {
-  (button, verdict) = each(("Allow none", "Refused"), ("Reopen", "To decide"))
-  tab = open_with_fire_sent_back()
-  open_claim(tab, 3)
-  tab.click("Allow all")
-  open_claim(tab, 2)
-  tab.click(button)
-  tab.reload()
-  expect verdicts(tab) == ["Decide again", verdict, "Allowed"] and equation(tab)[1] == "$9,000"
 }

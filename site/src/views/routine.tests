@@ -1,13 +1,12 @@
 // What routine spending does to the answer and the suggestion.
 import test_tabs { BrowserTab, css, wait }
-import ../helpers { column, equation, limit_and_suggestion, open_payroll, worksheet }
+import ../helpers { column, equation, open_payroll, suggestion, worksheet }
 import ../ledgers { earlier_severances, wages_row }
 
 with test_tabs
 
 fn answer(tab: BrowserTab) -> Text { tab.texts(css(".answer h3"))[0] }
 fn labels(tab: BrowserTab) -> List<Text> { tab.texts(css("#queued-1 .badge")) }
-fn suggestion(tab: BrowserTab) -> Text { limit_and_suggestion(tab)[1] }
 
 // What the screen says that the profit bears, once the memo is seen to say the same.
 fn borne(tab: BrowserTab) -> List<Text> {

@@ -1,5 +1,5 @@
 import test_tabs { css, open_tab }
-import ../helpers { equation, open_claim, open_elsewhere, saved_file }
+import ../helpers { equation, open_claim, open_elsewhere, saved_deal, saved_file }
 
 with test_tabs
 
@@ -30,7 +30,7 @@ test "any other file is refused" {
 test "a deal whose ledger has gone keeps its decisions until that's loaded again" {
   tab = open_tab("/")
   tab.click("Allow all")
-  saved = tab.stored(:local, "deal") else panic("the decision was saved")
+  saved = saved_deal(tab)
   tab.store(:local, "deal", saved.replace_first(`{"review"`, `{"ledger_key":"gone","review"`))
   expect tab.is_visible("This browser no longer has the ledger")
   tab.click("Load the ledger again")
@@ -120,7 +120,7 @@ test "a file in which two claims have the same id is refused" {
 test "a review in the browser in which two claims have the same id is reported" {
   tab = open_tab("/")
   tab.click("Allow all")
-  saved = tab.stored(:local, "deal") else panic("the decision was saved")
+  saved = saved_deal(tab)
   tab.store(:local, "deal", saved.replace(`"id":2,`, `"id":1,`))
   expect tab.has_text(css("main"), "can't be read")
 }
