@@ -28,59 +28,88 @@ test "Undo doesn't erase a decision that this tab hasn't heard of" {
   expect equation(tab)[1] == "$38,200"
 }
 
-// Each way of changing what's saved.
-type Act =
-  | decide
-  | reopen
-  | note
-  | set_aside
-  | undo
-  | redo
-  | start_again
-  | edit_terms
-  | edit_claim
-  | remove_claim
-  | add_claim
-
-fn begin(tab: BrowserTab, act: Act) {
-  if act is :reopen | :undo | :redo { tab.click("Allow all") }
-  match act {
-    :redo => tab.click("Undo")
-    :start_again => tab.click("More")
-    :edit_terms => {
-      tab.click("Edit the terms")
-      tab.type("Company", "Mine")
-    }
-    :edit_claim | :remove_claim | :add_claim => {
-      tab.click(if act == :add_claim { "Add a claim" } else { "Edit the claim" })
-      tab.type("Title", "Mine")
-      tab.type("Amount claimed", "5")
-    }
-    else => {}
-  }
+test "a decision keeps another tab's work, even if this tab hasn't heard of it" {
+  tab = open_tab("/")
+  tab.click("Allow all")
+  elsewhere = tab.stored(:local, "deal")
+  tab.click("Reopen")
+  open_claim(tab, 8)
+  tab.store(:local, "deal", elsewhere, is_heard: false)
+  tab.click("Allow all")
+  expect equation(tab)[1] == "$224,200"
 }
 
-fn finish(tab: BrowserTab, act: Act) {
-  match act {
-    :decide => tab.click("Allow none")
-    :reopen => tab.click("Reopen")
-    :note => tab.type("Your reasoning", "M")
-    :set_aside => tab.click("Count AP-2204")
-    :undo => tab.click("Undo")
-    :redo => tab.click("Redo")
-    :start_again => tab.click("Start the sample again")
-    :remove_claim => tab.click("Remove the claim")
-    :edit_terms | :edit_claim | :add_claim => tab.click("Save")
-  }
+test "a tab that hasn't heard of another's decision can't take its invoice" {
+  tab = open_tab("/")
+  open_claim(tab, 4)
+  tab.click("Allow all")
+  elsewhere = tab.stored(:local, "deal")
+  tab.click("Reopen")
+  open_claim(tab, 3)
+  tab.store(:local, "deal", elsewhere, is_heard: false)
+  tab.click("Allow all")
+  expect tab.texts(css(".queue .verdict"))[2..4] == ["To decide", "Allowed"]
+  expect equation(tab)[1] == "$96,000" and tab.is_enabled("Allow the most")
+}
+
+test "two tabs can't add back one invoice between them, or undo each other's work" {
+  (first, second) = (open_tab("/"), open_tab("/"))
+  open_claim(first, 3)
+  open_claim(second, 4)
+  second.click("Allow part")
+  second.type("Amount to allow", "96,000")
+  first.click("Allow all")
+  expect second.is_disabled("Allow this amount")
+  second.click("Allow the most")
+  expect equation(first)[1] == "$202,500" and first.is_disabled("Undo")
+}
+
+// Each way of changing what's saved. A form is opened by `first`, and has its `field` filled in.
+table Act      | first: List<Text>     | field: Str        | button: Str {
+  decide       | []                    | ""                | "Allow none"
+  reopen       | ["Allow all"]         | ""                | "Reopen"
+  note         | []                    | ""                | ""
+  set_aside    | []                    | ""                | "Count AP-2204"
+  undo         | ["Allow all"]         | ""                | "Undo"
+  redo         | ["Allow all", "Undo"] | ""                | "Redo"
+  start_again  | ["More"]              | ""                | "Start the sample again"
+  edit_terms   | ["Edit the terms"]    | "Reported profit" | "Save"
+  edit_title   | ["Edit the claim"]    | "Title"           | "Save"
+  edit_amount  | ["Edit the claim"]    | "Amount claimed"  | "Save"
+  remove_claim | ["Edit the claim"]    | "Amount claimed"  | "Remove the claim"
+  add_claim    | ["Add a claim"]       | "Amount claimed"  | "Save"
+  allow_part   | ["Allow part"]        | "Amount to allow" | "Allow this amount"
+}
+
+fn Act.is_form(self) -> Bool { not @field.is_empty() }
+
+// The two tabs type different things, so that neither's work can pass for the other's.
+table Analyst | title: Str | key: Str {
+  me          | "Mine"     | "6"
+  them        | "Theirs"   | "7"
+}
+
+// Does all of an act but the step that saves it.
+fn begin(tab: BrowserTab, act: Act, analyst: Analyst = :me) {
+  for button in act.first { tab.click(button) }
+  if act == :add_claim { tab.type("Title", analyst.title) }
+  if act.is_form() { tab.type(act.field, analyst.key) }
+}
+
+// A note is saved at each key, and the first can find that the deal has gone, so only one is typed.
+fn finish(tab: BrowserTab, act: Act, analyst: Analyst = :me) {
+  if act == :note { tab.type("Your reasoning", analyst.key) } else { tab.click(act.button) }
+}
+
+fn do_their_work(tab: BrowserTab, act: Act) {
+  begin(tab, act, analyst: :them)
+  finish(tab, act, analyst: :them)
 }
 
 // The sample as it's saved once a claim has been added.
 fn sample_with_their_claim() -> Text {
   tab = open_tab("/", browser: "other")
-  tab.click("Add a claim")
-  tab.type("Title", "Theirs")
-  tab.type("Amount claimed", "7")
-  tab.click("Save")
+  do_their_work(tab, :add_claim)
   saved_deal(tab)
 }
 
@@ -110,7 +139,7 @@ test "nothing that's done in a tab that's behind changes the deal that has taken
 
 test "a form closes when another tab replaces its deal, and only then" {
   (tab, is_replaced) = (open_tab("/"), each(false, true))
-  begin(tab, each(Act.edit_terms, :edit_claim, :add_claim))
+  begin(tab, each(Act.edit_terms, :edit_amount, :add_claim))
   tab.store(:local, "deal", if is_replaced { another_deal() } else { sample_with_their_claim() })
   expect tab.is_visible("Save") == not is_replaced
 }
@@ -210,73 +239,44 @@ test "agreeing to replace one deal doesn't erase the one that another tab has lo
     and tab.is_visible("Replace your review of Theirs Ltd?")
 }
 
-// What another tab can do while a form is open for the terms, or for the second of two claims.
-type Work =
-  | terms
-  | claim_edited
-  | claim_removed
-  | id_reused
-  | decided
-  | noted
-  | first_edited
-  | first_decided
-
-fn do_work(tab: BrowserTab, work: Work) {
-  open_claim(tab, if work is :first_edited | :first_decided { 1 } else { 2 })
-  match work {
-    :terms => {
-      edit_field(tab, "Edit the terms", "Reported profit", "800,000")
-    }
-    :claim_edited | :first_edited => { edit_field(tab, "Edit the claim", "Title", "Theirs") }
-    :claim_removed | :id_reused => {
-      tab.click("Edit the claim")
-      tab.click("Remove the claim")
-    }
-    :decided | :first_decided => tab.click("Allow none")
-    :noted => tab.type("Your reasoning", "Theirs")
-  }
-
-  if work == :id_reused {
-    tab.click("Add a claim")
-    tab.type("Title", "Theirs")
-    tab.type("Amount claimed", "7")
-    tab.click("Save")
-  }
+// Whether another tab's work changes what a form is editing, if they're about the same claim.
+table touches(work: Act, form: Act) -> Bool {
+  :edit_terms                  | :edit_terms => true
+  :edit_title or :remove_claim | :edit_title or :edit_amount or :remove_claim or :allow_part => true
+  :decide                      | :allow_part => true
+  _                            | _           => false
 }
 
-table Form | opener: Str      | field: Str           | button: Str {
-  terms    | "Edit the terms" | "Multiple of profit" | "Save"
-  edit_one | "Edit the claim" | "Amount claimed"     | "Save"
-  remove   | "Edit the claim" | "Amount claimed"     | "Remove the claim"
-  add      | "Add a claim"    | "Amount claimed"     | "Save"
-  in_part  | "Allow part"     | "Amount to allow"    | "Allow this amount"
+fn fill_in(tab: BrowserTab, form: Act) {
+  if form is not :edit_terms | :add_claim { open_claim(tab, 2) }
+  begin(tab, form)
 }
 
-table touches(work: Work, form: Form) -> Bool {
-  :terms   | :terms   => true
-  :claim_edited or :claim_removed or :id_reused | :edit_one or :remove or :in_part => true
-  :decided | :in_part => true
-  _        | _        => false
-}
-
-fn fill_in(tab: BrowserTab, form: Form) {
-  if form is not :terms | :add { open_claim(tab, 2) }
-  tab.click(form.opener)
-  if form == :add { tab.type("Title", "Mine") }
-  tab.type(form.field, "6")
-}
-
+// The forms are for the second of two claims. A claim that's added once that has gone takes its id.
 test "a form either closes and saves nothing, or saves as if it were opened after the other's work" {
   set_time_limit(120s)
-  (tab, work) = (open_deal(suit_ledger([]), [suit_claim, "Trip,1000,R-2"]), each(Work.all))
+  (id, work, reuses_id) = each(
+    (2, Act.edit_terms, false),
+    (2, Act.edit_title, false),
+    (2, Act.remove_claim, false),
+    (2, Act.remove_claim, true),
+    (2, Act.decide, false),
+    (2, Act.note, false),
+    (1, Act.edit_title, false),
+    (1, Act.decide, false),
+  )
+  tab = open_deal(suit_ledger([]), [suit_claim, "Trip,1000,R-2"])
   start = saved_deal(tab)
-  do_work(tab, work)
+  open_claim(tab, id)
+  do_their_work(tab, work)
+  if reuses_id { do_their_work(tab, :add_claim) }
   theirs = saved_deal(tab)
-  for form in Form.all {
+  for form in Act.all.filter(it => it.is_form()) {
+    must_close = id == 2 and touches(work, form)
     tab.store(:local, "deal", theirs)
-    if not touches(work, form) {
+    if not must_close {
       fill_in(tab, form)
-      tab.click(form.button)
+      finish(tab, form)
       expect saved_deal(tab) != theirs
     }
 
@@ -285,10 +285,10 @@ test "a form either closes and saves nothing, or saves as if it were opened afte
       tab.store(:local, "deal", start)
       fill_in(tab, form)
       tab.store(:local, "deal", theirs, is_heard: is_heard)
-      expect tab.is_visible(form.button) == not (is_heard and touches(work, form))
-      if tab.is_visible(form.button) { tab.click(form.button) }
+      expect tab.is_visible(form.button) == not (is_heard and must_close)
+      if tab.is_visible(form.button) { finish(tab, form) }
       expect saved_deal(tab) == expected and not tab.is_visible(form.button)
-      expect tab.screen().contains(closed) == touches(work, form)
+      expect tab.screen().contains(closed) == must_close
     }
   }
 }

@@ -112,18 +112,6 @@ test "work is kept after a reload, and can be undone a step at a time" {
   expect equation(tab)[1] == "$0"
 }
 
-test "two tabs can't add back one invoice between them, or undo each other's work" {
-  (first, second) = (open_tab("/"), open_tab("/"))
-  open_claim(first, 3)
-  open_claim(second, 4)
-  second.click("Allow part")
-  second.type("Amount to allow", "96,000")
-  first.click("Allow all")
-  expect second.is_disabled("Allow this amount")
-  second.click("Allow the most")
-  expect equation(first)[1] == "$202,500" and first.is_disabled("Undo")
-}
-
 // The page is in English, so it writes numbers as English is written in the reader's region.
 test "an amount is typed with the reader's own decimal mark" {
   tab = open_blank_tab()

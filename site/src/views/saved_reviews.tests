@@ -57,30 +57,6 @@ test "a saved review that's damaged is reported" {
   expect tab.has_text(css("main [role=alert]"), "can't be read")
 }
 
-test "a decision keeps another tab's work, even if this tab hasn't heard of it" {
-  tab = open_tab("/")
-  tab.click("Allow all")
-  elsewhere = tab.stored(:local, "deal")
-  tab.click("Reopen")
-  open_claim(tab, 8)
-  tab.store(:local, "deal", elsewhere, is_heard: false)
-  tab.click("Allow all")
-  expect equation(tab)[1] == "$224,200"
-}
-
-test "a tab that hasn't heard of another's decision can't take its invoice" {
-  tab = open_tab("/")
-  open_claim(tab, 4)
-  tab.click("Allow all")
-  elsewhere = tab.stored(:local, "deal")
-  tab.click("Reopen")
-  open_claim(tab, 3)
-  tab.store(:local, "deal", elsewhere, is_heard: false)
-  tab.click("Allow all")
-  expect tab.texts(css(".queue .verdict"))[2..4] == ["To decide", "Allowed"]
-  expect equation(tab)[1] == "$96,000" and tab.is_enabled("Allow the most")
-}
-
 test "a review that was saved before claims could be sent back still opens" {
   tab = open_tab("/")
   tab.click("Allow all")
