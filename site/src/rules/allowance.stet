@@ -3,7 +3,7 @@ import ./books { Books }
 import ./credits { Credit, Refund, part_for, refunded_by }
 import ./ledger { Entry }
 import ./money { Money, Positive }
-import ./moves { Moves, comes_off, is_move, is_original, was_moved }
+import ./moves { Moves, comes_off, is_move, is_original, is_cited_original }
 import ./requests { Request }
 import ./settlement { Outcome, Ruling, exact_total, is_backed, is_taken, total }
 
@@ -14,7 +14,7 @@ pub fn ceiling(request: Request, books: Books, others: [Outcome]) -> Money {
   claim 0 <= result <= request.asked
   claim result == limit(request, books, others)
   claim result == 0
-    or result + request.credits(books) + moved(request, books, requests_of(others))
+    or result + request.credits(books) + exact_move_deduction(request, books, requests_of(others))
       <= free_references(request, others).sum(it => books.booked(it))
 
   unheld(request, books, others).clamp(0, request.asked)
@@ -23,10 +23,11 @@ pub fn ceiling(request: Request, books: Books, others: [Outcome]) -> Money {
 // What the cited entries that no other claim holds took out of the priced year's profit.
 pub fn unheld(request: Request, books: Books, others: [Outcome]) -> Money {
   claim result == worth(request, books, others)
-  claim result + request.credits(books) + moved(request, books, requests_of(others))
+  claim result + request.credits(books) + exact_move_deduction(request, books, requests_of(others))
     == free_references(request, others).sum(it => books.booked(it))
 
-  free_as_cited(request, books, others) - find_moves(request, books, others.map(it => it.request)).1
+  free_as_cited(request, books, others)
+    - move_deduction(request, books, others.map(it => it.request)).amount
 }
 
 fn free_as_cited(request: Request, books: Books, others: [Outcome]) -> Money {
@@ -44,8 +45,8 @@ fn free_as_cited(request: Request, books: Books, others: [Outcome]) -> Money {
   free - request.credits(books)
 }
 
-// `credits` are those of the moves that come off the claim.
-fn moved_away(request: Request, credits: [Entry], books: Books) -> Money {
+// What the credits of a claim's moves take off it.
+fn add_up_credits(request: Request, credits: [Entry], books: Books) -> Money {
   proved require every it in credits {
     books.ledger.entries.get(it.reference) == it and books.priced_amount(it.reference) < 0
   }
@@ -65,15 +66,17 @@ fn moved_away(request: Request, credits: [Entry], books: Books) -> Money {
   sum
 }
 
-// The same as `moves.find`, with what their credits take off the claim.
-fn find_moves(request: Request, books: Books, others: [Request]) -> (Moves, Money) {
-  claim identical(result.0, moves.find(request, others, books))
-  claim result.1 == moved(request, books, others)
+// The moves that come off a claim, and how much their credits take off it.
+data MoveDeduction { moves: Moves, amount: Money }
+
+fn move_deduction(request: Request, books: Books, others: [Request]) -> MoveDeduction {
+  claim identical(result.moves, moves.find(request, others, books))
+  claim result.amount == exact_move_deduction(request, books, others)
 
   found = moves.find(request, others, books)
   prove found.credits.sum(it => still_to_come_off(it, request, books))
-    == books.lines.sum(line => moved_by(line.entry, request, books, others))
-  (found, moved_away(request, found.credits, books))
+    == books.lines.sum(line => deduction_for_credit(line.entry, request, books, others))
+  MoveDeduction { amount: add_up_credits(request, found.credits, books), moves: found }
 }
 
 // The most that could be allowed if no other claim held anything.
@@ -109,7 +112,7 @@ pub spec fn limit(request: Request, books: Books, others: [Outcome]) -> Money {
 
 pub spec fn worth(request: Request, books: Books, others: [Outcome]) -> Money {
   request.references.keys().sum(reference => worth_of(reference, request, books, others))
-    - moved(request, books, requests_of(others))
+    - exact_move_deduction(request, books, requests_of(others))
 }
 
 spec fn worth_of(reference: Str, request: Request, books: Books, others: [Outcome]) -> Money {
@@ -122,15 +125,20 @@ spec fn worth_of(reference: Str, request: Request, books: Books, others: [Outcom
 pub spec fn requests_of(queue: [Outcome]) -> [Request] { queue.map(it => it.request) }
 
 // A move's credit comes off as if the claim cited it, and so not again if it does.
-pub spec fn moved(request: Request, books: Books, others: [Request]) -> Money {
+pub spec fn exact_move_deduction(request: Request, books: Books, others: [Request]) -> Money {
   opaque
 
   claim result >= 0
 
-  books.lines.sum(line => moved_by(line.entry, request, books, others))
+  books.lines.sum(line => deduction_for_credit(line.entry, request, books, others))
 }
 
-spec fn moved_by(credit: Entry, request: Request, books: Books, others: [Request]) -> Money {
+spec fn deduction_for_credit(
+  credit: Entry,
+  request: Request,
+  books: Books,
+  others: [Request],
+) -> Money {
   claim if books.ledger.entries.get(credit.reference) == credit { result >= 0 }
 
   if comes_off(credit, request, others, books) {
@@ -177,7 +185,7 @@ pub proof fn moved_cost_counts_once(
   claim ceiling(request, books, others) <= max(rest.sum(it => books.priced_amount(it)), 0)
 
   moves.cited_move_comes_off(request, requests_of(others), original, credit, cost, books)
-  moved_has(credit, request, books, requests_of(others))
+  deduction_has_credit(credit, request, books, requests_of(others))
   worth_is_within_ledger(request, books, others, credit.reference)
   sum_of_rest(request, original, credit, books)
 }
@@ -196,8 +204,10 @@ pub spec fn bears_own_moves(
   claim if ruling.is_empty() { result }
 
   own = own_references(ruling, request, books, others)
-  (every reference, _ in ruling { not was_moved(reference, request, others, books) })
-    or exact_total(ruling) + request.exact_credits(books) + moved(request, books, others)
+  (every reference, _ in ruling { not is_cited_original(reference, request, others, books) })
+    or exact_total(ruling)
+        + request.exact_credits(books)
+        + exact_move_deduction(request, books, others)
       <= own.sum(it => books.exact_booked(it))
 }
 
@@ -208,7 +218,7 @@ spec fn own_references(
   others: [Request],
 ) -> [Text] {
   request.references.keys().filter(
-    it => was_moved(it, request, others, books)
+    it => is_cited_original(it, request, others, books)
       or ruling.has(it)
       or not (any other in others { other.references.has(it) })
   )
@@ -222,15 +232,15 @@ pub fn leans_on_shared_cost(
 ) -> Bool {
   claim result == not bears_own_moves(ruling, request, books, others)
 
-  (found, moved_off) = find_moves(request, books, others)
-  originals = found.originals
+  deduction = move_deduction(request, books, others)
+  originals = deduction.moves.cited_originals
   if not ruling.any((reference, _) => originals.has(reference)) { return false }
   own = request.references.keys()
     .filter(it => originals.has(it) or ruling.has(it) or not is_shared(it, others))
   prove identical(own, own_references(ruling, request, books, others))
   prove own.sum(it => books.booked(it)) == own.sum(it => books.exact_booked(it))
-  prove any it, _ in ruling { was_moved(it, request, others, books) }
-  total(ruling) + request.credits(books) + moved_off > own.sum(it => books.booked(it))
+  prove any it, _ in ruling { is_cited_original(it, request, others, books) }
+  total(ruling) + request.credits(books) + deduction.amount > own.sum(it => books.booked(it))
 }
 
 // Spreads an amount over the claim's expenses, or returns none if they can't bear it. Those that
@@ -252,13 +262,13 @@ pub fn spread(amount: Money, request: Request, books: Books, others: [Outcome]) 
   if amount < 0 or amount > ceiling(request, books, others) { return none }
 
   rest = others.map(other => other.request)
-  (found, moved_off) = find_moves(request, books, rest)
-  originals = found.originals
+  deduction = move_deduction(request, books, rest)
+  originals = deduction.moves.cited_originals
   references = in_order_of_use(free_references(request, others), originals, rest)
   prove every it in references { request.references.has(it) and not is_taken(it, others) }
   proof each_is_once(request, others, references)
   var ruling = Map<Text, Positive>(), left = amount
-  var credits = request.credits(books) + moved_off
+  var credits = request.credits(books) + deduction.amount
   spec all_credits = credits
   for at, reference in references {
     invariant left >= 0 and credits >= 0 and exact_total(ruling) + left == amount

@@ -243,7 +243,7 @@ fn find_overlap(request: Request, other: Outcome) -> Overlap? {
 pub fn Dossier.allowed(self) -> Money { @step.outcome.allowed() }
 
 // The entries that its costs were moved from, where it doesn't cite them.
-pub fn Dossier.originals(self) -> List<Entry> {
+pub fn Dossier.uncited_originals(self) -> List<Entry> {
   @evidence.tested.filter(it => not @request.cites(it))
 }
 

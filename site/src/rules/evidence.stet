@@ -101,7 +101,7 @@ pub proof fn journal_hides_nothing(
   require gather(request, queue, claimed, books) returns _
   require books.lines.has(credit) and books.lines.has(original) and books.lines.has(other)
   require moves.lacks_original(credit.entry, request, books)
-  require originals.is_the_original(credit.entry, original.entry, books)
+  require originals.is_latest_original(credit.entry, original.entry, books)
   require is_other_years_cost(other.entry, books)
   require is_similar(other.entry, request.title, [original.entry])
 
@@ -185,12 +185,13 @@ fn search(request: Request, queue: [Request], claimed: Set<Text>, books: Books) 
 
   prove (first_day is not none) == any cost in cited { cost.amount > 0 }
   own_moves = moves.find(request, queue, books)
-  moved = own_moves.credit_references()
-  reversals =
-    books.lines.filter_map(line => match_credit(line, request, profile, first_day, moved, books))
+  move_credits = own_moves.credit_references()
+  reversals = books.lines.filter_map(
+    line => match_credit(line, request, profile, first_day, move_credits, books)
+  )
   prove every it in reversals { is_reversal(it.found.entry, request, books) }
   early_credits = books.lines.filter_map(
-    line => match_early_credit(line, request, profile, first_day, moved, books)
+    line => match_early_credit(line, request, profile, first_day, move_credits, books)
   )
   prove every it in early_credits { is_early_credit(it.found.entry, request, books) }
   prove every it in similar {
@@ -208,7 +209,7 @@ fn search(request: Request, queue: [Request], claimed: Set<Text>, books: Books) 
     ),
     reversals,
     early_credits,
-    off_limit_too: refunds_off_limit(request, moved, books),
+    off_limit_too: refunds_off_limit(request, move_credits, books),
     moves: own_moves,
     traced: request,
     tested: cited,
@@ -216,20 +217,20 @@ fn search(request: Request, queue: [Request], claimed: Set<Text>, books: Books) 
   }
 }
 
-// `moved` has the credits that come off the claim as moves.
-fn credits_off_limit(request: Request, moved: Set<Text>, books: Books) -> List<Credit> {
+// `move_credits` has the credits that come off the claim as moves.
+fn credits_off_limit(request: Request, move_credits: Set<Text>, books: Books) -> List<Credit> {
   books.credits.by_reference
-    .filter((reference, _) => request.references.has(reference) or moved.has(reference))
+    .filter((reference, _) => request.references.has(reference) or move_credits.has(reference))
     .values()
 }
 
-fn refunds_off_limit(request: Request, moved: Set<Text>, books: Books) -> Map<Text, Money> {
+fn refunds_off_limit(request: Request, move_credits: Set<Text>, books: Books) -> Map<Text, Money> {
   claim every cost: Text {
-    (result.get(cost) else 0) == refunded_by(credits_off_limit(request, moved, books), cost)
+    (result.get(cost) else 0) == refunded_by(credits_off_limit(request, move_credits, books), cost)
   }
 
   var by_cost = Map<Text, Money>()
-  credits = credits_off_limit(request, moved, books)
+  credits = credits_off_limit(request, move_credits, books)
   for at, credit in credits {
     invariant every cost: Text {
       (by_cost.get(cost) else 0) == refunded_by(credits[..at], cost)
@@ -303,7 +304,7 @@ fn match_credit(
   request: Request,
   profile: Profile,
   first_day: Date?,
-  moved: Set<Text>,
+  move_credits: Set<Text>,
   books: Books,
 ) -> Reversal? {
   proved require books.lines.has(line)
@@ -317,7 +318,7 @@ fn match_credit(
   claim if result is some(it) {
     identical(it.found.entry, line.entry)
       and it.names_cited_cost == names
-      and if moved.has(line.entry.reference) { it.split.advisory == 0 }
+      and if move_credits.has(line.entry.reference) { it.split.advisory == 0 }
   }
 
   entry = line.entry
@@ -333,7 +334,7 @@ fn match_credit(
   Reversal {
     found: Match { entry, reason },
     names_cited_cost: named is not none,
-    split: request.split(credit, moved.has(entry.reference), books),
+    split: request.split(credit, move_credits.has(entry.reference), books),
   }
 }
 
@@ -342,7 +343,7 @@ fn match_early_credit(
   request: Request,
   profile: Profile,
   first_day: Date?,
-  moved: Set<Text>,
+  move_credits: Set<Text>,
   books: Books,
 ) -> Reversal? {
   proved require books.lines.has(line)
@@ -366,7 +367,7 @@ fn match_early_credit(
   Reversal {
     found: Match { entry, reason: (try profile.likeness(line)).label },
     names_cited_cost: false,
-    split: request.split(credit, moved.has(entry.reference), books),
+    split: request.split(credit, move_credits.has(entry.reference), books),
   }
 }
 

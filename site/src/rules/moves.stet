@@ -15,6 +15,7 @@ pub spec fn is_move(credit: Entry, cost: Entry, books: Books) -> Bool {
     and not have_one_account(cost, credit)
 }
 
+// A move can have several originals, and this is true of each.
 pub spec fn is_original(credit: Entry, cost: Entry, books: Books) -> Bool {
   are_opposite(credit, cost, books) and cost.date <= credit.date and have_one_account(cost, credit)
 }
@@ -33,7 +34,12 @@ pub spec fn comes_off(credit: Entry, request: Request, others: [Request], books:
 }
 
 // Whether a claim cites this entry as the original of a move that comes off it.
-pub spec fn was_moved(reference: Str, request: Request, others: [Request], books: Books) -> Bool {
+pub spec fn is_cited_original(
+  reference: Str,
+  request: Request,
+  others: [Request],
+  books: Books,
+) -> Bool {
   opaque
   request.references.has(reference)
     and books.ledger.entries.get(reference) is some(cost)
@@ -78,7 +84,7 @@ pub spec fn is_offset_credit(entry: Entry, lines: [Line]) -> Bool {
 
 // The moves that come off one claim: the originals that it cites, the credits that moved them, and
 // the cited costs that they were moved to.
-pub data Moves { originals: Map<Text, Entry>, credits: List<Entry>, costs: List<Entry> }
+pub data Moves { cited_originals: Map<Text, Entry>, credits: List<Entry>, costs: List<Entry> }
 
 pub fn Moves.credit_references(self) -> Set<Text> {
   claim every credit in @credits { result.has(credit.reference) }
@@ -93,7 +99,7 @@ pub fn find(request: Request, others: [Request], books: Books) -> Moves {
   )
 
   claim every reference: Text {
-    result.originals.has(reference) == was_moved(reference, request, others, books)
+    result.cited_originals.has(reference) == is_cited_original(reference, request, others, books)
   }
 
   own = priced_costs([request], books)
@@ -105,7 +111,7 @@ pub fn find(request: Request, others: [Request], books: Books) -> Moves {
   originals = paired(own, credits, :moved_from)
   proof originals_follow_rule(request, others, own, credits, books)
   Moves {
-    originals: Map.of(originals, it => (it.entry.reference, it.entry)),
+    cited_originals: Map.of(originals, it => (it.entry.reference, it.entry)),
     credits: entries_of(credits),
     costs: entries_of(paired(claimed, credits, :moved_to)),
   }
@@ -117,6 +123,7 @@ pub spec fn lacks_original(credit: Entry, request: Request, books: Books) -> Boo
     and not any_cites([request], credit, :moved_from, books)
 }
 
+// The credits of the moves whose costs a claim cites, with none of their originals.
 pub fn without_original(request: Request, books: Books) -> List<Line> {
   claim every line in books.lines {
     if lacks_original(line.entry, request, books) { result.has(line) }
@@ -128,10 +135,10 @@ pub fn without_original(request: Request, books: Books) -> List<Line> {
 
   own = priced_costs([request], books)
   credits = paired(books.offset_credits.filter(it => books.is_priced(it.entry)), own, :moved_to)
-  settled = paired(credits, own, :moved_from)
-  with_original = Set.of(settled.map(it => it.entry.reference))
-  proof unsettled_follow_rule(request, own, credits, settled, with_original, books)
-  credits.filter(it => not with_original.has(it.entry.reference))
+  with_original = paired(credits, own, :moved_from)
+  references = Set.of(with_original.map(it => it.entry.reference))
+  proof without_original_follows_rule(request, own, credits, with_original, references, books)
+  credits.filter(it => not references.has(it.entry.reference))
 }
 
 fn priced_costs(requests: [Request], books: Books) -> List<Line> {

@@ -14,7 +14,7 @@ part proofs/originals
 pub fn trace(request: Request, books: Books) -> Request {
   claim identical(result, Request { ..request, references: result.references })
   claim every it in request.references { result.references.has(it) }
-  claim cites_originals(result, request, books)
+  claim cites_latest_originals(result, request, books)
   claim identical(result, request)
     or any it in books.lines { lacks_original(it.entry, request, books) }
 
@@ -22,7 +22,7 @@ pub fn trace(request: Request, books: Books) -> Request {
   loop {
     invariant identical(traced, Request { ..request, references: traced.references })
     invariant every it in request.references { traced.references.has(it) }
-    invariant identical(traced, request) or cites_originals(traced, request, books)
+    invariant identical(traced, request) or cites_latest_originals(traced, request, books)
     invariant identical(traced, request)
       or any it in books.lines { lacks_original(it.entry, request, books) }
 
@@ -35,11 +35,11 @@ pub fn trace(request: Request, books: Books) -> Request {
   }
 }
 
-spec fn cites_originals(traced: Request, request: Request, books: Books) -> Bool {
+spec fn cites_latest_originals(traced: Request, request: Request, books: Books) -> Bool {
   every credit in books.lines {
     every cost in books.lines {
       if lacks_original(credit.entry, request, books)
-          and is_the_original(credit.entry, cost.entry, books) {
+          and is_latest_original(credit.entry, cost.entry, books) {
         traced.cites(cost.entry)
       }
     }
@@ -56,7 +56,7 @@ pub fn traced_references(requests: [Request], books: Books) -> Set<Text> {
 }
 
 // Whether it's later than the move's other originals. Ties are left to the tests.
-pub spec fn is_the_original(credit: Entry, original: Entry, books: Books) -> Bool {
+pub spec fn is_latest_original(credit: Entry, original: Entry, books: Books) -> Bool {
   is_original(credit, original, books) and every it in books.lines {
     if is_original(credit, it.entry, books) {
       it.entry == original or it.entry.date < original.date
@@ -69,7 +69,7 @@ fn left_out(request: Request, books: Books) -> List<Entry> {
   claim every credit in books.lines {
     every cost in books.lines {
       if lacks_original(credit.entry, request, books)
-          and is_the_original(credit.entry, cost.entry, books) {
+          and is_latest_original(credit.entry, cost.entry, books) {
         result.has(cost.entry)
       }
     }
@@ -82,13 +82,13 @@ fn left_out(request: Request, books: Books) -> List<Entry> {
   candidates = by_account_and_amount(Set.of(credits.map(it => Money(-it.entry.amount))), books)
   prove every credit in credits {
     every cost in books.lines {
-      if is_the_original(credit.entry, cost.entry, books) {
+      if is_latest_original(credit.entry, cost.entry, books) {
         latest_original(credit, candidates) == cost.entry
       }
     }
   } by {
-    if is_the_original(credit.entry, cost.entry, books) {
-      finds_the_original(credit, cost, candidates, books)
+    if is_latest_original(credit.entry, cost.entry, books) {
+      finds_latest_original(credit, cost, candidates, books)
     }
   }
 

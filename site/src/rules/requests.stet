@@ -152,8 +152,8 @@ pub data Split {
   advisory: Money = 0,
 }
 
-// `is_moved` says that the credit comes off the limit as a move.
-pub fn Request.split(self, credit: Credit, is_moved: Bool, books: Books) -> Split {
+// `is_move_credit` says that the credit comes off the limit as a move.
+pub fn Request.split(self, credit: Credit, is_move_credit: Bool, books: Books) -> Split {
   // No part of a credit is lost, or counted twice.
   claim result.netted + result.elsewhere + result.advisory == -credit.entry.amount
   claim result.netted >= 0 and result.elsewhere >= 0 and result.advisory >= 0
@@ -162,7 +162,7 @@ pub fn Request.split(self, credit: Credit, is_moved: Bool, books: Books) -> Spli
   claim result.advisory + credit.refunds.sum(it => it.amount) <= -credit.entry.amount
 
   whole: Money = -credit.entry.amount
-  if is_moved or (@cites(credit.entry) and books.is_priced(credit.entry)) {
+  if is_move_credit or (@cites(credit.entry) and books.is_priced(credit.entry)) {
     return Split { netted: whole }
   }
 

@@ -1,7 +1,9 @@
 // Everything about a deal but its ledger: the terms, the seller's claims and the analyst's work.
 import json { Json }
 import time { YearMonth }
-import ./allowance { limit, limit_falls, limit_without_credits, moved, requests_of, spread }
+import ./allowance {
+  limit, limit_falls, limit_without_credits, exact_move_deduction, requests_of, spread,
+}
 import ./books { Books }
 import ./money { Amount, Money, Multiple }
 import ./requests { Request, have_own_ids, itemize }
@@ -126,7 +128,7 @@ spec fn is_displaced(
 }
 
 spec fn bears_credit(request: Request, books: Books, others: [Outcome]) -> Bool {
-  moved(request, books, requests_of(others)) > 0
+  exact_move_deduction(request, books, requests_of(others)) > 0
     or any reference in request.references { books.priced_amount(reference) < 0 }
 }
 

@@ -30,7 +30,7 @@ pub view EvidenceLists(dossier: Dossier) {
   <div class="lists">
     if findings.moved_from(dossier) is some(sentence) {
       <Part title="Where the cost was first booked" hint={sentence} id="originals">
-        <BookedEntries label="Originals" entries={dossier.originals()} dossier={dossier}/>
+        <BookedEntries label="Originals" entries={dossier.uncited_originals()} dossier={dossier}/>
       </Part>
     }
     if dossier.grouping.has_table() {
@@ -129,7 +129,7 @@ view SimilarCosts(label: Str, matches: [Match], dossier: Dossier) {
 
 view Reversals(dossier: Dossier) {
   <Part title="Reversals" hint="These credits may have undone the cost." id="reversals">
-    for sentence in findings.moves(dossier) { <p class="alert warning">{sentence}</p> }
+    for sentence in findings.moved_to(dossier) { <p class="alert warning">{sentence}</p> }
     <CreditTable label="Reversals" credits={dossier.evidence.reversals} dossier={dossier}/>
     if findings.absorbed(dossier) is some(sentence) { <p>{sentence}</p> }
   </Part>
@@ -208,7 +208,8 @@ fn standing_of(entry: Entry, dossier: Dossier) -> Text {
     return "Added back under {other.title}"
   }
 
-  if dossier.evidence.moves.originals.has(entry.reference) or not dossier.request.cites(entry) {
+  if dossier.evidence.moves.cited_originals.has(entry.reference)
+      or not dossier.request.cites(entry) {
     return "Moved to another account"
   }
 

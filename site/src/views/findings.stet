@@ -52,9 +52,9 @@ pub fn missing(dossier: Dossier) -> Text? {
 }
 
 // There's a sentence for each amount, since the rule can't tell equal costs apart.
-pub fn moves(dossier: Dossier) -> List<Text> {
+pub fn moved_to(dossier: Dossier) -> List<Text> {
   found = dossier.evidence.moves
-  originals = found.originals.values().group_by(entry => entry.amount.abs())
+  originals = found.cited_originals.values().group_by(entry => entry.amount.abs())
   costs = found.costs.group_by(entry => entry.amount.abs())
   found.credits.group_by(entry => entry.amount.abs()).map((amount, credits) => {
     total = show.money(amount * min(credits.size, originals[amount].size))
@@ -69,7 +69,7 @@ pub fn moves(dossier: Dossier) -> List<Text> {
 }
 
 pub fn moved_from(dossier: Dossier) -> Text? {
-  originals = dossier.originals()
+  originals = dossier.uncited_originals()
   if originals.is_empty() { return none }
   "The cost was moved from {name(originals)}, so this claim is tested as if it cited {if originals.size == 1 { "that" } else { "those" }} too."
 }

@@ -69,7 +69,7 @@ view Finding(dossier: Dossier) {
     if findings.absorbed(dossier) is some(sentence) { <p>{sentence}</p> }
     if findings.missing(dossier) is some(sentence) { <p>{sentence}</p> }
     if findings.moved_from(dossier) is some(sentence) { <p>{sentence}</p> }
-    for sentence in findings.moves(dossier) { <p>{sentence}</p> }
+    for sentence in findings.moved_to(dossier) { <p>{sentence}</p> }
     for overlap in dossier.overlaps {
       <p>"“{overlap.title}” also cites {overlap.shared.join(", ")}."</p>
     }

@@ -17,7 +17,7 @@ pub view YearChart(dossier: Dossier) {
     </div>
     <figcaption>
       <span class="key claimed">
-        if dossier.originals().is_empty() {
+        if dossier.uncited_originals().is_empty() {
           "Cited by the seller"
         } else {
           "Cited by the seller, with its original"

@@ -9,7 +9,9 @@ proof fn worth_is_within_ledger(request: Request, books: Books, others: [Outcome
     request.already_off(extra, books)
   }
 
-  claim worth(request, books, others) + moved(request, books, requests_of(others)) + off_by_extra
+  claim worth(request, books, others)
+      + exact_move_deduction(request, books, requests_of(others))
+      + off_by_extra
     <= request.references.keys().sum(it => books.priced_amount(it))
   claim off_by_extra >= 0
 
@@ -73,13 +75,15 @@ proof fn is_cited_once(request: Request, reference: Str, amount: Money) {
     == if request.references.has(reference) { amount } else { 0 }
 }
 
-proof fn moved_has(credit: Entry, request: Request, books: Books, others: [Request]) {
+proof fn deduction_has_credit(credit: Entry, request: Request, books: Books, others: [Request]) {
   require books.ledger.entries.get(credit.reference) == credit
     and comes_off(credit, request, others, books)
-  claim moved(request, books, others) >= still_to_come_off(credit, request, books)
+  claim exact_move_deduction(request, books, others) >= still_to_come_off(credit, request, books)
 
   prove books.lines.map(line => line.entry).has(credit)
-  prove every line in books.lines { moved_by(line.entry, request, books, others) >= 0 }
+  prove every line in books.lines {
+    deduction_for_credit(line.entry, request, books, others) >= 0
+  }
 }
 
 proof fn sum_of_rest(request: Request, a: Entry, b: Entry, books: Books) {
@@ -149,7 +153,9 @@ proof fn use_is_own(
   spec cited = request.references.keys()
 
   require is_permutation(references, cited.filter(it => not is_taken(it, others)))
-  require every it: Text { originals.has(it) == was_moved(it, request, rest, books) }
+  require every it: Text {
+    originals.has(it) == is_cited_original(it, request, rest, books)
+  }
 
   claim booked_in_use(references, originals, ruling, books)
     <= own_references(ruling, request, books, rest).sum(it => books.exact_booked(it))
@@ -197,21 +203,22 @@ pub proof fn limit_falls(request: Request, books: Books, fewer: [Outcome], more:
 
   claim limit(request, books, more) <= limit(request, books, fewer)
 
-  moved_rises(request, books, requests_of(fewer), requests_of(more))
+  deduction_rises(request, books, requests_of(fewer), requests_of(more))
   prove every it in request.references.keys() {
     worth_of(it, request, books, more) <= worth_of(it, request, books, fewer)
   }
 }
 
-proof fn moved_rises(request: Request, books: Books, fewer: [Request], more: [Request]) {
+proof fn deduction_rises(request: Request, books: Books, fewer: [Request], more: [Request]) {
   require every it in fewer {
     any other in more { identical(other, it) }
   }
 
-  claim moved(request, books, fewer) <= moved(request, books, more)
+  claim exact_move_deduction(request, books, fewer) <= exact_move_deduction(request, books, more)
 
   prove every line in books.lines {
-    moved_by(line.entry, request, books, fewer) <= moved_by(line.entry, request, books, more)
+    deduction_for_credit(line.entry, request, books, fewer)
+      <= deduction_for_credit(line.entry, request, books, more)
   }
 }
 
@@ -219,7 +226,7 @@ proof fn moved_rises(request: Request, books: Books, fewer: [Request], more: [Re
 pub proof fn limit_without_credits(outcome: Outcome, books: Books, others: [Outcome]) {
   require is_backed(outcome, books)
   require every reference in outcome.request.references { books.priced_amount(reference) >= 0 }
-  require moved(outcome.request, books, requests_of(others)) == 0
+  require exact_move_deduction(outcome.request, books, requests_of(others)) == 0
   require every reference, _ in outcome.add_backs { not is_taken(reference, others) }
   claim exact_total(outcome.add_backs) <= limit(outcome.request, books, others)
 

@@ -1,5 +1,6 @@
 part of moves
 
+// The lines are just the costs of the priced year that these claims cite.
 spec fn are_priced_costs(lines: [Line], requests: [Request], books: Books) -> Bool {
   (every line in lines {
     books.ledger.entries.get(line.entry.reference) == line.entry
@@ -18,6 +19,7 @@ spec fn are_priced_costs(lines: [Line], requests: [Request], books: Books) -> Bo
     }
 }
 
+// The test by which `paired` keeps a line.
 spec fn has_partner(line: Line, partners: [Line], link: Link) -> Bool {
   any it in partners {
     it.entry.amount == -line.entry.amount
@@ -25,6 +27,8 @@ spec fn has_partner(line: Line, partners: [Line], link: Link) -> Bool {
   }
 }
 
+// For one credit, a partner among the cited costs is just what `any_cites` asks for. The lemmas for
+// `find` and `without_original` rest on this.
 proof fn link_follows_rule(
   credit: Line,
   costs: [Line],
@@ -47,6 +51,8 @@ proof fn link_follows_rule(
   }
 }
 
+// The credits that `find` is left with, after both its pairings, are just those that come off the
+// claim, in the ledger's order.
 proof fn pairs_follow_rule(
   request: Request,
   others: [Request],
@@ -93,12 +99,15 @@ proof fn pairs_follow_rule(
   }
 }
 
+// Every move's credit is an offset credit, so a search of only those misses no move.
 proof fn move_is_offset(requests: [Request], credit: Entry, books: Books) {
   claim if any_cites(requests, credit, :moved_to, books) { is_offset_credit(credit, books.lines) }
 
   prove every _, entry in books.ledger.entries { books.lines.map(line => line.entry).has(entry) }
 }
 
+// One cited original and one cited cost are enough for a move to come off a claim. It lets
+// `moved_cost_counts_once` use `comes_off`, which it can't see inside.
 pub proof fn cited_move_comes_off(
   request: Request,
   others: [Request],
@@ -114,6 +123,8 @@ pub proof fn cited_move_comes_off(
   claim comes_off(credit, request, others, books)
 }
 
+// Filters in a row are the same as one that makes all their tests. `find` filters in stages, and
+// its claim filters once.
 proof fn filters_join(
   lines: [Line],
   a: fn(Line) -> Bool,
@@ -129,6 +140,7 @@ proof fn filters_join(
   if lines.size > 0 { filters_join(lines[..lines.size - 1], a, b, c) }
 }
 
+// The cited costs that `find` pairs with the moves' credits are just the claim's cited originals.
 proof fn originals_follow_rule(
   request: Request,
   others: [Request],
@@ -139,29 +151,32 @@ proof fn originals_follow_rule(
   require are_priced_costs(own, [request], books)
   require identical(credits, books.lines.filter(it => comes_off(it.entry, request, others, books)))
   claim every reference: Text {
-    was_moved(reference, request, others, books) == any it in own {
+    is_cited_original(reference, request, others, books) == any it in own {
       it.entry.reference == reference and has_partner(it, credits, :moved_from)
     }
   }
 
   prove every it in credits { it.entry.amount < 0 and books.is_priced(it.entry) }
   prove every it in own {
-    was_moved(it.entry.reference, request, others, books) == has_partner(it, credits, :moved_from)
+    is_cited_original(it.entry.reference, request, others, books)
+      == has_partner(it, credits, :moved_from)
   }
 
   prove every reference: Text {
-    if was_moved(reference, request, others, books) {
+    if is_cited_original(reference, request, others, books) {
       any it in own { it.entry.reference == reference }
     }
   }
 }
 
-proof fn unsettled_follow_rule(
+// The credits that `without_original` keeps are just those for which `lacks_original` holds.
+// `references` are those of the credits in `with_original`.
+proof fn without_original_follows_rule(
   request: Request,
   own: [Line],
   credits: [Line],
-  settled: [Line],
-  with_original: Set<Text>,
+  with_original: [Line],
+  references: Set<Text>,
   books: Books,
 ) {
   require are_priced_costs(own, [request], books)
@@ -171,45 +186,45 @@ proof fn unsettled_follow_rule(
       .filter(it => books.is_priced(it.entry))
       .filter(it => has_partner(it, own, :moved_to)),
   )
-  require identical(settled, credits.filter(it => has_partner(it, own, :moved_from)))
+  require identical(with_original, credits.filter(it => has_partner(it, own, :moved_from)))
   require every reference: Text {
-    with_original.has(reference) == any it in settled { it.entry.reference == reference }
+    references.has(reference) == any it in with_original { it.entry.reference == reference }
   }
 
   claim every it in books.lines {
     if lacks_original(it.entry, request, books) {
-      credits.has(it) and not with_original.has(it.entry.reference)
+      credits.has(it) and not references.has(it.entry.reference)
     }
   }
 
   claim every it in credits {
-    with_original.has(it.entry.reference)
+    references.has(it.entry.reference)
       or (books.lines.has(it) and lacks_original(it.entry, request, books))
   }
 
   prove every it in books.lines {
     if lacks_original(it.entry, request, books) {
-      credits.has(it) and not with_original.has(it.entry.reference)
+      credits.has(it) and not references.has(it.entry.reference)
     }
   } by {
     link_follows_rule(it, own, [request], :moved_from, books)
     link_follows_rule(it, own, [request], :moved_to, books)
     move_is_offset([request], it.entry, books)
-    prove every other in settled {
+    prove every other in with_original {
       books.lines.has(other) and has_partner(other, own, :moved_from)
     }
 
-    prove every other in settled {
+    prove every other in with_original {
       if other.entry.reference == it.entry.reference { other.entry == it.entry }
     }
 
-    prove every other in settled {
+    prove every other in with_original {
       if other.entry == it.entry { has_partner(it, own, :moved_from) }
     }
   }
 
   prove every it in credits {
-    with_original.has(it.entry.reference)
+    references.has(it.entry.reference)
       or (books.lines.has(it) and lacks_original(it.entry, request, books))
   } by {
     link_follows_rule(it, own, [request], :moved_from, books)

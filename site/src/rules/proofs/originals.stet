@@ -12,8 +12,8 @@ spec fn is_by_date(lines: [Line]) -> Bool {
   }
 }
 
-proof fn finds_the_original(credit: Line, cost: Line, candidates: Candidates, books: Books) {
-  require is_the_original(credit.entry, cost.entry, books)
+proof fn finds_latest_original(credit: Line, cost: Line, candidates: Candidates, books: Books) {
+  require is_latest_original(credit.entry, cost.entry, books)
   require candidates.get((cost.heading.account, Money(cost.entry.amount))) is some(lines)
     and lines.has(cost)
     and are_candidates(lines, cost.entry.amount, books)
