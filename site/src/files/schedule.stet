@@ -2,8 +2,8 @@
 import csv
 import ../rules/bridge { Bridge }
 import ../rules/dossier { Dossier }
-import ../rules/evidence { shortlist, weight_of }
 import ../rules/money { Money, Multiple, price_of }
+import ../rules/shortlists { shortlist }
 
 const header: List<Text> = [
   "Step",
@@ -57,11 +57,9 @@ fn step_row(dossier: Dossier, note: Str, multiple: Multiple) -> List<Text> {
 const most_listed = 200
 
 fn similar_costs(dossier: Dossier) -> Text {
-  (recurrences, routine) = (dossier.evidence.recurrences, dossier.grouping.routine)
-  var parts = shortlist(recurrences, dossier.set_aside, routine, most_listed).map(entry => {
-    remark = weight_of(entry, dossier.set_aside, routine).remark
-    "{entry.reference} {entry.date} {entry.amount}{remark}"
-  })
+  (recurrences, weights) = (dossier.evidence.recurrences, dossier.weights())
+  var parts = shortlist(recurrences, weights, most_listed)
+    .map(entry => "{entry.reference} {entry.date} {entry.amount}{weights.weigh(entry).remark}")
 
   if recurrences.size > most_listed { parts.push("{recurrences.size - most_listed} more") }
   parts.join("; ")

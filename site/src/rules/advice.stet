@@ -3,10 +3,10 @@
 import ./allowance
 import ./books { Books }
 import ./evidence { Evidence, Reversal }
-import ./history { sum_counted }
 import ./money { Money }
 import ./requests { Request }
 import ./settlement { Outcome }
+import ./weights { Spending, Weights }
 
 pub data Advice {
   // The part of the claim that the priced year's books don't hold.
@@ -28,14 +28,12 @@ pub data Advice {
   supported: Money,
 }
 
-// `usual` is what similar costs come to in a usual year, without those in `routine`.
+// `usual` is what similar costs come to in a usual year.
 pub fn advise(
   request: Request,
   evidence: Evidence,
-  usual: Money,
-  usual_with_routine: Money,
-  set_aside: Set<Text>,
-  routine: Set<Text>,
+  usual: Spending,
+  weights: Weights,
   books: Books,
   others: [Outcome],
 ) -> Advice {
@@ -51,49 +49,50 @@ pub fn advise(
 
   // Following the advice never takes a usual year's cost out of the profit, or adds back money
   // that came back. That's so both with routine spending and without it.
-  spec counted = evidence.neighbors.filter(it => not set_aside.has(it.entry.reference))
-  spec released = advisory_sum(evidence.early_credits, set_aside)
+  spec counted = evidence.neighbors.filter(it => not weights.set_aside.has(it.entry.reference))
+  spec released = advisory_sum(evidence.early_credits, weights.set_aside)
   spec similar_with_routine = counted.sum(it => evidence.left_of(it.entry, books))
   spec similar = counted
-    .filter(it => not routine.has(it.entry.reference))
+    .filter(it => not weights.routine.has(it.entry.reference))
     .sum(it => evidence.left_of(it.entry, books))
   spec unclaimed_with_routine = max(similar_with_routine - released, 0)
   spec unclaimed = max(similar - released, 0)
-  spec returned = advisory_sum(evidence.reversals, set_aside)
+  spec returned = advisory_sum(evidence.reversals, weights.set_aside)
   spec left = allowance.worth(evidence.traced, books, others) - max(returned, 0) - result.supported
-  claim result.supported == 0 or (left >= 0 and unclaimed + left >= usual)
-  claim result.supported == 0 or unclaimed_with_routine + left >= usual_with_routine
+  claim result.supported == 0 or (left >= 0 and unclaimed + left >= usual.without_routine)
+  claim result.supported == 0 or unclaimed_with_routine + left >= usual.with_routine
 
   // The seller loses no more than that takes.
   claim result.supported == result.ceiling
     or left <= 0
-    or unclaimed + left <= usual
-    or unclaimed_with_routine + left <= usual_with_routine
+    or unclaimed + left <= usual.without_routine
+    or unclaimed_with_routine + left <= usual.with_routine
 
   in_books = allowance.ceiling_if_unheld(request, books, others)
   ceiling = allowance.ceiling(request, books, others)
-  came_back = evidence.reversals.sum(it => it.part_counted(set_aside))
-  prove came_back == returned
   unheld = allowance.unheld(evidence.traced, books, others)
   most = unheld.clamp(0, ceiling)
+
+  // The reversals come off the excess first.
+  came_back = evidence.reversals.sum(it => it.part_counted(weights.set_aside))
+  prove came_back == returned
   excess = max(unheld - ceiling, 0)
   absorbed = came_back.clamp(0, excess)
   reversed = (came_back - absorbed).clamp(0, most)
+  remainder = Remainder {
+    if_one_time: most - reversed,
+    excess: excess - absorbed,
+    early_credits: evidence.early_credits.sum(it => it.part_counted(weights.set_aside)),
+  }
 
-  // The reported profit already bears the usual cost as far as these go, since nobody asks to add
-  // them back, unless an early credit has taken them out again.
-  (uncited, uncited_routine) =
-    sum_counted(evidence.neighbors, set_aside, routine, cost => evidence.left_of(cost, books))
-  prove uncited == similar and uncited + uncited_routine == similar_with_routine
-  early = evidence.early_credits.sum(it => it.part_counted(set_aside))
-  prove early == released
-  in_profit = max(uncited - early, 0) + (excess - absorbed)
-  recurring = (usual - in_profit).clamp(0, most - reversed)
-
-  // A rise in routine spending mustn't hide a cost, but a fall can mean that some was relabeled.
-  in_profit_with_routine = max(uncited + uncited_routine - early, 0) + (excess - absorbed)
-  with_routine = (usual_with_routine - in_profit_with_routine).clamp(0, most - reversed)
-  below_usual = max(with_routine - recurring, 0)
+  // The suggestion is the lower of two figures. A rise in routine spending mustn't hide a cost, but
+  // a fall can mean that some was relabeled.
+  uncited = weights.add_up(evidence.neighbors, cost => evidence.left_of(cost, books))
+  prove remainder.early_credits == released
+  prove uncited.without_routine == similar and uncited.with_routine == similar_with_routine
+  without_routine = remainder.figure(usual.without_routine, uncited.without_routine)
+  with_routine = remainder.figure(usual.with_routine, uncited.with_routine)
+  supported = min(without_routine.supported, with_routine.supported)
   Advice {
     unbooked: request.asked - in_books,
     taken: in_books - ceiling,
@@ -101,11 +100,25 @@ pub fn advise(
     off_original: ceiling - most,
     absorbed,
     reversed,
-    borne: min(in_profit, usual),
-    recurring,
-    below_usual,
-    supported: most - reversed - recurring - below_usual,
+    borne: without_routine.borne,
+    recurring: remainder.if_one_time - without_routine.supported,
+    below_usual: without_routine.supported - supported,
+    supported,
   }
+}
+
+// What the reversals leave of a claim and of its excess, and what counts of its earlier credits.
+// Routine spending changes none of these.
+data Remainder { if_one_time: Money, excess: Money, early_credits: Money }
+
+// How much of a usual year the profit bears, and what's left of the claim once the rest is off it.
+data Figure { borne: Money, supported: Money }
+
+// The reported profit still has the `uncited` similar costs and the excess in it, since nobody asks
+// to add them back, unless an earlier credit has taken those costs out again.
+fn Remainder.figure(self, usual: Money, uncited: Money) -> Figure {
+  borne = min(max(uncited - @early_credits, 0) + @excess, usual)
+  Figure { borne, supported: max(@if_one_time - (usual - borne), 0) }
 }
 
 spec fn advisory_sum(credits: [Reversal], set_aside: Set<Text>) -> Money {

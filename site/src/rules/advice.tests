@@ -8,7 +8,8 @@ fn advice_for(mine: Request, entries: [Entry], usual: Money, other: [Text] = [])
   rulings: Map<Int, Ruling> = Map.of_pairs([(2, Map.of(other, it => (it, Positive(1))))])
   others = settle(books, [request(2, 9, other)], rulings)
   evidence = evidence_on(mine, books, others: [request(2, 9, other)])
-  advise(mine, evidence, usual, usual, Set(), Set(), books, others)
+  spending = Spending { without_routine: usual, with_routine: usual }
+  advise(mine, evidence, spending, Weights { set_aside: Set(), routine: Set() }, books, others)
 }
 
 test "each deduction is made once" {

@@ -13,6 +13,7 @@ import ./money { Amount, Money }
 import ./originals { traced_references }
 import ./requests { Request }
 import ./settlement { Outcome, Ruling, others_than }
+import ./weights { Spending, Weights }
 
 part proofs/dossier
 
@@ -69,9 +70,7 @@ pub fn assess(
 
   claim every it in result.dossiers { identical(it.set_aside, inquiry.set_aside_for(it.id)) }
   claim every it in result.dossiers {
-    it.history == History(
-      it.evidence.value, it.set_aside, it.grouping.routine, books, inquiry.search.periods,
-    )
+    it.history == History(it.evidence.value, it.weights(), books, inquiry.search.periods)
   }
 
   claim every it in result.dossiers {
@@ -82,8 +81,7 @@ pub fn assess(
     it.advice.supported == suggestion(
       it.request,
       it.evidence.value,
-      it.set_aside,
-      it.grouping.routine,
+      it.weights(),
       books,
       inquiry.search.periods,
       others_than(it.id, result.bridge.outcomes()),
@@ -120,9 +118,7 @@ fn dossier_at(at: Int, inquiry: Inquiry, bridge: Bridge) -> Dossier {
       request,
       evidence.value,
       history.usual(),
-      history.usual_with_routine(),
-      set_aside,
-      grouping.routine,
+      grouping.weights(set_aside),
       books.value,
       others,
     ),
@@ -134,23 +130,13 @@ fn dossier_at(at: Int, inquiry: Inquiry, bridge: Bridge) -> Dossier {
 fn suggestion(
   request: Request,
   evidence: Evidence,
-  set_aside: Set<Text>,
-  routine: Set<Text>,
+  weights: Weights,
   books: Books,
   periods: [Period],
   others: [Outcome],
 ) -> Money {
-  history = History(evidence, set_aside, routine, books, periods)
-  advise(
-    request,
-    evidence,
-    history.usual(),
-    history.usual_with_routine(),
-    set_aside,
-    routine,
-    books,
-    others,
-  ).supported
+  usual = History(evidence, weights, books, periods).usual()
+  advise(request, evidence, usual, weights, books, others).supported
 }
 
 // Routine spending never lifts a suggestion above what it would be with every routine cost set
@@ -167,27 +153,27 @@ pub proof fn routine_lifts_nothing(
 ) {
   spec evidence = gather(request, queue, claimed, books)
   spec routine = Grouping(request, evidence, books).routine
+  spec (before, after) =
+    (Weights { set_aside, routine }, Weights { set_aside: more_aside, routine })
 
   require gather(request, queue, claimed, books) returns _
   require Grouping(request, evidence, books) returns _
-  require suggestion(request, evidence, set_aside, routine, books, periods, others) returns _
-  require suggestion(request, evidence, more_aside, routine, books, periods, others) returns _
+  require suggestion(request, evidence, before, books, periods, others) returns _
+  require suggestion(request, evidence, after, books, periods, others) returns _
   require every it: Text { more_aside.has(it) == (set_aside.has(it) or routine.has(it)) }
 
-  claim suggestion(request, evidence, set_aside, routine, books, periods, others)
-    <= suggestion(request, evidence, more_aside, routine, books, periods, others)
+  claim suggestion(request, evidence, before, books, periods, others)
+    <= suggestion(request, evidence, after, books, periods, others)
 
   prove every it in evidence.reversals { not routine.has(it.found.entry.reference) }
   prove every it in evidence.early_credits { not routine.has(it.found.entry.reference) }
-  same_without_routine(evidence, set_aside, more_aside, routine, books, periods)
+  same_without_routine(evidence, before, after, books, periods)
   advice_with_more_aside(
     request,
     evidence,
-    History(evidence, set_aside, routine, books, periods).usual(),
-    History(evidence, set_aside, routine, books, periods).usual_with_routine(),
-    set_aside,
-    more_aside,
-    routine,
+    History(evidence, before, books, periods).usual(),
+    before,
+    after,
     books,
     others,
   )
@@ -239,6 +225,8 @@ fn find_overlap(request: Request, other: Outcome) -> Overlap? {
   held = shared.filter(reference => other.add_backs.has(reference))
   Overlap { id: other.request.id, title: other.request.title, shared, held }
 }
+
+pub fn Dossier.weights(self) -> Weights { @grouping.weights(@set_aside) }
 
 pub fn Dossier.allowed(self) -> Money { @step.outcome.allowed() }
 

@@ -281,20 +281,20 @@ test "each claim has its own cited entries, and one overlap for each claim that 
 // rounded. Payroll is routine, since no run is more than twice another.
 type Pay = Int where 2 <= it <= 4
 type Twelves = Int where 0 <= it <= 20
-data Spending { pay: Pay, severance: Twelves, is_pay_aside: Bool, is_severance_aside: Bool }
+data Wages { pay: Pay, severance: Twelves, is_pay_aside: Bool, is_severance_aside: Bool }
 
-fn Spending.counted_pay(self) -> Int {
+fn Wages.counted_pay(self) -> Int {
   if @is_pay_aside { 0 } else { Int(@pay) * 6 * 12 }
 }
 
-fn Spending.counted_severance(self) -> Int {
+fn Wages.counted_severance(self) -> Int {
   if @is_severance_aside { 0 } else { Int(@severance) * 12 }
 }
 
 test "the suggestion is the lower of the figures with routine spending and without it" (
-  first: Spending,
-  second: Spending,
-  priced: Spending,
+  first: Wages,
+  second: Wages,
+  priced: Wages,
   unclaimed: Twelves,
   refunded: Twelves,
   released: Twelves,

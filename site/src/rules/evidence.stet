@@ -370,47 +370,3 @@ fn match_early_credit(
     split: request.split(credit, move_credits.has(entry.reference), books),
   }
 }
-
-// How much an entry tells, from most to least.
-pub table Weight | remark: Str {
-  counted        | ""
-  routine        | " (routine)"
-  set_aside      | " (set aside)"
-}
-
-pub fn weight_of(entry: Entry, set_aside: Set<Text>, routine: Set<Text>) -> Weight {
-  if set_aside.has(entry.reference) { return :set_aside }
-  if routine.has(entry.reference) { :routine } else { :counted }
-}
-
-// For a document that hasn't room for thousands of entries. They get their places by weight, and
-// each weight keeps its largest, in order of date.
-pub fn shortlist(
-  matches: [Match],
-  set_aside: Set<Text>,
-  routine: Set<Text>,
-  count: Size,
-) -> List<Entry> {
-  var entries = matches.map(found => found.entry)
-  entries.sort_by(entry => (Int(weight_of(entry, set_aside, routine)), -entry.amount.abs()))
-  entries.truncate(count)
-  entries.sorted_by(entry => (Int(weight_of(entry, set_aside, routine)), entry.date))
-}
-
-// Like `shortlist`, but it also has every credit that names a cited cost. A credit counts if any
-// part of it does.
-pub fn shortlist_or_naming(
-  reversals: [Reversal],
-  set_aside: Set<Text>,
-  count: Size,
-) -> List<Entry> {
-  claim every reversal in reversals {
-    if reversal.names_cited_cost { result.has(reversal.found.entry) }
-  }
-
-  uncounted = reversals.filter(it => it.is_wholly_aside(set_aside))
-  last = Set.of(uncounted.map(it => it.found.entry.reference))
-  placed = shortlist(reversals.map(it => it.found), last, Set(), count)
-  kept = reversals.filter(it => it.names_cited_cost or placed.has(it.found.entry))
-  kept.map(it => it.found.entry).sorted_by(it => (last.has(it.reference), it.date, it.amount))
-}

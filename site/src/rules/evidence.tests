@@ -63,27 +63,6 @@ test "a reversal is a credit that names a cited cost, or a similar one that come
   expect evidence.recurrences.is_empty()
 }
 
-test "a shortened list keeps the largest entries, in order of date" {
-  entries = [entry("A", "2024-01-01", 9), entry("B", "2023-01-01", 1), entry("C", "2022-01-01", -5)]
-  matches = entries.map(it => Match { entry: it, reason: "" })
-  expect shortlist(matches, Set(), Set(), 2).map(it => it.reference) == ["C", "A"]
-  expect shortlist(matches, Set.of(["A", "C"]), Set(), 2).map(it => it.reference) == ["B", "A"]
-  expect shortlist(matches, Set.of(["C"]), Set.of(["A", "C"]), 3).map(it => it.reference)
-    == ["B", "A", "C"]
-}
-
-test "a credit keeps its place if part of it counts, and a naming one is listed in any case" {
-  reversals = gather_for([
-    entry("NAMING", "2026-01-01", -9_000, memo: "Release of CLAIMED"),
-    entry("PART", "2025-07-01", -1_001, vendor: "Hale & Finch", memo: "Refund of CLAIMED"),
-    entry("ASIDE", "2025-06-01", -5_000, vendor: "Hale & Finch"),
-    entry("SMALL", "2025-08-01", -1, vendor: "Hale & Finch"),
-    entry("SMALLER", "2025-08-01", -0.01, vendor: "Hale & Finch"),
-  ]).reversals
-  listed = shortlist_or_naming(reversals, Set.of(["NAMING", "PART", "ASIDE"]), 2)
-  expect listed.map(it => it.reference) == ["PART", "SMALL", "NAMING"]
-}
-
 // Spellings with the same number are the same name, and 0 is blank. These tables say what's true of
 // each choice, so the expected answers owe nothing to the code.
 table Name | spelling: Str        | number: Int {

@@ -5,6 +5,7 @@ import ./ledger { Entry }
 import ./likeness { Heading, Line, Profile, has_claims_topic, wording_of }
 import ./money { Money }
 import ./requests { Request }
+import ./weights { Weights }
 
 part proofs/groups
 
@@ -36,6 +37,10 @@ pub fn Group.select(self, matches: [Match]) -> List<Match> {
 
 // `routine` has the references of the costs in the routine groups.
 pub data Grouping { groups: List<Group>, routine: Set<Text> }
+
+pub fn Grouping.weights(self, set_aside: Set<Text>) -> Weights {
+  Weights { set_aside, routine: @routine }
+}
 
 // If no group has two entries, a table of them would only repeat the lists.
 pub fn Grouping.has_table(self) -> Bool { @groups.any(group => group.references.size >= 2) }

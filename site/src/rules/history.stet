@@ -1,8 +1,8 @@
 // A claim's evidence added up by year and by month, and what it says a usual year costs.
 import ./books { Books }
-import ./evidence { Evidence, Match, weight_of }
-import ./ledger { Entry }
+import ./evidence { Evidence }
 import ./money { Money }
+import ./weights { Spending, Weights }
 import ./years
 
 // A year that has entries. Only the ledger's first and last can have fewer than twelve months.
@@ -47,35 +47,31 @@ fn Period.is_thin(self, priced: Period?) -> Bool {
   priced is some(it) and @entries * it.months * 10 < it.entries * @months
 }
 
-// `set_aside` has the references of the entries that the analyst has judged to be unrelated, and
-// `routine` those of the routine costs.
 pub fn History.new(
   evidence: Evidence,
-  set_aside: Set<Text>,
-  routine: Set<Text>,
+  weights: Weights,
   books: Books,
   periods: [Period],
 ) -> History {
-  spec counted = evidence.recurrences.filter(it => not set_aside.has(it.entry.reference))
+  spec counted = evidence.recurrences.filter(it => not weights.set_aside.has(it.entry.reference))
   claim result.similar_total
-    == counted.filter(it => not routine.has(it.entry.reference)).sum(it => it.entry.amount)
+    == counted.filter(it => not weights.routine.has(it.entry.reference)).sum(it => it.entry.amount)
   claim result.similar_total + result.routine_total == counted.sum(it => it.entry.amount)
   claim result.other_months == months_to_average(periods, books.year_end.year)
 
-  by_month = add_up_months(evidence, set_aside, routine, books)
+  by_month = add_up_months(evidence, weights, books)
   all_years = periods.map(period => add_up_year(period, by_month))
   others = all_years.filter(year => year.period.year != books.year_end.year)
   priced = periods.first_where(period => period.year == books.year_end.year)
-  (similar_total, routine_total) =
-    sum_counted(evidence.recurrences, set_aside, routine, cost => cost.amount)
+  spent = weights.add_up(evidence.recurrences, cost => cost.amount)
   History {
     years: all_years,
     other_years: others.size,
     thin_years: periods.filter(period => period.is_thin(priced)).map(period => period.year),
     other_months: months_to_average(periods, books.year_end.year),
     years_with_similar: others.count(year => year.totals.similar > 0),
-    similar_total,
-    routine_total,
+    similar_total: spent.without_routine,
+    routine_total: spent.with_routine - spent.without_routine,
   }
 }
 
@@ -84,10 +80,13 @@ fn months_to_average(periods: [Period], priced_year: Int) -> Int {
   periods.filter(it => it.year != priced_year and not it.is_thin(priced)).sum(it => it.months)
 }
 
-// What similar costs come to in a usual year, without the routine ones.
-pub fn History.usual(self) -> Money { @per_year(@similar_total) }
-
-pub fn History.usual_with_routine(self) -> Money { @per_year(@similar_total + @routine_total) }
+// What similar costs come to in a usual year.
+pub fn History.usual(self) -> Spending {
+  Spending {
+    without_routine: @per_year(@similar_total),
+    with_routine: @per_year(@similar_total + @routine_total),
+  }
+}
 
 // The other years' total for each twelve months, to a whole unit of money. A few months aren't
 // scaled up, since what was paid in them may be paid only once a year.
@@ -101,40 +100,14 @@ pub fn History.has_only_routine(self) -> Bool { @years_with_similar == 0 and @ro
 
 // The top of the chart's scale. All that the chart draws fits under it.
 pub fn History.tallest(self) -> Money {
-  claim result >= @usual() and every year in @years { result >= year.totals.spent() }
+  claim result >= @usual().without_routine
+    and every year in @years { result >= year.totals.spent() }
 
-  max(@years.map(year => year.totals.spent()).max() else 0, @usual())
-}
-
-// Adds up a figure for each of the entries that haven't been set aside. Returns the sum for those
-// that aren't routine, and then for those that are.
-pub fn sum_counted(
-  matches: [Match],
-  set_aside: Set<Text>,
-  routine: Set<Text>,
-  figure: fn(Entry) -> Money,
-) -> (Money, Money) {
-  (
-    matches.sum(it => if weight_of(it.entry, set_aside, routine) == :counted {
-      figure(it.entry)
-    } else {
-      0
-    }),
-    matches.sum(it => if weight_of(it.entry, set_aside, routine) == :routine {
-      figure(it.entry)
-    } else {
-      0
-    }),
-  )
+  max(@years.map(year => year.totals.spent()).max() else 0, @usual().without_routine)
 }
 
 // The keys are a year and a month of it.
-fn add_up_months(
-  evidence: Evidence,
-  set_aside: Set<Text>,
-  routine: Set<Text>,
-  books: Books,
-) -> Map<(Int, Int), Totals> {
+fn add_up_months(evidence: Evidence, weights: Weights, books: Books) -> Map<(Int, Int), Totals> {
   var months = Map<(Int, Int), Totals>()
   for entry in evidence.tested {
     if entry.amount <= 0 or not books.is_priced(entry) { continue }
@@ -143,14 +116,14 @@ fn add_up_months(
 
   for matches in [evidence.recurrences[..], evidence.neighbors[..]] {
     for found in matches {
-      if weight_of(found.entry, set_aside, routine) != :counted { continue }
+      if weights.weigh(found.entry) != :counted { continue }
       months.get_or_insert(books.month_of(found.entry), Totals {}).similar += found.entry.amount
     }
   }
 
   for reversal in evidence.reversals {
     entry = reversal.found.entry
-    counted = -entry.amount - reversal.split.elsewhere - reversal.part_set_aside(set_aside)
+    counted = -entry.amount - reversal.split.elsewhere - reversal.part_set_aside(weights.set_aside)
     months.get_or_insert(books.month_of(entry), Totals {}).reversed += counted
   }
 

@@ -1,9 +1,15 @@
 import ./fixtures { books_of, entry, evidence_on, request }
+import ./ledger { Entry }
 
 fn history_of(entries: [Entry], set_aside: [Text] = [], routine: [Text] = []) -> History {
   books = books_of(entries)
   mine = request(1, 1, ["CLAIMED"])
-  History(evidence_on(mine, books), Set.of(set_aside), Set.of(routine), books, periods(books))
+  History(
+    evidence_on(mine, books),
+    Weights { set_aside: Set.of(set_aside), routine: Set.of(routine) },
+    books,
+    periods(books),
+  )
 }
 
 fn three_years() -> List<Entry> {
@@ -24,7 +30,7 @@ test "the years are in order, and the first and last may be short" {
   expect found.years[2].by_month[4] == Totals { claimed: 500, similar: 7, reversed: 0 }
   expect found.years[3].totals == Totals { claimed: 0, similar: 40, reversed: 90 }
   expect (found.years_with_similar, found.other_years, found.other_months) == (2, 3, 21)
-  expect found.usual() == 57
+  expect found.usual().without_routine == 57
 }
 
 test "an entry that's set aside isn't counted" {
@@ -36,15 +42,16 @@ test "an entry that's set aside isn't counted" {
 test "routine costs are added up apart from the rest, unless they're set aside" {
   found = history_of(three_years(), routine: ["FIRST", "BESIDE"])
   expect (found.years_with_similar, found.similar_total, found.routine_total) == (1, 40, 60)
-  expect (found.usual(), found.usual_with_routine()) == (23, 57)
+  expect found.usual() == Spending { without_routine: 23, with_routine: 57 }
   expect found.years[2].totals.similar == 0
   expect history_of(three_years(), set_aside: ["FIRST"], routine: ["FIRST"]).routine_total == 0
 }
 
 test "a few other months aren't scaled up to a year" {
-  expect history_of([entry("CLAIMED", "2025-05-01", 5), entry("NEXT", "2026-01-09", 5)]).usual()
+  expect history_of([entry("CLAIMED", "2025-05-01", 5), entry("NEXT", "2026-01-09", 5)])
+      .usual().without_routine
     == 5
-  expect history_of([]).usual() == 0
+  expect history_of([]).usual().without_routine == 0
 }
 
 test "a year with just a tenth of the priced year's entries isn't thin" {
@@ -102,7 +109,7 @@ test "a usual year has every other year's similar costs, and the months of those
   found = history_of(entries)
   expect found.thin_years == thin
   expect (found.other_months, found.similar_total.units) == (months, similar * 100)
-  expect found.usual().units == (similar * 24 / max(months, 12) + 1) / 2 * 100
+  expect found.usual().without_routine.units == (similar * 24 / max(months, 12) + 1) / 2 * 100
 }
 
 // A year's months are those from the ledger's first to its last.

@@ -48,8 +48,7 @@ pub type Inquiry {
   claim every at, request in @search.requests {
     @histories[at] == History(
       @search.evidence[at].value,
-      listed_for(request.id, @set_aside),
-      @search.groupings[at].routine,
+      @search.groupings[at].weights(listed_for(request.id, @set_aside)),
       @search.books.value,
       @search.periods,
     )
@@ -63,8 +62,8 @@ pub fn Inquiry.new(search: Search, set_aside: Map<Int, Set<Text>>) -> Inquiry {
 
   histories = List.filled_by(search.requests.size, at => {
     listed = listed_for(search.requests[at].id, set_aside)
-    routine = search.groupings[at].routine
-    History(search.evidence[at].value, listed, routine, search.books.value, search.periods)
+    weights = search.groupings[at].weights(listed)
+    History(search.evidence[at].value, weights, search.books.value, search.periods)
   })
 
   Inquiry { search, set_aside, histories }

@@ -80,9 +80,9 @@ fn name(entries: [Entry]) -> Text {
 
 pub fn usual_year(dossier: Dossier) -> Text {
   history = dossier.history
-  average = averaging(history.similar_total, history.other_months, history.usual())
+  average = averaging(history.similar_total, history.other_months, history.usual().without_routine)
   if history.routine_total == 0 { return average }
-  "{average} That leaves out {show.money(history.routine_total)} of routine spending, with which a usual year is {show.money(history.usual_with_routine())}."
+  "{average} That leaves out {show.money(history.routine_total)} of routine spending, with which a usual year is {show.money(history.usual().with_routine)}."
 }
 
 fn averaging(total: Money, months: Int, usual: Money) -> Text {
@@ -101,7 +101,7 @@ pub fn unclaimed(dossier: Dossier) -> Text {
 }
 
 pub fn borne(dossier: Dossier) -> Text? {
-  (amount, usual) = (dossier.advice.borne, dossier.history.usual())
+  (amount, usual) = (dossier.advice.borne, dossier.history.usual().without_routine)
   if amount == 0 { return none }
   if amount == usual {
     return "The profit already bears all {show.money(usual)} of a usual year."

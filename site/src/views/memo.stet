@@ -5,8 +5,8 @@ import locale
 import ../deal
 import ../files/schedule
 import ../rules/dossier { Dossier }
-import ../rules/evidence { shortlist, shortlist_or_naming, weight_of }
 import ../rules/ledger { Entry }
+import ../rules/shortlists { shortlist, shortlist_or_naming }
 import ./findings
 import ./flags { VerdictLabel }
 import ./group_table { GroupTable }
@@ -79,9 +79,7 @@ view Finding(dossier: Dossier) {
     }
     <Exhibit
       title="Similar costs in other years"
-      entries={shortlist(
-        evidence.recurrences, dossier.set_aside, dossier.grouping.routine, longest_exhibit,
-      )}
+      entries={shortlist(evidence.recurrences, dossier.weights(), longest_exhibit)}
       total={evidence.recurrences.size}
       dossier={dossier}
     />
@@ -119,7 +117,7 @@ view Exhibit(title: Str, entries: [Entry], total: Int, dossier: Dossier) {
 }
 
 fn remark_on(entry: Entry, dossier: Dossier) -> Text {
-  weight = weight_of(entry, dossier.set_aside, dossier.grouping.routine)
+  weight = dossier.weights().weigh(entry)
   if weight == :set_aside and dossier.evidence.credit_for(entry) is some(credit) {
     part = credit.split.advisory
     if part == 0 { return "" }

@@ -8,11 +8,12 @@ import ./show
 pub view YearChart(dossier: Dossier) {
   live tallest = dossier.history.tallest()
   history = dossier.history
+  usual = history.usual().without_routine
 
   <figure class="year-chart">
     <div class="years">
       for year in history.years key year.period.year {
-        <Column year={year} tallest={@tallest} usual={history.usual()}/>
+        <Column year={year} tallest={@tallest} usual={usual}/>
       }
     </div>
     <figcaption>
@@ -27,8 +28,8 @@ pub view YearChart(dossier: Dossier) {
       if history.years.any(year => year.totals.reversed > 0) {
         <span class="key reversed">"Came back"</span>
       }
-      if history.usual() > 0 {
-        <span class="key line">"A usual year, {show.money(history.usual())}"</span>
+      if usual > 0 {
+        <span class="key line">"A usual year, {show.money(usual)}"</span>
       }
       if not dossier.grouping.routine.is_empty() { <span>"Routine spending is left out"</span> }
     </figcaption>

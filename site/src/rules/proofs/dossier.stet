@@ -1,42 +1,47 @@
 part of dossier
 
+spec fn sets_routine_aside(before: Weights, after: Weights) -> Bool {
+  identical(after.routine, before.routine) and every it: Text {
+    after.set_aside.has(it) == (before.set_aside.has(it) or before.routine.has(it))
+  }
+}
+
 // With the routine costs set aside, both usual years are the one that leaves them out.
 proof fn same_without_routine(
   evidence: Evidence,
-  set_aside: Set<Text>,
-  more_aside: Set<Text>,
-  routine: Set<Text>,
+  before: Weights,
+  after: Weights,
   books: Books,
   periods: [Period],
 ) {
-  spec before = History(evidence, set_aside, routine, books, periods)
-  spec after = History(evidence, more_aside, routine, books, periods)
+  spec first = History(evidence, before, books, periods)
+  spec second = History(evidence, after, books, periods)
 
-  require every it: Text { more_aside.has(it) == (set_aside.has(it) or routine.has(it)) }
+  require sets_routine_aside(before, after)
 
-  claim after.usual() == before.usual() and after.usual_with_routine() == before.usual()
+  claim second.usual().without_routine == first.usual().without_routine
+    and second.usual().with_routine == first.usual().without_routine
 
-  prove after.similar_total == before.similar_total
-  prove after.routine_total == 0
+  prove second.similar_total == first.similar_total
+  prove second.routine_total == 0
 }
 
+// With the routine costs set aside, both figures are the one without them, so the lower is no less.
 proof fn advice_with_more_aside(
   request: Request,
   evidence: Evidence,
-  usual: Money,
-  usual_with_routine: Money,
-  set_aside: Set<Text>,
-  more_aside: Set<Text>,
-  routine: Set<Text>,
+  usual: Spending,
+  before: Weights,
+  after: Weights,
   books: Books,
   others: [Outcome],
 ) {
-  require every it: Text { more_aside.has(it) == (set_aside.has(it) or routine.has(it)) }
-  require every it in evidence.reversals { not routine.has(it.found.entry.reference) }
-  require every it in evidence.early_credits { not routine.has(it.found.entry.reference) }
+  spec usual_after = Spending { ..usual, with_routine: usual.without_routine }
 
-  claim advise(
-    request, evidence, usual, usual_with_routine, set_aside, routine, books, others,
-  ).supported
-    <= advise(request, evidence, usual, usual, more_aside, routine, books, others).supported
+  require sets_routine_aside(before, after)
+  require every it in evidence.reversals { not before.routine.has(it.found.entry.reference) }
+  require every it in evidence.early_credits { not before.routine.has(it.found.entry.reference) }
+
+  claim advise(request, evidence, usual, before, books, others).supported
+    <= advise(request, evidence, usual_after, after, books, others).supported
 }
