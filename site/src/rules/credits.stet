@@ -38,6 +38,29 @@ pub spec fn part_for(cost: Str, refunds: [Refund]) -> Money {
   refunds.sum(refund => if refund.cost == cost { refund.amount } else { 0 })
 }
 
+// How much these credits took off each cost, by its reference.
+pub fn add_up_refunds(credits: [Credit]) -> Map<Text, Money> {
+  claim every cost: Text { (result.get(cost) else 0) == refunded_by(credits, cost) }
+
+  var by_cost = Map<Text, Money>()
+  for at, credit in credits {
+    invariant every cost: Text {
+      (by_cost.get(cost) else 0) == refunded_by(credits[..at], cost)
+    }
+
+    for i, refund in credit.refunds {
+      invariant every cost: Text {
+        (by_cost.get(cost) else 0)
+          == refunded_by(credits[..at], cost) + part_for(cost, credit.refunds[..i])
+      }
+
+      by_cost.get_or_insert(refund.cost, 0) += refund.amount
+    }
+  }
+
+  by_cost
+}
+
 // The credits go in the ledger's order, and each is used up on its costs in the order that it names
 // them.
 pub fn Credits.new(ledger: Ledger, year_end: YearMonth) -> Credits {

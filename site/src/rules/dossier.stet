@@ -4,13 +4,14 @@ import ./advice { Advice, advise }
 import ./allowance { limit }
 import ./books { Books }
 import ./bridge { Bridge, Step }
+import ./citations { Citations }
 import ./evidence { Evidence, gather }
 import ./groups { Grouping }
 import ./history { History, Period }
 import ./inquiry { Inquiry }
 import ./ledger { Entry }
 import ./money { Amount, Money }
-import ./originals { traced_references }
+import ./originals { TracedQueue }
 import ./requests { Request }
 import ./settlement { Outcome, Ruling, others_than }
 import ./weights { Spending, Weights }
@@ -25,6 +26,7 @@ pub type Dossier {
   pub readonly key id: Int,
   pub readonly request: Request,
   pub readonly step: Step,
+  pub readonly citations: Frozen<Citations>,
   pub readonly evidence: Frozen<Evidence>,
   pub readonly grouping: Frozen<Grouping>,
   pub readonly set_aside: Set<Text>,
@@ -60,8 +62,9 @@ pub fn assess(
   }
 
   // All that comes with a claim is its own.
+  claim every it in result.dossiers { it.citations.value == Citations(it.request, requests, books) }
   claim every it in result.dossiers {
-    it.evidence.value == gather(it.request, requests, traced_references(requests, books), books)
+    it.evidence.value == gather(it.request, TracedQueue(requests, books))
   }
 
   claim every it in result.dossiers {
@@ -110,6 +113,7 @@ fn dossier_at(at: Int, inquiry: Inquiry, bridge: Bridge) -> Dossier {
     id: request.id,
     request,
     step,
+    citations: inquiry.search.citations[at],
     evidence,
     grouping,
     set_aside,
@@ -143,20 +147,19 @@ fn suggestion(
 // aside.
 pub proof fn routine_lifts_nothing(
   request: Request,
-  queue: [Request],
-  claimed: Set<Text>,
+  queue: TracedQueue,
   set_aside: Set<Text>,
   more_aside: Set<Text>,
-  books: Books,
   periods: [Period],
   others: [Outcome],
 ) {
-  spec evidence = gather(request, queue, claimed, books)
+  spec books = queue.books
+  spec evidence = gather(request, queue)
   spec routine = Grouping(request, evidence, books).routine
   spec (before, after) =
     (Weights { set_aside, routine }, Weights { set_aside: more_aside, routine })
 
-  require gather(request, queue, claimed, books) returns _
+  require gather(request, queue) returns _
   require Grouping(request, evidence, books) returns _
   require suggestion(request, evidence, before, books, periods, others) returns _
   require suggestion(request, evidence, after, books, periods, others) returns _
@@ -232,7 +235,7 @@ pub fn Dossier.allowed(self) -> Money { @step.outcome.allowed() }
 
 // The entries that its costs were moved from, where it doesn't cite them.
 pub fn Dossier.uncited_originals(self) -> List<Entry> {
-  @evidence.tested.filter(it => not @request.cites(it))
+  @evidence.traced_entries.filter(it => not @request.cites(it))
 }
 
 pub fn Dossier.verdict(self) -> Verdict {

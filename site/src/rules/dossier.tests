@@ -103,7 +103,7 @@ test "splitting a cost into a bill's lines changes nothing that a credit does to
   mine = request(1, 200, ["{reference.spelling}#1", "{reference.spelling}#2"])
 
   dossier = dossier_of(mine, [line, line, credit])
-  expect dossier.evidence.reversals.map(it => it.names_cited_cost) == [true]
+  expect dossier.evidence.reversals.map(it => it.kind) == [:naming]
   expect dossier.advice.ceiling == if lowers_limit { 70 } else { 200 }
   expect dossier.advice.supported == 70
 }
@@ -254,10 +254,10 @@ test "only what's really left of the uncited costs bears a usual year" (
   expect advice.supported == dollars((if_one_time - max(usual - uncited, 0)).clamp(0, asked))
 }
 
-type Citations = List<Set<Cost>> where it.size <= 4
+type CitedCosts = List<Set<Cost>> where it.size <= 4
 
 test "each claim has its own cited entries, and one overlap for each claim that shares any" (
-  citations: Citations,
+  citations: CitedCosts,
 ) {
   books = books_of(Cost.all.map(cost => entry(cost.reference, "2025-03-01", dollars(cost.dollars))))
   cited = citations.map(costs => costs.keys().map(cost => Text(cost.reference)))
@@ -272,7 +272,7 @@ test "each claim has its own cited entries, and one overlap for each claim that 
       if other != at and not shared.is_empty() { expected.push((3 - other, shared)) }
     }
 
-    expect dossier.evidence.cited.map(it => it.reference) == cited[at]
+    expect dossier.citations.entries.map(it => it.reference) == cited[at]
     expect dossier.overlaps.map(it => (it.id, it.shared)) == expected
   }
 }

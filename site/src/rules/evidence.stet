@@ -1,62 +1,62 @@
 // Searches the books for what bears on a claim.
 import time { Date }
 import ./books { Books }
-import ./credits { Credit, part_for, refunded_by }
+import ./credits { add_up_refunds }
 import ./ledger { Entry }
 import ./likeness { Line, Profile, is_similar }
 import ./mentions
 import ./money { Money }
-import ./moves { Moves }
-import ./originals
+import ./moves
+import ./originals { TracedQueue }
 import ./requests { Request, Split }
 
 // `reason` tells the analyst why the entry was picked.
 pub data Match { entry: Entry, reason: Text }
 
-pub data Reversal { found: Match, names_cited_cost: Bool, split: Split }
+// Why a credit is listed. It names a cited cost, or else it's similar, and is dated from the first
+// cited cost on or before it. The first two kinds are the reversals.
+pub type CreditKind = naming | later | earlier
+
+pub data CreditMatch { found: Match, kind: CreditKind, split: Split }
 
 // `set_aside` can have a credit that's since been netted, if the books or the claim have changed.
-pub fn Reversal.part_set_aside(self, set_aside: Set<Text>) -> Money {
+pub fn CreditMatch.part_set_aside(self, set_aside: Set<Text>) -> Money {
   if set_aside.has(@found.entry.reference) { @split.advisory } else { 0 }
 }
 
 // What's left of the credit to lower the suggestion.
-pub fn Reversal.part_counted(self, set_aside: Set<Text>) -> Money {
+pub fn CreditMatch.part_counted(self, set_aside: Set<Text>) -> Money {
   @split.advisory - @part_set_aside(set_aside)
 }
 
-pub fn Reversal.is_wholly_aside(self, set_aside: Set<Text>) -> Bool {
+pub fn CreditMatch.is_wholly_aside(self, set_aside: Set<Text>) -> Bool {
   @part_set_aside(set_aside) == -@found.entry.amount
 }
 
+// All of it goes by the claim as it's traced, which also cites any originals that the seller leaves
+// out. What the seller really cites is in `Citations`.
 pub data Evidence {
-  cited: List<Entry>,
-  // The claim as it's tested, with any originals that it leaves out, and the entries that it then
-  // cites. All the lists go by these.
   traced: Request,
-  tested: List<Entry>,
-  // The cited references that aren't in the ledger.
-  missing: List<Text>,
+  traced_entries: List<Entry>,
   // Similar costs in other years.
   recurrences: List<Match>,
   // Similar costs in the priced year, which no claim cites or is traced to.
   neighbors: List<Match>,
   // Credits that may undo the cited costs.
-  reversals: List<Reversal>,
+  reversals: List<CreditMatch>,
   // Similar credits of the priced year that come too early for that, but may undo the `neighbors`.
-  early_credits: List<Reversal>,
-  // Those that come off the limit, which goes by what's really cited.
-  moves: Moves,
-  // What was taken off each cost by the credits that come off this claim's limit in full.
-  off_limit_too: Map<Text, Money>,
+  early_credits: List<CreditMatch>,
+  // By each cost's reference, how much of it the claim's own credits paid back.
+  refunded_by_own_credits: Map<Text, Money>,
 }
 
-// How much of a similar cost the profit bears. A credit that's off the limit isn't off this too.
+// How much of a similar cost the profit bears. The claim's own credits are off its limit in full,
+// so they aren't off this too.
 pub fn Evidence.left_of(self, cost: Entry, books: Books) -> Money {
-  books.booked(cost.reference) + (@off_limit_too.get(cost.reference) else 0)
+  books.booked(cost.reference) + (@refunded_by_own_credits.get(cost.reference) else 0)
 }
 
-pub fn Evidence.credit_for(self, entry: Entry) -> Reversal? {
+pub fn Evidence.credit_for(self, entry: Entry) -> CreditMatch? {
   @reversals.first_where(it => it.found.entry == entry)
     else @early_credits.first_where(it => it.found.entry == entry)
 }
@@ -69,43 +69,32 @@ pub spec fn Evidence.lists_similar(self, reference: Str) -> Bool {
   any found in @recurrences + @neighbors { found.entry.reference == reference }
 }
 
-// `queue` is all the seller's claims, including this one, and `claimed` is their traced references.
-pub fn gather(request: Request, queue: [Request], claimed: Set<Text>, books: Books) -> Evidence {
-  // It's just what the claim would get if it cited its originals too, but for these two fields.
-  claim identical(result.cited, request.cited(books))
-  claim identical(result.moves, moves.find(request, queue, books))
-  claim identical(result, Evidence {
-    ..search(originals.trace(request, books), queue, claimed, books),
-    cited: result.cited,
-    moves: result.moves,
-  })
+pub fn gather(request: Request, queue: TracedQueue) -> Evidence {
+  // It's just what the claim would get if it cited its originals too.
+  claim identical(result, search(originals.trace(request, queue.books), queue))
 
-  Evidence {
-    ..search(originals.trace(request, books), queue, claimed, books),
-    cited: request.cited(books),
-    moves: moves.find(request, queue, books),
-  }
+  search(originals.trace(request, queue.books), queue)
 }
 
 // A claim that cites only a move's journal is shown with the costs in other years that are similar
 // to its original.
 pub proof fn journal_hides_nothing(
   request: Request,
-  queue: [Request],
-  claimed: Set<Text>,
-  books: Books,
+  queue: TracedQueue,
   credit: Line,
   original: Line,
   other: Line,
 ) {
-  require gather(request, queue, claimed, books) returns _
+  spec books = queue.books
+
+  require gather(request, queue) returns _
   require books.lines.has(credit) and books.lines.has(original) and books.lines.has(other)
   require moves.lacks_original(credit.entry, request, books)
   require originals.is_latest_original(credit.entry, original.entry, books)
   require is_other_years_cost(other.entry, books)
   require is_similar(other.entry, request.title, [original.entry])
 
-  claim gather(request, queue, claimed, books).lists_recurrence(other.entry)
+  claim gather(request, queue).lists_recurrence(other.entry)
 
   spec traced = originals.trace(request, books)
   prove traced.cites(original.entry)
@@ -114,8 +103,10 @@ pub proof fn journal_hides_nothing(
 }
 
 // The evidence on a claim that's been traced.
-fn search(request: Request, queue: [Request], claimed: Set<Text>, books: Books) -> Evidence {
-  claim identical(result.traced, request) and identical(result.tested, request.cited(books))
+fn search(request: Request, queue: TracedQueue) -> Evidence {
+  spec books = queue.books
+
+  claim identical(result.traced, request) and identical(result.traced_entries, request.cited(books))
 
   // Every similar cost in another year is found, and nothing else is.
   claim every line in books.lines {
@@ -140,7 +131,7 @@ fn search(request: Request, queue: [Request], claimed: Set<Text>, books: Books) 
   // A credit that names a cited cost is never missed, whatever its date, its vendor or its account.
   claim every line in books.lines {
     if line.entry.amount < 0 and names_cited_cost(line.entry, request, books) {
-      result.reversals.any(it => it.found.entry == line.entry and it.names_cited_cost)
+      result.reversals.any(it => it.found.entry == line.entry and it.kind == :naming)
     }
   }
 
@@ -161,7 +152,7 @@ fn search(request: Request, queue: [Request], claimed: Set<Text>, books: Books) 
       == (line.entry.amount > 0
         and books.is_priced(line.entry)
         and is_cited_or_similar(line.entry, request, books)
-        and not claimed.has(line.entry.reference))
+        and not queue.cites(line.entry))
   }
 
   // No credit is among the similar costs, and so none is in a group.
@@ -169,14 +160,15 @@ fn search(request: Request, queue: [Request], claimed: Set<Text>, books: Books) 
   claim every it in result.early_credits { not result.lists_similar(it.found.entry.reference) }
 
   // A credit that's off the limit as a move doesn't lower the suggestion too.
-  claim identical(result.moves, moves.find(request, queue, books))
   claim every it in result.reversals {
-    if result.moves.credits.has(it.found.entry) { it.split.advisory == 0 }
+    if moves.find(request, queue.requests, books).credits.has(it.found.entry) {
+      it.split.advisory == 0
+    }
   }
 
-  cited = request.cited(books)
+  cited = request.cited(queue.books)
   profile = Profile(request.title, cited)
-  similar = books.lines.filter_map(line => match_cost(line, request, profile))
+  similar = queue.books.lines.filter_map(line => match_cost(line, request, profile))
   first_day = cited.filter(entry => entry.amount > 0).map(entry => entry.date).min()
   prove every line in books.lines {
     (first_day is some(day) and day <= line.entry.date)
@@ -184,69 +176,33 @@ fn search(request: Request, queue: [Request], claimed: Set<Text>, books: Books) 
   }
 
   prove (first_day is not none) == any cost in cited { cost.amount > 0 }
-  own_moves = moves.find(request, queue, books)
-  move_credits = own_moves.credit_references()
-  reversals = books.lines.filter_map(
-    line => match_credit(line, request, profile, first_day, move_credits, books)
+  move_credits = moves.find(request, queue.requests, queue.books).credit_references()
+  credits = queue.books.lines.filter_map(
+    line => match_credit(line, request, profile, first_day, move_credits, queue.books)
   )
-  prove every it in reversals { is_reversal(it.found.entry, request, books) }
-  early_credits = books.lines.filter_map(
-    line => match_early_credit(line, request, profile, first_day, move_credits, books)
-  )
-  prove every it in early_credits { is_early_credit(it.found.entry, request, books) }
+  prove every it in credits {
+    if it.kind == :earlier {
+      is_early_credit(it.found.entry, request, books)
+    } else {
+      is_reversal(it.found.entry, request, books)
+    }
+  }
+
   prove every it in similar {
     it.entry.amount > 0 and books.ledger.entries.get(it.entry.reference) == it.entry
   }
 
-  prove every it in reversals { books.credits.by_reference.has(it.found.entry.reference) }
-  prove every it in early_credits { books.credits.by_reference.has(it.found.entry.reference) }
+  prove every it in credits { books.credits.by_reference.has(it.found.entry.reference) }
   prove every it in similar { not books.credits.by_reference.has(it.entry.reference) }
   Evidence {
-    missing: request.references.keys().filter(reference => not books.ledger.entries.has(reference)),
-    recurrences: similar.filter(found => not books.is_priced(found.entry)),
-    neighbors: similar.filter(
-      found => books.is_priced(found.entry) and not claimed.has(found.entry.reference)
-    ),
-    reversals,
-    early_credits,
-    off_limit_too: refunds_off_limit(request, move_credits, books),
-    moves: own_moves,
     traced: request,
-    tested: cited,
-    cited,
+    traced_entries: cited,
+    recurrences: similar.filter(it => not queue.books.is_priced(it.entry)),
+    neighbors: similar.filter(it => queue.books.is_priced(it.entry) and not queue.cites(it.entry)),
+    reversals: credits.filter(it => it.kind != :earlier),
+    early_credits: credits.filter(it => it.kind == :earlier),
+    refunded_by_own_credits: add_up_refunds(request.own_credits(move_credits, queue.books)),
   }
-}
-
-// `move_credits` has the credits that come off the claim as moves.
-fn credits_off_limit(request: Request, move_credits: Set<Text>, books: Books) -> List<Credit> {
-  books.credits.by_reference
-    .filter((reference, _) => request.references.has(reference) or move_credits.has(reference))
-    .values()
-}
-
-fn refunds_off_limit(request: Request, move_credits: Set<Text>, books: Books) -> Map<Text, Money> {
-  claim every cost: Text {
-    (result.get(cost) else 0) == refunded_by(credits_off_limit(request, move_credits, books), cost)
-  }
-
-  var by_cost = Map<Text, Money>()
-  credits = credits_off_limit(request, move_credits, books)
-  for at, credit in credits {
-    invariant every cost: Text {
-      (by_cost.get(cost) else 0) == refunded_by(credits[..at], cost)
-    }
-
-    for i, refund in credit.refunds {
-      invariant every cost: Text {
-        (by_cost.get(cost) else 0)
-          == refunded_by(credits[..at], cost) + part_for(cost, credit.refunds[..i])
-      }
-
-      by_cost.get_or_insert(refund.cost, 0) += refund.amount
-    }
-  }
-
-  by_cost
 }
 
 spec fn is_other_years_cost(entry: Entry, books: Books) -> Bool {
@@ -306,67 +262,36 @@ fn match_credit(
   first_day: Date?,
   move_credits: Set<Text>,
   books: Books,
-) -> Reversal? {
+) -> CreditMatch? {
   proved require books.lines.has(line)
   spec names = names_cited_cost(line.entry, request, books)
+  spec is_before = first_day is some(day) and line.entry.date < day
   claim (result is not none)
     == (line.entry.amount < 0
       and (names
-        or (first_day is some(day)
-          and day <= line.entry.date
+        or (first_day is not none
+          and (not is_before or books.is_priced(line.entry))
           and is_similar(line.entry, profile.title, profile.cited))))
   claim if result is some(it) {
     identical(it.found.entry, line.entry)
-      and it.names_cited_cost == names
+      and (it.kind == :naming) == names
+      and (it.kind == :earlier) == (is_before and not names)
       and if move_credits.has(line.entry.reference) { it.split.advisory == 0 }
   }
 
   entry = line.entry
   credit = try books.credits.by_reference.get(entry.reference)
-  named = credit.named.first_where(cost => request.cites(cost))
-  reason: Text = if named is some(cost) {
-    "Names {cost.reference}"
+  (kind, reason) = if credit.named.first_where(cost => request.cites(cost)) is some(cost) {
+    (CreditKind.naming, "Names {cost.reference}")
   } else {
-    if entry.date < (try first_day) { return none }
-    (try profile.likeness(line)).label
+    is_earlier = entry.date < (try first_day)
+    if is_earlier and not books.is_priced(entry) { return none }
+    (if is_earlier { CreditKind.earlier } else { :later }, Text((try profile.likeness(line)).label))
   }
 
-  Reversal {
+  CreditMatch {
     found: Match { entry, reason },
-    names_cited_cost: named is not none,
-    split: request.split(credit, move_credits.has(entry.reference), books),
-  }
-}
-
-fn match_early_credit(
-  line: Line,
-  request: Request,
-  profile: Profile,
-  first_day: Date?,
-  move_credits: Set<Text>,
-  books: Books,
-) -> Reversal? {
-  proved require books.lines.has(line)
-  spec names = names_cited_cost(line.entry, request, books)
-  claim (result is not none)
-    == (line.entry.amount < 0
-      and books.is_priced(line.entry)
-      and first_day is some(day)
-      and line.entry.date < day
-      and not names
-      and is_similar(line.entry, profile.title, profile.cited))
-  claim if result is some(it) { identical(it.found.entry, line.entry) }
-
-  entry = line.entry
-  if entry.amount >= 0 or not books.is_priced(entry) or entry.date >= (try first_day) {
-    return none
-  }
-
-  credit = books.credits.by_reference[entry.reference]
-  if credit.named.any(cost => request.cites(cost)) { return none }
-  Reversal {
-    found: Match { entry, reason: (try profile.likeness(line)).label },
-    names_cited_cost: false,
+    kind,
     split: request.split(credit, move_credits.has(entry.reference), books),
   }
 }

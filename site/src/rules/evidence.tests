@@ -30,7 +30,6 @@ test "a cost is similar by its vendor, its account and one more thing, two words
     "E: Same wording",
     "F: Same kind of cost",
   ]
-  expect evidence.missing == ["GONE"]
 }
 
 test "a similar cost in the priced year isn't a recurrence" {

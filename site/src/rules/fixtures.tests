@@ -5,7 +5,7 @@ import ./books { Books }
 import ./evidence { Evidence, gather }
 import ./ledger { Entry }
 import ./money { Amount, Money, Positive }
-import ./originals { traced_references }
+import ./originals { TracedQueue }
 import ./requests { Request }
 
 pub fn dollars(count: Int) -> Money { Money.units(count * 100) }
@@ -34,5 +34,5 @@ pub fn request(id: Int, asked: Positive, references: [Text], title: Str = "") ->
 
 pub fn evidence_on(mine: Request, books: Books, others: [Request] = []) -> Evidence {
   queue = [mine].list() + others
-  gather(mine, queue, traced_references(queue, books), books)
+  gather(mine, TracedQueue(queue, books))
 }

@@ -66,11 +66,11 @@ pub fn Grouping.new(request: Request, evidence: Evidence, books: Books) -> Group
     any it in result.groups {
       it.references.has(cost.entry.reference)
         and it.id.heading == cost.heading
-        and it.id.mark == rightful_mark(cost, costs, request.title, evidence.tested, books)
+        and it.id.mark == rightful_mark(cost, costs, request.title, evidence.traced_entries, books)
     }
   }
 
-  placed = place(similar_lines(evidence, books), request.title, evidence.tested, books)
+  placed = place(similar_lines(evidence, books), request.title, evidence.traced_entries, books)
   unsorted = collect(placed, books)
   groups = in_table_order(unsorted)
   proof order_keeps_groups(groups, unsorted, placed)

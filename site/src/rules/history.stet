@@ -109,7 +109,7 @@ pub fn History.tallest(self) -> Money {
 // The keys are a year and a month of it.
 fn add_up_months(evidence: Evidence, weights: Weights, books: Books) -> Map<(Int, Int), Totals> {
   var months = Map<(Int, Int), Totals>()
-  for entry in evidence.tested {
+  for entry in evidence.traced_entries {
     if entry.amount <= 0 or not books.is_priced(entry) { continue }
     months.get_or_insert(books.month_of(entry), Totals {}).claimed += entry.amount
   }

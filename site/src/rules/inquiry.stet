@@ -2,24 +2,28 @@
 // the page keeps it. Each stage holds what it was made from, and so can't be used with other claims
 // or other books.
 import ./books { Books }
+import ./citations { Citations }
 import ./evidence { Evidence, gather }
 import ./groups { Grouping }
 import ./history { History, Period }
-import ./originals { traced_references }
+import ./originals { TracedQueue }
 import ./requests { Request }
 
 pub type Search {
   pub readonly books: Frozen<Books>,
   pub readonly requests: List<Request>,
+  pub readonly citations: List<Frozen<Citations>>,
   pub readonly evidence: List<Frozen<Evidence>>,
   pub readonly groupings: List<Frozen<Grouping>>,
   pub readonly periods: List<Period>,
 }
   claim @periods == history.periods(@books.value)
+  claim @citations.size == @requests.size and every at, request in @requests {
+    @citations[at].value == Citations(request, @requests, @books.value)
+  }
   claim @evidence.size == @requests.size and @groupings.size == @requests.size
   claim every at, request in @requests {
-    @evidence[at].value
-      == gather(request, @requests, traced_references(@requests, @books.value), @books.value)
+    @evidence[at].value == gather(request, TracedQueue(@requests, @books.value))
   }
   claim every at, request in @requests {
     @groupings[at].value == Grouping(request, @evidence[at].value, @books.value)
@@ -28,13 +32,14 @@ pub type Search {
 pub fn Search.new(books: Frozen<Books>, requests: [Request]) -> Search {
   claim identical(result.books.value, books.value) and identical(result.requests, requests)
 
-  claimed = traced_references(requests, books.value)
-  evidence = requests.map(request => Frozen.of(gather(request, requests, claimed, books.value)))
+  citations = requests.map(request => Frozen.of(Citations(request, requests, books.value)))
+  queue = TracedQueue(requests, books.value)
+  evidence = requests.map(request => Frozen.of(gather(request, queue)))
   groupings = List.filled_by(
     requests.size,
     at => Frozen.of(Grouping(requests[at], evidence[at].value, books.value)),
   )
-  Search { books, requests, evidence, groupings, periods: history.periods(books.value) }
+  Search { books, requests, citations, evidence, groupings, periods: history.periods(books.value) }
 }
 
 // A search, added up without the evidence that the analyst has set aside.

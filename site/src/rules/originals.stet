@@ -46,14 +46,26 @@ spec fn cites_latest_originals(traced: Request, request: Request, books: Books) 
   }
 }
 
-// What these claims are tested as citing. The profit doesn't bear any of it.
-pub fn traced_references(requests: [Request], books: Books) -> Set<Text> {
+// All the seller's claims, with what they're tested as citing in these books. The profit doesn't
+// bear any of that.
+pub type TracedQueue {
+  pub readonly requests: [Request],
+  pub readonly books: read Books,
+  references: Set<Text>,
+}
   claim every reference: Text {
-    result.has(reference) == any it in requests { trace(it, books).references.has(reference) }
+    @references.has(reference)
+      == any it in @requests { trace(it, @books).references.has(reference) }
   }
 
-  Set.of(requests.flat_map(it => trace(it, books).references.keys()))
+pub fn TracedQueue.new(requests: [Request], books: Books) -> TracedQueue {
+  claim identical(result.requests, requests) and identical(result.books, books)
+
+  references = Set.of(requests.flat_map(it => trace(it, books).references.keys()))
+  TracedQueue { requests, books, references }
 }
+
+pub fn TracedQueue.cites(self, entry: Entry) -> Bool { @references.has(entry.reference) }
 
 // Whether it's later than the move's other originals. Ties are left to the tests.
 pub spec fn is_latest_original(credit: Entry, original: Entry, books: Books) -> Bool {

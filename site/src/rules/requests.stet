@@ -142,6 +142,13 @@ pub spec fn Request.off_cited(self, refunds: [Refund]) -> Money {
   refunds.sum(it => if @references.has(it.cost) { it.amount } else { 0 })
 }
 
+// The credits that it cites or has from a move. Those of the priced year are off its limit in full.
+pub fn Request.own_credits(self, move_credits: Set<Text>, books: Books) -> List<Credit> {
+  books.credits.by_reference
+    .filter((reference, _) => @references.has(reference) or move_credits.has(reference))
+    .values()
+}
+
 // Where a credit's money goes, as one claim sees it.
 pub data Split {
   // What's already off the claim's booked cost, and so off its limit.

@@ -1,5 +1,5 @@
 // Shortens a list of evidence for the memo or the CSV, which haven't room for thousands of entries.
-import ./evidence { Match, Reversal }
+import ./evidence { Match, CreditMatch }
 import ./ledger { Entry }
 import ./weights { Weights }
 
@@ -14,18 +14,18 @@ pub fn shortlist(matches: [Match], weights: Weights, count: Size) -> List<Entry>
 // Like `shortlist`, but it also has every credit that names a cited cost. A credit counts if any
 // part of it does.
 pub fn shortlist_or_naming(
-  reversals: [Reversal],
+  credits: [CreditMatch],
   set_aside: Set<Text>,
   count: Size,
 ) -> List<Entry> {
-  claim every reversal in reversals {
-    if reversal.names_cited_cost { result.has(reversal.found.entry) }
+  claim every credit in credits {
+    if credit.kind == :naming { result.has(credit.found.entry) }
   }
 
-  uncounted = reversals.filter(it => it.is_wholly_aside(set_aside))
+  uncounted = credits.filter(it => it.is_wholly_aside(set_aside))
   last = Set.of(uncounted.map(it => it.found.entry.reference))
   placed =
-    shortlist(reversals.map(it => it.found), Weights { set_aside: last, routine: Set() }, count)
-  kept = reversals.filter(it => it.names_cited_cost or placed.has(it.found.entry))
+    shortlist(credits.map(it => it.found), Weights { set_aside: last, routine: Set() }, count)
+  kept = credits.filter(it => it.kind == :naming or placed.has(it.found.entry))
   kept.map(it => it.found.entry).sorted_by(it => (last.has(it.reference), it.date, it.amount))
 }

@@ -2,7 +2,7 @@
 import ../deal
 import ../place
 import ../rules/dossier { Dossier, Overlap }
-import ../rules/evidence { Match, Reversal }
+import ../rules/evidence { Match, CreditMatch }
 import ../rules/groups { Group }
 import ../rules/ledger { Entry }
 import ./entry_table { EntryTable }
@@ -14,7 +14,7 @@ import ./year_chart { YearChart }
 pub view Answer(dossier: Dossier) {
   <section
     class="panel answer"
-    class.untested={dossier.history.other_years == 0 or dossier.evidence.cited.is_empty()}
+    class.untested={dossier.history.other_years == 0 or dossier.citations.entries.is_empty()}
     class.recurs={dossier.history.years_with_similar > 0 or dossier.advice.below_usual > 0}
   >
     <p class="eyebrow">"Was it really one time?"</p>
@@ -136,7 +136,7 @@ view Reversals(dossier: Dossier) {
 }
 
 // The part of a credit that has already come off a cost can't be set aside.
-view CreditTable(label: Str, credits: [Reversal], dossier: Dossier) {
+view CreditTable(label: Str, credits: [CreditMatch], dossier: Dossier) {
   live matches = credits.map(it => Match { ..it.found, reason: explain(it, dossier.set_aside) })
   live locked =
     Map.of(credits, it => (it.found.entry.reference, it.split.netted + it.split.elsewhere))
@@ -145,8 +145,8 @@ view CreditTable(label: Str, credits: [Reversal], dossier: Dossier) {
 }
 
 // Why a credit is listed, and where its money went.
-fn explain(reversal: Reversal, set_aside: Set<Text>) -> Text {
-  (found, split) = (reversal.found, reversal.split)
+fn explain(credit: CreditMatch, set_aside: Set<Text>) -> Text {
+  (found, split) = (credit.found, credit.split)
   if split.advisory == -found.entry.amount { return found.reason }
   if split.netted == -found.entry.amount { return "{found.reason}. Already off the booked cost" }
 
@@ -177,8 +177,8 @@ view Cited(dossier: Dossier) {
     if dossier.request.references.is_empty() {
       <p class="alert danger">"The seller cites no entries for this claim."</p>
     }
-    if not dossier.evidence.cited.is_empty() {
-      <BookedEntries label="Cited entries" entries={dossier.evidence.cited} dossier={dossier}/>
+    if not dossier.citations.entries.is_empty() {
+      <BookedEntries label="Cited entries" entries={dossier.citations.entries} dossier={dossier}/>
     }
   </Part>
 }
@@ -208,7 +208,7 @@ fn standing_of(entry: Entry, dossier: Dossier) -> Text {
     return "Added back under {other.title}"
   }
 
-  if dossier.evidence.moves.cited_originals.has(entry.reference)
+  if dossier.citations.moves.cited_originals.has(entry.reference)
       or not dossier.request.cites(entry) {
     return "Moved to another account"
   }

@@ -27,7 +27,7 @@ pub fn headline(dossier: Dossier) -> Text {
       return "It seems so, now that you've set the similar costs aside."
     }
 
-    if dossier.evidence.cited.is_empty() {
+    if dossier.citations.entries.is_empty() {
       return "There's no telling. The claim cites nothing in the ledger."
     }
 
@@ -46,14 +46,14 @@ fn other_years(count: Int) -> Text {
 }
 
 pub fn missing(dossier: Dossier) -> Text? {
-  references = dossier.evidence.missing
+  references = dossier.citations.missing
   if references.is_empty() { return none }
   "The ledger has no entry {references.join(" or ")}, which the seller cites."
 }
 
 // There's a sentence for each amount, since the rule can't tell equal costs apart.
 pub fn moved_to(dossier: Dossier) -> List<Text> {
-  found = dossier.evidence.moves
+  found = dossier.citations.moves
   originals = found.cited_originals.values().group_by(entry => entry.amount.abs())
   costs = found.costs.group_by(entry => entry.amount.abs())
   found.credits.group_by(entry => entry.amount.abs()).map((amount, credits) => {

@@ -40,7 +40,7 @@ fn flags_of(dossier: Dossier) -> List<Flag> {
     flags.push(Flag { text: "More than booked", tone: "danger" })
   }
 
-  if not dossier.evidence.missing.is_empty() {
+  if not dossier.citations.missing.is_empty() {
     flags.push(Flag { text: "Missing entry", tone: "danger" })
   }
 
