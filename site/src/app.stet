@@ -6,6 +6,7 @@ import widgets/toasts
 import widgets/tooltips
 import ./commands
 import ./deal
+import ./forms
 import ./place { Screen }
 import ./views/bridge_screen { BridgeScreen }
 import ./views/claim_form { ClaimForm }
@@ -49,7 +50,7 @@ view CurrentScreen() {
 }
 
 view OpenDialog() {
-  shown = place.dialog_shown else return
+  shown = forms.dialog_shown else return
 
   match shown {
     :new_deal => <DealForm is_new={true}/>
@@ -60,10 +61,10 @@ view OpenDialog() {
 }
 
 view ShortcutsHelp() {
-  <dialog.Dialog aria-label="Keyboard shortcuts" on.close={place.close_dialog()}>
+  <dialog.Dialog aria-label="Keyboard shortcuts" on.close={forms.close_dialog()}>
     <h2>"Keyboard shortcuts"</h2>
     <shortcuts.Sheet commands={commands.all}/>
-    <footer><button on.click={place.close_dialog()}>"Close"</button></footer>
+    <footer><button on.click={forms.close_dialog()}>"Close"</button></footer>
   </dialog.Dialog>
 }
 
@@ -72,7 +73,7 @@ view Masthead() {
     <div class="bar">
       <h1>"Was it " <em>"really"</em> " one time?"</h1>
       <p class="company">
-        {deal.terms.company} <button class="ghost small" on.click={place.open_dialog(:terms)}>
+        {deal.terms.company} <button class="ghost small" on.click={forms.open_dialog(:terms)}>
           <Icon name={icons.pencil}/>"Edit the terms"
         </button>
       </p>

@@ -1,6 +1,7 @@
 // What the keyboard can do, so that a long queue can be worked through without the mouse.
 import widgets/shortcuts { Command, Keys }
 import ./deal
+import ./forms
 import ./place
 import ./rules/money { Money }
 
@@ -30,11 +31,11 @@ pub fn run(action: Action) {
     :previous => place.move_in_queue(-1)
     :follow => place.decide(place.current?.advice.supported else return)
     :allow_all => if ceiling() > 0 { place.decide(ceiling()) }
-    :allow_part => if ceiling() > 0 { place.open_part() }
+    :allow_part => if ceiling() > 0 { forms.open_part() }
     :allow_none => place.decide(0)
     :undo => deal.undo_step()
     :redo => deal.redo_step()
-    :help => place.open_dialog(:shortcuts)
+    :help => forms.open_dialog(:shortcuts)
   }
 }
 

@@ -81,10 +81,13 @@ pub live can_undo = @steps.can_undo()
 pub live can_redo = @steps.can_redo()
 
 // A tab that's been asleep may not have heard of another's work yet, so this comes before anything
-// is saved. Returns false if the deal that this tab was showing has been replaced.
-pub fn catch_up() -> Bool {
+// is saved.
+pub fn read_again() { @store.read_again() }
+
+// Reads the deal again, and returns false if the one that this tab was showing has been replaced.
+fn catch_up() -> Bool {
   shown = copy @ledger_key
-  @store.read_again()
+  read_again()
   @ledger_key == shown
 }
 

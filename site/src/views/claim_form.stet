@@ -3,9 +3,8 @@ import locale
 import text_search
 import widgets/combobox { MultiSelect, Option }
 import widgets/dialog
-import widgets/toasts
 import ../deal
-import ../place
+import ../forms { Draft }
 import ../rules/allowance
 import ../rules/ledger { Entry }
 import ../rules/money { Money, Positive }
@@ -36,32 +35,18 @@ pub view ClaimForm(existing: Request?) {
       return
     }
 
-    // This comes first, since another tab may have taken the next id.
-    if not place.may_save_dialog() { return }
-    id = existing?.id else deal.review.next_id()
-    deal.put_request(Request {
-      id,
+    forms.save(:request(Draft {
+      id: existing?.id,
       title: @title.trim(),
       reason: @reason.trim(),
       asked: amount,
       references: Set.of(@references),
-    })
-
-    place.close_dialog()
-    place.show_claim(id)
-  }
-
-  fn remove(request: Request) {
-    if not place.may_save_dialog() { return }
-    deal.remove_request(request.id)
-    place.clear_group(request.id)
-    place.close_dialog()
-    toasts.show("Removed “{request.title}”. Undo brings it back.")
+    }))
   }
 
   heading = if existing is none { "Add a claim" } else { "Edit the claim" }
 
-  <dialog.AlertDialog class="claim-form" aria-label={heading} on.close={place.close_dialog()}>
+  <dialog.AlertDialog class="claim-form" aria-label={heading} on.close={forms.close_dialog()}>
     <form on.submit={submit()}>
       <h2>{heading}</h2>
       <label>"Title" <input autocomplete="off" value={edit @title}/></label>
@@ -85,11 +70,15 @@ pub view ClaimForm(existing: Request?) {
       if @problem is some(sentence) { <p class="alert danger" role="alert">{sentence}</p> }
       <footer>
         if existing is some(request) {
-          <button type="button" class="ghost danger remove" on.click={remove(request)}>
+          <button
+            type="button"
+            class="ghost danger remove"
+            on.click={forms.save(:removal(request))}
+          >
             "Remove the claim"
           </button>
         }
-        <button type="button" on.click={place.close_dialog()}>"Cancel"</button>
+        <button type="button" on.click={forms.close_dialog()}>"Cancel"</button>
         <button class="primary">"Save"</button>
       </footer>
     </form>

@@ -1,5 +1,6 @@
 // The queue, beside the claim that's being decided.
 import icons { Icon }
+import ../forms
 import ../place
 import ../rules/dossier { Dossier }
 import ./claim_evidence { Answer, EvidenceLists }
@@ -34,7 +35,7 @@ view Claim(dossier: Dossier) {
           class="ghost icon small"
           aria-label="Edit the claim"
           data-tip="Edit the claim"
-          on.click={place.edit_claim(dossier.id)}
+          on.click={forms.edit_claim(dossier.id)}
         >
           <Icon name={icons.pencil}/>
         </button>

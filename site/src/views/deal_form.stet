@@ -5,7 +5,8 @@ import widgets/dialog
 import ../deal
 import ../files/cells { DateOrder }
 import ../files/reading { LedgerFile }
-import ../place
+import ../forms
+import ../new_deal
 import ../rules/bills { Bills }
 import ../rules/ledger { Ledger }
 import ../rules/requests { Request, itemize }
@@ -69,16 +70,15 @@ pub view DealForm(is_new: Bool) {
     }
 
     if is_new {
-      await place.start_deal(Review { terms, requests: @requests }, @new_ledger)
-    } else if place.may_save_dialog() {
-      deal.change_terms(terms, @new_ledger)
-      place.close_dialog()
+      await new_deal.start(Review { terms, requests: @requests }, @new_ledger)
+    } else {
+      forms.save(:terms(terms, @new_ledger))
     }
   }
 
   title = if is_new { "Load a deal" } else { "Terms and ledger" }
 
-  <dialog.AlertDialog class="deal-form" aria-label={title} on.close={place.close_dialog()}>
+  <dialog.AlertDialog class="deal-form" aria-label={title} on.close={forms.close_dialog()}>
     <form on.submit={submit()}>
       <hgroup>
         <h2>{title}</h2>
@@ -130,7 +130,7 @@ pub view DealForm(is_new: Bool) {
       }
       <footer>
         if is_new { <OpenSavedButton/> }
-        <button type="button" on.click={place.close_dialog()}>"Cancel"</button>
+        <button type="button" on.click={forms.close_dialog()}>"Cancel"</button>
         <button class="primary">
           if is_new { "Start the review" } else { "Save" }
         </button>

@@ -1,6 +1,7 @@
 // Where a claim is allowed in full, in part or not at all.
 import icons { Icon }
 import ../deal
+import ../forms
 import ../place
 import ../rules/dossier { Dossier }
 import ../rules/money { Money }
@@ -20,8 +21,8 @@ pub view Decision(dossier: Dossier) {
       </p>
     }
     <Choices dossier={dossier}/>
-    if place.is_entering_part {
-      <PartForm dossier={dossier} on.allow={place.save_part(value)} on.cancel={place.close_part()}/>
+    if forms.is_entering_part {
+      <PartForm dossier={dossier} on.allow={forms.save(:part(value))} on.cancel={cancel_part()}/>
     } else if dossier.step.is_decided() {
       <Result dossier={dossier}/>
     } else {
@@ -45,15 +46,20 @@ pub view Decision(dossier: Dossier) {
   </section>
 }
 
+fn cancel_part() {
+  forms.close_part()
+  Window.focus("allow-part")
+}
+
 view Choices(dossier: Dossier) {
   live ceiling = dossier.advice.ceiling
-  live allowed: Money? = if dossier.step.is_decided() and not place.is_entering_part {
+  live allowed: Money? = if dossier.step.is_decided() and not forms.is_entering_part {
     dossier.allowed()
   } else {
     none
   }
 
-  live is_part = place.is_entering_part or (@allowed is some(amount) and 0 < amount < @ceiling)
+  live is_part = forms.is_entering_part or (@allowed is some(amount) and 0 < amount < @ceiling)
 
   <div class="choices" role="group" aria-label="How much to allow">
     <button
@@ -67,7 +73,7 @@ view Choices(dossier: Dossier) {
       id="allow-part"
       aria-pressed={@is_part}
       disabled={@ceiling == 0}
-      on.click={place.open_part()}
+      on.click={forms.open_part()}
     >
       "Allow part"
     </button>

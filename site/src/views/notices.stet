@@ -1,6 +1,6 @@
 // What's said above the screens, or in their place, about the deal that's open.
 import ../deal
-import ../place
+import ../forms
 
 pub view SampleNotice() {
   <p class="sample">
@@ -22,7 +22,7 @@ pub view NoLedger() {
     <div class="empty">
       <h2>"This browser no longer has the ledger"</h2>
       <p>"Your decisions are safe, and will count again once you've loaded it."</p>
-      <button class="primary" on.click={place.open_dialog(:terms)}>"Load the ledger again"</button>
+      <button class="primary" on.click={forms.open_dialog(:terms)}>"Load the ledger again"</button>
     </div>
   }
 }

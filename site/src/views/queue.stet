@@ -1,6 +1,7 @@
 // The list of the seller's claims.
 import icons { Icon }
 import ../deal
+import ../forms
 import ../place
 import ../rules/dossier { Dossier }
 import ./flags { Flags, VerdictLabel }
@@ -12,7 +13,7 @@ pub view Queue() {
   <section class="queue" aria-label="The seller's claims">
     <header>
       <h2 class="eyebrow">"{@decided} of {deal.dossiers.size} decided"</h2>
-      <button class="ghost small" on.click={place.open_dialog(:request(none))}>
+      <button class="ghost small" on.click={forms.open_dialog(:request(none))}>
         <Icon name={icons.plus}/>"Add a claim"
       </button>
     </header>

@@ -4,7 +4,7 @@ import uploads
 import widgets/toasts
 import ../deal
 import ../files/backup { Backup }
-import ../place
+import ../new_deal
 
 pub fn save_to_file() {
   text = backup.write(Backup { review: deal.review, ledger: deal.ledger })
@@ -20,7 +20,7 @@ action open_file(file: File) {
     return
   }
 
-  await place.start_deal(saved.review, saved.ledger)
+  await new_deal.start(saved.review, saved.ledger)
 }
 
 pub view OpenSavedButton() {

@@ -2,7 +2,8 @@
 import icons { Icon }
 import widgets/menus
 import ../deal
-import ../place
+import ../forms
+import ../new_deal
 import ../sample/sample
 import ./saved_reviews
 
@@ -32,9 +33,9 @@ pub view Toolbar() {
         "Save the review to a file"
       </menus.MenuItem>
       <menus.MenuItem on.click={start_sample()}>"Start the sample again"</menus.MenuItem>
-      <menus.MenuItem on.click={place.open_dialog(:shortcuts)}>"Keyboard shortcuts"</menus.MenuItem>
+      <menus.MenuItem on.click={forms.open_dialog(:shortcuts)}>"Keyboard shortcuts"</menus.MenuItem>
     </menus.Menu>
-    <button class="load" on.click={place.open_dialog(:new_deal)}>
+    <button class="load" on.click={forms.open_dialog(:new_deal)}>
       <Icon name={icons.upload}/>"Load a deal"
     </button>
   </div>
@@ -43,5 +44,5 @@ pub view Toolbar() {
 action start_sample() {
   skip if running
 
-  await place.start_deal(sample.sample_review(), none)
+  await new_deal.start(sample.sample_review(), none)
 }
