@@ -1,7 +1,8 @@
 // A CSV file, with its columns found by any of their usual names.
 import csv
 import unicode
-import ./cells { DecimalMark, guess_mark }
+import ../rules/money { Amount }
+import ./cells { DecimalMark, guess_mark, read_amount }
 
 // Each problem is a sentence that says where it is.
 pub data Unreadable { problems: List<Text> }
@@ -55,6 +56,11 @@ pub fn Sheet.decimal_mark(self, columns: [Column]) -> DecimalMark {
 }
 
 pub data BadRow { reason: Text }
+
+pub fn amount_in(cell: Str, mark: DecimalMark) -> Amount {
+  read_amount(cell, mark: mark)
+    else fail BadRow { reason: "has “{cell}” where an amount should be" }
+}
 
 // Reads every row or none, since the row that's left out could be the one that matters.
 pub fn Sheet.read_each(self, read_row: fn(Row) fails BadRow) {

@@ -1,6 +1,7 @@
 // An invented deal to learn on. Its two files are also offered as templates.
 import time { Date, YearMonth }
-import ../files/reading
+import ../files/claims_file { read_requests }
+import ../files/ledger_file { read_ledger }
 import ../rules/ledger { Entry, Ledger }
 import ../rules/money { Money }
 import ../rules/review { Review, Terms }
@@ -28,14 +29,12 @@ pub fn sample_review() -> Review {
       year_end: YearMonth { year: 2025, month: 12 },
       currency: :usd,
     },
-    requests: reading.read_requests(claims_csv) catch _ {
-      panic("the sample's claims are readable")
-    },
+    requests: read_requests(claims_csv) catch _ { panic("the sample's claims are readable") },
   }
 }
 
 pub fn sample_ledger() -> Ledger {
-  file = reading.read_ledger(expenses_csv, :month_first) catch _ {
+  file = read_ledger(expenses_csv, :month_first) catch _ {
     panic("the sample's ledger is readable")
   }
 

@@ -4,7 +4,8 @@ import locale
 import widgets/dialog
 import ../deal
 import ../files/cells { DateOrder }
-import ../files/reading { LedgerFile }
+import ../files/claims_file { read_requests }
+import ../files/ledger_file { LedgerFile, read_ledger }
 import ../forms
 import ../new_deal
 import ../rules/bills { Bills }
@@ -173,15 +174,13 @@ view Example(name: Str, text: Str) {
 }
 
 fn try_ledger(text: Text?, order: DateOrder, keeps_repeats: Bool) -> Reading<LedgerFile> {
-  :read(
-    reading.read_ledger(text else return :nothing, order, keeps_repeats: keeps_repeats) catch e {
-      return :refused(e.problems)
-    }
-  )
+  :read(read_ledger(text else return :nothing, order, keeps_repeats: keeps_repeats) catch e {
+    return :refused(e.problems)
+  })
 }
 
 fn try_claims(text: Text?) -> Reading<List<Request>> {
-  :read(reading.read_requests(text else return :nothing) catch e { return :refused(e.problems) })
+  :read(read_requests(text else return :nothing) catch e { return :refused(e.problems) })
 }
 
 fn describe_ledger(ledger: Ledger) -> Text? {

@@ -1,4 +1,4 @@
-import ../ledgers { claims_csv, ledger_csv, ledger_heading }
+import ../ledgers { ledger_csv, ledger_heading }
 
 fn describe(file: LedgerFile) -> List<Text> {
   file.ledger.entries.map(
@@ -143,12 +143,9 @@ test "a file that isn't a ledger is refused" {
     == ["There's no column named “amount”. These names would do too: debit, net."]
 }
 
-test "no text makes a reader panic" (text: Text) {
-  _ = ledger_problems(ledger_csv([text]))
-  _ = read_requests(claims_csv([text])) catch _ { return }
-}
+test "no text makes the reader panic" (text: Text) { _ = ledger_problems(ledger_csv([text])) }
 
-test "a space of any kind around a cell or a reference is dropped" {
+test "a space of any kind around a cell is dropped" {
   space = each(" ", "\t", "\u{a0}", "\u{202f}", "\u{feff}")
   text = """
     {ledger_heading}*
@@ -158,15 +155,6 @@ test "a space of any kind around a cell or a reference is dropped" {
     """
   expect describe(read_ledger(text.replace("*", space), :month_first))
     == ["AP-7|2025-01-01|Legal||Advice|5.00"]
-  requests = read_requests(claims_csv(["Flood,5,AP-7*;*AP-8;*"]).replace("*", space))
-  expect requests[0].references.keys() == ["AP-7", "AP-8"]
-}
-
-test "a claim cites each entry once" {
-  [only] = read_requests(claims_csv([`Flood,"1,500",a-1; A-1 ;b 2;`, "Total,1500,"]))
-    else panic("there's one claim")
-  expect (only.title, only.asked, only.references.keys()) == ("Flood", 1_500, ["A-1", "B 2"])
-  expect read_requests(claims_csv(["Flood,-5,A"])) fails Unreadable { .. }
 }
 
 // The ways in which exports lay out the same books. `first` is the column that they begin with.
@@ -293,41 +281,6 @@ test "beside debits and credits, a column of marks is ignored" {
     "Ref,Date,Account,Vendor,Memo,Debit,Credit,Dr/Cr\nA,2025-01-01,,,,5,,Cr\nB,2025-01-01,,,,,5,"
   expect describe(read_ledger(text, :month_first))
     == ["A|2025-01-01||||5.00", "B|2025-01-01||||-5.00"]
-}
-
-// A bare label is a total whatever its amount is.
-table Title | text: Str               | begins_with_total: Bool | is_bare: Bool {
-  bare      | "Totals"                | true                    | true
-  usual     | "Total add-backs"       | true                    | false
-  shouted   | "TOTALS:"               | true                    | false
-  starred   | "*Total\u{a0}claimed*"  | true                    | false
-  vendor    | "TotalEnergies dispute" | false                   | false
-  accented  | "Totalé"                | false                   | false
-  later     | "Van, a total loss"     | false                   | false
-}
-
-type Dollars = Int where 1 <= it <= 3
-type Asked = sum_so_far | other(Dollars)
-data ClaimRow { title: Title, asked: Asked, cites: Bool }
-
-test "a row of the claims' file is skipped just if it's a total" (rows: List<ClaimRow>) {
-  var lines: List<Text> = ["No.,Claim,Amount,Entries", "1,Fire,1,A"]
-  var expected: List<(Text, Int)> = [("Fire", 1)]
-  for at, row in rows.first_items(20) {
-    sum = expected.sum(it => it.1)
-    dollars = if row.asked is :other(amount) { amount } else { sum }
-    lines.push("{at + 2},\"{row.title.text}\",{dollars},{if row.cites { "A" } else { "" }}")
-    is_total = row.title.is_bare or (row.title.begins_with_total and dollars == sum)
-    if row.cites or not is_total { expected.push((row.title.text, dollars)) }
-  }
-
-  expect read_requests(lines.join("\n")).map(it => (it.title, it.asked.units / 100)) == expected
-}
-
-test "a total's label can be in a column before the titles" {
-  text = "No.,Claim,Amount,Entries\n1,Fire,5,A\nTotal add-backs,,*,"
-  expect read_requests(text.replace("*", "5")).size == 1
-  expect read_requests(text.replace("*", "6")) fails Unreadable { .. }
 }
 
 // Each choice but the first changes one cell, or only how the row is written.

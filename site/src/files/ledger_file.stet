@@ -1,12 +1,10 @@
-// Reads the two files that a deal begins with: the ledger and the seller's claims.
+// Reads the ledger from a CSV file.
 import time { Date }
-import unicode
 import ../rules/bills
 import ../rules/ledger { Entry, Ledger }
-import ../rules/money { Amount, Money, Positive }
-import ../rules/requests { Request, have_own_ids }
-import ./cells { DateOrder, DecimalMark, read_amount, read_date }
-import ./sheet { BadRow, Column, Row, Sheet, Unreadable }
+import ../rules/money { Amount }
+import ./cells { DateOrder, DecimalMark, read_date }
+import ./sheet { BadRow, Column, Row, Sheet, Unreadable, amount_in }
 
 const reference_column = Column {
   names: ["reference", "ref", "id", "entry", "entry id", "transaction id", "num"],
@@ -51,40 +49,64 @@ pub fn read_ledger(text: Str, preferred: DateOrder, keeps_repeats: Bool = false)
     memo_column,
     cost_column,
   ])
-  dates = Set.of(sheet.rows.map(row => sheet.cell(row, date_column))).into_list()
-  (order, is_order_in_doubt) = choose_order(dates, preferred)
-  mark = sheet.decimal_mark([cost_column, credit_column])
+  (order, is_order_in_doubt) = choose_order(sheet, preferred)
+  rows = read_rows(sheet, order)
+  (firsts, repeats) = split_repeats(rows)
+  ledger = ledger_of(if keeps_repeats { rows } else { firsts })
+  LedgerFile { ledger, is_order_in_doubt, repeats }
+}
 
-  var rows = List<Entry>(), line_numbers = List<Int>(), first_dates = Map<Text, Date>()
-  var seen = Set<List<Text>>(), repeats = List<Int>()
+data ReadRow { entry: Entry, source: Row }
+
+// Every row but the totals.
+fn read_rows(sheet: Sheet, order: DateOrder) -> List<ReadRow> {
+  mark = sheet.decimal_mark([cost_column, credit_column])
+  var rows = List<ReadRow>(), first_dates = Map<Text, Date>()
   sheet.read_each(row => {
     if is_total(sheet, row) { return }
     entry = read_entry(sheet, row, order, mark)
-    if first_dates.get_or_insert(entry.reference, entry.date) != entry.date {
-      fail BadRow { reason: "uses the reference {entry.reference} a second time" }
-    }
-
-    if not seen.add(row.filled_cells()) {
-      repeats.push(row.line)
-      if not keeps_repeats { return }
-    }
-
-    rows.push(entry)
-    line_numbers.push(row.line)
+    check_date(entry, edit first_dates)
+    rows.push(ReadRow { entry, source: row })
   })
 
+  rows
+}
+
+// A reference has only one date. This is checked as each row is read, so that a file's problems are
+// all named at once, in order.
+fn check_date(entry: Entry, edit first_dates: Map<Text, Date>) {
+  if first_dates.get_or_insert(entry.reference, entry.date) != entry.date {
+    fail BadRow { reason: "uses the reference {entry.reference} a second time" }
+  }
+}
+
+// Returns the rows that repeat no earlier one, and the lines of the rest.
+fn split_repeats(rows: [ReadRow]) -> (List<ReadRow>, List<Int>) {
+  var seen = Set<List<Text>>(), firsts = List<ReadRow>(), repeats = List<Int>()
+  for row in rows {
+    if seen.add(row.source.filled_cells()) {
+      firsts.push(row)
+    } else {
+      repeats.push(row.source.line)
+    }
+  }
+
+  (firsts, repeats)
+}
+
+fn ledger_of(rows: [ReadRow]) -> Ledger {
   if rows.is_empty() { fail Unreadable { problems: ["The file has no entries."] } }
-  ledger = bills.ledger_of(rows) catch taken {
-    (line, reference) = (line_numbers[taken.at], rows[taken.at].reference)
+  bills.ledger_of(rows.map(row => row.entry)) catch taken {
+    (line, reference) = (rows[taken.at].source.line, rows[taken.at].entry.reference)
     fail Unreadable {
       problems: ["Line {line} uses the reference {reference}, which names a line of another bill."],
     }
   }
-
-  LedgerFile { ledger, is_order_in_doubt, repeats }
 }
 
-fn choose_order(dates: [Text], preferred: DateOrder) -> (DateOrder, Bool) {
+// Also returns whether the dates could be read either way.
+fn choose_order(sheet: Sheet, preferred: DateOrder) -> (DateOrder, Bool) {
+  dates = Set.of(sheet.rows.map(row => sheet.cell(row, date_column))).into_list()
   month_first = dates.filter_map(cell => read_date(cell, :month_first))
   day_first = dates.filter_map(cell => read_date(cell, :day_first))
   if month_first.size == day_first.size { return (preferred, month_first != day_first) }
@@ -146,71 +168,4 @@ fn on_side(amount: Amount, side: Str) -> Amount {
 
 fn amount_or_zero(cell: Str, mark: DecimalMark) -> Amount {
   if cell is "" | "-" { 0 } else { amount_in(cell, mark) }
-}
-
-fn amount_in(cell: Str, mark: DecimalMark) -> Amount {
-  read_amount(cell, mark: mark)
-    else fail BadRow { reason: "has “{cell}” where an amount should be" }
-}
-
-const title_column = Column {
-  names: ["claim", "title", "adjustment", "add-back", "description"],
-  is_required: true,
-}
-
-const asked_column = Column { names: ["amount", "claimed", "amount claimed"], is_required: true }
-
-const cited_column = Column {
-  names: ["entries", "references", "reference", "refs", "ref"],
-  is_required: true,
-}
-
-const reason_column = Column { names: ["reason", "rationale", "explanation", "notes"] }
-
-pub fn read_requests(text: Str) -> List<Request> {
-  claim if succeeds { have_own_ids(result) }
-
-  sheet = Sheet.read(text, [title_column, asked_column, cited_column])
-  mark = sheet.decimal_mark([asked_column])
-
-  var requests = List<Request>()
-  sheet.read_each(row => {
-    invariant every at, it in requests { it.id == at + 1 }
-
-    title = sheet.cell(row, title_column)
-    references = split_references(sheet.cell(row, cited_column))
-    if references.is_empty() and is_total_of(requests, sheet, row, mark) { return }
-    if title.is_empty() { fail BadRow { reason: "has no title for its claim" } }
-    asked = Positive.of(amount_in(sheet.cell(row, asked_column), mark))
-      else fail BadRow { reason: "claims an amount that isn't above zero" }
-    requests.push(Request {
-      id: requests.size + 1,
-      title,
-      reason: sheet.cell(row, reason_column),
-      asked,
-      references,
-    })
-  })
-
-  requests
-}
-
-// A claim's title can begin like a total, as in "Total loss of van", so then its amount decides.
-fn is_total_of(above: [Request], sheet: Sheet, row: Row, mark: DecimalMark) -> Bool {
-  title = sheet.cell(row, title_column)
-  if title.lower_ascii() is "total" | "totals" { return true }
-  label = if title.is_empty() { row.cells.join(" ") } else { title }
-  first_word(label).lower_ascii() is "total" | "totals"
-    and read_amount(sheet.cell(row, asked_column), mark: mark) is some(amount)
-    and amount == above.sum(request => Money(request.asked))
-}
-
-fn first_word(text: Str) -> Str {
-  (_, rest) = unicode.split_prefix_where(text, char => not unicode.is_word_char(char))
-  unicode.split_prefix_where(rest, unicode.is_word_char).0
-}
-
-fn split_references(cell: Str) -> Set<Text> {
-  parts = cell.split_in(ascii_set(";,|\n")).map(part => unicode.trim(part).upper_ascii())
-  Set.of(parts.filter(part => not part.is_empty()))
 }
