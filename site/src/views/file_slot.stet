@@ -1,4 +1,5 @@
 // A place to drop or choose one CSV file.
+import browser
 import icons { Icon }
 import uploads
 import ../files/decoding
@@ -70,6 +71,17 @@ pub view FileSlot(title: Str, summary: Text?, problems: [Text], on.text: Text, c
       "Choose a file"
     </uploads.FileButton>
   </uploads.DropZone>
+}
+
+pub view Example(name: Str, text: Str) {
+  <button
+    type="button"
+    class="link"
+    aria-label="Download an example, {name}"
+    on.click={Files.download(File([text], name))}
+  >
+    "Download an example"
+  </button>
 }
 
 fn read_text(file: File) -> Text {
