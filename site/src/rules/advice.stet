@@ -121,6 +121,6 @@ fn Remainder.figure(self, usual: Money, uncited: Money) -> Figure {
   Figure { borne, supported: max(@if_one_time - (usual - borne), 0) }
 }
 
-spec fn advisory_sum(credits: [CreditMatch], set_aside: Set<Text>) -> Money {
+pub spec fn advisory_sum(credits: [CreditMatch], set_aside: Set<Text>) -> Money {
   credits.sum(it => if set_aside.has(it.found.entry.reference) { 0 } else { it.split.advisory })
 }

@@ -168,6 +168,8 @@ pub proof fn routine_lifts_nothing(
   claim suggestion(request, evidence, before, books, periods, others)
     <= suggestion(request, evidence, after, books, periods, others)
 
+  prove every it in routine { evidence.lists_similar(it) }
+  prove every it in evidence.early_credits { not evidence.lists_similar(it.found.entry.reference) }
   prove every it in evidence.reversals { not routine.has(it.found.entry.reference) }
   prove every it in evidence.early_credits { not routine.has(it.found.entry.reference) }
   same_without_routine(evidence, before, after, books, periods)

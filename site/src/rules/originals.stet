@@ -53,19 +53,23 @@ pub type TracedQueue {
   pub readonly books: read Books,
   references: Set<Text>,
 }
-  claim every reference: Text {
-    @references.has(reference)
-      == any it in @requests { trace(it, @books).references.has(reference) }
-  }
+  claim identical(@references, traced_references(@requests, @books))
 
 pub fn TracedQueue.new(requests: [Request], books: Books) -> TracedQueue {
   claim identical(result.requests, requests) and identical(result.books, books)
 
-  references = Set.of(requests.flat_map(it => trace(it, books).references.keys()))
-  TracedQueue { requests, books, references }
+  TracedQueue { requests, books, references: traced_references(requests, books) }
 }
 
 pub fn TracedQueue.cites(self, entry: Entry) -> Bool { @references.has(entry.reference) }
+
+fn traced_references(requests: [Request], books: Books) -> Set<Text> {
+  claim every reference: Text {
+    result.has(reference) == any it in requests { trace(it, books).references.has(reference) }
+  }
+
+  Set.of(requests.flat_map(it => trace(it, books).references.keys()))
+}
 
 // Whether it's later than the move's other originals. Ties are left to the tests.
 pub spec fn is_latest_original(credit: Entry, original: Entry, books: Books) -> Bool {

@@ -44,4 +44,19 @@ proof fn advice_with_more_aside(
 
   claim advise(request, evidence, usual, before, books, others).supported
     <= advise(request, evidence, usual_after, after, books, others).supported
+
+  spec counted = evidence.neighbors.filter(it => not before.set_aside.has(it.entry.reference))
+  spec counted_after = evidence.neighbors.filter(it => not after.set_aside.has(it.entry.reference))
+  spec similar = counted
+    .filter(it => not before.routine.has(it.entry.reference))
+    .sum(it => evidence.left_of(it.entry, books))
+  prove counted_after.sum(it => evidence.left_of(it.entry, books)) == similar
+  prove counted_after
+      .filter(it => not after.routine.has(it.entry.reference))
+      .sum(it => evidence.left_of(it.entry, books))
+    == similar
+  prove advice.advisory_sum(evidence.reversals, after.set_aside)
+    == advice.advisory_sum(evidence.reversals, before.set_aside)
+  prove advice.advisory_sum(evidence.early_credits, after.set_aside)
+    == advice.advisory_sum(evidence.early_credits, before.set_aside)
 }
