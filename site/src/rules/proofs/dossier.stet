@@ -55,6 +55,8 @@ proof fn advice_with_more_aside(
       .filter(it => not after.routine.has(it.entry.reference))
       .sum(it => evidence.left_of(it.entry, books))
     == similar
+
+  // No credit is routine, so both kinds count as they did.
   prove advice.advisory_sum(evidence.reversals, after.set_aside)
     == advice.advisory_sum(evidence.reversals, before.set_aside)
   prove advice.advisory_sum(evidence.early_credits, after.set_aside)
