@@ -1,7 +1,25 @@
 import test_tabs { css, open_tab }
-import ./helpers { equation }
+import ./helpers { choose_files, equation, listed }
+import ./ledgers { suit_ledger }
 
 with test_tabs
+
+test "README.md's example runs as it's shown" {
+  tab = open_tab("/")
+  claims = "Claim,Amount,Entries,Reason\nLawsuit,100000,AP-7,It has been settled"
+  choose_files(tab, suit_ledger([]), claims)
+  tab.type("Company", "Tiny Ltd")
+  tab.type("Reported profit", "1000000")
+  tab.type("Multiple of profit", "5")
+  tab.click("Start the review")
+  expect tab.is_visible("No. There are similar costs in the one other year.")
+  expect listed(tab, "#recurrences") == ["AP-1"]
+  tab.click("Follow the evidence: $50,000")
+  tab.click("See the bridge")
+  expect tab.is_visible(
+    "You can defend a price of $5,250,000, which is $250,000 less than the seller's."
+  )
+}
 
 test "the queue can be worked through by keys" {
   tab = open_tab("/")

@@ -3,7 +3,7 @@ import test_tabs { BrowserTab, css }
 import ../helpers {
   equation, limit_and_suggestion, listed, open_claim, open_deal, plant_saved, verdicts, worksheet,
 }
-import ../ledgers { fire_ledger, suit_claim, suit_ledger }
+import ../ledgers { fire_ledger, ledger_csv, suit_claim, suit_ledger }
 
 with test_tabs
 
@@ -182,4 +182,31 @@ test "a claim that cites two journals is tested by both their originals" {
   )
   expect tab.texts(css(".key.claimed")) == ["Cited by the seller, with its original"]
   expect limit_and_suggestion(tab) == ["$140,000", "$90,000"]
+}
+
+// These three are among README.md's limits, which have to change if they do.
+test "equal fees that are moved line by line all lead back to the latest, unless they're cited" {
+  rows = List.filled_by(12, at => """
+    FEE-{at},2025-{(at + 1).zero_pad(2)}-15,Legal,Hale,Fee,10000
+    JE-9,2025-12-31,Legal,,Reclass {at},-10000
+    JE-9,2025-12-31,Exceptional,,Reclass {at},10000
+    """)
+  costs = List.filled_by(12, at => "JE-9#{at * 2 + 2}")
+  fees = List.filled_by(12, at => "FEE-{at}")
+  (cited, supported) = each((costs, "$10,000"), (costs + fees, "$120,000"))
+  tab = open_deal(ledger_csv(rows), ["Fees,120000,{cited.join(";")}"])
+  expect limit_and_suggestion(tab) == ["$120,000", supported]
+}
+
+test "the chart has both a moved cost and its original, and the credit as money that came back" {
+  tab = open_deal(suit_ledger([journal]), [each(journal_only, "{suit_claim};JE-5#2")])
+  expect tab.texts(css(".priced .total, .priced .back")) == ["$200,000", "−$100,000"]
+}
+
+test "a claim that cites only a moved invoice loses the journal's credit, until that's set aside" {
+  tab = open_deal(suit_ledger([journal]), [suit_claim])
+  expect listed(tab, "#reversals") == ["JE-5#1"]
+  expect limit_and_suggestion(tab) == ["$100,000", "$0"]
+  tab.click("Count JE-5#1")
+  expect limit_and_suggestion(tab) == ["$100,000", "$50,000"]
 }
