@@ -168,7 +168,7 @@ In these cases the buyer can overpay:
 - A move of several invoices or a whole bill in one sum, of part of one, on two dates or from another year isn't caught. Both entries can then be added back, or one can seem to bear a usual year. A cost that was moved twice keeps both limits if only the invoice and the last journal are cited.
 - One uncited cost can bear two claims' usual years. A shared cost can bear one claim's and then be added back under another, so the price can depend on the order of the decisions.
 - A payout that's dated before the invoice, and doesn't name it, is at most an earlier credit, so the claim can still be supported in full as "Nothing found".
-- A usual year can be too low, so that a monthly cost which began lately is mostly supported. A stray row lowers it too, by adding months, if it stretches a real first or last year, or if its own year isn't found to be thin.
+- A usual year can be too low, since a few months aren't scaled up and a new cost is averaged with the years before it. So a monthly cost that's still being paid can be mostly supported. A stray row lowers it too, by adding months, if it stretches a real first or last year, or if its own year isn't found to be thin.
 - A row can be misread with no warning. An unquoted 52,500 is split if the other rows leave off their last cell, a row that lacks a comma can take its amount from the next column, ditto marks (") can join two rows, and all currency signs are taken for the same money.
 - A column or a file can be missed with no warning. Dr and Cr are read only under their four headings, and credits only under "Credit". "Amount" wins over "Net" or "Amount claimed", "Date" over "Posting date", and even an empty "Memo" over "Description". Of several files that are dropped at once, only the first is read.
 - Any row with a bill's reference and date is a line, even its total, another vendor's invoice or a second export that differs in one cell. If its rows are loaded again in another order, your work on B-1#2 goes with the place. A credit that names just the bill comes off its first lines, whichever it was for.

@@ -13,8 +13,8 @@ import ./requests { Request, Split }
 // `reason` tells the analyst why the entry was picked.
 pub data Match { entry: Entry, reason: Text }
 
-// Why a credit is listed. It names a cited cost, or else it's similar, and is dated from the first
-// cited cost on or before it. The first two kinds are the reversals.
+// A listed credit either names a cited cost or is similar. A similar one is `earlier` if it's dated
+// before the first cited cost. The other two kinds are the reversals.
 pub type CreditKind = naming | later | earlier
 
 pub data CreditMatch { found: Match, kind: CreditKind, split: Split }

@@ -39,6 +39,8 @@ pub fn Group.select(self, matches: [Match]) -> List<Match> {
 pub data Grouping { groups: List<Group>, routine: Set<Text> }
 
 pub fn Grouping.weights(self, set_aside: Set<Text>) -> Weights {
+  claim identical(result.set_aside, set_aside) and identical(result.routine, @routine)
+
   Weights { set_aside, routine: @routine }
 }
 
